@@ -1,0 +1,54 @@
+// These tests run the real main on a simulated network and clock.
+import server/scenarios { checkpoint, send_sigterm, wait, write_bytes }
+
+fn with_server(scenario: fn()) {
+  scenarios.run(main, settings: ["--listen", "127.0.0.1:8090"], scenario)
+}
+
+// Sends text on the named connection, which stays open, and returns what arrives within a second.
+fn send(connection: Str, text: [u8]) -> Text {
+  write_bytes(connection, text, 1s).bytes().utf8_lossy()
+}
+
+fn receive(connection: Str) -> Text { send(connection, "") }
+
+test "text flows back before the paper ends, however the bytes arrive" with scenarios {
+  with_server(() => {
+    expect send("a", "TEXT   one \r\nTEXT\nTE") == "TEXT   one \nTEXT\n"
+    expect send("a", "XT two\n") == "TEXT two\n"
+
+    reply = write_bytes("a", "END\n", 1s)
+    expect reply.bytes() == "DONE\n"
+    expect reply.is_closed()
+  })
+}
+
+test "a bad line closes the connection, after the replies to earlier ones" with scenarios {
+  with_server(() => {
+    reply = write_bytes("a", "TEXT one\nHELLO\nTEXT two\n", 1s)
+    expect reply.bytes() == "TEXT one\nERROR expected REF, TEXT or END\n"
+    expect reply.is_closed()
+
+    expect send("b", [0xff, '\n']) == "ERROR a line isn't UTF-8\n"
+    expect send("c", "TEXT {"x".repeat(65_532)}\n") == "ERROR a line is over 65536 bytes\n"
+  })
+}
+
+test "a silent client is told that its time is up" with scenarios {
+  with_server(() => {
+    expect send("a", "TEXT one\n") == "TEXT one\n"
+    wait(61s)
+    expect receive("a") == "ERROR timed out before END\n"
+  })
+}
+
+test "a shutdown tells a client that its paper wasn't finished" with scenarios {
+  with_server(() => {
+    expect send("a", "TEXT one\n") == "TEXT one\n"
+    since = checkpoint()
+    send_sigterm()
+    expect since.exit_codes() == [0]
+    expect checkpoint().at - since.at < 1000
+    expect receive("a") == "ERROR the server is shutting down\n"
+  })
+}

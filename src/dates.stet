@@ -1,0 +1,61 @@
+// The date by which a work is listed or cited.
+import ./tokens { Token, key_at }
+
+pub data Date {
+  year: Text,           // such as "2019", "1990–1995", "n.d." or "in press"
+  letter: Text = "",    // the "a" of 2019a
+  original: Text = "",  // the "1900" of a reprint's 1900/1953
+}
+
+pub Date is Shown {
+  fn text(self) -> Text {
+    slash = if @original.is_empty() { "" } else { "/" }
+    hyphen = if @letter.is_empty() or @year.to_int() is not none { "" } else { "-" }
+    "{@original}{slash}{@year}{hyphen}{@letter}"
+  }
+}
+
+pub fn Date.is_span(self) -> Bool { @year.contains("–") }
+
+// A citation that leaves out the letter fits every letter of its year.
+pub fn Date.fits(self, listed: Date) -> Bool {
+  claim if result { @year == listed.year }
+  claim if self == listed { result }
+
+  @year == listed.year
+    and (@letter.is_empty() or @letter == listed.letter)
+    and (@original.is_empty() or listed.original.is_empty() or @original == listed.original)
+}
+
+// Reads the date that starts at the token `at`. Returns it with the position that follows it.
+pub fn read_date(tokens: [Token], at: Int) -> (Date, Int)? {
+  date = parse_year(key_at(tokens, at)) else return read_undated(tokens, at)
+  second = key_at(tokens, at + 2)
+  match (key_at(tokens, at + 1), parse_year(second)) {
+    ("/", some(reprint)) => (Date { ..reprint, original: date.year }, at + 3)
+    ("-" | "/", _) if second.to_u64() is not none => (Date { year: "{date.year}–{second}" }, at + 3)
+    else => (date, at + 1)
+  }
+}
+
+fn parse_year(key: Str) -> Date? {
+  year = try key.slice(0, 4)
+  letter = key[4..]
+  is_year = year.to_u64() is some(1000..=2199) and (letter.is_empty() or is_letter(letter))
+  if is_year { Date { year, letter } } else { none }
+}
+
+fn read_undated(tokens: [Token], at: Int) -> (Date, Int)? {
+  (year, end) = match (key_at(tokens, at), key_at(tokens, at + 1), key_at(tokens, at + 2)) {
+    ("n", ".", "d") => ("n.d.", if key_at(tokens, at + 3) == "." { at + 4 } else { at + 3 })
+    ("in", "press", _) => ("in press", at + 2)
+    ("forthcoming", _, _) => ("forthcoming", at + 1)
+    else => return none
+  }
+
+  letter = key_at(tokens, end + 1)
+  if key_at(tokens, end) == "-" and is_letter(letter) { return (Date { year, letter }, end + 2) }
+  (Date { year }, end)
+}
+
+pub fn is_letter(key: Str) -> Bool { key.size == 1 and key[0].is_letter() }

@@ -1,0 +1,99 @@
+// Splits text into the words and marks that references and citations are read from.
+import text_search
+import unicode
+
+pub data Token {
+  text: Text,
+  key: Text,  // what's compared: no case or accents, and one spelling for dashes, "and" and "'"
+  is_word: Bool,
+  start: Int,  // byte offsets in the text
+  end: Int,
+}
+
+// A word may have hyphens and apostrophes between its letters, but "'s" is a token of its own. So
+// is every other character that isn't a space.
+pub fn split(text: Str) -> List<Token> {
+  var tokens = List<Token>(), start = 0
+  while text.bytes.decode_char(start) is some((char, size)) {
+    is_word = is_word_char(char)
+    end = if is_word {
+      word_end(text, start)
+    } else if is_possessive(text, start) {
+      start + size + 1
+    } else {
+      start + size
+    }
+
+    if not char.is_space() {
+      written = text[start..end]
+      tokens.push(Token { text: written, key: key_of(written), is_word, start, end })
+    }
+
+    start = end
+  }
+
+  tokens
+}
+
+fn word_end(text: [u8], start: Int) -> Int {
+  var end = start, follows_letter = false
+  while text.decode_char(end) is some((char, size)) {
+    joins_letters = follows_letter
+      and char is '-' | '‐' | '‑' | '\'' | '’'
+      and text.decode_char(end + size) is some((next, _))
+      and unicode.is_letter(next)
+      and not is_possessive(text, end)
+    if not is_word_char(char) and not joins_letters { break }
+    follows_letter = not char.is_digit()
+    end += size
+  }
+
+  end
+}
+
+fn is_word_char(char: Char) -> Bool {
+  char.is_digit()
+    or unicode.is_letter(char)
+    or unicode.category(char) is :nonspacing_mark | :spacing_mark
+}
+
+fn is_possessive(text: [u8], at: Int) -> Bool {
+  text.decode_char(at) is some(('\'' | '’', size))
+    and text.get(at + size) == 's'
+    and not (text.decode_char(at + size + 1) is some((next, _)) and is_word_char(next))
+}
+
+fn key_of(written: Str) -> Text {
+  match written {
+    "&" => "and"
+    "-" | "‐" | "‑" | "–" | "—" | "−" => "-"
+    else => {
+      var key = ""
+      for char in text_search.fold(written).chars {
+        key.push_char(match char {
+          '-' | '‐' | '‑' => ' '  // Lloyd-Jones is also written Lloyd Jones.
+          '’' => '\''
+          else => char
+        })
+      }
+
+      key
+    }
+  }
+}
+
+// Returns the key of the token at `at`, or "" beyond either end, so that a reader can look around.
+pub fn key_at(tokens: [Token], at: Int) -> Str {
+  if 0 <= at < tokens.size { tokens[at].key } else { "" }
+}
+
+// A script that has no capitals counts as capitalized, and so do d'Arcy and al-Farabi.
+pub fn Token.is_capitalized(self) -> Bool {
+  (first, _) = @text.bytes.decode_char(0) else return false
+  if not unicode.is_lower(first) { return unicode.is_letter(first) }
+  for char in @text.chars {
+    if unicode.is_upper(char) { return true }
+  }
+
+  false
+}

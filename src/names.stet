@@ -1,0 +1,83 @@
+// Authors' names, and the rule for when a citation's authors fit a reference's.
+import unicode
+import ./tokens { Token }
+
+// A group's whole name counts as its surname. Both fields are keys, in lower case.
+pub data Name { surname: Text, initials: Text = "" }
+
+// `is_shortened` means that the list ends with "et al." or the like.
+pub data Authors { names: List<Name>, is_shortened: Bool = false }
+
+// Initials only have to agree as far as both names give them.
+pub fn Name.fits(self, other: Name) -> Bool {
+  @surname == other.surname
+    and (@initials.starts_with(other.initials) or other.initials.starts_with(@initials))
+}
+
+pub fn Authors.fits(self, listed: Authors) -> Bool {
+  // A work is never credited to someone else, or to its authors in another order.
+  claim if result {
+    @names.size > 0
+      and listed.names.size > 0
+      and every i in 0..min(@names.size, listed.names.size) {
+        @names[i].surname == listed.names[i].surname
+      }
+  }
+
+  claim if result and not @is_shortened and not listed.is_shortened {
+    @names.size == listed.names.size
+  }
+
+  in_both = min(@names.size, listed.names.size)
+  if in_both == 0 { return false }
+  for i in 0..in_both {
+    if not @names[i].fits(listed.names[i]) { return false }
+  }
+
+  match (@is_shortened, listed.is_shortened) {
+    (false, false) => @names.size == listed.names.size
+    (true, false) => @could_shorten(listed)
+    (false, true) => listed.could_shorten(self)
+    (true, true) => true
+  }
+}
+
+// "Et al." is only used of three or more authors, and stands for at least one of them.
+fn Authors.could_shorten(self, full: Authors) -> Bool { full.names.size > max(@names.size, 2) }
+
+pub fn surname_key(words: [Token]) -> Text {
+  words.filter(word => word.key != ".").map(word => word.key).join(" ")
+}
+
+// Returns whether the word can lead a surname, as "van" does.
+pub fn is_particle(word: Token) -> Bool {
+  word.key is "van" | "von" | "der" | "den" | "de" | "del" | "della" | "di" | "da" | "das" | "dos"
+      | "du" | "la" | "le" | "ten" | "ter" | "zu" | "el" | "bin" | "ibn" | "st"
+    or word.text == "y"
+}
+
+pub fn is_generation(word: Token) -> Bool { word.text is "Jr" | "Sr" | "II" | "III" }
+
+pub fn is_initial(word: Token) -> Bool { word.key.char_count() == 1 and is_initials(word) }
+
+// Returns whether the word could be initials without periods, as in "JA" or "J-P".
+pub fn is_initials(word: Token) -> Bool {
+  word.is_word
+    and word.key.char_count() <= 3
+    and word.text == unicode.upper(word.text)
+    and word.text != unicode.lower(word.text)
+    and not word.text.bytes.any(byte => byte.is_digit())
+}
+
+// Returns the initials of given names, whether they're spelled out or not.
+pub fn initials_of(given: [Token]) -> Text {
+  var initials = ""
+  for word in given {
+    if not word.is_word { continue }
+    for part in word.key.split(' ') {
+      initials.add(if is_initials(word) { part } else { part.first_chars(1) })
+    }
+  }
+
+  initials
+}

@@ -1,0 +1,171 @@
+// Reads the authors and the date of one entry in a reference list.
+import ./dates { Date, read_date }
+import ./names { Authors, Name, initials_of, is_initial, is_initials, is_particle, surname_key }
+import ./tokens { Token, key_at }
+
+// Anything longer that comes before a date is prose, and not a name.
+pub const max_name_tokens = 40
+
+pub data Reference {
+  authors: Authors,
+  date: Date,
+  wording: Text,  // the words after the date, apart from the DOI
+  doi: Text?,
+}
+
+// `previous` has the authors of the entry above, which a row of dashes stands for.
+pub fn parse(text: Str, previous: Authors? = none) -> Reference? {
+  all = tokens.split(text)
+  for at in 1..all.size {
+    (date, end) = read_date(all, at) else continue
+    byline = without_asides(all[..at])
+    is_ditto = key_at(byline, 0) is "-" | "_" and not byline.any(token => token.is_word)
+    authors = try if is_ditto { previous } else { read_authors(byline) }
+    rest = text[all[end - 1].end..]
+    return Reference { authors, date, wording: wording_of(rest), doi: find_doi(rest) }
+  }
+
+  none
+}
+
+// Drops "Jr.", "editors" and anything in brackets, such as "(Eds.)".
+fn without_asides(byline: [Token]) -> List<Token> {
+  var kept = List<Token>(), is_bracketed = false
+  for token in byline {
+    if token.key is "(" | "[" { is_bracketed = true }
+    is_role = token.text is "ed" | "eds" | "editor" | "editors"
+    if not (is_bracketed or is_role or names.is_generation(token)) { kept.push(token) }
+    if token.key is ")" | "]" { is_bracketed = false }
+  }
+
+  kept
+}
+
+fn read_authors(byline: [Token]) -> Authors? {
+  start = try byline.find_where(token => token.is_word and token.text != "The")
+  end = (try byline.find_last_where(token => token.is_word)) + 1
+  is_shortened = key_at(byline, end - 2) == "et" and key_at(byline, end - 1) == "al"
+  named = byline[start..if is_shortened { end - 2 } else { end }]
+  if named.is_empty() { return none }
+  Authors { names: read_people(split_phrases(named)) else [try name_of(named, [])], is_shortened }
+}
+
+// The words between two separators. A name takes one phrase, or two if it's inverted.
+data Phrase { words: List<Token>, follows_comma: Bool }
+
+fn split_phrases(byline: [Token]) -> List<Phrase> {
+  var phrases = List<Phrase>(), phrase = Phrase { words: [], follows_comma: false }
+  for token in byline {
+    if token.key is "," | ";" | "and" {
+      finished = replace(edit phrase, Phrase { words: [], follows_comma: token.key == "," })
+      if not finished.words.is_empty() { phrases.push(finished) }
+    } else if token.is_word {
+      phrase.words.push(token)
+    }
+  }
+
+  if not phrase.words.is_empty() { phrases.push(phrase) }
+  phrases
+}
+
+// Returns none if the phrases aren't all people's names, as in "Food and Drug Administration".
+fn read_people(phrases: [Phrase]) -> List<Name>? {
+  last = try phrases.last()
+  if not phrases.all(phrase => phrase.words.all(word => word.is_capitalized() or is_particle(word)))
+      and not phrases.any(phrase => phrase.follows_comma and is_abbreviated(phrase.words)) {
+    return none
+  }
+
+  has_only_surnames =
+    not last.follows_comma and phrases.all(phrase => surname_start(phrase.words) == 0)
+  var people = List<Name>(), at = 0, spells_out_names = has_only_surnames
+  while at < phrases.size {
+    words = phrases[at].words
+    given = if at + 1 < phrases.size and phrases[at + 1].follows_comma {
+      phrases[at + 1].words[..]
+    } else {
+      []
+    }
+
+    split = surname_start(words)
+    at += 1
+    if not is_abbreviated(given) and name_with_initials(words) is some(name) {
+      people.push(name)
+    } else if has_only_surnames or (spells_out_names and split > 0 and not is_abbreviated(given)) {
+      people.push(try name_of(words[split..], words[..split]))
+    } else if given.is_empty() and not people.is_empty() {
+      people.push(try name_of(words, []))  // A group may follow the people.
+    } else {
+      people.push(try inverted_name(words, given))
+      spells_out_names = spells_out_names or not is_abbreviated(given)
+      at += 1
+    }
+  }
+
+  people
+}
+
+// Returns whether given names are just initials, perhaps with a particle as in "Berg, A. van der".
+fn is_abbreviated(given: [Token]) -> Bool {
+  given.first() is some(first)
+    and is_short(first)
+    and given.all(word => is_short(word) or is_particle(word))
+}
+
+fn is_short(word: Token) -> Bool { is_initials(word) or dates.is_letter(word.key) }
+
+// Returns where the surname starts in a name such as "Anna van der Berg".
+fn surname_start(words: [Token]) -> Int {
+  var start = words.size - 1
+  while start > 0 and is_particle(words[start - 1]) { start -= 1 }
+  start
+}
+
+// Reads "Smith JA" or "J. A. Smith".
+fn name_with_initials(words: [Token]) -> Name? {
+  var start = 0, end = words.size
+  while start < end - 1 and is_initial(words[start]) { start += 1 }
+  if start > 0 { return name_of(words[start..], words[..start]) }
+
+  while end > 1 and is_initials(words[end - 1]) { end -= 1 }
+  if end < words.size { name_of(words[..end], words[end..]) } else { none }
+}
+
+// Reads "Smith, John" or "Berg, A. van der".
+fn inverted_name(surname: [Token], given: [Token]) -> Name? {
+  is_group = surname.count(word => not is_particle(word)) > 2 and not is_abbreviated(given)
+  if given.is_empty() or is_group { return none }
+  var end = given.size
+  while end > 1 and is_particle(given[end - 1]) and not given[end - 1].is_capitalized() { end -= 1 }
+  name_of(given[end..] + surname, given[..end])
+}
+
+fn name_of(surname: [Token], given: [Token]) -> Name? {
+  if surname.size > max_name_tokens { return none }
+  Name { surname: surname_key(surname), initials: initials_of(given) }
+}
+
+fn wording_of(details: Str) -> Text {
+  prose = details.words().filter(word => not is_doi_part(word)).join(" ")
+  tokens.split(prose)
+    .filter(token => token.is_word or token.key == "and")
+    .map(token => token.key)
+    .join(" ")
+}
+
+fn is_doi_part(word: Str) -> Bool {
+  doi_in(word) is not none or word.equals_no_case_ascii("doi:")
+}
+
+fn find_doi(details: Str) -> Text? { details.words().filter_map(word => doi_in(word)).first() }
+
+fn doi_in(word: Str) -> Text? {
+  link = word.lower_ascii()
+  (before, after) = link.cut_text("10.")
+  (registrant, item) = (try after).cut('/')
+  if not (before.is_empty() or before.contains("doi")) or registrant.to_u64() is none {
+    return none
+  }
+
+  "10.{registrant}/{(try item).trim_suffix(".")}"
+}

@@ -52,3 +52,24 @@ test "a shutdown tells a client that its paper wasn't finished" with scenarios {
     expect receive("a") == "ERROR the server is shutting down\n"
   })
 }
+
+test "references that aren't cited come back as queries, and duplicates as merged" with scenarios {
+  with_server(() => {
+    expect send("a", "REF Lee, K. (2019). Bees.\nREF\nREF Lee K. 2019. Bees\nREF Ants\nEND\n")
+      == """
+        QUERY uncited entry 1: Lee, K. (2019). Bees.
+        MERGED entry 2 into entry 1: Lee K. 2019. Bees
+        QUERY unreadable entry 3: Ants
+        DONE
+
+        """
+  })
+}
+
+test "a reference can't follow the text, since it could change what a citation fits"
+    with scenarios {
+  with_server(() => {
+    expect send("a", "TEXT\nREF Lee (2019). Bees.\n")
+      == "TEXT\nERROR every REF has to come before the first TEXT\n"
+  })
+}

@@ -1,14 +1,16 @@
 // The lines that a client and the server exchange.
+import ./paper { Report }
 
-pub type Command = text(Text) | end
+pub type Command = reference(Text) | text(Text) | end
 
-pub type BadCommand = not_utf8 | unknown
+pub type BadCommand = not_utf8 | unknown | late_reference
 
 pub BadCommand is Shown {
   fn text(self) -> Text {
     match self {
       :not_utf8 => "a line isn't UTF-8"
       :unknown => "expected REF, TEXT or END"
+      :late_reference => "every REF has to come before the first TEXT"
     }
   }
 }
@@ -16,6 +18,7 @@ pub BadCommand is Shown {
 pub fn parse_command(line: [u8]) -> Command {
   text = line.utf8() else fail BadCommand.not_utf8
   match text.cut(' ') {
+    ("REF", rest) => :reference((rest else "").trim())
     ("TEXT", rest) => :text(rest else "")
     ("END", none) => :end
     else => fail BadCommand.unknown
@@ -31,4 +34,21 @@ pub fn text_replies(text: Str) -> Text {
   }
 
   replies
+}
+
+// Returns the replies to END. Clients count entries from 1.
+pub fn report_replies(report: Report) -> Text {
+  var replies = ""
+  for omitted in report.omitted {
+    entry = "entry {omitted.entry + 1}"
+    heading = match omitted.reason {
+      :merged(work) => "MERGED {entry} into entry {work.entry + 1}"
+      :uncited => "QUERY uncited {entry}"
+      :unreadable => "QUERY unreadable {entry}"
+    }
+
+    replies.add("{heading}: {omitted.text}\n")
+  }
+
+  replies + "DONE\n"
 }

@@ -13,6 +13,17 @@ pub data Reference {
   doi: Text?,
 }
 
+// Returns whether two entries of the same year have different authors or different DOIs.
+pub fn Reference.contradicts(self, other: Reference) -> Bool {
+  not @authors.fits(other.authors)
+    or (@doi is not none and other.doi is not none and @doi != other.doi)
+}
+
+pub fn Reference.repeats(self, other: Reference) -> Bool {
+  (@doi is not none and @doi == other.doi)
+    or (not @wording.is_empty() and @wording == other.wording)
+}
+
 // `previous` has the authors of the entry above, which a row of dashes stands for.
 pub fn parse(text: Str, previous: Authors? = none) -> Reference? {
   all = tokens.split(text)

@@ -2,7 +2,9 @@
 import net
 import tasks
 import server/listener
-import ./protocol { BadCommand }
+import ./catalog { Catalog }
+import ./paper { Paper }
+import ./protocol { BadCommand, Command }
 import ./quotas { OverQuota, max_line_size, max_paper_size }
 
 const reply_batch_size = 32 << 10
@@ -14,42 +16,54 @@ pub const options: listener.Options = listener.Options {
   limits: tasks.Limits { cpu: :per_slice(10s), memory: 256 << 20 },
 }
 
+type Session { received_size: Int = 0, unsent: Text = "" }
+
 pub fn handle_connection(edit connection: listener.Connection) {
-  var replies = ""
-  convert_paper(edit connection, edit replies) catch e {
+  var session = Session {}
+  session.convert_paper(edit connection) catch e {
     match e {
-      BadCommand(reason) => replies.add("ERROR {reason}\n")
-      OverQuota(reason) => replies.add("ERROR {reason}\n")
+      BadCommand(reason) => session.unsent.add("ERROR {reason}\n")
+      OverQuota(reason) => session.unsent.add("ERROR {reason}\n")
       listener.EndReason(reason) => fail reason
     }
   }
 
-  send(edit connection, edit replies)
+  session.flush(edit connection)
 }
 
-// Reads commands up to END. The replies that haven't been sent yet are left in `replies`.
-fn convert_paper(edit connection: listener.Connection, edit replies: Text) {
-  var paper_size = 0
-  loop {
-    if replies.size >= reply_batch_size or not connection.buffered().has('\n') {
-      send(edit connection, edit replies)
-    }
-
-    line = connection.read_line(max_line_size) catch :too_long { fail OverQuota.line }
-    paper_size += line.size + if connection.had_crlf { 2 } else { 1 }
-    if paper_size > max_paper_size { fail OverQuota.paper }
-
-    match protocol.parse_command(line) {
-      :text(text) => replies.add(protocol.text_replies("{text}\n"))
-      :end => return replies.add("DONE\n")
-    }
+fn Session.convert_paper(edit self, edit connection: listener.Connection) {
+  var references = Catalog(), command = @read_command(edit connection)
+  while command is :reference(text) {
+    if not text.is_empty() { references.add(text) }
+    command = @read_command(edit connection)
   }
+
+  var manuscript = Paper(references)
+  while command is :text(line) {
+    @unsent.add(protocol.text_replies("{line}\n"))
+    command = @read_command(edit connection)
+  }
+
+  if command is :reference(_) { fail BadCommand.late_reference }
+  @unsent.add(protocol.report_replies(manuscript.report()))
+}
+
+// Replies are batched, but never held back while the server waits for the client.
+fn Session.read_command(edit self, edit connection: listener.Connection) -> Command {
+  if @unsent.size >= reply_batch_size or not connection.buffered().has('\n') {
+    @flush(edit connection)
+  }
+
+  line = connection.read_line(max_line_size) catch :too_long { fail OverQuota.line }
+  @received_size += line.size + if connection.had_crlf { 2 } else { 1 }
+  if @received_size > max_paper_size { fail OverQuota.paper }
+  protocol.parse_command(line)
 }
 
 // A client may send its whole paper before it reads anything, so this reads while it waits.
-fn send(edit connection: listener.Connection, edit replies: Text) {
-  if not replies.is_empty() { connection.send_while_reading(replies, max_paper_size) }
-  replies.clear()
+fn Session.flush(edit self, edit connection: listener.Connection) {
+  if not @unsent.is_empty() { connection.send_while_reading(@unsent, max_paper_size) }
+  @unsent.clear()
   connection.mark_idle()
 }
 

@@ -1,0 +1,57 @@
+fn catalog_of(texts: [Str]) -> Catalog {
+  var catalog = Catalog()
+  for text in texts { catalog.add(text) }
+  catalog
+}
+
+fn works(texts: [Str]) -> List<Int> { catalog_of(texts).entries.map(entry => entry.work.entry) }
+
+test "one work in two styles, or under two letters, is merged" {
+  expect works([
+    "Müller, J., & Lee, K. (2019a). Bees & wasps. Apis, 3, 1–9.",
+    "Muller JA, Lee K. 2019b. Bees and Wasps. Apis 3:1-9",
+  ]) == [0, 0]
+}
+
+test "a shared DOI merges entries that are worded differently" {
+  expect works([
+    "Lee, K. (2019). Bees. J. Apic. doi:10.1/a",
+    "Lee, K. (2019). Bees. Journal of Apiculture. https://doi.org/10.1/A",
+    "Lee, K. (2019). Bees. Journal of Apiculture.",
+  ]) == [0, 0, 0]
+}
+
+test "different works stay apart" {
+  other = each(
+    "Lee, K. (2019). Bees. Part 2.",
+    "Lee, K. (2020). Bees. Part 1.",
+    "Lee, M. (2019). Bees. Part 1.",
+    "Lee, K., & Wu, A. (2019). Bees. Part 1.",
+  )
+  expect works(["Lee, K. (2019). Bees. Part 1.", other]) == [0, 1]
+}
+
+expect works(["Lee, K. (2019a).", "Lee, K. (2019b)."]) == [0, 1]
+
+test "a vague entry doesn't join two different works" {
+  expect works(["Lee (2019). Reply.", "Lee, K. (2019). Reply.", "Lee, M. (2019). Reply."])
+    == [0, 0, 2]
+  expect works(["Lee (2019). Reply.", "Lee (2019). Reply. 10.1/a", "Lee (2019). Reply. 10.1/b"])
+    == [0, 0, 2]
+}
+
+test "a citation finds a merged work once, by either letter" {
+  catalog = catalog_of(["Lee (2019a). Bees.", "Lee (2019b). Ants.", "Lee (2019c). Bees."])
+  lee = Authors { names: [names.Name { surname: "lee" }] }
+  expect catalog.find(lee, Date { year: "2019" }) == [Work { entry: 0 }, Work { entry: 1 }]
+  expect catalog.find(lee, Date { year: "2019", letter: "c" }) == [Work { entry: 0 }]
+  expect catalog.find(lee, Date { year: "2020" }).is_empty()
+}
+
+test "the list has quotas" {
+  var catalog = Catalog()
+  for i in 0..500 { catalog.add("Lee (2019). Part {i}.") }
+  expect catalog.add("Lee (2019). More.") fails OverQuota.namesakes
+  for _ in 500..10_000 { catalog.add("x") }
+  expect catalog.add("x") fails OverQuota.references
+}

@@ -1,8 +1,4 @@
-fn catalog_of(texts: [Str]) -> Catalog {
-  var catalog = Catalog()
-  for text in texts { catalog.add(text) }
-  catalog
-}
+import ./helpers { catalog_of }
 
 fn works(texts: [Str]) -> List<Int> { catalog_of(texts).entries.map(entry => entry.work.entry) }
 

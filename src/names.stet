@@ -2,8 +2,9 @@
 import unicode
 import ./tokens { Token }
 
-// A group's whole name counts as its surname. Both fields are keys, in lower case.
-pub data Name { surname: Text, initials: Text = "" }
+// A group's whole name counts as its surname. `surname` and `initials` are keys, and
+// `is_lower_case` marks an author who is listed without capitals, such as bell hooks.
+pub data Name { surname: Text, initials: Text = "", is_lower_case: Bool = false }
 
 // `is_shortened` means that the list ends with "et al." or the like.
 pub data Authors { names: List<Name>, is_shortened: Bool = false }

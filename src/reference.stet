@@ -54,12 +54,14 @@ fn without_asides(byline: [Token]) -> List<Token> {
 
 fn read_authors(byline: [Token]) -> Authors? {
   start = try byline.find_where(token => token.is_word and token.text != "The")
-  end = (try byline.find_last_where(token => token.is_word)) + 1
+  end = (try byline.find_last_where(is_name_part)) + 1
   is_shortened = key_at(byline, end - 2) == "et" and key_at(byline, end - 1) == "al"
   named = byline[start..if is_shortened { end - 2 } else { end }]
   if named.is_empty() { return none }
   Authors { names: read_people(split_phrases(named)) else [try name_of(named, [])], is_shortened }
 }
+
+fn is_name_part(token: Token) -> Bool { token.is_word or token.key == "'s" }
 
 // The words between two separators. A name takes one phrase, or two if it's inverted.
 data Phrase { words: List<Token>, follows_comma: Bool }
@@ -70,7 +72,7 @@ fn split_phrases(byline: [Token]) -> List<Phrase> {
     if token.key is "," | ";" | "and" {
       finished = replace(edit phrase, Phrase { words: [], follows_comma: token.key == "," })
       if not finished.words.is_empty() { phrases.push(finished) }
-    } else if token.is_word {
+    } else if is_name_part(token) {
       phrase.words.push(token)
     }
   }
@@ -153,7 +155,8 @@ fn inverted_name(surname: [Token], given: [Token]) -> Name? {
 
 fn name_of(surname: [Token], given: [Token]) -> Name? {
   if surname.size > max_name_tokens { return none }
-  Name { surname: surname_key(surname), initials: initials_of(given) }
+  is_lower_case = not surname.any(word => word.is_capitalized())
+  Name { surname: surname_key(surname), initials: initials_of(given), is_lower_case }
 }
 
 fn wording_of(details: Str) -> Text {

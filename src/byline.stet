@@ -1,0 +1,172 @@
+// Reads a citation's authors. Nothing marks where they start, so they're read backward from the
+// date.
+import unicode
+import ./names { Authors, Name, initials_of, is_initial, is_particle, surname_key }
+import ./roster { Roster }
+import ./tokens { Token, key_at }
+
+// "(Smith, 2019)" is parenthetical, and "Smith (2019)" is narrative.
+pub type Style = parenthetical | narrative
+
+pub data Byline { authors: Authors, start: Int }
+
+data WrittenName { name: Name, start: Int, is_listed: Bool }
+
+// Returns the authors that `tokens` end with.
+pub fn read_byline(tokens: [Token], style: Style, roster: Roster) -> Byline? {
+  var end = tokens.size
+  if key_at(tokens, end - 1) is "'s" | "'" and roster.surname_start(tokens) is none { end -= 1 }
+  others = others_start(tokens[..end])
+  is_shortened = others is not none
+
+  var first = try read_name(tokens[..others else end], style, roster)
+  var found: List<Name> = [first.name], is_list = is_shortened, needs_third = false
+  loop {
+    has_and = found.size == 1 and not is_shortened and key_at(tokens, first.start - 1) == "and"
+    end = if has_and { first.start - 1 } else { first.start }
+    has_comma = key_at(tokens, end - 1) == ","
+    if not has_and and not has_comma { break }
+    if has_comma { end -= 1 }
+    earlier = read_name(tokens[..end], style, roster) else break
+
+    // A comma may just end a phrase, as in "In Canada, Smith et al." or "(PCR, Smith et al.".
+    could_be_prose = not earlier.is_listed and (style is :narrative or is_acronym(tokens[end - 1]))
+    if has_and and has_comma {
+      // "A, and B" is two clauses, unless it ends a longer list.
+      needs_third = key_at(tokens, earlier.start - 1) == ","
+      if could_be_prose and not needs_third { break }
+    } else if not has_and {
+      is_author = if is_list {
+        needs_third or not could_be_prose or not first.is_listed
+      } else {
+        style is :parenthetical and earlier.is_listed
+      }
+
+      if not is_author { break }
+      needs_third = false
+    }
+
+    found.push(earlier.name)
+    first = earlier
+    is_list = is_list or has_and
+  }
+
+  Byline { authors: Authors { names: found.reversed(), is_shortened }, start: first.start }
+}
+
+// Returns where a closing "et al." or "and colleagues" starts.
+fn others_start(tokens: [Token]) -> Int? {
+  last = before(tokens, tokens.size, ".") - 1
+  var start = before(tokens, last, ".") - 1
+  if key_at(tokens, start) is "his" | "her" | "their" { start -= 1 }
+  is_others = match key_at(tokens, start) {
+    "et" => key_at(tokens, last) == "al"
+    "and" => means_others(key_at(tokens, last))
+    else => false
+  }
+
+  if is_others { before(tokens, start, ",") } else { none }
+}
+
+fn means_others(key: Str) -> Bool { key is "others" | "colleagues" | "coworkers" | "co workers" }
+
+// Steps back from `end` over the token `key`, if it's there.
+fn before(tokens: [Token], end: Int, key: Str) -> Int {
+  if key_at(tokens, end - 1) == key { end - 1 } else { end }
+}
+
+// Returns the name that `all` ends with.
+fn read_name(all: [Token], style: Style, roster: Roster) -> WrittenName? {
+  suffix = before(all, all.size, ".") - 1
+  tokens = if suffix > 0 and names.is_generation(all[suffix]) {
+    all[..before(all, suffix, ",")]
+  } else {
+    all
+  }
+
+  last = try tokens.last()
+  listed_start = roster.surname_start(tokens)
+  if listed_start is none {
+    if read_inverted_name(tokens, roster) is some(inverted) { return inverted }
+    if not looks_like_name(last) { return none }
+  }
+
+  var start = listed_start else (tokens.size - 1)
+  while start > 0 and is_particle(tokens[start - 1]) { start -= 1 }
+  surname = surname_key(tokens[start..])
+  given = tokens[given_start(tokens[..start])..start]
+  initials = match style {
+    :parenthetical => initials_of(given)
+    :narrative => initials_in_sentence(given, surname, roster)
+  }
+
+  WrittenName {
+    name: Name { surname, initials },
+    start: start - given.size,
+    is_listed: listed_start == start,
+  }
+}
+
+// Reads a listed surname that's followed by initials, as in "Smith JA" or "Smith, J. A.".
+fn read_inverted_name(tokens: [Token], roster: Roster) -> WrittenName? {
+  var split = tokens.size
+  loop {
+    word = before(tokens, split, ".") - 1
+    if word < 0 or not names.is_initials(tokens[word]) { break }
+    split = word
+  }
+
+  if split == tokens.size { return none }
+  end = before(tokens, split, ",")
+  start = try roster.surname_start(tokens[..end])
+  name = Name { surname: surname_key(tokens[start..end]), initials: initials_of(tokens[split..]) }
+  WrittenName { name, start, is_listed: true }
+}
+
+// Returns the start of the initials and capitalized words that `tokens` end with.
+fn given_start(tokens: [Token]) -> Int {
+  var start = tokens.size
+  while start > 0 {
+    period = before(tokens, start, "-") - 1
+    if period > 0 and tokens[period].key == "." and is_initial(tokens[period - 1]) {
+      start = period - 1
+    } else if looks_like_name(tokens[start - 1]) {
+      start -= 1
+    } else {
+      break
+    }
+  }
+
+  start
+}
+
+// In a sentence, a capitalized word before a surname may be "Later" as easily as "Laura". So it
+// only counts if it leads a middle initial, and the list has someone whom it would fit.
+fn initials_in_sentence(given: [Token], surname: Str, roster: Roster) -> Text {
+  initial = (given.find_where(token => token.key == ".") else return "") - 1
+  if initial > 0 {
+    initials = initials_of(given[initial - 1..])
+    if roster.has_first_initial(Name { surname, initials }) { return initials }
+  }
+
+  initials_of(given[initial..])
+}
+
+// Words that often come before a citation, and have a capital only because they start a sentence.
+const openers: Set<Text> = Set.of(
+  """
+    a after also although and as at because before both but by cf compare during finally first
+    following for from furthermore here however in indeed like moreover of on only per recently
+    second see similarly since the then therefore thus unlike until when whereas while with yet
+    conclusion conclusions discussion introduction methods results
+    """.words()
+    .map(word => copy word)
+)
+
+fn looks_like_name(token: Token) -> Bool {
+  token.is_capitalized()
+    and not openers.has(token.key)
+    and not token.key.bytes.any(byte => byte.is_digit())
+}
+
+fn is_acronym(token: Token) -> Bool { token.text == unicode.upper(token.text) }

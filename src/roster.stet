@@ -1,0 +1,57 @@
+// The authors in a reference list, which tell a name from the prose around it.
+import ./catalog { Entry }
+import ./names { Name }
+import ./tokens { Token }
+
+pub type Roster {
+  surnames: Set<Text> = Set(),
+  lower_case_surnames: Set<Text> = Set(),
+  first_initials: Set<(Text, Text)> = Set(),
+  words: Set<Text> = Set(),
+  most_words: Int = 0,
+}
+
+pub fn Roster.new(entries: [Entry]) -> Roster {
+  var roster = Roster {}
+  for entry in entries {
+    listed = entry.reference else continue
+    for name in listed.authors.names { roster.add(name) }
+  }
+
+  roster
+}
+
+fn Roster.add(edit self, name: Name) {
+  @surnames.add(name.surname)
+  if name.is_lower_case { @lower_case_surnames.add(name.surname) }
+  @first_initials.add((name.surname, name.initials.first_chars(1)))
+  for word in name.surname.split(' ') { @words.add(word) }
+  @most_words = max(@most_words, name.surname.count(" ") + 1)
+}
+
+// Returns whether the token is part of anyone's surname.
+pub fn Roster.has_word(self, token: Token) -> Bool {
+  token.key.split(' ').all(word => @words.has(word))
+}
+
+pub fn Roster.has_first_initial(self, name: Name) -> Bool {
+  @first_initials.has((name.surname, name.initials.first_chars(1)))
+}
+
+// Returns the start of the longest listed surname that `tokens` end with.
+pub fn Roster.surname_start(self, tokens: [Token]) -> Int? {
+  var found: Int? = none, key = "", has_capital = false
+
+  // Each word may be followed by a period, as in "St. John".
+  for at in reverse max(tokens.size - 2 * @most_words, 0)..tokens.size {
+    token = tokens[at]
+    if token.key == "." { continue }
+    if not @has_word(token) { break }
+
+    key = if key.is_empty() { token.key } else { "{token.key} {key}" }
+    has_capital = has_capital or token.is_capitalized()
+    if (has_capital and @surnames.has(key)) or @lower_case_surnames.has(key) { found = at }
+  }
+
+  found
+}

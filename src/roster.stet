@@ -34,6 +34,8 @@ pub fn Roster.has_word(self, token: Token) -> Bool {
   token.key.split(' ').all(word => @words.has(word))
 }
 
+pub fn Roster.has_surname(self, name: Name) -> Bool { @surnames.has(name.surname) }
+
 pub fn Roster.has_first_initial(self, name: Name) -> Bool {
   @first_initials.has((name.surname, name.initials.first_chars(1)))
 }

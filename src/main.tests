@@ -1,4 +1,5 @@
 // These tests run the real main on a simulated network and clock.
+import tasks
 import server/scenarios { checkpoint, send_sigterm, wait, write_bytes }
 
 fn with_server(scenario: fn()) {
@@ -71,5 +72,34 @@ test "a reference can't follow the text, since it could change what a citation f
   with_server(() => {
     expect send("a", "TEXT\nREF Lee (2019). Bees.\n")
       == "TEXT\nERROR every REF has to come before the first TEXT\n"
+  })
+}
+
+test "the list and the queries follow the converted text" with scenarios {
+  with_server(() => {
+    expect send("a", "REF Lee (2019). Bees.\nREF Lee (2019). Ants.\nREF Wu (2020). Moths.\n") == ""
+    expect send("a", "TEXT Wu (2020) agrees.\n") == "TEXT Wu [1] agrees.\n"
+    expect send("a", "TEXT (Lee, 2019; Ho, 2001; Wu, 2020) (1999)\nEND\n") == """
+      TEXT (Lee, 2019; Ho, 2001; [1]) (1999)
+      REF 1 Wu (2020). Moths.
+      QUERY ambiguous line 2 entries 1,2: Lee, 2019
+      QUERY missing line 2: Ho, 2001
+      QUERY authorless line 2: 1999
+      QUERY uncited entry 1: Lee (2019). Bees.
+      QUERY uncited entry 2: Lee (2019). Ants.
+      DONE
+
+      """
+  })
+}
+
+test "papers that are sent at the same time each have their own numbers" with scenarios {
+  with_server(() => {
+    replies = simulate(only: [], () => tasks.map(["Lee", "Wu"], name => {
+      _ = send(name, "REF Lee (2019). Bees.\nREF Wu (2019). Ants.\nTEXT ({name}, 2019)\n")
+      send(name, "TEXT (Lee, 2019)\n")
+    }))
+
+    expect replies == ["TEXT [1]\n", "TEXT [2]\n"]
   })
 }

@@ -1,20 +1,157 @@
 // One paper on its way through the server: references and text go in, and a report comes out.
 import ./catalog { Catalog, Work }
+import ./citations { Citation, Mention }
+import ./dates { Date }
+import ./marker { Numbered }
+import ./names { Authors }
+import ./numbering { Numbering }
+import ./quotas { OverQuota, max_queries, max_quoted_size }
+import ./rewrite { Replacement }
+import ./roster { Roster }
+import ./tokens { Token, key_at }
 
-// What the editorial office is told about an entry that isn't in the numbered list.
+// Why a citation was left as written.
+pub type Doubt = missing | authorless | ambiguous(List<Work>)
+
+pub data Query { line: Int, citation: Text, doubt: Doubt }
+
+// Why an entry isn't in the numbered list.
 pub type Omission = merged(into: Work) | uncited | unreadable
 
 pub data OmittedEntry { entry: Size, text: Text, reason: Omission }
 
-pub data Report { omitted: List<OmittedEntry> }
+// `references` are in the order of their numbers.
+pub data Report { references: List<Text>, queries: List<Query>, omitted: List<OmittedEntry> }
 
-pub type Paper { catalog: Catalog }
+pub type Paper {
+  catalog: Catalog,
+  roster: Roster,
+  numbering: Numbering,
+  queries: List<Query> = [],
+  quoted_size: Int = 0,
+  lines_done: Int = 0,
+}
 
-pub fn Paper.new(take catalog: Catalog) -> Paper { Paper { catalog } }
+pub fn Paper.new(take catalog: Catalog) -> Paper {
+  claim result.numbering.order.is_empty()
+
+  Paper { roster: Roster(catalog.entries), catalog, numbering: Numbering() }
+}
+
+// Converts the next passage, which mustn't start or end inside a citation.
+pub fn Paper.convert(edit self, passage: Str) -> Text {
+  // No text changes a number that has been given out.
+  claim @numbering.order.starts_with(old @numbering.order)
+
+  words = tokens.split(passage)
+  var replacements = List<Replacement>()
+  for citation in citations.find(words, @roster) {
+    replacements.append(@convert_citation(passage, words, citation))
+  }
+
+  @lines_done += passage.count("\n")
+  rewrite.apply(passage, words, replacements)
+}
+
+// Numbers or queries each of a citation's dates.
+fn Paper.convert_citation(
+  edit self,
+  passage: Str,
+  words: [Token],
+  citation: Citation,
+) -> List<Replacement> {
+  claim @numbering.order.starts_with(old @numbering.order)
+  claim if succeeds {
+    result.size + @queries.size == citation.mentions.size + old @queries.size
+  }
+
+  var replacements = List<Replacement>()
+  for mention in citation.mentions {
+    match @resolve(citation.authors, mention.date) {
+      :numbered(number) => replacements.push(Replacement {
+        start: mention.start,
+        end: mention.end,
+        works: [Numbered { number }],
+        is_narrative: citation.style is :narrative,
+      })
+      :doubtful(doubt) => {
+        line = @lines_done + words[citation.start].line
+        @add_query(Query { line, citation: quote(passage, words, citation, mention), doubt })
+      }
+    }
+  }
+
+  // The authors stay while any of their dates does.
+  if replacements.size == citation.mentions.size and not authors_are_prose(words, citation) {
+    replacements[0].start = citation.start
+  }
+
+  replacements
+}
+
+type Resolution = numbered(Size) | doubtful(Doubt)
+
+spec fn fits_only(catalog: Catalog, authors: Authors, date: Date, work: Work) -> Bool {
+  (any entry in catalog.entries { entry.fits(authors, date) }) and every entry in catalog.entries {
+    if entry.fits(authors, date) { entry.work == work }
+  }
+}
+
+fn Paper.resolve(edit self, authors: Authors, date: Date) -> Resolution {
+  // A number leads to the only work that the citation fits.
+  claim if result is :numbered(number) {
+    1 <= number <= @numbering.order.size
+      and fits_only(@catalog, authors, date, @numbering.order[number - 1])
+  }
+
+  // Nothing else is queried, and a query uses up no number.
+  claim if result is :doubtful(_) {
+    @numbering.order == old @numbering.order
+      and every work: Work { not fits_only(@catalog, authors, date, work) }
+  }
+
+  claim @numbering.order.starts_with(old @numbering.order)
+
+  works = @catalog.find(authors, date)
+  match works {
+    [] => :doubtful(if authors.names.is_empty() { :authorless } else { :missing })
+    [work] => :numbered(@numbering.mention(work))
+    else => :doubtful(:ambiguous(works))
+  }
+}
+
+// Returns whether the sentence needs the names, as in "Smith (2019)" or "(Smith's 2019 study)".
+fn authors_are_prose(words: [Token], citation: Citation) -> Bool {
+  citation.style is :narrative
+    or key_at(words, citation.authors_end - 1) is "'s" | "'"
+    or key_at(words, citation.start - 1) == "the"
+}
+
+fn quote(passage: Str, words: [Token], citation: Citation, mention: Mention) -> Text {
+  authors = tokens.source(passage, words[citation.start..citation.authors_end])
+  if authors.is_empty() { "{mention.date}" } else { "{authors}, {mention.date}" }
+}
+
+fn Paper.add_query(edit self, take query: Query) {
+  @quoted_size += query.citation.size
+  if @queries.size >= max_queries or @quoted_size > max_quoted_size { fail OverQuota.queries }
+  @queries.push(query)
+}
 
 pub fn Paper.report(self) -> Report {
+  claim result.references.size == @numbering.order.size
+  claim every i in 0..@numbering.order.size {
+    @catalog.entries.get(@numbering.order[i].entry)?.text == result.references[i]
+  }
+
+  // No entry vanishes.
+  claim every entry in 0..@catalog.entries.size {
+    @numbering.order.has(Work { entry }) or any omitted in result.omitted { omitted.entry == entry }
+  }
+
   var omitted = List<OmittedEntry>()
   for at, entry in @catalog.entries {
+    if @numbering.has(Work { entry: at }) { continue }
     reason: Omission = if entry.reference is none {
       :unreadable
     } else if entry.work.entry != at {
@@ -26,5 +163,6 @@ pub fn Paper.report(self) -> Report {
     omitted.push(OmittedEntry { entry: at, text: entry.text, reason })
   }
 
-  Report { omitted }
+  references = @numbering.order.map(work => @catalog.entries[work.entry].text)
+  Report { references, queries: @queries, omitted }
 }

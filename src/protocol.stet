@@ -39,6 +39,21 @@ pub fn text_replies(text: Str) -> Text {
 // Returns the replies to END. Clients count entries from 1.
 pub fn report_replies(report: Report) -> Text {
   var replies = ""
+  for at, text in report.references { replies.add("REF {at + 1} {text}\n") }
+
+  for query in report.queries {
+    heading = match query.doubt {
+      :missing => "missing line {query.line}"
+      :authorless => "authorless line {query.line}"
+      :ambiguous(works) => {
+        entries = works.map(work => "{work.entry + 1}").join(",")
+        "ambiguous line {query.line} entries {entries}"
+      }
+    }
+
+    replies.add("QUERY {heading}: {query.citation}\n")
+  }
+
   for omitted in report.omitted {
     entry = "entry {omitted.entry + 1}"
     heading = match omitted.reason {

@@ -3,9 +3,11 @@
 pub const max_line_size = 64 << 10
 pub const max_paper_size = 8 << 20
 pub const max_references = 10_000
-pub const max_namesakes = 500  // references that share a first author and a year
+pub const max_namesakes = 500        // references that share a first author and a year
+pub const max_queries = 10_000       // about citations
+pub const max_quoted_size = 4 << 20  // of the citations in those queries
 
-pub type OverQuota = line | paper | references | namesakes
+pub type OverQuota = line | paper | references | namesakes | queries
 
 pub OverQuota is Shown {
   fn text(self) -> Text {
@@ -14,6 +16,7 @@ pub OverQuota is Shown {
       :paper => "the paper is over {max_paper_size} bytes"
       :references => "the list has over {max_references} references"
       :namesakes => "over {max_namesakes} references share a first author and a year"
+      :queries => "too many citations need a query"
     }
   }
 }

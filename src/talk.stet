@@ -40,7 +40,7 @@ fn Session.convert_paper(edit self, edit connection: listener.Connection) {
 
   var manuscript = Paper(references)
   while command is :text(line) {
-    @unsent.add(protocol.text_replies("{line}\n"))
+    @unsent.add(protocol.text_replies(manuscript.convert("{line}\n")))
     command = @read_command(edit connection)
   }
 

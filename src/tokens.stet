@@ -8,12 +8,13 @@ pub data Token {
   is_word: Bool,
   start: Int,  // byte offsets in the text
   end: Int,
+  line: Int,  // counted from 1
 }
 
 // A word may have hyphens and apostrophes between its letters, but "'s" is a token of its own. So
 // is every other character that isn't a space.
 pub fn split(text: Str) -> List<Token> {
-  var tokens = List<Token>(), start = 0
+  var tokens = List<Token>(), start = 0, line = 1
   while text.bytes.decode_char(start) is some((char, size)) {
     is_word = is_word_char(char)
     end = if is_word {
@@ -26,9 +27,10 @@ pub fn split(text: Str) -> List<Token> {
 
     if not char.is_space() {
       written = text[start..end]
-      tokens.push(Token { text: written, key: key_of(written), is_word, start, end })
+      tokens.push(Token { text: written, key: key_of(written), is_word, start, end, line })
     }
 
+    if char == '\n' { line += 1 }
     start = end
   }
 
@@ -85,6 +87,12 @@ fn key_of(written: Str) -> Text {
 // Returns the key of the token at `at`, or "" beyond either end, so that a reader can look around.
 pub fn key_at(tokens: [Token], at: Int) -> Str {
   if 0 <= at < tokens.size { tokens[at].key } else { "" }
+}
+
+// Returns the part of `text` that `tokens` came from, on one line.
+pub fn source(text: Str, tokens: [Token]) -> Text {
+  last = tokens.last() else return ""
+  text[tokens[0].start..last.end].words().list().join(" ")
 }
 
 // A script that has no capitals counts as capitalized, and so do d'Arcy and al-Farabi.

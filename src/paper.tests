@@ -1,0 +1,73 @@
+import ./helpers { catalog_of }
+
+fn sample() -> Paper {
+  Paper(catalog_of([
+    "Adams, B. (2018). Ants.",
+    "Adams, B. (2019). Bees.",
+    "Lee, K. (2020a). Moths.",
+    "Lee, K. (2020b). Flies.",
+    "Smith, J., Jones, K., & Wu, L. (2019). Wasps.",
+    "Smith, J., Park, M., & Wu, L. (2019). Gnats.",
+    "Wu, L., Park, M., & Lee, K. (2021). Ticks.",
+    "Adams B. 2018. Ants.",
+  ]))
+}
+
+fn converted(passage: Str) -> Text {
+  var paper = sample()
+  paper.convert(passage)
+}
+
+test "citations become numbers" {
+  (before, after) = each(
+    ("Bees dance (Adams, 2019).", "Bees dance [1]."),
+    ("Wu et al.'s (2021) ticks (Wu, Park, & Lee 2021)", "Wu et al.'s [1] ticks [1]"),
+    ("(Adams, 2018, 2019; Lee, 2020a, b) (Lee 2020b, Adams 2018)", "[1–4] [1, 4]"),
+    ("(see Adams, 2018; Lee, 2020a, for a review)", "(see [1–2], for a review)"),
+    ("(compare Adams, 2018 and Lee, 2020a)", "(compare [1] and [2])"),
+    ("Adams (2018; but see Lee, 2020a)", "Adams [1] (but see [2])"),
+    ("(as Adams [2018] says) [Adams, 2019]", "(as Adams [1] says) [2]"),
+    ("(unlike Adams's 2018 study)", "(unlike Adams's [1] study)"),
+  )
+  expect converted(before) == after
+}
+
+test "a citation that fits two works or none stays as written, and takes no number" {
+  (before, after) = each(
+    ("(Lee,  2020) (Adams, 2018)", "(Lee,  2020) [1]"),
+    (
+      "Smith et al. (2019), Smith, Park, et al. (2019)",
+      "Smith et al. (2019), Smith, Park, et al. [1]",
+    ),
+    ("(Adams, 2018; Lee, 2020; Adams, 2019)", "([1]; Lee, 2020; [2])"),
+    ("Brown and Adams (2018)", "Brown and Adams (2018)"),
+    ("(Adams, 2017, 2018)", "(Adams, 2017, [1])"),
+    ("Adams (2018, 2022)", "Adams [1] (2022)"),
+  )
+  expect converted(before) == after
+}
+
+test "the report follows first mention, and queries give their lines" {
+  var paper = sample()
+  _ = paper.convert("(Adams, 2019)\n(Lee, 2020)\n")
+  _ = paper.convert("(Adams, 2018, 2019)\nso Brown &  Wu (2001) and others say (1999)\n")
+  report = paper.report()
+  expect report.references == ["Adams, B. (2019). Bees.", "Adams, B. (2018). Ants."]
+  expect report.queries == [
+    Query {
+      line: 2,
+      citation: "Lee, 2020",
+      doubt: :ambiguous([Work { entry: 2 }, Work { entry: 3 }]),
+    },
+    Query { line: 4, citation: "Brown & Wu, 2001", doubt: :missing },
+    Query { line: 4, citation: "1999", doubt: :authorless },
+  ]
+  expect report.omitted.map(omitted => omitted.entry) == [2, 3, 4, 5, 6, 7]
+}
+
+test "queries have quotas" {
+  var paper = sample()
+  _ = paper.convert("(Ho, 2000)".repeat(10_000))
+  expect paper.convert("(Ho, 2000)") fails OverQuota.queries
+  expect converted("(H{"o".repeat(50_000)}{", 2000".repeat(100)})") fails OverQuota.queries
+}

@@ -1,0 +1,44 @@
+// Puts numbers in the place of citations, and copies the rest of a passage as it is.
+import ./marker { Numbered }
+import ./tokens { Token, key_at }
+
+// The tokens from `start` up to `end` give way to the numbers of `works`.
+pub data Replacement { start: Int, end: Int, works: List<Numbered>, is_narrative: Bool }
+
+// `replacements` are in the order of the text, and don't overlap.
+pub fn apply(passage: Str, tokens: [Token], replacements: [Replacement]) -> Text {
+  var output = "", copied = 0
+  for run in join_neighbors(tokens, replacements) {
+    numbers = marker.text(run.works)
+    (start, end, text) = match (key_at(tokens, run.start - 1), key_at(tokens, run.end)) {
+      ("(", ")") | ("[", "]") => (tokens[run.start - 1].start, tokens[run.end].end, numbers)
+
+      // "Smith (2019, emphasis added)" becomes "Smith [1] (emphasis added)".
+      ("(", "," | ";") if run.is_narrative and tokens.get(run.end + 1)?.is_word == true =>
+        (tokens[run.start - 1].start, tokens[run.end + 1].start, "{numbers} (")
+      else => (tokens[run.start].start, tokens[run.end - 1].end, numbers)
+    }
+
+    output.add(passage[copied..start])
+    output.add(text)
+    copied = end
+  }
+
+  output + passage[copied..]
+}
+
+// Citations that only a comma or a semicolon separates share one pair of brackets.
+fn join_neighbors(tokens: [Token], replacements: [Replacement]) -> List<Replacement> {
+  var runs = List<Replacement>()
+  for next in replacements {
+    if runs.last()?.end == next.start - 1 and key_at(tokens, next.start - 1) is "," | ";" {
+      edit run = runs[runs.size - 1]
+      run.end = next.end
+      run.works.extend(next.works)
+    } else {
+      runs.push(next)
+    }
+  }
+
+  runs
+}

@@ -164,9 +164,7 @@ const openers: Set<Text> = Set.of(
 )
 
 fn looks_like_name(token: Token) -> Bool {
-  token.is_capitalized()
-    and not openers.has(token.key)
-    and not token.key.bytes.any(byte => byte.is_digit())
+  token.is_capitalized() and not openers.has(token.key) and not token.has_digit()
 }
 
 fn is_acronym(token: Token) -> Bool { token.text == unicode.upper(token.text) }

@@ -2,11 +2,12 @@
 import ./byline { Byline, Style, read_byline }
 import ./dates { Date, read_date }
 import ./names { Authors }
+import ./pages { Pages, read_pages }
 import ./roster { Roster }
-import ./tokens { Token, key_at }
+import ./tokens { Token, ends_item, key_at, next_item }
 
 // One date of a citation, which should stand for one work. Positions here count tokens.
-pub data Mention { date: Date, start: Int, end: Int }
+pub data Mention { date: Date, pages: Pages?, start: Int, end: Int }
 
 // `authors` has no names if a date stands alone, as in "she argues (2019)".
 pub data Citation {
@@ -77,8 +78,6 @@ fn looks_like_citation(tokens: [Token], authors: Authors, mention: Mention) -> B
   }
 }
 
-fn ends_item(key: Str) -> Bool { key is "," | ";" | ":" | ")" | "]" }
-
 fn is_time_of_year(key: Str) -> Bool {
   key is "january" | "february" | "march" | "april" | "may" | "june" | "july" | "august"
     | "september" | "october" | "november" | "december" | "spring" | "summer" | "autumn" | "fall"
@@ -87,22 +86,36 @@ fn is_time_of_year(key: Str) -> Bool {
 
 fn read_mention(tokens: [Token], start: Int) -> Mention? {
   (date, end) = try read_date(tokens, start)
-  Mention { date, start, end }
+  mention_with_pages(tokens, date, start, end)
+}
+
+fn mention_with_pages(tokens: [Token], take date: Date, start: Int, date_end: Int) -> Mention {
+  // The "c" of "2019a, c" isn't a Roman numeral.
+  found = if next_letter(tokens, date, date_end) is none {
+    read_pages(tokens, date_end)
+  } else {
+    none
+  }
+
+  Mention { date, pages: found, start, end: found?.end else date_end }
 }
 
 // Reads another work by the same authors, as in "2019, 2020" or "2019a, b".
 fn read_next_mention(tokens: [Token], previous: Mention) -> Mention? {
-  var start = previous.end
-  if key_at(tokens, start) is "," | ";" { start += 1 }
-  if key_at(tokens, start) == "and" { start += 1 }
-  if start == previous.end { return none }
-
-  letter = key_at(tokens, start)
-  if not previous.date.letter.is_empty()
-      and dates.is_letter(letter)
-      and (ends_item(key_at(tokens, start + 1)) or key_at(tokens, start + 1) == "and") {
-    return Mention { date: Date { ..previous.date, letter }, start, end: start + 1 }
+  if next_letter(tokens, previous.date, previous.end) is some(at) {
+    return mention_with_pages(tokens, Date { ..previous.date, letter: tokens[at].key }, at, at + 1)
   }
 
-  read_mention(tokens, start)
+  read_mention(tokens, try next_item(tokens, previous.end))
+}
+
+// Returns the position of the "b" in "2019a, b", given where "2019a" ends.
+fn next_letter(tokens: [Token], date: Date, end: Int) -> Int? {
+  at = try next_item(tokens, end)
+  stands_alone = ends_item(key_at(tokens, at + 1)) or key_at(tokens, at + 1) == "and"
+  if stands_alone and not date.letter.is_empty() and dates.is_letter(tokens[at].text) {
+    at
+  } else {
+    none
+  }
 }

@@ -67,7 +67,7 @@ pub fn is_initials(word: Token) -> Bool {
     and word.key.char_count() <= 3
     and word.text == unicode.upper(word.text)
     and word.text != unicode.lower(word.text)
-    and not word.text.bytes.any(byte => byte.is_digit())
+    and not word.has_digit()
 }
 
 // Returns the initials of given names, whether they're spelled out or not.

@@ -71,7 +71,7 @@ fn Paper.convert_citation(
       :numbered(number) => replacements.push(Replacement {
         start: mention.start,
         end: mention.end,
-        works: [Numbered { number }],
+        works: [Numbered { number, pages: mention.pages?.text(passage, words) else "" }],
         is_narrative: citation.style is :narrative,
       })
       :doubtful(doubt) => {
@@ -129,7 +129,8 @@ fn authors_are_prose(words: [Token], citation: Citation) -> Bool {
 
 fn quote(passage: Str, words: [Token], citation: Citation, mention: Mention) -> Text {
   authors = tokens.source(passage, words[citation.start..citation.authors_end])
-  if authors.is_empty() { "{mention.date}" } else { "{authors}, {mention.date}" }
+  parts: List<Text> = [authors, "{mention.date}", mention.pages?.text(passage, words) else ""]
+  parts.filter(part => not part.is_empty()).join(", ")
 }
 
 fn Paper.add_query(edit self, take query: Query) {

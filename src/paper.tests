@@ -47,6 +47,19 @@ test "a citation that fits two works or none stays as written, and takes no numb
   expect converted(before) == after
 }
 
+test "pages stay with their work" {
+  (before, after) = each(
+    ("Adams (2018: 45)", "Adams [1, p. 45]"),
+    ("(Adams, 2018, p. 4, 2019; Lee, 2020a)", "[1, p. 4; 2–3]"),
+    ("(Adams, 2018, p. 4; Adams, 2018, p. 9)", "[1, p. 4; 1, p. 9]"),
+    ("(Lee, 2020a, b, pp. 3–4)", "[1; 2, pp. 3–4]"),
+    ("(Lee, 2020a; Adams, 2018, esp. slide 4)", "([1]; [2], esp. slide 4)"),
+    ("(Lee, 2020, p. 4)", "(Lee, 2020, p. 4)"),
+    ("(Lee, 2020a, b, c)", "(Lee, [1–2], c)"),
+  )
+  expect converted(before) == after
+}
+
 test "the report follows first mention, and queries give their lines" {
   var paper = sample()
   _ = paper.convert("(Adams, 2019)\n(Lee, 2020)\n")

@@ -1,5 +1,6 @@
 // Puts numbers in the place of citations, and copies the rest of a passage as it is.
 import ./marker { Numbered }
+import ./pages { may_have_pages }
 import ./tokens { Token, key_at }
 
 // The tokens from `start` up to `end` give way to the numbers of `works`.
@@ -27,11 +28,14 @@ pub fn apply(passage: Str, tokens: [Token], replacements: [Replacement]) -> Text
   output + passage[copied..]
 }
 
-// Citations that only a comma or a semicolon separates share one pair of brackets.
+// Citations that only a comma or a semicolon separates share one pair of brackets. One that's
+// followed by a remark about pages stays apart, so that it's still clear whose pages they are.
 fn join_neighbors(tokens: [Token], replacements: [Replacement]) -> List<Replacement> {
   var runs = List<Replacement>()
-  for next in replacements {
-    if runs.last()?.end == next.start - 1 and key_at(tokens, next.start - 1) is "," | ";" {
+  for at, next in replacements {
+    remark = tokens[next.end..replacements.get(at + 1)?.start else tokens.size]
+    is_neighbor = runs.last()?.end == next.start - 1 and key_at(tokens, next.start - 1) is "," | ";"
+    if is_neighbor and not may_have_pages(remark) {
       edit run = runs[runs.size - 1]
       run.end = next.end
       run.works.extend(next.works)

@@ -89,11 +89,23 @@ pub fn key_at(tokens: [Token], at: Int) -> Str {
   if 0 <= at < tokens.size { tokens[at].key } else { "" }
 }
 
+pub fn ends_item(key: Str) -> Bool { key is "," | ";" | ":" | ")" | "]" }
+
+// Returns where a list's next item starts, if a separator such as ", and" is at `at`.
+pub fn next_item(tokens: [Token], at: Int) -> Int? {
+  var next = at
+  if key_at(tokens, next) is "," | ";" { next += 1 }
+  if key_at(tokens, next) == "and" { next += 1 }
+  if next > at { next } else { none }
+}
+
 // Returns the part of `text` that `tokens` came from, on one line.
 pub fn source(text: Str, tokens: [Token]) -> Text {
   last = tokens.last() else return ""
   text[tokens[0].start..last.end].words().list().join(" ")
 }
+
+pub fn Token.has_digit(self) -> Bool { @text.bytes.any(byte => byte.is_digit()) }
 
 // A script that has no capitals counts as capitalized, and so do d'Arcy and al-Farabi.
 pub fn Token.is_capitalized(self) -> Bool {

@@ -1,0 +1,113 @@
+// Reads the pages, chapter or other part of a work that follow a citation's date.
+import ./dates { read_date }
+import ./tokens { Token, ends_item, key_at }
+
+// The tokens from `start` up to `end`. They're bare if they have no label, as in "Smith 2019: 45".
+pub data Pages { start: Int, end: Int, is_bare: Bool }
+
+// Bare pages get a label, since "[1, 45]" would cite work 45.
+pub fn Pages.text(self, passage: Str, words: [Token]) -> Text {
+  written = tokens.source(passage, words[@start..@end])
+  if not @is_bare { written } else if @end - @start == 1 { "p. {written}" } else { "pp. {written}" }
+}
+
+type Label = page | pages | part
+
+table label_of(key: Str) -> Label? {
+  "p" or "pg" or "page" => :page
+  "pp" or "pages"       => :pages
+  "ch" or "chap" or "chapter" or "chapters" or "sec" or "section" or "§" => :part
+  "para" or "paras" or "¶" or "vol" or "table" or "fig" or "figure" or "note" => :part
+  else                  => none
+}
+
+// `at` is the position just after the date.
+pub fn read_pages(words: [Token], at: Int) -> Pages? {
+  lead = key_at(words, at)
+  start = if lead is "," | ":" | ";" { at + 1 } else { at }
+
+  // In "(Smith, 2019; Table 2)", the table is the manuscript's own.
+  if lead == ";" and label_of(key_at(words, start)) == :part { return none }
+
+  labeled = labeled_end(words, start)
+  var end = try (labeled else bare_end(words, start, lead))
+  while key_at(words, end) == "," and labeled_end(words, end + 1) is some(next) { end = next }
+  Pages { start, end, is_bare: labeled is none }
+}
+
+fn labeled_end(words: [Token], start: Int) -> Int? {
+  label = try label_of(key_at(words, start))
+  if words[start].text == "Page" and is_year(words, start + 1) { return none }  // It's a surname.
+  list_end(words, if key_at(words, start + 1) == "." { start + 2 } else { start + 1 }, label)
+}
+
+fn bare_end(words: [Token], start: Int, lead: Str) -> Int? {
+  if not (lead == ":" or (lead == "," and not is_year(words, start))) { return none }
+  end = try list_end(words, start, none)
+  if ends_item(key_at(words, end)) { end } else { none }
+}
+
+// Reads a list such as "4–7, 9 and 12".
+fn list_end(words: [Token], start: Int, label: Label?) -> Int? {
+  var end = try range_end(words, start), last = start
+  while tokens.next_item(words, end) is some(next) {
+    next_end = range_end(words, next) else break
+    if not ends_item(key_at(words, next_end)) and key_at(words, next_end) != "and" { break }
+
+    // What looks like a year is another work, unless "pp." still lacks its second page, or the
+    // pages are already that high.
+    if is_year(words, next) {
+      has_own_pages = key_at(words, next_end) == ":"
+        or (key_at(words, next_end) == "," and label_of(key_at(words, next_end + 1)) is not none)
+      continues = (label == :pages and end == start + 1)
+        or (label != :page and read_date(words, last) is not none)
+      if has_own_pages or words[end].key == ";" or not continues { break }
+    }
+
+    last = next
+    end = next_end
+  }
+
+  end
+}
+
+// Reads "45", "45–47" or "45 ff.".
+fn range_end(words: [Token], start: Int) -> Int? {
+  var end = try number_end(words, start), dashes = 0
+  while dashes < 2 and key_at(words, end + dashes) == "-" { dashes += 1 }
+  if dashes > 0 { end = number_end(words, end + dashes) else end }
+
+  if key_at(words, end) is "f" | "ff" { end += 1 }
+  if key_at(words, end - 1).ends_with("f") and key_at(words, end) == "." { end + 1 } else { end }
+}
+
+// Reads "45", "xii", "S12" or "3.2".
+fn number_end(words: [Token], start: Int) -> Int? {
+  first = try words.get(start)
+  if not first.has_digit() and not is_roman(first) { return none }
+
+  var end = start + 1
+  while key_at(words, end) == "." and words.get(end + 1)?.has_digit() == true { end += 2 }
+  end
+}
+
+// Only lower case counts, since Li and Xi are surnames. A hyphenated range is a single word.
+fn is_roman(word: Token) -> Bool {
+  word.text.bytes.all(byte => byte is 'i' | 'v' | 'x' | 'l' | 'c' | '-')
+}
+
+fn is_year(words: [Token], at: Int) -> Bool {
+  read_date(words, at) is some((date, _)) and not date.is_span()
+}
+
+// Returns whether a remark may have pages in a form that isn't read here, as "esp. slide 4" does.
+pub fn may_have_pages(remark: [Token]) -> Bool {
+  for at, word in remark {
+    if word.key is ";" | ")" | "]" { break }
+    if label_of(word.key) is not none or (word.has_digit() and not is_year(remark, at)) {
+      return true
+    }
+  }
+
+  false
+}

@@ -54,6 +54,23 @@ pub fn read_byline(tokens: [Token], style: Style, roster: Roster) -> Byline? {
   Byline { authors: Authors { names: found.reversed(), is_shortened }, start: first.start }
 }
 
+// Returns whether a line that ends with `tokens` may have stopped among a citation's authors, or
+// just after them. It has to allow for everything that `read_byline` reads.
+pub fn may_continue(tokens: [Token], roster: Roster) -> Bool {
+  at = tokens.find_last_where(token => token.key is not "." | "," | "-" | "'s" | "'")
+    else return true
+  word = tokens[at]
+  if roster.has_word(word) or names.is_initials(word) or names.is_generation(word) { return true }
+  if word.key is "et" | "al" { return true }
+
+  ends_sentence = key_at(tokens, at + 1) == "."
+  not ends_sentence
+    and (looks_like_name(word)
+      or is_particle(word)
+      or means_others(word.key)
+      or word.key is "and" | "his" | "her" | "their")
+}
+
 // Returns where a closing "et al." or "and colleagues" starts.
 fn others_start(tokens: [Token]) -> Int? {
   last = before(tokens, tokens.size, ".") - 1

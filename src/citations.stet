@@ -35,7 +35,7 @@ pub fn find(tokens: [Token], roster: Roster) -> List<Citation> {
 }
 
 // A closing bracket that has no partner, as in "1) first", doesn't count.
-pub fn depth_after(token: Token, depth: Int) -> Int {
+fn depth_after(token: Token, depth: Int) -> Int {
   match token.key {
     "(" | "[" => depth + 1
     ")" | "]" if depth > 0 => depth - 1

@@ -103,3 +103,16 @@ test "papers that are sent at the same time each have their own numbers" with sc
     expect replies == ["TEXT [1]\n", "TEXT [2]\n"]
   })
 }
+
+test "a line waits only while a citation may run on from it" with scenarios {
+  with_server(() => {
+    expect send("a", "REF Lee, K., & Wu, A. (2019). Bees.\nTEXT As Lee and\n") == ""
+    expect send("a", "TEXT Wu (2019) saw in Peru.\n")
+      == "TEXT As Lee and\nTEXT Wu [1] saw in Peru.\n"
+    expect send("a", "TEXT Bees (Lee & Wu,\nTEXT 2019, p.\n") == ""
+    expect send("a", "TEXT 4) dance\n") == "TEXT Bees [1, p. 4] dance\n"
+    expect send("a", "TEXT sadly :(\nTEXT\n") == "TEXT sadly :(\nTEXT\n"
+    expect send("a", "TEXT The End\n") == ""
+    expect send("a", "END\n") == "TEXT The End\nREF 1 Lee, K., & Wu, A. (2019). Bees.\nDONE\n"
+  })
+}

@@ -5,6 +5,7 @@ import ./dates { Date }
 import ./marker { Numbered }
 import ./names { Authors }
 import ./numbering { Numbering }
+import ./passages { Gatherer }
 import ./quotas { OverQuota, max_queries, max_quoted_size }
 import ./rewrite { Replacement }
 import ./roster { Roster }
@@ -27,6 +28,7 @@ pub type Paper {
   catalog: Catalog,
   roster: Roster,
   numbering: Numbering,
+  gatherer: Gatherer,
   queries: List<Query> = [],
   quoted_size: Int = 0,
   lines_done: Int = 0,
@@ -35,12 +37,25 @@ pub type Paper {
 pub fn Paper.new(take catalog: Catalog) -> Paper {
   claim result.numbering.order.is_empty()
 
-  Paper { roster: Roster(catalog.entries), catalog, numbering: Numbering() }
+  Paper { roster: Roster(catalog.entries), catalog, numbering: Numbering(), gatherer: Gatherer() }
 }
 
-// Converts the next passage, which mustn't start or end inside a citation.
-pub fn Paper.convert(edit self, passage: Str) -> Text {
+// Takes the next line, and returns the converted lines that are now ready, each with its newline.
+pub fn Paper.add_line(edit self, line: Str) -> Text {
   // No text changes a number that has been given out.
+  claim @numbering.order.starts_with(old @numbering.order)
+
+  @convert(@gatherer.add(line, @roster))
+}
+
+// Returns the converted lines that were still held back.
+pub fn Paper.end_text(edit self) -> Text {
+  claim @numbering.order.starts_with(old @numbering.order)
+
+  @convert(@gatherer.finish())
+}
+
+fn Paper.convert(edit self, passage: Str) -> Text {
   claim @numbering.order.starts_with(old @numbering.order)
 
   words = tokens.split(passage)

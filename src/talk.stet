@@ -40,11 +40,12 @@ fn Session.convert_paper(edit self, edit connection: listener.Connection) {
 
   var manuscript = Paper(references)
   while command is :text(line) {
-    @unsent.add(protocol.text_replies(manuscript.convert("{line}\n")))
+    @unsent.add(protocol.text_replies(manuscript.add_line(line)))
     command = @read_command(edit connection)
   }
 
   if command is :reference(_) { fail BadCommand.late_reference }
+  @unsent.add(protocol.text_replies(manuscript.end_text()))
   @unsent.add(protocol.report_replies(manuscript.report()))
 }
 

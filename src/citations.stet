@@ -1,4 +1,5 @@
 // Finds the citations in a passage. Each has a date in parentheses or square brackets.
+import ./brackets { Brackets }
 import ./byline { Byline, Style, read_byline }
 import ./dates { Date, read_date }
 import ./names { Authors }
@@ -19,28 +20,20 @@ pub data Citation {
 }
 
 pub fn find(tokens: [Token], roster: Roster) -> List<Citation> {
-  var found = List<Citation>(), depth = 0, at = 0, previous_end = 0
+  var found = List<Citation>(), enclosing = Brackets(), at = 0, previous_end = 0
   while at < tokens.size {
-    if depth > 0 and read_citation(tokens, previous_end, at, roster) is some(citation) {
+    if enclosing.are_open_at(tokens[at].start)
+        and read_citation(tokens, previous_end, at, roster) is some(citation) {
       at = citation.mentions[citation.mentions.size - 1].end
       previous_end = at
       found.push(citation)
     } else {
-      depth = depth_after(tokens[at], depth)
+      enclosing.pass(tokens[at].key, tokens[at].start)
       at += 1
     }
   }
 
   found
-}
-
-// A closing bracket that has no partner, as in "1) first", doesn't count.
-fn depth_after(token: Token, depth: Int) -> Int {
-  match token.key {
-    "(" | "[" => depth + 1
-    ")" | "]" if depth > 0 => depth - 1
-    else => depth
-  }
 }
 
 // Reads the citation whose first date is at `at`, and whose authors start no earlier than `floor`.

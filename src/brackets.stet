@@ -1,0 +1,18 @@
+// Tracks the parentheses and square brackets that are open at a point in a passage.
+
+// A bracket that's still open after this many bytes was never going to be closed.
+const max_bracketed_size = 64 << 10
+
+pub type Brackets { open_offsets: List<Int> = [] }
+
+pub fn Brackets.new() -> Brackets { Brackets {} }
+
+// Takes note of the next token. A closing bracket with no partner, as in "1) first", doesn't count.
+pub fn Brackets.pass(edit self, key: Str, offset: Int) {
+  if key is "(" | "[" { @open_offsets.push(offset) }
+  if key is ")" | "]" { _ = @open_offsets.pop() }
+}
+
+pub fn Brackets.are_open_at(self, offset: Int) -> Bool {
+  @open_offsets.last() is some(start) and offset - start <= max_bracketed_size
+}

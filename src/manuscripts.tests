@@ -1,0 +1,162 @@
+// Generates whole manuscripts, and compares the result with a plain model of SPEC.md's rules.
+import ./helpers { catalog_of }
+import ./paper { Paper }
+
+const listed: List<Text> = [
+  "Adams, B. (2018). Ants.",
+  "van der Berg, A., & Müller, C. (2019). Bees.",
+  "Smith, J., Jones, K., & Wu, L. (2019). Wasps.",
+  "Smith, J., Park, M., & Wu, L. (2019). Gnats.",
+  "Food and Drug Administration. (n.d.). Honey.",
+  "Adams B. 2018b. Ants.",
+]
+
+fn new_paper() -> Paper { Paper(catalog_of(listed.map(entry => entry[..]))) }
+
+// `entry` is the one work that the citation fits, if there's just one.
+table Source | authors: Str                   | date: Str | entry: Int? {
+  single     | "B. Adams"                     | "2018"    | 0
+  duplicate  | "Adams"                        | "2018b"   | 0
+  pair       | "van der Berg and Muller"      | "2019"    | 1
+  full       | "Smith, Jones, and Wu"         | "2019"    | 2
+  shortened  | "Smith, Park, et al."          | "2019"    | 3
+  group      | "Food and Drug Administration" | "n.d."    | 4
+  ambiguous  | "Smith and his colleagues"     | "2019"    | none
+  missing    | "Brown & Adams"                | "2018"    | none
+}
+
+data Use { source: Source, page: u16? }
+
+fn Use.pages(self) -> Text {
+  if @page is some(page) { ", p. {page}" } else { "" }
+}
+
+type Phrase = prose | narrative(Use) | parenthetical(Use) | two(Use, Use)
+
+type Model { order: List<Int> = [], query_count: Int = 0 }
+
+fn Model.number(edit self, use: Use) -> Int? {
+  entry = use.source.entry else {
+    @query_count += 1
+    return none
+  }
+
+  @order.push_unique(entry)
+  (try @order.find(entry)) + 1
+}
+
+fn written(use: Use) -> Text { "{use.source.authors}, {use.source.date}{use.pages()}" }
+
+// Returns a phrase as the author wrote it, and as the journal prints it.
+fn Model.write(edit self, phrase: Phrase) -> (Text, Text) {
+  match phrase {
+    :prose => ("in Peru (n = 2019) it rained", "in Peru (n = 2019) it rained")
+    :narrative(use) => {
+      text = "{use.source.authors} ({use.source.date}{use.pages()})"
+      (text, @number(use).map(number => "{use.source.authors} [{number}{use.pages()}]") else text)
+    }
+    :parenthetical(use) => {
+      text = "({written(use)})"
+      (text, @number(use).map(number => "[{number}{use.pages()}]") else text)
+    }
+    :two(a, b) => {
+      printed = match (@number(a), @number(b)) {
+        (some(m), some(n)) if m <= n => joint_marker(m, a.pages(), n, b.pages())
+        (some(m), some(n)) => joint_marker(n, b.pages(), m, a.pages())
+        (some(m), none) => "([{m}{a.pages()}]; {written(b)})"
+        (none, some(n)) => "({written(a)}; [{n}{b.pages()}])"
+        (none, none) => "({written(a)}; {written(b)})"
+      }
+
+      ("({written(a)}; {written(b)})", printed)
+    }
+  }
+}
+
+fn joint_marker(low: Int, low_pages: Str, high: Int, high_pages: Str) -> Text {
+  if low == high and (low_pages == high_pages or high_pages == "") { return "[{low}{low_pages}]" }
+  if low == high and low_pages == "" { return "[{high}{high_pages}]" }
+  if low_pages != "" or high_pages != "" { return "[{low}{low_pages}; {high}{high_pages}]" }
+  if high == low + 1 { "[{low}–{high}]" } else { "[{low}, {high}]" }
+}
+
+// Sends `text` in lines of `width` words, and returns what comes back, on one line.
+fn stream(edit manuscript: Paper, text: Str, width: Int) -> Text {
+  var output = ""
+  words = text.words().list()
+  for line in words.chunks(width) { output.add(manuscript.add_line(line.join(" "))) }
+  output.add(manuscript.end_text())
+  output.replace("\n", " ")
+}
+
+type Width = Int where 1 <= it <= 20
+
+test "a manuscript is converted as the model says, wherever its lines break" (
+  phrases: List<Phrase>,
+  width: Width,
+) {
+  var model = Model {}, text = "", expected = ""
+  for phrase in phrases {
+    (before, after) = model.write(phrase)
+    text.add("so {before}. ")
+    expected.add("so {after}. ")
+  }
+
+  var manuscript = new_paper()
+  expect stream(edit manuscript, text, width) == expected
+
+  report = manuscript.report()
+  expect report.references == model.order.map(entry => listed[entry])
+  expect report.queries.size == model.query_count
+  expect report.references.size + report.omitted.size == listed.size
+}
+
+const scraps: List<Text> = """
+  ( ( ( ) ) [ ] , , ; : . - / 's & and et al Adams Adams Smith Wu van der Berg Food The B. Jr 2018 2018
+  2018b 2019 b n.d. p. pp. ff xi # # see é
+  """.words()
+  .map(word => copy word)
+
+// These sizes keep a jumble within the longest line that the server accepts.
+type Picks = List<u8> where it.size <= 200
+type Parts = List<Picks> where it.size <= 20
+
+fn jumble(picks: [u8]) -> Text { picks.map(pick => scraps[Int(pick) % scraps.size]).join(" ") }
+
+test "jumbled citations lose no page, and don't depend on line breaks" (
+  parts: Parts,
+  width: Width,
+) {
+  outline = parts.map(picks => "{jumble(picks)} (Adams 2018 {jumble(picks.reversed())})").join(" ")
+
+  // Each # becomes a different page.
+  var text = "", next_page = 70_000
+  for piece in outline.split('#') {
+    text.add("{piece}{next_page}")
+    next_page += 1
+  }
+
+  var whole = new_paper(), wrapped = new_paper()
+  output = stream(edit whole, text, text.size)
+  for page in 70_000..next_page { expect output.contains("{page}") }
+  expect stream(edit wrapped, text, width) == output
+}
+
+test "any line is accepted as a reference, and comes back" (picks: Picks, other: Text) {
+  text = jumble(picks)
+  report = Paper(catalog_of([text, other, "{other} (2019). {other}"])).report()
+  expect report.omitted.size == 3 and report.omitted[0].text == text
+}
+
+test "with no references, any line comes back unchanged" (picks: Picks, other: Text) {
+  line = "({other} {jumble(picks)}"
+  var manuscript = Paper(catalog_of([]))
+  expect manuscript.add_line(line) + manuscript.end_text() == "{line}\n"
+}
+
+test "a stray bracket reaches equally far, however the lines are broken" {
+  var manuscript = new_paper()
+  filler = "word ".repeat(14_000)
+  output = stream(edit manuscript, "( Adams 2018 {filler}Adams 2018", each(10, 10_000))
+  expect output == "( [1] {filler}Adams 2018 "
+}

@@ -10,7 +10,7 @@ pub type Style = parenthetical | narrative
 
 pub data Byline { authors: Authors, start: Int }
 
-data WrittenName { name: Name, start: Int, is_listed: Bool }
+data WrittenName { name: Name, start: Int, sure_start: Int, is_listed: Bool }
 
 // Returns the authors that `tokens` end with.
 pub fn read_byline(tokens: [Token], style: Style, roster: Roster) -> Byline? {
@@ -51,7 +51,7 @@ pub fn read_byline(tokens: [Token], style: Style, roster: Roster) -> Byline? {
     is_list = is_list or has_and
   }
 
-  Byline { authors: Authors { names: found.reversed(), is_shortened }, start: first.start }
+  Byline { authors: Authors { names: found.reversed(), is_shortened }, start: first.sure_start }
 }
 
 // Returns whether a line that ends with `tokens` may have stopped among a citation's authors, or
@@ -117,9 +117,14 @@ fn read_name(all: [Token], style: Style, roster: Roster) -> WrittenName? {
     :narrative => initials_in_sentence(given, surname, roster)
   }
 
+  // Any initials fit an author who's listed without them, so in "(Source World Bank, 2020)" nothing
+  // shows that the first word belongs to the name. It's left in the text.
+  name = Name { surname, initials }
+  is_unconfirmed = roster.has_first_initial(Name { surname }) and not roster.has_first_initial(name)
   WrittenName {
-    name: Name { surname, initials },
+    name,
     start: start - given.size,
+    sure_start: if is_unconfirmed { start } else { start - given.size },
     is_listed: listed_start == start,
   }
 }
@@ -137,7 +142,7 @@ fn read_inverted_name(tokens: [Token], roster: Roster) -> WrittenName? {
   end = before(tokens, split, ",")
   start = try roster.surname_start(tokens[..end])
   name = Name { surname: surname_key(tokens[start..end]), initials: initials_of(tokens[split..]) }
-  WrittenName { name, start, is_listed: true }
+  WrittenName { name, start, sure_start: start, is_listed: true }
 }
 
 // Returns the start of the initials and capitalized words that `tokens` end with.

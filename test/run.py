@@ -1,0 +1,66 @@
+#!/usr/bin/env python3
+"""Tries the built server on real sockets, with the largest paper and many clients at once."""
+import os
+import socket
+import subprocess
+from concurrent.futures import ThreadPoolExecutor
+
+PORT = int(os.environ["PORT"])
+MAX_PAPER_SIZE = 8 << 20
+
+
+def exchange(lines):
+    """Sends every line before it reads any reply, as the simplest client would."""
+    with socket.create_connection(("127.0.0.1", PORT), timeout=50) as connection:
+        connection.sendall("".join(line + "\n" for line in lines).encode())
+        connection.shutdown(socket.SHUT_WR)
+        return connection.makefile(encoding="utf-8").read().splitlines()
+
+
+def surname(i):
+    return "N" + "".join("abcdefghij"[int(digit)] for digit in f"{i:04}")
+
+
+def entry(i):
+    return f"{surname(i)}, A., Lee, K., & Wu, L. (2019). Title {i}."
+
+
+def check_largest_paper():
+    order = list(reversed(range(10_000)))
+    lines = [f"REF {entry(i)}" for i in range(10_000)]
+    expected = []
+    for _ in range(31):
+        for at in range(0, 10_000, 4):
+            a, b, c, d = (f"{surname(i)} et al." for i in order[at : at + 4])
+            lines.append(f"TEXT {a} (2019, p. 7) agree ({b}, 2019; {c}, 2019; {d}, 2019).")
+            expected.append(f"TEXT {a} [{at + 1}, p. 7] agree [{at + 2}–{at + 4}].")
+
+    room = MAX_PAPER_SIZE - sum(len(line) + 1 for line in lines + ["END"])
+    padding = ["TEXT"] * (room // 5 - 2) + ["TEXT " + "x" * (4 + room % 5)]
+    expected += padding + [f"REF {at + 1} {entry(i)}" for at, i in enumerate(order)] + ["DONE"]
+    assert exchange(lines + padding + ["END"]) == expected
+
+    refusal = exchange(lines + padding + ["END\r"])[-1]
+    assert refusal == f"ERROR the paper is over {MAX_PAPER_SIZE} bytes", refusal
+
+
+def check_small_paper(i):
+    replies = exchange([f"REF {entry(i)}", f"TEXT ({surname(i)} et al. 2019)", "END"])
+    assert replies == ["TEXT [1]", f"REF 1 {entry(i)}", "DONE"], replies
+
+
+server = subprocess.Popen(
+    [os.environ["PROGRAM"], "--listen", f"127.0.0.1:{PORT}"], stdout=subprocess.PIPE
+)
+try:
+    assert server.stdout.readline().startswith(b"listening")
+    with ThreadPoolExecutor(50) as pool:
+        largest = pool.submit(check_largest_paper)
+        list(pool.map(check_small_paper, range(500)))
+        largest.result()
+
+    assert exchange(["TEXT cut off"]) == ["TEXT cut off", "ERROR the input ended before END"]
+    server.terminate()
+    assert server.wait(10) == 0
+finally:
+    server.kill()

@@ -1,7 +1,7 @@
 // A paper's reference list: which entries are the same work, and which works a citation fits.
 import ./dates { Date }
 import ./names { Authors }
-import ./quotas { OverQuota, max_namesakes, max_references }
+import ./quotas { OverQuota, max_names_size, max_namesakes, max_references }
 import ./reference { Reference }
 
 // A work is identified by the position of its first entry in the list.
@@ -21,7 +21,11 @@ fn heading_of(authors: Authors, date: Date) -> Heading {
   Heading { surname: authors.names.first()?.surname, year: date.year }
 }
 
-pub type Catalog { pub readonly entries: List<Entry> = [], index: Map<Heading, List<Size>> = Map() }
+pub type Catalog {
+  pub readonly entries: List<Entry> = [],
+  index: Map<Heading, List<Size>> = Map(),
+  names_size: Int = 0,
+}
   // The index leaves out no entry.
   claim every at in 0..@entries.size {
     if @entries[at].reference is some(listed) {
@@ -42,6 +46,9 @@ pub fn Catalog.add(edit self, text: Str) {
   parsed = reference.parse(text, @entries.last()?.reference?.authors)
   var work = Work { entry: @entries.size }
   if parsed is some(listed) {
+    @names_size += listed.authors.names.sum(name => name.surname.size + name.initials.size)
+    if @names_size > max_names_size { fail OverQuota.names }
+
     edit filed = @index.get_or_insert(heading_of(listed.authors, listed.date), [])
     if filed.size >= max_namesakes { fail OverQuota.namesakes }
     work = find_original(@entries, filed, listed) else work

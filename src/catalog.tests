@@ -51,3 +51,9 @@ test "the list has quotas" {
   for _ in 500..10_000 { catalog.add("x") }
   expect catalog.add("x") fails OverQuota.references
 }
+
+test "names that dashes repeat count toward their quota" {
+  var catalog = catalog_of(["L{"e".repeat(60_000)} (2019). Bees."])
+  for _ in 0..16 { catalog.add("--- (2019). Ants.") }
+  expect catalog.add("--- (2019). Ants.") fails OverQuota.names
+}

@@ -38,7 +38,7 @@ pub fn find(tokens: [Token], roster: Roster) -> List<Citation> {
 
 // Reads the citation whose first date is at `at`, and whose authors start no earlier than `floor`.
 fn read_citation(tokens: [Token], floor: Int, at: Int, roster: Roster) -> Citation? {
-  first = try read_mention(tokens, at)
+  (date, date_end) = try read_date(tokens, at)
   if at == floor { return none }
 
   lead = tokens[at - 1].key
@@ -47,24 +47,27 @@ fn read_citation(tokens: [Token], floor: Int, at: Int, roster: Roster) -> Citati
   found = read_byline(tokens[floor..authors_end], style, roster)
   authors = found?.authors else Authors { names: [] }
   is_listed = authors.names.first() is some(name) and roster.has_surname(name)
-  if not is_listed and not looks_like_citation(tokens, authors, first) { return none }
+  if not is_listed and (date.is_span() or not looks_like_citation(tokens, authors, at, date_end)) {
+    return none
+  }
 
   start = if found is some(Byline { start: offset, .. }) { floor + offset } else { authors_end }
-  var mentions: List<Mention> = [first]
+
+  // Pages are read last, or a long list of numbers would be read again from each one.
+  var mentions: List<Mention> = [mention_with_pages(tokens, date, at, date_end)]
   while read_next_mention(tokens, mentions[mentions.size - 1]) is some(next) { mentions.push(next) }
   Citation { authors, style, start, authors_end, mentions }
 }
 
-// Tells a citation of someone who isn't listed from a plain date or count, such as "(May 2019)",
-// "Europe (1939–1945)" or "Oslo (1500 patients)". It only decides what's worth a query.
-fn looks_like_citation(tokens: [Token], authors: Authors, mention: Mention) -> Bool {
-  if mention.date.is_span() { return false }
+// Tells a citation of someone who isn't listed from a plain date or count, such as "(May 2019)" or
+// "Oslo (1500 patients)", which is from `start` up to `end`. It only decides what's worth a query.
+fn looks_like_citation(tokens: [Token], authors: Authors, start: Int, end: Int) -> Bool {
   if authors.is_shortened { return true }
 
-  lead = key_at(tokens, mention.start - 1)
-  is_complete = ends_item(key_at(tokens, mention.end))
+  lead = key_at(tokens, start - 1)
+  is_complete = ends_item(key_at(tokens, end)) or key_at(tokens, end) is "p" | "pp"
   if authors.names.is_empty() {
-    follows_number = lead == "," and key_at(tokens, mention.start - 2).to_u64() is not none
+    follows_number = lead == "," and key_at(tokens, start - 2).to_u64() is not none
     is_complete and lead is "(" | "," | "\"" | "”" and not follows_number
   } else {
     lead == "," or (is_complete and not is_time_of_year(lead))
@@ -75,11 +78,6 @@ fn is_time_of_year(key: Str) -> Bool {
   key is "january" | "february" | "march" | "april" | "may" | "june" | "july" | "august"
     | "september" | "october" | "november" | "december" | "spring" | "summer" | "autumn" | "fall"
     | "winter"
-}
-
-fn read_mention(tokens: [Token], start: Int) -> Mention? {
-  (date, end) = try read_date(tokens, start)
-  mention_with_pages(tokens, date, start, end)
 }
 
 fn mention_with_pages(tokens: [Token], take date: Date, start: Int, date_end: Int) -> Mention {
@@ -99,13 +97,15 @@ fn read_next_mention(tokens: [Token], previous: Mention) -> Mention? {
     return mention_with_pages(tokens, Date { ..previous.date, letter: tokens[at].key }, at, at + 1)
   }
 
-  read_mention(tokens, try next_item(tokens, previous.end))
+  start = try next_item(tokens, previous.end)
+  (date, end) = try read_date(tokens, start)
+  mention_with_pages(tokens, date, start, end)
 }
 
 // Returns the position of the "b" in "2019a, b", given where "2019a" ends.
 fn next_letter(tokens: [Token], date: Date, end: Int) -> Int? {
   at = try next_item(tokens, end)
-  stands_alone = ends_item(key_at(tokens, at + 1)) or key_at(tokens, at + 1) == "and"
+  stands_alone = ends_item(key_at(tokens, at + 1))
   if stands_alone and not date.letter.is_empty() and dates.is_letter(tokens[at].text) {
     at
   } else {

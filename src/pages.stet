@@ -52,7 +52,7 @@ fn list_end(words: [Token], start: Int, label: Label?) -> Int? {
   var end = try range_end(words, start), last = start
   while tokens.next_item(words, end) is some(next) {
     next_end = range_end(words, next) else break
-    if not ends_item(key_at(words, next_end)) and key_at(words, next_end) != "and" { break }
+    if not ends_item(key_at(words, next_end)) { break }
 
     // What looks like a year is another work, unless "pp." still lacks its second page, or the
     // pages are already that high.

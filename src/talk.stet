@@ -12,7 +12,7 @@ const reply_batch_size = 32 << 10
 pub const options: listener.Options = listener.Options {
   shutdown_timeout: 4s,
   files_per_connection: 0,
-  memory_per_connection: 4 << 20,
+  memory_per_connection: 128 << 20,  // The worst papers within the quotas take about 100 MB.
   limits: tasks.Limits { cpu: :per_slice(10s), memory: 256 << 20 },
 }
 

@@ -89,7 +89,7 @@ pub fn key_at(tokens: [Token], at: Int) -> Str {
   if 0 <= at < tokens.size { tokens[at].key } else { "" }
 }
 
-pub fn ends_item(key: Str) -> Bool { key is "," | ";" | ":" | ")" | "]" }
+pub fn ends_item(key: Str) -> Bool { key is "," | ";" | ":" | ")" | "]" | "and" }
 
 // Returns where a list's next item starts, if a separator such as ", and" is at `at`.
 pub fn next_item(tokens: [Token], at: Int) -> Int? {

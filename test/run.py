@@ -44,6 +44,12 @@ def check_largest_paper():
     assert refusal == f"ERROR the paper is over {MAX_PAPER_SIZE} bytes", refusal
 
 
+def check_long_list_of_numbers():
+    """Reading the list again from each of its numbers would run into the server's CPU limit."""
+    lines = ["TEXT (in"] + ["TEXT " + "1990-1995, " * 5500] * 4 + ["TEXT"]
+    assert exchange(lines * 10 + ["END"]) == lines * 10 + ["DONE"]
+
+
 def check_small_paper(i):
     replies = exchange([f"REF {entry(i)}", f"TEXT ({surname(i)} et al. 2019)", "END"])
     assert replies == ["TEXT [1]", f"REF 1 {entry(i)}", "DONE"], replies
@@ -59,6 +65,7 @@ try:
         list(pool.map(check_small_paper, range(500)))
         largest.result()
 
+    check_long_list_of_numbers()
     assert exchange(["TEXT cut off"]) == ["TEXT cut off", "ERROR the input ended before END"]
     server.terminate()
     assert server.wait(10) == 0

@@ -84,16 +84,21 @@ fn range_end(words: [Token], start: Int) -> Int? {
 // Reads "45", "xii", "S12" or "3.2".
 fn number_end(words: [Token], start: Int) -> Int? {
   first = try words.get(start)
-  if not first.has_digit() and not is_roman(first) { return none }
+  if not first.has_digit() and not is_roman(words, start) { return none }
 
   var end = start + 1
   while key_at(words, end) == "." and words.get(end + 1)?.has_digit() == true { end += 2 }
   end
 }
 
-// Only lower case counts, since Li and Xi are surnames. A hyphenated range is a single word.
-fn is_roman(word: Token) -> Bool {
-  word.text.bytes.all(byte => byte is 'i' | 'v' | 'x' | 'l' | 'c' | '-')
+// Capitals don't count where a surname such as LI or XI could stand. A hyphenated range is one
+// word.
+fn is_roman(words: [Token], at: Int) -> Bool {
+  letters = words[at].text.bytes
+  may_be_surname = key_at(words, at - 1) is "," | ";" | "and"
+  words[at].is_word
+    and (letters.all(letter => "ivxlc-".has(letter))
+      or (not may_be_surname and letters.all(letter => "IVXLC-".has(letter))))
 }
 
 fn is_year(words: [Token], at: Int) -> Bool {

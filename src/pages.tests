@@ -12,6 +12,7 @@ test "labeled pages are kept as they're written" {
     "pages xi-xiv",
     "pp. 45 ff.",
     "p. S12",
+    "ch. IV–VI",
     "vol. 2, ch. 3, p. 45n3",
     "§ 3.2",
     "p. 1999",
@@ -31,6 +32,7 @@ expect pages_in(", p. 4, 2020, p. 7)") == "p. 4"
 expect pages_in(", pp. 4–7, 2020)") == "pp. 4–7"
 expect pages_in(", pp. 1201–1204; 2020)") == "pp. 1201–1204"
 expect pages_in(": 1201, 2020: 3)") == "p. 1201"
+expect pages_in(", p. 4, LI, 2020)") == "p. 4"
 expect pages_in(", p. 4, Li, 2020)") == "p. 4"
 
 test "other text after a date isn't pages" {

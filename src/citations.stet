@@ -1,4 +1,4 @@
-// Finds the citations in a passage. Each has a date in parentheses or square brackets.
+// Finds the citations in a passage.
 import ./brackets { Brackets }
 import ./byline { Byline, Style, read_byline }
 import ./dates { Date, read_date }
@@ -22,8 +22,13 @@ pub data Citation {
 pub fn find(tokens: [Token], roster: Roster) -> List<Citation> {
   var found = List<Citation>(), enclosing = Brackets(), at = 0, previous_end = 0
   while at < tokens.size {
-    if enclosing.are_open_at(tokens[at].start)
-        and read_citation(tokens, previous_end, at, roster) is some(citation) {
+    candidate = if enclosing.are_open_at(tokens[at].start) {
+      read_citation(tokens, previous_end, at, roster)
+    } else {
+      read_unbracketed(tokens, previous_end, at, roster)
+    }
+
+    if candidate is some(citation) {
       at = citation.mentions[citation.mentions.size - 1].end
       previous_end = at
       found.push(citation)
@@ -57,6 +62,22 @@ fn read_citation(tokens: [Token], floor: Int, at: Int, roster: Roster) -> Citati
   var mentions: List<Mention> = [mention_with_pages(tokens, date, at, date_end)]
   while read_next_mention(tokens, mentions[mentions.size - 1]) is some(next) { mentions.push(next) }
   Citation { authors, style, start, authors_end, mentions }
+}
+
+// Without brackets, only "et al." and a plain year are surely a citation, as in "by Lee et al.
+// 2019". Whatever follows belongs to the sentence, and stays there.
+fn read_unbracketed(tokens: [Token], floor: Int, at: Int, roster: Roster) -> Citation? {
+  (date, end) = try read_date(tokens[..at + 1], at)
+  if at == floor { return none }
+
+  authors_end = if tokens[at - 1].key == "," { at - 1 } else { at }
+  words = tokens[floor..authors_end]
+  if not words.last_items(2).any(word => word.key == "al") { return none }
+
+  Byline { authors, start } = try read_byline(words, :narrative, roster)
+  if not authors.is_shortened { return none }
+  mention = Mention { date, pages: none, start: at, end }
+  Citation { authors, style: :narrative, start: floor + start, authors_end, mentions: [mention] }
 }
 
 // Tells a citation of someone who isn't listed from a plain date or count, such as "(May 2019)" or

@@ -20,6 +20,7 @@ expect cited("Smith (2017, 2018, and 2019a and b)") == "smith(2017 2018 2019a 20
 expect cited("1) so (as Smith (2019) and Lee [2020] say; see Wu, 2021)")
   == "smith(2019) lee(2020) wu(2021)"
 
+expect cited("by Smith et al., 2019, and Lee et al. 2020 in Oslo, 2021") == "smith(2019) lee(2020)"
 expect cited("(March 1991) (June 1991)") == "march(1991)"
 expect cited("she argues (2019) that (\"Bees,\" 2020)") == "(2019) (2020)"
 

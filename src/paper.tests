@@ -27,6 +27,7 @@ test "citations become numbers" {
     ("(compare Adams, 2018 and Lee, 2020a)", "(compare [1] and [2])"),
     ("Adams (2018; but see Lee, 2020a)", "Adams [1] (but see [2])"),
     ("(as Adams [2018] says) [Adams, 2019]", "(as Adams [1] says) [2]"),
+    ("as in Wu et al. 2021, p. 4", "as in Wu et al. [1], p. 4"),
     ("(unlike Adams's 2018 study)", "(unlike Adams's [1] study)"),
   )
   expect converted(before) == after

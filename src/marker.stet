@@ -23,9 +23,11 @@ fn collapse(cited: [Numbered]) -> List<Range> {
     }
   }
 
+  // A work's pages sort first, so that a mention of the whole work beside them counts as a repeat.
+  ascending = cited.sorted_by(work => (work.number, work.pages.is_empty()))
   var ranges = List<Range>()
-  for done, work in cited {
-    invariant every seen in cited[..done] {
+  for done, work in ascending {
+    invariant every seen in ascending[..done] {
       any range in ranges { covers(range, seen) }
     }
 
@@ -50,15 +52,44 @@ fn collapse(cited: [Numbered]) -> List<Range> {
 }
 
 pub fn text(cited: [Numbered]) -> Text {
-  // A work's pages sort first, so that a mention of the whole work beside them counts as a repeat.
-  ranges = collapse(cited.sorted_by(work => (work.number, work.pages.is_empty())))
+  claim every work in cited { result.contains(work.pages) }
+
+  ranges = collapse(cited)
   separator = if ranges.all(range => range.pages.is_empty()) { ", " } else { "; " }
-  "[{ranges.map(range_text).join(separator)}]"
+  var printed = "["
+  for at, range in ranges {
+    invariant every seen in ranges[..at] { printed.contains(seen.pages) }
+
+    if at > 0 { append(edit printed, separator) }
+    append(edit printed, "{range.first}")
+    if range.last > range.first { append(edit printed, "–{range.last}") }
+    if not range.pages.is_empty() { append(edit printed, ", ") }
+    append(edit printed, range.pages)
+  }
+
+  append(edit printed, "]")
+  printed
 }
 
-fn range_text(range: Range) -> Text {
-  claim result.ends_with(range.pages)
+fn append(edit printed: Text, more: Str) {
+  claim printed.contains(more)
+  claim every part: Text {
+    if (old printed).contains(part) { printed.contains(part) }
+  }
 
-  numbers = if range.first == range.last { "{range.first}" } else { "{range.first}–{range.last}" }
-  if range.pages.is_empty() { numbers } else { "{numbers}, {range.pages}" }
+  spec before = printed
+  printed.add(more)
+  prove appears_at(printed.bytes, more.bytes, before.size)
+  prove every part: Text {
+    if before.contains(part) { printed.contains(part) }
+  } by {
+    stays_inside(before.bytes, more.bytes, part.bytes)
+  }
+}
+
+proof fn stays_inside(before: [u8], more: [u8], part: [u8]) {
+  claim if before.contains(part) { (before + more).contains(part) }
+  prove every at in 0..before.size + 1 {
+    if appears_at(before, part, at) { appears_at(before + more, part, at) }
+  }
 }

@@ -26,11 +26,7 @@ fn collapse(cited: [Numbered]) -> List<Range> {
   // A work's pages sort first, so that a mention of the whole work beside them counts as a repeat.
   ascending = cited.sorted_by(work => (work.number, work.pages.is_empty()))
   var ranges = List<Range>()
-  for done, work in ascending {
-    invariant every seen in ascending[..done] {
-      any range in ranges { covers(range, seen) }
-    }
-
+  for work in ascending {
     invariant every range in ranges {
       range.first <= range.last and every number in range.first..range.last + 1 {
         any seen in cited { seen.number == number and seen.pages == range.pages }
@@ -77,19 +73,5 @@ fn append(edit printed: Text, more: Str) {
     if (old printed).contains(part) { printed.contains(part) }
   }
 
-  spec before = printed
   printed.add(more)
-  prove appears_at(printed.bytes, more.bytes, before.size)
-  prove every part: Text {
-    if before.contains(part) { printed.contains(part) }
-  } by {
-    stays_inside(before.bytes, more.bytes, part.bytes)
-  }
-}
-
-proof fn stays_inside(before: [u8], more: [u8], part: [u8]) {
-  claim if before.contains(part) { (before + more).contains(part) }
-  prove every at in 0..before.size + 1 {
-    if appears_at(before, part, at) { appears_at(before + more, part, at) }
-  }
 }

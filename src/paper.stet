@@ -119,6 +119,12 @@ fn Paper.resolve(edit self, authors: Authors, date: Date) -> Resolution {
       and fits_only(@catalog, authors, date, @numbering.order[number - 1])
   }
 
+  // No number is skipped.
+  claim if result is :numbered(number) {
+    number <= old @numbering.order.size + 1
+      and @numbering.order.size == max(old @numbering.order.size, number)
+  }
+
   // Nothing else is queried, and a query uses up no number.
   claim if result is :doubtful(_) {
     @numbering.order == old @numbering.order

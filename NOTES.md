@@ -26,7 +26,7 @@
 - A work that's only a candidate for an ambiguous citation is also queried as uncited.
 - Works in one pair of parentheses are numbered as they're written, and printed in ascending order. A work with pages is never inside a range, and bare pages gain "p." or "pp.".
 - A queried citation doesn't hold up its neighbors. If it shares its authors with another date, the names stay: "(Adams, 2017, [1])".
-- A month and year, or a span of years, is a citation only if it follows a listed surname. "Ibid." is left alone.
+- "(May 2019)" and "Europe (1939–1945)" are citations only if May or Europe is a listed surname. "Ibid." is left alone.
 - Without brackets around its date, a citation is only recognized if it has "et al.".
 - A line break inside the text that a number replaces is dropped, so fewer lines may come back. No citation crosses a blank line.
 - A bracket that's never closed is forgotten at the next blank line, or after 64 KiB.

@@ -58,7 +58,7 @@ A connection carries one paper, in lines of plain UTF-8 that end with LF or CR L
 
 Lines and entries are counted from 1, as they were sent. Either of the last two replies closes the connection.
 
-A line may have 64 KiB, and a paper 8 MiB, 10,000 references and 10,000 queried citations. src/quotas.stet has the other quotas. A client may be silent for a minute.
+A line may have 64 KiB, and a paper 8 MiB, 10,000 references and 10,000 queried citations. src/quotas.stet has the other quotas. A client may be silent for a minute. The server takes about four papers at a time for each GiB of memory, and turns further clients away.
 
 ## What it converts
 

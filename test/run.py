@@ -55,8 +55,11 @@ def check_small_paper(i):
     assert replies == ["TEXT [1]", f"REF 1 {entry(i)}", "DONE"], replies
 
 
+# The memory limit decides how many clients are let in, so it mustn't depend on the machine.
 server = subprocess.Popen(
-    [os.environ["PROGRAM"], "--listen", f"127.0.0.1:{PORT}"], stdout=subprocess.PIPE
+    [os.environ["PROGRAM"], "--listen", f"127.0.0.1:{PORT}"],
+    stdout=subprocess.PIPE,
+    env={**os.environ, "STET_MEMORY": "24G"},
 )
 try:
     assert server.stdout.readline().startswith(b"listening")

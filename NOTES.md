@@ -1,10 +1,7 @@
 # Notes
 
 ## Open questions
-- Is a pair of consecutive numbers a range? SPEC.md makes no exception, so it's printed as `[1–2]`. Many journals print `[1, 2]`.
-- Does an uncited work belong in the printed list? It has no first mention, so it gets no number, and comes back in a query.
-- Where do the authors start in "In Canada, Smith and Jones (2019)"? The word before the comma counts as an author only if it's a surname in the reference list. So "Unlike Brown, Smith and Jones (2019)" is queried if Brown is listed, and "Brown, Smith and Jones (2019)" is taken for Smith and Jones if Brown isn't.
-- Is the 2001 in "(Smith 2019, 2001)" a year or a page? It's read as a year. It's a page after "p.", "pp." or a colon, as the second page of "pp. 12, 2001", or in a list whose pages are already that high.
+None.
 
 ## Rules that must always hold
 1. Numbers start at one and follow first mention, without gaps.
@@ -23,8 +20,8 @@
 - A group has to be cited as it's listed, so "WHO" for the World Health Organization is queried.
 - An entry that starts with dashes has the authors of the one above. An empty `REF` is ignored, and isn't counted.
 - Entries are duplicates if their authors and years agree, and they have the same DOI or the same words after the date. Different DOIs keep them apart. The first entry's text is printed.
-- A work that's only a candidate for an ambiguous citation is also queried as uncited.
-- Works in one pair of parentheses are numbered as they're written, and printed in ascending order. A work with pages is never inside a range, and bare pages gain "p." or "pp.".
+- An uncited work gets no number, and comes back in a query. So does one that's only a candidate for an ambiguous citation.
+- Works in one pair of parentheses are numbered as they're written, and printed in ascending order. Two consecutive numbers are a range, `[1–2]`. A work with pages is never inside a range, and bare pages gain "p." or "pp.".
 - A queried citation doesn't hold up its neighbors. If it shares its authors with another date, the names stay: "(Adams, 2017, [1])".
 - "(May 2019)" and "Europe (1939–1945)" are citations only if May or Europe is a listed surname. "Ibid." is left alone.
 - Without brackets around its date, a citation is only recognized if it has "et al.".

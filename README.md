@@ -71,6 +71,12 @@ A line may have 64 KiB, and a paper 8 MiB, 10,000 references and 10,000 queried 
 | `(Lee 2018: 45; World Bank, n.d.)` | `[1, p. 45; 2]` |
 | `(see Lee, 2018, for a review)` | `(see [1], for a review)` |
 
+## Limits
+
+The server makes two guesses that the text can't settle. A wrong one may come back with no query.
+- **Where the authors start.** In a sentence, the word before a comma counts as an author only if it's a surname in the reference list. So if Brown isn't listed, "Brown, Smith and Jones (2019)" gets the number of Smith and Jones, just as "In Canada, Smith and Jones (2019)" does. If Brown is listed, "Unlike Brown, Smith and Jones (2019)" is read as three authors.
+- **A bare page that looks like a year.** The 2001 in "(Smith 2019, 2001)" is read as another year. It's a page after a label or a colon, as the second page of "pp. 12, 2001", or in a list whose pages are already that high.
+
 ## What's proved
 
 These hold for citations and references as the server has read them:

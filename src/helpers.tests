@@ -1,7 +1,27 @@
 import ./catalog { Catalog }
+import ./paper { Paper }
+import ./protocol
 
 pub fn catalog_of(texts: [Str]) -> Catalog {
   var catalog = Catalog()
   for text in texts { catalog.add(text) }
   catalog
+}
+
+pub const classics: List<Text> = [
+  "Foucault, Michel. 1977. Discipline and Punish.",
+  "Foucault, Michel. 1980. Power/Knowledge.",
+  "Marx, Karl. [1867] 1976. Capital.",
+  "Mauss, M. 1990 [1925]. The Gift.",
+  "Weber, Max. (1922) 1978. Economy and Society.",
+]
+
+// Returns the converted line and then the report, without its list and its uncited entries.
+pub fn answer(line: Str, references: [Text] = classics) -> Text {
+  var manuscript = Paper(catalog_of(references.map(entry => entry[..])))
+  text = manuscript.add_line(line) + manuscript.end_text()
+  report = protocol.report_replies(manuscript.report())
+  remarks = report.lines()
+    .filter(reply => not ["REF", "QUERY uncited", "DONE"].any(usual => reply.starts_with(usual)))
+  (text + remarks.join("\n")).trim_end()
 }

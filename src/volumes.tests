@@ -1,5 +1,5 @@
 // Numbers joined by colons: a volume and page, a chapter and verse, or a time in a recording.
-import ./helpers { answer }
+import ./helpers { answer, classics }
 
 expect answer("So (Foucault 1977, 2:45), and Foucault (1980, II: 45–47, 3:10) agrees.")
   == "So [1, at 2:45], and Foucault [2, at II: 45–47, 3:10] agrees."
@@ -7,3 +7,87 @@ expect answer("So (Foucault 1977, 2:45), and Foucault (1980, II: 45–47, 3:10) 
 expect answer(
   "So (Foucault 1977, vol. 2: 45), (Foucault, 1980, 1:30:40) and (Foucault 1977: 45, 1980: 7)."
 ) == "So [1, vol. 2: 45], [2, at 1:30:40] and [1, p. 45; 2, p. 7]."
+
+table Volume | text: Str {
+  arabic     | "2"
+  upper      | "XII"
+  lower      | "iv"
+  single     | "I"
+}
+
+table Page  | text: Str {
+  low       | "45"
+  padded    | "07"
+  like_year | "1980"
+  roman     | "xiv"
+  extra     | "S12"
+}
+
+table Colon | text: Str {
+  tight     | ":"
+  spaced    | ": "
+}
+
+table Dash | text: Str {
+  hyphen   | "-"
+  en       | "–"
+  double   | "--"
+}
+
+table Separator | text: Str {
+  comma         | ", "
+  semicolon     | "; "
+  word          | " and "
+}
+
+table Label | text: Str {
+  volume    | "vol. "
+  chapter   | "ch. "
+  pages     | "pp. "
+  section   | "§"
+}
+
+data Place { volume: Volume, colon: Colon, middle: u8?, page: Page }
+
+fn Place.text(self) -> Text {
+  middle = @middle.map(number => "{number}{@colon.text}") else ""
+  "{@volume.text}{@colon.text}{middle}{@page.text}"
+}
+
+type Item = one(Place) | onward(Place) | to_page(Place, Dash) | to_place(Place, Place)
+
+fn Item.text(self) -> Text {
+  match self {
+    :one(place) => place.text()
+    :onward(place) => "{place.text()} ff."
+    :to_page(place, dash) => "{place.text()}{dash.text}99"
+    :to_place(first, last) => "{first.text()}–{last.text()}"
+  }
+}
+
+type Others = List<(Separator, Item)> where it.size <= 3
+
+test "numbers joined by colons go whole into their work's brackets" (
+  label: Label?,
+  first: Item,
+  others: Others,
+) {
+  rest = others.map(((separator, item)) => "{separator.text}{item.text()}").join("")
+  written = "{label?.text else ""}{first.text()}{rest}"
+  printed = if label is none { "at {written}" } else { written }
+  references = classics + ["Lee (2020a). Moths.", "Lee (2020c). Flies."]
+  for lead in [", ", ": ", ":"] {
+    for (before, after) in [
+      ("(Foucault 1977#)", "[1, #]"),
+      ("Foucault (1977#) agrees", "Foucault [1, #] agrees"),
+      ("(see Foucault, 1977#, for more)", "(see [1, #], for more)"),
+      ("(Foucault 1977#, 1980: 7)", "[1, #; 2, p. 7]"),
+      ("(Foucault 1977: 7, 1980#)", "[1, p. 7; 2, #]"),
+      ("(Foucault 1977#; Lee 2020a#, c: 7)", "[1, #; 2, #; 3, p. 7]"),
+      ("(Ho 2001#)", "(Ho 2001{lead}{written})\nQUERY missing line 1: Ho, 2001, #"),
+    ] {
+      expect answer(before.replace("#", "{lead}{written}"), references)
+        == after.replace("#", printed)
+    }
+  }
+}

@@ -11,6 +11,7 @@ None.
 5. A range stands for exactly the works that were cited.
 6. The author's own words come back unchanged, wherever the lines were broken.
 7. No reference vanishes: each one is numbered, merged with its duplicate or queried.
+8. A citation's volume and page stay together, inside its number's brackets.
 
 ## Other rules
 - Names match whatever their case, accents and hyphens, and "&" is "and". A particle such as "van" is part of the surname.
@@ -22,6 +23,9 @@ None.
 - Entries are duplicates if their authors and years agree, and they have the same DOI or the same words after the date. Different DOIs keep them apart. The first entry's text is printed.
 - An uncited work gets no number, and comes back in a query. So does one that's only a candidate for an ambiguous citation.
 - Works in one pair of parentheses are numbered as they're written, and printed in ascending order. Two consecutive numbers are a range, `[1–2]`. A work with pages is never inside a range, and bare pages gain "p." or "pp.".
+- Numbers joined by colons are read wherever pages are. So without a label they have to follow a comma or a colon, and stay in the text if prose runs on from them, as in "(Lee 2019, 2:1 ratio)". A bare list gains "at" if any of its items has a colon.
+- A volume's page may be Roman or have its own label: "2:xiv", "vol. 2: p. 45", "vol. 2 p. 45". But the colon of "p. 45: 30 patients died" or "45: I disagree" starts a remark.
+- After "2020a", "I: 45", "V: 45" and "X: 45" are volumes, and any other single letter is a year's.
 - A queried citation doesn't hold up its neighbors. If it shares its authors with another date, the names stay: "(Adams, 2017, [1])".
 - "(May 2019)" and "Europe (1939–1945)" are citations only if May or Europe is a listed surname. "Ibid." is left alone.
 - Without brackets around its date, a citation is only recognized if it has "et al.".

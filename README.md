@@ -69,6 +69,7 @@ A line may have 64 KiB, and a paper 8 MiB, 10,000 references and 10,000 queried 
 | `by Smith et al. 2019` | `by Smith et al. [1]` |
 | `(Lee, 2018, 2020a, b)` | `[1–3]` |
 | `(Lee 2018: 45; World Bank, n.d.)` | `[1, p. 45; 2]` |
+| `(Lee 2018, 2:45)`, `(Lee 2018, vol. 2: 45)` | `[1, at 2:45]`, `[1, vol. 2: 45]` |
 | `(see Lee, 2018, for a review)` | `(see [1], for a review)` |
 
 ## Limits

@@ -126,7 +126,7 @@ fn read_next_mention(tokens: [Token], previous: Mention) -> Mention? {
 // Returns the position of the "b" in "2019a, b", given where "2019a" ends.
 fn next_letter(tokens: [Token], date: Date, end: Int) -> Int? {
   at = try next_item(tokens, end)
-  stands_alone = ends_item(key_at(tokens, at + 1))
+  stands_alone = ends_item(key_at(tokens, at + 1)) and not pages.is_volume_letter(tokens, at)
   if stands_alone and not date.letter.is_empty() and dates.is_letter(tokens[at].text) {
     at
   } else {

@@ -5,10 +5,13 @@ import ./tokens { Token, ends_item, key_at }
 // The tokens from `start` up to `end`. They're bare if they have no label, as in "Smith 2019: 45".
 pub data Pages { start: Int, end: Int, is_bare: Bool }
 
-// Bare pages get a label, since "[1, 45]" would cite work 45.
+// Bare pages get a label, since "[1, 45]" would cite work 45. "2:45" may be a volume and page, a
+// chapter and verse or a time, so its label doesn't say which.
 pub fn Pages.text(self, passage: Str, words: [Token]) -> Text {
   written = tokens.source(passage, words[@start..@end])
-  if not @is_bare { written } else if @end - @start == 1 { "p. {written}" } else { "pp. {written}" }
+  if not @is_bare { return written }
+  if words[@start..@end].any(word => word.key == ":") { return "at {written}" }
+  if @end - @start == 1 { "p. {written}" } else { "pp. {written}" }
 }
 
 type Label = page | pages | part
@@ -38,11 +41,36 @@ pub fn read_pages(words: [Token], at: Int) -> Pages? {
 fn labeled_end(words: [Token], start: Int) -> Int? {
   label = try label_of(key_at(words, start))
   if words[start].text == "Page" and is_year(words, start + 1) { return none }  // It's a surname.
-  list_end(words, if key_at(words, start + 1) == "." { start + 2 } else { start + 1 }, label)
+  first = after_label(words, start)
+  end = try list_end(words, first, label)
+
+  // A volume's page needs no comma, as in "vol. 2 p. 45".
+  if words[start].key == "vol" and is_page_label(words, end) {
+    return labeled_end(words, end) else end
+  }
+
+  if label is :part or ends_item(key_at(words, end)) or key_at(words, end) == "." { return end }
+
+  // The colon of "p. 45: 30 patients died" starts a remark.
+  for at in reverse first..end {
+    if words[at].key == ":" and has_space_after(words, at) { return at }
+  }
+
+  end
+}
+
+fn is_page_label(words: [Token], at: Int) -> Bool {
+  label_of(key_at(words, at)) is some(:page | :pages)
+}
+
+// Returns where the number starts that the label at `at` belongs to.
+fn after_label(words: [Token], at: Int) -> Int {
+  if key_at(words, at + 1) == "." { at + 2 } else { at + 1 }
 }
 
 fn bare_end(words: [Token], start: Int, lead: Str) -> Int? {
   if not (lead == ":" or (lead == "," and not is_year(words, start))) { return none }
+  if lead == "," and is_date_with_colon(words, start) { return none }
   end = try list_end(words, start, none)
   if ends_item(key_at(words, end)) { end } else { none }
 }
@@ -51,6 +79,7 @@ fn bare_end(words: [Token], start: Int, lead: Str) -> Int? {
 fn list_end(words: [Token], start: Int, label: Label?) -> Int? {
   var end = try range_end(words, start), last = start
   while tokens.next_item(words, end) is some(next) {
+    if is_date_with_colon(words, next) { break }
     next_end = range_end(words, next) else break
     if not ends_item(key_at(words, next_end)) { break }
 
@@ -59,8 +88,8 @@ fn list_end(words: [Token], start: Int, label: Label?) -> Int? {
     if is_year(words, next) {
       has_own_pages = key_at(words, next_end) == ":"
         or (key_at(words, next_end) == "," and label_of(key_at(words, next_end + 1)) is not none)
-      continues = (label == :pages and end == start + 1)
-        or (label != :page and read_date(words, last) is not none)
+      continues = (label == :pages and end == page_start(words, start) + 1)
+        or (label != :page and read_date(words, page_start(words, last)) is not none)
       if has_own_pages or words[end].key == ";" or not continues { break }
     }
 
@@ -71,14 +100,49 @@ fn list_end(words: [Token], start: Int, label: Label?) -> Int? {
   end
 }
 
-// Reads "45", "45–47" or "45 ff.".
+// The "1980:" of "1977: 45, 1980: 7" isn't a volume, and nor is the "c:" of "2020a: 45, c: 7".
+fn is_date_with_colon(words: [Token], at: Int) -> Bool {
+  end = if key_at(words, at) == "c" { at + 1 } else { (read_date(words, at) else return false).1 }
+  after_colon(words, end) is not none
+}
+
+// Reads "45", "45–47", "2:45–3:10" or "45 ff.".
 fn range_end(words: [Token], start: Int) -> Int? {
-  var end = try number_end(words, start), dashes = 0
+  var end = try number_end(words, page_start(words, start)), dashes = 0
   while dashes < 2 and key_at(words, end + dashes) == "-" { dashes += 1 }
-  if dashes > 0 { end = number_end(words, end + dashes) else end }
+  if dashes > 0 {
+    end = number_end(words, page_start(words, end + dashes)) else end
+  }
 
   if key_at(words, end) is "f" | "ff" { end += 1 }
   if key_at(words, end - 1).ends_with("f") and key_at(words, end) == "." { end + 1 } else { end }
+}
+
+// Returns where the last number starts in "2:45" or "1:30:40", or `start` if there's no colon.
+fn page_start(words: [Token], start: Int) -> Int {
+  var at = start
+  while number_end(words, at) is some(end) and after_colon(words, end) is some(next) { at = next }
+  at
+}
+
+// Returns where the next number starts, if a colon at `colon` leads to one.
+fn after_colon(words: [Token], colon: Int) -> Int? {
+  if key_at(words, colon) != ":" { return none }
+  at = if is_page_label(words, colon + 1) { after_label(words, colon + 1) } else { colon + 1 }
+  end = try number_end(words, at)
+
+  // Some words look like Roman numerals, as in "45: I disagree" or "45: civil war".
+  is_prose = (dates.is_letter(words[at].key) or words[at].key is "civic" | "civil" | "ill")
+    and has_space_after(words, colon)
+    and key_at(words, end) is not ")" | "]" | ";" | "-"
+  if is_prose { none } else { at }
+}
+
+fn has_space_after(words: [Token], at: Int) -> Bool { words[at].end < words[at + 1].start }
+
+// Returns whether the letter at `at` is a volume, as in "I: 45".
+pub fn is_volume_letter(words: [Token], at: Int) -> Bool {
+  words[at].text is "I" | "V" | "X" and after_colon(words, at + 1) is not none
 }
 
 // Reads "45", "xii", "S12" or "3.2".
@@ -95,7 +159,7 @@ fn number_end(words: [Token], start: Int) -> Int? {
 // word.
 fn is_roman(words: [Token], at: Int) -> Bool {
   letters = words[at].text.bytes
-  may_be_surname = key_at(words, at - 1) is "," | ";" | "and"
+  may_be_surname = key_at(words, at - 1) is "," | ";" | "and" and after_colon(words, at + 1) is none
   words[at].is_word
     and (letters.all(letter => "ivxlc-".has(letter))
       or (not may_be_surname and letters.all(letter => "IVXLC-".has(letter))))

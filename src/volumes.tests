@@ -91,3 +91,32 @@ test "numbers joined by colons go whole into their work's brackets" (
     }
   }
 }
+
+test "a volume keeps a page that has a label of its own" {
+  written = each("vol. 2: p. 45", "vol. 2 p. 45", "vol. II: pp. 45–47", "vol. 2: v")
+  expect answer("(Foucault 1977, {written})") == "[1, {written}]"
+}
+
+test "a number that looks like a year follows a volume's page as it does any page" {
+  (before, after) = each(
+    ("2:45, 1980", "[1, at 2:45; 2]"),
+    ("2:45, 1980, 3:10", "[1, at 2:45; 2, at 3:10]"),
+    ("2:1201, 1250", "[1, at 2:1201, 1250]"),
+    ("pp. 2:45, 1250", "[1, pp. 2:45, 1250]"),
+    ("vol. 1250: 45", "[1, vol. 1250: 45]"),
+  )
+  expect answer("(Foucault 1977, {before})") == after
+}
+
+test "a colon after a span of years introduces its pages" {
+  references: List<Text> = ["Lee (1980). Bees.", "Lee (1990–95). Ants."]
+  expect answer("(Lee 1980, 1990–95: 7)", references) == "[1; 2, p. 7]"
+  expect answer("(Lee 1980: 4, 1990–95: 7)", references) == "[1, p. 4; 2, p. 7]"
+}
+
+test "the author's remarks stay out of the brackets" {
+  remark = each("30 patients died", "I disagree", "i.e. no", "civil war", "Table 2", "\"Bees\"", "")
+  expect answer("(Foucault 1977, p. 45: {remark})") == "([1, p. 45]: {remark})"
+}
+
+expect answer("(Foucault 1977, 2:1 ratio)") == "([1], 2:1 ratio)"

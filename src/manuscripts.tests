@@ -160,3 +160,30 @@ test "a stray bracket reaches equally far, however the lines are broken" {
   output = stream(edit manuscript, "( Adams 2018 {filler}Adams 2018", each(10, 10_000))
   expect output == "( [1] {filler}Adams 2018 "
 }
+
+// Each # is a reprint's date. No other year is directly beside one, where it could pair with
+// either.
+const reprint_scraps: List<Text> = """
+  (|(|)|)|,|;|in|see|Adams|Brown|Smith, Park, et al.|Adams #,|Adams (#,|Brown #|in #|(#)|, #|
+  Smith, Park, et al. #|Smith et al., #|; Adams 2018,|, 2018)|, 45|, 2:45
+  """.replace("\n", "")
+  .split('|')
+  .map(scrap => copy scrap)
+
+test "a reprint is read as it is with a slash, wherever it stands and the lines break" (
+  picks: Picks,
+  width: Width,
+) {
+  outline = picks.map(pick => reprint_scraps[Int(pick) % reprint_scraps.size]).join(" ")
+  for year in ["2018", "2019"] {
+    var slashed = new_paper()
+    expected = stream(edit slashed, outline.replace("#", "1900/{year}"), outline.size + 1)
+    for date in ["[1900] {year}", "{year} [1900]", "[ 1900 ] {year}", "1900 / {year}"] {
+      var manuscript = new_paper()
+      output = stream(edit manuscript, outline.replace("#", date), width)
+      expect output == expected.replace("1900/{year}", date)
+      expect manuscript.report().queries.map(query => query.citation)
+        == slashed.report().queries.map(query => query.citation)
+    }
+  }
+}

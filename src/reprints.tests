@@ -16,3 +16,44 @@ expect answer("So (Durkheim [1912] 1995, 44; Marx 1867).") == """
 
 expect answer("So (Marx 1976 [1867]).", classics + ["Marx, K. (1867/1976). Capital."])
   == "So [1].\nMERGED entry 6 into entry 3: Marx, K. (1867/1976). Capital."
+
+// E stands for the earlier year, and L for the later one.
+const cited_forms: List<Text> = ["E/L", "[E] L", "[E]L", "L [E]", "L[E]"]
+const listed_forms: List<Text> = cited_forms + ["(E) L", "(E)L"]
+
+fn spell(form: Str, earlier: Str, later: Str) -> Text {
+  form.replace("E", earlier).replace("L", later)
+}
+
+type Year = Int where 1000 <= it <= 1999
+type Gap = Int where 1 <= it <= 200
+
+test "a reprint's number replaces both its years, and its query has the slash" (
+  year: Year,
+  gap: Gap,
+  has_letter: Bool,
+  listed_pick: u8,
+  cited_pick: u8,
+) {
+  later = "{year + gap}{if has_letter { "a" } else { "" }}"
+  listed = spell(listed_forms[Int(listed_pick) % listed_forms.size], "{year}", later)
+  cited = spell(cited_forms[Int(cited_pick) % cited_forms.size], "{year}", later)
+  references: List<Text> = ["Ho, K. {listed}. Bees.", "Wu, A., Ho, K., & Li, B. ({listed}). Ants."]
+  for (outline, printed, quoted) in [
+    ("(Ho #)", "[1]", "Ho, #"),
+    ("[Ho, #, 125]", "[1, p. 125]", "Ho, #, p. 125"),
+    ("Ho (#: 13)", "Ho [1, p. 13]", "Ho, #, p. 13"),
+    ("(as Ho [#] says)", "(as Ho [1] says)", "Ho, #"),
+    ("(see Wu et al. #, 2:45)", "(see [1, at 2:45])", "Wu et al., #, at 2:45"),
+    ("by Wu et al. # too", "by Wu et al. [1] too", "Wu et al., #"),
+  ] {
+    line = outline.replace("#", cited)
+    expect answer(line, references) == printed
+    expect answer(line, [])
+      == "{line}\nQUERY missing line 1: {quoted.replace("#", "{year}/{later}")}"
+  }
+
+  expect answer("(Ho {later})", references) == "[1]"
+  expect answer("(Ho {year})", references) == "(Ho {year})\nQUERY missing line 1: Ho, {year}"
+  expect answer("by Ho {cited} too", references) == "by Ho {cited} too"
+}

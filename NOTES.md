@@ -12,12 +12,15 @@ None.
 6. The author's own words come back unchanged, wherever the lines were broken.
 7. No reference vanishes: each one is numbered, merged with its duplicate or queried.
 8. A citation's volume and page stay together, inside its number's brackets.
+9. A reprint gets the same number or query whichever way its two years are written, in the list or the text, and neither year is left beside its number.
 
 ## Other rules
 - Names match whatever their case, accents and hyphens, and "&" is "and". A particle such as "van" is part of the surname.
 - Initials tell namesakes apart, and have to agree as far as both sides give them.
 - "Et al." and "and colleagues" fit a work that has at least three authors, and more than were named.
-- "2019" fits 2019a and 2019b, but "2019a" doesn't fit a plain 2019. A reprint's "1900/1953" goes by 1953.
+- "2019" fits 2019a and 2019b, but "2019a" doesn't fit a plain 2019.
+- A reprint's "1867/1976" goes by 1976, so "(Marx 1867)" is queried as missing. A query quotes any double date with the slash.
+- An entry's "(1949) 1984" is a reprint's date, even if 1984 was meant as the title. A period after the parenthesis keeps them apart.
 - A group has to be cited as it's listed, so "WHO" for the World Health Organization is queried.
 - An entry that starts with dashes has the authors of the one above. An empty `REF` is ignored, and isn't counted.
 - Entries are duplicates if their authors and years agree, and they have the same DOI or the same words after the date. Different DOIs keep them apart. The first entry's text is printed.
@@ -28,6 +31,6 @@ None.
 - After "2020a", "I: 45", "V: 45" and "X: 45" are volumes, and any other single letter is a year's.
 - A queried citation doesn't hold up its neighbors. If it shares its authors with another date, the names stay: "(Adams, 2017, [1])".
 - "(May 2019)" and "Europe (1939–1945)" are citations only if May or Europe is a listed surname. "Ibid." is left alone.
-- Without brackets around its date, a citation is only recognized if it has "et al.".
+- Without brackets around its date, a citation is only recognized if it has "et al.". The brackets in a reprint's date don't count, so a bare "Marx [1867] 1976" is left alone, as "Marx 1867/1976" is.
 - A line break inside the text that a number replaces is dropped, so fewer lines may come back. No citation crosses a blank line.
 - A bracket that's never closed is forgotten at the next blank line, or after 64 KiB.

@@ -70,7 +70,10 @@ A line may have 64 KiB, and a paper 8 MiB, 10,000 references and 10,000 queried 
 | `(Lee, 2018, 2020a, b)` | `[1–3]` |
 | `(Lee 2018: 45; World Bank, n.d.)` | `[1, p. 45; 2]` |
 | `(Lee 2018, 2:45)`, `(Lee 2018, vol. 2: 45)` | `[1, at 2:45]`, `[1, vol. 2: 45]` |
+| `(Marx [1867] 1976, 125)` | `[1, p. 125]` |
 | `(see Lee, 2018, for a review)` | `(see [1], for a review)` |
+
+A reprint's date may be `1867/1976`, `[1867] 1976` or `1976 [1867]`, and in a reference also `(1867) 1976`. The bracketed year has to be the earlier one.
 
 ## Limits
 

@@ -1,7 +1,7 @@
 // Finds the citations in a passage.
 import ./brackets { Brackets }
-import ./byline { Byline, Style, read_byline }
-import ./dates { Date, read_date }
+import ./byline { Byline, Style, may_continue, read_byline }
+import ./dates { Date, parse_year, read_date, read_reprint }
 import ./names { Authors }
 import ./pages { Pages, read_pages }
 import ./roster { Roster }
@@ -32,6 +32,8 @@ pub fn find(tokens: [Token], roster: Roster) -> List<Citation> {
       at = citation.mentions[citation.mentions.size - 1].end
       previous_end = at
       found.push(citation)
+    } else if read_reprint(tokens, at) is some((_, end)) {
+      at = end  // Neither of its years is a citation by itself.
     } else {
       enclosing.pass(tokens[at].key, tokens[at].start)
       at += 1
@@ -64,20 +66,31 @@ fn read_citation(tokens: [Token], floor: Int, at: Int, roster: Roster) -> Citati
   Citation { authors, style, start, authors_end, mentions }
 }
 
-// Without brackets, only "et al." and a plain year are surely a citation, as in "by Lee et al.
-// 2019". Whatever follows belongs to the sentence, and stays there.
+// Without brackets, only "et al." and a plain year or a reprint's are surely a citation, as in "by
+// Lee et al. 2019". Whatever follows belongs to the sentence, and stays there.
 fn read_unbracketed(tokens: [Token], floor: Int, at: Int, roster: Roster) -> Citation? {
-  (date, end) = try read_date(tokens[..at + 1], at)
-  if at == floor { return none }
-
-  authors_end = if tokens[at - 1].key == "," { at - 1 } else { at }
-  words = tokens[floor..authors_end]
-  if not words.last_items(2).any(word => word.key == "al") { return none }
-
-  Byline { authors, start } = try read_byline(words, :narrative, roster)
+  (date, end) = try (read_reprint(tokens, at) else read_date(tokens[..at + 1], at))
+  authors_end = floor + (try et_al_end(tokens[floor..at]))
+  Byline { authors, start } = try read_byline(tokens[floor..authors_end], :narrative, roster)
   if not authors.is_shortened { return none }
   mention = Mention { date, pages: none, start: at, end }
   Citation { authors, style: :narrative, start: floor + start, authors_end, mentions: [mention] }
+}
+
+// Returns where the authors end, if the tokens before a date end with "al." and perhaps a comma.
+fn et_al_end(tokens: [Token]) -> Int? {
+  end = if tokens.last()?.key == "," { tokens.size - 1 } else { tokens.size }
+  if tokens[..end].last_items(2).any(word => word.key == "al") { end } else { none }
+}
+
+// Returns whether text that ends with `tokens`, with no bracket open, may have stopped between the
+// years of a cited reprint, as "Marx [1867]" and "Lee et al. 1976" may.
+pub fn may_stop_in_reprint(tokens: [Token], roster: Roster) -> Bool {
+  last = key_at(tokens, tokens.size - 1)
+  year = tokens.size - if last is "]" | "/" { 2 } else { 1 }
+  if parse_year(key_at(tokens, year)) is none { return false }
+  if last != "]" { return et_al_end(tokens[..year]) is not none }
+  key_at(tokens, year - 1) == "[" and may_continue(tokens[..year - 1], roster)
 }
 
 // Tells a citation of someone who isn't listed from a plain date or count, such as "(May 2019)" or
@@ -88,11 +101,16 @@ fn looks_like_citation(tokens: [Token], authors: Authors, start: Int, end: Int) 
   lead = key_at(tokens, start - 1)
   is_complete = ends_item(key_at(tokens, end)) or key_at(tokens, end) is "p" | "pp"
   if authors.names.is_empty() {
-    follows_number = lead == "," and key_at(tokens, start - 2).to_u64() is not none
+    follows_number = lead == "," and ends_with_number(tokens[..start - 1])
     is_complete and lead is "(" | "," | "\"" | "”" and not follows_number
   } else {
     lead == "," or (is_complete and not is_time_of_year(lead))
   }
+}
+
+fn ends_with_number(tokens: [Token]) -> Bool {
+  key_at(tokens, tokens.size - 1).to_u64() is not none
+    or (read_reprint(tokens, tokens.size - 4) is some((_, end)) and end == tokens.size)
 }
 
 fn is_time_of_year(key: Str) -> Bool {

@@ -29,16 +29,48 @@ pub fn Date.fits(self, listed: Date) -> Bool {
 
 // Reads the date that starts at the token `at`. Returns it with the position that follows it.
 pub fn read_date(tokens: [Token], at: Int) -> (Date, Int)? {
+  if read_reprint(tokens, at) is some(reprint) { return reprint }
   date = parse_year(key_at(tokens, at)) else return read_undated(tokens, at)
   second = key_at(tokens, at + 2)
-  match (key_at(tokens, at + 1), parse_year(second)) {
-    ("/", some(reprint)) => (Date { ..reprint, original: date.year }, at + 3)
-    ("-" | "/", _) if second.to_u64() is not none => (Date { year: "{date.year}–{second}" }, at + 3)
-    else => (date, at + 1)
+  is_span = key_at(tokens, at + 1) is "-" | "/" and second.to_u64() is not none
+  if is_span { (Date { year: "{date.year}–{second}" }, at + 3) } else { (date, at + 1) }
+}
+
+// A reference may also have "(1867) 1976". In a sentence, that's a citation and then a number.
+pub fn read_listed_date(tokens: [Token], at: Int) -> (Date, Int)? {
+  if key_at(tokens, at) == "(" and key_at(tokens, at + 2) == ")" {
+    (try bracketed_reprint(key_at(tokens, at + 1), key_at(tokens, at + 3)), at + 4)
+  } else {
+    read_date(tokens, at)
   }
 }
 
-fn parse_year(key: Str) -> Date? {
+// Reads "1867/1976", "[1867] 1976" or "1976 [1867]".
+pub fn read_reprint(tokens: [Token], at: Int) -> (Date, Int)? {
+  match (
+    key_at(tokens, at),
+    key_at(tokens, at + 1),
+    key_at(tokens, at + 2),
+    key_at(tokens, at + 3),
+  ) {
+    (original, "/", year, _) => (try reprint_of(original, year), at + 3)
+    ("[", original, "]", year) | (year, "[", original, "]") =>
+      (try bracketed_reprint(original, year), at + 4)
+    else => none
+  }
+}
+
+fn reprint_of(original: Str, year: Str) -> Date? {
+  Date { ..(try parse_year(year)), original: (try parse_year(original)).year }
+}
+
+// The year in brackets has to be the earlier one.
+fn bracketed_reprint(original: Str, year: Str) -> Date? {
+  date = try reprint_of(original, year)
+  if date.original < date.year { date } else { none }
+}
+
+pub fn parse_year(key: Str) -> Date? {
   year = try key.slice(0, 4)
   letter = key[4..]
   is_year = year.to_u64() is some(1000..=2199) and (letter.is_empty() or is_letter(letter))

@@ -1,5 +1,5 @@
 // Reads the pages, chapter or other part of a work that follow a citation's date.
-import ./dates { read_date }
+import ./dates { read_date, read_reprint }
 import ./tokens { Token, ends_item, key_at }
 
 // The tokens from `start` up to `end`. They're bare if they have no label, as in "Smith 2019: 45".
@@ -171,11 +171,13 @@ fn is_year(words: [Token], at: Int) -> Bool {
 
 // Returns whether a remark may have pages in a form that isn't read here, as "esp. slide 4" does.
 pub fn may_have_pages(remark: [Token]) -> Bool {
-  for at, word in remark {
-    if word.key is ";" | ")" | "]" { break }
+  var at = 0
+  while remark.get(at) is some(word) and word.key is not ";" | ")" | "]" {
     if label_of(word.key) is not none or (word.has_digit() and not is_year(remark, at)) {
       return true
     }
+
+    at = if read_reprint(remark, at) is some((_, end)) { end } else { at + 1 }
   }
 
   false

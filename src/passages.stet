@@ -1,11 +1,19 @@
 // Gathers lines into passages, so that a citation that's wrapped over several is read as a whole.
 import ./brackets { Brackets }
 import ./byline { may_continue }
+import ./citations { may_stop_in_reprint }
 import ./quotas { OverQuota, max_passage_size }
 import ./roster { Roster }
-import ./tokens
+import ./tokens { Token }
 
-pub type Gatherer { pub readonly held: Text = "", brackets: Brackets = Brackets() }
+// This is enough for "al., 1867/", which may be spread over as many lines.
+const max_recent_tokens = 5
+
+pub type Gatherer {
+  pub readonly held: Text = "",
+  brackets: Brackets = Brackets(),
+  recent: List<Token> = [],
+}
 
 pub fn Gatherer.new() -> Gatherer { Gatherer {} }
 
@@ -19,10 +27,12 @@ pub fn Gatherer.add(edit self, line: Str, roster: Roster) -> Text {
   for word in words { @brackets.pass(word.key, @held.size + word.start) }
   @held.add(line)
   @held.add("\n")
+  if words.is_empty() { return @finish() }
 
-  may_run_on =
-    not words.is_empty() and (@brackets.are_open_at(@held.size) or may_continue(words, roster))
-  if may_run_on { "" } else { @finish() }
+  may_run_on = @brackets.are_open_at(@held.size) or may_continue(words, roster)
+  @recent.append(words)
+  @recent.remove_range(0, max(@recent.size - max_recent_tokens, 0))
+  if may_run_on or may_stop_in_reprint(@recent, roster) { "" } else { @finish() }
 }
 
 // Returns whatever is held.

@@ -13,3 +13,17 @@ test "text that never has a break is refused" {
   for _ in 0..4 { expect gatherer.add(line, nobody) == "" }
   expect gatherer.add(line, nobody) fails OverQuota.passage
 }
+
+test "a line that ends with a year waits only if a cited reprint may run on from it" {
+  var gatherer = Gatherer()
+  (line, waits) = each(
+    ("as Marx [1867]", true),
+    ("by Lee et al. 1976", true),
+    ("by Lee et al., 1867/", true),
+    ("by Lee et al. 1976 [1867]", false),
+    ("as Marx (1976)", false),
+    ("in May 1976", false),
+    ("1976", false),
+  )
+  expect gatherer.add(line, Roster([])).is_empty() == waits
+}

@@ -1,5 +1,5 @@
 // Reads the authors and the date of one entry in a reference list.
-import ./dates { Date, read_date }
+import ./dates { Date, read_listed_date }
 import ./names { Authors, Name, initials_of, is_initial, is_initials, is_particle, surname_key }
 import ./tokens { Token, key_at }
 
@@ -28,7 +28,7 @@ pub fn Reference.repeats(self, other: Reference) -> Bool {
 pub fn parse(text: Str, previous: Authors? = none) -> Reference? {
   all = tokens.split(text)
   for at in 1..all.size {
-    (date, end) = read_date(all, at) else continue
+    (date, end) = read_listed_date(all, at) else continue
     byline = without_asides(all[..at])
     is_ditto = key_at(byline, 0) is "-" | "_" and not byline.any(token => token.is_word)
     authors = try if is_ditto { previous } else { read_authors(byline) }

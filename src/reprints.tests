@@ -57,3 +57,26 @@ test "a reprint's number replaces both its years, and its query has the slash" (
   expect answer("(Ho {year})", references) == "(Ho {year})\nQUERY missing line 1: Ho, {year}"
   expect answer("by Ho {cited} too", references) == "by Ho {cited} too"
 }
+
+test "years that aren't a reprint's are read one by one" {
+  (before, after) = each(
+    ("Marx [1976]", "Marx [1]"),
+    ("Marx [1976] 1867", "Marx [1] 1867"),
+    ("(Marx 1976 [1976])", "([1] [1976])"),
+    ("(Marx 1976 [1990])", "([1] [1990])"),
+    ("In Marx (1976) 2000 workers", "In Marx [1] 2000 workers"),
+  )
+  expect answer(before) == after
+}
+
+test "a title that starts with a year isn't a reprint's date" {
+  entry = each("Lee, K. (2005) 1918 and after.", "Lee, K. (2005). 2020 vision.")
+  expect answer("(Lee 2005)", [copy entry]) == "[1]"
+}
+
+test "a reprint that stays in the text has the same effect on its neighbors" {
+  date = spell(cited_forms[each(0..5)], "1850", "1999")
+  expect answer("Marx (1976, {date})") == "Marx [1] ({date})\nQUERY missing line 1: Marx, 1850/1999"
+  expect answer("(Mauss 1990; Marx 1976, in {date} at 4)") == "([1]; [2], in {date} at 4)"
+  expect answer("(in {date}, 2001)") == "(in {date}, 2001)"
+}

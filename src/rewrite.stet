@@ -1,4 +1,5 @@
 // Puts numbers in the place of citations, and copies the rest of a passage as it is.
+import ./dates { read_reprint }
 import ./marker { Numbered }
 import ./pages { may_have_pages }
 import ./tokens { Token, key_at }
@@ -15,7 +16,7 @@ pub fn apply(passage: Str, tokens: [Token], replacements: [Replacement]) -> Text
       ("(", ")") | ("[", "]") => (tokens[run.start - 1].start, tokens[run.end].end, numbers)
 
       // "Smith (2019, emphasis added)" becomes "Smith [1] (emphasis added)".
-      ("(", "," | ";") if run.is_narrative and tokens.get(run.end + 1)?.is_word == true =>
+      ("(", "," | ";") if run.is_narrative and starts_remark(tokens, run.end + 1) =>
         (tokens[run.start - 1].start, tokens[run.end + 1].start, "{numbers} (")
       else => (tokens[run.start].start, tokens[run.end - 1].end, numbers)
     }
@@ -26,6 +27,10 @@ pub fn apply(passage: Str, tokens: [Token], replacements: [Replacement]) -> Text
   }
 
   output + passage[copied..]
+}
+
+fn starts_remark(tokens: [Token], at: Int) -> Bool {
+  tokens.get(at)?.is_word == true or read_reprint(tokens, at) is not none
 }
 
 // Citations that only a comma or a semicolon separates share one pair of brackets. One that's

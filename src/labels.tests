@@ -3,3 +3,33 @@ import ./helpers { answer }
 
 expect answer("So (Foucault, 1977, p45), (Foucault 1977 pp45-47) and (Foucault 1980, S12).")
   == "So [1, p45], [1, pp45-47] and [2, p. S12]."
+
+const leads: List<Text> = [
+  ", ", " ", ": ", "; ", ", vol. 2, ", ", vol. 2: ", ", vol. 2 ", ", p. 3, ",
+]
+
+const tails: List<Text> = [
+  "", "-47", "–47, 50", "ff.", "n3", ".2", ", 1980", ", 1980: 7", " for more", ", ch. 3",
+]
+
+test "a label is read the same with or without its period" (
+  page: u16,
+  lead_pick: u8,
+  tail_pick: u8,
+) {
+  lead = leads[Int(lead_pick) % leads.size]
+  tail = tails[Int(tail_pick) % tails.size]
+  for outline in [
+    "(Foucault 1977#)",
+    "Foucault (1977#)",
+    "(Marx 1976; Foucault 1977#)",
+    "(Foucault 1977, pp. 12, 1980#)",
+    "(Ho 2001#)",
+  ] {
+    for label in ["p", "pp"] {
+      dotted = answer(outline.replace("#", "{lead}{label}.{page}{tail}"))
+      expect answer(outline.replace("#", "{lead}{label}{page}{tail}"))
+        == dotted.replace("p.{page}", "p{page}")
+    }
+  }
+}

@@ -70,6 +70,7 @@ A line may have 64 KiB, and a paper 8 MiB, 10,000 references and 10,000 queried 
 | `(Lee, 2018, 2020a, b)` | `[1–3]` |
 | `(Lee 2018: 45; World Bank, n.d.)` | `[1, p. 45; 2]` |
 | `(Lee 2018, 2:45)`, `(Lee 2018, vol. 2: 45)` | `[1, at 2:45]`, `[1, vol. 2: 45]` |
+| `(Lee, 2018, p45)` | `[1, p45]` |
 | `(Marx [1867] 1976, 125)` | `[1, p. 125]` |
 | `(see Lee, 2018, for a review)` | `(see [1], for a review)` |
 
@@ -90,4 +91,4 @@ These hold for citations and references as the server has read them:
 - The final list is in the order of the numbers, and every other entry is set down to be reported.
 - Holding lines back loses and reorders no text.
 
-The rest is only tested: reading references, citations and pages from text; the finer rules for initials, year letters and "et al."; deciding which entries are duplicates; making ranges as long as possible and printing their numbers; leaving the other text as written; and the protocol. The tests compare generated manuscripts with a plain model, at many line widths. Quotas, indexes and arithmetic are checked at run time, where a failure ends only that connection.
+The rest is only tested: reading references, citations and pages from text, which includes keeping a volume with its page and a reprint's two years together; the finer rules for initials, year letters and "et al."; deciding which entries are duplicates; making ranges as long as possible and printing their numbers; leaving the other text as written; and the protocol. The tests compare generated manuscripts with a plain model, at many line widths. Quotas, indexes and arithmetic are checked at run time, where a failure ends only that connection.

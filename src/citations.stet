@@ -99,7 +99,9 @@ fn looks_like_citation(tokens: [Token], authors: Authors, start: Int, end: Int) 
   if authors.is_shortened { return true }
 
   lead = key_at(tokens, start - 1)
-  is_complete = ends_item(key_at(tokens, end)) or key_at(tokens, end) is "p" | "pp"
+  has_pages =
+    tokens.get(end) is some(next) and (pages.attached_label(next) else next.key) is "p" | "pp"
+  is_complete = ends_item(key_at(tokens, end)) or has_pages
   if authors.names.is_empty() {
     follows_number = lead == "," and ends_with_number(tokens[..start - 1])
     is_complete and lead is "(" | "," | "\"" | "”" and not follows_number

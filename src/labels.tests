@@ -26,10 +26,22 @@ test "a label is read the same with or without its period" (
     "(Foucault 1977, pp. 12, 1980#)",
     "(Ho 2001#)",
   ] {
+    // After a semicolon in a list of pages, "p." isn't a label, and "p45" is one more page.
+    if lead == "; " and outline.contains("pp. 12") { continue }
     for label in ["p", "pp"] {
       dotted = answer(outline.replace("#", "{lead}{label}.{page}{tail}"))
       expect answer(outline.replace("#", "{lead}{label}{page}{tail}"))
         == dotted.replace("p.{page}", "p{page}")
     }
   }
+}
+
+test "other pages that start with a letter still gain a label" {
+  page = each("S12", "e45", "P45", "PP45", "ppp45")
+  expect answer("(Foucault 1977, {page})") == "[1, p. {page}]"
+}
+
+test "a list or a range of labeled pages stays whole" {
+  written = each("p45-p47", "p45, p47", "p45 and p47", "pp. 12, 1980; p45", "pp1201-1204, 1250")
+  expect answer("(Foucault 1977, {written})") == "[1, {written}]"
 }

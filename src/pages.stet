@@ -1,5 +1,5 @@
 // Reads the pages, chapter or other part of a work that follow a citation's date.
-import ./dates { read_date, read_reprint }
+import ./dates { parse_year, read_date, read_reprint }
 import ./tokens { Token, ends_item, key_at }
 
 // The tokens from `start` up to `end`. They're bare if they have no label, as in "Smith 2019: 45".
@@ -24,13 +24,27 @@ table label_of(key: Str) -> Label? {
   else                  => none
 }
 
+fn label_at(words: [Token], at: Int) -> Label? {
+  word = try words.get(at)
+  label_of(attached_label(word) else word.key)
+}
+
+// Returns the "p" of "p45" or the "pp" of "pp45". "P45" is a page's own name, as "S12" is.
+pub fn attached_label(word: Token) -> Str? {
+  match word.text.bytes {
+    ['p', '0'..='9', ..] => "p"
+    ['p', 'p', '0'..='9', ..] => "pp"
+    else => none
+  }
+}
+
 // `at` is the position just after the date.
 pub fn read_pages(words: [Token], at: Int) -> Pages? {
   lead = key_at(words, at)
   start = if lead is "," | ":" | ";" { at + 1 } else { at }
 
   // In "(Smith, 2019; Table 2)", the table is the manuscript's own.
-  if lead == ";" and label_of(key_at(words, start)) == :part { return none }
+  if lead == ";" and label_at(words, start) == :part { return none }
 
   labeled = labeled_end(words, start)
   var end = try (labeled else bare_end(words, start, lead))
@@ -39,7 +53,7 @@ pub fn read_pages(words: [Token], at: Int) -> Pages? {
 }
 
 fn labeled_end(words: [Token], start: Int) -> Int? {
-  label = try label_of(key_at(words, start))
+  label = try label_at(words, start)
   if words[start].text == "Page" and is_year(words, start + 1) { return none }  // It's a surname.
   first = after_label(words, start)
   end = try list_end(words, first, label)
@@ -59,12 +73,11 @@ fn labeled_end(words: [Token], start: Int) -> Int? {
   end
 }
 
-fn is_page_label(words: [Token], at: Int) -> Bool {
-  label_of(key_at(words, at)) is some(:page | :pages)
-}
+fn is_page_label(words: [Token], at: Int) -> Bool { label_at(words, at) is some(:page | :pages) }
 
 // Returns where the number starts that the label at `at` belongs to.
 fn after_label(words: [Token], at: Int) -> Int {
+  if attached_label(words[at]) is not none { return at }
   if key_at(words, at + 1) == "." { at + 2 } else { at + 1 }
 }
 
@@ -79,7 +92,8 @@ fn bare_end(words: [Token], start: Int, lead: Str) -> Int? {
 fn list_end(words: [Token], start: Int, label: Label?) -> Int? {
   var end = try range_end(words, start), last = start
   while tokens.next_item(words, end) is some(next) {
-    if is_date_with_colon(words, next) { break }
+    starts_new_list = next == end + 1 and words[end].key == "," and is_page_label(words, next)
+    if starts_new_list or is_date_with_colon(words, next) { break }
     next_end = range_end(words, next) else break
     if not ends_item(key_at(words, next_end)) { break }
 
@@ -87,9 +101,9 @@ fn list_end(words: [Token], start: Int, label: Label?) -> Int? {
     // pages are already that high.
     if is_year(words, next) {
       has_own_pages = key_at(words, next_end) == ":"
-        or (key_at(words, next_end) == "," and label_of(key_at(words, next_end + 1)) is not none)
+        or (key_at(words, next_end) == "," and label_at(words, next_end + 1) is not none)
       continues = (label == :pages and end == page_start(words, start) + 1)
-        or (label != :page and read_date(words, page_start(words, last)) is not none)
+        or (label != :page and is_as_high_as_year(words[page_start(words, last)]))
       if has_own_pages or words[end].key == ";" or not continues { break }
     }
 
@@ -167,6 +181,10 @@ fn is_roman(words: [Token], at: Int) -> Bool {
 
 fn is_year(words: [Token], at: Int) -> Bool {
   read_date(words, at) is some((date, _)) and not date.is_span()
+}
+
+fn is_as_high_as_year(page: Token) -> Bool {
+  parse_year(page.key.trim_prefix(attached_label(page) else "")) is not none
 }
 
 // Returns whether a remark may have pages in a form that isn't read here, as "esp. slide 4" does.

@@ -99,9 +99,7 @@ fn looks_like_citation(tokens: [Token], authors: Authors, start: Int, end: Int) 
   if authors.is_shortened { return true }
 
   lead = key_at(tokens, start - 1)
-  has_pages =
-    tokens.get(end) is some(next) and (pages.attached_label(next) else next.key) is "p" | "pp"
-  is_complete = ends_item(key_at(tokens, end)) or has_pages
+  is_complete = ends_item(key_at(tokens, end)) or pages.need_no_comma(tokens, end)
   if authors.names.is_empty() {
     follows_number = lead == "," and ends_with_number(tokens[..start - 1])
     is_complete and lead is "(" | "," | "\"" | "”" and not follows_number

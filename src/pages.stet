@@ -10,7 +10,7 @@ pub data Pages { start: Int, end: Int, is_bare: Bool }
 pub fn Pages.text(self, passage: Str, words: [Token]) -> Text {
   written = tokens.source(passage, words[@start..@end])
   if not @is_bare { return written }
-  if words[@start..@end].any(word => word.key == ":") { return "at {written}" }
+  if has_colon(words[@start..@end]) { return "at {written}" }
   if @end - @start == 1 { "p. {written}" } else { "pp. {written}" }
 }
 
@@ -30,7 +30,7 @@ fn label_at(words: [Token], at: Int) -> Label? {
 }
 
 // Returns the "p" of "p45" or the "pp" of "pp45". "P45" is a page's own name, as "S12" is.
-pub fn attached_label(word: Token) -> Str? {
+fn attached_label(word: Token) -> Str? {
   match word.text.bytes {
     ['p', '0'..='9', ..] => "p"
     ['p', 'p', '0'..='9', ..] => "pp"
@@ -52,6 +52,13 @@ pub fn read_pages(words: [Token], at: Int) -> Pages? {
   Pages { start, end, is_bare: labeled is none }
 }
 
+// Returns whether what starts at `at` is surely pages, even directly after a year.
+pub fn need_no_comma(words: [Token], at: Int) -> Bool {
+  word = words.get(at) else return false
+  first = if label_at(words, at) is none { at } else { after_label(words, at) }
+  word.key is "p" | "pp" or attached_label(word) is not none or page_start(words, first) > first
+}
+
 fn labeled_end(words: [Token], start: Int) -> Int? {
   label = try label_at(words, start)
   if words[start].text == "Page" and is_year(words, start + 1) { return none }  // It's a surname.
@@ -63,7 +70,7 @@ fn labeled_end(words: [Token], start: Int) -> Int? {
     return labeled_end(words, end) else end
   }
 
-  if label is :part or ends_item(key_at(words, end)) or key_at(words, end) == "." { return end }
+  if label is :part or is_complete(words, first, end) { return end }
 
   // The colon of "p. 45: 30 patients died" starts a remark.
   for at in reverse first..end {
@@ -82,11 +89,28 @@ fn after_label(words: [Token], at: Int) -> Int {
 }
 
 fn bare_end(words: [Token], start: Int, lead: Str) -> Int? {
-  if not (lead == ":" or (lead == "," and not is_year(words, start))) { return none }
-  if lead == "," and is_date_with_colon(words, start) { return none }
+  may_be_pages = match lead {
+    ":" => true
+    ";" => false
+    else => (lead == "," or page_start(words, start) > start)
+      and not is_year(words, start)
+      and not is_date_with_colon(words, start)
+  }
+
+  if not may_be_pages { return none }
   end = try list_end(words, start, none)
-  if ends_item(key_at(words, end)) { end } else { none }
+  if is_complete(words, start, end) { end } else { none }
 }
+
+// Returns whether the numbers from `start` up to `end` don't run on into prose, as "45 patients"
+// and "2:1 ratio" do. Numbers with a colon are seldom counts, so more may follow them.
+fn is_complete(words: [Token], start: Int, end: Int) -> Bool {
+  next = key_at(words, end)
+  may_follow_pages = next is "." | "(" | "[" | "for" | "on" | "n" | "note" | "passim" | "emphasis"
+  ends_item(next) or (may_follow_pages and has_colon(words[start..end]))
+}
+
+fn has_colon(words: [Token]) -> Bool { words.any(word => word.key == ":") }
 
 // Reads a list such as "4–7, 9 and 12".
 fn list_end(words: [Token], start: Int, label: Label?) -> Int? {
@@ -95,7 +119,7 @@ fn list_end(words: [Token], start: Int, label: Label?) -> Int? {
     starts_new_list = next == end + 1 and words[end].key == "," and is_page_label(words, next)
     if starts_new_list or is_date_with_colon(words, next) { break }
     next_end = range_end(words, next) else break
-    if not ends_item(key_at(words, next_end)) { break }
+    if not is_complete(words, next, next_end) { break }
 
     // What looks like a year is another work, unless "pp." still lacks its second page, or the
     // pages are already that high.

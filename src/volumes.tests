@@ -76,11 +76,13 @@ test "numbers joined by colons go whole into their work's brackets" (
   written = "{label?.text else ""}{first.text()}{rest}"
   printed = if label is none { "at {written}" } else { written }
   references = classics + ["Lee (2020a). Moths.", "Lee (2020c). Flies."]
-  for lead in [", ", ": ", ":"] {
+  for lead in [", ", ": ", ":", " "] {
     for (before, after) in [
       ("(Foucault 1977#)", "[1, #]"),
       ("Foucault (1977#) agrees", "Foucault [1, #] agrees"),
       ("(see Foucault, 1977#, for more)", "(see [1, #], for more)"),
+      ("(see Foucault, 1977# for more)", "(see [1, #] for more)"),
+      ("(See Foucault 1977#.)", "(See [1, #].)"),
       ("(Foucault 1977#, 1980: 7)", "[1, #; 2, p. 7]"),
       ("(Foucault 1977: 7, 1980#)", "[1, p. 7; 2, #]"),
       ("(Foucault 1977#; Lee 2020a#, c: 7)", "[1, #; 2, #; 3, p. 7]"),
@@ -120,3 +122,6 @@ test "the author's remarks stay out of the brackets" {
 }
 
 expect answer("(Foucault 1977, 2:1 ratio)") == "([1], 2:1 ratio)"
+
+expect answer("(Ho 2001 vol. 2: 45)")
+  == "(Ho 2001 vol. 2: 45)\nQUERY missing line 1: Ho, 2001, vol. 2: 45"

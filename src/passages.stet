@@ -29,10 +29,12 @@ pub fn Gatherer.add(edit self, line: Str, roster: Roster) -> Text {
   @held.add("\n")
   if words.is_empty() { return @finish() }
 
-  may_run_on = @brackets.are_open_at(@held.size) or may_continue(words, roster)
-  @recent.append(words)
+  @recent.extend(words.last_items(max_recent_tokens))
   @recent.remove_range(0, max(@recent.size - max_recent_tokens, 0))
-  if may_run_on or may_stop_in_reprint(@recent, roster) { "" } else { @finish() }
+  may_run_on = @brackets.are_open_at(@held.size)
+    or may_continue(words, roster)
+    or may_stop_in_reprint(@recent, roster)
+  if may_run_on { "" } else { @finish() }
 }
 
 // Returns whatever is held.

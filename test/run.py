@@ -50,6 +50,14 @@ def check_long_list_of_numbers():
     assert exchange(lines * 10 + ["END"]) == lines * 10 + ["DONE"]
 
 
+def check_long_chain_of_colons():
+    """Each citation nearly fills the 64 KiB that a bracket reaches, and together they fill a paper."""
+    chain = "1:" * 32_700 + "45"
+    listed = "Marx, K. (1867) 1976. Capital."
+    replies = exchange([f"REF {listed}"] + [f"TEXT (Marx [1867] 1976, {chain})"] * 128 + ["END"])
+    assert replies == [f"TEXT [1, at {chain}]"] * 128 + [f"REF 1 {listed}", "DONE"]
+
+
 def check_small_paper(i):
     replies = exchange([f"REF {entry(i)}", f"TEXT ({surname(i)} et al. 2019)", "END"])
     assert replies == ["TEXT [1]", f"REF 1 {entry(i)}", "DONE"], replies
@@ -69,6 +77,7 @@ try:
         largest.result()
 
     check_long_list_of_numbers()
+    check_long_chain_of_colons()
     assert exchange(["TEXT cut off"]) == ["TEXT cut off", "ERROR the input ended before END"]
     server.terminate()
     assert server.wait(10) == 0

@@ -60,16 +60,19 @@ pub fn need_no_comma(words: [Token], at: Int) -> Bool {
 }
 
 fn labeled_end(words: [Token], start: Int) -> Int? {
+  end = try labeled_list_end(words, start)
+
+  // A volume's page needs no comma, as in "vol. 2 p. 45" or "vol. 2; p. 45".
+  next = if key_at(words, end) == ";" { end + 1 } else { end }
+  has_page = words[start].key == "vol" and is_page_label(words, next)
+  if has_page { labeled_list_end(words, next) else end } else { end }
+}
+
+fn labeled_list_end(words: [Token], start: Int) -> Int? {
   label = try label_at(words, start)
   if words[start].text == "Page" and is_year(words, start + 1) { return none }  // It's a surname.
   first = after_label(words, start)
   end = try list_end(words, first, label)
-
-  // A volume's page needs no comma, as in "vol. 2 p. 45".
-  if words[start].key == "vol" and is_page_label(words, end) {
-    return labeled_end(words, end) else end
-  }
-
   if label is :part or is_complete(words, first, end) { return end }
 
   // The colon of "p. 45: 30 patients died" starts a remark.
@@ -167,12 +170,13 @@ fn page_start(words: [Token], start: Int) -> Int {
 fn after_colon(words: [Token], colon: Int) -> Int? {
   if key_at(words, colon) != ":" { return none }
   at = if is_page_label(words, colon + 1) { after_label(words, colon + 1) } else { colon + 1 }
-  end = try number_end(words, at)
+  number = try words.get(at)
+  if not number.has_digit() and not is_roman(number) { return none }
 
   // Some words look like Roman numerals, as in "45: I disagree" or "45: civil war".
-  is_prose = (dates.is_letter(words[at].key) or words[at].key is "civic" | "civil" | "ill")
+  is_prose = (dates.is_letter(number.key) or number.key is "civic" | "civil" | "ill")
     and has_space_after(words, colon)
-    and key_at(words, end) is not ")" | "]" | ";" | "-"
+    and key_at(words, at + 1) is not ")" | "]" | ";" | "-"
   if is_prose { none } else { at }
 }
 
@@ -186,21 +190,25 @@ pub fn is_volume_letter(words: [Token], at: Int) -> Bool {
 // Reads "45", "xii", "S12" or "3.2".
 fn number_end(words: [Token], start: Int) -> Int? {
   first = try words.get(start)
-  if not first.has_digit() and not is_roman(words, start) { return none }
+  if not first.has_digit() and (not is_roman(first) or may_be_surname(words, start)) { return none }
 
   var end = start + 1
   while key_at(words, end) == "." and words.get(end + 1)?.has_digit() == true { end += 2 }
   end
 }
 
-// Capitals don't count where a surname such as LI or XI could stand. A hyphenated range is one
-// word.
-fn is_roman(words: [Token], at: Int) -> Bool {
-  letters = words[at].text.bytes
-  may_be_surname = key_at(words, at - 1) is "," | ";" | "and" and after_colon(words, at + 1) is none
-  words[at].is_word
-    and (letters.all(letter => "ivxlc-".has(letter))
-      or (not may_be_surname and letters.all(letter => "IVXLC-".has(letter))))
+// A hyphenated range is one word.
+fn is_roman(word: Token) -> Bool {
+  letters = word.text.bytes
+  word.is_word
+    and (letters.all(letter => "ivxlc-".has(letter)) or letters.all(letter => "IVXLC-".has(letter)))
+}
+
+// Capitals aren't a numeral where a surname such as LI or XI could stand.
+fn may_be_surname(words: [Token], at: Int) -> Bool {
+  words[at].is_capitalized()
+    and key_at(words, at - 1) is "," | ";" | "and"
+    and after_colon(words, at + 1) is none
 }
 
 fn is_year(words: [Token], at: Int) -> Bool {

@@ -95,7 +95,8 @@ test "numbers joined by colons go whole into their work's brackets" (
 }
 
 test "a volume keeps a page that has a label of its own" {
-  written = each("vol. 2: p. 45", "vol. 2 p. 45", "vol. II: pp. 45–47", "vol. 2: v")
+  written =
+    each("vol. 2: p. 45", "vol. 2 p. 45", "vol. 2; p. 45", "vol. II: pp. 45–47", "vol. 2: v")
   expect answer("(Foucault 1977, {written})") == "[1, {written}]"
 }
 

@@ -1,7 +1,7 @@
 # Notes
 
 ## Open questions
-None.
+- May a semicolon between pages become a comma? "(Lee 2018, p. 4; 2)" was printed as `[1, p. 4; 2]`, which cites work 2 and loses page 2. To keep rules 4 and 5, it's now `[1, p. 4, 2]`.
 
 ## Rules that must always hold
 1. Numbers start at one and follow first mention, without gaps.
@@ -26,6 +26,7 @@ None.
 - Entries are duplicates if their authors and years agree, and they have the same DOI or the same words after the date. Different DOIs keep them apart. The first entry's text is printed.
 - An uncited work gets no number, and comes back in a query. So does one that's only a candidate for an ambiguous citation.
 - Works in one pair of parentheses are numbered as they're written, and printed in ascending order. Two consecutive numbers are a range, `[1–2]`. A work with pages is never inside a range, and bare pages gain "p." or "pp.".
+- If a list of pages has plain figures after a semicolon, its semicolons become commas, in a query too. Those of "2:45; 3:10" and "pp. 4; xii" stay.
 - A lower-case "p" or "pp" directly before figures is a label wherever "p." is one. "P45", "S12" and "e45" are bare pages.
 - Numbers joined by colons are read wherever pages are, and need no comma after the year. Without a label, they stay in the text if a word runs on from them, as in "(Lee 2019, 2:1 ratio)", unless it's "and", "for", "on", "n.", "note", "passim" or "emphasis". A bare list gains "at" if any of its items has a colon.
 - A volume's page may be Roman or have its own label: "2:xiv", "vol. 2: p. 45", "vol. 2 p. 45". But the colon of "p. 45: 30 patients died" or "45: I disagree" starts a remark.

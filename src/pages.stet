@@ -8,10 +8,18 @@ pub data Pages { start: Int, end: Int, is_bare: Bool }
 // Bare pages get a label, since "[1, 45]" would cite work 45. "2:45" may be a volume and page, a
 // chapter and verse or a time, so its label doesn't say which.
 pub fn Pages.text(self, passage: Str, words: [Token]) -> Text {
-  written = tokens.source(passage, words[@start..@end])
+  var written = tokens.source(passage, words[@start..@end])
+  if seem_to_cite_a_work(words[@start..@end]) { written = written.replace(";", ",") }
   if not @is_bare { return written }
   if has_colon(words[@start..@end]) { return "at {written}" }
   if @end - @start == 1 { "p. {written}" } else { "pp. {written}" }
+}
+
+// Semicolons separate the works in a pair of brackets, so "[1, p. 4; 12]" would cite work 12.
+fn seem_to_cite_a_work(words: [Token]) -> Bool {
+  any at in 1..words.size {
+    words[at - 1].key == ";" and words[at].key.to_u64() is not none and key_at(words, at + 1) != ":"
+  }
 }
 
 type Label = page | pages | part

@@ -90,3 +90,15 @@ test "a word before a group's name isn't taken for a given name and dropped" {
   var paper = Paper(catalog_of(["World Bank (2020). Honey."]))
   expect paper.convert("(Source World Bank, 2020)") == "(Source [1])"
 }
+
+test "a page after a semicolon can't be taken for another work's number" {
+  (before, after) = each(
+    ("(Adams, 2018, p. 4; Lee, 2020a)", "[1, p. 4; 2]"),
+    ("(Adams, 2018, p. 4; 2)", "[1, p. 4, 2]"),
+    ("(Adams, 2018: 4–5; 7–9; Lee, 2020a)", "[1, pp. 4–5, 7–9; 2]"),
+    ("(Adams, 2018, 2:45; 3:10; 12)", "[1, at 2:45, 3:10, 12]"),
+    ("(Adams, 2018, 2:45; 3:10)", "[1, at 2:45; 3:10]"),
+    ("(Adams, 2018, pp. 4; xii; S2)", "[1, pp. 4; xii; S2]"),
+  )
+  expect converted(before) == after
+}

@@ -1,0 +1,148 @@
+// Generates reference lists, in several styles and with many entries that are nearly the same.
+import ./helpers { catalog_of }
+import ./model { Doi, Given, Listing, Model, Person, Source, Spelling, Team, Title, Year }
+import ./paper { Paper }
+import ./protocol
+
+type Coauthors = List<Person> where it.size <= 3
+
+// How an entry's or a citation's authors differ from those of another entry.
+pub type Variation =
+  | same
+  | surnames_only
+  | first_et_al
+  | two_et_al
+  | reversed
+  | namesake(Given)
+  | others(Person, Coauthors)
+
+pub fn vary(team: Team, variation: Variation) -> Team {
+  people = team.people
+  varied = match variation {
+    :same => team
+    :surnames_only => Team {
+      ..team,
+      people: people.map(person => Person { ..person, given: :unknown }),
+    }
+    :first_et_al => Team { people: people.first_items(1), has_et_al: true }
+    :two_et_al => Team { people: people.first_items(2), has_et_al: true }
+    :reversed => Team { ..team, people: people.reversed() }
+    :namesake(given) => Team { ..team, people: [Person { ..people[0], given }] + people[1..] }
+    :others(first, rest) => Team { people: [first] + rest }
+  }
+
+  // A group has no initials and no coauthors.
+  leader = varied.people[0]
+  if leader.surname.is_group {
+    return Team { people: [Person { ..leader, given: :unknown }] }
+  }
+
+  Team { ..varied, people: varied.people.filter(person => not person.surname.is_group) }
+}
+
+// Joins names as in "A and B", "A, B, and C" or "A, B, et al.".
+pub fn join_names(names: [Text], conjunction: Str, has_et_al: Bool) -> Text {
+  last = names.size - 1
+  if has_et_al {
+    return "{names.join(", ")}{if last > 0 { "," } else { "" }} et al."
+  }
+
+  if last == 0 { return names[0] }
+  "{names[..last].join(", ")}{if last > 1 { "," } else { "" }} {conjunction} {names[last]}"
+}
+
+type Style = apa | harvard | chicago | cse | dateless
+
+// An entry gives everyone's initials or no one's. It needs them before "et al.", since "Adams,
+// Müller, et al." could start with someone called Müller Adams.
+fn as_listed(team: Team) -> Team {
+  has_none = team.people.all(person => person.given is :unknown)
+  if has_none and (team.people.size == 1 or not team.has_et_al) { return team }
+  people = team.people.map(person => if person.given is :unknown {
+    Person { ..person, given: :john }
+  } else {
+    person
+  })
+
+  Team { ..team, people }
+}
+
+fn byline(team: Team, style: Style) -> Text {
+  names = List.filled_by(team.people.size, at => {
+    Person { surname, given } = team.people[at]
+    match style {
+      _ if given is :unknown => "{surname.listed}"
+      :chicago if at > 0 => "{given.spelled} {surname.listed}"
+      :chicago => "{surname.listed}, {given.spelled}"
+      :cse => "{surname.listed} {given.initials}"
+      :apa | :harvard | :dateless => "{surname.listed}, {given.dotted}"
+    }
+  })
+
+  join_names(names, if style is :apa { "&" } else { "and" }, team.has_et_al)
+}
+
+fn write_entry(source: Source, style: Style, spelling: Spelling, above: Team?) -> Text {
+  authors = if style is :chicago and above == source.team {
+    "———"
+  } else {
+    byline(source.team, style)
+  }
+
+  date = source.year.spelled(spelling)
+  title = source.title.map(known => " On {known.name}.") else ""
+  doi = source.doi.map(known => " doi:10.1/{known.name}") else ""
+  match style {
+    :apa => "{authors} ({date}).{title}{doi.replace("doi:", "https://doi.org/")}"
+    :harvard => "{authors}, {date}.{title.upper_ascii()}{doi.upper_ascii()}"
+    :chicago | :cse => "{authors.trim_suffix(".")}. {date}.{title}{doi}"
+    :dateless => "{authors}{title}{doi}"
+  }
+}
+
+// `pick` chooses the earlier entry whose authors are varied.
+pub data Draft {
+  pick: u8,
+  variation: Variation,
+  year: Year,
+  title: Title?,
+  doi: Doi?,
+  style: Style,
+  spelling: Spelling,
+}
+
+pub type Drafts = List<Draft> where it.size <= 12
+
+// Returns one of the readable entries, or a work by three authors if there are none.
+pub fn pick_source(listings: [Listing], pick: u8) -> Source {
+  sources = listings.filter_map(listing => listing.source)
+  if not sources.is_empty() { return sources[Int(pick) % sources.size] }
+  people = model.Surname.all[..3].map(surname => Person { surname, given: :john })
+  Source { team: Team { people }, year: :plain, title: none, doi: none }
+}
+
+pub fn write_list(drafts: [Draft]) -> List<Listing> {
+  var listings = List<Listing>()
+  for Draft { pick, variation, year, title, doi, style, spelling } in drafts {
+    source = Source {
+      team: as_listed(vary(pick_source(listings, pick).team, variation)),
+      year,
+      title,
+      doi,
+    }
+
+    text = write_entry(source, style, spelling, listings.last()?.source?.team)
+    listings.push(Listing { text, source: if style is :dateless { none } else { source } })
+  }
+
+  listings
+}
+
+pub fn paper_with(listings: [Listing]) -> Paper {
+  Paper(catalog_of(listings.map(listing => listing.text[..])))
+}
+
+test "each entry is merged, uncited or unreadable, as the model says" (drafts: Drafts) {
+  listings = write_list(drafts)
+  expect protocol.report_replies(paper_with(listings).report()) == Model(listings).report()
+}

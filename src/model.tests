@@ -1,0 +1,154 @@
+// A plain model of the rules in SPEC.md and NOTES.md, for tests to compare the server with. It
+// works on what an author meant, so it reads no text, and it calls none of the server's code.
+
+pub table Surname | listed: Str                  | cited: Str                     | is_group: Bool {
+  adams           | "Adams"                      | "Adams"                        | false
+  berg            | "van der Berg"               | "van der Berg"                 | false
+  muller          | "Müller"                     | "Muller"                       | false
+  oneil           | "O’Neil-Wu"                  | "O'Neil-Wu"                    | false
+  agency          | "Food & Drug Administration" | "Food and Drug Administration" | true
+}
+
+pub table Given | initials: Str | dotted: Str | spelled: Str {
+  unknown       | ""            | ""          | ""
+  john          | "J"           | "J."        | "John"
+  john_a        | "JA"          | "J. A."     | "John A."
+  karen         | "K"           | "K."        | "Karen"
+}
+
+pub data Person { surname: Surname, given: Given }
+
+pub data Team { people: List<Person>, has_et_al: Bool = false }
+
+pub table Year  | year: Str  | letter: Str | original: Str | text: Str {
+  plain         | "2019"     | ""          | ""            | "2019"
+  a             | "2019"     | "a"         | ""            | "2019a"
+  b             | "2019"     | "b"         | ""            | "2019b"
+  reprint       | "2019"     | ""          | "1867"        | "1867/2019"
+  other_reprint | "2019"     | "a"         | "1900"        | "1900/2019a"
+  earlier       | "2018"     | ""          | ""            | "2018"
+  undated       | "n.d."     | ""          | ""            | "n.d."
+  in_press      | "in press" | ""          | ""            | "in press"
+}
+
+// The ways to write a reprint's two years.
+pub type Spelling = slash | bracket_first | bracket_last
+
+pub fn Year.spelled(self, spelling: Spelling) -> Text {
+  if @original == "" { return @text }
+  match spelling {
+    :slash => @text
+    :bracket_first => "[{@original}] {@year}{@letter}"
+    :bracket_last => "{@year}{@letter} [{@original}]"
+  }
+}
+
+pub type Title = ants | bees
+pub type Doi = x | y
+
+pub data Source { team: Team, year: Year, title: Title?, doi: Doi? }
+
+// `source` is none if the entry has no date.
+pub data Listing { text: Text, source: Source? }
+
+fn agree(a: Person, b: Person) -> Bool {
+  shared = min(a.given.initials.size, b.given.initials.size)
+  a.surname == b.surname and a.given.initials[..shared] == b.given.initials[..shared]
+}
+
+fn Team.could_number(self, count: Int) -> Bool {
+  if @has_et_al { count >= 3 and count > @people.size } else { count == @people.size }
+}
+
+fn could_be_same(a: Team, b: Team) -> Bool {
+  (any count in 1..10 { a.could_number(count) and b.could_number(count) })
+    and every at in 0..min(a.people.size, b.people.size) { agree(a.people[at], b.people[at]) }
+}
+
+fn fits(team: Team, cited: Year, source: Source) -> Bool {
+  listed = source.year
+  could_be_same(team, source.team)
+    and cited.year == listed.year
+    and ["", listed.letter].has(cited.letter)
+    and (cited.original == listed.original or [cited.original, listed.original].has(""))
+}
+
+fn could_be_one_work(a: Source, b: Source) -> Bool {
+  a.year.year == b.year.year
+    and could_be_same(a.team, b.team)
+    and (a.doi == b.doi or a.doi is none or b.doi is none)
+}
+
+fn repeats(a: Source, b: Source) -> Bool {
+  (a.doi is not none and a.doi == b.doi) or (a.title is not none and a.title == b.title)
+}
+
+// A work goes by the position of its first entry.
+pub type Model {
+  listings: List<Listing>,
+  works: List<Int> = [],
+  order: List<Int> = [],
+  queries: Text = "",
+}
+
+pub fn Model.new(listings: [Listing]) -> Model {
+  var model = Model { listings }
+  for at, listing in listings { model.works.push(model.original_of(listing) else at) }
+  model
+}
+
+fn Model.original_of(self, listing: Listing) -> Int? {
+  added = try listing.source
+  for at, work in @works {
+    agrees = every other in 0..@works.size {
+      @works[other] != work
+        or (@listings[other].source is some(source) and could_be_one_work(added, source))
+    }
+
+    if agrees and @listings[at].source is some(source) and repeats(added, source) { return work }
+  }
+
+  none
+}
+
+// Returns the citation's number, or else notes its query.
+pub fn Model.cite(edit self, team: Team, year: Year, line: Int, quoted: Str) -> Int? {
+  var found = List<Int>()
+  for at, listing in @listings {
+    if listing.source is some(source) and fits(team, year, source) { found.push_unique(@works[at]) }
+  }
+
+  if found is [work] {
+    @order.push_unique(work)
+    return (try @order.find(work)) + 1
+  }
+
+  heading = if team.people.is_empty() {
+    "authorless line {line}"
+  } else if found.is_empty() {
+    "missing line {line}"
+  } else {
+    "ambiguous line {line} entries {found.map(work => "{work + 1}").join(",")}"
+  }
+
+  @queries.add("QUERY {heading}: {quoted}\n")
+  none
+}
+
+// Returns the replies that follow the text.
+pub fn Model.report(self) -> Text {
+  var replies = ""
+  for at, work in @order { replies.add("REF {at + 1} {@listings[work].text}\n") }
+  replies.add(@queries)
+  for at, listing in @listings {
+    if listing.source is none {
+      replies.add("QUERY unreadable entry {at + 1}: {listing.text}\n")
+    } else if @works[at] != at {
+      replies.add("MERGED entry {at + 1} into entry {@works[at] + 1}: {listing.text}\n")
+    } else if not @order.has(at) {
+      replies.add("QUERY uncited entry {at + 1}: {listing.text}\n")
+    }
+  }
+
+  replies + "DONE\n"
+}

@@ -137,7 +137,8 @@ fn list_end(words: [Token], start: Int, label: Label?) -> Int? {
     if is_year(words, next) {
       has_own_pages = key_at(words, next_end) == ":"
         or (key_at(words, next_end) == "," and label_at(words, next_end + 1) is not none)
-      continues = (label == :pages and end == page_start(words, start) + 1)
+      is_one_page = end == page_start(words, start) + 1 and not words[end - 1].text.has('-')
+      continues = (label == :pages and is_one_page)
         or (label != :page and is_as_high_as_year(words[page_start(words, last)]))
       if has_own_pages or words[end].key == ";" or not continues { break }
     }

@@ -52,6 +52,8 @@ test "pages stay with their work" {
   (before, after) = each(
     ("Adams (2018: 45)", "Adams [1, p. 45]"),
     ("(Adams, 2018, p. 4, 2019; Lee, 2020a)", "[1, p. 4; 2–3]"),
+    ("(Adams, 2018, pp. xi-xiv, 2019)", "[1, pp. xi-xiv; 2]"),
+    ("(Adams, 2018, pp. xi–xiv, 2019)", "[1, pp. xi–xiv; 2]"),
     ("(Adams, 2018, p. 4; Adams, 2018, p. 9)", "[1, p. 4; 1, p. 9]"),
     ("(Lee, 2020a, b, pp. 3–4)", "[1; 2, pp. 3–4]"),
     ("(Lee, 2020a; Adams, 2018, esp. slide 4)", "([1]; [2], esp. slide 4)"),

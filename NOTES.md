@@ -17,6 +17,7 @@
 ## Other rules
 - Names match whatever their case, accents and hyphens, and "&" is "and". A particle such as "van" is part of the surname.
 - Initials tell namesakes apart, and have to agree as far as both sides give them.
+- Before an author who's listed without initials, a given name or an initial stays in the text, and out of a query: "(Source [1])", "(K. [1])".
 - "Et al." and "and colleagues" fit a work that has at least three authors, and more than were named.
 - "2019" fits 2019a and 2019b, but "2019a" doesn't fit a plain 2019.
 - A reprint's "1867/1976" goes by 1976, so "(Marx 1867)" is queried as missing. A query quotes any double date with the slash.
@@ -32,6 +33,7 @@
 - A volume's page may be Roman or have its own label: "2:xiv", "vol. 2: p. 45", "vol. 2 p. 45". But the colon of "p. 45: 30 patients died" or "45: I disagree" starts a remark.
 - The label of a volume is "vol". Forms such as "volume 2: 45" and "II–III: 45" aren't read, and stay whole in the text beside the number.
 - After "2020a", "I: 45", "V: 45" and "X: 45" are volumes, and any other single letter is a year's.
+- A number that's followed by pages which stay in the text gets brackets of its own: "([1]; [2], esp. slide 4)".
 - A queried citation doesn't hold up its neighbors. If it shares its authors with another date, the names stay: "(Adams, 2017, [1])".
 - "(May 2019)" and "Europe (1939–1945)" are citations only if May or Europe is a listed surname. "Ibid." is left alone.
 - Without brackets around its date, a citation is only recognized if it has "et al.". The brackets in a reprint's date don't count, so a bare "Marx [1867] 1976" is left alone, as "Marx 1867/1976" is.

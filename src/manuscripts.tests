@@ -1,189 +1,299 @@
-// Generates whole manuscripts, and compares the result with a plain model of SPEC.md's rules.
-import ./helpers { catalog_of }
-import ./paper { Paper }
+// Generates whole papers, and compares every reply with what the model says.
+import ./lists { Drafts, Variation, join_names, paper_with, pick_source, vary, write_list }
+import ./model { Listing, Model, Person, Spelling, Team, Year }
+import ./protocol
 
-const listed: List<Text> = [
-  "Adams, B. (2018). Ants.",
-  "van der Berg, A., & Müller, C. (2019). Bees.",
-  "Smith, J., Jones, K., & Wu, L. (2019). Wasps.",
-  "Smith, J., Park, M., & Wu, L. (2019). Gnats.",
-  "Food and Drug Administration. (n.d.). Honey.",
-  "Adams B. 2018b. Ants.",
-]
-
-fn new_paper() -> Paper { Paper(catalog_of(listed.map(entry => entry[..]))) }
-
-// `entry` is the one work that the citation fits, if there's just one.
-table Source | authors: Str                   | date: Str | entry: Int? {
-  single     | "B. Adams"                     | "2018"    | 0
-  duplicate  | "Adams"                        | "2018b"   | 0
-  pair       | "van der Berg and Muller"      | "2019"    | 1
-  full       | "Smith, Jones, and Wu"         | "2019"    | 2
-  shortened  | "Smith, Park, et al."          | "2019"    | 3
-  group      | "Food and Drug Administration" | "n.d."    | 4
-  ambiguous  | "Smith and his colleagues"     | "2019"    | none
-  missing    | "Brown & Adams"                | "2018"    | none
+// # stands for any number, and % for one that can't be taken for a year.
+table Place   | lead: Str | written: Str        | printed: Str {
+  page        | ", "      | "p. #"              | "p. #"
+  attached    | " "       | "p#"                | "p#"
+  range       | ", "      | "pp. %–999"         | "pp. %–999"
+  list        | ", "      | "pp. 3, %, and 999" | "pp. 3, %, and 999"
+  semicolon   | ", "      | "pp. 3; %"          | "pp. 3, %"
+  onward      | ", "      | "pp. % ff."         | "pp. % ff."
+  roman       | ", "      | "pages xi-xiv"      | "pages xi-xiv"
+  chapter     | ", "      | "ch. 3, p. %"       | "ch. 3, p. %"
+  section     | ", "      | "§ %.2"             | "§ %.2"
+  volume      | ", "      | "vol. 2: %"         | "vol. 2: %"
+  after_colon | ": "      | "%"                 | "p. %"
+  bare        | ", "      | "S#"                | "p. S#"
+  bare_range  | ", "      | "%-999"             | "pp. %-999"
+  bare_volume | " "       | "II:%"              | "at II:%"
 }
 
-data Use { source: Source, page: u16? }
+// With no `year`, it's that of the entry that was picked.
+data Use { year: Year?, spelling: Spelling, pages: (Place, u16)? }
 
-fn Use.pages(self) -> Text {
-  if @page is some(page) { ", p. {page}" } else { "" }
+// Returns the pages as they follow a date, and as they follow a number.
+fn Use.page_texts(self) -> (Text, Text) {
+  (place, page) = @pages else return ("", "")
+  (fill_in("{place.lead}{place.written}", page), fill_in(", {place.printed}", page))
 }
 
-type Phrase = prose | narrative(Use) | parenthetical(Use) | two(Use, Use)
+fn fill_in(outline: Str, page: u16) -> Text {
+  outline.replace("#", "{page}").replace("%", "{page % 1000}")
+}
 
-type Model { order: List<Int> = [], query_count: Int = 0 }
+type MoreUses = List<Use> where it.size <= 2
 
-fn Model.number(edit self, use: Use) -> Int? {
-  entry = use.source.entry else {
-    @query_count += 1
-    return none
+data Cite { pick: u8, variation: Variation, spells_out: Bool, first: Use, more: MoreUses }
+
+type MoreCites = List<Cite> where it.size <= 5
+
+pub type Phrase =
+  | prose
+  | authorless(Use)
+  | narrative(Cite)
+  | unbracketed(Cite)
+  | group(Cite, MoreCites)
+  | remark(Cite, MoreCites)
+  | whole_works(u8, List<u8>)
+
+// Prints one pair of brackets, by looking at each number in turn.
+fn brackets(cited: [(Int, Text)]) -> Text {
+  paged = cited.filter(((_, pages)) => pages != "")
+  whole = cited.map(work => work.0).filter(number => not paged.any(work => work.0 == number))
+  var items = List<Text>()
+  for number in Set.of(cited.map(work => work.0)).keys().sorted() {
+    for (owner, pages) in paged {
+      if owner == number { items.push("{number}{pages}") }
+    }
+
+    if whole.has(number) and not whole.has(number - 1) {
+      var last = number
+      while whole.has(last + 1) { last += 1 }
+      items.push(if last > number { "{number}–{last}" } else { "{number}" })
+    }
   }
 
-  @order.push_unique(entry)
-  (try @order.find(entry)) + 1
+  items.dedup()
+  "[{items.join(if paged.is_empty() { ", " } else { "; " })}]"
 }
 
-fn written(use: Use) -> Text { "{use.source.authors}, {use.source.date}{use.pages()}" }
+// Builds a text as the author wrote it and as the journal prints it, in lines of `width` words.
+type Writer {
+  listings: List<Listing>,
+  model: Model,
+  width: Int,
+  spaces: Int = 0,
+  written: Text = "",
+  printed: Text = "",
+  unprinted: List<(Int, Text)> = [],  // the works whose brackets are still open
+}
 
-// Returns a phrase as the author wrote it, and as the journal prints it.
-fn Model.write(edit self, phrase: Phrase) -> (Text, Text) {
+// Writes text that gives way to a number, and returns it with its line breaks.
+fn Writer.write(edit self, text: Str) -> Text {
+  var wrapped = ""
+  for char in text.chars {
+    if char == ' ' { @spaces += 1 }
+    wrapped.push_char(if char == ' ' and @spaces % @width == 0 { '\n' } else { char })
+  }
+
+  @written.add(wrapped)
+  wrapped
+}
+
+// Writes text that comes back as it is.
+fn Writer.keep(edit self, text: Str) {
+  if not @unprinted.is_empty() { @printed.add(brackets(replace(edit @unprinted, []))) }
+  @printed.add(@write(text))
+}
+
+fn Writer.line(self, after: Str = "") -> Int { (@spaces + after.count(" ")) / @width + 1 }
+
+fn Writer.namesakes_of(self, person: Person) -> List<Person> {
+  @listings
+    .filter_map(listing => listing.source)
+    .flat_map(source => source.team.people)
+    .filter(other => other.surname == person.surname)
+}
+
+// Returns the leading initials that stay in the text, since their author is listed without any.
+fn Writer.unconfirmed(self, cite: Cite) -> Text {
+  leader = @team_of(cite).people[0]
+  listed = @namesakes_of(leader).map(person => person.given.initials.first_chars(1))
+  stays = listed.has("") and not listed.has(leader.given.initials.first_chars(1))
+  if stays { "{leader.given.dotted} " } else { "" }
+}
+
+fn names_of(team: Team, spells_out: Bool) -> Text {
+  names = team.people.map(person => "{person.given.dotted} {person.surname.cited}".trim().text())
+  if not spells_out { return join_names(names, "&", team.has_et_al) }
+  join_names(names, "and", team.has_et_al).replace("et al.", "and his colleagues")
+}
+
+// A date and its pages as they're written, with what they become unless they're queried.
+data Outcome { written: Text, has_pages: Bool, work: (Int, Text)? }
+
+// A number joins the one before it, unless it's followed by pages that stay in the text.
+fn may_join(outcomes: [Outcome], at: Int) -> Bool {
+  rest = outcomes[at + 1..]
+  queried = rest[..rest.find_where(outcome => outcome.work is not none) else rest.size]
+  outcomes[at].work is not none and not queried.any(outcome => outcome.has_pages)
+}
+
+fn Writer.resolve(edit self, team: Team, names: Str, use: Use, line: Int) -> Outcome {
+  year = use.year else Year.plain
+  (written, printed) = use.page_texts()
+  quoted = "{names}, {year.text}{printed}"
+  number = @model.cite(team, year, line, quoted.trim_prefix(", "))
+  Outcome {
+    written: year.spelled(use.spelling) + written,
+    has_pages: use.pages is not none,
+    work: number.map(given => (given, printed)),
+  }
+}
+
+fn Writer.team_of(self, cite: Cite) -> Team {
+  vary(pick_source(@listings, cite.pick).team, cite.variation)
+}
+
+fn Writer.resolve_all(edit self, cite: Cite, line: Int) -> (Text, List<Outcome>) {
+  team = @team_of(cite)
+  names = names_of(team, cite.spells_out).trim_prefix(@unconfirmed(cite)).text()
+  listed_year = pick_source(@listings, cite.pick).year
+  uses = ([cite.first] + cite.more).map(use => Use { ..use, year: use.year else listed_year })
+  (names, uses.map(use => @resolve(team, names, use, line)))
+}
+
+// A separator between two numbers gives way to their shared brackets.
+fn Writer.separate(edit self, separator: Str, leads_to_number: Bool) {
+  if leads_to_number and not @unprinted.is_empty() {
+    _ = @write(separator)
+  } else {
+    @keep(separator)
+  }
+}
+
+fn Writer.add_dates(edit self, outcomes: [Outcome]) {
+  for at, Outcome { written, work, .. } in outcomes {
+    if at > 0 { @separate(", ", may_join(outcomes, at)) }
+    if work is some(numbered) {
+      _ = @write(written)
+      @unprinted.push(numbered)
+    } else {
+      @keep(written)
+    }
+  }
+}
+
+// Parentheses that hold nothing but numbers give way to the brackets.
+fn Writer.close(edit self) {
+  if not @printed.ends_with("(") { return @keep(")") }
+  _ = @printed.pop()
+  _ = @write(")")
+}
+
+fn Writer.add_group(edit self, cites: [Cite], before: Str = "", after: Str = "") {
+  @keep("({before}")
+  for at, cite in cites {
+    lead = "{if at > 0 { "; " } else { "" }}{@unconfirmed(cite)}"
+    (names, outcomes) = @resolve_all(cite, @line(after: lead))
+    are_numbered = outcomes.all(outcome => outcome.work is not none)
+    @separate(lead, lead == "; " and are_numbered and may_join(outcomes, 0))
+    byline = if cite.spells_out { "{names} " } else { "{names}, " }
+    if are_numbered { _ = @write(byline) } else { @keep(byline) }
+    @add_dates(outcomes)
+  }
+
+  if after != "" { @keep(after) }
+  @close()
+}
+
+// In a sentence, a name before a comma has to be in the list. README.md gives that as a limit.
+fn Writer.needs_guess(self, cite: Cite) -> Bool {
+  Team { people, has_et_al } = @team_of(cite)
+  people.size > (if has_et_al { 1 } else { 2 })
+    and people.any(person => @namesakes_of(person).is_empty())
+}
+
+fn Writer.add_narrative(edit self, cite: Cite) {
+  @keep(@unconfirmed(cite))
+  (names, outcomes) = @resolve_all(cite, @line())
+  @keep("{names} ")
+  var split = 1
+  while split < outcomes.size and may_join(outcomes, split) { split += 1 }
+  if outcomes[0].work is none or split == outcomes.size { split = 0 }
+  if split > 0 {
+    // "Lee (2019, 2020)" becomes "Lee [1] (2020)".
+    _ = @write("(")
+    @add_dates(outcomes[..split])
+    _ = @write(", ")
+    @keep("")
+    @printed.add(" (")
+  } else {
+    @keep("(")
+  }
+
+  @add_dates(outcomes[split..])
+  @close()
+}
+
+fn Writer.add_unbracketed(edit self, cite: Cite) {
+  year = cite.first.year else pick_source(@listings, cite.pick).year
+  team = @team_of(cite)
+  names = names_of(team, false).trim_prefix(@unconfirmed(cite)).text()
+  @keep(@unconfirmed(cite))
+  if not team.has_et_al or year is :undated | :in_press {
+    return @keep("{names} {year.spelled(cite.first.spelling)}")
+  }
+
+  outcome = @resolve(team, names, Use { ..cite.first, year, pages: none }, @line())
+  @keep("{names} ")
+  @add_dates([outcome])
+}
+
+fn whole_work(pick: u8) -> Cite {
+  first = Use { year: none, spelling: :slash, pages: none }
+  Cite { pick, variation: :same, spells_out: false, first, more: [] }
+}
+
+fn Writer.add_sentence(edit self, phrase: Phrase) {
+  @keep("so ")
   match phrase {
-    :prose => ("in Peru (n = 2019) it rained", "in Peru (n = 2019) it rained")
-    :narrative(use) => {
-      text = "{use.source.authors} ({use.source.date}{use.pages()})"
-      (text, @number(use).map(number => "{use.source.authors} [{number}{use.pages()}]") else text)
+    :prose => @keep("in Peru (n = 2019) it rained")
+    :authorless(use) => {
+      outcome = @resolve(Team { people: [] }, "", use, @line())
+      @keep("({outcome.written})")
     }
-    :parenthetical(use) => {
-      text = "({written(use)})"
-      (text, @number(use).map(number => "[{number}{use.pages()}]") else text)
-    }
-    :two(a, b) => {
-      printed = match (@number(a), @number(b)) {
-        (some(m), some(n)) if m <= n => joint_marker(m, a.pages(), n, b.pages())
-        (some(m), some(n)) => joint_marker(n, b.pages(), m, a.pages())
-        (some(m), none) => "([{m}{a.pages()}]; {written(b)})"
-        (none, some(n)) => "({written(a)}; [{n}{b.pages()}])"
-        (none, none) => "({written(a)}; {written(b)})"
-      }
+    :narrative(cite) | :unbracketed(cite) if @needs_guess(cite) => @add_group([cite])
+    :narrative(cite) => @add_narrative(cite)
+    :unbracketed(cite) => @add_unbracketed(cite)
+    :group(first, more) => @add_group([first] + more)
+    :remark(first, more) => @add_group([first] + more, "see ", ", for a review")
+    :whole_works(first, more) => @add_group(([first] + more.first_items(20)).map(whole_work))
+  }
 
-      ("({written(a)}; {written(b)})", printed)
-    }
+  @keep(" too. ")
+}
+
+pub type Width = Int where 1 <= it <= 20
+
+// A paper, and all that the server should send back for it.
+pub data Sample { listings: List<Listing>, lines: List<Text>, replies: Text }
+
+pub fn Sample.new(drafts: [lists.Draft], phrases: [Phrase], width: Width) -> Sample {
+  listings = write_list(drafts)
+  var writer = Writer { listings, model: Model(listings), width }
+  for phrase in phrases { writer.add_sentence(phrase) }
+  writer.keep("The End")
+  text = writer.printed.lines().map(line => "TEXT {line}\n").join("")
+  Sample {
+    listings,
+    lines: writer.written.lines().map(line => copy line),
+    replies: text + writer.model.report(),
   }
 }
 
-fn joint_marker(low: Int, low_pages: Str, high: Int, high_pages: Str) -> Text {
-  if low == high and (low_pages == high_pages or high_pages == "") { return "[{low}{low_pages}]" }
-  if low == high and low_pages == "" { return "[{high}{high_pages}]" }
-  if low_pages != "" or high_pages != "" { return "[{low}{low_pages}; {high}{high_pages}]" }
-  if high == low + 1 { "[{low}–{high}]" } else { "[{low}, {high}]" }
-}
-
-// Sends `text` in lines of `width` words, and returns what comes back, on one line.
-fn stream(edit manuscript: Paper, text: Str, width: Int) -> Text {
-  var output = ""
-  words = text.words().list()
-  for line in words.chunks(width) { output.add(manuscript.add_line(line.join(" "))) }
-  output.add(manuscript.end_text())
-  output.replace("\n", " ")
-}
-
-type Width = Int where 1 <= it <= 20
-
-test "a manuscript is converted as the model says, wherever its lines break" (
+test "a paper gets the model's text, list and queries, wherever its lines break" (
+  drafts: Drafts,
   phrases: List<Phrase>,
   width: Width,
 ) {
-  var model = Model {}, text = "", expected = ""
-  for phrase in phrases {
-    (before, after) = model.write(phrase)
-    text.add("so {before}. ")
-    expected.add("so {after}. ")
-  }
-
-  var manuscript = new_paper()
-  expect stream(edit manuscript, text, width) == expected
-
-  report = manuscript.report()
-  expect report.references == model.order.map(entry => listed[entry])
-  expect report.queries.size == model.query_count
-  expect report.references.size + report.omitted.size == listed.size
-}
-
-const scraps: List<Text> = """
-  ( ( ( ) ) [ ] , , ; : . - / 's & and et al Adams Adams Smith Wu van der Berg Food The B. Jr 2018 2018
-  2018b 2019 b n.d. p. pp. ff xi # # see é
-  """.words()
-  .map(word => copy word)
-
-// These sizes keep a jumble within the longest line that the server accepts.
-type Picks = List<u8> where it.size <= 200
-type Parts = List<Picks> where it.size <= 20
-
-fn jumble(picks: [u8]) -> Text { picks.map(pick => scraps[Int(pick) % scraps.size]).join(" ") }
-
-test "jumbled citations lose no page, and don't depend on line breaks" (
-  parts: Parts,
-  width: Width,
-) {
-  outline = parts.map(picks => "{jumble(picks)} (Adams 2018 {jumble(picks.reversed())})").join(" ")
-
-  // Each # becomes a different page.
-  var text = "", next_page = 70_000
-  for piece in outline.split('#') {
-    text.add("{piece}{next_page}")
-    next_page += 1
-  }
-
-  var whole = new_paper(), wrapped = new_paper()
-  output = stream(edit whole, text, text.size)
-  for page in 70_000..next_page { expect output.contains("{page}") }
-  expect stream(edit wrapped, text, width) == output
-}
-
-test "any line is accepted as a reference, and comes back" (picks: Picks, other: Text) {
-  text = jumble(picks)
-  report = Paper(catalog_of([text, other, "{other} (2019). {other}"])).report()
-  expect report.omitted.size == 3 and report.omitted[0].text == text
-}
-
-test "with no references, any line comes back unchanged" (picks: Picks, other: Text) {
-  line = "({other} {jumble(picks)}"
-  var manuscript = Paper(catalog_of([]))
-  expect manuscript.add_line(line) + manuscript.end_text() == "{line}\n"
-}
-
-test "a stray bracket reaches equally far, however the lines are broken" {
-  var manuscript = new_paper()
-  filler = "word ".repeat(14_000)
-  output = stream(edit manuscript, "( Adams 2018 {filler}Adams 2018", each(10, 10_000))
-  expect output == "( [1] {filler}Adams 2018 "
-}
-
-// Each # is a reprint's date. No other year is directly beside one, where it could pair with
-// either.
-const reprint_scraps: List<Text> = """
-  (|(|)|)|,|;|in|see|Adams|Brown|Smith, Park, et al.|Adams #,|Adams (#,|Brown #|in #|(#)|, #|
-  Smith, Park, et al. #|Smith et al., #|; Adams 2018,|, 2018)|, 45|, 2:45
-  """.replace("\n", "")
-  .split('|')
-  .map(scrap => copy scrap)
-
-test "a reprint is read as it is with a slash, wherever it stands and the lines break" (
-  picks: Picks,
-  width: Width,
-) {
-  outline = picks.map(pick => reprint_scraps[Int(pick) % reprint_scraps.size]).join(" ")
-  for year in ["2018", "2019"] {
-    var slashed = new_paper()
-    expected = stream(edit slashed, outline.replace("#", "1900/{year}"), outline.size + 1)
-    for date in ["[1900] {year}", "{year} [1900]", "[ 1900 ] {year}", "1900 / {year}"] {
-      var manuscript = new_paper()
-      output = stream(edit manuscript, outline.replace("#", date), width)
-      expect output == expected.replace("1900/{year}", date)
-      expect manuscript.report().queries.map(query => query.citation)
-        == slashed.report().queries.map(query => query.citation)
-    }
-  }
+  sample = Sample(drafts, phrases, width)
+  var manuscript = paper_with(sample.listings), text = ""
+  for line in sample.lines { text.add(manuscript.add_line(line)) }
+  text.add(manuscript.end_text())
+  expect protocol.text_replies(text) + protocol.report_replies(manuscript.report())
+    == sample.replies
 }

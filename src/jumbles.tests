@@ -1,0 +1,104 @@
+// Jumbles scraps of citations, which no model can predict, and checks the rules that hold anyway.
+import ./helpers { catalog_of }
+import ./paper { Paper }
+
+const listed: List<Text> = [
+  "Adams, B. (2018). Ants.",
+  "van der Berg, A., & Müller, C. (2019). Bees.",
+  "Smith, J., Jones, K., & Wu, L. (2019). Wasps.",
+  "Smith, J., Park, M., & Wu, L. (2019). Gnats.",
+  "Food and Drug Administration. (n.d.). Honey.",
+  "Adams B. 2018b. Ants.",
+]
+
+fn new_paper() -> Paper { Paper(catalog_of(listed.map(entry => entry[..]))) }
+
+// Sends `text` in lines of `width` words, and returns what comes back, on one line.
+fn stream(edit manuscript: Paper, text: Str, width: Int) -> Text {
+  var output = ""
+  words = text.words().list()
+  for line in words.chunks(width) { output.add(manuscript.add_line(line.join(" "))) }
+  output.add(manuscript.end_text())
+  output.replace("\n", " ")
+}
+
+type Width = Int where 1 <= it <= 20
+
+const scraps: List<Text> = """
+  ( ( ( ) ) [ ] , , ; : . - / 's & and et al Adams Adams Smith Wu van der Berg Food The B. Jr 2018 2018
+  2018b 2019 b n.d. p. pp. ff xi # # see é
+  """.words()
+  .map(word => copy word)
+
+// These sizes keep a jumble within the longest line that the server accepts.
+type Picks = List<u8> where it.size <= 200
+type Parts = List<Picks> where it.size <= 20
+
+fn jumble(picks: [u8]) -> Text { picks.map(pick => scraps[Int(pick) % scraps.size]).join(" ") }
+
+test "jumbled citations lose no page, and don't depend on line breaks" (
+  parts: Parts,
+  width: Width,
+) {
+  outline = parts.map(picks => "{jumble(picks)} (Adams 2018 {jumble(picks.reversed())})").join(" ")
+
+  // Each # becomes a different page.
+  var text = "", next_page = 70_000
+  for piece in outline.split('#') {
+    text.add("{piece}{next_page}")
+    next_page += 1
+  }
+
+  var whole = new_paper(), wrapped = new_paper()
+  output = stream(edit whole, text, text.size)
+  for page in 70_000..next_page { expect output.contains("{page}") }
+  expect stream(edit wrapped, text, width) == output
+  expect wrapped.report().queries.map(query => (query.citation, query.doubt))
+    == whole.report().queries.map(query => (query.citation, query.doubt))
+}
+
+test "any line is accepted as a reference, and comes back" (picks: Picks, other: Text) {
+  text = jumble(picks)
+  report = Paper(catalog_of([text, other, "{other} (2019). {other}"])).report()
+  expect report.omitted.size == 3 and report.omitted[0].text == text
+}
+
+test "with no references, any line comes back unchanged" (picks: Picks, other: Text) {
+  line = "({other} {jumble(picks)}"
+  var manuscript = Paper(catalog_of([]))
+  expect manuscript.add_line(line) + manuscript.end_text() == "{line}\n"
+}
+
+test "a stray bracket reaches equally far, however the lines are broken" {
+  var manuscript = new_paper()
+  filler = "word ".repeat(14_000)
+  output = stream(edit manuscript, "( Adams 2018 {filler}Adams 2018", each(10, 10_000))
+  expect output == "( [1] {filler}Adams 2018 "
+}
+
+// Each # is a reprint's date. No other year is directly beside one, where it could pair with
+// either.
+const reprint_scraps: List<Text> = """
+  (|(|)|)|,|;|in|see|Adams|Brown|Smith, Park, et al.|Adams #,|Adams (#,|Brown #|in #|(#)|, #|
+  Smith, Park, et al. #|Smith et al., #|; Adams 2018,|, 2018)|, 45|, 2:45
+  """.replace("\n", "")
+  .split('|')
+  .map(scrap => copy scrap)
+
+test "a reprint is read as it is with a slash, wherever it stands and the lines break" (
+  picks: Picks,
+  width: Width,
+) {
+  outline = picks.map(pick => reprint_scraps[Int(pick) % reprint_scraps.size]).join(" ")
+  for year in ["2018", "2019"] {
+    var slashed = new_paper()
+    expected = stream(edit slashed, outline.replace("#", "1900/{year}"), outline.size + 1)
+    for date in ["[1900] {year}", "{year} [1900]", "[ 1900 ] {year}", "1900 / {year}"] {
+      var manuscript = new_paper()
+      output = stream(edit manuscript, outline.replace("#", date), width)
+      expect output == expected.replace("1900/{year}", date)
+      expect manuscript.report().queries.map(query => query.citation)
+        == slashed.report().queries.map(query => query.citation)
+    }
+  }
+}

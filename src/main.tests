@@ -1,6 +1,8 @@
 // These tests run the real main on a simulated network and clock.
 import tasks
 import server/scenarios { checkpoint, send_sigterm, wait, write_bytes }
+import ./lists { Drafts }
+import ./manuscripts { Phrase, Sample, Width }
 
 fn with_server(scenario: fn()) {
   scenarios.run(main, settings: ["--listen", "127.0.0.1:8090"], scenario)
@@ -115,4 +117,39 @@ test "a line waits only while a citation may run on from it" with scenarios {
     expect send("a", "TEXT The End\n") == ""
     expect send("a", "END\n") == "TEXT The End\nREF 1 Lee, K., & Wu, A. (2019). Bees.\nDONE\n"
   })
+}
+
+type Phrases = List<Phrase> where it.size <= 6
+type PacketSize = Int where 50 <= it <= 2000
+
+test "generated papers that are sent at the same time each get the model's replies" (
+  papers: [(Drafts, Phrases, Width); 3],
+  packet_size: PacketSize,
+) with scenarios {
+  samples = papers.map(((drafts, phrases, width)) => Sample(drafts, phrases, width))
+  with_server(() => {
+    replies = tasks.map_index(samples.size, at => {
+      request = samples[at].request()
+      request.bytes.chunks(packet_size).map(packet => send("client {at}", packet)).join("")
+    })
+
+    expect replies == samples.map(sample => sample.replies)
+  })
+}
+
+test "a paper that's over a quota ends with the reason, and has no report" with scenarios {
+  (request, reason) = each(
+    ("REF Lee (2019).\n".repeat(501), "over 500 references share a first author and a year"),
+    ("REF x\n".repeat(10_001), "the list has over 10000 references"),
+    (
+      "REF L{"e".repeat(60_000)} (2019).\n{"REF --- (2019).\n".repeat(17)}",
+      "the authors' names are over 1048576 bytes",
+    ),
+    (
+      "TEXT L{"e".repeat(60_000)}\n".repeat(5),
+      "over 262144 bytes of text have no break; add a blank line",
+    ),
+    ("TEXT (H{"o".repeat(50_000)}{", 2000".repeat(100)})\n", "too many citations need a query"),
+  )
+  with_server(() => { expect send("a", "{request}END\n") == "ERROR {reason}\n" })
 }

@@ -285,6 +285,11 @@ pub fn Sample.new(drafts: [lists.Draft], phrases: [Phrase], width: Width) -> Sam
   }
 }
 
+pub fn Sample.request(self) -> Text {
+  references = @listings.map(listing => "REF {listing.text}\n")
+  (references + @lines.map(line => "TEXT {line}\n")).join("") + "END\n"
+}
+
 test "a paper gets the model's text, list and queries, wherever its lines break" (
   drafts: Drafts,
   phrases: List<Phrase>,

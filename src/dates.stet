@@ -22,6 +22,10 @@ pub fn Date.fits(self, listed: Date) -> Bool {
   claim if result { @year == listed.year }
   claim if self == listed { result }
 
+  // A letter is never taken for another, and leaving it out hides no candidate.
+  claim if result and @letter != "" { @letter == listed.letter }
+  claim if self == Date { year: listed.year } { result }
+
   @year == listed.year
     and (@letter.is_empty() or @letter == listed.letter)
     and (@original.is_empty() or listed.original.is_empty() or @original == listed.original)

@@ -15,6 +15,23 @@ pub fn Name.fits(self, other: Name) -> Bool {
     and (@initials.starts_with(other.initials) or other.initials.starts_with(@initials))
 }
 
+spec fn agree_as_far_as_both_go(a: Authors, b: Authors) -> Bool {
+  a.names.size > 0 and b.names.size > 0 and every i in 0..min(a.names.size, b.names.size) {
+    shared = min(a.names[i].initials.size, b.names[i].initials.size)
+    a.names[i].surname == b.names[i].surname
+      and a.names[i].initials.bytes[..shared] == b.names[i].initials.bytes[..shared]
+  }
+}
+
+spec fn could_be_as_many(a: Authors, b: Authors) -> Bool {
+  count = max(fewest(a), fewest(b))
+  (a.is_shortened or a.names.size == count) and (b.is_shortened or b.names.size == count)
+}
+
+spec fn fewest(authors: Authors) -> Int {
+  if authors.is_shortened { max(authors.names.size + 1, 3) } else { authors.names.size }
+}
+
 pub fn Authors.fits(self, listed: Authors) -> Bool {
   // A work is never credited to someone else, or to its authors in another order.
   claim if result {
@@ -28,6 +45,9 @@ pub fn Authors.fits(self, listed: Authors) -> Bool {
   claim if result and not @is_shortened and not listed.is_shortened {
     @names.size == listed.names.size
   }
+
+  // They fit exactly when both could be written for one team.
+  claim result == (agree_as_far_as_both_go(self, listed) and could_be_as_many(self, listed))
 
   in_both = min(@names.size, listed.names.size)
   if in_both == 0 { return false }

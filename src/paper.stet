@@ -112,6 +112,27 @@ spec fn fits_only(catalog: Catalog, authors: Authors, date: Date, work: Work) ->
   }
 }
 
+spec fn fits_work(catalog: Catalog, authors: Authors, date: Date, work: Work) -> Bool {
+  any entry in catalog.entries { entry.work == work and entry.fits(authors, date) }
+}
+
+// An ambiguous citation's query lists just the works that it fits, each once.
+spec fn explains(catalog: Catalog, authors: Authors, date: Date, doubt: Doubt) -> Bool {
+  match doubt {
+    :authorless => authors.names.is_empty()
+    :missing => not authors.names.is_empty()
+      and every entry in catalog.entries { not entry.fits(authors, date) }
+    :ambiguous(works) => works.size >= 2
+      and (every work in works { fits_work(catalog, authors, date, work) })
+      and (every entry in catalog.entries {
+        not entry.fits(authors, date) or works.has(entry.work)
+      })
+      and every i in 0..works.size {
+        every j in 0..i { works[i] != works[j] }
+      }
+  }
+}
+
 fn Paper.resolve(edit self, authors: Authors, date: Date) -> Resolution {
   // A number leads to the only work that the citation fits.
   claim if result is :numbered(number) {
@@ -131,6 +152,7 @@ fn Paper.resolve(edit self, authors: Authors, date: Date) -> Resolution {
       and every work: Work { not fits_only(@catalog, authors, date, work) }
   }
 
+  claim if result is :doubtful(doubt) { explains(@catalog, authors, date, doubt) }
   claim @numbering.order.starts_with(old @numbering.order)
 
   works = @catalog.find(authors, date)

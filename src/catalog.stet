@@ -21,6 +21,29 @@ fn heading_of(authors: Authors, date: Date) -> Heading {
   Heading { surname: authors.names.first()?.surname, year: date.year }
 }
 
+// An entry duplicates a work if it repeats one of the work's entries, and agrees with them all.
+pub spec fn duplicates(entries: [Entry], added: Reference, work: Work) -> Bool {
+  (any entry in entries {
+    entry.work == work and entry.reference is some(listed) and reference.is_repeat(added, listed)
+  })
+    and every entry in entries {
+      entry.work != work
+        or (entry.reference is some(listed)
+          and listed.date.year == added.date.year
+          and not reference.differ(added, listed))
+    }
+}
+
+// Returns whether an entry belongs to a work that it duplicates, or starts one if there's none.
+pub spec fn has_right_work(earlier: [Entry], entry: Entry) -> Bool {
+  added = entry.reference else return entry.work.entry == earlier.size
+  if entry.work.entry == earlier.size {
+    every other in earlier { not duplicates(earlier, added, other.work) }
+  } else {
+    duplicates(earlier, added, entry.work)
+  }
+}
+
 pub type Catalog {
   pub readonly entries: List<Entry> = [],
   index: Map<Heading, List<Size>> = Map(),
@@ -32,6 +55,25 @@ pub type Catalog {
       @index.get(heading_of(listed.authors, listed.date)) is some(filed) and filed.has(at)
     }
   }
+  claim every heading, filed in @index {
+    every at in filed {
+      at < @entries.size
+        and @entries[at].reference is some(listed)
+        and heading_of(listed.authors, listed.date) == heading
+    }
+  }
+  // Each entry leads straight to its work's first entry, which has the same heading.
+  claim every at in 0..@entries.size {
+    first = @entries[at].work.entry
+    first == at
+      or (first < at
+        and @entries[first].work.entry == first
+        and @entries[at].reference is some(listed)
+        and @entries[first].reference is some(original)
+        and heading_of(listed.authors, listed.date) == heading_of(original.authors, original.date))
+  }
+  // Duplicates are merged, and nothing else is.
+  claim every at in 0..@entries.size { has_right_work(@entries[..at], @entries[at]) }
 
 pub fn Catalog.new() -> Catalog { Catalog {} }
 
@@ -58,11 +100,47 @@ pub fn Catalog.add(edit self, text: Str) {
   @entries.push(Entry { text, reference: parsed, work })
 }
 
+spec fn is_original(entries: [Entry], filed: [Size], added: Reference, work: Work) -> Bool {
+  any_repeats(entries, filed, added, work) and not any_differs(entries, filed, added, work)
+}
+
+spec fn any_repeats(entries: [Entry], filed: [Size], added: Reference, work: Work) -> Bool {
+  any at in filed {
+    at < entries.size
+      and entries[at].work == work
+      and entries[at].reference is some(listed)
+      and reference.is_repeat(added, listed)
+      and not reference.differ(added, listed)
+  }
+}
+
+spec fn any_differs(entries: [Entry], filed: [Size], added: Reference, work: Work) -> Bool {
+  any at in filed {
+    at < entries.size
+      and entries[at].work == work
+      and entries[at].reference is some(listed)
+      and reference.differ(added, listed)
+  }
+}
+
 // Returns the work that `added` duplicates. It has to agree with all of that work's entries, or an
 // entry with no DOI or no initials could join two works that differ in them.
 fn find_original(entries: [Entry], filed: [Size], added: Reference) -> Work? {
+  claim if result is some(work) { is_original(entries, filed, added, work) }
+  claim if result is none {
+    every work: Work { not is_original(entries, filed, added, work) }
+  }
+
   var alike = List<Work>(), different = Set<Work>()
-  for at in filed {
+  for done, at in filed {
+    invariant every work: Work {
+      alike.has(work) == any_repeats(entries, filed[..done], added, work)
+    }
+
+    invariant every work: Work {
+      different.has(work) == any_differs(entries, filed[..done], added, work)
+    }
+
     listed = entries[at].reference else panic("only readable entries are filed")
     if added.contradicts(listed) {
       different.add(entries[at].work)

@@ -15,6 +15,10 @@ pub fn Name.fits(self, other: Name) -> Bool {
     and (@initials.starts_with(other.initials) or other.initials.starts_with(@initials))
 }
 
+pub spec fn could_be_one_team(a: Authors, b: Authors) -> Bool {
+  agree_as_far_as_both_go(a, b) and could_be_as_many(a, b)
+}
+
 spec fn agree_as_far_as_both_go(a: Authors, b: Authors) -> Bool {
   a.names.size > 0 and b.names.size > 0 and every i in 0..min(a.names.size, b.names.size) {
     shared = min(a.names[i].initials.size, b.names[i].initials.size)
@@ -46,8 +50,7 @@ pub fn Authors.fits(self, listed: Authors) -> Bool {
     @names.size == listed.names.size
   }
 
-  // They fit exactly when both could be written for one team.
-  claim result == (agree_as_far_as_both_go(self, listed) and could_be_as_many(self, listed))
+  claim result == could_be_one_team(self, listed)
 
   in_both = min(@names.size, listed.names.size)
   if in_both == 0 { return false }

@@ -33,6 +33,12 @@ pub type Paper {
   quoted_size: Int = 0,
   lines_done: Int = 0,
 }
+  // A duplicate or an unreadable entry never has a number of its own.
+  claim every work in @numbering.order {
+    @catalog.entries.get(work.entry) is some(entry)
+      and entry.work == work
+      and entry.reference is not none
+  }
 
 pub fn Paper.new(take catalog: Catalog) -> Paper {
   claim result.numbering.order.is_empty()
@@ -182,6 +188,16 @@ fn Paper.add_query(edit self, take query: Query) {
   @queries.push(query)
 }
 
+spec fn has_right_reason(catalog: Catalog, omitted: OmittedEntry) -> Bool {
+  entry = catalog.entries.get(omitted.entry) else return false
+  omitted.text == entry.text and match omitted.reason {
+    :unreadable => entry.reference is none
+    :merged(work) =>
+      entry.reference is not none and work == entry.work and work.entry < omitted.entry
+    :uncited => entry.reference is not none and entry.work.entry == omitted.entry
+  }
+}
+
 pub fn Paper.report(self) -> Report {
   claim result.references.size == @numbering.order.size
   claim every i in 0..@numbering.order.size {
@@ -192,6 +208,14 @@ pub fn Paper.report(self) -> Report {
   claim every entry in 0..@catalog.entries.size {
     @numbering.order.has(Work { entry }) or any omitted in result.omitted { omitted.entry == entry }
   }
+
+  // None that's in the list is reported, none is reported twice, and each has the right reason.
+  claim every omitted in result.omitted {
+    not @numbering.order.has(Work { entry: omitted.entry }) and has_right_reason(@catalog, omitted)
+  }
+
+  claim every i in 1..result.omitted.size { result.omitted[i - 1].entry < result.omitted[i].entry }
+  claim result.queries == @queries
 
   var omitted = List<OmittedEntry>()
   for at, entry in @catalog.entries {

@@ -13,13 +13,26 @@ pub data Reference {
   doi: Text?,
 }
 
+pub spec fn differ(a: Reference, b: Reference) -> Bool {
+  not names.could_be_one_team(a.authors, b.authors)
+    or (a.doi is some(doi) and b.doi is some(other) and doi != other)
+}
+
+pub spec fn is_repeat(a: Reference, b: Reference) -> Bool {
+  (a.doi is some(doi) and b.doi == doi) or (a.wording != "" and a.wording == b.wording)
+}
+
 // Returns whether two entries of the same year have different authors or different DOIs.
 pub fn Reference.contradicts(self, other: Reference) -> Bool {
+  claim result == differ(self, other)
+
   not @authors.fits(other.authors)
     or (@doi is not none and other.doi is not none and @doi != other.doi)
 }
 
 pub fn Reference.repeats(self, other: Reference) -> Bool {
+  claim result == is_repeat(self, other)
+
   (@doi is not none and @doi == other.doi)
     or (not @wording.is_empty() and @wording == other.wording)
 }

@@ -9,24 +9,68 @@ spec fn covers(range: Range, work: Numbered) -> Bool {
   range.first <= work.number <= range.last and (work.pages == "" or range.pages == work.pages)
 }
 
-// A work that has pages stays out of every range, so that it's clear whose pages they are.
-fn collapse(cited: [Numbered]) -> List<Range> {
+spec fn stand_for(ranges: [Range], cited: [Numbered]) -> Bool {
   // Every work is there, with its pages.
-  claim every work in cited {
-    any range in result { covers(range, work) }
+  has_all = every work in cited {
+    any range in ranges { covers(range, work) }
   }
 
   // No range takes in a work that wasn't cited, or gives it another's pages.
-  claim every range in result {
+  has_no_other = every range in ranges {
     range.first <= range.last and every number in range.first..range.last + 1 {
       any work in cited { work.number == number and work.pages == range.pages }
     }
   }
 
+  has_all and has_no_other and are_tidy(ranges)
+}
+
+// A work that has pages stays out of every range, so that it's clear whose pages they are. The
+// numbers ascend, and no two neighbors could be one range.
+spec fn are_tidy(ranges: [Range]) -> Bool {
+  (every range in ranges { range.pages == "" or range.first == range.last })
+    and every i in 1..ranges.size {
+      are_whole = ranges[i - 1].pages == "" and ranges[i].pages == ""
+      ranges[i].first >= ranges[i - 1].last + if are_whole { 2 } else { 0 }
+    }
+}
+
+spec fn item(range: Range) -> [u8] {
+  last = if range.last > range.first { "–".bytes + signed_decimal(range.last) } else { [] }
+  signed_decimal(range.first)
+    + last
+    + if range.pages == "" { [] } else { ", ".bytes + range.pages.bytes }
+}
+
+spec fn bracketed(ranges: [Range]) -> [u8] {
+  separator = if every range in ranges { range.pages == "" } { ", " } else { "; " }
+  "[".bytes + ranges.map(item).join(separator) + "]"
+}
+
+// Returns whether `printed` is a pair of brackets that cites just these works and pages.
+pub spec fn cites(printed: [u8], cited: [Numbered]) -> Bool {
+  opaque
+  any ranges: List<Range> { stand_for(ranges, cited) and printed == bracketed(ranges) }
+}
+
+fn collapse(cited: [Numbered]) -> List<Range> {
+  claim stand_for(result, cited)
+
   // A work's pages sort first, so that a mention of the whole work beside them counts as a repeat.
   ascending = cited.sorted_by(work => (work.number, work.pages.is_empty()))
   var ranges = List<Range>()
-  for work in ascending {
+  for at, work in ascending {
+    invariant are_tidy(ranges)
+    invariant if at == 0 {
+      ranges.is_empty()
+    } else {
+      ranges.last()?.last == ascending[at - 1].number
+    }
+
+    invariant every seen in ascending[..at] {
+      any range in ranges { covers(range, seen) }
+    }
+
     invariant every range in ranges {
       range.first <= range.last and every number in range.first..range.last + 1 {
         any seen in cited { seen.number == number and seen.pages == range.pages }
@@ -47,31 +91,75 @@ fn collapse(cited: [Numbered]) -> List<Range> {
   ranges
 }
 
+// Returns whether the pages directly follow the whole of that number.
+spec fn shows_beside(printed: [u8], number: Int, pages: [u8]) -> Bool {
+  pair = signed_decimal(number) + ", " + pages
+  printed.contains("[".bytes + pair) or printed.contains("; ".bytes + pair)
+}
+
 pub fn text(cited: [Numbered]) -> Text {
+  claim cites(result, cited)
   claim every work in cited { result.contains(work.pages) }
+  claim every work in cited {
+    work.pages == "" or shows_beside(result, work.number, work.pages)
+  }
 
   ranges = collapse(cited)
   separator = if ranges.all(range => range.pages.is_empty()) { ", " } else { "; " }
   var printed = "["
   for at, range in ranges {
-    invariant every seen in ranges[..at] { printed.contains(seen.pages) }
+    invariant printed == "[".bytes + ranges[..at].map(item).join(separator)
 
-    if at > 0 { append(edit printed, separator) }
-    append(edit printed, "{range.first}")
-    if range.last > range.first { append(edit printed, "–{range.last}") }
-    if not range.pages.is_empty() { append(edit printed, ", ") }
-    append(edit printed, range.pages)
+    if at > 0 { printed.add(separator) }
+    printed.add("{range.first}")
+    if range.last > range.first { printed.add("–{range.last}") }
+    if not range.pages.is_empty() { printed.add(", {range.pages}") }
   }
 
-  append(edit printed, "]")
+  printed.add("]")
+  prove printed == bracketed(ranges)
+  prove every at, range in ranges {
+    range.pages == ""
+      or (printed.contains(range.pages) and shows_beside(printed, range.first, range.pages))
+  } by {
+    pages_are_printed(ranges, at)
+  }
+
   printed
 }
 
-fn append(edit printed: Text, more: Str) {
-  claim printed.contains(more)
-  claim every part: Text {
-    if (old printed).contains(part) { printed.contains(part) }
+proof fn pages_are_printed(ranges: [Range], at: Int) {
+  require 0 <= at < ranges.size, are_tidy(ranges)
+
+  spec range = ranges[at]
+  claim if range.pages != "" {
+    bracketed(ranges).contains(range.pages)
+      and shows_beside(bracketed(ranges), range.first, range.pages)
   }
 
-  printed.add(more)
+  if range.pages != "" {
+    spec items = ranges.map(item)
+    spec lead = if at == 0 { "[".bytes } else { "; ".bytes }
+    spec before = if at == 0 { "".bytes } else { "[".bytes + items[..at].join("; ") }
+    spec after = items[at + 1..].flat_map(later => "; ".bytes + later) + "]"
+    spec number = signed_decimal(range.first) + ", "
+    join_splits(items, at + 1, "; ")
+    prove bracketed(ranges) == before + (lead + (number + range.pages.bytes)) + after
+    contains_middle(before, lead + (number + range.pages.bytes), after)
+    contains_middle(before + lead + number, range.pages, after)
+  }
+}
+
+proof fn join_splits(items: [List<u8>], at: Int, separator: [u8]) {
+  require 1 <= at <= items.size
+  claim items.join(separator)
+    == items[..at].join(separator) + items[at..].flat_map(later => separator + later)
+
+  if at < items.size { join_splits(items[..items.size - 1], at, separator) }
+}
+
+pub proof fn contains_middle(before: [u8], part: [u8], after: [u8]) {
+  claim (before + part + after).contains(part)
+
+  prove appears_at(before + part + after, part, before.size)
 }

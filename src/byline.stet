@@ -14,6 +14,8 @@ data WrittenName { name: Name, start: Int, sure_start: Int, is_listed: Bool }
 
 // Returns the authors that `tokens` end with.
 pub fn read_byline(tokens: [Token], style: Style, roster: Roster) -> Byline? {
+  claim if result is some(byline) { 0 <= byline.start <= tokens.size }
+
   var end = tokens.size
   if key_at(tokens, end - 1) is "'s" | "'" and roster.surname_start(tokens) is none { end -= 1 }
   others = others_start(tokens[..end])
@@ -94,6 +96,8 @@ fn before(tokens: [Token], end: Int, key: Str) -> Int {
 
 // Returns the name that `all` ends with.
 fn read_name(all: [Token], style: Style, roster: Roster) -> WrittenName? {
+  claim if result is some(found) { 0 <= found.start <= found.sure_start <= all.size }
+
   suffix = before(all, all.size, ".") - 1
   tokens = if suffix > 0 and names.is_generation(all[suffix]) {
     all[..before(all, suffix, ",")]

@@ -19,9 +19,35 @@ pub data Citation {
   mentions: List<Mention>,
 }
 
+pub spec fn Citation.end(self) -> Int { @mentions.last()?.end else @authors_end }
+
+// The authors come first, and then each date with its pages.
+pub spec fn Citation.is_in_order(self) -> Bool {
+  0 <= @start <= @authors_end and @mentions.size > 0 and are_apart(@authors_end, @mentions)
+}
+
+spec fn are_apart(floor: Int, mentions: [Mention]) -> Bool {
+  every j in 0..mentions.size {
+    floor <= mentions[j].start < mentions[j].end
+      and every i in 0..j { mentions[i].end <= mentions[j].start }
+  }
+}
+
+pub spec fn are_in_order(found: [Citation]) -> Bool {
+  every j in 0..found.size {
+    found[j].is_in_order() and every i in 0..j { found[i].end() <= found[j].start }
+  }
+}
+
 pub fn find(tokens: [Token], roster: Roster) -> List<Citation> {
+  // No token belongs to two citations, or to two dates.
+  claim are_in_order(result)
+
   var found = List<Citation>(), enclosing = Brackets(), at = 0, previous_end = 0
   while at < tokens.size {
+    invariant are_in_order(found) and 0 <= previous_end <= at
+    invariant every citation in found { citation.end() <= previous_end }
+
     candidate = if enclosing.are_open_at(tokens[at].start) {
       read_citation(tokens, previous_end, at, roster)
     } else {
@@ -45,6 +71,8 @@ pub fn find(tokens: [Token], roster: Roster) -> List<Citation> {
 
 // Reads the citation whose first date is at `at`, and whose authors start no earlier than `floor`.
 fn read_citation(tokens: [Token], floor: Int, at: Int, roster: Roster) -> Citation? {
+  claim if result is some(citation) { citation.is_in_order() and citation.start >= floor }
+
   (date, date_end) = try read_date(tokens, at)
   if at == floor { return none }
 
@@ -62,13 +90,20 @@ fn read_citation(tokens: [Token], floor: Int, at: Int, roster: Roster) -> Citati
 
   // Pages are read last, or a long list of numbers would be read again from each one.
   var mentions: List<Mention> = [mention_with_pages(tokens, date, at, date_end)]
-  while read_next_mention(tokens, mentions[mentions.size - 1]) is some(next) { mentions.push(next) }
+  while read_next_mention(tokens, mentions[mentions.size - 1]) is some(next) {
+    invariant mentions.size > 0 and are_apart(at, mentions)
+
+    mentions.push(next)
+  }
+
   Citation { authors, style, start, authors_end, mentions }
 }
 
 // Without brackets, only "et al." and a plain year or a reprint's are surely a citation, as in "by
 // Lee et al. 2019". Whatever follows belongs to the sentence, and stays there.
 fn read_unbracketed(tokens: [Token], floor: Int, at: Int, roster: Roster) -> Citation? {
+  claim if result is some(citation) { citation.is_in_order() and citation.start >= floor }
+
   (date, end) = try (read_reprint(tokens, at) else read_date(tokens[..at + 1], at))
   authors_end = floor + (try et_al_end(tokens[floor..at]))
   Byline { authors, start } = try read_byline(tokens[floor..authors_end], :narrative, roster)
@@ -120,6 +155,8 @@ fn is_time_of_year(key: Str) -> Bool {
 }
 
 fn mention_with_pages(tokens: [Token], take date: Date, start: Int, date_end: Int) -> Mention {
+  claim result.start == start and result.end >= date_end
+
   // The "c" of "2019a, c" isn't a Roman numeral.
   found = if next_letter(tokens, date, date_end) is none {
     read_pages(tokens, date_end)
@@ -132,6 +169,8 @@ fn mention_with_pages(tokens: [Token], take date: Date, start: Int, date_end: In
 
 // Reads another work by the same authors, as in "2019, 2020" or "2019a, b".
 fn read_next_mention(tokens: [Token], previous: Mention) -> Mention? {
+  claim if result is some(next) { previous.end <= next.start < next.end }
+
   if next_letter(tokens, previous.date, previous.end) is some(at) {
     return mention_with_pages(tokens, Date { ..previous.date, letter: tokens[at].key }, at, at + 1)
   }

@@ -48,6 +48,8 @@ fn attached_label(word: Token) -> Str? {
 
 // `at` is the position just after the date.
 pub fn read_pages(words: [Token], at: Int) -> Pages? {
+  claim if result is some(pages) { at <= pages.start <= at + 1 and pages.start <= pages.end }
+
   lead = key_at(words, at)
   start = if lead is "," | ":" | ";" { at + 1 } else { at }
 
@@ -68,6 +70,8 @@ pub fn need_no_comma(words: [Token], at: Int) -> Bool {
 }
 
 fn labeled_end(words: [Token], start: Int) -> Int? {
+  claim if result is some(end) { end >= start }
+
   end = try labeled_list_end(words, start)
 
   // A volume's page needs no comma, as in "vol. 2 p. 45" or "vol. 2; p. 45".
@@ -77,6 +81,8 @@ fn labeled_end(words: [Token], start: Int) -> Int? {
 }
 
 fn labeled_list_end(words: [Token], start: Int) -> Int? {
+  claim if result is some(end) { end >= start }
+
   label = try label_at(words, start)
   if words[start].text == "Page" and is_year(words, start + 1) { return none }  // It's a surname.
   first = after_label(words, start)
@@ -100,6 +106,8 @@ fn after_label(words: [Token], at: Int) -> Int {
 }
 
 fn bare_end(words: [Token], start: Int, lead: Str) -> Int? {
+  claim if result is some(end) { end >= start }
+
   may_be_pages = match lead {
     ":" => true
     ";" => false
@@ -125,6 +133,8 @@ fn has_colon(words: [Token]) -> Bool { words.any(word => word.key == ":") }
 
 // Reads a list such as "4–7, 9 and 12".
 fn list_end(words: [Token], start: Int, label: Label?) -> Int? {
+  claim if result is some(end) { end >= start }
+
   var end = try range_end(words, start), last = start
   while tokens.next_item(words, end) is some(next) {
     starts_new_list = next == end + 1 and words[end].key == "," and is_page_label(words, next)
@@ -158,6 +168,8 @@ fn is_date_with_colon(words: [Token], at: Int) -> Bool {
 
 // Reads "45", "45–47", "2:45–3:10" or "45 ff.".
 fn range_end(words: [Token], start: Int) -> Int? {
+  claim if result is some(end) { end >= start }
+
   var end = try number_end(words, page_start(words, start)), dashes = 0
   while dashes < 2 and key_at(words, end + dashes) == "-" { dashes += 1 }
   if dashes > 0 {
@@ -170,6 +182,8 @@ fn range_end(words: [Token], start: Int) -> Int? {
 
 // Returns where the last number starts in "2:45" or "1:30:40", or `start` if there's no colon.
 fn page_start(words: [Token], start: Int) -> Int {
+  claim result >= start
+
   var at = start
   while number_end(words, at) is some(end) and after_colon(words, end) is some(next) { at = next }
   at
@@ -198,6 +212,8 @@ pub fn is_volume_letter(words: [Token], at: Int) -> Bool {
 
 // Reads "45", "xii", "S12" or "3.2".
 fn number_end(words: [Token], start: Int) -> Int? {
+  claim if result is some(end) { end >= start }
+
   first = try words.get(start)
   if not first.has_digit() and (not is_roman(first) or may_be_surname(words, start)) { return none }
 

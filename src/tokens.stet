@@ -11,11 +11,23 @@ pub data Token {
   line: Int,  // counted from 1
 }
 
+pub spec fn are_in_order(tokens: [Token]) -> Bool {
+  every j in 0..tokens.size {
+    0 <= tokens[j].start <= tokens[j].end and every i in 0..j { tokens[i].end <= tokens[j].start }
+  }
+}
+
 // A word may have hyphens and apostrophes between its letters, but "'s" is a token of its own. So
 // is every other character that isn't a space.
 pub fn split(text: Str) -> List<Token> {
+  claim are_in_order(result)
+  claim every token in result { token.end <= text.size }
+
   var tokens = List<Token>(), start = 0, line = 1
   while text.bytes.decode_char(start) is some((char, size)) {
+    invariant are_in_order(tokens) and start >= 0
+    invariant every token in tokens { token.end <= start and token.end <= text.size }
+
     is_word = is_word_char(char)
     end = if is_word {
       word_end(text, start)
@@ -38,6 +50,8 @@ pub fn split(text: Str) -> List<Token> {
 }
 
 fn word_end(text: [u8], start: Int) -> Int {
+  claim result >= start
+
   var end = start, follows_letter = false
   while text.decode_char(end) is some((char, size)) {
     joins_letters = follows_letter

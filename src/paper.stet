@@ -66,7 +66,11 @@ fn Paper.convert(edit self, passage: Str) -> Text {
 
   words = tokens.split(passage)
   var replacements = List<Replacement>()
-  for citation in citations.find(words, @roster) {
+  found = citations.find(words, @roster)
+  for at, citation in found {
+    invariant rewrite.are_in_order(replacements)
+    invariant every made in replacements { at > 0 and made.end <= found[at - 1].end() }
+
     replacements.append(@convert_citation(passage, words, citation))
   }
 
@@ -81,13 +85,24 @@ fn Paper.convert_citation(
   words: [Token],
   citation: Citation,
 ) -> List<Replacement> {
+  proved require citation.is_in_order()
+  claim if succeeds {
+    rewrite.are_in_order(result)
+      and every made in result { citation.start <= made.start and made.end <= citation.end() }
+  }
+
   claim @numbering.order.starts_with(old @numbering.order)
   claim if succeeds {
     result.size + @queries.size == citation.mentions.size + old @queries.size
   }
 
   var replacements = List<Replacement>()
-  for mention in citation.mentions {
+  for at, mention in citation.mentions {
+    invariant rewrite.are_in_order(replacements)
+    invariant every made in replacements {
+      at > 0 and citation.start <= made.start and made.end <= citation.mentions[at - 1].end
+    }
+
     match @resolve(citation.authors, mention.date) {
       :numbered(number) => replacements.push(Replacement {
         start: mention.start,

@@ -2,31 +2,152 @@
 import ./dates { read_reprint }
 import ./marker { Numbered }
 import ./pages { may_have_pages }
-import ./tokens { Token, key_at }
+import ./tokens { Token, are_in_text_order, key_at }
 
 // The tokens from `start` up to `end` give way to the numbers of `works`.
 pub data Replacement { start: Int, end: Int, works: List<Numbered>, is_narrative: Bool }
 
-// `replacements` are in the order of the text, and don't overlap.
-pub fn apply(passage: Str, tokens: [Token], replacements: [Replacement]) -> Text {
-  var output = "", copied = 0
-  for run in join_neighbors(tokens, replacements) {
-    numbers = marker.text(run.works)
-    (start, end, text) = match (key_at(tokens, run.start - 1), key_at(tokens, run.end)) {
-      ("(", ")") | ("[", "]") => (tokens[run.start - 1].start, tokens[run.end].end, numbers)
+pub spec fn are_in_order(replacements: [Replacement]) -> Bool {
+  every j in 0..replacements.size {
+    0 <= replacements[j].start < replacements[j].end
+      and every i in 0..j { replacements[i].end <= replacements[j].start }
+  }
+}
 
-      // "Smith (2019, emphasis added)" becomes "Smith [1] (emphasis added)".
-      ("(", "," | ";") if run.is_narrative and starts_remark(tokens, run.end + 1) =>
-        (tokens[run.start - 1].start, tokens[run.end + 1].start, "{numbers} (")
-      else => (tokens[run.start].start, tokens[run.end - 1].end, numbers)
+spec fn takes_in(run: Replacement, part: Replacement) -> Bool {
+  run.start <= part.start and part.end <= run.end
+}
+
+// Returns whether a token is replaced, or just separates a replacement from the one before.
+spec fn gives_way(tokens: [Token], replacements: [Replacement], at: Int) -> Bool {
+  any part in replacements {
+    part.start <= at < part.end
+      or (at == part.start - 1
+        and key_of(tokens, at) is "," | ";"
+        and any earlier in replacements { earlier.end == at })
+  }
+}
+
+spec fn key_of(tokens: [Token], at: Int) -> Str {
+  if 0 <= at < tokens.size { tokens[at].key } else { "" }
+}
+
+// A run is one or more replacements that share a pair of brackets.
+spec fn are_runs(runs: [Replacement], tokens: [Token], replacements: [Replacement]) -> Bool {
+  has_all = every part in replacements {
+    any run in runs {
+      takes_in(run, part) and every work in part.works { run.works.has(work) }
+    }
+  }
+
+  has_no_other = every run in runs {
+    every work in run.works {
+      any part in replacements { takes_in(run, part) and part.works.has(work) }
+    }
+  }
+
+  has_all and has_no_other and every run in runs {
+    every at in run.start..run.end { gives_way(tokens, replacements, at) }
+  }
+}
+
+// The bytes from `start` up to `end` give way to `numbers`, and then " (" if the cut `reopens`.
+data Cut { start: Int, end: Int, numbers: Text, reopens: Bool = false }
+
+// A cut takes a run's tokens, and perhaps the brackets around them. Or else it moves the run's
+// opening parenthesis to the remark that follows, in place of a separator.
+spec fn is_cut_for(cut: Cut, tokens: [Token], run: Replacement) -> Bool {
+  (before, after) = (key_of(tokens, run.start - 1), key_of(tokens, run.end))
+  is_enclosed = (before == "(" and after == ")") or (before == "[" and after == "]")
+  marker.cites(cut.numbers, run.works)
+    and if cut.reopens {
+      run.is_narrative
+        and before == "("
+        and after is "," | ";"
+        and cut.start == tokens[run.start - 1].start
+        and tokens.get(run.end + 1)?.start == cut.end
+    } else {
+      margin = if is_enclosed { 1 } else { 0 }
+      tokens.get(run.start - margin)?.start == cut.start
+        and tokens.get(run.end - 1 + margin)?.end == cut.end
+    }
+}
+
+// Returns the first `size` bytes of a passage with the cuts made, or none if they overlap.
+spec fn with_cuts(passage: [u8], size: Int, cuts: [Cut]) -> List<u8>? {
+  decreases cuts.size
+
+  if not 0 <= size <= passage.size { return none }
+  cut = cuts.last() else return passage[..size]
+  if not 0 <= cut.start <= cut.end <= size { return none }
+  before = try with_cuts(passage, cut.start, cuts[..cuts.size - 1])
+  before + cut.numbers.bytes + (if cut.reopens { " (".bytes } else { [] }) + passage[cut.end..size]
+}
+
+// Returns whether `output` is the passage with each replacement made, and no other change.
+pub spec fn is_rewritten(
+  output: [u8],
+  passage: [u8],
+  tokens: [Token],
+  replacements: [Replacement],
+) -> Bool {
+  opaque
+  any runs: List<Replacement> {
+    any cuts: List<Cut> {
+      are_in_order(runs)
+        and are_runs(runs, tokens, replacements)
+        and cuts.size == runs.size
+        and (every i in 0..runs.size { is_cut_for(cuts[i], tokens, runs[i]) })
+        and with_cuts(passage, passage.size, cuts) == some(output)
+    }
+  }
+}
+
+pub fn apply(passage: Str, tokens: [Token], replacements: [Replacement]) -> Text {
+  proved require are_in_order(replacements), are_in_text_order(tokens)
+  claim is_rewritten(result, passage, tokens, replacements)
+
+  runs = join_neighbors(tokens, replacements)
+  var output = "", copied = 0
+  spec var cuts = List<Cut>()
+  for at, run in runs {
+    invariant cuts.size == at and every i in 0..at { is_cut_for(cuts[i], tokens, runs[i]) }
+    invariant 0 <= copied and every size in copied..passage.size + 1 {
+      with_cuts(passage, size, cuts) == some(output.bytes + passage.bytes[copied..size])
     }
 
-    output.add(passage[copied..start])
-    output.add(text)
-    copied = end
+    cut = cut_for(tokens, run)
+    output.add(passage[copied..cut.start])
+    output.add(cut.numbers)
+    if cut.reopens { output.add(" (") }
+    copied = cut.end
+    spec cuts += [cut]
   }
 
   output + passage[copied..]
+}
+
+fn cut_for(tokens: [Token], run: Replacement) -> Cut {
+  claim is_cut_for(result, tokens, run)
+  claim if are_in_text_order(tokens) and run.start < run.end { 0 <= result.start <= result.end }
+
+  numbers = marker.text(run.works)
+  match (key_at(tokens, run.start - 1), key_at(tokens, run.end)) {
+    ("(", ")") | ("[", "]") => Cut {
+      start: tokens[run.start - 1].start,
+      end: tokens[run.end].end,
+      numbers,
+    }
+
+    // "Smith (2019, emphasis added)" becomes "Smith [1] (emphasis added)".
+    ("(", "," | ";") if run.is_narrative and starts_remark(tokens, run.end + 1) => Cut {
+      start: tokens[run.start - 1].start,
+      end: tokens[run.end + 1].start,
+      numbers,
+      reopens: true,
+    }
+    else => Cut { start: tokens[run.start].start, end: tokens[run.end - 1].end, numbers }
+  }
 }
 
 fn starts_remark(tokens: [Token], at: Int) -> Bool {
@@ -36,8 +157,14 @@ fn starts_remark(tokens: [Token], at: Int) -> Bool {
 // Citations that only a comma or a semicolon separates share one pair of brackets. One that's
 // followed by a remark about pages stays apart, so that it's still clear whose pages they are.
 fn join_neighbors(tokens: [Token], replacements: [Replacement]) -> List<Replacement> {
+  proved require are_in_order(replacements)
+  claim are_in_order(result) and are_runs(result, tokens, replacements)
+
   var runs = List<Replacement>()
   for at, next in replacements {
+    invariant are_in_order(runs) and are_runs(runs, tokens, replacements[..at])
+    invariant if at == 0 { runs.is_empty() } else { runs.last()?.end == replacements[at - 1].end }
+
     remark = tokens[next.end..replacements.get(at + 1)?.start else tokens.size]
     is_neighbor = runs.last()?.end == next.start - 1 and key_at(tokens, next.start - 1) is "," | ";"
     if is_neighbor and not may_have_pages(remark) {

@@ -11,7 +11,7 @@ pub data Token {
   line: Int,  // counted from 1
 }
 
-pub spec fn are_in_order(tokens: [Token]) -> Bool {
+pub spec fn are_in_text_order(tokens: [Token]) -> Bool {
   every j in 0..tokens.size {
     0 <= tokens[j].start <= tokens[j].end and every i in 0..j { tokens[i].end <= tokens[j].start }
   }
@@ -20,12 +20,12 @@ pub spec fn are_in_order(tokens: [Token]) -> Bool {
 // A word may have hyphens and apostrophes between its letters, but "'s" is a token of its own. So
 // is every other character that isn't a space.
 pub fn split(text: Str) -> List<Token> {
-  claim are_in_order(result)
+  claim are_in_text_order(result)
   claim every token in result { token.end <= text.size }
 
   var tokens = List<Token>(), start = 0, line = 1
   while text.bytes.decode_char(start) is some((char, size)) {
-    invariant are_in_order(tokens) and start >= 0
+    invariant are_in_text_order(tokens) and start >= 0
     invariant every token in tokens { token.end <= start and token.end <= text.size }
 
     is_word = is_word_char(char)

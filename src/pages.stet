@@ -8,6 +8,10 @@ pub data Pages { start: Int, end: Int, is_bare: Bool }
 // Bare pages get a label, since "[1, 45]" would cite work 45. "2:45" may be a volume and page, a
 // chapter and verse or a time, so its label doesn't say which.
 pub fn Pages.text(self, passage: Str, words: [Token]) -> Text {
+  // Pages come back as they were written, but for a label, their spacing and their semicolons.
+  spec source = tokens.source(passage, words[@start..@end])
+  claim result.ends_with(source) or result.ends_with(source.replace(";", ","))
+
   var written = tokens.source(passage, words[@start..@end])
   if seem_to_cite_a_work(words[@start..@end]) { written = written.replace(";", ",") }
   if not @is_bare { return written }

@@ -5,6 +5,7 @@ import ./dates { Date }
 import ./marker { Numbered }
 import ./names { Authors }
 import ./numbering { Numbering }
+import ./outcomes { are_replacements, explains, fits_only, is_converted, is_queried, replaces }
 import ./passages { Gatherer }
 import ./quotas { OverQuota, max_queries, max_quoted_size }
 import ./rewrite { Replacement }
@@ -51,23 +52,57 @@ pub fn Paper.add_line(edit self, line: Str) -> Text {
   // No text changes a number that has been given out.
   claim @numbering.order.starts_with(old @numbering.order)
 
+  // What's returned is the conversion of all the text that's no longer held back.
+  claim if succeeds {
+    any passage: Text {
+      passage + @gatherer.held == old @gatherer.held + line + "\n"
+        and @has_converted(passage, result)
+    }
+  }
+
   @convert(@gatherer.add(line, @roster))
 }
 
 // Returns the converted lines that were still held back.
 pub fn Paper.end_text(edit self) -> Text {
   claim @numbering.order.starts_with(old @numbering.order)
+  claim if succeeds {
+    @gatherer.held == "" and @has_converted(old @gatherer.held, result)
+  }
 
   @convert(@gatherer.finish())
 }
 
+spec fn Paper.has_converted(self, passage: Str, output: [u8]) -> Bool {
+  if not (tokens.split(passage) returns _) { return false }
+  words = tokens.split(passage)
+  citations.find(words, @roster) returns _
+    and is_converted(
+      @catalog,
+      @numbering.order,
+      passage,
+      words,
+      citations.find(words, @roster),
+      output,
+    )
+}
+
 fn Paper.convert(edit self, passage: Str) -> Text {
   claim @numbering.order.starts_with(old @numbering.order)
+  claim if succeeds { @has_converted(passage, result) }
 
   words = tokens.split(passage)
   var replacements = List<Replacement>()
   found = citations.find(words, @roster)
   for at, citation in found {
+    invariant are_replacements(
+      @catalog,
+      @numbering.order,
+      passage,
+      words,
+      found[..at],
+      replacements,
+    )
     invariant rewrite.are_in_order(replacements)
     invariant every made in replacements { at > 0 and made.end <= found[at - 1].end() }
 
@@ -87,6 +122,10 @@ fn Paper.convert_citation(
 ) -> List<Replacement> {
   proved require citation.is_in_order()
   claim if succeeds {
+    are_replacements(@catalog, @numbering.order, passage, words, [citation], result)
+  }
+
+  claim if succeeds {
     rewrite.are_in_order(result)
       and every made in result { citation.start <= made.start and made.end <= citation.end() }
   }
@@ -98,6 +137,24 @@ fn Paper.convert_citation(
 
   var replacements = List<Replacement>()
   for at, mention in citation.mentions {
+    invariant every seen in citation.mentions[..at] {
+      is_queried(@catalog, citation, seen) or any made in replacements {
+        replaces(@catalog, @numbering.order, passage, words, citation, seen, made)
+      }
+    }
+
+    invariant every made in replacements {
+      any seen in citation.mentions {
+        replaces(@catalog, @numbering.order, passage, words, citation, seen, made)
+      }
+    }
+
+    invariant replacements.size <= at
+    invariant if replacements.size == at {
+      (at == 0 or replacements[0].end == citation.mentions[0].end)
+        and every seen in citation.mentions[..at] { not is_queried(@catalog, citation, seen) }
+    }
+
     invariant rewrite.are_in_order(replacements)
     invariant every made in replacements {
       at > 0 and citation.start <= made.start and made.end <= citation.mentions[at - 1].end
@@ -126,33 +183,6 @@ fn Paper.convert_citation(
 }
 
 type Resolution = numbered(Size) | doubtful(Doubt)
-
-spec fn fits_only(catalog: Catalog, authors: Authors, date: Date, work: Work) -> Bool {
-  (any entry in catalog.entries { entry.fits(authors, date) }) and every entry in catalog.entries {
-    if entry.fits(authors, date) { entry.work == work }
-  }
-}
-
-spec fn fits_work(catalog: Catalog, authors: Authors, date: Date, work: Work) -> Bool {
-  any entry in catalog.entries { entry.work == work and entry.fits(authors, date) }
-}
-
-// An ambiguous citation's query lists just the works that it fits, each once.
-spec fn explains(catalog: Catalog, authors: Authors, date: Date, doubt: Doubt) -> Bool {
-  match doubt {
-    :authorless => authors.names.is_empty()
-    :missing => not authors.names.is_empty()
-      and every entry in catalog.entries { not entry.fits(authors, date) }
-    :ambiguous(works) => works.size >= 2
-      and (every work in works { fits_work(catalog, authors, date, work) })
-      and (every entry in catalog.entries {
-        not entry.fits(authors, date) or works.has(entry.work)
-      })
-      and every i in 0..works.size {
-        every j in 0..i { works[i] != works[j] }
-      }
-  }
-}
 
 fn Paper.resolve(edit self, authors: Authors, date: Date) -> Resolution {
   // A number leads to the only work that the citation fits.

@@ -115,6 +115,10 @@ pub fn next_item(tokens: [Token], at: Int) -> Int? {
 
 // Returns the part of `text` that `tokens` came from, on one line.
 pub fn source(text: Str, tokens: [Token]) -> Text {
+  claim if tokens.last() is some(last) {
+    result == text.bytes[tokens[0].start..last.end].word_list().join(" ")
+  }
+
   last = tokens.last() else return ""
   text[tokens[0].start..last.end].words().list().join(" ")
 }

@@ -125,3 +125,65 @@ pub spec fn is_converted(
       and rewrite.is_rewritten(output, passage, words, replacements)
   }
 }
+
+// Returns the one work that a mention fits, as a list, which is empty if the mention is queried.
+pub spec fn work_of(catalog: Catalog, citation: Citation, mention: Mention) -> List<Work> {
+  entry = catalog.entries.first_where(listed => listed.fits(citation.authors, mention.date))
+    else return []
+  if fits_only(catalog, citation.authors, mention.date, entry.work) { [entry.work] } else { [] }
+}
+
+pub spec fn works_of(catalog: Catalog, citation: Citation, mentions: [Mention]) -> List<Work> {
+  mentions.flat_map(mention => work_of(catalog, citation, mention))
+}
+
+// Returns the works that are mentioned, in the order of the text.
+pub spec fn works_in(catalog: Catalog, found: [Citation]) -> List<Work> {
+  found.flat_map(citation => works_of(catalog, citation, citation.mentions))
+}
+
+// Returns `order` with each work added at its first mention.
+pub spec fn order_after(order: [Work], mentioned: [Work]) -> List<Work> {
+  work = mentioned.last() else return order
+  earlier = order_after(order, mentioned[..mentioned.size - 1])
+  if earlier.has(work) { earlier } else { earlier + [work] }
+}
+
+pub proof fn order_adds_up(order: [Work], first: [Work], then: [Work]) {
+  claim order_after(order, first + then) == order_after(order_after(order, first), then)
+
+  if then.size > 0 { order_adds_up(order, first, then[..then.size - 1]) }
+}
+
+pub spec fn queried_of(
+  catalog: Catalog,
+  citation: Citation,
+  mentions: [Mention],
+) -> List<(Citation, Mention)> {
+  mentions
+    .filter(mention => is_queried(catalog, citation, mention))
+    .map(mention => (citation, mention))
+}
+
+pub spec fn queried_in(catalog: Catalog, found: [Citation]) -> List<(Citation, Mention)> {
+  found.flat_map(citation => queried_of(catalog, citation, citation.mentions))
+}
+
+// Each queried mention has one query, with its citation's line, its quotation and the right doubt.
+pub spec fn are_queries(
+  catalog: Catalog,
+  lines_before: Int,
+  passage: Str,
+  words: [Token],
+  queried: [(Citation, Mention)],
+  queries: [Query],
+) -> Bool {
+  queries.size == queried.size and every at, query in queries {
+    (citation, mention) = queried[at]
+    explains(catalog, citation.authors, mention.date, query.doubt)
+      and words.get(citation.start) is some(first)
+      and query.line == lines_before + first.line
+      and paper.quote(passage, words, citation, mention) returns _
+      and query.citation == paper.quote(passage, words, citation, mention)
+  }
+}

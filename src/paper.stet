@@ -5,7 +5,10 @@ import ./dates { Date }
 import ./marker { Numbered }
 import ./names { Authors }
 import ./numbering { Numbering }
-import ./outcomes { are_replacements, explains, fits_only, is_converted, is_queried, replaces }
+import ./outcomes {
+  are_replacements, explains, fits_only, is_converted, is_queried, replaces, order_after, works_in,
+  works_of, are_queries, queried_in, queried_of,
+}
 import ./passages { Gatherer }
 import ./quotas { OverQuota, max_queries, max_quoted_size }
 import ./rewrite { Replacement }
@@ -56,7 +59,7 @@ pub fn Paper.add_line(edit self, line: Str) -> Text {
   claim if succeeds {
     any passage: Text {
       passage + @gatherer.held == old @gatherer.held + line + "\n"
-        and @has_converted(passage, result)
+        and @has_converted(old self, passage, result)
     }
   }
 
@@ -67,34 +70,50 @@ pub fn Paper.add_line(edit self, line: Str) -> Text {
 pub fn Paper.end_text(edit self) -> Text {
   claim @numbering.order.starts_with(old @numbering.order)
   claim if succeeds {
-    @gatherer.held == "" and @has_converted(old @gatherer.held, result)
+    @gatherer.held == "" and @has_converted(old self, old @gatherer.held, result)
   }
 
   @convert(@gatherer.finish())
 }
 
-spec fn Paper.has_converted(self, passage: Str, output: [u8]) -> Bool {
+// Returns whether a paper that `was` in one state has numbered, queried and rewritten a passage.
+spec fn Paper.has_converted(self, was: Paper, passage: Str, output: [u8]) -> Bool {
   if not (tokens.split(passage) returns _) { return false }
   words = tokens.split(passage)
-  citations.find(words, @roster) returns _
-    and is_converted(
+  if not (citations.find(words, @roster) returns _) { return false }
+  found = citations.find(words, @roster)
+  @numbering.order == order_after(was.numbering.order, works_in(@catalog, found))
+    and @queries.starts_with(was.queries)
+    and are_queries(
       @catalog,
-      @numbering.order,
+      was.lines_done,
       passage,
       words,
-      citations.find(words, @roster),
-      output,
+      queried_in(@catalog, found),
+      @queries[was.queries.size..],
     )
+    and @lines_done == was.lines_done + passage.count("\n")
+    and is_converted(@catalog, @numbering.order, passage, words, found, output)
 }
 
 fn Paper.convert(edit self, passage: Str) -> Text {
   claim @numbering.order.starts_with(old @numbering.order)
-  claim if succeeds { @has_converted(passage, result) }
+  claim if succeeds { @has_converted(old self, passage, result) }
 
   words = tokens.split(passage)
   var replacements = List<Replacement>()
   found = citations.find(words, @roster)
   for at, citation in found {
+    invariant @numbering.order == order_after(old @numbering.order, works_in(@catalog, found[..at]))
+    invariant @queries.starts_with(old @queries)
+      and are_queries(
+        @catalog,
+        @lines_done,
+        passage,
+        words,
+        queried_in(@catalog, found[..at]),
+        @queries[old @queries.size..],
+      )
     invariant are_replacements(
       @catalog,
       @numbering.order,
@@ -107,6 +126,11 @@ fn Paper.convert(edit self, passage: Str) -> Text {
     invariant every made in replacements { at > 0 and made.end <= found[at - 1].end() }
 
     replacements.append(@convert_citation(passage, words, citation))
+    proof outcomes.order_adds_up(
+      old @numbering.order,
+      works_in(@catalog, found[..at]),
+      works_of(@catalog, citation, citation.mentions),
+    )
   }
 
   @lines_done += passage.count("\n")
@@ -121,6 +145,23 @@ fn Paper.convert_citation(
   citation: Citation,
 ) -> List<Replacement> {
   proved require citation.is_in_order()
+  claim if succeeds {
+    @numbering.order
+      == order_after(old @numbering.order, works_of(@catalog, citation, citation.mentions))
+  }
+
+  claim if succeeds {
+    @queries.starts_with(old @queries)
+      and are_queries(
+        @catalog,
+        @lines_done,
+        passage,
+        words,
+        queried_of(@catalog, citation, citation.mentions),
+        @queries[old @queries.size..],
+      )
+  }
+
   claim if succeeds {
     are_replacements(@catalog, @numbering.order, passage, words, [citation], result)
   }
@@ -137,6 +178,17 @@ fn Paper.convert_citation(
 
   var replacements = List<Replacement>()
   for at, mention in citation.mentions {
+    invariant @numbering.order
+      == order_after(old @numbering.order, works_of(@catalog, citation, citation.mentions[..at]))
+    invariant @queries.starts_with(old @queries)
+      and are_queries(
+        @catalog,
+        @lines_done,
+        passage,
+        words,
+        queried_of(@catalog, citation, citation.mentions[..at]),
+        @queries[old @queries.size..],
+      )
     invariant every seen in citation.mentions[..at] {
       is_queried(@catalog, citation, seen) or any made in replacements {
         replaces(@catalog, @numbering.order, passage, words, citation, seen, made)
@@ -221,7 +273,7 @@ fn authors_are_prose(words: [Token], citation: Citation) -> Bool {
     or key_at(words, citation.start - 1) == "the"
 }
 
-fn quote(passage: Str, words: [Token], citation: Citation, mention: Mention) -> Text {
+pub fn quote(passage: Str, words: [Token], citation: Citation, mention: Mention) -> Text {
   authors = tokens.source(passage, words[citation.start..citation.authors_end])
   parts: List<Text> = [authors, "{mention.date}", mention.pages?.text(passage, words) else ""]
   parts.filter(part => not part.is_empty()).join(", ")

@@ -42,10 +42,11 @@ pub spec fn are_in_order(found: [Citation]) -> Bool {
 pub fn find(tokens: [Token], roster: Roster) -> List<Citation> {
   // No token belongs to two citations, or to two dates.
   claim are_in_order(result)
+  claim every citation in result { citation.end() <= tokens.size }
 
   var found = List<Citation>(), enclosing = Brackets(), at = 0, previous_end = 0
   while at < tokens.size {
-    invariant are_in_order(found) and 0 <= previous_end <= at
+    invariant are_in_order(found) and 0 <= previous_end <= min(at, tokens.size)
     invariant every citation in found { citation.end() <= previous_end }
 
     candidate = if enclosing.are_open_at(tokens[at].start) {
@@ -71,7 +72,9 @@ pub fn find(tokens: [Token], roster: Roster) -> List<Citation> {
 
 // Reads the citation whose first date is at `at`, and whose authors start no earlier than `floor`.
 fn read_citation(tokens: [Token], floor: Int, at: Int, roster: Roster) -> Citation? {
-  claim if result is some(citation) { citation.is_in_order() and citation.start >= floor }
+  claim if result is some(citation) {
+    citation.is_in_order() and citation.start >= floor and citation.end() <= tokens.size
+  }
 
   (date, date_end) = try read_date(tokens, at)
   if at == floor { return none }
@@ -92,6 +95,7 @@ fn read_citation(tokens: [Token], floor: Int, at: Int, roster: Roster) -> Citati
   var mentions: List<Mention> = [mention_with_pages(tokens, date, at, date_end)]
   while read_next_mention(tokens, mentions[mentions.size - 1]) is some(next) {
     invariant mentions.size > 0 and are_apart(at, mentions)
+    invariant mentions[mentions.size - 1].end <= tokens.size
 
     mentions.push(next)
   }
@@ -102,7 +106,9 @@ fn read_citation(tokens: [Token], floor: Int, at: Int, roster: Roster) -> Citati
 // Without brackets, only "et al." and a plain year or a reprint's are surely a citation, as in "by
 // Lee et al. 2019". Whatever follows belongs to the sentence, and stays there.
 fn read_unbracketed(tokens: [Token], floor: Int, at: Int, roster: Roster) -> Citation? {
-  claim if result is some(citation) { citation.is_in_order() and citation.start >= floor }
+  claim if result is some(citation) {
+    citation.is_in_order() and citation.start >= floor and citation.end() <= tokens.size
+  }
 
   (date, end) = try (read_reprint(tokens, at) else read_date(tokens[..at + 1], at))
   authors_end = floor + (try et_al_end(tokens[floor..at]))
@@ -155,7 +161,7 @@ fn is_time_of_year(key: Str) -> Bool {
 }
 
 fn mention_with_pages(tokens: [Token], take date: Date, start: Int, date_end: Int) -> Mention {
-  claim result.start == start and result.end >= date_end
+  claim result.start == start and date_end <= result.end <= max(date_end, tokens.size)
 
   // The "c" of "2019a, c" isn't a Roman numeral.
   found = if next_letter(tokens, date, date_end) is none {
@@ -169,7 +175,7 @@ fn mention_with_pages(tokens: [Token], take date: Date, start: Int, date_end: In
 
 // Reads another work by the same authors, as in "2019, 2020" or "2019a, b".
 fn read_next_mention(tokens: [Token], previous: Mention) -> Mention? {
-  claim if result is some(next) { previous.end <= next.start < next.end }
+  claim if result is some(next) { previous.end <= next.start < next.end <= tokens.size }
 
   if next_letter(tokens, previous.date, previous.end) is some(at) {
     return mention_with_pages(tokens, Date { ..previous.date, letter: tokens[at].key }, at, at + 1)

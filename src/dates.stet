@@ -33,7 +33,7 @@ pub fn Date.fits(self, listed: Date) -> Bool {
 
 // Reads the date that starts at the token `at`. Returns it with the position that follows it.
 pub fn read_date(tokens: [Token], at: Int) -> (Date, Int)? {
-  claim if result is some((_, end)) { end > at }
+  claim if result is some((_, end)) { at < end <= tokens.size }
 
   if read_reprint(tokens, at) is some(reprint) { return reprint }
   date = parse_year(key_at(tokens, at)) else return read_undated(tokens, at)

@@ -5,7 +5,7 @@ import ./dates { Date }
 import ./marker { Numbered }
 import ./names { Authors }
 import ./paper { Doubt, Query }
-import ./rewrite { Replacement }
+import ./rewrite { Replacement, is_kept, untouched_is_kept }
 import ./tokens { Token }
 
 pub spec fn fits_only(catalog: Catalog, authors: Authors, date: Date, work: Work) -> Bool {
@@ -185,5 +185,62 @@ pub spec fn are_queries(
       and query.line == lines_before + first.line
       and paper.quote(passage, words, citation, mention) returns _
       and query.citation == paper.quote(passage, words, citation, mention)
+  }
+}
+
+// A queried date stays as written, with its pages and its authors.
+pub spec fn is_left_as_written(
+  catalog: Catalog,
+  passage: Str,
+  words: [Token],
+  citation: Citation,
+  output: [u8],
+) -> Bool {
+  keeps_parts = every mention in citation.mentions {
+    not is_queried(catalog, citation, mention)
+      or (is_kept(output, passage, words, mention.start, mention.end)
+        and is_kept(output, passage, words, citation.start, citation.authors_end))
+  }
+
+  has_number = any mention in citation.mentions { not is_queried(catalog, citation, mention) }
+  keeps_parts and (has_number or is_kept(output, passage, words, citation.start, citation.end()))
+}
+
+pub proof fn queried_is_kept(
+  catalog: Catalog,
+  order: [Work],
+  passage: Str,
+  words: [Token],
+  found: [Citation],
+  replacements: [Replacement],
+  output: [u8],
+  at: Int,
+) {
+  require tokens.are_in_text_order(words), every word in words { word.end <= passage.size }
+  require citations.are_in_order(found), 0 <= at < found.size, found[at].end() <= words.size
+  require are_replacements(catalog, order, passage, words, found, replacements)
+  require rewrite.is_rewritten(output, passage, words, replacements)
+  claim is_left_as_written(catalog, passage, words, found[at], output)
+
+  spec citation = found[at]
+  prove every made in replacements {
+    made.end <= citation.start or citation.end() <= made.start or any mention in citation.mentions {
+      not is_queried(catalog, citation, mention)
+        and takes_place_of(catalog, citation, mention, made)
+    }
+  }
+
+  prove every mention in citation.mentions {
+    if is_queried(catalog, citation, mention) {
+      is_kept(output, passage, words, mention.start, mention.end)
+        and is_kept(output, passage, words, citation.start, citation.authors_end)
+    }
+  } by {
+    untouched_is_kept(output, passage, words, replacements, mention.start, mention.end)
+    untouched_is_kept(output, passage, words, replacements, citation.start, citation.authors_end)
+  }
+
+  if every mention in citation.mentions { is_queried(catalog, citation, mention) } {
+    untouched_is_kept(output, passage, words, replacements, citation.start, citation.end())
   }
 }

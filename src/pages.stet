@@ -52,7 +52,7 @@ fn attached_label(word: Token) -> Str? {
 
 // `at` is the position just after the date.
 pub fn read_pages(words: [Token], at: Int) -> Pages? {
-  claim if result is some(pages) { at <= pages.start <= at + 1 and pages.start <= pages.end }
+  claim if result is some(pages) { at <= pages.start <= pages.end <= words.size }
 
   lead = key_at(words, at)
   start = if lead is "," | ":" | ";" { at + 1 } else { at }
@@ -74,7 +74,7 @@ pub fn need_no_comma(words: [Token], at: Int) -> Bool {
 }
 
 fn labeled_end(words: [Token], start: Int) -> Int? {
-  claim if result is some(end) { end >= start }
+  claim if result is some(end) { start <= end <= words.size }
 
   end = try labeled_list_end(words, start)
 
@@ -85,7 +85,7 @@ fn labeled_end(words: [Token], start: Int) -> Int? {
 }
 
 fn labeled_list_end(words: [Token], start: Int) -> Int? {
-  claim if result is some(end) { end >= start }
+  claim if result is some(end) { start <= end <= words.size }
 
   label = try label_at(words, start)
   if words[start].text == "Page" and is_year(words, start + 1) { return none }  // It's a surname.
@@ -110,7 +110,7 @@ fn after_label(words: [Token], at: Int) -> Int {
 }
 
 fn bare_end(words: [Token], start: Int, lead: Str) -> Int? {
-  claim if result is some(end) { end >= start }
+  claim if result is some(end) { start <= end <= words.size }
 
   may_be_pages = match lead {
     ":" => true
@@ -137,7 +137,7 @@ fn has_colon(words: [Token]) -> Bool { words.any(word => word.key == ":") }
 
 // Reads a list such as "4–7, 9 and 12".
 fn list_end(words: [Token], start: Int, label: Label?) -> Int? {
-  claim if result is some(end) { end >= start }
+  claim if result is some(end) { start <= end <= words.size }
 
   var end = try range_end(words, start), last = start
   while tokens.next_item(words, end) is some(next) {
@@ -172,7 +172,7 @@ fn is_date_with_colon(words: [Token], at: Int) -> Bool {
 
 // Reads "45", "45–47", "2:45–3:10" or "45 ff.".
 fn range_end(words: [Token], start: Int) -> Int? {
-  claim if result is some(end) { end >= start }
+  claim if result is some(end) { start <= end <= words.size }
 
   var end = try number_end(words, page_start(words, start)), dashes = 0
   while dashes < 2 and key_at(words, end + dashes) == "-" { dashes += 1 }
@@ -216,7 +216,7 @@ pub fn is_volume_letter(words: [Token], at: Int) -> Bool {
 
 // Reads "45", "xii", "S12" or "3.2".
 fn number_end(words: [Token], start: Int) -> Int? {
-  claim if result is some(end) { end >= start }
+  claim if result is some(end) { start <= end <= words.size }
 
   first = try words.get(start)
   if not first.has_digit() and (not is_roman(first) or may_be_surname(words, start)) { return none }

@@ -100,6 +100,32 @@ fn Paper.convert(edit self, passage: Str) -> Text {
   claim @numbering.order.starts_with(old @numbering.order)
   claim if succeeds { @has_converted(old self, passage, result) }
 
+  // No number or page is lost on its way to the text.
+  claim if succeeds {
+    every citation in citations.find(tokens.split(passage), @roster) {
+      every mention in citation.mentions {
+        is_queried(@catalog, citation, mention) or any cited: Numbered {
+          outcomes.stands_for(
+            @catalog,
+            @numbering.order,
+            passage,
+            tokens.split(passage),
+            citation,
+            mention,
+            cited,
+          ) and rewrite.is_cited(result, cited)
+        }
+      }
+    }
+  }
+
+  // No neighbor's number takes any part of a queried citation.
+  claim if succeeds {
+    every citation in citations.find(tokens.split(passage), @roster) {
+      outcomes.is_left_as_written(@catalog, passage, tokens.split(passage), citation, result)
+    }
+  }
+
   words = tokens.split(passage)
   var replacements = List<Replacement>()
   found = citations.find(words, @roster)
@@ -134,7 +160,17 @@ fn Paper.convert(edit self, passage: Str) -> Text {
   }
 
   @lines_done += passage.count("\n")
-  rewrite.apply(passage, words, replacements)
+  output = rewrite.apply(passage, words, replacements)
+  proof rewrite.replaced_is_cited(output, passage, words, replacements)
+  prove every at in 0..found.size {
+    outcomes.is_left_as_written(@catalog, passage, words, found[at], output)
+  } by {
+    outcomes.queried_is_kept(
+      @catalog, @numbering.order, passage, words, found, replacements, output, at,
+    )
+  }
+
+  output
 }
 
 // Numbers or queries each of a citation's dates.

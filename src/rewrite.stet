@@ -73,6 +73,19 @@ spec fn is_cut_for(cut: Cut, tokens: [Token], run: Replacement) -> Bool {
     }
 }
 
+spec fn are_cuts(
+  runs: [Replacement],
+  cuts: [Cut],
+  tokens: [Token],
+  replacements: [Replacement],
+) -> Bool {
+  are_in_order(replacements)
+    and are_in_order(runs)
+    and are_runs(runs, tokens, replacements)
+    and cuts.size == runs.size
+    and every i in 0..runs.size { is_cut_for(cuts[i], tokens, runs[i]) }
+}
+
 // Returns the first `size` bytes of a passage with the cuts made, or none if they overlap.
 spec fn with_cuts(passage: [u8], size: Int, cuts: [Cut]) -> List<u8>? {
   decreases cuts.size
@@ -94,10 +107,7 @@ pub spec fn is_rewritten(
   opaque
   any runs: List<Replacement> {
     any cuts: List<Cut> {
-      are_in_order(runs)
-        and are_runs(runs, tokens, replacements)
-        and cuts.size == runs.size
-        and (every i in 0..runs.size { is_cut_for(cuts[i], tokens, runs[i]) })
+      are_cuts(runs, cuts, tokens, replacements)
         and with_cuts(passage, passage.size, cuts) == some(output)
     }
   }
@@ -177,4 +187,117 @@ fn join_neighbors(tokens: [Token], replacements: [Replacement]) -> List<Replacem
   }
 
   runs
+}
+
+// Returns whether the tokens from `start` up to `end` are in `output` as they were written. It
+// leaves out a stretch that starts or ends with a mark that a neighbor's brackets could replace.
+pub spec fn is_kept(output: [u8], passage: [u8], tokens: [Token], start: Int, end: Int) -> Bool {
+  if start >= end or not has_firm_ends(tokens, start, end) { return true }
+  tokens.get(start) is some(first)
+    and tokens.get(end - 1) is some(last)
+    and 0 <= first.start <= last.end <= passage.size
+    and output.contains(passage[first.start..last.end])
+}
+
+spec fn has_firm_ends(tokens: [Token], start: Int, end: Int) -> Bool {
+  key_of(tokens, start) is not ")" | "]" | "," | ";" and key_of(tokens, end - 1) is not "(" | "["
+}
+
+pub proof fn untouched_is_kept(
+  output: [u8],
+  passage: [u8],
+  tokens: [Token],
+  replacements: [Replacement],
+  start: Int,
+  end: Int,
+) {
+  require is_rewritten(output, passage, tokens, replacements)
+  require are_in_text_order(tokens), every token in tokens { token.end <= passage.size }
+  require 0 <= start, end <= tokens.size
+  require every part in replacements { part.end <= start or end <= part.start }
+  claim is_kept(output, passage, tokens, start, end)
+
+  if start < end and has_firm_ends(tokens, start, end) {
+    spec from = tokens[start].start
+    spec to = tokens[end - 1].end
+    prove every at in start..end { not gives_way(tokens, replacements, at) } by {
+      prove every part in replacements { part.start < part.end }
+    }
+
+    prove every runs: List<Replacement> {
+      every cuts: List<Cut> {
+        if are_cuts(runs, cuts, tokens, replacements)
+            and with_cuts(passage, passage.size, cuts) == some(output) {
+          output.contains(passage[from..to])
+        }
+      }
+    } by {
+      prove every run in runs { run.end <= start or end <= run.start } by {
+        prove if run.start < end and start < run.end {
+          gives_way(tokens, replacements, max(run.start, start))
+        }
+      }
+
+      prove every i in 0..cuts.size { cuts[i].end <= from or to <= cuts[i].start }
+      uncut_is_kept(passage, passage.size, cuts, from, to)
+    }
+  }
+}
+
+proof fn uncut_is_kept(passage: [u8], size: Int, cuts: [Cut], from: Int, to: Int) {
+  require 0 <= from <= to <= size, every cut in cuts { cut.end <= from or to <= cut.start }
+  claim if with_cuts(passage, size, cuts) is some(output) { output.contains(passage[from..to]) }
+  decreases cuts.size
+
+  if with_cuts(passage, size, cuts) is some(output) {
+    if cuts.last() is some(cut) and to <= cut.start {
+      uncut_is_kept(passage, cut.start, cuts[..cuts.size - 1], from, to)
+    } else {
+      prove appears_at(output, passage[from..to], output.size - (size - from))
+    }
+  }
+}
+
+// Returns whether `output` has a pair of brackets that cites the work, with its pages.
+pub spec fn is_cited(output: [u8], work: Numbered) -> Bool {
+  any works: List<Numbered> {
+    any numbers: Text {
+      works.has(work) and marker.cites(numbers, works) and output.contains(numbers)
+    }
+  }
+}
+
+pub proof fn replaced_is_cited(
+  output: [u8],
+  passage: [u8],
+  tokens: [Token],
+  replacements: [Replacement],
+) {
+  require is_rewritten(output, passage, tokens, replacements)
+  claim every part in replacements {
+    every work in part.works { is_cited(output, work) }
+  }
+
+  prove every cuts: List<Cut> {
+    if with_cuts(passage, passage.size, cuts) == some(output) {
+      every cut in cuts { output.contains(cut.numbers) }
+    }
+  } by {
+    cuts_are_printed(passage, passage.size, cuts)
+  }
+}
+
+proof fn cuts_are_printed(passage: [u8], size: Int, cuts: [Cut]) {
+  claim if with_cuts(passage, size, cuts) is some(output) {
+    every cut in cuts { output.contains(cut.numbers) }
+  }
+
+  decreases cuts.size
+
+  if with_cuts(passage, size, cuts) is some(output)
+      and cuts.last() is some(cut)
+      and with_cuts(passage, cut.start, cuts[..cuts.size - 1]) is some(before) {
+    cuts_are_printed(passage, cut.start, cuts[..cuts.size - 1])
+    prove appears_at(output, cut.numbers, before.size)
+  }
 }

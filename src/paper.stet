@@ -37,6 +37,7 @@ pub type Paper {
   quoted_size: Int = 0,
   lines_done: Int = 0,
 }
+  claim every method { identical(@catalog, old @catalog) }
   // A duplicate or an unreadable entry never has a number of its own.
   claim every work in @numbering.order {
     @catalog.entries.get(work.entry) is some(entry)
@@ -46,6 +47,8 @@ pub type Paper {
 
 pub fn Paper.new(take catalog: Catalog) -> Paper {
   claim result.numbering.order.is_empty()
+  claim identical(result.catalog, catalog)
+  claim result.queries.is_empty() and result.lines_done == 0 and result.gatherer.held == ""
 
   Paper { roster: Roster(catalog.entries), catalog, numbering: Numbering(), gatherer: Gatherer() }
 }

@@ -1,5 +1,5 @@
 // The lines that a client and the server exchange.
-import ./paper { Report }
+import ./paper { OmittedEntry, Query, Report }
 
 pub type Command = reference(Text) | text(Text) | end
 
@@ -16,6 +16,11 @@ pub BadCommand is Shown {
 }
 
 pub fn parse_command(line: [u8]) -> Command {
+  // A manuscript's line is taken just as it was sent.
+  claim if succeeds and result is :text(written) {
+    line == "TEXT {written}" or (line == "TEXT" and written == "")
+  }
+
   text = line.utf8() else fail BadCommand.not_utf8
   match text.cut(' ') {
     ("REF", rest) => :reference((rest else "").trim())
@@ -25,8 +30,15 @@ pub fn parse_command(line: [u8]) -> Command {
   }
 }
 
+pub spec fn text_lines(text: Str) -> List<u8> {
+  text.split_inclusive('\n')
+    .flat_map(line => if line == "\n" { "TEXT\n".bytes } else { "TEXT ".bytes + line })
+}
+
 // Returns a TEXT reply for each line of `text`, in which every line ends with a newline.
 pub fn text_replies(text: Str) -> Text {
+  claim result == text_lines(text)
+
   var replies = ""
   for line in text.split_inclusive('\n') {
     replies.add(if line == "\n" { "TEXT" } else { "TEXT " })
@@ -36,12 +48,54 @@ pub fn text_replies(text: Str) -> Text {
   replies
 }
 
+spec fn query_line(query: Query) -> List<u8> {
+  (kind, entries) = match query.doubt {
+    :missing => ("missing", "".bytes)
+    :authorless => ("authorless", "".bytes)
+    :ambiguous(works) =>
+      ("ambiguous", " entries ".bytes + works.map(work => signed_decimal(work.entry + 1)).join(","))
+  }
+
+  "QUERY {kind} line {query.line}".bytes + entries + ": {query.citation}\n".bytes
+}
+
+spec fn omission_line(omitted: OmittedEntry) -> List<u8> {
+  OmittedEntry { entry, text, reason } = omitted
+  match reason {
+    :merged(work) => "MERGED entry {entry + 1} into entry {work.entry + 1}: {text}\n".bytes
+    :uncited => "QUERY uncited entry {entry + 1}: {text}\n".bytes
+    :unreadable => "QUERY unreadable entry {entry + 1}: {text}\n".bytes
+  }
+}
+
+spec fn reference_lines(references: [Text], count: Int) -> List<u8> {
+  require count <= references.size
+
+  range_list(0, count).flat_map(at => "REF {at + 1} {references[at]}\n".bytes)
+}
+
+pub spec fn report_lines(report: Report) -> List<u8> {
+  reference_lines(report.references, report.references.size)
+    + report.queries.flat_map(query_line)
+    + report.omitted.flat_map(omission_line)
+    + "DONE\n"
+}
+
 // Returns the replies to END. Clients count entries from 1.
 pub fn report_replies(report: Report) -> Text {
-  var replies = ""
-  for at, text in report.references { replies.add("REF {at + 1} {text}\n") }
+  claim result == report_lines(report)
 
-  for query in report.queries {
+  var replies = ""
+  for at, text in report.references {
+    invariant replies == reference_lines(report.references, at)
+
+    replies.add("REF {at + 1} {text}\n")
+  }
+
+  spec listed = replies
+  for at, query in report.queries {
+    invariant replies == listed.bytes + report.queries[..at].flat_map(query_line)
+
     heading = match query.doubt {
       :missing => "missing line {query.line}"
       :authorless => "authorless line {query.line}"
@@ -54,7 +108,10 @@ pub fn report_replies(report: Report) -> Text {
     replies.add("QUERY {heading}: {query.citation}\n")
   }
 
-  for omitted in report.omitted {
+  spec queried = replies
+  for at, omitted in report.omitted {
+    invariant replies == queried.bytes + report.omitted[..at].flat_map(omission_line)
+
     entry = "entry {omitted.entry + 1}"
     heading = match omitted.reason {
       :merged(work) => "MERGED {entry} into entry {work.entry + 1}"

@@ -16,9 +16,19 @@ pub const options: listener.Options = listener.Options {
   limits: tasks.Limits { cpu: :per_slice(10s), memory: 256 << 20 },
 }
 
-type Session { received_size: Int = 0, unsent: Text = "" }
+type Session {
+  received_size: Int = 0,
+  unsent: Text = "",
+  sent: ProofOnly<List<u8>> = proof_only([]),
+}
+
+spec fn Session.replies(self) -> List<u8> { @sent + @unsent.bytes }
 
 pub fn handle_connection(edit connection: listener.Connection) {
+  claim if succeeds {
+    after Session.convert_paper(_, _) returned _ { Session.flush returned _ }
+  }
+
   var session = Session {}
   session.convert_paper(edit connection) catch e {
     match e {
@@ -31,15 +41,60 @@ pub fn handle_connection(edit connection: listener.Connection) {
   session.flush(edit connection)
 }
 
+spec fn converted_lines() -> List<u8> {
+  Paper.add_line.calls.flat_map(call => protocol.text_lines(call.result else ""))
+}
+
+spec fn lines_read() -> Int {
+  Session.read_command.calls.count(call => call.result is some(:text(_)))
+}
+
+spec fn entries_read() -> Int {
+  Session.read_command.calls.count(call => call.result is some(:reference(text)) and text != "")
+}
+
 fn Session.convert_paper(edit self, edit connection: listener.Connection) {
+  // Each entry and each line is passed on as it was read, and none is skipped.
+  claim before Catalog.add(_, text) {
+    last Session.read_command returned command and command == :reference(text)
+  }
+
+  claim before Paper.add_line(_, line) {
+    last Session.read_command returned command and command == :text(line)
+  }
+
+  claim if succeeds {
+    Catalog.add.calls.size == entries_read() and Paper.add_line.calls.size == lines_read()
+  }
+
+  // The replies are all of the converted text, in order, and then the report.
+  claim before Paper.report(_) { Paper.end_text returned _ }
+  claim if succeeds {
+    last Paper.end_text returned rest
+      and last Paper.report returned report
+      and @replies()
+        == old @replies()
+          + converted_lines()
+          + protocol.text_lines(rest)
+          + protocol.report_lines(report)
+  }
+
   var references = Catalog(), command = @read_command(edit connection)
   while command is :reference(text) {
+    invariant entries_read()
+      == Catalog.add.calls.size + if command is :reference(next) and next != "" { 1 } else { 0 }
+    invariant lines_read() == if command is :text(_) { 1 } else { 0 }
+
     if not text.is_empty() { references.add(text) }
     command = @read_command(edit connection)
   }
 
   var manuscript = Paper(references)
   while command is :text(line) {
+    invariant @replies() == old @replies() + converted_lines()
+    invariant lines_read() == Paper.add_line.calls.size + if command is :text(_) { 1 } else { 0 }
+    invariant command is :reference(_) or entries_read() == Catalog.add.calls.size
+
     @unsent.add(protocol.text_replies(manuscript.add_line(line)))
     command = @read_command(edit connection)
   }
@@ -51,6 +106,8 @@ fn Session.convert_paper(edit self, edit connection: listener.Connection) {
 
 // Replies are batched, but never held back while the server waits for the client.
 fn Session.read_command(edit self, edit connection: listener.Connection) -> Command {
+  claim if succeeds { @replies() == old @replies() }
+
   if @unsent.size >= reply_batch_size or not connection.buffered().has('\n') {
     @flush(edit connection)
   }
@@ -63,7 +120,15 @@ fn Session.read_command(edit self, edit connection: listener.Connection) -> Comm
 
 // A client may send its whole paper before it reads anything, so this reads while it waits.
 fn Session.flush(edit self, edit connection: listener.Connection) {
+  claim before listener.Connection.send_while_reading(_, bytes, _) { bytes == old @unsent }
+  claim if succeeds {
+    listener.Connection.send_while_reading.calls.size == if old @unsent == "" { 0 } else { 1 }
+  }
+
+  claim if succeeds { @replies() == old @replies() and @unsent == "" }
+
   if not @unsent.is_empty() { connection.send_while_reading(@unsent, max_paper_size) }
+  @sent = proof_only(@sent + @unsent.bytes)
   @unsent.clear()
   connection.mark_idle()
 }

@@ -46,7 +46,6 @@ pub fn find(tokens: [Token], roster: Roster) -> List<Citation> {
 
   var found = List<Citation>(), enclosing = Brackets(), at = 0, previous_end = 0
   while at < tokens.size {
-    invariant are_in_order(found) and 0 <= previous_end <= min(at, tokens.size)
     invariant every citation in found { citation.end() <= previous_end }
 
     candidate = if enclosing.are_open_at(tokens[at].start) {
@@ -93,12 +92,7 @@ fn read_citation(tokens: [Token], floor: Int, at: Int, roster: Roster) -> Citati
 
   // Pages are read last, or a long list of numbers would be read again from each one.
   var mentions: List<Mention> = [mention_with_pages(tokens, date, at, date_end)]
-  while read_next_mention(tokens, mentions[mentions.size - 1]) is some(next) {
-    invariant mentions.size > 0 and are_apart(at, mentions)
-    invariant mentions[mentions.size - 1].end <= tokens.size
-
-    mentions.push(next)
-  }
+  while read_next_mention(tokens, mentions[mentions.size - 1]) is some(next) { mentions.push(next) }
 
   Citation { authors, style, start, authors_end, mentions }
 }

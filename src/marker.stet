@@ -160,6 +160,4 @@ proof fn join_splits(items: [List<u8>], at: Int, separator: [u8]) {
 
 pub proof fn contains_middle(before: [u8], part: [u8], after: [u8]) {
   claim (before + part + after).contains(part)
-
-  prove appears_at(before + part + after, part, before.size)
 }

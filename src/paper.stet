@@ -151,7 +151,6 @@ fn Paper.convert(edit self, passage: Str) -> Text {
       found[..at],
       replacements,
     )
-    invariant rewrite.are_in_order(replacements)
     invariant every made in replacements { at > 0 and made.end <= found[at - 1].end() }
 
     replacements.append(@convert_citation(passage, words, citation))

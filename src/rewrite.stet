@@ -120,8 +120,7 @@ pub fn apply(passage: Str, tokens: [Token], replacements: [Replacement]) -> Text
   runs = join_neighbors(tokens, replacements)
   var output = "", copied = 0
   spec var cuts = List<Cut>()
-  for at, run in runs {
-    invariant cuts.size == at and every i in 0..at { is_cut_for(cuts[i], tokens, runs[i]) }
+  for run in runs {
     invariant 0 <= copied and every size in copied..passage.size + 1 {
       with_cuts(passage, size, cuts) == some(output.bytes + passage.bytes[copied..size])
     }
@@ -173,7 +172,6 @@ fn join_neighbors(tokens: [Token], replacements: [Replacement]) -> List<Replacem
   var runs = List<Replacement>()
   for at, next in replacements {
     invariant are_in_order(runs) and are_runs(runs, tokens, replacements[..at])
-    invariant if at == 0 { runs.is_empty() } else { runs.last()?.end == replacements[at - 1].end }
 
     remark = tokens[next.end..replacements.get(at + 1)?.start else tokens.size]
     is_neighbor = runs.last()?.end == next.start - 1 and key_at(tokens, next.start - 1) is "," | ";"
@@ -220,9 +218,6 @@ pub proof fn untouched_is_kept(
   if start < end and has_firm_ends(tokens, start, end) {
     spec from = tokens[start].start
     spec to = tokens[end - 1].end
-    prove every at in start..end { not gives_way(tokens, replacements, at) } by {
-      prove every part in replacements { part.start < part.end }
-    }
 
     prove every runs: List<Replacement> {
       every cuts: List<Cut> {
@@ -238,7 +233,6 @@ pub proof fn untouched_is_kept(
         }
       }
 
-      prove every i in 0..cuts.size { cuts[i].end <= from or to <= cuts[i].start }
       uncut_is_kept(passage, passage.size, cuts, from, to)
     }
   }

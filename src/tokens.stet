@@ -25,7 +25,6 @@ pub fn split(text: Str) -> List<Token> {
 
   var tokens = List<Token>(), start = 0, line = 1
   while text.bytes.decode_char(start) is some((char, size)) {
-    invariant are_in_text_order(tokens) and start >= 0
     invariant every token in tokens { token.end <= start and token.end <= text.size }
 
     is_word = is_word_char(char)

@@ -11,6 +11,11 @@ pub data Work { entry: Size }
 pub data Entry { text: Text, reference: Reference?, work: Work }
 
 pub fn Entry.fits(self, authors: Authors, date: Date) -> Bool {
+  claim result
+    == (@reference is some(listed)
+      and names.could_be_one_team(authors, listed.authors)
+      and date.fits(listed.date))
+
   @reference is some(listed) and date.fits(listed.date) and authors.fits(listed.authors)
 }
 

@@ -1,4 +1,6 @@
 // What has to become of a citation once it has been read. These are the terms of Paper's claims.
+part proofs/outcomes
+
 import ./catalog { Catalog, Work }
 import ./citations { Citation, Mention }
 import ./dates { Date }
@@ -39,95 +41,8 @@ pub spec fn is_queried(catalog: Catalog, citation: Citation, mention: Mention) -
   every work: Work { not fits_only(catalog, citation.authors, mention.date, work) }
 }
 
-// Returns whether `cited` has the number of the mention's work in `order`, and the mention's pages.
-pub spec fn stands_for(
-  catalog: Catalog,
-  order: [Work],
-  passage: Str,
-  words: [Token],
-  citation: Citation,
-  mention: Mention,
-  cited: Numbered,
-) -> Bool {
-  1 <= cited.number <= order.size
-    and fits_only(catalog, citation.authors, mention.date, order[cited.number - 1])
-    and if mention.pages is some(pages) {
-      pages.text(passage, words) returns _ and cited.pages == pages.text(passage, words)
-    } else {
-      cited.pages == ""
-    }
-}
-
-// The authors may go with their first date, but only if none of their dates is queried.
-pub spec fn takes_place_of(
-  catalog: Catalog,
-  citation: Citation,
-  mention: Mention,
-  made: Replacement,
-) -> Bool {
-  may_take_authors = citation.mentions.first()?.start == mention.start
-    and every other in citation.mentions { not is_queried(catalog, citation, other) }
-  made.end == mention.end
-    and (made.start == mention.start or (may_take_authors and made.start == citation.start))
-}
-
-pub spec fn replaces(
-  catalog: Catalog,
-  order: [Work],
-  passage: Str,
-  words: [Token],
-  citation: Citation,
-  mention: Mention,
-  made: Replacement,
-) -> Bool {
-  takes_place_of(catalog, citation, mention, made)
-    and made.works.size == 1
-    and stands_for(catalog, order, passage, words, citation, mention, made.works[0])
-}
-
-// Each mention that isn't queried has a replacement, and there are no others.
-pub spec fn are_replacements(
-  catalog: Catalog,
-  order: [Work],
-  passage: Str,
-  words: [Token],
-  found: [Citation],
-  replacements: [Replacement],
-) -> Bool {
-  has_all = every citation in found {
-    every mention in citation.mentions {
-      is_queried(catalog, citation, mention) or any made in replacements {
-        replaces(catalog, order, passage, words, citation, mention, made)
-      }
-    }
-  }
-
-  has_all and every made in replacements {
-    any citation in found {
-      any mention in citation.mentions {
-        replaces(catalog, order, passage, words, citation, mention, made)
-      }
-    }
-  }
-}
-
-// Returns whether `output` is the passage with just those replacements made.
-pub spec fn is_converted(
-  catalog: Catalog,
-  order: [Work],
-  passage: Str,
-  words: [Token],
-  found: [Citation],
-  output: [u8],
-) -> Bool {
-  any replacements: List<Replacement> {
-    are_replacements(catalog, order, passage, words, found, replacements)
-      and rewrite.is_rewritten(output, passage, words, replacements)
-  }
-}
-
 // Returns the one work that a mention fits, as a list, which is empty if the mention is queried.
-pub spec fn work_of(catalog: Catalog, citation: Citation, mention: Mention) -> List<Work> {
+spec fn work_of(catalog: Catalog, citation: Citation, mention: Mention) -> List<Work> {
   entry = catalog.entries.first_where(listed => listed.fits(citation.authors, mention.date))
     else return []
   if fits_only(catalog, citation.authors, mention.date, entry.work) { [entry.work] } else { [] }
@@ -149,12 +64,6 @@ pub spec fn order_after(order: [Work], mentioned: [Work]) -> List<Work> {
   if earlier.has(work) { earlier } else { earlier + [work] }
 }
 
-pub proof fn order_adds_up(order: [Work], first: [Work], then: [Work]) {
-  claim order_after(order, first + then) == order_after(order_after(order, first), then)
-
-  if then.size > 0 { order_adds_up(order, first, then[..then.size - 1]) }
-}
-
 pub spec fn queried_of(
   catalog: Catalog,
   citation: Citation,
@@ -169,78 +78,121 @@ pub spec fn queried_in(catalog: Catalog, found: [Citation]) -> List<(Citation, M
   found.flat_map(citation => queried_of(catalog, citation, citation.mentions))
 }
 
+// A passage, with the list that it cites.
+pub data Context { catalog: Catalog, passage: Str, words: [Token], lines_before: Int }
+
 // Each queried mention has one query, with its citation's line, its quotation and the right doubt.
-pub spec fn are_queries(
-  catalog: Catalog,
-  lines_before: Int,
-  passage: Str,
-  words: [Token],
-  queried: [(Citation, Mention)],
-  queries: [Query],
-) -> Bool {
+pub spec fn Context.are_queries(self, queried: [(Citation, Mention)], queries: [Query]) -> Bool {
   queries.size == queried.size and every at, query in queries {
     (citation, mention) = queried[at]
-    explains(catalog, citation.authors, mention.date, query.doubt)
-      and words.get(citation.start) is some(first)
-      and query.line == lines_before + first.line
-      and paper.quote(passage, words, citation, mention) returns _
-      and query.citation == paper.quote(passage, words, citation, mention)
+    explains(@catalog, citation.authors, mention.date, query.doubt)
+      and @words.get(citation.start) is some(first)
+      and query.line == @lines_before + first.line
+      and paper.quote(@passage, @words, citation, mention) returns _
+      and query.citation == paper.quote(@passage, @words, citation, mention)
+  }
+}
+
+pub spec fn Context.adds_queries(
+  self,
+  queried: [(Citation, Mention)],
+  before: [Query],
+  after: [Query],
+) -> Bool {
+  after.starts_with(before) and @are_queries(queried, after[before.size..])
+}
+
+// Returns whether `cited` has the number of the mention's work in `order`, and the mention's pages.
+spec fn Context.stands_for(
+  self,
+  order: [Work],
+  citation: Citation,
+  mention: Mention,
+  cited: Numbered,
+) -> Bool {
+  1 <= cited.number <= order.size
+    and fits_only(@catalog, citation.authors, mention.date, order[cited.number - 1])
+    and if mention.pages is some(pages) {
+      pages.text(@passage, @words) returns _ and cited.pages == pages.text(@passage, @words)
+    } else {
+      cited.pages == ""
+    }
+}
+
+// Authors in parentheses may go with their first date, but only if none of their dates is queried.
+spec fn takes_place_of(
+  catalog: Catalog,
+  citation: Citation,
+  mention: Mention,
+  made: Replacement,
+) -> Bool {
+  may_take_authors = citation.style is :parenthetical
+    and citation.mentions.first()?.start == mention.start
+    and every other in citation.mentions { not is_queried(catalog, citation, other) }
+  made.end == mention.end
+    and (made.start == mention.start or (may_take_authors and made.start == citation.start))
+}
+
+pub spec fn Context.replaces(
+  self,
+  order: [Work],
+  citation: Citation,
+  mention: Mention,
+  made: Replacement,
+) -> Bool {
+  takes_place_of(@catalog, citation, mention, made)
+    and made.works.size == 1
+    and @stands_for(order, citation, mention, made.works[0])
+}
+
+// Each mention that isn't queried has a replacement, and there are no others.
+pub spec fn Context.are_replacements(
+  self,
+  order: [Work],
+  found: [Citation],
+  replacements: [Replacement],
+) -> Bool {
+  has_all = every citation in found {
+    every mention in citation.mentions {
+      is_queried(@catalog, citation, mention)
+        or any made in replacements { @replaces(order, citation, mention, made) }
+    }
+  }
+
+  has_all and every made in replacements {
+    any citation in found {
+      any mention in citation.mentions { @replaces(order, citation, mention, made) }
+    }
+  }
+}
+
+// Returns whether `output` is the passage with just those replacements made.
+pub spec fn Context.is_converted(self, order: [Work], found: [Citation], output: [u8]) -> Bool {
+  any replacements: List<Replacement> {
+    @are_replacements(order, found, replacements)
+      and rewrite.is_rewritten(output, @passage, @words, replacements)
+  }
+}
+
+// Each mention that isn't queried has its number and its pages in a pair of brackets.
+pub spec fn Context.has_every_number(self, order: [Work], found: [Citation], output: [u8]) -> Bool {
+  every citation in found {
+    every mention in citation.mentions {
+      is_queried(@catalog, citation, mention) or any cited: Numbered {
+        @stands_for(order, citation, mention, cited) and rewrite.is_cited(output, cited)
+      }
+    }
   }
 }
 
 // A queried date stays as written, with its pages and its authors.
-pub spec fn is_left_as_written(
-  catalog: Catalog,
-  passage: Str,
-  words: [Token],
-  citation: Citation,
-  output: [u8],
-) -> Bool {
+pub spec fn Context.is_left_as_written(self, citation: Citation, output: [u8]) -> Bool {
   keeps_parts = every mention in citation.mentions {
-    not is_queried(catalog, citation, mention)
-      or (is_kept(output, passage, words, mention.start, mention.end)
-        and is_kept(output, passage, words, citation.start, citation.authors_end))
+    not is_queried(@catalog, citation, mention)
+      or (is_kept(output, @passage, @words, mention.start, mention.end)
+        and is_kept(output, @passage, @words, citation.start, citation.authors_end))
   }
 
-  has_number = any mention in citation.mentions { not is_queried(catalog, citation, mention) }
-  keeps_parts and (has_number or is_kept(output, passage, words, citation.start, citation.end()))
-}
-
-pub proof fn queried_is_kept(
-  catalog: Catalog,
-  order: [Work],
-  passage: Str,
-  words: [Token],
-  found: [Citation],
-  replacements: [Replacement],
-  output: [u8],
-  at: Int,
-) {
-  require tokens.are_in_text_order(words), every word in words { word.end <= passage.size }
-  require citations.are_in_order(found), 0 <= at < found.size, found[at].end() <= words.size
-  require are_replacements(catalog, order, passage, words, found, replacements)
-  require rewrite.is_rewritten(output, passage, words, replacements)
-  claim is_left_as_written(catalog, passage, words, found[at], output)
-
-  spec citation = found[at]
-  prove every made in replacements {
-    made.end <= citation.start or citation.end() <= made.start or any mention in citation.mentions {
-      not is_queried(catalog, citation, mention)
-        and takes_place_of(catalog, citation, mention, made)
-    }
-  }
-
-  prove every mention in citation.mentions {
-    if is_queried(catalog, citation, mention) {
-      is_kept(output, passage, words, mention.start, mention.end)
-        and is_kept(output, passage, words, citation.start, citation.authors_end)
-    }
-  } by {
-    untouched_is_kept(output, passage, words, replacements, mention.start, mention.end)
-    untouched_is_kept(output, passage, words, replacements, citation.start, citation.authors_end)
-  }
-
-  if every mention in citation.mentions { is_queried(catalog, citation, mention) } {
-    untouched_is_kept(output, passage, words, replacements, citation.start, citation.end())
-  }
+  has_number = any mention in citation.mentions { not is_queried(@catalog, citation, mention) }
+  keeps_parts and (has_number or is_kept(output, @passage, @words, citation.start, citation.end()))
 }

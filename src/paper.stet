@@ -6,8 +6,7 @@ import ./marker { Numbered }
 import ./names { Authors }
 import ./numbering { Numbering }
 import ./outcomes {
-  are_replacements, explains, fits_only, is_converted, is_queried, replaces, order_after, works_in,
-  works_of, are_queries, queried_in, queried_of,
+  Context, explains, fits_only, is_queried, order_after, queried_in, queried_of, works_in, works_of,
 }
 import ./passages { Gatherer }
 import ./quotas { OverQuota, max_queries, max_quoted_size }
@@ -79,24 +78,21 @@ pub fn Paper.end_text(edit self) -> Text {
   @convert(@gatherer.finish())
 }
 
+spec fn Paper.context(self, passage: Str, words: [Token]) -> Context {
+  Context { catalog: @catalog, passage, words, lines_before: @lines_done }
+}
+
 // Returns whether a paper that `was` in one state has numbered, queried and rewritten a passage.
 spec fn Paper.has_converted(self, was: Paper, passage: Str, output: [u8]) -> Bool {
   if not (tokens.split(passage) returns _) { return false }
   words = tokens.split(passage)
   if not (citations.find(words, @roster) returns _) { return false }
   found = citations.find(words, @roster)
+  context = was.context(passage, words)
   @numbering.order == order_after(was.numbering.order, works_in(@catalog, found))
-    and @queries.starts_with(was.queries)
-    and are_queries(
-      @catalog,
-      was.lines_done,
-      passage,
-      words,
-      queried_in(@catalog, found),
-      @queries[was.queries.size..],
-    )
+    and context.adds_queries(queried_in(@catalog, found), was.queries, @queries)
     and @lines_done == was.lines_done + passage.count("\n")
-    and is_converted(@catalog, @numbering.order, passage, words, found, output)
+    and context.is_converted(@numbering.order, found, output)
 }
 
 fn Paper.convert(edit self, passage: Str) -> Text {
@@ -104,72 +100,34 @@ fn Paper.convert(edit self, passage: Str) -> Text {
   claim if succeeds { @has_converted(old self, passage, result) }
 
   // No number or page is lost on its way to the text.
-  claim if succeeds {
-    every citation in citations.find(tokens.split(passage), @roster) {
-      every mention in citation.mentions {
-        is_queried(@catalog, citation, mention) or any cited: Numbered {
-          outcomes.stands_for(
-            @catalog,
-            @numbering.order,
-            passage,
-            tokens.split(passage),
-            citation,
-            mention,
-            cited,
-          ) and rewrite.is_cited(result, cited)
-        }
-      }
-    }
-  }
+  spec context = (old self).context(passage, tokens.split(passage))
+  spec as_read = citations.find(tokens.split(passage), old @roster)
+  claim if succeeds { context.has_every_number(@numbering.order, as_read, result) }
 
   // No neighbor's number takes any part of a queried citation.
   claim if succeeds {
-    every citation in citations.find(tokens.split(passage), @roster) {
-      outcomes.is_left_as_written(@catalog, passage, tokens.split(passage), citation, result)
-    }
+    every citation in as_read { context.is_left_as_written(citation, result) }
   }
 
   words = tokens.split(passage)
-  var replacements = List<Replacement>()
   found = citations.find(words, @roster)
+  var replacements = List<Replacement>()
   for at, citation in found {
     invariant @numbering.order == order_after(old @numbering.order, works_in(@catalog, found[..at]))
-    invariant @queries.starts_with(old @queries)
-      and are_queries(
-        @catalog,
-        @lines_done,
-        passage,
-        words,
-        queried_in(@catalog, found[..at]),
-        @queries[old @queries.size..],
-      )
-    invariant are_replacements(
-      @catalog,
-      @numbering.order,
-      passage,
-      words,
-      found[..at],
-      replacements,
-    )
+    invariant context.adds_queries(queried_in(@catalog, found[..at]), old @queries, @queries)
+    invariant context.are_replacements(@numbering.order, found[..at], replacements)
     invariant every made in replacements { at > 0 and made.end <= found[at - 1].end() }
 
     replacements.append(@convert_citation(passage, words, citation))
-    proof outcomes.order_adds_up(
-      old @numbering.order,
-      works_in(@catalog, found[..at]),
-      works_of(@catalog, citation, citation.mentions),
-    )
+    spec added = works_of(@catalog, citation, citation.mentions)
+    proof outcomes.order_adds_up(old @numbering.order, works_in(@catalog, found[..at]), added)
   }
 
   @lines_done += passage.count("\n")
   output = rewrite.apply(passage, words, replacements)
   proof rewrite.replaced_is_cited(output, passage, words, replacements)
-  prove every at in 0..found.size {
-    outcomes.is_left_as_written(@catalog, passage, words, found[at], output)
-  } by {
-    outcomes.queried_is_kept(
-      @catalog, @numbering.order, passage, words, found, replacements, output, at,
-    )
+  prove every at in 0..found.size { context.is_left_as_written(found[at], output) } by {
+    context.queried_is_kept(@numbering.order, found, replacements, output, at)
   }
 
   output
@@ -183,29 +141,17 @@ fn Paper.convert_citation(
   citation: Citation,
 ) -> List<Replacement> {
   proved require citation.is_in_order()
+  spec context = (old self).context(passage, words)
   claim if succeeds {
     @numbering.order
-      == order_after(old @numbering.order, works_of(@catalog, citation, citation.mentions))
-  }
-
-  claim if succeeds {
-    @queries.starts_with(old @queries)
-      and are_queries(
-        @catalog,
-        @lines_done,
-        passage,
-        words,
+        == order_after(old @numbering.order, works_of(@catalog, citation, citation.mentions))
+      and context.adds_queries(
         queried_of(@catalog, citation, citation.mentions),
-        @queries[old @queries.size..],
+        old @queries,
+        @queries,
       )
-  }
-
-  claim if succeeds {
-    are_replacements(@catalog, @numbering.order, passage, words, [citation], result)
-  }
-
-  claim if succeeds {
-    rewrite.are_in_order(result)
+      and context.are_replacements(@numbering.order, [citation], result)
+      and rewrite.are_in_order(result)
       and every made in result { citation.start <= made.start and made.end <= citation.end() }
   }
 
@@ -216,33 +162,24 @@ fn Paper.convert_citation(
 
   var replacements = List<Replacement>()
   for at, mention in citation.mentions {
-    invariant @numbering.order
-      == order_after(old @numbering.order, works_of(@catalog, citation, citation.mentions[..at]))
-    invariant @queries.starts_with(old @queries)
-      and are_queries(
-        @catalog,
-        @lines_done,
-        passage,
-        words,
-        queried_of(@catalog, citation, citation.mentions[..at]),
-        @queries[old @queries.size..],
-      )
-    invariant every seen in citation.mentions[..at] {
-      is_queried(@catalog, citation, seen) or any made in replacements {
-        replaces(@catalog, @numbering.order, passage, words, citation, seen, made)
-      }
+    spec done = citation.mentions[..at]
+    spec order = @numbering.order
+
+    invariant order == order_after(old @numbering.order, works_of(@catalog, citation, done))
+    invariant context.adds_queries(queried_of(@catalog, citation, done), old @queries, @queries)
+    invariant every seen in done {
+      is_queried(@catalog, citation, seen)
+        or any made in replacements { context.replaces(order, citation, seen, made) }
     }
 
     invariant every made in replacements {
-      any seen in citation.mentions {
-        replaces(@catalog, @numbering.order, passage, words, citation, seen, made)
-      }
+      any seen in citation.mentions { context.replaces(order, citation, seen, made) }
     }
 
     invariant replacements.size <= at
     invariant if replacements.size == at {
       (at == 0 or replacements[0].end == citation.mentions[0].end)
-        and every seen in citation.mentions[..at] { not is_queried(@catalog, citation, seen) }
+        and every seen in done { not is_queried(@catalog, citation, seen) }
     }
 
     invariant rewrite.are_in_order(replacements)

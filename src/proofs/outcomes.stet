@@ -1,0 +1,44 @@
+part of outcomes
+
+pub proof fn order_adds_up(order: [Work], first: [Work], then: [Work]) {
+  claim order_after(order, first + then) == order_after(order_after(order, first), then)
+
+  if then.size > 0 { order_adds_up(order, first, then[..then.size - 1]) }
+}
+
+pub proof fn Context.queried_is_kept(
+  self,
+  order: [Work],
+  found: [Citation],
+  replacements: [Replacement],
+  output: [u8],
+  at: Int,
+) {
+  require tokens.are_in_text_order(@words), every word in @words { word.end <= @passage.size }
+  require citations.are_in_order(found), 0 <= at < found.size, found[at].end() <= @words.size
+  require @are_replacements(order, found, replacements)
+  require rewrite.is_rewritten(output, @passage, @words, replacements)
+  claim @is_left_as_written(found[at], output)
+
+  spec citation = found[at]
+  prove every made in replacements {
+    made.end <= citation.start or citation.end() <= made.start or any mention in citation.mentions {
+      not is_queried(@catalog, citation, mention)
+        and takes_place_of(@catalog, citation, mention, made)
+    }
+  }
+
+  prove every mention in citation.mentions {
+    if is_queried(@catalog, citation, mention) {
+      is_kept(output, @passage, @words, mention.start, mention.end)
+        and is_kept(output, @passage, @words, citation.start, citation.authors_end)
+    }
+  } by {
+    untouched_is_kept(output, @passage, @words, replacements, mention.start, mention.end)
+    untouched_is_kept(output, @passage, @words, replacements, citation.start, citation.authors_end)
+  }
+
+  if every mention in citation.mentions { is_queried(@catalog, citation, mention) } {
+    untouched_is_kept(output, @passage, @words, replacements, citation.start, citation.end())
+  }
+}

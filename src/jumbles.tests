@@ -1,6 +1,9 @@
 // Jumbles scraps of citations, which no model can predict, and checks the rules that hold anyway.
+import ./citations
 import ./helpers { catalog_of }
 import ./paper { Paper }
+import ./roster { Roster }
+import ./tokens
 
 const listed: List<Text> = [
   "Adams, B. (2018). Ants.",
@@ -36,11 +39,15 @@ type Parts = List<Picks> where it.size <= 20
 
 fn jumble(picks: [u8]) -> Text { picks.map(pick => scraps[Int(pick) % scraps.size]).join(" ") }
 
+fn jumbled_citations(parts: Parts) -> Text {
+  parts.map(picks => "{jumble(picks)} (Adams 2018 {jumble(picks.reversed())})").join(" ")
+}
+
 test "jumbled citations lose no page, and don't depend on line breaks" (
   parts: Parts,
   width: Width,
 ) {
-  outline = parts.map(picks => "{jumble(picks)} (Adams 2018 {jumble(picks.reversed())})").join(" ")
+  outline = jumbled_citations(parts)
 
   // Each # becomes a different page.
   var text = "", next_page = 70_000
@@ -55,6 +62,24 @@ test "jumbled citations lose no page, and don't depend on line breaks" (
   expect stream(edit wrapped, text, width) == output
   expect wrapped.report().queries.map(query => (query.citation, query.doubt))
     == whole.report().queries.map(query => (query.citation, query.doubt))
+}
+
+// The proof that a queried citation is left as written only covers such parts.
+test "a citation's authors and dates never start with a closing mark, or end with an opening one" (
+  parts: Parts,
+) {
+  words = tokens.split(jumbled_citations(parts))
+  for citation in citations.find(
+    words,
+    Roster(catalog_of(listed.map(entry => entry[..])).entries),
+  ) {
+    var spans = citation.mentions.map(mention => (mention.start, mention.end))
+    if citation.start < citation.authors_end { spans.push((citation.start, citation.authors_end)) }
+    for (start, end) in spans {
+      expect words[start].key is not ")" | "]" | "," | ";"
+      expect words[end - 1].key is not "(" | "["
+    }
+  }
 }
 
 test "any line is accepted as a reference, and comes back" (picks: Picks, other: Text) {

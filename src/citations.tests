@@ -21,6 +21,7 @@ expect cited("1) so (as Smith (2019) and Lee [2020] say; see Wu, 2021)")
   == "smith(2019) lee(2020) wu(2021)"
 
 expect cited("by Smith et al., 2019, and Lee et al. 2020 in Oslo, 2021") == "smith(2019) lee(2020)"
+expect cited("(as Brown et al. 2020 showed)") == "brown(2020)"
 expect cited("(March 1991) (June 1991)") == "march(1991)"
 expect cited("she argues (2019) that (\"Bees,\" 2020)") == "(2019) (2020)"
 
@@ -28,6 +29,7 @@ test "dates and counts aren't citations" {
   expect cited(
     each(
       "Smith, 2019",
+      "by Al Smith 2019",
       "(in 2019)",
       "(n = 2019)",
       "(on May 4, 2019)",

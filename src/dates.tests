@@ -12,8 +12,10 @@ test "a date is read whole, and shown as it's written" {
 }
 
 test "other numbers aren't dates" {
-  expect date_of(each("", "999", "20190", "2019ab", "9999", "201é", "in time")) is none
+  expect date_of(each("", "999", "20190", "2019ab", "2200", "9999", "201é", "in time")) is none
 }
+
+expect date_of("n.d") == Date { year: "n.d." }
 
 expect fits("2019", "2019a") == true
 expect fits("2019a", "2019") == false

@@ -29,6 +29,9 @@ test "citations become numbers" {
     ("(as Adams [2018] says) [Adams, 2019]", "(as Adams [1] says) [2]"),
     ("as in Wu et al. 2021, p. 4", "as in Wu et al. [1], p. 4"),
     ("(unlike Adams's 2018 study)", "(unlike Adams's [1] study)"),
+    ("(unlike Adams' 2018 study)", "(unlike Adams' [1] study)"),
+    ("(unlike the Adams 2018 study)", "(unlike the Adams [1] study)"),
+    ("[Adams, 2018; Lee, 2020a] in 45 hives", "[1–2] in 45 hives"),
   )
   expect converted(before) == after
 }
@@ -54,6 +57,8 @@ test "pages stay with their work" {
     ("(Adams, 2018, p. 4, 2019; Lee, 2020a)", "[1, p. 4; 2–3]"),
     ("(Adams, 2018, pp. xi-xiv, 2019)", "[1, pp. xi-xiv; 2]"),
     ("(Adams, 2018, pp. xi–xiv, 2019)", "[1, pp. xi–xiv; 2]"),
+    ("(Adams, 2018, pp. 1201–1204, 2019, p. 7)", "[1, pp. 1201–1204; 2, p. 7]"),
+    ("(Adams, 2018, x)", "[1, p. x]"),
     ("(Adams, 2018, p. 4; Adams, 2018, p. 9)", "[1, p. 4; 1, p. 9]"),
     ("(Lee, 2020a, b, pp. 3–4)", "[1; 2, pp. 3–4]"),
     ("(Lee, 2020a; Adams, 2018, esp. slide 4)", "([1]; [2], esp. slide 4)"),

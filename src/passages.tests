@@ -1,3 +1,6 @@
+import ./helpers { catalog_of }
+import ./paper { Paper }
+
 test "a stray bracket is given up on, but not in the middle of a later one" {
   var gatherer = Gatherer()
   nobody = Roster([])
@@ -26,4 +29,30 @@ test "a line that ends with a year waits only if a cited reprint may run on from
     ("1976", false),
   )
   expect gatherer.add(line, Roster([])).is_empty() == waits
+}
+
+test "authors of every form are read whole, wherever one line break falls" {
+  references: List<Text> = [
+    "hooks, b. (1994). Bees.",
+    "King, M., Jr. (1963). Ants.",
+    "St. John, P., de la Cruz, A., & Wu, L. (2019). Wasps.",
+    "Centers for Disease Control (2020). Ticks.",
+  ]
+  (authors, year) = each(
+    ("hooks", 1994),
+    ("M. King, Jr.", 1963),
+    ("King's", 1963),
+    ("St. John, de la Cruz, and L. Wu", 2019),
+    ("St. John and their co-workers", 2019),
+    ("St. John and her colleagues'", 2019),
+    ("St. John et. al.", 2019),
+    ("the Centers for Disease Control", 2020),
+  )
+  line = "by {authors} ({year})"
+  for at, byte in line.bytes {
+    if byte != ' ' { continue }
+    var manuscript = Paper(catalog_of(references.map(entry => entry[..])))
+    output = manuscript.add_line(line[..at]) + manuscript.add_line(line[at + 1..])
+    expect output.replace("\n", " ") == "by {authors} [1] "
+  }
 }

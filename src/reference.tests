@@ -62,3 +62,5 @@ test "a DOI is kept apart from the wording" {
   expect parsed?.wording == "bees and wasps journal 3 1"
   expect parsed?.doi == "10.1000/ab.1"
 }
+
+expect parse("Smith, J. (2019). Bees. Report 110.5/2.") is some(Reference { doi: none, .. })

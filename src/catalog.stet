@@ -27,7 +27,7 @@ fn heading_of(authors: Authors, date: Date) -> Heading {
 }
 
 // An entry duplicates a work if it repeats one of the work's entries, and agrees with them all.
-pub spec fn duplicates(entries: [Entry], added: Reference, work: Work) -> Bool {
+spec fn duplicates(entries: [Entry], added: Reference, work: Work) -> Bool {
   (any entry in entries {
     entry.work == work and entry.reference is some(listed) and reference.is_repeat(added, listed)
   })
@@ -40,7 +40,7 @@ pub spec fn duplicates(entries: [Entry], added: Reference, work: Work) -> Bool {
 }
 
 // Returns whether an entry belongs to a work that it duplicates, or starts one if there's none.
-pub spec fn has_right_work(earlier: [Entry], entry: Entry) -> Bool {
+spec fn has_right_work(earlier: [Entry], entry: Entry) -> Bool {
   added = entry.reference else return entry.work.entry == earlier.size
   if entry.work.entry == earlier.size {
     every other in earlier { not duplicates(earlier, added, other.work) }
@@ -60,6 +60,7 @@ pub type Catalog {
       @index.get(heading_of(listed.authors, listed.date)) is some(filed) and filed.has(at)
     }
   }
+  // It files none under the wrong heading.
   claim every heading, filed in @index {
     every at in filed {
       at < @entries.size

@@ -25,6 +25,7 @@ type Session {
 spec fn Session.replies(self) -> List<u8> { @sent + @unsent.bytes }
 
 pub fn handle_connection(edit connection: listener.Connection) {
+  claim if succeeds { Session.convert_paper called }
   claim if succeeds {
     after Session.convert_paper(_, _) returned _ { Session.flush returned _ }
   }
@@ -107,6 +108,16 @@ fn Session.convert_paper(edit self, edit connection: listener.Connection) {
 // Replies are batched, but never held back while the server waits for the client.
 fn Session.read_command(edit self, edit connection: listener.Connection) -> Command {
   claim if succeeds { @replies() == old @replies() }
+
+  // The command is that of the one line that it reads.
+  claim if succeeds { listener.Connection.read_line.calls.size == 1 }
+  claim before protocol.parse_command(parsed) {
+    last listener.Connection.read_line returned received and received == parsed
+  }
+
+  claim if succeeds {
+    last protocol.parse_command returned command and command == result
+  }
 
   if @unsent.size >= reply_batch_size or not connection.buffered().has('\n') {
     @flush(edit connection)

@@ -2,6 +2,8 @@
 
 ## Open questions
 - May a semicolon between pages become a comma? "(Lee 2018, p. 4; 2)" was printed as `[1, p. 4; 2]`, which cites work 2 and loses page 2. To keep rules 4 and 5, it's now `[1, p. 4, 2]`.
+- Should a capitalized word before a surname in parentheses stay in the text? It's taken for a given name if its initial fits, so "(Japan Wu, 2020)" loses "Japan" if the author is J. Wu, against rule 6. Keeping it would print "(John Wu, 2020)" as "(John [1])".
+- Is "Lee et al. 1990–1995" outside brackets a span of years? It's read as 1990, and the rest stays in the sentence: "Lee et al. [1]–1995".
 
 ## Rules that must always hold
 1. Numbers start at one and follow first mention, without gaps.
@@ -33,7 +35,7 @@
 - A volume's page may be Roman or have its own label: "2:xiv", "vol. 2: p. 45", "vol. 2 p. 45". But the colon of "p. 45: 30 patients died" or "45: I disagree" starts a remark.
 - The label of a volume is "vol". Forms such as "volume 2: 45" and "II–III: 45" aren't read, and stay whole in the text beside the number.
 - After "2020a", "I: 45", "V: 45" and "X: 45" are volumes, and any other single letter is a year's.
-- A number that's followed by pages which stay in the text gets brackets of its own: "([1]; [2], esp. slide 4)".
+- A number that's followed by pages which stay in the text gets brackets of its own: "([1]; [2], esp. slide 4)". A Roman page with no label isn't noticed there: "([1–2], esp. xii)".
 - A queried citation doesn't hold up its neighbors. If it shares its authors with another date, the names stay: "(Adams, 2017, [1])".
 - "(May 2019)" and "Europe (1939–1945)" are citations only if May or Europe is a listed surname. "Ibid." is left alone.
 - Without brackets around its date, a citation is only recognized if it has "et al.". The brackets in a reprint's date don't count, so a bare "Marx [1867] 1976" is left alone, as "Marx 1867/1976" is.

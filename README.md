@@ -87,21 +87,21 @@ The server makes two guesses that the text can't settle. A wrong one may come ba
 The proofs start where the text has been read. For the references, citations and pages that the server found, in a paper that ends with `DONE`:
 - A work's first mention takes the next number, starting at one. No later text changes that number, and no work has two.
 - A citation gets a number if it fits exactly one work in the whole list, and that number is the work's. To fit, the surnames and initials have to agree, in order, as far as both sides give them, and both lists have to allow the same number of authors. The years have to be equal, and so do their letters if the citation has one.
-- That number takes the citation's place in the text, in brackets, with the citation's pages directly after it.
+- That number takes the place of the citation's date, in brackets, with the citation's pages directly after it.
 - A pair of brackets prints exactly the works that were cited there, in ascending order, in ranges that are as long as they can be. A work with pages is never inside a range.
 - Any other citation uses up no number, and has one query, of the right kind. An ambiguous one lists exactly the works that it fits. Queries are in the order of the text.
 - A queried citation's authors, date and pages stay as written. This supposes that neither the authors nor the date with its pages start with a closing bracket, a comma or a semicolon, or end with an opening bracket, which is only tested.
 - Nothing else in the text changes, apart from the brackets, separators and spaces directly beside a numbered citation. Authors who stand outside the date's brackets stay. Holding lines back loses and reorders no text.
 - An entry is merged exactly if an earlier work has an entry with the same DOI or wording, and none that differs from it in authors, year or DOI.
 - The final list is in the order of the numbers. Every other entry is reported once, with the right reason: unreadable, merged into its work's first entry, or uncited.
-- Every line that's received is converted, and the converted lines and then the report are handed to the connection, in order, in the replies that the protocol gives.
+- Every line of text that's read is converted, and the converted lines and then the report are handed to the connection, in order, in the replies that the protocol gives.
 
 Three of the claims assume that the code which reads citations and pages returns. The functions that they're about run that same code.
 
 ## What's only tested
 
 - Reading references, citations and pages from text. That includes finding every citation, keeping a volume with its page and a reprint's two years together, and holding a line back while a citation may run on.
-- How a reprint's earlier year affects a fit, and that a year with a letter fits a reprint with that letter.
+- How a reprint's earlier year affects a fit.
 - Which neighbors share a pair of brackets, when authors in parentheses give way to the number, the label that bare pages gain, and when their semicolons become commas.
 - The wording of the citation in a query, and counting the lines within a passage.
 - Telling the commands apart, errors, timeouts and shutdown, and that a paper within the quotas is accepted at all.

@@ -25,6 +25,7 @@ pub fn Date.fits(self, listed: Date) -> Bool {
   // A letter is never taken for another, and leaving it out hides no candidate.
   claim if result and @letter != "" { @letter == listed.letter }
   claim if self == Date { year: listed.year } { result }
+  claim if self == Date { year: listed.year, letter: listed.letter } { result }
 
   @year == listed.year
     and (@letter.is_empty() or @letter == listed.letter)

@@ -113,6 +113,7 @@ fn Paper.convert(edit self, passage: Str) -> Text {
   found = citations.find(words, @roster)
   var replacements = List<Replacement>()
   for at, citation in found {
+    // The citations so far have their numbers, their queries and their replacements.
     invariant @numbering.order == order_after(old @numbering.order, works_in(@catalog, found[..at]))
     invariant context.adds_queries(queried_in(@catalog, found[..at]), old @queries, @queries)
     invariant context.are_replacements(@numbering.order, found[..at], replacements)

@@ -27,6 +27,19 @@ test "different works stay apart" {
   expect works(["Lee, K. (2019). Bees. Part 1.", other]) == [0, 1]
 }
 
+test "works that only look alike stay apart" {
+  (first, second) = each(
+    (
+      "Lee, K. (2019a). Ants. In L. Wu (Ed.), Insects (pp. 1-9). https://doi.org/10.1007/978-3",
+      "Lee, K. (2019b). Bees. In L. Wu (Ed.), Insects (pp. 10-19). https://doi.org/10.1007/978-3",
+    ),
+    ("Lee (2019a). Ants. doi:10.1016/j. ant.1", "Lee (2019b). Bees. doi:10.1016/j. bee.2"),
+    ("Lee (2019a). C++: A reference. Osborne.", "Lee (2019b). C#: A reference. Osborne."),
+    ("Whitman, W. [1855] 1980. Leaves of Grass.", "Whitman, W. [1892] 1980. Leaves of Grass."),
+  )
+  expect works([first, second]) == [0, 1]
+}
+
 expect works(["Lee, K. (2019a).", "Lee, K. (2019b)."]) == [0, 1]
 
 test "a vague entry doesn't join two different works" {

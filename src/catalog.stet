@@ -49,6 +49,14 @@ spec fn has_right_work(earlier: [Entry], entry: Entry) -> Bool {
   }
 }
 
+spec fn are_different_editions(a: Entry, b: Entry) -> Bool {
+  a.reference is some(one)
+    and b.reference is some(other)
+    and one.date.original != ""
+    and other.date.original != ""
+    and one.date.original != other.date.original
+}
+
 pub type Catalog {
   pub readonly entries: List<Entry> = [],
   index: Map<Heading, List<Size>> = Map(),
@@ -77,6 +85,13 @@ pub type Catalog {
         and @entries[at].reference is some(listed)
         and @entries[first].reference is some(original)
         and heading_of(listed.authors, listed.date) == heading_of(original.authors, original.date))
+  }
+  // Reprints of different editions never share a number.
+  claim every later in 0..@entries.size {
+    every earlier in 0..later {
+      @entries[earlier].work != @entries[later].work
+        or not are_different_editions(@entries[earlier], @entries[later])
+    }
   }
   // Duplicates are merged, and nothing else is.
   claim every at in 0..@entries.size { has_right_work(@entries[..at], @entries[at]) }

@@ -90,7 +90,7 @@ fn write_entry(source: Source, style: Style, spelling: Spelling, above: Team?) -
   }
 
   date = source.year.spelled(spelling)
-  title = source.title.map(known => " On {known.name}.") else ""
+  title = source.title.map(known => " {known.text}.") else ""
   doi = source.doi.map(known => " doi:10.1/{known.name}") else ""
   match style {
     :apa => "{authors} ({date}).{title}{doi.replace("doi:", "https://doi.org/")}"

@@ -43,7 +43,13 @@ pub fn Year.spelled(self, spelling: Spelling) -> Text {
   }
 }
 
-pub type Title = ants | bees
+pub table Title | text: Str {
+  ants          | "On ants"
+  ants_and_bees | "On ants and bees"
+  c_plus_plus   | "On C++"
+  c_sharp       | "On C#"
+}
+
 pub type Doi = x | y
 
 pub data Source { team: Team, year: Year, title: Title?, doi: Doi? }
@@ -73,8 +79,11 @@ fn fits(team: Team, cited: Year, source: Source) -> Bool {
     and (cited.original == listed.original or [cited.original, listed.original].has(""))
 }
 
+// Whatever two entries share, anything that both give has to be the same.
 fn could_be_one_work(a: Source, b: Source) -> Bool {
   a.year.year == b.year.year
+    and (a.year.original == b.year.original or [a.year.original, b.year.original].has(""))
+    and (a.title == b.title or a.title is none or b.title is none)
     and could_be_same(a.team, b.team)
     and (a.doi == b.doi or a.doi is none or b.doi is none)
 }

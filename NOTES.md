@@ -26,7 +26,7 @@
 - An entry's "(1949) 1984" is a reprint's date, even if 1984 was meant as the title. A period after the parenthesis keeps them apart.
 - A group has to be cited as it's listed, so "WHO" for the World Health Organization is queried.
 - An entry that starts with dashes has the authors of the one above. An empty `REF` is ignored, and isn't counted.
-- Entries are duplicates if their authors and years agree, and they have the same DOI or the same words after the date. Different DOIs keep them apart. The first entry's text is printed. An entry that could join two works goes with the earliest entry that it repeats.
+- Entries are duplicates if their authors and years agree, and they have the same DOI or the same words after the date. Different DOIs, titles or earlier years of a reprint keep them apart, so chapters that carry their book's DOI aren't merged. A title ends at its first period, comma or bracket, and may lack its subtitle. The first entry's text is printed. An entry that could join two works goes with the earliest entry that it repeats.
 - An uncited work gets no number, and comes back in a query. So does one that's only a candidate for an ambiguous citation.
 - Works in one pair of parentheses are numbered as they're written, and printed in ascending order. Two consecutive numbers are a range, `[1–2]`. A work with pages is never inside a range, and bare pages gain "p." or "pp.".
 - If a list of pages has plain figures after a semicolon, its semicolons become commas, in a query too. Those of "2:45; 3:10" and "pp. 4; xii" stay.

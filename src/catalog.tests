@@ -17,6 +17,20 @@ test "a shared DOI merges entries that are worded differently" {
   ]) == [0, 0, 0]
 }
 
+test "a title is the same in any style, and without its subtitle" {
+  other = each(
+    "Lee, K. (2019, May 4). Bees: a study. J. Apic.",
+    "Lee, K. (2019) ‘Bees: A Study’, Journal of Apiculture, 3.",
+    "Lee, K. 2019. “Bees: A Study.” Journal of Apiculture 3.",
+    "Lee K. 2019. Bees: a study [Internet]. J Apic.",
+    "Lee K. 2019. Bees. A study. J Apic.",
+  )
+  expect works(["Lee, K. (2019). Bees: a study. doi:10.1/a", "{other} doi:10.1/a"]) == [0, 0]
+}
+
+expect works(["Lee (2019). Bees: food. doi:10.1/a", "Lee (2019). Bees: homes. doi:10.1/a"])
+  == [0, 1]
+
 test "different works stay apart" {
   other = each(
     "Lee, K. (2019). Bees. Part 2.",

@@ -29,7 +29,12 @@ pub fn Date.fits(self, listed: Date) -> Bool {
 
   @year == listed.year
     and (@letter.is_empty() or @letter == listed.letter)
-    and (@original.is_empty() or listed.original.is_empty() or @original == listed.original)
+    and @could_be_edition(listed)
+}
+
+// Two reprints are of different editions if both give an earlier year, and those differ.
+pub fn Date.could_be_edition(self, other: Date) -> Bool {
+  @original.is_empty() or other.original.is_empty() or @original == other.original
 }
 
 // Reads the date that starts at the token `at`. Returns it with the position that follows it.

@@ -10,24 +10,39 @@ pub data Reference {
   authors: Authors,
   date: Date,
   wording: Text,  // the words after the date, apart from the DOI
+  title: Text,    // the first of those words, with any colon among them
   doi: Text?,
 }
 
 pub spec fn differ(a: Reference, b: Reference) -> Bool {
   not names.could_be_one_team(a.authors, b.authors)
     or (a.doi is some(doi) and b.doi is some(other) and doi != other)
+    or (a.date.original != "" and b.date.original != "" and a.date.original != b.date.original)
+    or (a.wording != b.wording
+      and not shortens(a.title, b.title)
+      and not shortens(b.title, a.title))
 }
 
 pub spec fn is_repeat(a: Reference, b: Reference) -> Bool {
   (a.doi is some(doi) and b.doi == doi) or (a.wording != "" and a.wording == b.wording)
 }
 
-// Returns whether two entries of the same year have different authors or different DOIs.
+// Returns whether two entries of the same year have different authors, DOIs, editions or titles.
+// Titles count even under one DOI, since a chapter is often listed with its book's.
 pub fn Reference.contradicts(self, other: Reference) -> Bool {
   claim result == differ(self, other)
 
   not @authors.fits(other.authors)
     or (@doi is not none and other.doi is not none and @doi != other.doi)
+    or not @date.could_be_edition(other.date)
+    or not (@wording == other.wording
+      or shortens(@title, other.title)
+      or shortens(other.title, @title))
+}
+
+// An entry may leave out its subtitle, or its whole title.
+fn shortens(title: Str, full: Str) -> Bool {
+  title.is_empty() or title == full or full.starts_with("{title} :")
 }
 
 pub fn Reference.repeats(self, other: Reference) -> Bool {
@@ -46,7 +61,9 @@ pub fn parse(text: Str, previous: Authors? = none) -> Reference? {
     is_ditto = key_at(byline, 0) is "-" | "_" and not byline.any(token => token.is_word)
     authors = try if is_ditto { previous } else { read_authors(byline) }
     rest = text[all[end - 1].end..]
-    return Reference { authors, date, wording: wording_of(rest), doi: find_doi(rest) }
+    details = tokens.split(rest.words().filter(word => not is_doi_part(word)).join(" "))
+    wording = keys_of(details.filter(is_wording))
+    return Reference { authors, date, wording, title: title_of(details), doi: find_doi(rest) }
   }
 
   none
@@ -172,12 +189,20 @@ fn name_of(surname: [Token], given: [Token]) -> Name? {
   Name { surname: surname_key(surname), initials: initials_of(given), is_lower_case }
 }
 
-fn wording_of(details: Str) -> Text {
-  prose = details.words().filter(word => not is_doi_part(word)).join(" ")
-  tokens.split(prose)
-    .filter(token => token.is_word or token.key == "and")
-    .map(token => token.key)
-    .join(" ")
+// Most marks depend on the style, but those of "C++" and "C#" are part of the word.
+fn is_wording(token: Token) -> Bool { token.is_word or token.key is "and" | "+" | "#" }
+
+fn keys_of(words: [Token]) -> Text { words.map(word => word.key).join(" ") }
+
+fn title_of(details: [Token]) -> Text {
+  // The date's own parentheses may hold more, as in "(2019, May 4)".
+  bracket = details.find_where(token => token.key is "(" | ")") else 0
+  rest = if key_at(details, bracket) == ")" { details[bracket..] } else { details[..] }
+  from_title = rest[rest.find_where(is_wording) else rest.size..]
+  end = from_title.find_where(token => token.key is "." | "," | "?" | "!" | "(" | "[")
+  keys_of(
+    from_title[..end else from_title.size].filter(token => is_wording(token) or token.key == ":")
+  )
 }
 
 fn is_doi_part(word: Str) -> Bool {

@@ -17,6 +17,11 @@ test "a shared DOI merges entries that are worded differently" {
   ]) == [0, 0, 0]
 }
 
+test "the marks around a DOI aren't part of it" {
+  link = each("(doi:10.1/a)", "<https://doi.org/10.1/a>.", "doi:10.1/a, accessed today")
+  expect works(["Lee, K. (2019). Bees. doi:10.1/a", "Lee, K. (2019). Bees. {link}"]) == [0, 0]
+}
+
 test "a title is the same in any style, and without its subtitle" {
   other = each(
     "Lee, K. (2019, May 4). Bees: a study. J. Apic.",

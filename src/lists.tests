@@ -82,7 +82,19 @@ fn byline(team: Team, style: Style) -> Text {
   join_names(names, if style is :apa { "&" } else { "and" }, team.has_et_al)
 }
 
-fn write_entry(source: Source, style: Style, spelling: Spelling, above: Team?) -> Text {
+// The marks that may stand around a DOI.
+table Frame | before: Str | after: Str {
+  bare      | ""          | ""
+  period    | ""          | "."
+  comma     | ""          | ","
+  semicolon | ""          | ";"
+  round     | "("         | ")."
+  square    | "["         | "]"
+  angled    | "<"         | ">"
+}
+
+fn write_entry(source: Source, draft: Draft, above: Team?) -> Text {
+  Draft { style, spelling, frame, .. } = draft
   authors = if style is :chicago and above == source.team {
     "———"
   } else {
@@ -91,11 +103,12 @@ fn write_entry(source: Source, style: Style, spelling: Spelling, above: Team?) -
 
   date = source.year.spelled(spelling)
   title = source.title.map(known => " {known.text}.") else ""
-  doi = source.doi.map(known => " doi:10.1/{known.name}") else ""
+  doi = source.doi.map(known => " {frame.before}doi:10.1/{known.name}{frame.after}") else ""
   match style {
     :apa => "{authors} ({date}).{title}{doi.replace("doi:", "https://doi.org/")}"
     :harvard => "{authors}, {date}.{title.upper_ascii()}{doi.upper_ascii()}"
-    :chicago | :cse => "{authors.trim_suffix(".")}. {date}.{title}{doi}"
+    :chicago => "{authors.trim_suffix(".")}. {date}.{title}{doi}"
+    :cse => "{authors.trim_suffix(".")}. {date}.{title}{doi.replace("doi:", "doi: ")}"
     :dateless => "{authors}{title}{doi}"
   }
 }
@@ -107,6 +120,7 @@ pub data Draft {
   year: Year,
   title: Title?,
   doi: Doi?,
+  frame: Frame,
   style: Style,
   spelling: Spelling,
 }
@@ -123,7 +137,8 @@ pub fn pick_source(listings: [Listing], pick: u8) -> Source {
 
 pub fn write_list(drafts: [Draft]) -> List<Listing> {
   var listings = List<Listing>()
-  for Draft { pick, variation, year, title, doi, style, spelling } in drafts {
+  for draft in drafts {
+    Draft { pick, variation, year, title, doi, style, .. } = draft
     source = Source {
       team: as_listed(vary(pick_source(listings, pick).team, variation)),
       year,
@@ -131,7 +146,7 @@ pub fn write_list(drafts: [Draft]) -> List<Listing> {
       doi,
     }
 
-    text = write_entry(source, style, spelling, listings.last()?.source?.team)
+    text = write_entry(source, draft, listings.last()?.source?.team)
     listings.push(Listing { text, source: if style is :dateless { none } else { source } })
   }
 

@@ -205,19 +205,21 @@ fn title_of(details: [Token]) -> Text {
   )
 }
 
+const marks_around_doi = ascii_set(".,;()[]<>")
+
 fn is_doi_part(word: Str) -> Bool {
-  doi_in(word) is not none or word.equals_no_case_ascii("doi:")
+  doi_in(word) is not none or word.trim_chars(marks_around_doi).equals_no_case_ascii("doi:")
 }
 
 fn find_doi(details: Str) -> Text? { details.words().filter_map(word => doi_in(word)).first() }
 
 fn doi_in(word: Str) -> Text? {
-  link = word.lower_ascii()
+  link = word.trim_chars(marks_around_doi).lower_ascii()
   (before, after) = link.cut_text("10.")
   (registrant, item) = (try after).cut('/')
   if not (before.is_empty() or before.contains("doi")) or registrant.to_u64() is none {
     return none
   }
 
-  "10.{registrant}/{(try item).trim_suffix(".")}"
+  "10.{registrant}/{try item}"
 }

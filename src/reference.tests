@@ -56,6 +56,14 @@ test "dashes repeat the authors above" {
   expect parse("———. 2019. Second.", above)?.authors == above
 }
 
+test "coauthors may follow the dashes" {
+  above = parse("Smith, J. 2018. First.")?.authors
+  expect parse("———, and K. Wu. 2019. Second.", above)?.authors
+    == parse("Smith, J., and K. Wu. 2019. Second.")?.authors
+}
+
+expect heading("Smith, John, and others. 2019. Title.") == "smith:j + 2019"
+
 test "a DOI is kept apart from the wording" {
   link = each("https://doi.org/10.1000/AB.1", "doi:10.1000/ab.1.", "DOI: 10.1000/ab.1")
   parsed = parse("Smith, J. (2019). Bees & Wasps. Journal, 3(1). {link}")

@@ -13,6 +13,7 @@ pub type Variation =
   | first_et_al
   | two_et_al
   | reversed
+  | joined_by(Person)
   | namesake(Given)
   | others(Person, Coauthors)
 
@@ -27,6 +28,7 @@ pub fn vary(team: Team, variation: Variation) -> Team {
     :first_et_al => Team { people: people.first_items(1), has_et_al: true }
     :two_et_al => Team { people: people.first_items(2), has_et_al: true }
     :reversed => Team { ..team, people: people.reversed() }
+    :joined_by(person) => Team { ..team, people: people.first_items(4) + [person] }
     :namesake(given) => Team { ..team, people: [Person { ..people[0], given }] + people[1..] }
     :others(first, rest) => Team { people: [first] + rest }
   }
@@ -67,7 +69,18 @@ fn as_listed(team: Team) -> Team {
   Team { ..team, people }
 }
 
-fn byline(team: Team, style: Style) -> Text {
+table Dashes | text: Str {
+  em         | "———"
+  three_em   | "⸻"
+  two_em     | "⸺"
+  bars       | "―――"
+  hyphens    | "---"
+  underline  | "______"
+}
+
+// In Chicago's style, dashes stand for the authors above, and any others follow them.
+fn byline(team: Team, draft: Draft, above: Team?) -> Text {
+  style = draft.style
   names = List.filled_by(team.people.size, at => {
     Person { surname, given } = team.people[at]
     match style {
@@ -79,7 +92,16 @@ fn byline(team: Team, style: Style) -> Text {
     }
   })
 
-  join_names(names, if style is :apa { "&" } else { "and" }, team.has_et_al)
+  if style is :chicago and above is some(repeated) {
+    if repeated == team { return draft.dashes.text }
+    if not repeated.has_et_al and team.people.starts_with(repeated.people) {
+      rest = names[repeated.people.size..]
+      return join_names([draft.dashes.text.text()] + rest, "and", team.has_et_al)
+    }
+  }
+
+  written = join_names(names, if style is :apa { "&" } else { "and" }, team.has_et_al)
+  if style is :cse { written.replace("et al.", "and others") } else { written }
 }
 
 // The marks that may stand around a DOI.
@@ -95,12 +117,7 @@ table Frame | before: Str | after: Str {
 
 fn write_entry(source: Source, draft: Draft, above: Team?) -> Text {
   Draft { style, spelling, frame, .. } = draft
-  authors = if style is :chicago and above == source.team {
-    "———"
-  } else {
-    byline(source.team, style)
-  }
-
+  authors = byline(source.team, draft, above)
   date = source.year.spelled(spelling)
   title = source.title.map(known => " {known.text}.") else ""
   doi = source.doi.map(known => " {frame.before}doi:10.1/{known.name}{frame.after}") else ""
@@ -121,6 +138,7 @@ pub data Draft {
   title: Title?,
   doi: Doi?,
   frame: Frame,
+  dashes: Dashes,
   style: Style,
   spelling: Spelling,
 }

@@ -20,12 +20,12 @@
 - Names match whatever their case, accents and hyphens, and "&" is "and". A particle such as "van" is part of the surname.
 - Initials tell namesakes apart, and have to agree as far as both sides give them.
 - Before an author who's listed without initials, a given name or an initial stays in the text, and out of a query: "(Source [1])", "(K. [1])".
-- "Et al." and "and colleagues" fit a work that has at least three authors, and more than were named.
+- "Et al.", "and others" and "and colleagues" fit a work that has at least three authors, and more than were named.
 - "2019" fits 2019a and 2019b, but "2019a" doesn't fit a plain 2019.
 - A reprint's "1867/1976" goes by 1976, so "(Marx 1867)" is queried as missing. A query quotes any double date with the slash.
 - An entry's "(1949) 1984" is a reprint's date, even if 1984 was meant as the title. A period after the parenthesis keeps them apart.
 - A group has to be cited as it's listed, so "WHO" for the World Health Organization is queried.
-- An entry that starts with dashes has the authors of the one above. An empty `REF` is ignored, and isn't counted.
+- An entry that starts with dashes has all the authors of the one above, and then any that follow the dashes. An empty `REF` is ignored, and isn't counted.
 - Entries are duplicates if their authors and years agree, and they have the same DOI or the same words after the date. Different DOIs, titles or earlier years of a reprint keep them apart, so chapters that carry their book's DOI aren't merged. A title ends at its first period, comma or bracket, and may lack its subtitle. The first entry's text is printed. An entry that could join two works goes with the earliest entry that it repeats.
 - An uncited work gets no number, and comes back in a query. So does one that's only a candidate for an ambiguous citation.
 - Works in one pair of parentheses are numbered as they're written, and printed in ascending order. Two consecutive numbers are a range, `[1–2]`. A work with pages is never inside a range, and bare pages gain "p." or "pp.".

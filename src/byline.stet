@@ -3,7 +3,7 @@
 import unicode
 import ./names { Authors, Name, initials_of, is_initial, is_particle, surname_key }
 import ./roster { Roster }
-import ./tokens { Token, key_at }
+import ./tokens { Token, before, key_at }
 
 // "(Smith, 2019)" is parenthetical, and "Smith (2019)" is narrative.
 pub type Style = parenthetical | narrative
@@ -18,7 +18,7 @@ pub fn read_byline(tokens: [Token], style: Style, roster: Roster) -> Byline? {
 
   var end = tokens.size
   if key_at(tokens, end - 1) is "'s" | "'" and roster.surname_start(tokens) is none { end -= 1 }
-  others = others_start(tokens[..end])
+  others = names.others_start(tokens[..end])
   is_shortened = others is not none
 
   var first = try read_name(tokens[..others else end], style, roster)
@@ -69,29 +69,8 @@ pub fn may_continue(tokens: [Token], roster: Roster) -> Bool {
   not ends_sentence
     and (looks_like_name(word)
       or is_particle(word)
-      or means_others(word.key)
+      or names.means_others(word.key)
       or word.key is "and" | "his" | "her" | "their")
-}
-
-// Returns where a closing "et al." or "and colleagues" starts.
-fn others_start(tokens: [Token]) -> Int? {
-  last = before(tokens, tokens.size, ".") - 1
-  var start = before(tokens, last, ".") - 1
-  if key_at(tokens, start) is "his" | "her" | "their" { start -= 1 }
-  is_others = match key_at(tokens, start) {
-    "et" => key_at(tokens, last) == "al"
-    "and" => means_others(key_at(tokens, last))
-    else => false
-  }
-
-  if is_others { before(tokens, start, ",") } else { none }
-}
-
-fn means_others(key: Str) -> Bool { key is "others" | "colleagues" | "coworkers" | "co workers" }
-
-// Steps back from `end` over the token `key`, if it's there.
-fn before(tokens: [Token], end: Int, key: Str) -> Int {
-  if key_at(tokens, end - 1) == key { end - 1 } else { end }
 }
 
 // Returns the name that `all` ends with.

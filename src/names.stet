@@ -1,6 +1,6 @@
 // Authors' names, and the rule for when a citation's authors fit a reference's.
 import unicode
-import ./tokens { Token }
+import ./tokens { Token, before, key_at }
 
 // A group's whole name counts as its surname. `surname` and `initials` are keys, and
 // `is_lower_case` marks an author who is listed without capitals, such as bell hooks.
@@ -68,6 +68,24 @@ pub fn Authors.fits(self, listed: Authors) -> Bool {
 
 // "Et al." is only used of three or more authors, and stands for at least one of them.
 fn Authors.could_shorten(self, full: Authors) -> Bool { full.names.size > max(@names.size, 2) }
+
+// Returns where a closing "et al." or "and colleagues" starts.
+pub fn others_start(words: [Token]) -> Int? {
+  last = before(words, words.size, ".") - 1
+  var start = before(words, last, ".") - 1
+  if key_at(words, start) is "his" | "her" | "their" { start -= 1 }
+  is_others = match key_at(words, start) {
+    "et" => key_at(words, last) == "al"
+    "and" => means_others(key_at(words, last))
+    else => false
+  }
+
+  if is_others { before(words, start, ",") } else { none }
+}
+
+pub fn means_others(key: Str) -> Bool {
+  key is "others" | "colleagues" | "coworkers" | "co workers"
+}
 
 pub fn surname_key(words: [Token]) -> Text {
   words.filter(word => word.key != ".").map(word => word.key).join(" ")

@@ -57,9 +57,7 @@ pub fn parse(text: Str, previous: Authors? = none) -> Reference? {
   all = tokens.split(text)
   for at in 1..all.size {
     (date, end) = read_listed_date(all, at) else continue
-    byline = without_asides(all[..at])
-    is_ditto = key_at(byline, 0) is "-" | "_" and not byline.any(token => token.is_word)
-    authors = try if is_ditto { previous } else { read_authors(byline) }
+    authors = try read_byline(without_asides(all[..at]), previous)
     rest = text[all[end - 1].end..]
     details = tokens.split(rest.words().filter(word => not is_doi_part(word)).join(" "))
     wording = keys_of(details.filter(is_wording))
@@ -74,7 +72,7 @@ fn without_asides(byline: [Token]) -> List<Token> {
   var kept = List<Token>(), is_bracketed = false
   for token in byline {
     if token.key is "(" | "[" { is_bracketed = true }
-    is_role = token.text is "ed" | "eds" | "editor" | "editors"
+    is_role = token.text is "ed" | "eds" | "editor" | "editors" | "trans" | "comp" | "comps"
     if not (is_bracketed or is_role or names.is_generation(token)) { kept.push(token) }
     if token.key is ")" | "]" { is_bracketed = false }
   }
@@ -82,13 +80,30 @@ fn without_asides(byline: [Token]) -> List<Token> {
   kept
 }
 
-fn read_authors(byline: [Token]) -> Authors? {
+// Dashes stand for the `previous` authors, and more may follow, as in "———, and K. Wu". A dash
+// that's directly before a name is a bullet.
+fn read_byline(byline: [Token], previous: Authors?) -> Authors? {
+  dashes = byline.find_where(token => token.key is not "-" | "_") else byline.size
+  rest = byline[dashes..]
+  if dashes > 0 and not rest.any(token => token.is_word) { return previous }
+  coauthors = if key_at(rest, 0) == "et" { 0 } else { tokens.next_item(rest, 0) }
+  if dashes == 0 or coauthors is none { return read_authors(rest, follow_others: false) }
+
+  above = try previous
+  if above.is_shortened { return none }
+  if names.others_start(rest) == 0 { return Authors { ..above, is_shortened: true } }
+  more = try read_authors(rest[try coauthors..], follow_others: true)
+  Authors { ..more, names: above.names + more.names }
+}
+
+fn read_authors(byline: [Token], follow_others: Bool) -> Authors? {
   start = try byline.find_where(token => token.is_word and token.text != "The")
-  end = (try byline.find_last_where(is_name_part)) + 1
-  is_shortened = key_at(byline, end - 2) == "et" and key_at(byline, end - 1) == "al"
-  named = byline[start..if is_shortened { end - 2 } else { end }]
+  written = byline[start..=try byline.find_last_where(is_name_part)]
+  others = names.others_start(written)
+  named = written[..others else written.size]
   if named.is_empty() { return none }
-  Authors { names: read_people(split_phrases(named)) else [try name_of(named, [])], is_shortened }
+  people = read_people(split_phrases(named), follow_others) else [try name_of(named, [])]
+  Authors { names: people, is_shortened: others is not none }
 }
 
 fn is_name_part(token: Token) -> Bool { token.is_word or token.key == "'s" }
@@ -112,7 +127,8 @@ fn split_phrases(byline: [Token]) -> List<Phrase> {
 }
 
 // Returns none if the phrases aren't all people's names, as in "Food and Drug Administration".
-fn read_people(phrases: [Phrase]) -> List<Name>? {
+// Those who `follow_others` may have their given names first.
+fn read_people(phrases: [Phrase], follow_others: Bool) -> List<Name>? {
   last = try phrases.last()
   if not phrases.all(phrase => phrase.words.all(word => word.is_capitalized() or is_particle(word)))
       and not phrases.any(phrase => phrase.follows_comma and is_abbreviated(phrase.words)) {
@@ -121,7 +137,7 @@ fn read_people(phrases: [Phrase]) -> List<Name>? {
 
   has_only_surnames =
     not last.follows_comma and phrases.all(phrase => surname_start(phrase.words) == 0)
-  var people = List<Name>(), at = 0, spells_out_names = has_only_surnames
+  var people = List<Name>(), at = 0, spells_out_names = has_only_surnames or follow_others
   while at < phrases.size {
     words = phrases[at].words
     given = if at + 1 < phrases.size and phrases[at + 1].follows_comma {

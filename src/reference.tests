@@ -53,7 +53,7 @@ test "an entry needs authors and a date" {
 
 test "dashes repeat the authors above" {
   above = parse("Smith, J. 2018. First.")?.authors
-  expect parse("———. 2019. Second.", above)?.authors == above
+  expect parse("———{each("", ", ed", ", trans")}. 2019. Second.", above)?.authors == above
 }
 
 test "coauthors may follow the dashes" {
@@ -62,6 +62,7 @@ test "coauthors may follow the dashes" {
     == parse("Smith, J., and K. Wu. 2019. Second.")?.authors
 }
 
+expect heading("- Smith, J. (2019). Title.") == "smith:j 2019"
 expect heading("Smith, John, and others. 2019. Title.") == "smith:j + 2019"
 
 test "a DOI is kept apart from the wording" {

@@ -81,7 +81,7 @@ fn is_possessive(text: [u8], at: Int) -> Bool {
 fn key_of(written: Str) -> Text {
   match written {
     "&" => "and"
-    "-" | "‐" | "‑" | "–" | "—" | "−" => "-"
+    "-" | "‐" | "‑" | "–" | "—" | "−" | "‒" | "―" | "⸺" | "⸻" => "-"
     else => {
       var key = ""
       for char in text_search.fold(written).chars {
@@ -100,6 +100,11 @@ fn key_of(written: Str) -> Text {
 // Returns the key of the token at `at`, or "" beyond either end, so that a reader can look around.
 pub fn key_at(tokens: [Token], at: Int) -> Str {
   if 0 <= at < tokens.size { tokens[at].key } else { "" }
+}
+
+// Steps back from `end` over the token `key`, if it's there.
+pub fn before(tokens: [Token], end: Int, key: Str) -> Int {
+  if key_at(tokens, end - 1) == key { end - 1 } else { end }
 }
 
 pub fn ends_item(key: Str) -> Bool { key is "," | ";" | ":" | ")" | "]" | "and" }

@@ -16,10 +16,12 @@ pub const classics: List<Text> = [
   "Weber, Max. (1922) 1978. Economy and Society.",
 ]
 
-// Returns the converted line and then the report, without its list and its uncited entries.
-pub fn answer(line: Str, references: [Text] = classics) -> Text {
+// Returns the converted lines and then the report, without its list and its uncited entries.
+pub fn answer(written: Str, references: [Text] = classics) -> Text {
   var manuscript = Paper(catalog_of(references.map(entry => entry[..])))
-  text = manuscript.add_line(line) + manuscript.end_text()
+  var text = ""
+  for line in written.split('\n') { text.add(manuscript.add_line(line)) }
+  text.add(manuscript.end_text())
   report = protocol.report_replies(manuscript.report())
   remarks = report.lines()
     .filter(reply => not ["REF", "QUERY uncited", "DONE"].any(usual => reply.starts_with(usual)))

@@ -1,5 +1,6 @@
 // A citation's authors are read whole, or the last of them would pass for another work's.
-import ./helpers { answer }
+import ./helpers { answer, catalog_of }
+import ./paper { Paper }
 
 const listed: List<Text> = [
   "Jones, A. (2019). Ants.",
@@ -19,4 +20,62 @@ test "a citation doesn't get the number of a work by its last author alone" {
     ),
   )
   expect answer("(Jones 2019) {written}", listed) == "[1] {expected}"
+}
+
+const surnames: List<Text> = ["Lloyd-Jones", "Wu", "de la Cruz", "Smith-van Dam", "Adams"]
+const initials: List<Text> = ["A", "K", "I"]
+
+// # stands for the surname, and % for the initial.
+const name_forms: List<Text> = ["#", "%. #", "% #", "#, %.", "# %"]
+
+// What stands between two names, and what stands before the last.
+const joints: List<(Text, Text)> = [(", ", " and "), (", ", " & "), ("/", "/"), (" / ", " / ")]
+
+const hyphens: List<Text> = ["-", "‑", "–", "- ", "-\n"]
+
+fn pick(choices: [Text], at: u8) -> Str { choices[Int(at) % choices.size] }
+
+type Team = List<(u8, u8)> where 1 <= it.size <= 4
+
+fn entry_for(people: [(Text, Text)], title: Str) -> Text {
+  "{people.map(((surname, initial)) => "{surname}, {initial}.").join(", ")} (2019). {title}."
+}
+
+test "a citation gets its whole team's work or a query, however the names are written" (
+  team: Team,
+  form: u8,
+  joint: u8,
+  hyphen: u8,
+  is_listed: Bool,
+) {
+  people = team.map(
+    ((surname, initial)) => (pick(surnames, surname).text(), pick(initials, initial).text())
+  )
+  (between, before_last) = joints[Int(joint) % joints.size]
+  var byline = ""
+  for at, (surname, initial) in people {
+    if at > 0 {
+      byline.add(if at == people.size - 1 { before_last } else { between })
+    }
+
+    written = surname.replace("-", pick(hyphens, hyphen))
+    byline.add(pick(name_forms, form).replace("%", initial).replace("#", written))
+  }
+
+  // The list has a work by the authors that any misreading would leave.
+  var references = List<Text>()
+  for at, (surname, initial) in people {
+    if at > 0 { references.push(entry_for(people[at..], "Tail")) }
+    if surname.cut('-').1 is some(half) {
+      references.push(entry_for([(half.text(), initial)] + people[at + 1..], "Half"))
+    }
+  }
+
+  if is_listed { references.push(entry_for(people, "Whole")) }
+  var manuscript = Paper(catalog_of(references.map(entry => entry[..])))
+  for line in "so ({byline}, 2019)".split('\n') { _ = manuscript.add_line(line) }
+  _ = manuscript.end_text()
+  report = manuscript.report()
+  expect report.references == if is_listed { [entry_for(people, "Whole")] } else { [] }
+  expect report.queries.size == if is_listed { 0 } else { 1 }
 }

@@ -17,7 +17,7 @@
 9. A reprint gets the same number or query whichever way its two years are written, in the list or the text, and neither year is left beside its number.
 
 ## Other rules
-- Names match whatever their case, accents and hyphens, and "&" is "and". A particle such as "van" is part of the surname.
+- Names match whatever their case, accents and hyphens, and "&" is "and". A particle such as "van" is part of the surname, and so is a name that a hyphen or an en dash ties to it, even across lines. A slash separates authors, as in "(Smith/Jones 2019)".
 - Initials tell namesakes apart, and have to agree as far as both sides give them.
 - Before an author who's listed without initials, a given name or an initial stays in the text, and out of a query: "(Source [1])", "(K. [1])".
 - "Et al.", "and others" and "and colleagues" fit a work that has at least three authors, and more than were named.

@@ -3,14 +3,14 @@
 import unicode
 import ./names { Authors, Name, initials_of, is_initial, is_particle, surname_key }
 import ./roster { Roster }
-import ./tokens { Token, before, key_at }
+import ./tokens { Token, before, is_tie, key_at }
 
 // "(Smith, 2019)" is parenthetical, and "Smith (2019)" is narrative.
 pub type Style = parenthetical | narrative
 
 pub data Byline { authors: Authors, start: Int }
 
-data WrittenName { name: Name, start: Int, sure_start: Int, is_listed: Bool }
+data WrittenName { name: Name, start: Int, sure_start: Int, is_listed: Bool, is_inverted: Bool }
 
 // Returns the authors that `tokens` end with.
 pub fn read_byline(tokens: [Token], style: Style, roster: Roster) -> Byline? {
@@ -27,13 +27,17 @@ pub fn read_byline(tokens: [Token], style: Style, roster: Roster) -> Byline? {
     has_and = found.size == 1 and not is_shortened and key_at(tokens, first.start - 1) == "and"
     end = if has_and { first.start - 1 } else { first.start }
     has_comma = key_at(tokens, end - 1) == ","
-    if not has_and and not has_comma { break }
-    if has_comma { end -= 1 }
-    earlier = read_name(tokens[..end], style, roster) else break
+    has_slash = key_at(tokens, end - 1) == "/"
+    if not has_and and not has_comma and not has_slash { break }
+    if has_comma or has_slash { end -= 1 }
+    earlier =
+      read_name(tokens[..end], style, roster, expects_inverted: first.is_inverted) else break
 
     // A comma may just end a phrase, as in "In Canada, Smith et al." or "(PCR, Smith et al.".
     could_be_prose = not earlier.is_listed and (style is :narrative or is_acronym(tokens[end - 1]))
-    if has_and and has_comma {
+    if has_slash or (earlier.is_inverted and first.is_inverted) {
+      needs_third = false
+    } else if has_and and has_comma {
       // "A, and B" is two clauses, unless it ends a longer list.
       needs_third = key_at(tokens, earlier.start - 1) == ","
       if could_be_prose and not needs_third { break }
@@ -59,7 +63,7 @@ pub fn read_byline(tokens: [Token], style: Style, roster: Roster) -> Byline? {
 // Returns whether a line that ends with `tokens` may have stopped among a citation's authors, or
 // just after them. It has to allow for everything that `read_byline` reads.
 pub fn may_continue(tokens: [Token], roster: Roster) -> Bool {
-  at = tokens.find_last_where(token => token.key is not "." | "," | "-" | "'s" | "'")
+  at = tokens.find_last_where(token => token.key is not "." | "," | "-" | "/" | "'s" | "'")
     else return true
   word = tokens[at]
   if roster.has_word(word) or names.is_initials(word) or names.is_generation(word) { return true }
@@ -73,8 +77,14 @@ pub fn may_continue(tokens: [Token], roster: Roster) -> Bool {
       or word.key is "and" | "his" | "her" | "their")
 }
 
-// Returns the name that `all` ends with.
-fn read_name(all: [Token], style: Style, roster: Roster) -> WrittenName? {
+// Returns the name that `all` ends with. Initials after a word that isn't listed, as in "Vitamin
+// D", only make a name if the caller `expects_inverted`.
+fn read_name(
+  all: [Token],
+  style: Style,
+  roster: Roster,
+  expects_inverted: Bool = false,
+) -> WrittenName? {
   claim if result is some(found) { 0 <= found.start <= found.sure_start <= all.size }
 
   suffix = before(all, all.size, ".") - 1
@@ -87,12 +97,11 @@ fn read_name(all: [Token], style: Style, roster: Roster) -> WrittenName? {
   last = try tokens.last()
   listed_start = roster.surname_start(tokens)
   if listed_start is none {
-    if read_inverted_name(tokens, roster) is some(inverted) { return inverted }
+    if read_inverted_name(tokens, roster, expects_inverted) is some(inverted) { return inverted }
     if not looks_like_name(last) { return none }
   }
 
-  var start = listed_start else (tokens.size - 1)
-  while start > 0 and is_particle(tokens[start - 1]) { start -= 1 }
+  start = whole_surname_start(tokens, listed_start else (tokens.size - 1))
   surname = surname_key(tokens[start..])
   given = tokens[given_start(tokens[..start])..start]
   initials = match style {
@@ -109,11 +118,31 @@ fn read_name(all: [Token], style: Style, roster: Roster) -> WrittenName? {
     start: start - given.size,
     sure_start: if is_unconfirmed { start } else { start - given.size },
     is_listed: listed_start == start,
+    is_inverted: false,
   }
 }
 
-// Reads a listed surname that's followed by initials, as in "Smith JA" or "Smith, J. A.".
-fn read_inverted_name(tokens: [Token], roster: Roster) -> WrittenName? {
+// Steps back from a surname's last part over the "van" of "van Dam" or the "Lloyd–" of
+// "Lloyd–Jones".
+fn whole_surname_start(tokens: [Token], last_part: Int) -> Int {
+  claim if last_part >= 0 { 0 <= result <= last_part }
+
+  var start = last_part
+  while start > 0 {
+    if is_particle(tokens[start - 1]) {
+      start -= 1
+    } else if start > 1 and is_tie(tokens, start - 1) and looks_like_name(tokens[start - 2]) {
+      start -= 2
+    } else {
+      break
+    }
+  }
+
+  start
+}
+
+// Reads a surname that's followed by initials, as in "Smith JA" or "Smith, J. A.".
+fn read_inverted_name(tokens: [Token], roster: Roster, may_be_unlisted: Bool) -> WrittenName? {
   var split = tokens.size
   loop {
     word = before(tokens, split, ".") - 1
@@ -123,9 +152,21 @@ fn read_inverted_name(tokens: [Token], roster: Roster) -> WrittenName? {
 
   if split == tokens.size { return none }
   end = before(tokens, split, ",")
-  start = try roster.surname_start(tokens[..end])
+  listed_start = roster.surname_start(tokens[..end])
+  if listed_start is none
+      and not (may_be_unlisted and end > 0 and looks_like_name(tokens[end - 1])) {
+    return none
+  }
+
+  start = whole_surname_start(tokens, listed_start else (end - 1))
   name = Name { surname: surname_key(tokens[start..end]), initials: initials_of(tokens[split..]) }
-  WrittenName { name, start, sure_start: start, is_listed: true }
+  WrittenName {
+    name,
+    start,
+    sure_start: start,
+    is_listed: listed_start == start,
+    is_inverted: true,
+  }
 }
 
 // Returns the start of the initials and capitalized words that `tokens` end with.
@@ -135,7 +176,7 @@ fn given_start(tokens: [Token]) -> Int {
     period = before(tokens, start, "-") - 1
     if period > 0 and tokens[period].key == "." and is_initial(tokens[period - 1]) {
       start = period - 1
-    } else if looks_like_name(tokens[start - 1]) {
+    } else if looks_like_name(tokens[start - 1]) or is_coauthors_a(tokens, start - 1) {
       start -= 1
     } else {
       break
@@ -143,6 +184,11 @@ fn given_start(tokens: [Token]) -> Int {
   }
 
   start
+}
+
+// The "A" of "Smith and A Wu" is an initial, though "A" often just starts a sentence.
+fn is_coauthors_a(tokens: [Token], at: Int) -> Bool {
+  tokens[at].text == "A" and key_at(tokens, at - 1) is "and" | "," | "/"
 }
 
 // In a sentence, a capitalized word before a surname may be "Later" as easily as "Laura". So it

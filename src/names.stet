@@ -1,6 +1,6 @@
 // Authors' names, and the rule for when a citation's authors fit a reference's.
 import unicode
-import ./tokens { Token, before, key_at }
+import ./tokens { Token, before, is_tie, key_at }
 
 // A group's whole name counts as its surname. `surname` and `initials` are keys, and
 // `is_lower_case` marks an author who is listed without capitals, such as bell hooks.
@@ -88,8 +88,16 @@ pub fn means_others(key: Str) -> Bool {
 }
 
 pub fn surname_key(words: [Token]) -> Text {
-  words.filter(word => word.key != ".").map(word => word.key).join(" ")
+  var keys = List<Text>()
+  for at, word in words {
+    if not is_silent(words, at) { keys.push(word.key) }
+  }
+
+  keys.join(" ")
 }
+
+// The marks of "St. John" and "Lloyd–Jones" are no part of a surname's key.
+pub fn is_silent(words: [Token], at: Int) -> Bool { words[at].key == "." or is_tie(words, at) }
 
 // Returns whether the word can lead a surname, as "van" does.
 pub fn is_particle(word: Token) -> Bool {

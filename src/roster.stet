@@ -44,10 +44,10 @@ pub fn Roster.has_first_initial(self, name: Name) -> Bool {
 pub fn Roster.surname_start(self, tokens: [Token]) -> Int? {
   var found: Int? = none, key = "", has_capital = false
 
-  // Each word may be followed by a period, as in "St. John".
+  // Each word may be followed by a mark, as in "St. John".
   for at in reverse max(tokens.size - 2 * @most_words, 0)..tokens.size {
     token = tokens[at]
-    if token.key == "." { continue }
+    if names.is_silent(tokens, at) { continue }
     if not @has_word(token) { break }
 
     key = if key.is_empty() { token.key } else { "{token.key} {key}" }

@@ -107,6 +107,15 @@ pub fn before(tokens: [Token], end: Int, key: Str) -> Int {
   if key_at(tokens, end - 1) == key { end - 1 } else { end }
 }
 
+// Returns whether the token at `at` ties the word before it to what follows, as the hyphen of a
+// "Lloyd-Jones" that's broken across lines does. A long dash, or one after a space, is a pause.
+pub fn is_tie(tokens: [Token], at: Int) -> Bool {
+  0 < at < tokens.size
+    and tokens[at].text is "-" | "‐" | "‑" | "‒" | "–"
+    and tokens[at - 1].is_word
+    and tokens[at - 1].end == tokens[at].start
+}
+
 pub fn ends_item(key: Str) -> Bool { key is "," | ";" | ":" | ")" | "]" | "and" }
 
 // Returns where a list's next item starts, if a separator such as ", and" is at `at`.

@@ -98,6 +98,12 @@ test "a word before a group's name isn't taken for a given name and dropped" {
   expect paper.convert("(Source World Bank, 2020)") == "(Source [1])"
 }
 
+test "a word that only starts like an author's given name stays in the text" {
+  var paper = Paper(catalog_of(["Wu, J. (2020). Bees of Japan.", "Lee, Karen. 2019. Ants."]))
+  expect paper.convert("(Japan Wu, 2020) (Korea Lee 2019) (Karen Lee 2019) (J. Wu, 2020)")
+    == "(Japan [1]) (Korea [2]) [2] [1]"
+}
+
 test "a page after a semicolon can't be taken for another work's number" {
   (before, after) = each(
     ("(Adams, 2018, p. 4; Lee, 2020a)", "[1, p. 4; 2]"),

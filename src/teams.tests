@@ -79,3 +79,26 @@ test "a citation gets its whole team's work or a query, however the names are wr
   expect report.references == if is_listed { [entry_for(people, "Whole")] } else { [] }
   expect report.queries.size == if is_listed { 0 } else { 1 }
 }
+
+const capitalized: List<Text> = ["Japan", "John", "Jean-Paul", "Anna", "Asia", "Table", "Jones"]
+const given_names: List<Text> = ["", "J.", "J. A.", "J.-P.", "John", "John Anna", "Jean-Paul"]
+
+type Words = List<u8> where it.size <= 3
+
+test "a word only gives way to a number if the entry spells it out among its authors" (
+  words: Words,
+  given: u8,
+  has_initial: Bool,
+) {
+  listed_given = pick(given_names, given)
+  references: List<Text> = [
+    "{"Wu, {listed_given}".trim_suffix(", ")} (2019). John Jones in Japan.",
+    "Jones, Anna (2018). Asia.",
+  ]
+  before = words.map(word => pick(capitalized, word).text())
+  output =
+    answer("({(before + [if has_initial { "J. Wu" } else { "Wu" }]).join(" ")}, 2019)", references)
+  printed = output.lines()[0]
+  for word in before { expect printed.contains(word) or listed_given.contains(word) }
+  if before.join(" ") == listed_given and not has_initial { expect output == "[1]" }
+}

@@ -2,7 +2,6 @@
 
 ## Open questions
 - May a semicolon between pages become a comma? "(Lee 2018, p. 4; 2)" was printed as `[1, p. 4; 2]`, which cites work 2 and loses page 2. To keep rules 4 and 5, it's now `[1, p. 4, 2]`.
-- Should a capitalized word before a surname in parentheses stay in the text? It's taken for a given name if its initial fits, so "(Japan Wu, 2020)" loses "Japan" if the author is J. Wu, against rule 6. Keeping it would print "(John Wu, 2020)" as "(John [1])".
 - Is "Lee et al. 1990–1995" outside brackets a span of years? It's read as 1990, and the rest stays in the sentence: "Lee et al. [1]–1995".
 
 ## Rules that must always hold
@@ -19,7 +18,7 @@
 ## Other rules
 - Names match whatever their case, accents and hyphens, and "&" is "and". A particle such as "van" is part of the surname, and so is a name that a hyphen or an en dash ties to it, even across lines. A slash separates authors, as in "(Smith/Jones 2019)".
 - Initials tell namesakes apart, and have to agree as far as both sides give them.
-- Before an author who's listed without initials, a given name or an initial stays in the text, and out of a query: "(Source [1])", "(K. [1])".
+- Before an author who's listed without initials, a given name or an initial stays in the text, and out of a query: "(Source [1])", "(K. [1])". So does a given name that the list doesn't spell out: with J. Wu, "(Japan Wu, 2020)" gives "(Japan [1])", and "(John Wu, 2020)" gives "(John [1])".
 - "Et al.", "and others" and "and colleagues" fit a work that has at least three authors, and more than were named.
 - "2019" fits 2019a and 2019b, but "2019a" doesn't fit a plain 2019.
 - A reprint's "1867/1976" goes by 1976, so "(Marx 1867)" is queried as missing. A query quotes any double date with the slash.

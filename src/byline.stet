@@ -109,10 +109,16 @@ fn read_name(
     :narrative => initials_in_sentence(given, surname, roster)
   }
 
-  // Any initials fit an author who's listed without them, so in "(Source World Bank, 2020)" nothing
-  // shows that the first word belongs to the name. It's left in the text.
+  // A word is left in the text unless the list shows that it belongs to the name. Nothing does in
+  // "(Japan Wu, 2020)" if the author is J. Wu, or in "(Source World Bank, 2020)", since any
+  // initials fit an author who's listed without them.
   name = Name { surname, initials }
-  is_unconfirmed = roster.has_first_initial(Name { surname }) and not roster.has_first_initial(name)
+  is_unconfirmed = if roster.has_first_initial(name) {
+    style is :parenthetical and not roster.has_given_names(surname, names.spelled_out(given))
+  } else {
+    roster.has_first_initial(Name { surname })
+  }
+
   WrittenName {
     name,
     start: start - given.size,
@@ -176,6 +182,10 @@ fn given_start(tokens: [Token]) -> Int {
     period = before(tokens, start, "-") - 1
     if period > 0 and tokens[period].key == "." and is_initial(tokens[period - 1]) {
       start = period - 1
+    } else if start < tokens.size
+        and is_tie(tokens, start - 1)
+        and looks_like_name(tokens[start - 2]) {
+      start -= 2
     } else if looks_like_name(tokens[start - 1]) or is_coauthors_a(tokens, start - 1) {
       start -= 1
     } else {

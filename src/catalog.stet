@@ -109,7 +109,9 @@ pub fn Catalog.add(edit self, text: Str) {
   parsed = reference.parse(text, @entries.last()?.reference?.authors)
   var work = Work { entry: @entries.size }
   if parsed is some(listed) {
-    @names_size += listed.authors.names.sum(name => name.surname.size + name.initials.size)
+    @names_size += listed.authors.names.sum(
+      name => name.surname.size + name.initials.size + name.given.size
+    )
     if @names_size > max_names_size { fail OverQuota.names }
 
     edit filed = @index.get_or_insert(heading_of(listed.authors, listed.date), [])

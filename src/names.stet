@@ -2,9 +2,13 @@
 import unicode
 import ./tokens { Token, before, is_tie, key_at }
 
-// A group's whole name counts as its surname. `surname` and `initials` are keys, and
-// `is_lower_case` marks an author who is listed without capitals, such as bell hooks.
-pub data Name { surname: Text, initials: Text = "", is_lower_case: Bool = false }
+// A group's whole name counts as its surname. The texts are keys.
+pub data Name {
+  surname: Text,
+  initials: Text = "",
+  given: Text = "",             // the given names that an entry spells out
+  is_lower_case: Bool = false,  // for an author who is listed without capitals, such as bell hooks
+}
 
 // `is_shortened` means that the list ends with "et al." or the like.
 pub data Authors { names: List<Name>, is_shortened: Bool = false }
@@ -130,4 +134,9 @@ pub fn initials_of(given: [Token]) -> Text {
   }
 
   initials
+}
+
+// Returns the keys of the given names that aren't just initials.
+pub fn spelled_out(given: [Token]) -> Text {
+  given.filter(word => word.is_word and not is_initials(word)).map(word => word.key).join(" ")
 }

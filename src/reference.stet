@@ -202,7 +202,12 @@ fn inverted_name(surname: [Token], given: [Token]) -> Name? {
 fn name_of(surname: [Token], given: [Token]) -> Name? {
   if surname.size > max_name_tokens { return none }
   is_lower_case = not surname.any(word => word.is_capitalized())
-  Name { surname: surname_key(surname), initials: initials_of(given), is_lower_case }
+  Name {
+    surname: surname_key(surname),
+    initials: initials_of(given),
+    given: names.spelled_out(given),
+    is_lower_case,
+  }
 }
 
 // Most marks depend on the style, but those of "C++" and "C#" are part of the word.

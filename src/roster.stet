@@ -7,6 +7,7 @@ pub type Roster {
   surnames: Set<Text> = Set(),
   lower_case_surnames: Set<Text> = Set(),
   first_initials: Set<(Text, Text)> = Set(),
+  given_names: Map<Text, Set<Text>> = Map(),  // by surname
   words: Set<Text> = Set(),
   most_words: Int = 0,
 }
@@ -25,6 +26,7 @@ fn Roster.add(edit self, name: Name) {
   @surnames.add(name.surname)
   if name.is_lower_case { @lower_case_surnames.add(name.surname) }
   @first_initials.add((name.surname, name.initials.first_chars(1)))
+  for word in name.given.words() { @given_names.get_or_insert(name.surname, Set()).add(word) }
   for word in name.surname.split(' ') { @words.add(word) }
   @most_words = max(@most_words, name.surname.count(" ") + 1)
 }
@@ -38,6 +40,11 @@ pub fn Roster.has_surname(self, name: Name) -> Bool { @surnames.has(name.surname
 
 pub fn Roster.has_first_initial(self, name: Name) -> Bool {
   @first_initials.has((name.surname, name.initials.first_chars(1)))
+}
+
+// Returns whether the list spells out each of these given names for someone with that surname.
+pub fn Roster.has_given_names(self, surname: Str, given: Str) -> Bool {
+  given.words().all(word => @given_names.get(surname)?.has(word) == true)
 }
 
 // Returns the start of the longest listed surname that `tokens` end with.

@@ -80,6 +80,8 @@ test "a citation gets its whole team's work or a query, however the names are wr
   expect report.queries.size == if is_listed { 0 } else { 1 }
 }
 
+expect answer("(Jean-\nPaul Sartre 1943)", ["Sartre, Jean-Paul. 1943. Being."]) == "[1]"
+
 const capitalized: List<Text> = ["Japan", "John", "Jean-Paul", "Anna", "Asia", "Table", "Jones"]
 const given_names: List<Text> = ["", "J.", "J. A.", "J.-P.", "John", "John Anna", "Jean-Paul"]
 

@@ -12,3 +12,56 @@ test "a list or a range isn't cut in two by the closing bracket" {
   )
   expect answer(written) == expected
 }
+
+type Figures = List<u8> where 1 <= it.size <= 4
+
+// Writes the numbers with one of the `joints` before each but the first.
+fn list_of(figures: Figures, joints: [Str], pick: u8) -> Text {
+  var written = "{figures[0]}"
+  for at in 1..figures.size {
+    written.add("{joints[(Int(pick) + at) % joints.size]}{figures[at]}")
+  }
+
+  written
+}
+
+test "pages stay together, whatever remark follows" (
+  starts: Figures,
+  joint: u8,
+  dash: u8,
+  is_range: Bool,
+) {
+  last = if is_range {
+    list_of([7, 9], ["-", "–", "‒", "--", " to ", " through "], dash)
+  } else {
+    "7"
+  }
+
+  pages = "{list_of(starts, [", ", " and ", ", and ", ","], joint)}, {last}"
+  for remark in [
+    " for data", " on method", " n. 3", " passim", " emphasis added", ".", ", i.e. all",
+  ] {
+    expect answer("(Marx 1976, pp. {pages}{remark})") == "([1, pp. {pages}]{remark})"
+
+    // Bare numbers that run on into a remark may be counts, so they all stay in the text.
+    for lead in [", ", ": "] {
+      expect answer("(Marx 1976{lead}{pages}{remark})")
+        == if remark.starts_with(",") {
+          "([1, pp. {pages}]{remark})"
+        } else {
+          "([1]{lead}{pages}{remark})"
+        }
+    }
+  }
+}
+
+test "no part of a count is taken for a page" (figures: Figures, joint: u8, thousands: Bool) {
+  counts = list_of(figures, [", ", " and ", " to ", "–", "."], joint)
+  for unit in [" patients", "%", " mg"] {
+    remark = ", {if thousands { "1,234, " } else { "" }}{counts}{unit}"
+    expect answer("(Marx 1976{remark})") == "([1]{remark})"
+  }
+
+  remark = ", {figures[0]},234 patients"
+  expect answer("(Marx 1976, p. 4{remark})") == "([1, p. 4]{remark})"
+}

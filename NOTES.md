@@ -28,6 +28,7 @@
 - Entries are duplicates if their authors and years agree, and they have the same DOI or the same words after the date. Different DOIs, titles or earlier years of a reprint keep them apart, so chapters that carry their book's DOI aren't merged. A title ends at its first period, comma or bracket, and may lack its subtitle. The first entry's text is printed. An entry that could join two works goes with the earliest entry that it repeats.
 - An uncited work gets no number, and comes back in a query. So does one that's only a candidate for an ambiguous citation.
 - Works in one pair of parentheses are numbered as they're written, and printed in ascending order. Two consecutive numbers are a range, `[1–2]`. A work with pages is never inside a range, and bare pages gain "p." or "pp.".
+- A list of pages is never split by a remark such as "for data", and "4 to 7" is a range. Bare numbers that run on into a remark all stay in the text: "([1], 12, 15 and 18 months)". After a label, just the count stays: "([1, p. 4], 45 patients)".
 - If a list of pages has plain figures after a semicolon, its semicolons become commas, in a query too. Those of "2:45; 3:10" and "pp. 4; xii" stay.
 - A lower-case "p" or "pp" directly before figures is a label wherever "p." is one. "P45", "S12" and "e45" are bare pages.
 - Numbers joined by colons are read wherever pages are, and need no comma after the year. Without a label, they stay in the text if a word runs on from them, as in "(Lee 2019, 2:1 ratio)", unless it's "and", "for", "on", "n.", "note", "passim" or "emphasis". A bare list gains "at" if any of its items has a colon.

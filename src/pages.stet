@@ -122,15 +122,34 @@ fn bare_end(words: [Token], start: Int, lead: Str) -> Int? {
 
   if not may_be_pages { return none }
   end = try list_end(words, start, none)
-  if is_complete(words, start, end) { end } else { none }
+
+  // The "12, 15" of "12, 15 and 18 months" are counts too.
+  runs_into_count =
+    lead == "," and not has_colon(words[start..end]) and has_more_figures(words, end)
+  if is_complete(words, start, end) and not runs_into_count { end } else { none }
+}
+
+// Returns whether a comma or an "and" at `end` leads to plain figures that aren't a year.
+fn has_more_figures(words: [Token], end: Int) -> Bool {
+  next = tokens.next_item(words, end) else return false
+  words[end].key != ";"
+    and key_at(words, next).to_u64() is not none
+    and read_date(words, next) is none
 }
 
 // Returns whether the numbers from `start` up to `end` don't run on into prose, as "45 patients"
 // and "2:1 ratio" do. Numbers with a colon are seldom counts, so more may follow them.
 fn is_complete(words: [Token], start: Int, end: Int) -> Bool {
   next = key_at(words, end)
-  may_follow_pages = next is "." | "(" | "[" | "for" | "on" | "n" | "note" | "passim" | "emphasis"
+  may_follow_pages = next is "." | "(" | "[" or is_usual_ending(words, end)
   ends_item(next) or (may_follow_pages and has_colon(words[start..end]))
+}
+
+// Returns whether what's at `at` often ends a citation, as "for a review" and a last period do.
+fn is_usual_ending(words: [Token], at: Int) -> Bool {
+  key = key_at(words, at)
+  key is "for" | "on" | "n" | "note" | "passim" | "emphasis"
+    or (key == "." and key_at(words, at + 1) is ")" | "]")
 }
 
 fn has_colon(words: [Token]) -> Bool { words.any(word => word.key == ":") }
@@ -144,16 +163,20 @@ fn list_end(words: [Token], start: Int, label: Label?) -> Int? {
     starts_new_list = next == end + 1 and words[end].key == "," and is_page_label(words, next)
     if starts_new_list or is_date_with_colon(words, next) { break }
     next_end = range_end(words, next) else break
-    if not is_complete(words, next, next_end) { break }
+    is_one_page = end == page_start(words, start) + 1 and not words[end - 1].text.has('-')
+    lacks_second_page = label == :pages and is_one_page
+    is_page = is_complete(words, next, next_end)
+      or (is_usual_ending(words, next_end) and not is_year(words, next))
+      or (lacks_second_page and has_more_figures(words, end))
+    if not is_page { break }
 
     // What looks like a year is another work, unless "pp." still lacks its second page, or the
     // pages are already that high.
     if is_year(words, next) {
       has_own_pages = key_at(words, next_end) == ":"
         or (key_at(words, next_end) == "," and label_at(words, next_end + 1) is not none)
-      is_one_page = end == page_start(words, start) + 1 and not words[end - 1].text.has('-')
-      continues = (label == :pages and is_one_page)
-        or (label != :page and is_as_high_as_year(words[page_start(words, last)]))
+      continues =
+        lacks_second_page or (label != :page and is_as_high_as_year(words[page_start(words, last)]))
       if has_own_pages or words[end].key == ";" or not continues { break }
     }
 
@@ -170,18 +193,26 @@ fn is_date_with_colon(words: [Token], at: Int) -> Bool {
   after_colon(words, end) is not none
 }
 
-// Reads "45", "45–47", "2:45–3:10" or "45 ff.".
+// Reads "45", "45–47", "45 to 47", "2:45–3:10" or "45 ff.".
 fn range_end(words: [Token], start: Int) -> Int? {
   claim if result is some(end) { start <= end <= words.size }
 
   var end = try number_end(words, page_start(words, start)), dashes = 0
   while dashes < 2 and key_at(words, end + dashes) == "-" { dashes += 1 }
+  if dashes == 0 and is_range_word(words, end) { dashes = 1 }
   if dashes > 0 {
     end = number_end(words, page_start(words, end + dashes)) else end
   }
 
   if key_at(words, end) is "f" | "ff" { end += 1 }
   if key_at(words, end - 1).ends_with("f") and key_at(words, end) == "." { end + 1 } else { end }
+}
+
+// The "to" of "compare Lee 2018, p. 4 to 2019" isn't a range's.
+fn is_range_word(words: [Token], at: Int) -> Bool {
+  key_at(words, at) is "to" | "through"
+    and words.get(at + 1)?.has_digit() == words[at - 1].has_digit()
+    and (not is_year(words, at + 1) or is_as_high_as_year(words[at - 1]))
 }
 
 // Returns where the last number starts in "2:45" or "1:30:40", or `start` if there's no colon.
@@ -214,7 +245,7 @@ pub fn is_volume_letter(words: [Token], at: Int) -> Bool {
   words[at].text is "I" | "V" | "X" and after_colon(words, at + 1) is not none
 }
 
-// Reads "45", "xii", "S12" or "3.2".
+// Reads "45", "xii", "S12", "3.2" or "1,234".
 fn number_end(words: [Token], start: Int) -> Int? {
   claim if result is some(end) { start <= end <= words.size }
 
@@ -222,8 +253,18 @@ fn number_end(words: [Token], start: Int) -> Int? {
   if not first.has_digit() and (not is_roman(first) or may_be_surname(words, start)) { return none }
 
   var end = start + 1
-  while key_at(words, end) == "." and words.get(end + 1)?.has_digit() == true { end += 2 }
+  while words.get(end + 1)?.has_digit() == true
+      and (words[end].key == "." or is_inner_comma(words, end)) {
+    end += 2
+  }
+
   end
+}
+
+fn is_inner_comma(words: [Token], at: Int) -> Bool {
+  words[at].key == ","
+    and not has_space_after(words, at)
+    and [at - 1, at + 1].all(side => words[side].key.to_u64() is some(0..=999))
 }
 
 // A hyphenated range is one word.

@@ -13,6 +13,9 @@ test "a list or a range isn't cut in two by the closing bracket" {
   expect answer(written) == expected
 }
 
+expect answer("(compare Foucault 1977, p. 4 to Marx 1976)") == "(compare [1, p. 4] to [2])"
+expect answer("(Foucault 1977, pp. 4, 1980 for more)") == "([1, pp. 4; 2] for more)"
+
 type Figures = List<u8> where 1 <= it.size <= 4
 
 // Writes the numbers with one of the `joints` before each but the first.

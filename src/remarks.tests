@@ -68,3 +68,8 @@ test "no part of a count is taken for a page" (figures: Figures, joint: u8, thou
   remark = ", {figures[0]},234 patients"
   expect answer("(Marx 1976, p. 4{remark})") == "([1, p. 4]{remark})"
 }
+
+test "pages that stay in the text follow their own work's number" {
+  remark = each(", esp. xii", ", IV", "; esp. p. 4")
+  expect answer("(Marx 1976) (Mauss 1990; Marx 1976{remark})") == "[1] ([2]; [1]{remark})"
+}

@@ -73,3 +73,24 @@ test "pages that stay in the text follow their own work's number" {
   remark = each(", esp. xii", ", IV", "; esp. p. 4")
   expect answer("(Marx 1976) (Mauss 1990; Marx 1976{remark})") == "[1] ([2]; [1]{remark})"
 }
+
+const signals: List<Text> = [", ", ", esp. ", ", see ", " at ", "; esp. p. ", "; see also pp. "]
+const places: List<Text> = ["4", "S12", "xii", "IV", "v", "xi-xiv", "XI–XIV", "2:45", "iv ff."]
+
+test "a page is never nearer to another work's number than to its own" (signal: u8, place: u8) {
+  page = places[Int(place) % places.size]
+  remark = signals[Int(signal) % signals.size] + page
+  for ending in [")", ".)", " for more)", "; Weber 1978)"] {
+    output = answer("(Marx 1976) (Mauss 1990; Marx 1976{remark}{ending}").trim_prefix("[1] ").text()
+
+    // Of the two numbers, Marx's is the last to be printed before his page.
+    before_page = output.cut_text(" {page}").0
+    expect output.contains(" {page}")
+    expect before_page.bytes.last_where(byte => byte.is_digit()) == '1'
+  }
+}
+
+test "neighbors share their brackets before a remark that has no pages" {
+  remark = each(", i.e. both", "; Table 2", "; p < .05", ", for a review", "; Ho 2001, p. 4")
+  expect answer("(Mauss 1990; Marx 1976{remark})").starts_with("([1–2]{remark})")
+}

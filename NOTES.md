@@ -35,7 +35,7 @@
 - A volume's page may be Roman or have its own label: "2:xiv", "vol. 2: p. 45", "vol. 2 p. 45". But the colon of "p. 45: 30 patients died" or "45: I disagree" starts a remark.
 - The label of a volume is "vol". Forms such as "volume 2: 45" and "II–III: 45" aren't read, and stay whole in the text beside the number.
 - After "2020a", "I: 45", "V: 45" and "X: 45" are volumes, and any other single letter is a year's.
-- A number that's followed by pages which stay in the text gets brackets of its own: "([1]; [2], esp. slide 4)". A Roman page with no label isn't noticed there: "([1–2], esp. xii)".
+- A number that's followed by pages which stay in the text gets brackets of its own: "([1]; [2], esp. slide 4)". After a semicolon, only pages with a label count.
 - A queried citation doesn't hold up its neighbors. If it shares its authors with another date, the names stay: "(Adams, 2017, [1])".
 - "(May 2019)" and "Europe (1939–1945)" are citations only if May or Europe is a listed surname. "Ibid." is left alone.
 - Without brackets around its date, a citation is only recognized if it has "et al.". The brackets in a reprint's date don't count, so a bare "Marx [1867] 1976" is left alone, as "Marx 1867/1976" is.

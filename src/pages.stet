@@ -292,12 +292,30 @@ fn is_as_high_as_year(page: Token) -> Bool {
 // Returns whether a remark may have pages in a form that isn't read here, as "esp. slide 4" does.
 pub fn may_have_pages(remark: [Token]) -> Bool {
   var at = 0
-  while remark.get(at) is some(word) and word.key is not ";" | ")" | "]" {
-    if label_of(word.key) is not none or (word.has_digit() and not is_year(remark, at)) {
-      return true
-    }
+  while remark.get(at) is some(word) and word.key is not ")" | "]" {
+    if word.key == ";" { return starts_with_pages(remark[at + 1..]) }
 
+    is_number = if word.has_digit() { not is_year(remark, at) } else { is_roman_page(remark, at) }
+    if is_number or label_of(word.key) is not none { return true }
     at = if read_reprint(remark, at) is some((_, end)) { end } else { at + 1 }
+  }
+
+  false
+}
+
+// The "i" of "i.e." isn't a page, and nor is the "c" of "2020a, b, c".
+fn is_roman_page(remark: [Token], at: Int) -> Bool {
+  word = remark[at]
+  is_abbreviation =
+    word.key.size == 1 and key_at(remark, at + 1) == "." and not is_usual_ending(remark, at + 1)
+  is_roman(word) and word.key != "c" and not is_abbreviation
+}
+
+// After a semicolon, pages need their label, and those that follow a date are another citation's.
+fn starts_with_pages(remark: [Token]) -> Bool {
+  for at, word in remark {
+    if word.key is ";" | ")" | "]" or read_date(remark, at) is not none { break }
+    if is_page_label(remark, at) and labeled_end(remark, at) is not none { return true }
   }
 
   false

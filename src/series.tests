@@ -20,3 +20,56 @@ test "a later work isn't left behind without a number or a query" {
   )
   expect answer(written, listed) == expected
 }
+
+const leads: List<Text> = [
+  ", ", ",", "; ", " and ", ", and ", " or ", "; see ", "; see also ", "; cf. ", ", esp. ",
+  "; but see, e.g., ",
+]
+
+const endings: List<Text> = [")", ".)", " for a review)", " p. 4)", ", p. 4)", ": 4)"]
+
+fn pick(choices: [Text], at: u8) -> Str { choices[Int(at) % choices.size] }
+
+test "each work of a series gets its number, whatever leads to it or follows it" (
+  lead: u8,
+  ending: u8,
+) {
+  between = pick(leads, lead)
+  last = pick(endings, ending)
+  for (first, later) in [("2020", "2021"), ("2019a", "2019c"), ("2019a", "b"), ("2019a", "c")] {
+    for opening in ["(Lee et al. ", "Lee et al. ("] {
+      output = answer("{opening}{first}{between}{later}{last}", listed)
+      expect ["[1–2]", "[2]", "2, p. 4]"].any(number => output.contains(number))
+      expect not output.contains("QUERY")
+    }
+  }
+}
+
+const ties: List<Text> = ["-", "–", "/", "-\n", "–\n", "/\n"]
+
+test "a date that spans several works is left whole, and queried" (tie: u8) {
+  for (first, last) in [("2019a", "c"), ("2020", "21"), ("2019a", "20")] {
+    date = "{first}{pick(ties, tie)}{last}"
+    for outline in ["(Lee et al. #)", "Lee et al. (#)", "by Lee et al. # too"] {
+      written = outline.replace("#", date)
+      expect answer(written, listed).starts_with("{written}\nQUERY missing line 1: Lee et al., ")
+    }
+  }
+}
+
+test "other letters and years aren't works" {
+  remark = each(
+    ", a note on this",
+    ", n = 30",
+    ", b = 0.5",
+    ", p < .05",
+    ", e.g. ants",
+    ", t test",
+    ", c. ten",
+    "; see also 2021 census",
+    ", esp. 1201–1204",
+  )
+  expect answer("(Lee et al. 2019b{remark})", listed) == "([1]{remark})"
+}
+
+expect answer("by Lee et al. 2020—12 of them", listed) == "by Lee et al. [1]—12 of them"

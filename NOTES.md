@@ -2,7 +2,6 @@
 
 ## Open questions
 - May a semicolon between pages become a comma? "(Lee 2018, p. 4; 2)" was printed as `[1, p. 4; 2]`, which cites work 2 and loses page 2. To keep rules 4 and 5, it's now `[1, p. 4, 2]`.
-- Is "Lee et al. 1990–1995" outside brackets a span of years? It's read as 1990, and the rest stays in the sentence: "Lee et al. [1]–1995".
 
 ## Rules that must always hold
 1. Numbers start at one and follow first mention, without gaps.
@@ -21,6 +20,8 @@
 - Before an author who's listed without initials, a given name or an initial stays in the text, and out of a query: "(Source [1])", "(K. [1])". So does a given name that the list doesn't spell out: with J. Wu, "(Japan Wu, 2020)" gives "(Japan [1])", and "(John Wu, 2020)" gives "(John [1])".
 - "Et al.", "and others" and "and colleagues" fit a work that has at least three authors, and more than were named.
 - "2019" fits 2019a and 2019b, but "2019a" doesn't fit a plain 2019.
+- A span such as "1990–1995" or "2019a–c" is one date, so it's queried as missing unless an entry has that span.
+- A date after "see also", "cf.", "or" and the like has the authors of the date before it: "([1]; see also [2])". With no date before it, "(see 2019)" is queried as authorless.
 - A reprint's "1867/1976" goes by 1976, so "(Marx 1867)" is queried as missing. A query quotes any double date with the slash.
 - An entry's "(1949) 1984" is a reprint's date, even if 1984 was meant as the title. A period after the parenthesis keeps them apart.
 - A group has to be cited as it's listed, so "WHO" for the World Health Organization is queried.

@@ -5,7 +5,7 @@ import ./dates { Date, parse_year, read_date, read_reprint }
 import ./names { Authors }
 import ./pages { Pages, read_pages }
 import ./roster { Roster }
-import ./tokens { Token, ends_item, key_at, next_item }
+import ./tokens { Token, before, ends_item, is_tie, key_at, next_item }
 
 // One date of a citation, which should stand for one work. Positions here count tokens.
 pub data Mention { date: Date, pages: Pages?, start: Int, end: Int }
@@ -97,14 +97,15 @@ fn read_citation(tokens: [Token], floor: Int, at: Int, roster: Roster) -> Citati
   Citation { authors, style, start, authors_end, mentions }
 }
 
-// Without brackets, only "et al." and a plain year or a reprint's are surely a citation, as in "by
-// Lee et al. 2019". Whatever follows belongs to the sentence, and stays there.
+// Without brackets, only "et al." and one date are surely a citation, as in "by Lee et al. 2019".
+// Whatever isn't tied to the year belongs to the sentence, and stays there.
 fn read_unbracketed(tokens: [Token], floor: Int, at: Int, roster: Roster) -> Citation? {
   claim if result is some(citation) {
     citation.is_in_order() and citation.start >= floor and citation.end() <= tokens.size
   }
 
-  (date, end) = try (read_reprint(tokens, at) else read_date(tokens[..at + 1], at))
+  reach = if is_tie(tokens, at + 1) or key_at(tokens, at + 1) == "/" { 3 } else { 1 }
+  (date, end) = try (read_reprint(tokens, at) else read_date(tokens.first_items(at + reach), at))
   authors_end = floor + (try et_al_end(tokens[floor..at]))
   Byline { authors, start } = try read_byline(tokens[floor..authors_end], :narrative, roster)
   if not authors.is_shortened { return none }
@@ -118,11 +119,11 @@ fn et_al_end(tokens: [Token]) -> Int? {
   if tokens[..end].last_items(2).any(word => word.key == "al") { end } else { none }
 }
 
-// Returns whether text that ends with `tokens`, with no bracket open, may have stopped between the
-// years of a cited reprint, as "Marx [1867]" and "Lee et al. 1976" may.
-pub fn may_stop_in_reprint(tokens: [Token], roster: Roster) -> Bool {
+// Returns whether text that ends with `tokens`, with no bracket open, may have stopped within a
+// cited reprint's date or a span, as "Marx [1867]" and "Lee et al. 1976" may.
+pub fn may_stop_in_date(tokens: [Token], roster: Roster) -> Bool {
   last = key_at(tokens, tokens.size - 1)
-  year = tokens.size - if last is "]" | "/" { 2 } else { 1 }
+  year = tokens.size - if last is "]" | "/" | "-" { 2 } else { 1 }
   if parse_year(key_at(tokens, year)) is none { return false }
   if last != "]" { return et_al_end(tokens[..year]) is not none }
   key_at(tokens, year - 1) == "[" and may_continue(tokens[..year - 1], roster)
@@ -134,13 +135,21 @@ fn looks_like_citation(tokens: [Token], authors: Authors, start: Int, end: Int) 
   if authors.is_shortened { return true }
 
   lead = key_at(tokens, start - 1)
-  is_complete = ends_item(key_at(tokens, end)) or pages.need_no_comma(tokens, end)
+  is_complete = ends_date(tokens, end)
   if authors.names.is_empty() {
     follows_number = lead == "," and ends_with_number(tokens[..start - 1])
-    is_complete and lead is "(" | "," | "\"" | "”" and not follows_number
+    follows_see = lead == "see"
+      or (lead == "also" and key_at(tokens, start - 2) == "see")
+      or key_at(tokens, before(tokens, start, ".") - 1) == "cf"
+    is_complete and (follows_see or (lead is "(" | "," | "\"" | "”" and not follows_number))
   } else {
     lead == "," or (is_complete and not is_time_of_year(lead))
   }
+}
+
+// Returns whether a date that ends at `end` doesn't run on into prose, as in "2019 census".
+fn ends_date(tokens: [Token], end: Int) -> Bool {
+  ends_item(key_at(tokens, end)) or pages.need_no_comma(tokens, end)
 }
 
 fn ends_with_number(tokens: [Token]) -> Bool {
@@ -167,7 +176,7 @@ fn mention_with_pages(tokens: [Token], take date: Date, start: Int, date_end: In
   Mention { date, pages: found, start, end: found?.end else date_end }
 }
 
-// Reads another work by the same authors, as in "2019, 2020" or "2019a, b".
+// Reads another work by the same authors, as in "2019, 2020", "2019; see also 2020" or "2019a, b".
 fn read_next_mention(tokens: [Token], previous: Mention) -> Mention? {
   claim if result is some(next) { previous.end <= next.start < next.end <= tokens.size }
 
@@ -175,18 +184,53 @@ fn read_next_mention(tokens: [Token], previous: Mention) -> Mention? {
     return mention_with_pages(tokens, Date { ..previous.date, letter: tokens[at].key }, at, at + 1)
   }
 
-  start = try next_item(tokens, previous.end)
+  (start, is_signaled) = try next_in_series(tokens, previous.end)
   (date, end) = try read_date(tokens, start)
+  stands_alone = ends_date(tokens, end) or pages.is_usual_ending(tokens, end)
+  if is_signaled and (date.is_span() or not stands_alone) { return none }
   mention_with_pages(tokens, date, start, end)
+}
+
+// Returns where the next date of a series would start, and whether words such as "see also" lead
+// to it.
+fn next_in_series(tokens: [Token], end: Int) -> (Int, Bool)? {
+  claim if result is some((start, _)) { start > end }
+
+  item = next_item(tokens, end) else end
+  var start = item
+  loop {
+    invariant start >= item
+
+    if key_at(tokens, start) is "see" | "also" | "but" | "or" | "cf" | "esp" | "especially" {
+      start += 1
+    } else if key_at(tokens, start) == "e"
+        and key_at(tokens, start + 1) == "."
+        and key_at(tokens, start + 2) == "g" {
+      start += 3
+    } else if start > item and key_at(tokens, start) is "." | "," {
+      start += 1
+    } else {
+      break
+    }
+  }
+
+  if start > end { (start, start > item) } else { none }
 }
 
 // Returns the position of the "b" in "2019a, b", given where "2019a" ends.
 fn next_letter(tokens: [Token], date: Date, end: Int) -> Int? {
-  at = try next_item(tokens, end)
-  stands_alone = ends_item(key_at(tokens, at + 1)) and not pages.is_volume_letter(tokens, at)
-  if stands_alone and not date.letter.is_empty() and dates.is_letter(tokens[at].text) {
-    at
-  } else {
-    none
+  (at, is_signaled) = try next_in_series(tokens, end)
+  letter = (try tokens.get(at)).text
+  if date.letter.is_empty() or not dates.is_letter(letter) or pages.is_volume_letter(tokens, at) {
+    return none
   }
+
+  if ends_item(key_at(tokens, at + 1)) and not is_signaled { return at }
+
+  // Otherwise it has to be told from "a note", "t test" or "p 4".
+  if not dates.is_later_letter(letter, date) or letter == "p" { return none }
+  is_work = ends_date(tokens, at + 1)
+    or pages.is_usual_ending(tokens, at + 1)
+    or (letter[0] == date.letter[0] + 1 and tokens.get(at + 1)?.is_word == true)
+  if is_work { at } else { none }
 }

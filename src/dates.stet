@@ -3,7 +3,7 @@ import ./tokens { Token, key_at }
 
 pub data Date {
   year: Text,           // such as "2019", "1990–1995", "n.d." or "in press"
-  letter: Text = "",    // the "a" of 2019a
+  letter: Text = "",    // the "a" of 2019a, or an "a–c", which fits no single work
   original: Text = "",  // the "1900" of a reprint's 1900/1953
 }
 
@@ -44,8 +44,14 @@ pub fn read_date(tokens: [Token], at: Int) -> (Date, Int)? {
   if read_reprint(tokens, at) is some(reprint) { return reprint }
   date = parse_year(key_at(tokens, at)) else return read_undated(tokens, at)
   second = key_at(tokens, at + 2)
-  is_span = key_at(tokens, at + 1) is "-" | "/" and second.to_u64() is not none
-  if is_span { (Date { year: "{date.year}–{second}" }, at + 3) } else { (date, at + 1) }
+  if key_at(tokens, at + 1) is "-" | "/" {
+    if second.to_u64() is not none { return (Date { year: "{date}–{second}" }, at + 3) }
+    if is_letter(second) and is_later_letter(tokens[at + 2].text, date) {
+      return (Date { ..date, letter: "{date.letter}–{second}" }, at + 3)
+    }
+  }
+
+  (date, at + 1)
 }
 
 // A reference may also have "(1867) 1976". In a sentence, that's a citation and then a number.
@@ -84,9 +90,17 @@ fn bracketed_reprint(original: Str, year: Str) -> Date? {
 
 pub fn parse_year(key: Str) -> Date? {
   year = try key.slice(0, 4)
-  letter = key[4..]
-  is_year = year.to_u64() is some(1000..=2199) and (letter.is_empty() or is_letter(letter))
-  if is_year { Date { year, letter } } else { none }
+
+  // A key has a space for the hyphen of "2019a-c".
+  letters = key[4..]
+  is_year =
+    year.to_u64() is some(1000..=2199) and (letters.is_empty() or letters.split(' ').all(is_letter))
+  if is_year { Date { year, letter: letters.replace(" ", "–") } } else { none }
+}
+
+// Returns whether `text` could be the letter of a work that's listed after this one in its year.
+pub fn is_later_letter(text: Str, date: Date) -> Bool {
+  is_letter(text) and is_letter(date.letter) and text > date.letter
 }
 
 fn read_undated(tokens: [Token], at: Int) -> (Date, Int)? {

@@ -146,7 +146,7 @@ fn is_complete(words: [Token], start: Int, end: Int) -> Bool {
 }
 
 // Returns whether what's at `at` often ends a citation, as "for a review" and a last period do.
-fn is_usual_ending(words: [Token], at: Int) -> Bool {
+pub fn is_usual_ending(words: [Token], at: Int) -> Bool {
   key = key_at(words, at)
   key is "for" | "on" | "n" | "note" | "passim" | "emphasis"
     or (key == "." and key_at(words, at + 1) is ")" | "]")

@@ -1,7 +1,7 @@
 // Gathers lines into passages, so that a citation that's wrapped over several is read as a whole.
 import ./brackets { Brackets }
 import ./byline { may_continue }
-import ./citations { may_stop_in_reprint }
+import ./citations { may_stop_in_date }
 import ./quotas { OverQuota, max_passage_size }
 import ./roster { Roster }
 import ./tokens { Token }
@@ -33,7 +33,7 @@ pub fn Gatherer.add(edit self, line: Str, roster: Roster) -> Text {
   @recent.remove_range(0, max(@recent.size - max_recent_tokens, 0))
   may_run_on = @brackets.are_open_at(@held.size)
     or may_continue(words, roster)
-    or may_stop_in_reprint(@recent, roster)
+    or may_stop_in_date(@recent, roster)
   if may_run_on { "" } else { @finish() }
 }
 

@@ -104,3 +104,12 @@ test "a word only gives way to a number if the entry spells it out among its aut
   for word in before { expect printed.contains(word) or listed_given.contains(word) }
   if before.join(" ") == listed_given and not has_initial { expect output == "[1]" }
 }
+
+test "a year in a group's name isn't its date" {
+  groups: List<Text> = [
+    "GBD 2019 Diseases and Injuries Collaborators. (2020). Burden.",
+    "The 1000 Genomes Project Consortium (2015). A map.",
+  ]
+  expect answer("(GBD 2019 Diseases and Injuries Collaborators, 2020)", groups) == "[1]"
+  expect answer("(1000 Genomes Project Consortium, 2015)", groups) == "[1]"
+}

@@ -113,3 +113,33 @@ test "a year in a group's name isn't its date" {
   expect answer("(GBD 2019 Diseases and Injuries Collaborators, 2020)", groups) == "[1]"
   expect answer("(1000 Genomes Project Consortium, 2015)", groups) == "[1]"
 }
+
+const group_names: List<Text> = [
+  "GBD # Risk Factors Collaborators",
+  "# Genomes Project Consortium",
+  "Countdown to # Collaboration",
+  "Census # Data and Methods Working Group",
+]
+
+const entry_forms: List<Text> = [
+  "#. (2020). Ants.", "The # (2020) Ants.", "#. 2020. Ants.", "#, 2020. Ants.",
+]
+
+test "a group with a year in its name is cited as any other author is" (
+  name: u8,
+  year: u16,
+  form: u8,
+  is_wrapped: Bool,
+) {
+  group = pick(group_names, name).replace("#", "{1000 + year % 1200}")
+  references = [pick(entry_forms, form).replace("#", group), "Wu J 2019 Bees in Peru (2018)."]
+  written = if is_wrapped { group.replace(" ", "\n") } else { group }
+  for (before, after) in [
+    ("(#, 2020)", "[1]"),
+    ("(Wu 2019; # 2020, p. 4)", "[1; 2, p. 4]"),
+    ("(Wu 2019, # 2020)", "[1–2]"),
+    ("by the # (2020)", "by the # [1]"),
+  ] {
+    expect answer(before.replace("#", written), references) == after.replace("#", written)
+  }
+}

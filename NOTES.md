@@ -24,7 +24,7 @@
 - A date after "see also", "cf.", "or" and the like has the authors of the date before it: "([1]; see also [2])". With no date before it, "(see 2019)" is queried as authorless.
 - A reprint's "1867/1976" goes by 1976, so "(Marx 1867)" is queried as missing. A query quotes any double date with the slash.
 - An entry's "(1949) 1984" is a reprint's date, even if 1984 was meant as the title. A period after the parenthesis keeps them apart.
-- A group has to be cited as it's listed, so "WHO" for the World Health Organization is queried.
+- A group has to be cited as it's listed, so "WHO" for the World Health Organization is queried. Its name may hold a year if it ends with a word such as "Collaborators", "Consortium" or "Group".
 - An entry that starts with dashes has all the authors of the one above, and then any that follow the dashes. An empty `REF` is ignored, and isn't counted.
 - Entries are duplicates if their authors and years agree, and they have the same DOI or the same words after the date. Different DOIs, titles or earlier years of a reprint keep them apart, so chapters that carry their book's DOI aren't merged. A title ends at its first period, comma or bracket, and may lack its subtitle. The first entry's text is printed. An entry that could join two works goes with the earliest entry that it repeats.
 - An uncited work gets no number, and comes back in a query. So does one that's only a candidate for an ambiguous citation.

@@ -76,7 +76,7 @@ fn read_citation(tokens: [Token], floor: Int, at: Int, roster: Roster) -> Citati
   }
 
   (date, date_end) = try read_date(tokens, at)
-  if at == floor { return none }
+  if at == floor or roster.has_year_in_name(tokens, at) { return none }
 
   lead = tokens[at - 1].key
   style: Style = if lead is "(" | "[" { :narrative } else { :parenthetical }
@@ -92,7 +92,10 @@ fn read_citation(tokens: [Token], floor: Int, at: Int, roster: Roster) -> Citati
 
   // Pages are read last, or a long list of numbers would be read again from each one.
   var mentions: List<Mention> = [mention_with_pages(tokens, date, at, date_end)]
-  while read_next_mention(tokens, mentions[mentions.size - 1]) is some(next) { mentions.push(next) }
+  while read_next_mention(tokens, mentions[mentions.size - 1]) is some(next)
+      and not roster.has_year_in_name(tokens, next.start) {
+    mentions.push(next)
+  }
 
   Citation { authors, style, start, authors_end, mentions }
 }

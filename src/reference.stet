@@ -57,6 +57,7 @@ pub fn parse(text: Str, previous: Authors? = none) -> Reference? {
   all = tokens.split(text)
   for at in 1..all.size {
     (date, end) = read_listed_date(all, at) else continue
+    if runs_on_to_group(all[end..]) { continue }
     authors = try read_byline(without_asides(all[..at]), previous)
     rest = text[all[end - 1].end..]
     details = tokens.split(rest.words().filter(word => not is_doi_part(word)).join(" "))
@@ -65,6 +66,26 @@ pub fn parse(text: Str, previous: Authors? = none) -> Reference? {
   }
 
   none
+}
+
+// Returns whether the tokens after a year finish a group's name, and lead to the real date, as they
+// do in "GBD 2019 Risk Factors Collaborators (2020)".
+fn runs_on_to_group(rest: [Token]) -> Bool {
+  if rest.first()?.is_word != true { return false }
+  for at, word in rest.first_items(max_name_tokens) {
+    if word.key is "." | "(" { break }
+    if not is_group_word(word.key) { continue }
+    after = if key_at(rest, at + 1) is "." | "," { at + 2 } else { at + 1 }
+    date = if key_at(rest, after) == "(" { after + 1 } else { after }
+    if dates.read_date(rest, date) is not none { return true }
+  }
+
+  false
+}
+
+fn is_group_word(key: Str) -> Bool {
+  key is "collaborators" | "collaboration" | "consortium" | "group" | "team" | "committee"
+    | "commission" | "investigators" | "network" | "project"
 }
 
 // Drops "Jr.", "editors" and anything in brackets, such as "(Eds.)".

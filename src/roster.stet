@@ -1,7 +1,8 @@
 // The authors in a reference list, which tell a name from the prose around it.
 import ./catalog { Entry }
 import ./names { Name }
-import ./tokens { Token }
+import ./tokens { Token, key_at }
+import ./dates
 
 pub type Roster {
   surnames: Set<Text> = Set(),
@@ -10,6 +11,7 @@ pub type Roster {
   given_names: Map<Text, Set<Text>> = Map(),  // by surname
   words: Set<Text> = Set(),
   most_words: Int = 0,
+  years_in_names: Set<(Text, Text, Text)> = Set(),  // each between its neighbors, or after ""
 }
 
 pub fn Roster.new(entries: [Entry]) -> Roster {
@@ -27,8 +29,23 @@ fn Roster.add(edit self, name: Name) {
   if name.is_lower_case { @lower_case_surnames.add(name.surname) }
   @first_initials.add((name.surname, name.initials.first_chars(1)))
   for word in name.given.words() { @given_names.get_or_insert(name.surname, Set()).add(word) }
-  for word in name.surname.split(' ') { @words.add(word) }
-  @most_words = max(@most_words, name.surname.count(" ") + 1)
+  parts = name.surname.split(' ').list()
+  for at, word in parts {
+    @words.add(word)
+    if at + 1 < parts.size and dates.parse_year(word) is not none {
+      @years_in_names.add((parts.get(at - 1) else "", word, parts[at + 1]))
+    }
+  }
+
+  @most_words = max(@most_words, parts.size)
+}
+
+// Returns whether the year at `at` belongs to a listed name, such as "1000 Genomes Project".
+pub fn Roster.has_year_in_name(self, words: [Token], at: Int) -> Bool {
+  next = key_at(words, at + 1).cut(' ').0
+  [key_at(words, at - 1), ""].any(
+    previous => @years_in_names.has((previous.text(), key_at(words, at).text(), next.text()))
+  )
 }
 
 // Returns whether the token is part of anyone's surname.

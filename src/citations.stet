@@ -204,7 +204,8 @@ fn next_in_series(tokens: [Token], end: Int) -> (Int, Bool)? {
   loop {
     invariant start >= item
 
-    if key_at(tokens, start) is "see" | "also" | "but" | "or" | "cf" | "esp" | "especially" {
+    word = tokens.get(start)?.text else ""  // With a capital, "See" may be a surname.
+    if word is "see" | "also" | "but" | "or" | "cf" | "esp" | "especially" {
       start += 1
     } else if key_at(tokens, start) == "e"
         and key_at(tokens, start + 1) == "."

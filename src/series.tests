@@ -73,3 +73,4 @@ test "other letters and years aren't works" {
 }
 
 expect answer("by Lee et al. 2020—12 of them", listed) == "by Lee et al. [1]—12 of them"
+expect answer("(Lee et al. 2020; See 2021)", listed + ["See, K. (2021). Ticks."]) == "[1–2]"

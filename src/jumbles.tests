@@ -127,3 +127,12 @@ test "a reprint is read as it is with a slash, wherever it stands and the lines 
     }
   }
 }
+
+test "a break between any two scraps before a date changes no query" {
+  (first, second) = (each(scraps), each(scraps))
+  var whole = new_paper(), wrapped = new_paper()
+  text = "{first} {second} (2018)"
+  expect stream(edit wrapped, text, 1) == stream(edit whole, text, text.size)
+  expect wrapped.report().queries.map(query => (query.citation, query.doubt))
+    == whole.report().queries.map(query => (query.citation, query.doubt))
+}

@@ -88,7 +88,7 @@ fn read_name(
   claim if result is some(found) { 0 <= found.start <= found.sure_start <= all.size }
 
   suffix = before(all, all.size, ".") - 1
-  tokens = if suffix > 0 and names.is_generation(all[suffix]) {
+  tokens = if suffix >= 0 and names.is_generation(all[suffix]) {
     all[..before(all, suffix, ",")]
   } else {
     all

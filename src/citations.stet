@@ -235,6 +235,6 @@ fn next_letter(tokens: [Token], date: Date, end: Int) -> Int? {
   if not dates.is_later_letter(letter, date) or letter == "p" { return none }
   is_work = ends_date(tokens, at + 1)
     or pages.is_usual_ending(tokens, at + 1)
-    or (letter[0] == date.letter[0] + 1 and tokens.get(at + 1)?.is_word == true)
+    or key_at(tokens, at + 1) is "in" | "with" | "among" | "who" | "or" | "but" | "respectively"
   if is_work { at } else { none }
 }

@@ -65,6 +65,7 @@ test "other letters and years aren't works" {
     ", p < .05",
     ", e.g. ants",
     ", t test",
+    ", c value",
     ", c. ten",
     "; see also 2021 census",
     ", esp. 1201–1204",

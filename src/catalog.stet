@@ -110,7 +110,7 @@ pub fn Catalog.add(edit self, text: Str) {
   var work = Work { entry: @entries.size }
   if parsed is some(listed) {
     @names_size += listed.authors.names.sum(
-      name => name.surname.size + name.initials.size + name.given.size
+      name => name.surname.size + name.initials.size + name.given.size + 1
     )
     if @names_size > max_names_size { fail OverQuota.names }
 

@@ -4,7 +4,7 @@ pub const max_line_size = 64 << 10
 pub const max_passage_size = 256 << 10
 pub const max_paper_size = 8 << 20
 pub const max_references = 10_000
-pub const max_names_size = 1 << 20   // of all the authors' names in the list
+pub const max_names_size = 1 << 20   // of all the authors' names in the list, and a byte after each
 pub const max_namesakes = 500        // references that share a first author and a year
 pub const max_queries = 10_000       // about citations
 pub const max_quoted_size = 4 << 20  // of the citations in those queries

@@ -123,7 +123,8 @@ fn read_authors(byline: [Token], follow_others: Bool) -> Authors? {
   others = names.others_start(written)
   named = written[..others else written.size]
   if named.is_empty() { return none }
-  people = read_people(split_phrases(named), follow_others) else [try name_of(named, [])]
+  var people = read_people(split_phrases(named), follow_others) else [try name_of(named, [])]
+  people.shrink_to_fit()  // A list may keep a million names.
   Authors { names: people, is_shortened: others is not none }
 }
 

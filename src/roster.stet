@@ -4,11 +4,14 @@ import ./names { Name }
 import ./tokens { Token, key_at }
 import ./dates
 
+// Each one is kept with a copy of its surname.
+const max_given_names = 5
+
 pub type Roster {
   surnames: Set<Text> = Set(),
   lower_case_surnames: Set<Text> = Set(),
   first_initials: Set<(Text, Text)> = Set(),
-  given_names: Map<Text, Set<Text>> = Map(),  // by surname
+  given_names: Set<(Text, Text)> = Set(),  // each after its surname
   words: Set<Text> = Set(),
   most_words: Int = 0,
   years_in_names: Set<(Text, Text, Text)> = Set(),  // each between its neighbors, or after ""
@@ -28,7 +31,10 @@ fn Roster.add(edit self, name: Name) {
   @surnames.add(name.surname)
   if name.is_lower_case { @lower_case_surnames.add(name.surname) }
   @first_initials.add((name.surname, name.initials.first_chars(1)))
-  for word in name.given.words() { @given_names.get_or_insert(name.surname, Set()).add(word) }
+  for word in name.given.words().list().first_items(max_given_names) {
+    @given_names.add((name.surname, word))
+  }
+
   parts = name.surname.split(' ').list()
   for at, word in parts {
     @words.add(word)
@@ -61,7 +67,7 @@ pub fn Roster.has_first_initial(self, name: Name) -> Bool {
 
 // Returns whether the list spells out each of these given names for someone with that surname.
 pub fn Roster.has_given_names(self, surname: Str, given: Str) -> Bool {
-  given.words().all(word => @given_names.get(surname)?.has(word) == true)
+  given.words().all(word => @given_names.has((surname.text(), word.text())))
 }
 
 // Returns the start of the longest listed surname that `tokens` end with.

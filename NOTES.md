@@ -2,6 +2,11 @@
 
 ## Open questions
 - May a semicolon between pages become a comma? "(Lee 2018, p. 4; 2)" was printed as `[1, p. 4; 2]`, which cites work 2 and loses page 2. To keep rules 4 and 5, it's now `[1, p. 4, 2]`.
+- Is "(John [1])" acceptable for "(John Wu, 2020)" when the list has J. Wu? Dropping the word would also drop the "Japan" of "(Japan Wu, 2020)", against rule 6.
+- Should a name with other words before it be queried? These all get the number of the listed name's own work, with no query: "(Kenya Ministry of Health, 2017)" if only "Ministry of Health" is listed, "(Jane Smith 2019)" if only John Smith is, and "Smith, Jones (2019)" or "(Smith und Jones 2019)" if Jones has a work of that year. A query would also fall on "(Source World Bank, 2020)" and "Unlike Smith, Jones (2019)".
+- Should a series outside brackets be converted? In "by Lee et al. 2019a, b" and "by Lee et al. 2019, 2020", only the first date is, and the rest stays with no query.
+- Should "(Lee, submitted)", "(Lee, c. 2018)", "(Lee 2019ab)" and "(Lee; 2018)" be queried? They're left alone, as is a manuscript's own "[3]", which then reads as work 3.
+- Does a remark such as "Appendix B", "passim" or "emphasis added" need its work's number to stand apart, as pages do? It follows the shared brackets: "([1–2], Appendix B)".
 
 ## Rules that must always hold
 1. Numbers start at one and follow first mention, without gaps.
@@ -16,7 +21,7 @@
 
 ## Other rules
 - Names match whatever their case, accents and hyphens, and "&" is "and". A particle such as "van" is part of the surname, and so is a name that a hyphen or an en dash ties to it, even across lines. A slash separates authors, as in "(Smith/Jones 2019)".
-- Initials tell namesakes apart, and have to agree as far as both sides give them.
+- Initials tell namesakes apart, and have to agree as far as both sides give them. A capital that ends the sentence before looks like one, so "vitamin D. Smith (2019)" is read as D. Smith.
 - Before an author who's listed without initials, a given name or an initial stays in the text, and out of a query: "(Source [1])", "(K. [1])". So does a given name that the list doesn't spell out: with J. Wu, "(Japan Wu, 2020)" gives "(Japan [1])", and "(John Wu, 2020)" gives "(John [1])".
 - "Et al.", "and others" and "and colleagues" fit a work that has at least three authors, and more than were named.
 - "2019" fits 2019a and 2019b, but "2019a" doesn't fit a plain 2019.
@@ -29,7 +34,7 @@
 - Entries are duplicates if their authors and years agree, and they have the same DOI or the same words after the date. Different DOIs, titles or earlier years of a reprint keep them apart, so chapters that carry their book's DOI aren't merged. A title ends at its first period, comma or bracket, and may lack its subtitle. The first entry's text is printed. An entry that could join two works goes with the earliest entry that it repeats.
 - An uncited work gets no number, and comes back in a query. So does one that's only a candidate for an ambiguous citation.
 - Works in one pair of parentheses are numbered as they're written, and printed in ascending order. Two consecutive numbers are a range, `[1–2]`. A work with pages is never inside a range, and bare pages gain "p." or "pp.".
-- A list of pages is never split by a remark such as "for data", and "4 to 7" is a range. Bare numbers that run on into a remark all stay in the text: "([1], 12, 15 and 18 months)". After a label, just the count stays: "([1, p. 4], 45 patients)".
+- A list of pages is never split by a remark such as "for data", and "4 to 7" is a range. Bare numbers that run on into a remark all stay in the text: "([1], 12, 15 and 18 months)". After a label, just the count stays: "([1, p. 4], 45 patients)". But a number before "for" or "on" is a page there, even in "p. 4, 10 on average".
 - If a list of pages has plain figures after a semicolon, its semicolons become commas, in a query too. Those of "2:45; 3:10" and "pp. 4; xii" stay.
 - A lower-case "p" or "pp" directly before figures is a label wherever "p." is one. "P45", "S12" and "e45" are bare pages.
 - Numbers joined by colons are read wherever pages are, and need no comma after the year. Without a label, they stay in the text if a word runs on from them, as in "(Lee 2019, 2:1 ratio)", unless it's "and", "for", "on", "n.", "note", "passim" or "emphasis". A bare list gains "at" if any of its items has a colon.

@@ -79,8 +79,10 @@ A reprint's date may be `1867/1976`, `[1867] 1976` or `1976 [1867]`, and in a re
 ## Limits
 
 The server makes two guesses that the text can't settle. A wrong one may come back with no query.
-- **Where the authors start.** In a sentence, the word before a comma counts as an author only if it's a surname in the reference list. So if Brown isn't listed, "Brown, Smith and Jones (2019)" gets the number of Smith and Jones, just as "In Canada, Smith and Jones (2019)" does. If Brown is listed, "Unlike Brown, Smith and Jones (2019)" is read as three authors.
+- **Where the authors start.** In a sentence, the word before a comma counts as an author only if it's a surname in the reference list, and the names end with "and" or "et al.". So if Brown isn't listed, "Brown, Smith and Jones (2019)" gets the number of Smith and Jones, just as "In Canada, Smith and Jones (2019)" does. If Brown is listed, "Unlike Brown, Smith and Jones (2019)" is read as three authors. Authors who are joined in another way, as in "Smith, Jones (2019)" or "Smith with Jones (2019)", are read as the last one alone.
 - **A bare page that looks like a year.** The 2001 in "(Smith 2019, 2001)" is read as another year. It's a page after a label or a colon, as the second page of "pp. 12, 2001", or in a list whose pages are already that high.
+
+Some forms aren't recognized, and come back as written with no query, such as "(Lee, submitted)" and "(Lee; 2018)". So check each `QUERY uncited` against the text.
 
 ## What's proved
 
@@ -92,7 +94,7 @@ The proofs start where the text has been read. For the references, citations and
 - Any other citation uses up no number, and has one query, of the right kind. An ambiguous one lists exactly the works that it fits. Queries are in the order of the text.
 - A queried citation's authors, date and pages stay as written. This supposes that neither the authors nor the date with its pages start with a closing bracket, a comma or a semicolon, or end with an opening bracket, which is only tested.
 - Nothing else in the text changes, apart from the brackets, separators and spaces directly beside a numbered citation. Authors who stand outside the date's brackets stay. Holding lines back loses and reorders no text.
-- An entry is merged exactly if an earlier work has an entry with the same DOI or wording, and none that differs from it in authors, year or DOI.
+- An entry is merged exactly if an earlier work has an entry with the same DOI or wording, and none that differs from it in authors, year, DOI or title. Reprints of different editions never share a number.
 - The final list is in the order of the numbers. Every other entry is reported once, with the right reason: unreadable, merged into its work's first entry, or uncited.
 - Every line of text that's read is converted, and the converted lines and then the report are handed to the connection, in order, in the replies that the protocol gives.
 
@@ -100,12 +102,12 @@ Three of the claims assume that the code which reads citations and pages returns
 
 ## What's only tested
 
-- Reading references, citations and pages from text. That includes finding every citation, keeping a volume with its page and a reprint's two years together, and holding a line back while a citation may run on.
-- How a reprint's earlier year affects a fit.
+- Reading references, citations and pages from text. That includes finding every citation, with all its authors and dates and no word of the prose, keeping a list of pages whole, keeping a volume with its page and a reprint's two years together, and holding a line back while a citation may run on.
+- How a reprint's earlier year affects a fit, and when two titles count as the same.
 - Which neighbors share a pair of brackets, when authors in parentheses give way to the number, the label that bare pages gain, and when their semicolons become commas.
 - The wording of the citation in a query, and counting the lines within a passage.
 - Telling the commands apart, errors, timeouts and shutdown, and that a paper within the quotas is accepted at all.
 
-The tests generate whole papers, and compare every reply with a plain model, at many line widths and from several clients at once. They draw the reference list in four styles with near duplicates, fourteen forms of pages, and groups of up to 21 citations. Jumbled citations are checked for lost pages, and for the same result wherever the lines break.
+The tests generate whole papers, and compare every reply with a plain model, at many line widths and from several clients at once. They draw the reference list in four styles with near duplicates, fourteen forms of pages, and groups of up to 21 citations. Jumbled citations are checked for lost pages, and for the same result wherever the lines break. Other tests draw the spellings of a team's names, series of dates, and the remarks that follow pages.
 
 Quotas, indexes and arithmetic are checked at run time, where a failure ends only that connection.

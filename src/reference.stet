@@ -18,9 +18,12 @@ pub spec fn differ(a: Reference, b: Reference) -> Bool {
   not names.could_be_one_team(a.authors, b.authors)
     or (a.doi is some(doi) and b.doi is some(other) and doi != other)
     or (a.date.original != "" and b.date.original != "" and a.date.original != b.date.original)
-    or (a.wording != b.wording
-      and not shortens(a.title, b.title)
-      and not shortens(b.title, a.title))
+    or have_different_titles(a, b)
+}
+
+spec fn have_different_titles(a: Reference, b: Reference) -> Bool {
+  opaque
+  a.wording != b.wording and not shortens(a.title, b.title) and not shortens(b.title, a.title)
 }
 
 pub spec fn is_repeat(a: Reference, b: Reference) -> Bool {

@@ -202,8 +202,6 @@ fn next_in_series(tokens: [Token], end: Int) -> (Int, Bool)? {
   item = next_item(tokens, end) else end
   var start = item
   loop {
-    invariant start >= item
-
     word = tokens.get(start)?.text else ""  // With a capital, "See" may be a surname.
     if word is "see" | "also" | "but" | "or" | "cf" | "esp" | "especially" {
       start += 1

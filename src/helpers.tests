@@ -16,6 +16,16 @@ pub const classics: List<Text> = [
   "Weber, Max. (1922) 1978. Economy and Society.",
 ]
 
+pub const insects: List<Text> = [
+  "Lee, K. (2018). Moths.",
+  "Smith, John. 2019. Wasps.",
+  "Wu, J. (2020). Bees.",
+  "Ministry of Health. (2017). Survey.",
+  "Park, S., Kim, H., & Cho, M. (2019a). Flies.",
+  "Park, S., Kim, H., & Cho, M. (2019b). Gnats.",
+  "Park, S., Kim, H., & Cho, M. (2020). Midges.",
+]
+
 // Returns the converted lines and then the report, without its list and its uncited entries.
 pub fn answer(written: Str, references: [Text] = classics) -> Text {
   var manuscript = Paper(catalog_of(references.map(entry => entry[..])))

@@ -108,7 +108,7 @@ fn Writer.namesakes_of(self, person: Person) -> List<Person> {
     .filter(other => other.surname == person.surname)
 }
 
-// Returns the leading initials that stay in the text, since their author is listed without any.
+// Returns the leading initials, if their author is listed without any.
 fn Writer.unconfirmed(self, cite: Cite) -> Text {
   leader = @team_of(cite).people[0]
   listed = @namesakes_of(leader).map(person => person.given.initials.first_chars(1))
@@ -148,12 +148,15 @@ fn Writer.team_of(self, cite: Cite) -> Team {
   vary(pick_source(@listings, cite.pick).team, cite.variation)
 }
 
+fn Writer.uses_of(self, cite: Cite) -> List<Use> {
+  listed_year = pick_source(@listings, cite.pick).year
+  ([cite.first] + cite.more).map(use => Use { ..use, year: use.year else listed_year })
+}
+
 fn Writer.resolve_all(edit self, cite: Cite, line: Int) -> (Text, List<Outcome>) {
   team = @team_of(cite)
   names = names_of(team, cite.spells_out).trim_prefix(@unconfirmed(cite)).text()
-  listed_year = pick_source(@listings, cite.pick).year
-  uses = ([cite.first] + cite.more).map(use => Use { ..use, year: use.year else listed_year })
-  (names, uses.map(use => @resolve(team, names, use, line)))
+  (names, @uses_of(cite).map(use => @resolve(team, names, use, line)))
 }
 
 // A separator between two numbers gives way to their shared brackets.
@@ -184,9 +187,33 @@ fn Writer.close(edit self) {
   _ = @write(")")
 }
 
+// Returns whether numbers would replace the surname, and leave its initials behind.
+fn Writer.is_refused(self, cite: Cite) -> Bool {
+  @unconfirmed(cite) != ""
+    and @uses_of(cite).all(use => @model.works_for(@team_of(cite), use.year else :plain).size == 1)
+}
+
+fn Writer.add_refused(edit self, cite: Cite) {
+  names = names_of(@team_of(cite), cite.spells_out)
+  line = @line()
+  @keep(names)
+  for use in @uses_of(cite) {
+    year = use.year else Year.plain
+    (written, printed) = use.page_texts()
+    @model.query("missing", line, "{names}, {year.text}{printed}")
+    @keep(", {year.spelled(use.spelling)}{written}")
+  }
+}
+
 fn Writer.add_group(edit self, cites: [Cite], before: Str = "", after: Str = "") {
   @keep("({before}")
   for at, cite in cites {
+    if @is_refused(cite) {
+      if at > 0 { @keep("; ") }
+      @add_refused(cite)
+      continue
+    }
+
     lead = "{if at > 0 { "; " } else { "" }}{@unconfirmed(cite)}"
     (names, outcomes) = @resolve_all(cite, @line(after: lead))
     are_numbered = outcomes.all(outcome => outcome.work is not none)

@@ -120,13 +120,22 @@ fn Model.original_of(self, listing: Listing) -> Int? {
   none
 }
 
-// Returns the citation's number, or else notes its query.
-pub fn Model.cite(edit self, team: Team, year: Year, line: Int, quoted: Str) -> Int? {
+pub fn Model.works_for(self, team: Team, year: Year) -> List<Int> {
   var found = List<Int>()
   for at, listing in @listings {
     if listing.source is some(source) and fits(team, year, source) { found.push_unique(@works[at]) }
   }
 
+  found
+}
+
+pub fn Model.query(edit self, kind: Str, line: Int, quoted: Str) {
+  @queries.add("QUERY {kind} line {line}: {quoted}\n")
+}
+
+// Returns the citation's number, or else notes its query.
+pub fn Model.cite(edit self, team: Team, year: Year, line: Int, quoted: Str) -> Int? {
+  found = @works_for(team, year)
   if found is [work] {
     @order.push_unique(work)
     return (try @order.find(work)) + 1

@@ -2,8 +2,6 @@
 
 ## Open questions
 - May a semicolon between pages become a comma? "(Lee 2018, p. 4; 2)" was printed as `[1, p. 4; 2]`, which cites work 2 and loses page 2. To keep rules 4 and 5, it's now `[1, p. 4, 2]`.
-- Is "(John [1])" acceptable for "(John Wu, 2020)" when the list has J. Wu? Dropping the word would also drop the "Japan" of "(Japan Wu, 2020)", against rule 6.
-- Should a name with other words before it be queried? These all get the number of the listed name's own work, with no query: "(Kenya Ministry of Health, 2017)" if only "Ministry of Health" is listed, "(Jane Smith 2019)" if only John Smith is, and "Smith, Jones (2019)" or "(Smith und Jones 2019)" if Jones has a work of that year. A query would also fall on "(Source World Bank, 2020)" and "Unlike Smith, Jones (2019)".
 - Should a series outside brackets be converted? In "by Lee et al. 2019a, b" and "by Lee et al. 2019, 2020", only the first date is, and the rest stays with no query.
 - Should "(Lee, submitted)", "(Lee, c. 2018)", "(Lee 2019ab)" and "(Lee; 2018)" be queried? They're left alone, as is a manuscript's own "[3]", which then reads as work 3.
 - Does a remark such as "Appendix B", "passim" or "emphasis added" need its work's number to stand apart, as pages do? It follows the shared brackets: "([1–2], Appendix B)".
@@ -18,11 +16,13 @@
 7. No reference vanishes: each one is numbered, merged with its duplicate or queried.
 8. A citation's volume and page stay together, inside its number's brackets.
 9. A reprint gets the same number or query whichever way its two years are written, in the list or the text, and neither year is left beside its number.
+10. A number never replaces just the end of a name.
 
 ## Other rules
 - Names match whatever their case, accents and hyphens, and "&" is "and". A particle such as "van" is part of the surname, and so is a name that a hyphen or an en dash ties to it, even across lines. A slash separates authors, as in "(Smith/Jones 2019)".
 - Initials tell namesakes apart, and have to agree as far as both sides give them. A capital that ends the sentence before looks like one, so "vitamin D. Smith (2019)" is read as D. Smith.
-- Before an author who's listed without initials, a given name or an initial stays in the text, and out of a query: "(Source [1])", "(K. [1])". So does a given name that the list doesn't spell out: with J. Wu, "(Japan Wu, 2020)" gives "(Japan [1])", and "(John Wu, 2020)" gives "(John [1])".
+- If a number would replace a name and leave a capitalized word or an initial directly before it, the citation stays as written, and is queried as missing with those words: "(Kenya Ministry of Health, 2017)", "(John Wu, 2020)" for J. Wu, "(K. Adams, 2019)" for a plain Adams. A comma, a colon or a semicolon sets a word off, but a period or "'s" doesn't, as in "(Wm. Smith 2019)". "See", "Cf." and the like are never names, but "A" may be an initial.
+- Authors who stay in the text are read without such words: "John Wu [1]". So are those who stay because a date fits no single work: "(John Wu, [1], 2021)" is queried as "Wu, 2021".
 - "Et al.", "and others" and "and colleagues" fit a work that has at least three authors, and more than were named.
 - "2019" fits 2019a and 2019b, but "2019a" doesn't fit a plain 2019.
 - A span such as "1990–1995" or "2019a–c" is one date, so it's queried as missing unless an entry has that span.

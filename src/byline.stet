@@ -109,7 +109,7 @@ fn read_name(
     :narrative => initials_in_sentence(given, surname, roster)
   }
 
-  // A word is left in the text unless the list shows that it belongs to the name. Nothing does in
+  // A word is only surely part of the name if the list shows that it is. Nothing does in
   // "(Japan Wu, 2020)" if the author is J. Wu, or in "(Source World Bank, 2020)", since any
   // initials fit an author who's listed without them.
   name = Name { surname, initials }
@@ -194,6 +194,28 @@ fn given_start(tokens: [Token]) -> Int {
   }
 
   start
+}
+
+// Returns the start of the words that `tokens` end with and that could lead a longer name, as
+// "Kenya", "Kenya's", "J.-P.", "Wm." and "COVID-19" could. That's more than `given_start` takes,
+// since a doubt is enough.
+pub fn stray_words_start(tokens: [Token]) -> Int {
+  claim 0 <= result <= tokens.size
+
+  var start = tokens.size
+  loop {
+    var end = start
+    if is_tie(tokens, end - 1) or key_at(tokens, end - 2) == "." { end = before(tokens, end, "-") }
+    if key_at(tokens, end - 1) is "." | "'s" | "'" { end -= 1 }
+    if is_tie(tokens, end - 2) and key_at(tokens, end - 1).to_u64() is not none { end -= 2 }
+    if end < 1 or not could_be_in_name(tokens[end - 1]) { return start }
+    start = end - 1
+  }
+}
+
+fn could_be_in_name(word: Token) -> Bool {
+  is_signal = openers.has(word.key) or word.text is "Esp" | "Viz" | "Ibid" | "Eg"
+  word.is_capitalized() and (is_initial(word) or not is_signal)
 }
 
 // The "A" of "Smith and A Wu" is an initial, though "A" often just starts a sentence.

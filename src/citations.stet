@@ -1,6 +1,6 @@
 // Finds the citations in a passage.
 import ./brackets { Brackets }
-import ./byline { Byline, Style, may_continue, read_byline }
+import ./byline { Byline, Style, may_continue, read_byline, stray_words_start }
 import ./dates { Date, parse_year, read_date, read_reprint }
 import ./names { Authors }
 import ./pages { Pages, read_pages }
@@ -14,6 +14,8 @@ pub data Mention { date: Date, pages: Pages?, start: Int, end: Int }
 pub data Citation {
   authors: Authors,
   style: Style,
+  are_authors_prose: Bool,  // the sentence needs them, as in "Lee (2019)" or "(Lee's 2019 study)"
+  stray_start: Int,         // of any words before `start` that may belong to the first name
   start: Int,
   authors_end: Int,
   mentions: List<Mention>,
@@ -23,7 +25,9 @@ pub spec fn Citation.end(self) -> Int { @mentions.last()?.end else @authors_end 
 
 // The authors come first, and then each date with its pages.
 pub spec fn Citation.is_in_order(self) -> Bool {
-  0 <= @start <= @authors_end and @mentions.size > 0 and are_apart(@authors_end, @mentions)
+  0 <= @stray_start <= @start <= @authors_end
+    and @mentions.size > 0
+    and are_apart(@authors_end, @mentions)
 }
 
 spec fn are_apart(floor: Int, mentions: [Mention]) -> Bool {
@@ -97,7 +101,11 @@ fn read_citation(tokens: [Token], floor: Int, at: Int, roster: Roster) -> Citati
     mentions.push(next)
   }
 
-  Citation { authors, style, start, authors_end, mentions }
+  are_authors_prose = style is :narrative
+    or key_at(tokens, authors_end - 1) is "'s" | "'"
+    or key_at(tokens, start - 1) == "the"
+  stray_start = floor + stray_words_start(tokens[floor..start])
+  Citation { authors, style, are_authors_prose, stray_start, start, authors_end, mentions }
 }
 
 // Without brackets, only "et al." and one date are surely a citation, as in "by Lee et al. 2019".
@@ -113,7 +121,15 @@ fn read_unbracketed(tokens: [Token], floor: Int, at: Int, roster: Roster) -> Cit
   Byline { authors, start } = try read_byline(tokens[floor..authors_end], :narrative, roster)
   if not authors.is_shortened { return none }
   mention = Mention { date, pages: none, start: at, end }
-  Citation { authors, style: :narrative, start: floor + start, authors_end, mentions: [mention] }
+  Citation {
+    authors,
+    style: :narrative,
+    are_authors_prose: true,
+    stray_start: floor + start,
+    start: floor + start,
+    authors_end,
+    mentions: [mention],
+  }
 }
 
 // Returns where the authors end, if the tokens before a date end with "al." and perhaps a comma.

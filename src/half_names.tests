@@ -42,13 +42,21 @@ type Halves = List<u8> where 1 <= it.size <= 3
 test "a number never replaces just the end of a name" (halves: Halves, is_wrapped: Bool) {
   half = halves.map(pick => first_halves[Int(pick) % first_halves.size]).join(" ")
   space = if is_wrapped { "\n" } else { " " }
+  are_initials = half.words().all(word => word is "J." | "J" | "J.-P." | "J.K.")
   for (name, year) in cited {
+    written = "{half}{space}{name}, {year}, p. 4"
+
+    // Initials that agree with the list's are part of the name, and go with it.
+    if are_initials and (name.ends_with("Smith") or name.ends_with("Wu")) {
+      expect answer("({written})", listed) == "[1, p. 4]"
+      continue
+    }
+
     for (before, after) in [
       ("(#) (Lee 2018)", "(#) [1]"),
       ("(See #; Lee 2018)", "(See #; [1])"),
       ("[as in the # survey]", "[as in the # survey]"),
     ] {
-      written = "{half}{space}{name}, {year}: 4"
       expect answer(before.replace("#", written), listed)
         == "{after.replace("#", written)}\nQUERY missing line 1: {half} {name}, {year}, p. 4"
     }

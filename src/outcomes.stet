@@ -37,12 +37,24 @@ pub spec fn explains(catalog: Catalog, authors: Authors, date: Date, doubt: Doub
   }
 }
 
+// A citation is refused if its numbers would replace what may be just the end of a name.
+pub spec fn is_half_name(catalog: Catalog, citation: Citation) -> Bool {
+  opaque
+  citation.stray_start < citation.start
+    and not citation.are_authors_prose
+    and every mention in citation.mentions {
+      any work: Work { fits_only(catalog, citation.authors, mention.date, work) }
+    }
+}
+
 pub spec fn is_queried(catalog: Catalog, citation: Citation, mention: Mention) -> Bool {
-  every work: Work { not fits_only(catalog, citation.authors, mention.date, work) }
+  is_half_name(catalog, citation)
+    or every work: Work { not fits_only(catalog, citation.authors, mention.date, work) }
 }
 
 // Returns the one work that a mention fits, as a list, which is empty if the mention is queried.
 spec fn work_of(catalog: Catalog, citation: Citation, mention: Mention) -> List<Work> {
+  if is_half_name(catalog, citation) { return [] }
   entry = catalog.entries.first_where(listed => listed.fits(citation.authors, mention.date))
     else return []
   if fits_only(catalog, citation.authors, mention.date, entry.work) { [entry.work] } else { [] }
@@ -85,11 +97,19 @@ pub data Context { catalog: Catalog, passage: Str, words: [Token], lines_before:
 pub spec fn Context.are_queries(self, queried: [(Citation, Mention)], queries: [Query]) -> Bool {
   queries.size == queried.size and every at, query in queries {
     (citation, mention) = queried[at]
-    explains(@catalog, citation.authors, mention.date, query.doubt)
-      and @words.get(citation.start) is some(first)
+    is_refused = is_half_name(@catalog, citation)
+    start = if is_refused { citation.stray_start } else { citation.start }
+    has_right_doubt = if is_refused {
+      query.doubt is :missing
+    } else {
+      explains(@catalog, citation.authors, mention.date, query.doubt)
+    }
+
+    has_right_doubt
+      and @words.get(start) is some(first)
       and query.line == @lines_before + first.line
-      and paper.quote(@passage, @words, citation, mention) returns _
-      and query.citation == paper.quote(@passage, @words, citation, mention)
+      and paper.quote(@passage, @words, start, citation, mention) returns _
+      and query.citation == paper.quote(@passage, @words, start, citation, mention)
   }
 }
 
@@ -119,7 +139,8 @@ spec fn Context.stands_for(
     }
 }
 
-// Authors in parentheses may go with their first date, but only if none of their dates is queried.
+// Authors in parentheses may go with their first date, but only if none of their dates is queried,
+// and no word before them may be part of their name.
 spec fn takes_place_of(
   catalog: Catalog,
   citation: Citation,
@@ -127,6 +148,7 @@ spec fn takes_place_of(
   made: Replacement,
 ) -> Bool {
   may_take_authors = citation.style is :parenthetical
+    and citation.stray_start == citation.start
     and citation.mentions.first()?.start == mention.start
     and every other in citation.mentions { not is_queried(catalog, citation, other) }
   made.end == mention.end

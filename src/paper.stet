@@ -161,6 +161,8 @@ fn Paper.convert_citation(
     result.size + @queries.size == citation.mentions.size + old @queries.size
   }
 
+  is_refused = @would_split_name(citation)
+  quote_start = if is_refused { citation.stray_start } else { citation.start }
   var replacements = List<Replacement>()
   for at, mention in citation.mentions {
     spec done = citation.mentions[..at]
@@ -188,7 +190,13 @@ fn Paper.convert_citation(
       at > 0 and citation.start <= made.start and made.end <= citation.mentions[at - 1].end
     }
 
-    match @resolve(citation.authors, mention.date) {
+    resolution: Resolution = if is_refused {
+      :doubtful(:missing)
+    } else {
+      @resolve(citation.authors, mention.date)
+    }
+
+    match resolution {
       :numbered(number) => replacements.push(Replacement {
         start: mention.start,
         end: mention.end,
@@ -196,18 +204,28 @@ fn Paper.convert_citation(
         is_narrative: citation.style is :narrative,
       })
       :doubtful(doubt) => {
-        line = @lines_done + words[citation.start].line
-        @add_query(Query { line, citation: quote(passage, words, citation, mention), doubt })
+        line = @lines_done + words[quote_start].line
+        quoted = quote(passage, words, quote_start, citation, mention)
+        @add_query(Query { line, citation: quoted, doubt })
       }
     }
   }
 
   // The authors stay while any of their dates does.
-  if replacements.size == citation.mentions.size and not authors_are_prose(words, citation) {
+  if replacements.size == citation.mentions.size and not citation.are_authors_prose {
     replacements[0].start = citation.start
   }
 
   replacements
+}
+
+// Returns whether numbers would replace the authors, and leave what may be the start of their name.
+fn Paper.would_split_name(self, citation: Citation) -> Bool {
+  claim result == outcomes.is_half_name(@catalog, citation)
+
+  citation.stray_start < citation.start
+    and not citation.are_authors_prose
+    and citation.mentions.all(mention => @catalog.find(citation.authors, mention.date).size == 1)
 }
 
 type Resolution = numbered(Size) | doubtful(Doubt)
@@ -242,15 +260,14 @@ fn Paper.resolve(edit self, authors: Authors, date: Date) -> Resolution {
   }
 }
 
-// Returns whether the sentence needs the names, as in "Smith (2019)" or "(Smith's 2019 study)".
-fn authors_are_prose(words: [Token], citation: Citation) -> Bool {
-  citation.style is :narrative
-    or key_at(words, citation.authors_end - 1) is "'s" | "'"
-    or key_at(words, citation.start - 1) == "the"
-}
-
-pub fn quote(passage: Str, words: [Token], citation: Citation, mention: Mention) -> Text {
-  authors = tokens.source(passage, words[citation.start..citation.authors_end])
+pub fn quote(
+  passage: Str,
+  words: [Token],
+  start: Int,
+  citation: Citation,
+  mention: Mention,
+) -> Text {
+  authors = tokens.source(passage, words[start..citation.authors_end])
   parts: List<Text> = [authors, "{mention.date}", mention.pages?.text(passage, words) else ""]
   parts.filter(part => not part.is_empty()).join(", ")
 }

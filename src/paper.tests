@@ -95,13 +95,13 @@ test "queries have quotas" {
 
 test "a word before a group's name isn't taken for a given name and dropped" {
   var paper = Paper(catalog_of(["World Bank (2020). Honey."]))
-  expect paper.convert("(Source World Bank, 2020)") == "(Source [1])"
+  expect paper.convert("(Source World Bank, 2020)") == "(Source World Bank, 2020)"
 }
 
 test "a word that only starts like an author's given name stays in the text" {
   var paper = Paper(catalog_of(["Wu, J. (2020). Bees of Japan.", "Lee, Karen. 2019. Ants."]))
   expect paper.convert("(Japan Wu, 2020) (Korea Lee 2019) (Karen Lee 2019) (J. Wu, 2020)")
-    == "(Japan [1]) (Korea [2]) [2] [1]"
+    == "(Japan Wu, 2020) (Korea Lee 2019) [1] [2]"
 }
 
 test "a page after a semicolon can't be taken for another work's number" {

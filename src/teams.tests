@@ -76,8 +76,11 @@ test "a citation gets its whole team's work or a query, however the names are wr
   for line in "so ({byline}, 2019)".split('\n') { _ = manuscript.add_line(line) }
   _ = manuscript.end_text()
   report = manuscript.report()
-  expect report.references == if is_listed { [entry_for(people, "Whole")] } else { [] }
-  expect report.queries.size == if is_listed { 0 } else { 1 }
+
+  // A leading "A" may be an article, which has to stay, or an initial, which mustn't.
+  is_numbered = is_listed and not byline.starts_with("A ")
+  expect report.references == if is_numbered { [entry_for(people, "Whole")] } else { [] }
+  expect report.queries.size == if is_numbered { 0 } else { 1 }
 }
 
 expect answer("(Jean-\nPaul Sartre 1943)", ["Sartre, Jean-Paul. 1943. Being."]) == "[1]"

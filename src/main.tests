@@ -149,6 +149,7 @@ test "a paper that's over a quota ends with the reason, and has no report" with 
       "TEXT L{"e".repeat(60_000)}\n".repeat(5),
       "over 262144 bytes of text have no break; add a blank line",
     ),
+    ("TEXT {"[3](Ho,2000)".repeat(5001)}\n", "too many citations need a query"),
     ("TEXT (H{"o".repeat(50_000)}{", 2000".repeat(100)})\n", "too many citations need a query"),
   )
   with_server(() => { expect send("a", "{request}END\n") == "ERROR {reason}\n" })

@@ -3,7 +3,7 @@
 ## Open questions
 - May a semicolon between pages become a comma? "(Lee 2018, p. 4; 2)" was printed as `[1, p. 4; 2]`, which cites work 2 and loses page 2. To keep rules 4 and 5, it's now `[1, p. 4, 2]`.
 - Should a series outside brackets be converted? In "by Lee et al. 2019a, b" and "by Lee et al. 2019, 2020", only the first date is, and the rest stays with no query.
-- Should "(Lee, submitted)", "(Lee, c. 2018)", "(Lee 2019ab)" and "(Lee; 2018)" be queried? They're left alone, as is a manuscript's own "[3]", which then reads as work 3.
+- Should "(Lee, submitted)", "(Lee, c. 2018)", "(Lee 2019ab)" and "(Lee; 2018)" be queried? They're left alone.
 - Does a remark such as "Appendix B", "passim" or "emphasis added" need its work's number to stand apart, as pages do? It follows the shared brackets: "([1–2], Appendix B)".
 
 ## Rules that must always hold
@@ -17,6 +17,7 @@
 8. A citation's volume and page stay together, inside its number's brackets.
 9. A reprint gets the same number or query whichever way its two years are written, in the list or the text, and neither year is left beside its number.
 10. A number never replaces just the end of a name.
+11. Each pair of the manuscript's own numbered brackets is queried exactly once, wherever the lines break. The server's own never are.
 
 ## Other rules
 - Names match whatever their case, accents and hyphens, and "&" is "and". A particle such as "van" is part of the surname, and so is a name that a hyphen or an en dash ties to it, even across lines. A slash separates authors, as in "(Smith/Jones 2019)".
@@ -46,4 +47,4 @@
 - "(May 2019)" and "Europe (1939–1945)" are citations only if May or Europe is a listed surname. "Ibid." is left alone.
 - Without brackets around its date, a citation is only recognized if it has "et al.". The brackets in a reprint's date don't count, so a bare "Marx [1867] 1976" is left alone, as "Marx 1867/1976" is.
 - A line break inside the text that a number replaces is dropped, so fewer lines may come back. No citation crosses a blank line.
-- A bracket that's never closed is forgotten at the next blank line, or after 64 KiB.
+- A bracket that's never closed is forgotten at the next blank line, or after 64 KiB. So numbers in brackets that run further than that aren't queried.

@@ -50,6 +50,7 @@ A connection carries one paper, in lines of plain UTF-8 that end with LF or CR L
 | `QUERY missing line l: …` | The citation fits no reference. |
 | `QUERY ambiguous line l entries a,b: …` | It fits several works. |
 | `QUERY authorless line l: …` | A date in parentheses has no author beside it. |
+| `QUERY numbered line l: …` | The manuscript has its own `[3]` or `[1, 4–6]`: whole numbers from 1 to 999, with commas, hyphens, en dashes or spaces between them. It stays as written. |
 | `QUERY uncited entry e: …` | No citation was matched to this work. |
 | `QUERY unreadable entry e: …` | The entry doesn't start with authors and a date. |
 | `MERGED entry e into entry f: …` | The entry duplicates an earlier one. |

@@ -6,6 +6,7 @@ import ./citations { Citation, Mention }
 import ./dates { Date }
 import ./marker { Numbered }
 import ./names { Authors }
+import ./own_numbers
 import ./paper { Doubt, Query }
 import ./rewrite { Replacement, is_kept, untouched_is_kept }
 import ./tokens { Token }
@@ -23,6 +24,7 @@ spec fn fits_work(catalog: Catalog, authors: Authors, date: Date, work: Work) ->
 // An ambiguous citation's query lists just the works that it fits, each once.
 pub spec fn explains(catalog: Catalog, authors: Authors, date: Date, doubt: Doubt) -> Bool {
   match doubt {
+    :numbered => false
     :authorless => authors.names.is_empty()
     :missing => not authors.names.is_empty()
       and every entry in catalog.entries { not entry.fits(authors, date) }
@@ -76,46 +78,73 @@ pub spec fn order_after(order: [Work], mentioned: [Work]) -> List<Work> {
   if earlier.has(work) { earlier } else { earlier + [work] }
 }
 
-pub spec fn queried_of(
-  catalog: Catalog,
-  citation: Citation,
-  mentions: [Mention],
-) -> List<(Citation, Mention)> {
+// What a query is about. A pair of the manuscript's own brackets goes by the token where it opens.
+pub spec type Queried = date(Citation, Mention) | pair(Int)
+
+pub spec fn queried_of(catalog: Catalog, citation: Citation, mentions: [Mention]) -> List<Queried> {
   mentions
     .filter(mention => is_queried(catalog, citation, mention))
-    .map(mention => (citation, mention))
-}
-
-pub spec fn queried_in(catalog: Catalog, found: [Citation]) -> List<(Citation, Mention)> {
-  found.flat_map(citation => queried_of(catalog, citation, citation.mentions))
+    .map(mention => Queried.date(citation, mention))
 }
 
 // A passage, with the list that it cites.
 pub data Context { catalog: Catalog, passage: Str, words: [Token], lines_before: Int }
 
-// Each queried mention has one query, with its citation's line, its quotation and the right doubt.
-pub spec fn Context.are_queries(self, queried: [(Citation, Mention)], queries: [Query]) -> Bool {
-  queries.size == queried.size and every at, query in queries {
-    (citation, mention) = queried[at]
-    is_refused = is_half_name(@catalog, citation)
-    start = if is_refused { citation.stray_start } else { citation.start }
-    has_right_doubt = if is_refused {
-      query.doubt is :missing
-    } else {
-      explains(@catalog, citation.authors, mention.date, query.doubt)
-    }
+pub spec fn Context.pairs_between(self, from: Int, to: Int) -> List<Queried> {
+  decreases to - from
 
-    has_right_doubt
-      and @words.get(start) is some(first)
-      and query.line == @lines_before + first.line
-      and paper.quote(@passage, @words, start, citation, mention) returns _
-      and query.citation == paper.quote(@passage, @words, start, citation, mention)
+  if to <= from { return [] }
+  earlier = @pairs_between(from, to - 1)
+  opens_pair = any end: Int { own_numbers.is_pair(@words, to - 1, end) }
+  if opens_pair { earlier + [Queried.pair(to - 1)] } else { earlier }
+}
+
+// Returns the queried dates of `found` and the pairs before the token `end`, in the text's order.
+pub spec fn Context.queried_before(self, found: [Citation], end: Int) -> List<Queried> {
+  last = found.last() else return @pairs_between(0, end)
+  @queried_before(found[..found.size - 1], last.start)
+    + queried_of(@catalog, last, last.mentions)
+    + @pairs_between(last.start, end)
+}
+
+// Each has one query, with its line, its quotation and the right doubt.
+pub spec fn Context.are_queries(self, queried: [Queried], queries: [Query]) -> Bool {
+  queries.size == queried.size and every at, query in queries {
+    match queried[at] {
+      :date(citation, mention) => @is_date_query(citation, mention, query)
+      :pair(start) => @is_pair_query(start, query)
+    }
+  }
+}
+
+spec fn Context.is_date_query(self, citation: Citation, mention: Mention, query: Query) -> Bool {
+  is_refused = is_half_name(@catalog, citation)
+  start = if is_refused { citation.stray_start } else { citation.start }
+  has_right_doubt = if is_refused {
+    query.doubt is :missing
+  } else {
+    explains(@catalog, citation.authors, mention.date, query.doubt)
+  }
+
+  has_right_doubt
+    and @words.get(start) is some(first)
+    and query.line == @lines_before + first.line
+    and paper.quote(@passage, @words, start, citation, mention) returns _
+    and query.citation == paper.quote(@passage, @words, start, citation, mention)
+}
+
+spec fn Context.is_pair_query(self, start: Int, query: Query) -> Bool {
+  query.doubt is :numbered and any end: Int {
+    own_numbers.is_pair(@words, start, end)
+      and query.line == @lines_before + @words[start].line
+      and tokens.source(@passage, @words[start..end]) returns _
+      and query.citation == tokens.source(@passage, @words[start..end])
   }
 }
 
 pub spec fn Context.adds_queries(
   self,
-  queried: [(Citation, Mention)],
+  queried: [Queried],
   before: [Query],
   after: [Query],
 ) -> Bool {

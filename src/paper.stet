@@ -6,8 +6,9 @@ import ./marker { Numbered }
 import ./names { Authors }
 import ./numbering { Numbering }
 import ./outcomes {
-  Context, explains, fits_only, is_queried, order_after, queried_in, queried_of, works_in, works_of,
+  Context, explains, fits_only, is_queried, order_after, queried_of, works_in, works_of,
 }
+import ./own_numbers
 import ./passages { Gatherer }
 import ./quotas { OverQuota, max_queries, max_quoted_size }
 import ./rewrite { Replacement }
@@ -15,7 +16,7 @@ import ./roster { Roster }
 import ./tokens { Token, key_at }
 
 // Why a citation was left as written.
-pub type Doubt = missing | authorless | ambiguous(List<Work>)
+pub type Doubt = missing | authorless | ambiguous(List<Work>) | numbered
 
 pub data Query { line: Int, citation: Text, doubt: Doubt }
 
@@ -90,7 +91,7 @@ spec fn Paper.has_converted(self, was: Paper, passage: Str, output: [u8]) -> Boo
   found = citations.find(words, @roster)
   context = was.context(passage, words)
   @numbering.order == order_after(was.numbering.order, works_in(@catalog, found))
-    and context.adds_queries(queried_in(@catalog, found), was.queries, @queries)
+    and context.adds_queries(context.queried_before(found, words.size), was.queries, @queries)
     and @lines_done == was.lines_done + passage.count("\n")
     and context.is_converted(@numbering.order, found, output)
 }
@@ -111,19 +112,26 @@ fn Paper.convert(edit self, passage: Str) -> Text {
 
   words = tokens.split(passage)
   found = citations.find(words, @roster)
-  var replacements = List<Replacement>()
+  var replacements = List<Replacement>(), searched = 0
   for at, citation in found {
     // The citations so far have their numbers, their queries and their replacements.
     invariant @numbering.order == order_after(old @numbering.order, works_in(@catalog, found[..at]))
-    invariant context.adds_queries(queried_in(@catalog, found[..at]), old @queries, @queries)
+    invariant context.adds_queries(
+      context.queried_before(found[..at], searched),
+      old @queries,
+      @queries,
+    )
     invariant context.are_replacements(@numbering.order, found[..at], replacements)
     invariant every made in replacements { at > 0 and made.end <= found[at - 1].end() }
 
+    @query_own_numbers(passage, words, searched, citation.start)
+    searched = citation.start
     replacements.append(@convert_citation(passage, words, citation))
     spec added = works_of(@catalog, citation, citation.mentions)
     proof outcomes.order_adds_up(old @numbering.order, works_in(@catalog, found[..at]), added)
   }
 
+  @query_own_numbers(passage, words, searched, words.size)
   @lines_done += passage.count("\n")
   output = rewrite.apply(passage, words, replacements)
   proof rewrite.replaced_is_cited(output, passage, words, replacements)
@@ -132,6 +140,26 @@ fn Paper.convert(edit self, passage: Str) -> Text {
   }
 
   output
+}
+
+// Queries each of the manuscript's own pairs of brackets that opens from `from` up to `to`.
+fn Paper.query_own_numbers(edit self, passage: Str, words: [Token], from: Int, to: Int) {
+  spec context = (old self).context(passage, words)
+  claim if succeeds {
+    context.adds_queries(context.pairs_between(from, to), old @queries, @queries)
+  }
+
+  for start in from..to {
+    invariant context.adds_queries(context.pairs_between(from, start), old @queries, @queries)
+
+    end = own_numbers.pair_end(words, start) else continue
+    line = @lines_done + words[start].line
+    @add_query(Query {
+      line,
+      citation: tokens.source(passage, words[start..end]),
+      doubt: :numbered,
+    })
+  }
 }
 
 // Numbers or queries each of a citation's dates.

@@ -52,6 +52,7 @@ spec fn query_line(query: Query) -> List<u8> {
   (kind, entries) = match query.doubt {
     :missing => ("missing", "".bytes)
     :authorless => ("authorless", "".bytes)
+    :numbered => ("numbered", "".bytes)
     :ambiguous(works) =>
       ("ambiguous", " entries ".bytes + works.map(work => signed_decimal(work.entry + 1)).join(","))
   }
@@ -99,6 +100,7 @@ pub fn report_replies(report: Report) -> Text {
     heading = match query.doubt {
       :missing => "missing line {query.line}"
       :authorless => "authorless line {query.line}"
+      :numbered => "numbered line {query.line}"
       :ambiguous(works) => {
         entries = works.map(work => "{work.entry + 1}").join(",")
         "ambiguous line {query.line} entries {entries}"

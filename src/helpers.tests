@@ -37,3 +37,34 @@ pub fn answer(written: Str, references: [Text] = classics) -> Text {
     .filter(reply => not ["REF", "QUERY uncited", "DONE"].any(usual => reply.starts_with(usual)))
   (text + remarks.join("\n")).trim_end()
 }
+
+pub const invisibles: List<Text> = [
+  "\u{ad}",
+  "\u{200b}",
+  "\u{200c}",
+  "\u{200d}",
+  "\u{200e}",
+  "\u{200f}",
+  "\u{2060}",
+  "\u{feff}",
+]
+
+pub type Dust = List<u8> where 1 <= it.size <= 30
+
+// Puts up to two invisible characters after each character of `text`, and one before them all.
+pub fn dusted(text: Str, dust: Dust) -> Text {
+  var written = copy invisibles[Int(dust[0]) % invisibles.size]
+  for at, char in text.char_list() {
+    pick = Int(dust[at % dust.size])
+    written.push_char(char)
+    written.add(invisibles[pick % invisibles.size].repeat(pick % 3))
+  }
+
+  written
+}
+
+pub fn swept(text: Str) -> Text {
+  var rest = text.text()
+  for invisible in invisibles { rest = rest.replace(invisible, "") }
+  rest
+}

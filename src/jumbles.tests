@@ -1,6 +1,6 @@
 // Jumbles scraps of citations, which no model can predict, and checks the rules that hold anyway.
 import ./citations
-import ./helpers { catalog_of }
+import ./helpers { Dust, answer, catalog_of, dusted, swept }
 import ./paper { Paper }
 import ./roster { Roster }
 import ./tokens
@@ -62,6 +62,13 @@ test "jumbled citations lose no page, and don't depend on line breaks" (
   expect stream(edit wrapped, text, width) == output
   expect wrapped.report().queries.map(query => (query.citation, query.doubt))
     == whole.report().queries.map(query => (query.citation, query.doubt))
+}
+
+test "invisible characters change nothing in a jumble" (picks: Picks, dust: Dust) {
+  for text in [jumbled_citations([picks]), jumbled_citations([picks]).replace(" -", "–")] {
+    expect swept(answer(dusted(text, dust), listed.map(entry => dusted(entry, dust))))
+      == answer(text, listed)
+  }
 }
 
 // The proof that a queried citation is left as written only covers such parts.

@@ -18,6 +18,7 @@
 9. A reprint gets the same number or query whichever way its two years are written, in the list or the text, and neither year is left beside its number.
 10. A number never replaces just the end of a name.
 11. Each pair of the manuscript's own numbered brackets is queried exactly once, wherever the lines break. The server's own never are.
+12. Invisible characters (U+00AD, U+200B to U+200F, U+2060 and U+FEFF) change no number, merge or kind of query.
 
 ## Other rules
 - Names match whatever their case, accents and hyphens, and "&" is "and". A particle such as "van" is part of the surname, and so is a name that a hyphen or an en dash ties to it, even across lines. A slash separates authors, as in "(Smith/Jones 2019)".
@@ -47,4 +48,5 @@
 - "(May 2019)" and "Europe (1939–1945)" are citations only if May or Europe is a listed surname. "Ibid." is left alone.
 - Without brackets around its date, a citation is only recognized if it has "et al.". The brackets in a reprint's date don't count, so a bare "Marx [1867] 1976" is left alone, as "Marx 1867/1976" is.
 - A line break inside the text that a number replaces is dropped, so fewer lines may come back. No citation crosses a blank line.
+- Invisible characters go with what a number replaces, which includes its pages, and the comma and space of "Lee (2018, for a review)". They stay elsewhere in the text and in entries, but a query quotes a citation without them. A line or a `REF` that has nothing else is empty. They count toward the quotas on lines, passages and papers.
 - A bracket that's never closed is forgotten at the next blank line, or after 64 KiB. So numbers in brackets that run further than that aren't queried.

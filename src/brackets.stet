@@ -1,6 +1,6 @@
 // Tracks the parentheses and square brackets that are open at a point in a passage.
 
-// A bracket that's still open after this many bytes was never going to be closed.
+// A bracket that's still open after this many visible bytes was never going to be closed.
 const max_bracketed_size = 64 << 10
 
 pub type Brackets { open_offsets: List<Int> = [] }

@@ -52,7 +52,7 @@ pub fn find(tokens: [Token], roster: Roster) -> List<Citation> {
   while at < tokens.size {
     invariant every citation in found { citation.end() <= previous_end }
 
-    candidate = if enclosing.are_open_at(tokens[at].start) {
+    candidate = if enclosing.are_open_at(tokens[at].visible_start) {
       read_citation(tokens, previous_end, at, roster)
     } else {
       read_unbracketed(tokens, previous_end, at, roster)
@@ -65,7 +65,7 @@ pub fn find(tokens: [Token], roster: Roster) -> List<Citation> {
     } else if read_reprint(tokens, at) is some((_, end)) {
       at = end  // Neither of its years is a citation by itself.
     } else {
-      enclosing.pass(tokens[at].key, tokens[at].start)
+      enclosing.pass(tokens[at].key, tokens[at].visible_start)
       at += 1
     }
   }

@@ -1,6 +1,6 @@
 // Reads the pages, chapter or other part of a work that follow a citation's date.
 import ./dates { parse_year, read_date, read_reprint }
-import ./tokens { Token, ends_item, key_at }
+import ./tokens { Token, ends_item, has_space_after, key_at }
 
 // The tokens from `start` up to `end`. They're bare if they have no label, as in "Smith 2019: 45".
 pub data Pages { start: Int, end: Int, is_bare: Bool }
@@ -237,8 +237,6 @@ fn after_colon(words: [Token], colon: Int) -> Int? {
     and key_at(words, at + 1) is not ")" | "]" | ";" | "-"
   if is_prose { none } else { at }
 }
-
-fn has_space_after(words: [Token], at: Int) -> Bool { words[at].end < words[at + 1].start }
 
 // Returns whether the letter at `at` is a volume, as in "I: 45".
 pub fn is_volume_letter(words: [Token], at: Int) -> Bool {

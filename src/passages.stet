@@ -11,6 +11,7 @@ const max_recent_tokens = 5
 
 pub type Gatherer {
   pub readonly held: Text = "",
+  visible_size: Int = 0,  // of what's held
   brackets: Brackets = Brackets(),
   recent: List<Token> = [],
 }
@@ -24,14 +25,15 @@ pub fn Gatherer.add(edit self, line: Str, roster: Roster) -> Text {
 
   if @held.size + line.size > max_passage_size { fail OverQuota.passage }
   words = tokens.split(line)
-  for word in words { @brackets.pass(word.key, @held.size + word.start) }
+  for word in words { @brackets.pass(word.key, @visible_size + word.visible_start) }
+  @visible_size += tokens.visible(line).size + 1
   @held.add(line)
   @held.add("\n")
   if words.is_empty() { return @finish() }
 
   @recent.extend(words.last_items(max_recent_tokens))
   @recent.remove_range(0, max(@recent.size - max_recent_tokens, 0))
-  may_run_on = @brackets.are_open_at(@held.size)
+  may_run_on = @brackets.are_open_at(@visible_size)
     or may_continue(words, roster)
     or may_stop_in_date(@recent, roster)
   if may_run_on { "" } else { @finish() }

@@ -1,5 +1,6 @@
 // The lines that a client and the server exchange.
 import ./paper { OmittedEntry, Query, Report }
+import ./tokens
 
 pub type Command = reference(Text) | text(Text) | end
 
@@ -23,7 +24,8 @@ pub fn parse_command(line: [u8]) -> Command {
 
   text = line.utf8() else fail BadCommand.not_utf8
   match text.cut(' ') {
-    ("REF", rest) => :reference((rest else "").trim())
+    ("REF", some(entry)) if tokens.visible(entry).trim() != "" => :reference(entry.trim())
+    ("REF", _) => :reference("")
     ("TEXT", rest) => :text(rest else "")
     ("END", none) => :end
     else => fail BadCommand.unknown

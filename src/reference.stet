@@ -62,7 +62,7 @@ pub fn parse(text: Str, previous: Authors? = none) -> Reference? {
     (date, end) = read_listed_date(all, at) else continue
     if runs_on_to_group(all[end..]) { continue }
     authors = try read_byline(without_asides(all[..at]), previous)
-    rest = text[all[end - 1].end..]
+    rest = tokens.visible(text[all[end - 1].end..])
     details = tokens.split(rest.words().filter(word => not is_doi_part(word)).join(" "))
     wording = keys_of(details.filter(is_wording))
     return Reference { authors, date, wording, title: title_of(details), doi: find_doi(rest) }

@@ -3,12 +3,13 @@ import text_search
 import unicode
 
 pub data Token {
-  text: Text,
-  key: Text,  // what's compared: no case or accents, and one spelling for dashes, "and" and "'"
+  text: Text,  // without any invisible characters
+  key: Text,   // what's compared: no case or accents, and one spelling for dashes, "and" and "'"
   is_word: Bool,
   start: Int,  // byte offsets in the text
   end: Int,
-  line: Int,  // counted from 1
+  visible_start: Int,  // what `start` would be if the text had no invisible characters
+  line: Int,           // counted from 1
 }
 
 pub spec fn are_in_text_order(tokens: [Token]) -> Bool {
@@ -18,49 +19,86 @@ pub spec fn are_in_text_order(tokens: [Token]) -> Bool {
 }
 
 // A word may have hyphens and apostrophes between its letters, but "'s" is a token of its own. So
-// is every other character that isn't a space.
+// is every other character that isn't a space. Invisible characters are passed over, so a token may
+// span them, but never starts or ends with one.
 pub fn split(text: Str) -> List<Token> {
   claim are_in_text_order(result)
   claim every token in result { token.end <= text.size }
 
-  var tokens = List<Token>(), start = 0, line = 1
+  var tokens = List<Token>(), start = 0, visible_start = 0, line = 1
   while text.bytes.decode_char(start) is some((char, size)) {
     invariant every token in tokens { token.end <= start and token.end <= text.size }
+
+    if is_invisible(char) {
+      start += size
+      continue
+    }
 
     is_word = is_word_char(char)
     end = if is_word {
       word_end(text, start)
-    } else if is_possessive(text, start) {
-      start + size + 1
     } else {
-      start + size
+      possessive_end(text, start) else (start + size)
     }
 
+    written = visible(text[start..end])
+    visible_end = visible_start + written.size
     if not char.is_space() {
-      written = text[start..end]
-      tokens.push(Token { text: written, key: key_of(written), is_word, start, end, line })
+      key = key_of(written)
+      tokens.push(Token { text: written, key, is_word, start, end, visible_start, line })
     }
 
     if char == '\n' { line += 1 }
     start = end
+    visible_start = visible_end
   }
 
   tokens
+}
+
+fn is_invisible(char: Char) -> Bool {
+  char is '\u{ad}' | '\u{200b}'..='\u{200f}' | '\u{2060}' | '\u{feff}'
+}
+
+// Returns `text` without its invisible characters.
+pub fn visible(text: Str) -> Text {
+  claim utf8_chars(result)
+    == utf8_chars(text).filter(code => code is not 0xad | 0x200b..=0x200f | 0x2060 | 0xfeff)
+
+  var shown = ""
+  for char in text.chars {
+    if not is_invisible(char) { shown.push_char(char) }
+  }
+
+  shown
+}
+
+// Returns the first visible character from `at` on, and where it ends.
+fn next_visible(text: [u8], at: Int) -> (Char, Int)? {
+  claim if result is some((_, end)) { end > at }
+
+  var end = at
+  while text.decode_char(end) is some((char, size)) {
+    end += size
+    if not is_invisible(char) { return (char, end) }
+  }
+
+  none
 }
 
 fn word_end(text: [u8], start: Int) -> Int {
   claim result >= start
 
   var end = start, follows_letter = false
-  while text.decode_char(end) is some((char, size)) {
+  while next_visible(text, end) is some((char, char_end)) {
     joins_letters = follows_letter
       and char is '-' | '‐' | '‑' | '\'' | '’'
-      and text.decode_char(end + size) is some((next, _))
+      and next_visible(text, char_end) is some((next, _))
       and unicode.is_letter(next)
-      and not is_possessive(text, end)
+      and possessive_end(text, end) is none
     if not is_word_char(char) and not joins_letters { break }
     follows_letter = not char.is_digit()
-    end += size
+    end = char_end
   }
 
   end
@@ -72,10 +110,10 @@ fn is_word_char(char: Char) -> Bool {
     or unicode.category(char) is :nonspacing_mark | :spacing_mark
 }
 
-fn is_possessive(text: [u8], at: Int) -> Bool {
-  text.decode_char(at) is some(('\'' | '’', size))
-    and text.get(at + size) == 's'
-    and not (text.decode_char(at + size + 1) is some((next, _)) and is_word_char(next))
+fn possessive_end(text: [u8], at: Int) -> Int? {
+  ('\'' | '’', mark_end) = (try next_visible(text, at)) else return none
+  ('s', end) = (try next_visible(text, mark_end)) else return none
+  if next_visible(text, end) is some((next, _)) and is_word_char(next) { none } else { end }
 }
 
 fn key_of(written: Str) -> Text {
@@ -113,7 +151,11 @@ pub fn is_tie(tokens: [Token], at: Int) -> Bool {
   0 < at < tokens.size
     and tokens[at].text is "-" | "‐" | "‑" | "‒" | "–"
     and tokens[at - 1].is_word
-    and tokens[at - 1].end == tokens[at].start
+    and not has_space_after(tokens, at - 1)
+}
+
+pub fn has_space_after(tokens: [Token], at: Int) -> Bool {
+  tokens[at].visible_start + tokens[at].text.size < tokens[at + 1].visible_start
 }
 
 pub fn ends_item(key: Str) -> Bool { key is "," | ";" | ":" | ")" | "]" | "and" }
@@ -126,14 +168,14 @@ pub fn next_item(tokens: [Token], at: Int) -> Int? {
   if next > at { next } else { none }
 }
 
-// Returns the part of `text` that `tokens` came from, on one line.
+// Returns the visible part of `text` that `tokens` came from, on one line.
 pub fn source(text: Str, tokens: [Token]) -> Text {
   claim if tokens.last() is some(last) {
-    result == text.bytes[tokens[0].start..last.end].word_list().join(" ")
+    result == visible(text[tokens[0].start..last.end]).bytes.word_list().join(" ")
   }
 
   last = tokens.last() else return ""
-  text[tokens[0].start..last.end].words().list().join(" ")
+  visible(text[tokens[0].start..last.end]).words().list().join(" ")
 }
 
 pub fn Token.has_digit(self) -> Bool { @text.bytes.any(byte => byte.is_digit()) }

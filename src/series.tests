@@ -1,5 +1,5 @@
 // Several works by the same authors, of which only the first has their names.
-import ./helpers { answer }
+import ./helpers { answer, insects }
 
 const listed: List<Text> = [
   "Lee, K., Wu, L., & Ho, P. (2019a). Ants.",
@@ -75,3 +75,12 @@ test "other letters and years aren't works" {
 
 expect answer("by Lee et al. 2020—12 of them", listed) == "by Lee et al. [1]—12 of them"
 expect answer("(Lee et al. 2020; See 2021)", listed + ["See, K. (2021). Ticks."]) == "[1–2]"
+
+expect answer(
+  "Shown by Park et al. 2019a, b. Doubted by Park et al. 2020, 2021. "
+    + "In Park et al. 2020, 2000 patients died (Park et al. 2019ab).",
+  insects,
+)
+  == "Shown by Park et al. [1–2]. Doubted by Park et al. [3], 2021. "
+    + "In Park et al. [3], 2000 patients died (Park et al. 2019ab).\n"
+    + "QUERY missing line 1: Park et al., 2021\nQUERY missing line 1: Park et al., 2019ab"

@@ -84,3 +84,98 @@ expect answer(
   == "Shown by Park et al. [1–2]. Doubted by Park et al. [3], 2021. "
     + "In Park et al. [3], 2000 patients died (Park et al. 2019ab).\n"
     + "QUERY missing line 1: Park et al., 2021\nQUERY missing line 1: Park et al., 2019ab"
+
+// Each date as it follows 2019a or a later letter, and as a query quotes it if it isn't listed.
+const later_dates: List<(Text, Text?)> = [
+  ("b", none),
+  ("c", none),
+  ("d", "2019d"),
+  ("2020", none),
+  ("2022", "2022"),
+  ("[1867] 2021", none),
+  ("1867 / 2023", "1867/2023"),
+  ("2020– 21", "2020–21"),
+  ("2019ab", "2019ab"),
+  ("in press", "in press"),
+]
+
+type Width = Int where 1 <= it <= 30
+
+test "outside brackets, a series is read whole just if a period follows, wherever lines break" (
+  are_cited: [Bool; 10],
+  is_spaced: Bool,
+  width: Width,
+) {
+  comma = if is_spaced { " , " } else { ", " }
+  var later = "", printed = "", quotes = List<Text>(), first = 1, last = 1
+  for at, (date, quote) in later_dates {
+    if not are_cited[at] { continue }
+    later.add("{comma}{date}")
+    if quote is some(missing) {
+      printed.add("{range(first, last, comma)}{date}{comma}")
+      quotes.push(" Lee et al., {missing}")
+      first = last + 1
+    } else {
+      last += 1
+    }
+  }
+
+  whole = "{printed}{range(first, last, comma)}".trim_suffix(comma).text()
+  for (ending, is_period) in [
+    (".", true),
+    (". We saw 45, on p. 4.", true),
+    (" too.", false),
+    ("; so", false),
+    (" .", false),
+  ] {
+    lines =
+      "Lee et al. 2019a{later}{ending}".words().list().chunks(width).map(line => line.join(" "))
+    expected = if is_period {
+      ["Lee et al. {whole}{ending}"] + quotes
+    } else {
+      ["Lee et al. [1]{later}{ending}"]
+    }
+
+    expect answer(lines.join("\n"), listed).replace("\n", " ")
+      == expected.join(" QUERY missing line 1:")
+  }
+}
+
+fn range(first: Int, last: Int, comma: Str) -> Text {
+  if first > last {
+    ""
+  } else if first == last {
+    "[{first}]{comma}"
+  } else {
+    "[{first}–{last}]{comma}"
+  }
+}
+
+test "the period of an abbreviation or a decimal doesn't end a series" {
+  rest = each(
+    "e.g. in ants",
+    "i.e. ants",
+    "p. 4",
+    "p. xii",
+    "b, p. 4",
+    "n. 3",
+    "v. 2",
+    "c. 1900",
+    "c.\n1900",
+    "c.1900",
+    "B. Wu says",
+    "2020.5 mg",
+  )
+  expect answer("by Lee et al. 2019a, {rest}", listed) == "by Lee et al. [1], {rest}"
+}
+
+test "letters that are run together are one date" {
+  date = each("2019ab", "2019bc", "2019ac", "2019abc", "1867/2019ab")
+  written = each("(Lee et al. #)", "Lee et al. (#)", "by Lee et al. # too").replace("#", date)
+  expect answer(written, listed) == "{written}\nQUERY missing line 1: Lee et al., {date}"
+}
+
+test "a unit or an era isn't a year's letters" {
+  number = each("1500mg", "1200bp", "1500km", "1001st", "1200ff", "1200BC", "1066AD")
+  expect answer("({number}) (Lee et al. 2020, {number})", listed) == "({number}) [1, p. {number}]"
+}

@@ -2,8 +2,6 @@
 
 ## Open questions
 - May a semicolon between pages become a comma? "(Lee 2018, p. 4; 2)" was printed as `[1, p. 4; 2]`, which cites work 2 and loses page 2. To keep rules 4 and 5, it's now `[1, p. 4, 2]`.
-- Should a series outside brackets be converted? In "by Lee et al. 2019a, b" and "by Lee et al. 2019, 2020", only the first date is, and the rest stays with no query.
-- Should "(Lee, submitted)", "(Lee, c. 2018)", "(Lee 2019ab)" and "(Lee; 2018)" be queried? They're left alone.
 - Does a remark such as "Appendix B", "passim" or "emphasis added" need its work's number to stand apart, as pages do? It follows the shared brackets: "([1–2], Appendix B)".
 
 ## Rules that must always hold
@@ -27,7 +25,7 @@
 - Authors who stay in the text are read without such words: "John Wu [1]". So are those who stay because a date fits no single work: "(John Wu, [1], 2021)" is queried as "Wu, 2021".
 - "Et al.", "and others" and "and colleagues" fit a work that has at least three authors, and more than were named.
 - "2019" fits 2019a and 2019b, but "2019a" doesn't fit a plain 2019.
-- A span such as "1990–1995" or "2019a–c" is one date, so it's queried as missing unless an entry has that span.
+- A span such as "1990–1995" or "2019a–c" is one date, so it's queried as missing unless an entry has that span. So is "2019ab", if its letters are in lower case, in order and from a to j, which leaves out "1500km" and "1200BC".
 - A date after "see also", "cf.", "or" and the like has the authors of the date before it: "([1]; see also [2])". With no date before it, "(see 2019)" is queried as authorless.
 - A reprint's "1867/1976" goes by 1976, so "(Marx 1867)" is queried as missing. A query quotes any double date with the slash.
 - An entry's "(1949) 1984" is a reprint's date, even if 1984 was meant as the title. A period after the parenthesis keeps them apart.
@@ -47,6 +45,7 @@
 - A queried citation doesn't hold up its neighbors. If it shares its authors with another date, the names stay: "(Adams, 2017, [1])".
 - "(May 2019)" and "Europe (1939–1945)" are citations only if May or Europe is a listed surname. "Ibid." is left alone.
 - Without brackets around its date, a citation is only recognized if it has "et al.". The brackets in a reprint's date don't count, so a bare "Marx [1867] 1976" is left alone, as "Marx 1867/1976" is.
+- There, a series of dates joined by commas is read whole if a period directly follows it, and otherwise only its first date is. The period of "e.g.", "p.", "n.", "v.", "n.d.", "c. 1900" or "2000.5" doesn't count.
 - A line break inside the text that a number replaces is dropped, so fewer lines may come back. No citation crosses a blank line.
 - Invisible characters go with what a number replaces, which includes its pages, and the comma and space of "Lee (2018, for a review)". They stay elsewhere in the text and in entries, but a query quotes a citation without them. A line or a `REF` that has nothing else is empty. They count toward the quotas on lines, passages and papers.
 - A bracket that's never closed is forgotten at the next blank line, or after 64 KiB. So numbers in brackets that run further than that aren't queried.

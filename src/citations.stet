@@ -5,7 +5,7 @@ import ./dates { Date, parse_year, read_date, read_reprint }
 import ./names { Authors }
 import ./pages { Pages, read_pages }
 import ./roster { Roster }
-import ./tokens { Token, before, ends_item, is_tie, key_at, next_item }
+import ./tokens { Token, before, ends_item, has_space_after, is_tie, key_at, next_item }
 
 // One date of a citation, which should stand for one work. Positions here count tokens.
 pub data Mention { date: Date, pages: Pages?, start: Int, end: Int }
@@ -14,6 +14,7 @@ pub data Mention { date: Date, pages: Pages?, start: Int, end: Int }
 pub data Citation {
   authors: Authors,
   style: Style,
+  is_bracketed: Bool,
   are_authors_prose: Bool,  // the sentence needs them, as in "Lee (2019)" or "(Lee's 2019 study)"
   stray_start: Int,         // of any words before `start` that may belong to the first name
   start: Int,
@@ -105,31 +106,75 @@ fn read_citation(tokens: [Token], floor: Int, at: Int, roster: Roster) -> Citati
     or key_at(tokens, authors_end - 1) is "'s" | "'"
     or key_at(tokens, start - 1) == "the"
   stray_start = floor + stray_words_start(tokens[floor..start])
-  Citation { authors, style, are_authors_prose, stray_start, start, authors_end, mentions }
+  Citation {
+    authors,
+    style,
+    is_bracketed: true,
+    are_authors_prose,
+    stray_start,
+    start,
+    authors_end,
+    mentions,
+  }
 }
 
 // Without brackets, only "et al." and one date are surely a citation, as in "by Lee et al. 2019".
-// Whatever isn't tied to the year belongs to the sentence, and stays there.
+// More dates count if a period ends them, but not in "In Lee et al. 2019, 2000 patients died".
 fn read_unbracketed(tokens: [Token], floor: Int, at: Int, roster: Roster) -> Citation? {
   claim if result is some(citation) {
     citation.is_in_order() and citation.start >= floor and citation.end() <= tokens.size
   }
 
-  reach = if is_tie(tokens, at + 1) or key_at(tokens, at + 1) == "/" { 3 } else { 1 }
-  (date, end) = try (read_reprint(tokens, at) else read_date(tokens.first_items(at + reach), at))
+  (date, end) = try read_date_in_sentence(tokens, at)
   authors_end = floor + (try et_al_end(tokens[floor..at]))
   Byline { authors, start } = try read_byline(tokens[floor..authors_end], :narrative, roster)
   if not authors.is_shortened { return none }
-  mention = Mention { date, pages: none, start: at, end }
+
+  var mentions: List<Mention> = [Mention { date, pages: none, start: at, end }]
+  while read_after_comma(tokens, mentions[mentions.size - 1]) is some(next) { mentions.push(next) }
+  if not is_closing_period(tokens, mentions[mentions.size - 1].end) { mentions.truncate(1) }
   Citation {
     authors,
     style: :narrative,
+    is_bracketed: false,
     are_authors_prose: true,
     stray_start: floor + start,
     start: floor + start,
     authors_end,
-    mentions: [mention],
+    mentions,
   }
+}
+
+// Whatever isn't tied to the year belongs to the sentence, and stays there.
+fn read_date_in_sentence(tokens: [Token], at: Int) -> (Date, Int)? {
+  reach = if is_tie(tokens, at + 1) or key_at(tokens, at + 1) == "/" { 3 } else { 1 }
+  read_reprint(tokens, at) else read_date(tokens.first_items(at + reach), at)
+}
+
+// Reads the next date of a series outside brackets. "n.", "p." and "v." are abbreviations.
+fn read_after_comma(tokens: [Token], previous: Mention) -> Mention? {
+  claim if result is some(next) { previous.end <= next.start < next.end <= tokens.size }
+
+  if key_at(tokens, previous.end) != "," { return none }
+  start = previous.end + 1
+  word = (try tokens.get(start)).text
+  is_letter = word.bytes is ['a'..='z'] and word is not "n" | "p" | "v"
+  (date, end) = if is_letter and not previous.date.letter.is_empty() {
+    (Date { ..previous.date, letter: word }, start + 1)
+  } else {
+    try (read_date_in_sentence(tokens, start) else dates.read_undated(tokens, start))
+  }
+
+  Mention { date, pages: none, start, end }
+}
+
+// Returns whether a period directly follows a date, and isn't that of "c. 1900", "e.g." or
+// "2000.5".
+fn is_closing_period(tokens: [Token], at: Int) -> Bool {
+  if key_at(tokens, at) != "." or has_space_after(tokens, at - 1) { return false }
+  next = tokens.get(at + 1) else return true
+  is_alike = if tokens[at - 1].has_digit() { next.has_digit() } else { dates.is_letter(next.key) }
+  not dates.is_circa(tokens, at - 1) and (has_space_after(tokens, at) or not is_alike)
 }
 
 // Returns where the authors end, if the tokens before a date end with "al." and perhaps a comma.
@@ -138,14 +183,28 @@ fn et_al_end(tokens: [Token]) -> Int? {
   if tokens[..end].last_items(2).any(word => word.key == "al") { end } else { none }
 }
 
-// Returns whether text that ends with `tokens`, with no bracket open, may have stopped within a
-// cited reprint's date or a span, as "Marx [1867]" and "Lee et al. 1976" may.
-pub fn may_stop_in_date(tokens: [Token], roster: Roster) -> Bool {
-  last = key_at(tokens, tokens.size - 1)
-  year = tokens.size - if last is "]" | "/" | "-" { 2 } else { 1 }
-  if parse_year(key_at(tokens, year)) is none { return false }
-  if last != "]" { return et_al_end(tokens[..year]) is not none }
-  key_at(tokens, year - 1) == "[" and may_continue(tokens[..year - 1], roster)
+// Returns whether the token `key` may follow `previous` in the dates after an "et al.". It has to
+// allow for everything that `read_unbracketed` reads.
+pub fn may_continue_dates(previous: Str, key: Str) -> Bool {
+  previous == "al" or match key {
+    "," | "-" | "/" | "[" | "forthcoming" => true
+    "]" => dates.starts_with_year(previous)
+    "." => previous is "n" | "d" | "c"
+    "in" => previous == ","
+    "press" => previous == "in"
+    else => dates.starts_with_year(key)
+      or (dates.is_letter(key) and previous is "," | "-" | "/" | ".")
+      or (key.to_u64() is not none and previous is "-" | "/")
+  }
+}
+
+// Returns whether text that ends with `tokens` may have stopped within "Marx [1867] 1976".
+pub fn may_stop_in_reprint(tokens: [Token], roster: Roster) -> Bool {
+  year = tokens.size - 2
+  key_at(tokens, year - 1) == "["
+    and parse_year(key_at(tokens, year)) is not none
+    and key_at(tokens, year + 1) == "]"
+    and may_continue(tokens[..year - 1], roster)
 }
 
 // Tells a citation of someone who isn't listed from a plain date or count, such as "(May 2019)" or

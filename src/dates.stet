@@ -3,7 +3,7 @@ import ./tokens { Token, key_at }
 
 pub data Date {
   year: Text,           // such as "2019", "1990–1995", "n.d." or "in press"
-  letter: Text = "",    // the "a" of 2019a, or an "a–c", which fits no single work
+  letter: Text = "",    // the "a" of 2019a, or an "a–c" or "ab", which fits no single work
   original: Text = "",  // the "1900" of a reprint's 1900/1953
 }
 
@@ -42,7 +42,7 @@ pub fn read_date(tokens: [Token], at: Int) -> (Date, Int)? {
   claim if result is some((_, end)) { at < end <= tokens.size }
 
   if read_reprint(tokens, at) is some(reprint) { return reprint }
-  date = parse_year(key_at(tokens, at)) else return read_undated(tokens, at)
+  date = year_at(tokens, at) else return read_undated(tokens, at)
   second = key_at(tokens, at + 2)
   if key_at(tokens, at + 1) is "-" | "/" {
     if second.to_u64() is not none { return (Date { year: "{date}–{second}" }, at + 3) }
@@ -57,7 +57,7 @@ pub fn read_date(tokens: [Token], at: Int) -> (Date, Int)? {
 // A reference may also have "(1867) 1976". In a sentence, that's a citation and then a number.
 pub fn read_listed_date(tokens: [Token], at: Int) -> (Date, Int)? {
   if key_at(tokens, at) == "(" and key_at(tokens, at + 2) == ")" {
-    (try bracketed_reprint(key_at(tokens, at + 1), key_at(tokens, at + 3)), at + 4)
+    (try bracketed_reprint(key_at(tokens, at + 1), try year_at(tokens, at + 3)), at + 4)
   } else {
     read_date(tokens, at)
   }
@@ -71,31 +71,49 @@ pub fn read_reprint(tokens: [Token], at: Int) -> (Date, Int)? {
     key_at(tokens, at + 2),
     key_at(tokens, at + 3),
   ) {
-    (original, "/", year, _) => (try reprint_of(original, year), at + 3)
-    ("[", original, "]", year) | (year, "[", original, "]") =>
-      (try bracketed_reprint(original, year), at + 4)
+    (original, "/", _, _) => (try reprint_of(original, try year_at(tokens, at + 2)), at + 3)
+    ("[", original, "]", _) =>
+      (try bracketed_reprint(original, try year_at(tokens, at + 3)), at + 4)
+    (_, "[", original, "]") => (try bracketed_reprint(original, try year_at(tokens, at)), at + 4)
     else => none
   }
 }
 
-fn reprint_of(original: Str, year: Str) -> Date? {
-  Date { ..(try parse_year(year)), original: (try parse_year(original)).year }
+fn reprint_of(original: Str, year: Date) -> Date? {
+  Date { ..year, original: (try parse_year(original)).year }
 }
 
 // The year in brackets has to be the earlier one.
-fn bracketed_reprint(original: Str, year: Str) -> Date? {
+fn bracketed_reprint(original: Str, year: Date) -> Date? {
   date = try reprint_of(original, year)
   if date.original < date.year { date } else { none }
 }
 
+// The letters of "2019ab" are early ones, in order and in lower case, which tells them from those
+// of "1500km" or "1200BC".
+fn year_at(tokens: [Token], at: Int) -> Date? {
+  word = try tokens.get(at)
+  if starts_with_year(word.text) {
+    letters = word.text[4..]
+    are_works = every i in 0..letters.size {
+      letters[i] is 'a'..='j' and (i == 0 or letters[i - 1] < letters[i])
+    }
+
+    if are_works { return Date { year: word.text[..4], letter: letters } }
+  }
+
+  parse_year(word.key)
+}
+
+pub fn starts_with_year(word: Str) -> Bool { word.slice(0, 4)?.to_u64() is some(1000..=2199) }
+
 pub fn parse_year(key: Str) -> Date? {
-  year = try key.slice(0, 4)
+  if not starts_with_year(key) { return none }
 
   // A key has a space for the hyphen of "2019a-c".
   letters = key[4..]
-  is_year =
-    year.to_u64() is some(1000..=2199) and (letters.is_empty() or letters.split(' ').all(is_letter))
-  if is_year { Date { year, letter: letters.replace(" ", "–") } } else { none }
+  is_year = letters.is_empty() or letters.split(' ').all(is_letter)
+  if is_year { Date { year: key[..4], letter: letters.replace(" ", "–") } } else { none }
 }
 
 // Returns whether `text` could be the letter of a work that's listed after this one in its year.
@@ -103,7 +121,7 @@ pub fn is_later_letter(text: Str, date: Date) -> Bool {
   is_letter(text) and is_letter(date.letter) and text > date.letter
 }
 
-fn read_undated(tokens: [Token], at: Int) -> (Date, Int)? {
+pub fn read_undated(tokens: [Token], at: Int) -> (Date, Int)? {
   (year, end) = match (key_at(tokens, at), key_at(tokens, at + 1), key_at(tokens, at + 2)) {
     ("n", ".", "d") => ("n.d.", if key_at(tokens, at + 3) == "." { at + 4 } else { at + 3 })
     ("in", "press", _) => ("in press", at + 2)
@@ -117,3 +135,10 @@ fn read_undated(tokens: [Token], at: Int) -> (Date, Int)? {
 }
 
 pub fn is_letter(key: Str) -> Bool { key.size == 1 and key[0].is_letter() }
+
+// Returns whether the token at `at` is the "c" of "c. 1900".
+pub fn is_circa(tokens: [Token], at: Int) -> Bool {
+  tokens[at].text == "c"
+    and key_at(tokens, at + 1) == "."
+    and tokens.get(at + 2)?.has_digit() == true
+}

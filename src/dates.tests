@@ -7,12 +7,22 @@ fn date_of(text: Str) -> Date? {
 fn fits(cited: Str, listed: Str) -> Bool? { (try date_of(cited)).fits(try date_of(listed)) }
 
 test "a date is read whole, and shown as it's written" {
-  text = each("2019", "2019b", "1900/1953a", "1990–95", "n.d.", "n.d.-a", "in press", "forthcoming")
+  text = each(
+    "2019",
+    "2019b",
+    "2019ab",
+    "1900/1953a",
+    "1990–95",
+    "n.d.",
+    "n.d.-a",
+    "in press",
+    "forthcoming",
+  )
   expect date_of(text).map(date => "{date}") == text
 }
 
 test "other numbers aren't dates" {
-  expect date_of(each("", "999", "20190", "2019ab", "2200", "9999", "201é", "in time")) is none
+  expect date_of(each("", "999", "20190", "2019ba", "2200", "9999", "201é", "in time")) is none
 }
 
 expect date_of("n.d") == Date { year: "n.d." }

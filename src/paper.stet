@@ -230,6 +230,7 @@ fn Paper.convert_citation(
         end: mention.end,
         works: [Numbered { number, pages: mention.pages?.text(passage, words) else "" }],
         is_narrative: citation.style is :narrative,
+        is_bracketed: citation.is_bracketed,
       })
       :doubtful(doubt) => {
         line = @lines_done + words[quote_start].line

@@ -1,12 +1,12 @@
 // Gathers lines into passages, so that a citation that's wrapped over several is read as a whole.
 import ./brackets { Brackets }
 import ./byline { may_continue }
-import ./citations { may_stop_in_date }
+import ./citations { may_continue_dates, may_stop_in_reprint }
 import ./quotas { OverQuota, max_passage_size }
 import ./roster { Roster }
-import ./tokens { Token }
+import ./tokens { Token, key_at }
 
-// This is enough for "al., 1867/", which may be spread over as many lines.
+// This is enough for "al. [1867]", which may be spread over as many lines.
 const max_recent_tokens = 5
 
 pub type Gatherer {
@@ -14,6 +14,7 @@ pub type Gatherer {
   visible_size: Int = 0,  // of what's held
   brackets: Brackets = Brackets(),
   recent: List<Token> = [],
+  follows_et_al: Bool = false,  // and nothing but dates has come since
 }
 
 pub fn Gatherer.new() -> Gatherer { Gatherer {} }
@@ -31,11 +32,17 @@ pub fn Gatherer.add(edit self, line: Str, roster: Roster) -> Text {
   @held.add("\n")
   if words.is_empty() { return @finish() }
 
+  for at, word in words {
+    previous = if at > 0 { key_at(words, at - 1) } else { key_at(@recent, @recent.size - 1) }
+    @follows_et_al = word.key == "al" or (@follows_et_al and may_continue_dates(previous, word.key))
+  }
+
   @recent.extend(words.last_items(max_recent_tokens))
   @recent.remove_range(0, max(@recent.size - max_recent_tokens, 0))
   may_run_on = @brackets.are_open_at(@visible_size)
     or may_continue(words, roster)
-    or may_stop_in_date(@recent, roster)
+    or @follows_et_al
+    or may_stop_in_reprint(@recent, roster)
   if may_run_on { "" } else { @finish() }
 }
 

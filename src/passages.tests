@@ -17,13 +17,19 @@ test "text that never has a break is refused" {
   expect gatherer.add(line, nobody) fails OverQuota.passage
 }
 
-test "a line that ends with a year waits only if a cited reprint may run on from it" {
+test "a line that ends with a year waits only if a cited reprint or series may run on from it" {
   var gatherer = Gatherer()
   (line, waits) = each(
     ("as Marx [1867]", true),
     ("by Lee et al. 1976", true),
     ("by Lee et al., 1867/", true),
-    ("by Lee et al. 1976 [1867]", false),
+    ("by Lee et al. 1976 [1867]", true),
+    ("by Lee et al. 1976a, b, c, 1977,", true),
+    ("by Lee et al. 1976a, b.", false),
+    ("by Lee et al. 1976.", false),
+    ("by Lee et al. 1976 in", false),
+    ("by Lee et al. [3]", false),
+    ("in 1975, 1976,", false),
     ("as Marx (1976)", false),
     ("in May 1976", false),
     ("1976", false),

@@ -7,7 +7,13 @@ import ./pages { may_have_pages }
 import ./tokens { Token, are_in_text_order, key_at }
 
 // The tokens from `start` up to `end` give way to the numbers of `works`.
-pub data Replacement { start: Int, end: Int, works: List<Numbered>, is_narrative: Bool }
+pub data Replacement {
+  start: Int,
+  end: Int,
+  works: List<Numbered>,
+  is_narrative: Bool,
+  is_bracketed: Bool,
+}
 
 // The bytes from `start` up to `end` give way to `numbers`, and then " (" if the cut `reopens`.
 data Cut { start: Int, end: Int, numbers: Text, reopens: Bool = false }
@@ -64,6 +70,7 @@ fn starts_remark(tokens: [Token], at: Int) -> Bool {
 
 // Citations that only a comma or a semicolon separates share one pair of brackets. One that's
 // followed by a remark about pages stays apart, so that it's still clear whose pages they are.
+// A series outside brackets ends its sentence, so it has no remark.
 fn join_neighbors(tokens: [Token], replacements: [Replacement]) -> List<Replacement> {
   proved require are_in_order(replacements)
   claim are_in_order(result) and are_runs(result, tokens, replacements)
@@ -74,7 +81,7 @@ fn join_neighbors(tokens: [Token], replacements: [Replacement]) -> List<Replacem
 
     remark = tokens[next.end..replacements.get(at + 1)?.start else tokens.size]
     is_neighbor = runs.last()?.end == next.start - 1 and key_at(tokens, next.start - 1) is "," | ";"
-    if is_neighbor and not may_have_pages(remark) {
+    if is_neighbor and not (next.is_bracketed and may_have_pages(remark)) {
       edit run = runs[runs.size - 1]
       run.end = next.end
       run.works.extend(next.works)

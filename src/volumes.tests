@@ -1,5 +1,5 @@
 // Numbers joined by colons: a volume and page, a chapter and verse, or a time in a recording.
-import ./helpers { answer, classics }
+import ./helpers { answer, classics, insects }
 
 expect answer("So (Foucault 1977, 2:45), and Foucault (1980, II: 45–47, 3:10) agrees.")
   == "So [1, at 2:45], and Foucault [2, at II: 45–47, 3:10] agrees."
@@ -126,3 +126,11 @@ expect answer("(Foucault 1977, 2:1 ratio)") == "([1], 2:1 ratio)"
 
 expect answer("(Ho 2001 vol. 2: 45)")
   == "(Ho 2001 vol. 2: 45)\nQUERY missing line 1: Ho, 2001, vol. 2: 45"
+
+expect answer(
+  "So (Lee 2018, volume 2: 45), (Lee 2018, volume 2, page 45), (Lee 2018, vols. 1–2), "
+    + "(Lee 2018, bk. 2: 45), (Lee 2018, II–III: 45) and (Lee 2018, c. 1900).",
+  insects,
+)
+  == "So [1, volume 2: 45], [1, volume 2, page 45], [1, vols. 1–2], "
+    + "[1, bk. 2: 45], [1, at II–III: 45] and ([1], c. 1900)."

@@ -134,3 +134,60 @@ expect answer(
 )
   == "So [1, volume 2: 45], [1, volume 2, page 45], [1, vols. 1–2], "
     + "[1, bk. 2: 45], [1, at II–III: 45] and ([1], c. 1900)."
+
+const settings: List<Text> = [
+  "(Lee 2018#)",
+  "Lee (2018#) agrees",
+  "(see Wu 2020; Lee 2018# for more)",
+  "(Park et al. 2019a#, b: 7)",
+  "(Lee 2018, p. 3#; Wu 2020)",
+  "(Ho 2001#)",
+]
+
+const leads: List<Text> = [", ", ": ", "; ", " ", " and "]
+
+// Expects the same answer with `written` as with `usual`, wherever they follow a date.
+fn expect_alike(written: Str, usual: Str, rest: Str) {
+  for setting in settings {
+    for lead in leads {
+      expect answer(setting.replace("#", "{lead}{written}{rest}"), insects)
+        == answer(setting.replace("#", "{lead}{usual}{rest}"), insects).replace(usual, written)
+    }
+  }
+}
+
+test "every label of a volume is read as vol is" (item: Item, label: u8, tail: u8) {
+  labels = ["volume", "Volume", "volumes", "vols", "book", "Book", "bk"]
+  tails: List<Text> = [
+    " {item.text()}",
+    ". {item.text()}",
+    " 2",
+    " I–II",
+    " 2 p. 45",
+    " 2; p. 45",
+    " 2, page 45",
+  ]
+  expect_alike(labels[Int(label) % labels.size], "vol", tails[Int(tail) % tails.size])
+}
+
+test "a range of Roman volumes is read as one of figures is" (
+  first: Volume,
+  dash: Dash?,
+  last: Place,
+) {
+  // A hyphen makes one word of two numerals, and that needs no comma before it.
+  joint = if dash == :hyphen { " - " } else { dash?.text else " to " }
+  rest = last.text().trim_prefix(last.volume.text).text()
+  if joint == " to " and (first is :arabic) != (last.volume is :arabic) { return }
+  expect_alike("{first.text}{joint}{last.volume.text}", "777{joint}888", rest)
+}
+
+test "\"c.\" before a number starts a remark" {
+  remark = each(", ", ": ", ":", "; ", " and ") + each("c. 1900", "c.1900", "c. 45", "c. 1900–1910")
+  (pages, printed) =
+    each(("", ""), (", p. 4", ", p. 4"), (", 4–7", ", pp. 4–7"), (", vol. 2", ", vol. 2"))
+  expect answer("(Lee 2018{pages}{remark})", insects) == "([1{printed}]{remark})"
+}
+
+expect answer("(Lee 2018, c) (Lee 2018, Table C.1)", insects) == "[1, p. c] [1, Table C.1]"
+expect answer("(Lee 2018, Book 2020)", insects + ["Book, A. (2020). Lice."]) == "[1–2]"

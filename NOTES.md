@@ -39,7 +39,8 @@
 - A lower-case "p" or "pp" directly before figures is a label wherever "p." is one. "P45", "S12" and "e45" are bare pages.
 - Numbers joined by colons are read wherever pages are, and need no comma after the year. Without a label, they stay in the text if a word runs on from them, as in "(Lee 2019, 2:1 ratio)", unless it's "and", "for", "on", "n.", "note", "passim" or "emphasis". A bare list gains "at" if any of its items has a colon.
 - A volume's page may be Roman or have its own label: "2:xiv", "vol. 2: p. 45", "vol. 2 p. 45". But the colon of "p. 45: 30 patients died" or "45: I disagree" starts a remark.
-- The label of a volume is "vol". Forms such as "volume 2: 45" and "II–III: 45" aren't read, and stay whole in the text beside the number.
+- A volume's label is "vol", "vols", "volume", "volumes", "book" or "bk". Directly before a year, "Book" and "Page" are surnames. "II–III: 45" is read as "2–3: 45" is.
+- A lower-case "c." before a number starts a remark: "([1], c. 1900)".
 - After "2020a", "I: 45", "V: 45" and "X: 45" are volumes, and any other single letter is a year's.
 - A number that's followed by pages which stay in the text gets brackets of its own: "([1]; [2], esp. slide 4)". After a semicolon, only pages with a label count.
 - A queried citation doesn't hold up its neighbors. If it shares its authors with another date, the names stay: "(Adams, 2017, [1])".

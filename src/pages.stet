@@ -26,13 +26,14 @@ fn seem_to_cite_a_work(words: [Token]) -> Bool {
   }
 }
 
-type Label = page | pages | part
+type Label = page | pages | volume | part
 
 table label_of(key: Str) -> Label? {
   "p" or "pg" or "page" => :page
   "pp" or "pages"       => :pages
+  "vol" or "vols" or "volume" or "volumes" or "book" or "bk" => :volume
   "ch" or "chap" or "chapter" or "chapters" or "sec" or "section" or "§" => :part
-  "para" or "paras" or "¶" or "vol" or "table" or "fig" or "figure" or "note" => :part
+  "para" or "paras" or "¶" or "table" or "fig" or "figure" or "note" => :part
   else                  => none
 }
 
@@ -58,7 +59,7 @@ pub fn read_pages(words: [Token], at: Int) -> Pages? {
   start = if lead is "," | ":" | ";" { at + 1 } else { at }
 
   // In "(Smith, 2019; Table 2)", the table is the manuscript's own.
-  if lead == ";" and label_at(words, start) == :part { return none }
+  if lead == ";" and label_at(words, start) is some(:volume | :part) { return none }
 
   labeled = labeled_end(words, start)
   var end = try (labeled else bare_end(words, start, lead))
@@ -80,7 +81,7 @@ fn labeled_end(words: [Token], start: Int) -> Int? {
 
   // A volume's page needs no comma, as in "vol. 2 p. 45" or "vol. 2; p. 45".
   next = if key_at(words, end) == ";" { end + 1 } else { end }
-  has_page = words[start].key == "vol" and is_page_label(words, next)
+  has_page = label_at(words, start) == :volume and is_page_label(words, next)
   if has_page { labeled_list_end(words, next) else end } else { end }
 }
 
@@ -88,10 +89,11 @@ fn labeled_list_end(words: [Token], start: Int) -> Int? {
   claim if result is some(end) { start <= end <= words.size }
 
   label = try label_at(words, start)
-  if words[start].text == "Page" and is_year(words, start + 1) { return none }  // It's a surname.
+  is_surname = words[start].text is "Page" | "Book" and is_year(words, start + 1)
+  if is_surname { return none }
   first = after_label(words, start)
   end = try list_end(words, first, label)
-  if label is :part or is_complete(words, first, end) { return end }
+  if label is :volume | :part or is_complete(words, first, end) { return end }
 
   // The colon of "p. 45: 30 patients died" starts a remark.
   for at in reverse first..end {
@@ -197,15 +199,19 @@ fn is_date_with_colon(words: [Token], at: Int) -> Bool {
 fn range_end(words: [Token], start: Int) -> Int? {
   claim if result is some(end) { start <= end <= words.size }
 
-  var end = try number_end(words, page_start(words, start)), dashes = 0
-  while dashes < 2 and key_at(words, end + dashes) == "-" { dashes += 1 }
-  if dashes == 0 and is_range_word(words, end) { dashes = 1 }
-  if dashes > 0 {
-    end = number_end(words, page_start(words, end + dashes)) else end
+  var end = try number_end(words, page_start(words, start))
+  if after_dash(words, end) is some(second) {
+    end = number_end(words, page_start(words, second)) else end
   }
 
   if key_at(words, end) is "f" | "ff" { end += 1 }
   if key_at(words, end - 1).ends_with("f") and key_at(words, end) == "." { end + 1 } else { end }
+}
+
+// Returns where a range's second half would start, if a dash or a "to" is at `at`.
+fn after_dash(words: [Token], at: Int) -> Int? {
+  if key_at(words, at) == "-" and key_at(words, at + 1) == "-" { return at + 2 }
+  if key_at(words, at) == "-" or is_range_word(words, at) { at + 1 } else { none }
 }
 
 // The "to" of "compare Lee 2018, p. 4 to 2019" isn't a range's.
@@ -229,7 +235,7 @@ fn after_colon(words: [Token], colon: Int) -> Int? {
   if key_at(words, colon) != ":" { return none }
   at = if is_page_label(words, colon + 1) { after_label(words, colon + 1) } else { colon + 1 }
   number = try words.get(at)
-  if not number.has_digit() and not is_roman(number) { return none }
+  if not is_numeral(words, at) { return none }
 
   // Some words look like Roman numerals, as in "45: I disagree" or "45: civil war".
   is_prose = (dates.is_letter(number.key) or number.key is "civic" | "civil" | "ill")
@@ -247,8 +253,7 @@ pub fn is_volume_letter(words: [Token], at: Int) -> Bool {
 fn number_end(words: [Token], start: Int) -> Int? {
   claim if result is some(end) { start <= end <= words.size }
 
-  first = try words.get(start)
-  if not first.has_digit() and (not is_roman(first) or may_be_surname(words, start)) { return none }
+  if not is_numeral(words, start) or may_be_surname(words, start) { return none }
 
   var end = start + 1
   while words.get(end + 1)?.has_digit() == true
@@ -265,6 +270,11 @@ fn is_inner_comma(words: [Token], at: Int) -> Bool {
     and [at - 1, at + 1].all(side => words[side].key.to_u64() is some(0..=999))
 }
 
+fn is_numeral(words: [Token], at: Int) -> Bool {
+  word = words.get(at) else return false
+  word.has_digit() or (is_roman(word) and not dates.is_circa(words, at))
+}
+
 // A hyphenated range is one word.
 fn is_roman(word: Token) -> Bool {
   letters = word.text.bytes
@@ -272,11 +282,17 @@ fn is_roman(word: Token) -> Bool {
     and (letters.all(letter => "ivxlc-".has(letter)) or letters.all(letter => "IVXLC-".has(letter)))
 }
 
-// Capitals aren't a numeral where a surname such as LI or XI could stand.
+// Capitals aren't a numeral where a surname such as LI or XI could stand, unless they lead to a
+// page, as in "XI: 45" or "XI–XII: 45".
 fn may_be_surname(words: [Token], at: Int) -> Bool {
-  words[at].is_capitalized()
-    and key_at(words, at - 1) is "," | ";" | "and"
-    and after_colon(words, at + 1) is none
+  if words[at].has_digit() or not words[at].is_capitalized() { return false }
+  last = if after_dash(words, at + 1) is some(second) and is_numeral(words, second) {
+    second
+  } else {
+    at
+  }
+
+  key_at(words, at - 1) is "," | ";" | "and" and after_colon(words, last + 1) is none
 }
 
 fn is_year(words: [Token], at: Int) -> Bool {

@@ -150,6 +150,8 @@ const leads: List<Text> = [", ", ": ", "; ", " ", " and "]
 fn expect_alike(written: Str, usual: Str, rest: Str) {
   for setting in settings {
     for lead in leads {
+      // After a page and a colon, an "I" before a word starts a remark.
+      if setting.contains("p. 3") and lead == ": " and written.starts_with("I to") { continue }
       expect answer(setting.replace("#", "{lead}{written}{rest}"), insects)
         == answer(setting.replace("#", "{lead}{usual}{rest}"), insects).replace(usual, written)
     }
@@ -179,7 +181,10 @@ test "a range of Roman volumes is read as one of figures is" (
   joint = if dash == :hyphen { " - " } else { dash?.text else " to " }
   rest = last.text().trim_prefix(last.volume.text).text()
   if joint == " to " and (first is :arabic) != (last.volume is :arabic) { return }
-  expect_alike("{first.text}{joint}{last.volume.text}", "777{joint}888", rest)
+
+  // Only plain figures turn a semicolon before them into a comma.
+  figures = if first is :arabic { "7" } else { "7a" }
+  expect_alike("{first.text}{joint}{last.volume.text}", "{figures}{joint}8", rest)
 }
 
 test "\"c.\" before a number starts a remark" {

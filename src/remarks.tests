@@ -1,5 +1,5 @@
 // Where a citation's pages end, and a remark starts.
-import ./helpers { answer }
+import ./helpers { answer, insects }
 
 test "a list or a range isn't cut in two by the closing bracket" {
   (written, expected) = each(
@@ -94,3 +94,9 @@ test "neighbors share their brackets before a remark that has no pages" {
   remark = each(", i.e. both", "; Table 2", "; p < .05", ", for a review", "; Ho 2001, p. 4")
   expect answer("(Mauss 1990; Marx 1976{remark})").starts_with("([1–2]{remark})")
 }
+
+expect answer(
+  "So (Lee 2018; Wu 2020, Appendix B), (Wu 2020; Lee 2018, my emphasis) "
+    + "and (Lee 2018; Wu 2020, among others).",
+  insects,
+) == "So ([1]; [2], Appendix B), ([2]; [1], my emphasis) and ([1–2], among others)."

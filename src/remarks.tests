@@ -100,3 +100,34 @@ expect answer(
     + "and (Lee 2018; Wu 2020, among others).",
   insects,
 ) == "So ([1]; [2], Appendix B), ([2]; [1], my emphasis) and ([1–2], among others)."
+
+const about_one_work: List<Text> = ["appendix", "passim", "emphasis", "italics"]
+
+const phrases: List<Text> = [
+  "#", "# B", "my #", "# in the original", "see the author's #", "too, #",
+]
+
+test "a remark about one work keeps its number apart, as Appendix 2 does" (
+  word: u8,
+  capitals: u8,
+  phrase: u8,
+) {
+  lower = about_one_work[Int(word) % about_one_work.size]
+  split = Int(capitals) % (lower.size + 1)
+  remark =
+    phrases[Int(phrase) % phrases.size].replace("#", lower[..split].upper_ascii() + lower[split..])
+  for outline in [
+    "(Marx 1976) (Mauss 1990; Marx 1976, #)",
+    "(Mauss 1990, Marx 1976, p. 4,\n#; Weber 1978)",
+    "Foucault (1977, 1980, #)",
+    "(Mauss 1990; Marx 1976), #",
+  ] {
+    expect answer(outline.replace("#", remark))
+      == answer(outline.replace("#", "Appendix 2")).replace("Appendix 2", remark)
+  }
+}
+
+test "such a remark has to follow a comma" {
+  remark = each(" passim", "; emphasis added", "; see, e.g., Appendix B", " in Appendix B, too")
+  expect answer("(Mauss 1990; Marx 1976{remark})") == "([1–2]{remark})"
+}

@@ -1,8 +1,7 @@
 # Notes
 
 ## Open questions
-- May a semicolon between pages become a comma? "(Lee 2018, p. 4; 2)" was printed as `[1, p. 4; 2]`, which cites work 2 and loses page 2. To keep rules 4 and 5, it's now `[1, p. 4, 2]`.
-- Does a remark such as "Appendix B", "passim" or "emphasis added" need its work's number to stand apart, as pages do? It follows the shared brackets: "([1–2], Appendix B)".
+None.
 
 ## Rules that must always hold
 1. Numbers start at one and follow first mention, without gaps.
@@ -42,7 +41,7 @@
 - A volume's label is "vol", "vols", "volume", "volumes", "book" or "bk". Directly before a year, "Book" and "Page" are surnames. "II–III: 45" is read as "2–3: 45" is.
 - A lower-case "c." before a number starts a remark: "([1], c. 1900)".
 - After "2020a", "I: 45", "V: 45" and "X: 45" are volumes, and any other single letter is a year's.
-- A number that's followed by pages which stay in the text gets brackets of its own: "([1]; [2], esp. slide 4)". After a semicolon, only pages with a label count.
+- A number that's followed by pages which stay in the text gets brackets of its own: "([1]; [2], esp. slide 4)". After a semicolon, only pages with a label count. After a comma, so does a remark with "appendix", "passim", "emphasis" or "italics", in any case.
 - A queried citation doesn't hold up its neighbors. If it shares its authors with another date, the names stay: "(Adams, 2017, [1])".
 - "(May 2019)" and "Europe (1939–1945)" are citations only if May or Europe is a listed surname. "Ibid." is left alone.
 - Without brackets around its date, a citation is only recognized if it has "et al.". The brackets in a reprint's date don't count, so a bare "Marx [1867] 1976" is left alone, as "Marx 1867/1976" is.

@@ -303,19 +303,24 @@ fn is_as_high_as_year(page: Token) -> Bool {
   parse_year(page.key.trim_prefix(attached_label(page) else "")) is not none
 }
 
-// Returns whether a remark may have pages in a form that isn't read here, as "esp. slide 4" does.
-pub fn may_have_pages(remark: [Token]) -> Bool {
-  var at = 0
+// Returns whether a remark may have pages in a form that isn't read here, as "esp. slide 4" does,
+// or has a word such as "passim" after a comma.
+pub fn may_be_about_one_work(remark: [Token]) -> Bool {
+  var at = 0, follows_comma = false
   while remark.get(at) is some(word) and word.key is not ")" | "]" {
     if word.key == ";" { return starts_with_pages(remark[at + 1..]) }
 
     is_number = if word.has_digit() { not is_year(remark, at) } else { is_roman_page(remark, at) }
     if is_number or label_of(word.key) is not none { return true }
+    if follows_comma and word.key.split(' ').any(points_into_work) { return true }
+    if word.key == "," { follows_comma = true }
     at = if read_reprint(remark, at) is some((_, end)) { end } else { at + 1 }
   }
 
   false
 }
+
+fn points_into_work(key: Str) -> Bool { key is "appendix" | "passim" | "emphasis" | "italics" }
 
 // The "i" of "i.e." isn't a page, and nor is the "c" of "2020a, b, c".
 fn is_roman_page(remark: [Token], at: Int) -> Bool {

@@ -3,7 +3,7 @@ part rewrite_rules, proofs/rewrite
 
 import ./dates { read_reprint }
 import ./marker { Numbered }
-import ./pages { may_have_pages }
+import ./pages { may_be_about_one_work }
 import ./tokens { Token, are_in_text_order, key_at }
 
 // The tokens from `start` up to `end` give way to the numbers of `works`.
@@ -81,7 +81,7 @@ fn join_neighbors(tokens: [Token], replacements: [Replacement]) -> List<Replacem
 
     remark = tokens[next.end..replacements.get(at + 1)?.start else tokens.size]
     is_neighbor = runs.last()?.end == next.start - 1 and key_at(tokens, next.start - 1) is "," | ";"
-    if is_neighbor and not (next.is_bracketed and may_have_pages(remark)) {
+    if is_neighbor and not (next.is_bracketed and may_be_about_one_work(remark)) {
       edit run = runs[runs.size - 1]
       run.end = next.end
       run.works.extend(next.works)

@@ -15,12 +15,15 @@ pub data Citation {
   authors: Authors,
   style: Style,
   is_bracketed: Bool,
-  are_authors_prose: Bool,  // the sentence needs them, as in "Lee (2019)" or "(Lee's 2019 study)"
-  stray_start: Int,         // of any words before `start` that may belong to the first name
+  is_modifier: Bool,  // as in "(Lee's 2019 study)" or "(the Lee 2019 study)"
+  stray_start: Int,   // of any words before `start` that may belong to the first name
   start: Int,
   authors_end: Int,
   mentions: List<Mention>,
 }
+
+// Returns whether the sentence needs the names.
+pub fn Citation.are_authors_prose(self) -> Bool { @style is :narrative or @is_modifier }
 
 pub spec fn Citation.end(self) -> Int { @mentions.last()?.end else @authors_end }
 
@@ -102,15 +105,13 @@ fn read_citation(tokens: [Token], floor: Int, at: Int, roster: Roster) -> Citati
     mentions.push(next)
   }
 
-  are_authors_prose = style is :narrative
-    or key_at(tokens, authors_end - 1) is "'s" | "'"
-    or key_at(tokens, start - 1) == "the"
+  is_modifier = key_at(tokens, authors_end - 1) is "'s" | "'" or key_at(tokens, start - 1) == "the"
   stray_start = floor + stray_words_start(tokens[floor..start])
   Citation {
     authors,
     style,
     is_bracketed: true,
-    are_authors_prose,
+    is_modifier,
     stray_start,
     start,
     authors_end,
@@ -125,19 +126,24 @@ fn read_unbracketed(tokens: [Token], floor: Int, at: Int, roster: Roster) -> Cit
     citation.is_in_order() and citation.start >= floor and citation.end() <= tokens.size
   }
 
-  (date, end) = try read_date_in_sentence(tokens, at)
   authors_end = floor + (try et_al_end(tokens[floor..at]))
+  (date, end) = try read_date_in_sentence(tokens, at)
   Byline { authors, start } = try read_byline(tokens[floor..authors_end], :narrative, roster)
   if not authors.is_shortened { return none }
 
   var mentions: List<Mention> = [Mention { date, pages: none, start: at, end }]
-  while read_after_comma(tokens, mentions[mentions.size - 1]) is some(next) { mentions.push(next) }
+  while read_after_comma(tokens, mentions[mentions.size - 1]) is some(next) {
+    invariant every mention in mentions { mention.end <= tokens.size }
+
+    mentions.push(next)
+  }
+
   if not is_closing_period(tokens, mentions[mentions.size - 1].end) { mentions.truncate(1) }
   Citation {
     authors,
     style: :narrative,
     is_bracketed: false,
-    are_authors_prose: true,
+    is_modifier: false,
     stray_start: floor + start,
     start: floor + start,
     authors_end,
@@ -147,6 +153,8 @@ fn read_unbracketed(tokens: [Token], floor: Int, at: Int, roster: Roster) -> Cit
 
 // Whatever isn't tied to the year belongs to the sentence, and stays there.
 fn read_date_in_sentence(tokens: [Token], at: Int) -> (Date, Int)? {
+  claim if result is some((_, end)) { at < end <= tokens.size }
+
   reach = if is_tie(tokens, at + 1) or key_at(tokens, at + 1) == "/" { 3 } else { 1 }
   read_reprint(tokens, at) else read_date(tokens.first_items(at + reach), at)
 }

@@ -43,7 +43,7 @@ pub spec fn explains(catalog: Catalog, authors: Authors, date: Date, doubt: Doub
 pub spec fn is_half_name(catalog: Catalog, citation: Citation) -> Bool {
   opaque
   citation.stray_start < citation.start
-    and not citation.are_authors_prose
+    and not citation.are_authors_prose()
     and every mention in citation.mentions {
       any work: Work { fits_only(catalog, citation.authors, mention.date, work) }
     }
@@ -191,7 +191,8 @@ pub spec fn Context.replaces(
   mention: Mention,
   made: Replacement,
 ) -> Bool {
-  takes_place_of(@catalog, citation, mention, made)
+  not is_queried(@catalog, citation, mention)
+    and takes_place_of(@catalog, citation, mention, made)
     and made.works.size == 1
     and @stands_for(order, citation, mention, made.works[0])
 }

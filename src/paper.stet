@@ -116,6 +116,7 @@ fn Paper.convert(edit self, passage: Str) -> Text {
   for at, citation in found {
     // The citations so far have their numbers, their queries and their replacements.
     invariant @numbering.order == order_after(old @numbering.order, works_in(@catalog, found[..at]))
+    invariant searched == if at == 0 { 0 } else { found[at - 1].start }
     invariant context.adds_queries(
       context.queried_before(found[..at], searched),
       old @queries,
@@ -124,14 +125,22 @@ fn Paper.convert(edit self, passage: Str) -> Text {
     invariant context.are_replacements(@numbering.order, found[..at], replacements)
     invariant every made in replacements { at > 0 and made.end <= found[at - 1].end() }
 
+    spec earlier = @queries
     @query_own_numbers(passage, words, searched, citation.start)
+    proof context.pairs_add_up(found[..at], citation.start, old @queries, earlier, @queries)
     searched = citation.start
+
+    spec with_pairs = @queries
     replacements.append(@convert_citation(passage, words, citation))
+    proof context.dates_add_up(found, at, old @queries, with_pairs, @queries)
     spec added = works_of(@catalog, citation, citation.mentions)
     proof outcomes.order_adds_up(old @numbering.order, works_in(@catalog, found[..at]), added)
   }
 
+  spec with_dates = @queries
   @query_own_numbers(passage, words, searched, words.size)
+  proof context.pairs_add_up(found, words.size, old @queries, with_dates, @queries)
+
   @lines_done += passage.count("\n")
   output = rewrite.apply(passage, words, replacements)
   proof rewrite.replaced_is_cited(output, passage, words, replacements)
@@ -241,7 +250,8 @@ fn Paper.convert_citation(
   }
 
   // The authors stay while any of their dates does.
-  if replacements.size == citation.mentions.size and not citation.are_authors_prose {
+  if replacements.size == citation.mentions.size and not citation.are_authors_prose() {
+    prove citation.stray_start == citation.start and citation.style is :parenthetical
     replacements[0].start = citation.start
   }
 
@@ -253,7 +263,7 @@ fn Paper.would_split_name(self, citation: Citation) -> Bool {
   claim result == outcomes.is_half_name(@catalog, citation)
 
   citation.stray_start < citation.start
-    and not citation.are_authors_prose
+    and not citation.are_authors_prose()
     and citation.mentions.all(mention => @catalog.find(citation.authors, mention.date).size == 1)
 }
 

@@ -29,7 +29,9 @@ pub fn split(text: Str) -> List<Token> {
   while text.bytes.decode_char(start) is some((char, size)) {
     invariant every token in tokens { token.end <= start and token.end <= text.size }
 
-    if is_invisible(char) {
+    if char.is_space() or is_invisible(char) {
+      if char == '\n' { line += 1 }
+      if char.is_space() { visible_start += size }
       start += size
       continue
     }
@@ -43,12 +45,8 @@ pub fn split(text: Str) -> List<Token> {
 
     written = visible(text[start..end])
     visible_end = visible_start + written.size
-    if not char.is_space() {
-      key = key_of(written)
-      tokens.push(Token { text: written, key, is_word, start, end, visible_start, line })
-    }
-
-    if char == '\n' { line += 1 }
+    key = key_of(written)
+    tokens.push(Token { text: written, key, is_word, start, end, visible_start, line })
     start = end
     visible_start = visible_end
   }
@@ -65,12 +63,24 @@ pub fn visible(text: Str) -> Text {
   claim utf8_chars(result)
     == utf8_chars(text).filter(code => code is not 0xad | 0x200b..=0x200f | 0x2060 | 0xfeff)
 
+  if text.is_ascii() {
+    proof ascii_codes_are_low(text)
+    return text
+  }
+
   var shown = ""
   for char in text.chars {
     if not is_invisible(char) { shown.push_char(char) }
   }
 
   shown
+}
+
+proof fn ascii_codes_are_low(text: [u8]) {
+  require every byte in text { byte < 128 }
+  claim every code in utf8_chars(text) { code < 128 }
+
+  if text.size > 0 { ascii_codes_are_low(text[1..]) }
 }
 
 // Returns the first visible character from `at` on, and where it ends.

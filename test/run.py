@@ -58,6 +58,23 @@ def check_long_chain_of_colons():
     assert replies == [f"TEXT [1, at {chain}]"] * 128 + [f"REF 1 {listed}", "DONE"]
 
 
+def check_long_series():
+    """Each series nearly fills a passage with a date on each line, and together they fill a paper."""
+    listed = [f"Lee, K., Wu, L., & Ho, P. (2019{letter}). On {letter}." for letter in "ab"]
+    series = ["TEXT Lee et al. 2019a,"] + ["TEXT b,"] * 87_000 + ["TEXT b."]
+    replies = exchange([f"REF {text}" for text in listed] + series * 12 + ["END"])
+    assert replies[:-3] == ["TEXT Lee et al. [1–2]."] * 12 and replies[-1] == "DONE"
+
+
+def check_longest_own_numbers():
+    """Together they nearly fill the quota on what's quoted."""
+    pair = "[" + "1," * 32_700 + "2]"
+    lines = [f"TEXT {pair}"] * 64
+    queries = [f"QUERY numbered line {at + 1}: {pair}" for at in range(64)]
+    assert exchange(lines + ["END"]) == lines + queries + ["DONE"]
+    assert exchange(lines + lines[:1])[-1] == "ERROR too many citations need a query"
+
+
 def check_small_paper(i):
     replies = exchange([f"REF {entry(i)}", f"TEXT ({surname(i)} et al. 2019)", "END"])
     assert replies == ["TEXT [1]", f"REF 1 {entry(i)}", "DONE"], replies
@@ -78,6 +95,8 @@ try:
 
     check_long_list_of_numbers()
     check_long_chain_of_colons()
+    check_long_series()
+    check_longest_own_numbers()
     assert exchange(["TEXT cut off"]) == ["TEXT cut off", "ERROR the input ended before END"]
     server.terminate()
     assert server.wait(10) == 0

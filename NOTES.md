@@ -1,7 +1,7 @@
 # Notes
 
 ## Open questions
-None.
+- Should a name that ends after a lower-case word be refused too? If G. Washington has a work of 2019, "(University of Washington, 2019)" gives "(University of [1])" with no query, despite rule 10. Refusing it would also refuse "(Review of Lee 2018)".
 
 ## Rules that must always hold
 1. Numbers start at one and follow first mention, without gaps.
@@ -19,7 +19,7 @@ None.
 
 ## Other rules
 - Names match whatever their case, accents and hyphens, and "&" is "and". A particle such as "van" is part of the surname, and so is a name that a hyphen or an en dash ties to it, even across lines. A slash separates authors, as in "(Smith/Jones 2019)".
-- Initials tell namesakes apart, and have to agree as far as both sides give them. A capital that ends the sentence before looks like one, so "vitamin D. Smith (2019)" is read as D. Smith.
+- Initials tell namesakes apart, and have to agree as far as both sides give them.
 - If a number would replace a name and leave a capitalized word or an initial directly before it, the citation stays as written, and is queried as missing with those words: "(Kenya Ministry of Health, 2017)", "(John Wu, 2020)" for J. Wu, "(K. Adams, 2019)" for a plain Adams. A comma, a colon or a semicolon sets a word off, but a period or "'s" doesn't, as in "(Wm. Smith 2019)". "See", "Cf." and the like are never names, but "A" may be an initial.
 - Authors who stay in the text are read without such words: "John Wu [1]". So are those who stay because a date fits no single work: "(John Wu, [1], 2021)" is queried as "Wu, 2021".
 - "Et al.", "and others" and "and colleagues" fit a work that has at least three authors, and more than were named.

@@ -59,7 +59,7 @@ A connection carries one paper, in lines of plain UTF-8 that end with LF or CR L
 
 Lines and entries are counted from 1, as they were sent. Either of the last two replies closes the connection.
 
-A line may have 64 KiB, and a paper 8 MiB, 10,000 references and 10,000 queried citations. src/quotas.stet has the other quotas. A client may be silent for a minute. The server takes about four papers at a time for each GiB of memory, and turns further clients away.
+A line may have 64 KiB, and a paper 8 MiB, 10,000 references and 10,000 queries about its text. src/quotas.stet has the other quotas. A client may be silent for a minute. The server takes about four papers at a time for each GiB of memory, and turns further clients away.
 
 ## What it converts
 
@@ -68,6 +68,7 @@ A line may have 64 KiB, and a paper 8 MiB, 10,000 references and 10,000 queried 
 | `(Smith & Jones, 2019)` | `[1]` |
 | `Smith and colleagues' (2019)` | `Smith and colleagues' [1]` |
 | `by Smith et al. 2019` | `by Smith et al. [1]` |
+| `by Smith et al. 2019a, b.` | `by Smith et al. [1–2].` |
 | `(Lee, 2018, 2020a, b)` | `[1–3]` |
 | `(Lee 2018: 45; World Bank, n.d.)` | `[1, p. 45; 2]` |
 | `(Lee 2018, 2:45)`, `(Lee 2018, vol. 2: 45)` | `[1, at 2:45]`, `[1, vol. 2: 45]` |
@@ -83,32 +84,41 @@ The server makes two guesses that the text can't settle. A wrong one may come ba
 - **Where the authors start.** In a sentence, the word before a comma counts as an author only if it's a surname in the reference list, and the names end with "and" or "et al.". So if Brown isn't listed, "Brown, Smith and Jones (2019)" gets the number of Smith and Jones, just as "In Canada, Smith and Jones (2019)" does. If Brown is listed, "Unlike Brown, Smith and Jones (2019)" is read as three authors. Authors who are joined in another way, as in "Smith, Jones (2019)" or "Smith with Jones (2019)", are read as the last one alone.
 - **A bare page that looks like a year.** The 2001 in "(Smith 2019, 2001)" is read as another year. It's a page after a label or a colon, as the second page of "pp. 12, 2001", or in a list whose pages are already that high.
 
-Some forms aren't recognized, and come back as written with no query, such as "(Lee, submitted)" and "(Lee; 2018)". So check each `QUERY uncited` against the text.
+It has these limits too.
+- **A word before a name.** If a number would replace a name and leave a capitalized word or an initial before it, the citation is queried as missing. That catches "(Kenya Ministry of Health, 2017)" when only "Ministry of Health" is listed, but also a sound "(John Wu, 2020)" for J. Wu, and "(Source World Bank, 2020)". Write the name as it's listed, or set the word off with a comma or a colon.
+- **A series outside brackets needs a period directly after it.** In "Park et al. 2019a, b showed", only the first date is read, and the rest stays with no query.
+- **Some forms aren't recognized,** and come back as written with no query, such as "(Lee, submitted)", "(Lee, c. 2018)" and "(Lee; 2018)". So check each `QUERY uncited` against the text.
+- **Some prose is read as a name.** "vitamin D. Smith (2019)" cites D. Smith, and "(in May 1996)" is a citation if May is a listed surname.
+- **One paper can hold up other clients,** if it has hundreds of long, similar author lists.
 
 ## What's proved
 
 The proofs start where the text has been read. For the references, citations and pages that the server found, in a paper that ends with `DONE`:
 - A work's first mention takes the next number, starting at one. No later text changes that number, and no work has two.
-- A citation gets a number if it fits exactly one work in the whole list, and that number is the work's. To fit, the surnames and initials have to agree, in order, as far as both sides give them, and both lists have to allow the same number of authors. The years have to be equal, and so do their letters if the citation has one.
+- A citation gets a number if it fits exactly one work in the whole list, unless it's refused for a word before its name, and that number is the work's. To fit, the surnames and initials have to agree, in order, as far as both sides give them, and both lists have to allow the same number of authors. The years have to be equal, and so do their letters if the citation has one.
 - That number takes the place of the citation's date, in brackets, with the citation's pages directly after it.
+- A number never replaces a name that a stray word was found before. Such a citation is refused, and queried as missing, exactly if numbers would otherwise have replaced its authors. Finding those words, and telling whether the sentence needs the authors, is only tested.
 - A pair of brackets prints exactly the works that were cited there, in ascending order, in ranges that are as long as they can be. A work with pages is never inside a range.
 - Any other citation uses up no number, and has one query, of the right kind. An ambiguous one lists exactly the works that it fits. Queries are in the order of the text.
+- Each pair of the manuscript's own numbered brackets has one query, if its lines were read together, and nothing else has a query of that kind.
 - A queried citation's authors, date and pages stay as written. This supposes that neither the authors nor the date with its pages start with a closing bracket, a comma or a semicolon, or end with an opening bracket, which is only tested.
 - Nothing else in the text changes, apart from the brackets, separators and spaces directly beside a numbered citation. Authors who stand outside the date's brackets stay. Holding lines back loses and reorders no text.
 - An entry is merged exactly if an earlier work has an entry with the same DOI or wording, and none that differs from it in authors, year, DOI or title. Reprints of different editions never share a number.
 - The final list is in the order of the numbers. Every other entry is reported once, with the right reason: unreadable, merged into its work's first entry, or uncited.
 - Every line of text that's read is converted, and the converted lines and then the report are handed to the connection, in order, in the replies that the protocol gives.
 
-Three of the claims assume that the code which reads citations and pages returns. The functions that they're about run that same code.
+A few of the claims assume that the code which reads citations and pages returns. The functions that they're about run that same code.
 
 ## What's only tested
 
 - Reading references, citations and pages from text. That includes finding every citation, with all its authors and dates and no word of the prose, keeping a list of pages whole, keeping a volume with its page and a reprint's two years together, and holding a line back while a citation may run on.
+- That invisible characters change no number, merge or kind of query.
+- That the manuscript's own numbered brackets stay as written, are read whole wherever the lines break, and hold just the numbers and marks given above.
 - How a reprint's earlier year affects a fit, and when two titles count as the same.
 - Which neighbors share a pair of brackets, when authors in parentheses give way to the number, the label that bare pages gain, and when their semicolons become commas.
 - The wording of the citation in a query, and counting the lines within a passage.
 - Telling the commands apart, errors, timeouts and shutdown, and that a paper within the quotas is accepted at all.
 
-The tests generate whole papers, and compare every reply with a plain model, at many line widths and from several clients at once. They draw the reference list in four styles with near duplicates, fourteen forms of pages, and groups of up to 21 citations. Jumbled citations are checked for lost pages, and for the same result wherever the lines break. Other tests draw the spellings of a team's names, series of dates, and the remarks that follow pages.
+The tests generate whole papers, and compare every reply with a plain model, at many line widths and from several clients at once. They draw the reference list in four styles with near duplicates, fourteen forms of pages, and groups of up to 21 citations. Jumbled citations are checked for lost pages, and for the same result wherever the lines break. Other tests draw the spellings of a team's names, the words before them, series of dates, volumes, the remarks that follow pages, and the manuscript's own numbers. Papers and jumbles are also tried with invisible characters scattered over them.
 
 Quotas, indexes and arithmetic are checked at run time, where a failure ends only that connection.

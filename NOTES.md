@@ -45,7 +45,7 @@
 - A queried citation doesn't hold up its neighbors. If it shares its authors with another date, the names stay: "(Adams, 2017, [1])".
 - "(May 2019)" and "Europe (1939–1945)" are citations only if May or Europe is a listed surname. "Ibid." is left alone.
 - Without brackets around its date, a citation is only recognized if it has "et al.". The brackets in a reprint's date don't count, so a bare "Marx [1867] 1976" is left alone, as "Marx 1867/1976" is.
-- There, a series of dates joined by commas is read whole if a period directly follows it, and otherwise only its first date is. The period of "e.g.", "p.", "n.", "v.", "n.d.", "c. 1900" or "2000.5" doesn't count.
+- There, a series of dates joined by commas is read whole if a period directly follows it, and otherwise only its first date is. The period of "e.g.", "p.", "n.", "v.", "n.d.", "c. 1900" or "2000.5" doesn't count, but that of "b, c." always does.
 - A line break inside the text that a number replaces is dropped, so fewer lines may come back. No citation crosses a blank line.
 - Invisible characters go with what a number replaces, which includes its pages, and the comma and space of "Lee (2018, for a review)". They stay elsewhere in the text and in entries, but a query quotes a citation without them. A line or a `REF` that has nothing else is empty. They count toward the quotas on lines, passages and papers.
 - A bracket that's never closed is forgotten at the next blank line, or after 64 KiB. So numbers in brackets that run further than that aren't queried.

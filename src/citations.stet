@@ -177,12 +177,13 @@ fn read_after_comma(tokens: [Token], previous: Mention) -> Mention? {
 }
 
 // Returns whether a period directly follows a date, and isn't that of "c. 1900", "e.g." or
-// "2000.5".
+// "2000.5". The "c" of "a, b, c." is a work's, whatever the next sentence starts with.
 fn is_closing_period(tokens: [Token], at: Int) -> Bool {
   if key_at(tokens, at) != "." or has_space_after(tokens, at - 1) { return false }
   next = tokens.get(at + 1) else return true
   is_alike = if tokens[at - 1].has_digit() { next.has_digit() } else { dates.is_letter(next.key) }
-  not dates.is_circa(tokens, at - 1) and (has_space_after(tokens, at) or not is_alike)
+  is_circa = dates.is_circa(tokens, at - 1) and key_at(tokens, at - 3) != "b"
+  not is_circa and (has_space_after(tokens, at) or not is_alike)
 }
 
 // Returns where the authors end, if the tokens before a date end with "al." and perhaps a comma.

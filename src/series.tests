@@ -169,6 +169,8 @@ test "the period of an abbreviation or a decimal doesn't end a series" {
   expect answer("by Lee et al. 2019a, {rest}", listed) == "by Lee et al. [1], {rest}"
 }
 
+expect answer("by Lee et al. 2019a, b, c. 20 died.", listed) == "by Lee et al. [1–3]. 20 died."
+
 test "letters that are run together are one date" {
   date = each("2019ab", "2019bc", "2019ac", "2019abc", "1867/2019ab")
   written = each("(Lee et al. #)", "Lee et al. (#)", "by Lee et al. # too").replace("#", date)

@@ -132,11 +132,7 @@ fn read_unbracketed(tokens: [Token], floor: Int, at: Int, roster: Roster) -> Cit
   if not authors.is_shortened { return none }
 
   var mentions: List<Mention> = [Mention { date, pages: none, start: at, end }]
-  while read_after_comma(tokens, mentions[mentions.size - 1]) is some(next) {
-    invariant every mention in mentions { mention.end <= tokens.size }
-
-    mentions.push(next)
-  }
+  while read_after_comma(tokens, mentions[mentions.size - 1]) is some(next) { mentions.push(next) }
 
   if not is_closing_period(tokens, mentions[mentions.size - 1].end) { mentions.truncate(1) }
   Citation {

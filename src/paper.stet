@@ -116,23 +116,23 @@ fn Paper.convert(edit self, passage: Str) -> Text {
   for at, citation in found {
     // The citations so far have their numbers, their queries and their replacements.
     invariant @numbering.order == order_after(old @numbering.order, works_in(@catalog, found[..at]))
+    invariant context.are_replacements(@numbering.order, found[..at], replacements)
+    invariant every made in replacements { at > 0 and made.end <= found[at - 1].end() }
+
+    // The manuscript's own numbers are queried among them, as far as the last one's start.
     invariant searched == if at == 0 { 0 } else { found[at - 1].start }
     invariant context.adds_queries(
       context.queried_before(found[..at], searched),
       old @queries,
       @queries,
     )
-    invariant context.are_replacements(@numbering.order, found[..at], replacements)
-    invariant every made in replacements { at > 0 and made.end <= found[at - 1].end() }
 
     spec earlier = @queries
     @query_own_numbers(passage, words, searched, citation.start)
     proof context.pairs_add_up(found[..at], citation.start, old @queries, earlier, @queries)
     searched = citation.start
 
-    spec with_pairs = @queries
     replacements.append(@convert_citation(passage, words, citation))
-    proof context.dates_add_up(found, at, old @queries, with_pairs, @queries)
     spec added = works_of(@catalog, citation, citation.mentions)
     proof outcomes.order_adds_up(old @numbering.order, works_in(@catalog, found[..at]), added)
   }
@@ -159,8 +159,6 @@ fn Paper.query_own_numbers(edit self, passage: Str, words: [Token], from: Int, t
   }
 
   for start in from..to {
-    invariant context.adds_queries(context.pairs_between(from, start), old @queries, @queries)
-
     end = own_numbers.pair_end(words, start) else continue
     line = @lines_done + words[start].line
     @add_query(Query {

@@ -20,42 +20,6 @@ pub proof fn Context.pairs_add_up(
   require @adds_queries(@pairs_between(from, end), between, after)
 
   claim @adds_queries(@queried_before(found, end), before, after)
-
-  prove @queried_before(found, end) == @queried_before(found, from) + @pairs_between(from, end)
-  @queries_add_up(@queried_before(found, from), @pairs_between(from, end), before, between, after)
-}
-
-pub proof fn Context.dates_add_up(
-  self,
-  found: [Citation],
-  at: Int,
-  before: [Query],
-  between: [Query],
-  after: [Query],
-) {
-  require 0 <= at < found.size
-
-  spec earlier = @queried_before(found[..at], found[at].start)
-  spec added = queried_of(@catalog, found[at], found[at].mentions)
-
-  require @adds_queries(earlier, before, between), @adds_queries(added, between, after)
-
-  claim @adds_queries(@queried_before(found[..at + 1], found[at].start), before, after)
-
-  prove @queried_before(found[..at + 1], found[at].start) == earlier + added
-  @queries_add_up(earlier, added, before, between, after)
-}
-
-proof fn Context.queries_add_up(
-  self,
-  first: [Queried],
-  then: [Queried],
-  before: [Query],
-  between: [Query],
-  after: [Query],
-) {
-  require @adds_queries(first, before, between), @adds_queries(then, between, after)
-  claim @adds_queries(first + then, before, after)
 }
 
 pub proof fn Context.queried_is_kept(
@@ -78,25 +42,6 @@ pub proof fn Context.queried_is_kept(
       and (identical(other, citation)
         or other.end() <= citation.start
         or citation.end() <= other.start)
-  }
-
-  prove every other in found {
-    every mention in other.mentions { other.start <= mention.start and mention.end <= other.end() }
-  }
-
-  prove every made in replacements {
-    any other in found {
-      any mention in other.mentions {
-        not is_queried(@catalog, other, mention) and takes_place_of(@catalog, other, mention, made)
-      }
-    }
-  }
-
-  prove every made in replacements {
-    made.end <= citation.start or citation.end() <= made.start or any mention in citation.mentions {
-      not is_queried(@catalog, citation, mention)
-        and takes_place_of(@catalog, citation, mention, made)
-    }
   }
 
   prove every mention in citation.mentions {

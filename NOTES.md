@@ -1,21 +1,23 @@
 # Notes
 
 ## Open questions
-- Should a name that ends after a lower-case word be refused too? If G. Washington has a work of 2019, "(University of Washington, 2019)" gives "(University of [1])" with no query, despite rule 10. Refusing it would also refuse "(Review of Lee 2018)".
+None.
 
 ## Rules that must always hold
-1. Numbers start at one and follow first mention, without gaps.
+1. Numbers start at one and follow first mention, without gaps, whatever the answers.
 2. A work always keeps its number, and no other work has it.
-3. A citation gets a number only if it fits exactly one work. One that fits two, or none, is left as written and queried.
+3. A citation gets a number only if it fits exactly one work. One that fits two, or none, is left as written and queried, unless it's answered. An `entry` answer makes it fit that entry's work alone.
 4. Page numbers attached to a citation are never lost.
 5. A range stands for exactly the works that were cited.
 6. The author's own words come back unchanged, wherever the lines were broken.
 7. No reference vanishes: each one is numbered, merged with its duplicate or queried.
 8. A citation's volume and page stay together, inside its number's brackets.
 9. A reprint gets the same number or query whichever way its two years are written, in the list or the text, and neither year is left beside its number.
-10. A number never replaces just the end of a name.
-11. Each pair of the manuscript's own numbered brackets is queried exactly once, wherever the lines break. The server's own never are.
+10. A number never replaces just the end of a name whose word before is capitalized or an initial, unless that's a word such as "See". After a lower-case word it may, if the citation had no query: "(University of Washington, 2019)" gives "(University of [1])" if a Washington has a work of that year.
+11. Each pair of the manuscript's own numbered brackets is queried or answered exactly once, wherever the lines break. The server's own never are.
 12. Invisible characters (U+00AD, U+200B to U+200F, U+2060 and U+FEFF) change no number, merge or kind of query.
+13. Every query about the text that a paper gets without answers comes back exactly once with them, in the same order, as itself or as `ANSWERED`, and no new one appears.
+14. A citation that gets a number without answers cites the same work with them, and one that's answered with an entry cites that entry's work.
 
 ## Other rules
 - Names match whatever their case, accents and hyphens, and "&" is "and". A particle such as "van" is part of the surname, and so is a name that a hyphen or an en dash ties to it, even across lines. A slash separates authors, as in "(Smith/Jones 2019)".
@@ -49,3 +51,8 @@
 - A line break inside the text that a number replaces is dropped, so fewer lines may come back. No citation crosses a blank line.
 - Invisible characters go with what a number replaces, which includes its pages, and the comma and space of "Lee (2018, for a review)". They stay elsewhere in the text and in entries, but a query quotes a citation without them. A line or a `REF` that has nothing else is empty. They count toward the quotas on lines, passages and papers.
 - A bracket that's never closed is forgotten at the next blank line, or after 64 KiB. So numbers in brackets that run further than that aren't queried.
+- Before its colon, an answer's words are in lower case, with one space between them. The space after the colon is optional. Invisible characters are ignored anywhere after `ANSWER `, and an unused answer is quoted without them or the spaces around it.
+- An answer's l and e may have leading zeros, and `ANSWERED` repeats those of e.
+- An answer is judged as it arrives: first its place, then the quota, its form and its entry. So `ANSWER entry 1: …` before any `REF` names no entry. Even an empty `REF` can't follow an answer, and a `REF` after the text gets the error about `REF`, with or without answers.
+- Unused answers don't count toward the quotas on queries.
+- Before an answered citation's names, only a comma, a colon, a semicolon or an opening bracket sets a word off. A period, "'s", a dash, a quotation mark or a closing bracket doesn't, and figures and "&" are words: "(Dept. Health, [1])", "(Area 51 Group, [1])". "Cf." and "e.g." may lack their last period, but "E. G." and "J.E.G." are initials.

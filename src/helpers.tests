@@ -26,6 +26,18 @@ pub const insects: List<Text> = [
   "Park, S., Kim, H., & Cho, M. (2020). Midges.",
 ]
 
+pub const wildlife: List<Text> = [
+  "Adams, B. (2018). Ants.",
+  "Lee, K. (2020a). Moths.",
+  "Lee, K. (2020b). Flies.",
+  "World Health Organization. (2019). Report.",
+  "Ministry of Health. (2017). Survey.",
+  "Adams B. 2018. Ants.",
+  "Wildlife and Countryside Act, chapter 69.",
+  "Wu, J. (2020). Bees.",
+  "Wu, J. (2022). Hives.",
+]
+
 // Returns the converted lines and then the report, without its list and its uncited entries.
 pub fn answer(written: Str, references: [Text] = classics) -> Text {
   var manuscript = Paper(catalog_of(references.map(entry => entry[..])))

@@ -1,6 +1,7 @@
 // These tests run the real main on a simulated network and clock.
 import tasks
 import server/scenarios { checkpoint, send_sigterm, wait, write_bytes }
+import ./helpers { wildlife }
 import ./lists { Drafts }
 import ./manuscripts { Phrase, Sample, Width }
 
@@ -29,7 +30,7 @@ test "text flows back before the paper ends, however the bytes arrive" with scen
 test "a bad line closes the connection, after the replies to earlier ones" with scenarios {
   with_server(() => {
     reply = write_bytes("a", "TEXT one\nHELLO\nTEXT two\n", 1s)
-    expect reply.bytes() == "TEXT one\nERROR expected REF, TEXT or END\n"
+    expect reply.bytes() == "TEXT one\nERROR expected REF, ANSWER, TEXT or END\n"
     expect reply.is_closed()
 
     expect send("b", [0xff, '\n']) == "ERROR a line isn't UTF-8\n"
@@ -141,6 +142,7 @@ test "a paper that's over a quota ends with the reason, and has no report" with 
   (request, reason) = each(
     ("REF Lee (2019).\n".repeat(501), "over 500 references share a first author and a year"),
     ("REF x\n".repeat(10_001), "the list has over 10000 references"),
+    ("ANSWER keep: x\n".repeat(10_001), "the paper has over 10000 answers"),
     (
       "REF L{"e".repeat(60_000)} (2019).\n{"REF --- (2019).\n".repeat(17)}",
       "the authors' names are over 1048576 bytes",
@@ -153,4 +155,41 @@ test "a paper that's over a quota ends with the reason, and has no report" with 
     ("TEXT (H{"o".repeat(50_000)}{", 2000".repeat(100)})\n", "too many citations need a query"),
   )
   with_server(() => { expect send("a", "{request}END\n") == "ERROR {reason}\n" })
+}
+
+fn wildlife_lines() -> Text { wildlife.map(entry => "REF {entry}\n").join("") }
+
+test "a bad or misplaced answer abandons the paper" with scenarios {
+  keep = "ANSWER keep: WHO, 2019\n"
+  misplaced = "ERROR every ANSWER has to come after the last REF and before the first TEXT"
+  cases: List<(Text, Text)> = [
+    ("ANSWER entry 10: WHO, 2019", "ERROR answer 1 names no entry"),
+    ("{keep}ANSWER entry 0: WHO, 2019", "ERROR answer 2 isn't understood"),
+    ("{keep}ANSWER entry 4:", "ERROR answer 2 isn't understood"),
+    ("{keep}ANSWER 4: WHO, 2019", "ERROR answer 2 isn't understood"),
+    ("ANSWER", "ERROR answer 1 isn't understood"),
+    ("{keep}REF Cho, M. (2021). Gnats.", misplaced),
+    ("{keep}REF", misplaced),
+    ("TEXT So.\nANSWER keep: WHO, 2019", "TEXT So.\n{misplaced}"),
+    ("TEXT So.\nANSWER", "TEXT So.\n{misplaced}"),
+    ("{keep}TEXT So.\nREF x", "TEXT So.\nERROR every REF has to come before the first TEXT"),
+  ]
+  (request, expected) = each(cases)
+  with_server(() => {
+    reply = write_bytes("a", "{wildlife_lines()}{request}\n", 1s)
+    expect reply.bytes().utf8_lossy() == "{expected}\n"
+    expect reply.is_closed()
+  })
+}
+
+test "answers that settle no query come back last, in order" with scenarios {
+  with_server(() => {
+    expect send("a", "REF Ants\nANSWER keep:  [3] \nANSWER line 2 entry 1: Ho, 2001\nEND\n") == """
+      QUERY unreadable entry 1: Ants
+      QUERY unused answer 1: [3]
+      QUERY unused answer 2: Ho, 2001
+      DONE
+
+      """
+  })
 }

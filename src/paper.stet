@@ -1,4 +1,6 @@
-// One paper on its way through the server: references and text go in, and a report comes out.
+// One paper on its way through the server: references, answers and text go in, and a report comes
+// out.
+import ./answers { Answer, Answers }
 import ./catalog { Catalog, Work }
 import ./citations { Citation, Mention }
 import ./dates { Date }
@@ -25,11 +27,16 @@ pub type Omission = merged(into: Work) | uncited | unreadable
 
 pub data OmittedEntry { entry: Size, text: Text, reason: Omission }
 
-// `references` are in the order of their numbers.
-pub data Report { references: List<Text>, queries: List<Query>, omitted: List<OmittedEntry> }
+pub data Report {
+  references: List<Text>,  // in the order of their numbers
+  queries: List<Query>,
+  omitted: List<OmittedEntry>,
+  unused: List<Answer>,
+}
 
 pub type Paper {
   catalog: Catalog,
+  answers: Answers,
   roster: Roster,
   numbering: Numbering,
   gatherer: Gatherer,
@@ -37,7 +44,9 @@ pub type Paper {
   quoted_size: Int = 0,
   lines_done: Int = 0,
 }
-  claim every method { identical(@catalog, old @catalog) }
+  claim every method {
+    identical(@catalog, old @catalog) and identical(@answers, old @answers)
+  }
   // A duplicate or an unreadable entry never has a number of its own.
   claim every work in @numbering.order {
     @catalog.entries.get(work.entry) is some(entry)
@@ -45,12 +54,18 @@ pub type Paper {
       and entry.reference is not none
   }
 
-pub fn Paper.new(take catalog: Catalog) -> Paper {
+pub fn Paper.new(take catalog: Catalog, take given: Answers = Answers()) -> Paper {
   claim result.numbering.order.is_empty()
-  claim identical(result.catalog, catalog)
+  claim identical(result.catalog, catalog) and identical(result.answers, given)
   claim result.queries.is_empty() and result.lines_done == 0 and result.gatherer.held == ""
 
-  Paper { roster: Roster(catalog.entries), catalog, numbering: Numbering(), gatherer: Gatherer() }
+  Paper {
+    roster: Roster(catalog.entries),
+    catalog,
+    answers: given,
+    numbering: Numbering(),
+    gatherer: Gatherer(),
+  }
 }
 
 // Takes the next line, and returns the converted lines that are now ready, each with its newline.
@@ -359,5 +374,5 @@ pub fn Paper.report(self) -> Report {
   }
 
   references = @numbering.order.map(work => @catalog.entries[work.entry].text)
-  Report { references, queries: @queries, omitted }
+  Report { references, queries: @queries, omitted, unused: @answers.sent }
 }

@@ -1,17 +1,19 @@
 // The lines that a client and the server exchange.
+import ./answers { Answer }
 import ./paper { OmittedEntry, Query, Report }
 import ./tokens
 
-pub type Command = reference(Text) | text(Text) | end
+pub type Command = reference(Text) | answer(Text) | text(Text) | end
 
-pub type BadCommand = not_utf8 | unknown | late_reference
+pub type BadCommand = not_utf8 | unknown | late_reference | misplaced_answer
 
 pub BadCommand is Shown {
   fn text(self) -> Text {
     match self {
       :not_utf8 => "a line isn't UTF-8"
-      :unknown => "expected REF, TEXT or END"
+      :unknown => "expected REF, ANSWER, TEXT or END"
       :late_reference => "every REF has to come before the first TEXT"
+      :misplaced_answer => "every ANSWER has to come after the last REF and before the first TEXT"
     }
   }
 }
@@ -26,6 +28,7 @@ pub fn parse_command(line: [u8]) -> Command {
   match text.cut(' ') {
     ("REF", some(entry)) if tokens.visible(entry).trim() != "" => :reference(entry.trim())
     ("REF", _) => :reference("")
+    ("ANSWER", rest) => :answer(rest else "")
     ("TEXT", rest) => :text(rest else "")
     ("END", none) => :end
     else => fail BadCommand.unknown
@@ -71,6 +74,10 @@ spec fn omission_line(omitted: OmittedEntry) -> List<u8> {
   }
 }
 
+spec fn unused_line(answer: Answer) -> List<u8> {
+  "QUERY unused answer {answer.number}: {answer.quotation}\n".bytes
+}
+
 spec fn reference_lines(references: [Text], count: Int) -> List<u8> {
   require count <= references.size
 
@@ -81,6 +88,7 @@ pub spec fn report_lines(report: Report) -> List<u8> {
   reference_lines(report.references, report.references.size)
     + report.queries.flat_map(query_line)
     + report.omitted.flat_map(omission_line)
+    + report.unused.flat_map(unused_line)
     + "DONE\n"
 }
 
@@ -124,6 +132,13 @@ pub fn report_replies(report: Report) -> Text {
     }
 
     replies.add("{heading}: {omitted.text}\n")
+  }
+
+  spec reported = replies
+  for at, answer in report.unused {
+    invariant replies == reported.bytes + report.unused[..at].flat_map(unused_line)
+
+    replies.add("QUERY unused answer {answer.number}: {answer.quotation}\n")
   }
 
   replies + "DONE\n"

@@ -2,6 +2,7 @@
 import net
 import tasks
 import server/listener
+import ./answers { Answers, BadAnswer }
 import ./catalog { Catalog }
 import ./paper { Paper }
 import ./protocol { BadCommand, Command }
@@ -34,6 +35,7 @@ pub fn handle_connection(edit connection: listener.Connection) {
   session.convert_paper(edit connection) catch e {
     match e {
       BadCommand(reason) => session.unsent.add("ERROR {reason}\n")
+      BadAnswer(reason) => session.unsent.add("ERROR {reason}\n")
       OverQuota(reason) => session.unsent.add("ERROR {reason}\n")
       listener.EndReason(reason) => fail reason
     }
@@ -90,7 +92,14 @@ fn Session.convert_paper(edit self, edit connection: listener.Connection) {
     command = @read_command(edit connection)
   }
 
-  var manuscript = Paper(references)
+  var given = Answers()
+  while command is :answer(text) {
+    given.add(text, references.entries.size)
+    command = @read_command(edit connection)
+    if command is :reference(_) { fail BadCommand.misplaced_answer }
+  }
+
+  var manuscript = Paper(references, given)
   while command is :text(line) {
     invariant @replies() == old @replies() + converted_lines()
     invariant lines_read() == Paper.add_line.calls.size + if command is :text(_) { 1 } else { 0 }
@@ -101,6 +110,7 @@ fn Session.convert_paper(edit self, edit connection: listener.Connection) {
   }
 
   if command is :reference(_) { fail BadCommand.late_reference }
+  if command is :answer(_) { fail BadCommand.misplaced_answer }
   @unsent.add(protocol.text_replies(manuscript.end_text()))
   @unsent.add(protocol.report_replies(manuscript.report()))
 }

@@ -57,3 +57,43 @@ test "an answer may name the last entry, but none beyond it" {
   answers.add("entry 9: WHO, 2019", 9)
   expect answers.add("entry {each(10, 999_999_999)}: WHO, 2019", 9) fails BadAnswer.no_entry(2)
 }
+
+// Returns the number of the answer that settles "Lee, 2020, p. 9" on line 2.
+fn chosen(texts: [Text], subject: Subject = :citation) -> Int? {
+  var answers = Answers()
+  for text in texts { answers.add(text, 9) }
+  answers.find(Question {
+    line: 2,
+    subject,
+    quotation: "Lee, 2020, p. 9",
+    without_pages: "Lee, 2020",
+  })?.number
+}
+
+test "an answer covers no other quotation, pages or line" {
+  quotation = each("Lee", "lee, 2020", "Lee 2020", "Lee,  2020", "Lee, 2020a", "Lee, 2020, p. 4")
+  expect chosen(["keep: {quotation}", "line 1 keep: Lee, 2020, p. 9"]) is none
+}
+
+test "a line is preferred, then pages, and then the last that was sent" {
+  rising = [
+    "#: Lee, 2020",
+    "#: Lee, 2020, p. 9",
+    "line 2 #: Lee, 2020",
+    "line 2 #: Lee, 2020, p. 9",
+  ]
+  (first, second) = (each(0..4), each(0..4))
+  expect chosen([
+    rising[first].replace("#", each("keep", "entry 1")),
+    rising[second].replace("#", each("keep", "entry 1")),
+  ]) == if first > second { 1 } else { 2 }
+}
+
+test "an entry that can't cover a query doesn't hide a keep that does" {
+  texts: List<Text> = ["keep: Lee, 2020", "entry 1: Lee, 2020", "line 2 entry 1: Lee, 2020"]
+  expect chosen(texts, :own_numbers) == 1
+  expect chosen(texts[1..], :own_numbers) is none
+  expect chosen(texts, :lone_date) == 3
+  expect chosen(texts[..2], :lone_date) == 1
+  expect chosen(texts[1..2], :lone_date) is none
+}

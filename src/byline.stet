@@ -3,7 +3,7 @@
 import unicode
 import ./names { Authors, Name, initials_of, is_initial, is_particle, surname_key }
 import ./roster { Roster }
-import ./tokens { Token, before, is_tie, key_at }
+import ./tokens { Token, before, has_space_after, is_tie, key_at }
 
 // "(Smith, 2019)" is parenthetical, and "Smith (2019)" is narrative.
 pub type Style = parenthetical | narrative
@@ -216,6 +216,30 @@ pub fn stray_words_start(tokens: [Token]) -> Int {
 fn could_be_in_name(word: Token) -> Bool {
   is_signal = openers.has(word.key) or word.text is "Esp" | "Viz" | "Ibid" | "Eg"
   word.is_capitalized() and (is_initial(word) or not is_signal)
+}
+
+// Returns whether a word other than "see", "also", "e.g." or "cf." stands before the names at
+// `start`, and isn't set off from them. Marks such as those of "Dept." and "[WHO]" don't do that.
+pub fn follows_word(tokens: [Token], start: Int) -> Bool {
+  for at in reverse 0..start {
+    key = tokens[at].key
+    if key is "," | ":" | ";" | "(" | "[" | "see" | "also" | "cf" { return false }
+    if tokens[at].is_word or key == "and" { return not ends_e_g(tokens, at) }
+  }
+
+  false
+}
+
+// Returns whether the token at `at` is the "g" of "e.g.", and not that of "E. G." or "J.E.G.".
+fn ends_e_g(tokens: [Token], at: Int) -> Bool {
+  tokens[at].key == "g"
+    and key_at(tokens, at - 2) == "e"
+    and directly_follows_period(tokens, at)
+    and not (directly_follows_period(tokens, at - 2) and key_at(tokens, at - 4).size == 1)
+}
+
+fn directly_follows_period(tokens: [Token], at: Int) -> Bool {
+  key_at(tokens, at - 1) == "." and not has_space_after(tokens, at - 1)
 }
 
 // The "A" of "Smith and A Wu" is an initial, though "A" often just starts a sentence.

@@ -1,3 +1,4 @@
+import ./answers { Answers }
 import ./catalog { Catalog }
 import ./paper { Paper }
 import ./protocol
@@ -6,6 +7,13 @@ pub fn catalog_of(texts: [Str]) -> Catalog {
   var catalog = Catalog()
   for text in texts { catalog.add(text) }
   catalog
+}
+
+// Each of `answered` is what follows the word ANSWER.
+pub fn paper_of(references: [Text], answered: [Text]) -> Paper {
+  var given = Answers()
+  for text in answered { given.add(text, references.size) }
+  Paper(catalog_of(references.map(entry => entry[..])), given)
 }
 
 pub const classics: List<Text> = [
@@ -39,8 +47,8 @@ pub const wildlife: List<Text> = [
 ]
 
 // Returns the converted lines and then the report, without its list and its uncited entries.
-pub fn answer(written: Str, references: [Text] = classics) -> Text {
-  var manuscript = Paper(catalog_of(references.map(entry => entry[..])))
+pub fn answer(written: Str, references: [Text] = classics, answered: [Text] = []) -> Text {
+  var manuscript = paper_of(references, answered)
   var text = ""
   for line in written.split('\n') { text.add(manuscript.add_line(line)) }
   text.add(manuscript.end_text())

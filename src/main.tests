@@ -193,3 +193,34 @@ test "answers that settle no query come back last, in order" with scenarios {
       """
   })
 }
+
+test "one answer serves the whole paper, whose text still streams back" with scenarios {
+  with_server(() => {
+    expect send("a", "{wildlife_lines()}ANSWER entry 4: WHO, 2019\n") == ""
+    expect send(
+      "a",
+      "TEXT The WHO (2019) agrees (Adams, 2018; WHO, 2019; Lee, 2020), as quoted (WHO 2019: 45).\n",
+    ) == "TEXT The WHO [1] agrees ([1–2]; Lee, 2020), as quoted [1, p. 45].\n"
+
+    // It serves no other paper.
+    expect send("b", "{wildlife_lines()}TEXT So (WHO, 2019).\n") == "TEXT So (WHO, 2019).\n"
+
+    expect send("a", "END\n") == """
+      REF 1 World Health Organization. (2019). Report.
+      REF 2 Adams, B. (2018). Ants.
+      ANSWERED line 1 entry 4: WHO, 2019
+      ANSWERED line 1 entry 4: WHO, 2019
+      QUERY ambiguous line 1 entries 2,3: Lee, 2020
+      ANSWERED line 1 entry 4: WHO, 2019, p. 45
+      QUERY uncited entry 2: Lee, K. (2020a). Moths.
+      QUERY uncited entry 3: Lee, K. (2020b). Flies.
+      QUERY uncited entry 5: Ministry of Health. (2017). Survey.
+      MERGED entry 6 into entry 1: Adams B. 2018. Ants.
+      QUERY unreadable entry 7: Wildlife and Countryside Act, chapter 69.
+      QUERY uncited entry 8: Wu, J. (2020). Bees.
+      QUERY uncited entry 9: Wu, J. (2022). Hives.
+      DONE
+
+      """
+  })
+}

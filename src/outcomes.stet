@@ -129,8 +129,9 @@ spec fn Context.is_date_query(self, citation: Citation, mention: Mention, query:
   has_right_doubt
     and @words.get(start) is some(first)
     and query.line == @lines_before + first.line
-    and paper.quote(@passage, @words, start, citation, mention) returns _
-    and query.citation == paper.quote(@passage, @words, start, citation, mention)
+    and paper.question_about(@passage, @words, @lines_before, start, citation, mention) returns _
+    and query.citation
+      == paper.question_about(@passage, @words, @lines_before, start, citation, mention).quotation
 }
 
 spec fn Context.is_pair_query(self, start: Int, query: Query) -> Bool {

@@ -1,6 +1,7 @@
 // One paper on its way through the server: references, answers and text go in, and a report comes
 // out.
-import ./answers { Answer, Answers }
+import ./answers { Answer, Answers, Question }
+import ./byline
 import ./catalog { Catalog, Work }
 import ./citations { Citation, Mention }
 import ./dates { Date }
@@ -17,10 +18,10 @@ import ./rewrite { Replacement }
 import ./roster { Roster }
 import ./tokens { Token, key_at }
 
-// Why a citation was left as written.
+// Why a citation was queried.
 pub type Doubt = missing | authorless | ambiguous(List<Work>) | numbered
 
-pub data Query { line: Int, citation: Text, doubt: Doubt }
+pub data Query { line: Int, citation: Text, doubt: Doubt, answer: Answer? = none }
 
 // Why an entry isn't in the numbered list.
 pub type Omission = merged(into: Work) | uncited | unreadable
@@ -176,15 +177,14 @@ fn Paper.query_own_numbers(edit self, passage: Str, words: [Token], from: Int, t
   for start in from..to {
     end = own_numbers.pair_end(words, start) else continue
     line = @lines_done + words[start].line
-    @add_query(Query {
-      line,
-      citation: tokens.source(passage, words[start..end]),
-      doubt: :numbered,
-    })
+    quotation = tokens.source(passage, words[start..end])
+    question = Question { line, subject: :own_numbers, quotation, without_pages: quotation }
+    _ = @add_query(question, :numbered)
   }
 }
 
-// Numbers or queries each of a citation's dates.
+// Numbers or queries each of a citation's dates. One that's answered with an entry gets both.
+// Answers play no part in what's queried, or one of them could raise a new query.
 fn Paper.convert_citation(
   edit self,
   passage: Str,
@@ -213,7 +213,7 @@ fn Paper.convert_citation(
 
   is_refused = @would_split_name(citation)
   quote_start = if is_refused { citation.stray_start } else { citation.start }
-  var replacements = List<Replacement>()
+  var replacements = List<Replacement>(), has_query = false
   for at, mention in citation.mentions {
     spec done = citation.mentions[..at]
     spec order = @numbering.order
@@ -246,26 +246,30 @@ fn Paper.convert_citation(
       @resolve(citation.authors, mention.date)
     }
 
-    match resolution {
-      :numbered(number) => replacements.push(Replacement {
-        start: mention.start,
-        end: mention.end,
-        works: [Numbered { number, pages: mention.pages?.text(passage, words) else "" }],
-        is_narrative: citation.style is :narrative,
-        is_bracketed: citation.is_bracketed,
-      })
+    number = match resolution {
+      :numbered(given) => given
       :doubtful(doubt) => {
-        line = @lines_done + words[quote_start].line
-        quoted = quote(passage, words, quote_start, citation, mention)
-        @add_query(Query { line, citation: quoted, doubt })
+        has_query = true
+        question = question_about(passage, words, @lines_done, quote_start, citation, mention)
+        chosen = @add_query(question, doubt) else continue
+        @numbering.mention(chosen)
       }
     }
+
+    replacements.push(Replacement {
+      start: mention.start,
+      end: mention.end,
+      works: [Numbered { number, pages: mention.pages?.text(passage, words) else "" }],
+      is_narrative: citation.style is :narrative,
+      is_bracketed: citation.is_bracketed,
+    })
   }
 
   // The authors stay while any of their dates does.
-  if replacements.size == citation.mentions.size and not citation.are_authors_prose() {
-    prove citation.stray_start == citation.start and citation.style is :parenthetical
-    replacements[0].start = citation.start
+  if replacements.size == citation.mentions.size
+      and not citation.are_authors_prose()
+      and (not has_query or are_whole_names(words, citation, quote_start)) {
+    replacements[0].start = quote_start
   }
 
   replacements
@@ -278,6 +282,11 @@ fn Paper.would_split_name(self, citation: Citation) -> Bool {
   citation.stray_start < citation.start
     and not citation.are_authors_prose()
     and citation.mentions.all(mention => @catalog.find(citation.authors, mention.date).size == 1)
+}
+
+// Returns whether a query that quotes from `start` on has names, and no word runs on into them.
+fn are_whole_names(words: [Token], citation: Citation, start: Int) -> Bool {
+  not citation.authors.names.is_empty() and not byline.follows_word(words, start)
 }
 
 type Resolution = numbered(Size) | doubtful(Doubt)
@@ -312,22 +321,33 @@ fn Paper.resolve(edit self, authors: Authors, date: Date) -> Resolution {
   }
 }
 
-pub fn quote(
+// Quotes one date of a citation, with the names from the token `start` on.
+pub fn question_about(
   passage: Str,
   words: [Token],
+  lines_before: Int,
   start: Int,
   citation: Citation,
   mention: Mention,
-) -> Text {
+) -> Question {
   authors = tokens.source(passage, words[start..citation.authors_end])
-  parts: List<Text> = [authors, "{mention.date}", mention.pages?.text(passage, words) else ""]
-  parts.filter(part => not part.is_empty()).join(", ")
+  without_pages = if authors.is_empty() { "{mention.date}" } else { "{authors}, {mention.date}" }
+  pages = mention.pages?.text(passage, words) else ""
+  Question {
+    line: lines_before + words[start].line,
+    subject: if citation.authors.names.is_empty() { :lone_date } else { :citation },
+    quotation: if pages.is_empty() { without_pages } else { "{without_pages}, {pages}" },
+    without_pages,
+  }
 }
 
-fn Paper.add_query(edit self, take query: Query) {
-  @quoted_size += query.citation.size
+// Returns the work that the office has chosen for the query, if any.
+fn Paper.add_query(edit self, question: Question, take doubt: Doubt) -> Work? {
+  @quoted_size += question.quotation.size
   if @queries.size >= max_queries or @quoted_size > max_quoted_size { fail OverQuota.queries }
-  @queries.push(query)
+  answer = @answers.find(question)
+  @queries.push(Query { line: question.line, citation: question.quotation, doubt, answer })
+  if answer?.verdict is some(:entry(choice)) { @catalog.entries[choice.entry].work } else { none }
 }
 
 spec fn has_right_reason(catalog: Catalog, omitted: OmittedEntry) -> Bool {
@@ -374,5 +394,7 @@ pub fn Paper.report(self) -> Report {
   }
 
   references = @numbering.order.map(work => @catalog.entries[work.entry].text)
-  Report { references, queries: @queries, omitted, unused: @answers.sent }
+  used = Set.of(@queries.filter_map(query => query.answer?.number))
+  unused = @answers.sent.filter(answer => not used.has(answer.number))
+  Report { references, queries: @queries, omitted, unused }
 }

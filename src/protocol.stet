@@ -54,6 +54,16 @@ pub fn text_replies(text: Str) -> Text {
 }
 
 spec fn query_line(query: Query) -> List<u8> {
+  if query.answer is some(answer) {
+    verdict = if answer.verdict is :entry(choice) {
+      "entry {choice.written}".bytes
+    } else {
+      "keep".bytes
+    }
+
+    return "ANSWERED line {query.line} ".bytes + verdict + ": {query.citation}\n".bytes
+  }
+
   (kind, entries) = match query.doubt {
     :missing => ("missing", "".bytes)
     :authorless => ("authorless", "".bytes)
@@ -92,6 +102,27 @@ pub spec fn report_lines(report: Report) -> List<u8> {
     + "DONE\n"
 }
 
+fn query_reply(query: Query) -> Text {
+  claim result == query_line(query)
+
+  line = "line {query.line}"
+  heading = match query.answer?.verdict {
+    some(:keep) => "ANSWERED {line} keep"
+    some(:entry(choice)) => "ANSWERED {line} entry {choice.written}"
+    none => match query.doubt {
+      :missing => "QUERY missing {line}"
+      :authorless => "QUERY authorless {line}"
+      :numbered => "QUERY numbered {line}"
+      :ambiguous(works) => {
+        entries = works.map(work => "{work.entry + 1}").join(",")
+        "QUERY ambiguous {line} entries {entries}"
+      }
+    }
+  }
+
+  "{heading}: {query.citation}\n"
+}
+
 // Returns the replies to END. Clients count entries from 1.
 pub fn report_replies(report: Report) -> Text {
   claim result == report_lines(report)
@@ -107,17 +138,7 @@ pub fn report_replies(report: Report) -> Text {
   for at, query in report.queries {
     invariant replies == listed.bytes + report.queries[..at].flat_map(query_line)
 
-    heading = match query.doubt {
-      :missing => "missing line {query.line}"
-      :authorless => "authorless line {query.line}"
-      :numbered => "numbered line {query.line}"
-      :ambiguous(works) => {
-        entries = works.map(work => "{work.entry + 1}").join(",")
-        "ambiguous line {query.line} entries {entries}"
-      }
-    }
-
-    replies.add("QUERY {heading}: {query.citation}\n")
+    replies.add(query_reply(query))
   }
 
   spec queried = replies

@@ -147,3 +147,86 @@ test "answered queries count toward the quotas" {
     "({name}{",2000".repeat(count)})",
   ) fails OverQuota.queries
 }
+
+// Names with their years, of which one is missing, one ambiguous and one refused.
+const doubted: List<(Text, Text)> = [
+  ("Ministry of Health", "2018"),
+  ("Park et al.", "2019"),
+  ("Kenya Ministry of Health", "2017"),
+]
+
+fn answered_after(lead: Str, names: Str, year: Str) -> Text {
+  answer("Said ({lead}{names}, {year})", insects, ["entry 1: {names}, {year}"]).cut('\n').0
+}
+
+test "answered names go if the word before them is a signal, or is set off" {
+  lead = each(
+    "",
+    "see ",
+    "SEE ",
+    "but see Also ",
+    "e.g. ",
+    "E.g. ",
+    "see e.g ",
+    "cf.e.g. ",
+    "Cf. ",
+    "cf ",
+    "e.g., ",
+    "data, ",
+    "source: ",
+    "data; ",
+    `"so," `,
+  )
+  (names, year) = each(doubted)
+  expect answered_after(lead, names, year)
+    == if lead == "" { "Said [1]" } else { "Said ({lead}[1])" }
+}
+
+test "answered names stay after any other word" {
+  lead = each(
+    "in ",
+    "Dept. of ",
+    "dept. ",
+    "i.e. ",
+    "esp. ",
+    "g. ",
+    "the ",
+    "see the ",
+    "oversee ",
+    "region's ",
+    "area 51 ",
+    "ex- ",
+    "data—",
+    `"so" `,
+    "[WHO] ",
+    "(new) ",
+    "data; and ",
+    "data; & ",
+  )
+  (names, year) = each(doubted)
+  expect answered_after(lead, names, year) == "Said ({lead}{names}, [1])"
+}
+
+test "answered names stay after words and initials that their query left out" {
+  lead = each("Kenya ", "Kenya's ", "Dept. ", "E. G. ", "J.E.G. ")
+  expect answered_after(lead, "Ministry of Health", "2018")
+    == "Said ({lead}Ministry of Health, [1])"
+}
+
+expect answered_after("E.G. ", "Ministry of Health", "2018") == "Said (E.G. [1])"
+
+test "answered authors stay if the sentence or another date needs them" {
+  (written, expected) = each(
+    ("Woo (2020, for a review)", "Woo [1] (for a review)"),
+    ("(Woo, 2020, 2021)", "(Woo, [1], 2021)"),
+    ("(Woo, 2022, 2020)", "(Woo, 2022, [1])"),
+    ("(Woo's 2020)", "(Woo's [1])"),
+    ("by Woo et al. 2020 too", "by Woo et al. [1] too"),
+    ("(see 2020)", "(see [1])"),
+    ("(see, 2020)", "(see, [1])"),
+    (`("so," 2020: 4)`, `("so," [1, p. 4])`),
+  )
+  quotations = ["Woo, 2020", "Woo's, 2020", "Woo et al., 2020", "2020"]
+  answered = quotations.map(quoted => "line 1 entry 3: {quoted}") + ["keep: Woo, 2021"]
+  expect answer(written, insects, answered).cut('\n').0 == expected
+}

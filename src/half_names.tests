@@ -100,3 +100,7 @@ expect answer("(Sam Park et al. 2019a, b)", listed) == """
   QUERY missing line 1: Sam Park et al., 2019a
   QUERY missing line 1: Sam Park et al., 2019b
   """
+
+// README.md gives this as a limit.
+expect answer("(University of Washington, 2019)", ["Washington, G. (2019). Cherries."])
+  == "(University of [1])"

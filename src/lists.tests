@@ -171,7 +171,7 @@ pub fn write_list(drafts: [Draft]) -> List<Listing> {
   listings
 }
 
-pub fn paper_with(listings: [Listing]) -> Paper {
+fn paper_with(listings: [Listing]) -> Paper {
   Paper(catalog_of(listings.map(listing => listing.text[..])))
 }
 

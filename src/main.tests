@@ -3,7 +3,7 @@ import tasks
 import server/scenarios { checkpoint, send_sigterm, wait, write_bytes }
 import ./helpers { wildlife }
 import ./lists { Drafts }
-import ./manuscripts { Phrase, Sample, Width }
+import ./manuscripts { Decision, Phrase, Sample, Width }
 
 fn with_server(scenario: fn()) {
   scenarios.run(main, settings: ["--listen", "127.0.0.1:8090"], scenario)
@@ -124,10 +124,11 @@ type Phrases = List<Phrase> where it.size <= 6
 type PacketSize = Int where 50 <= it <= 2000
 
 test "generated papers that are sent at the same time each get the model's replies" (
-  papers: [(Drafts, Phrases, Width); 3],
+  papers: [(Drafts, Phrases, Width, List<Decision>); 3],
   packet_size: PacketSize,
 ) with scenarios {
-  samples = papers.map(((drafts, phrases, width)) => Sample(drafts, phrases, width))
+  samples =
+    papers.map(((drafts, phrases, width, decisions)) => Sample(drafts, phrases, width, decisions))
   with_server(() => {
     replies = tasks.map_index(samples.size, at => {
       request = samples[at].request()

@@ -1,6 +1,7 @@
 // Generates whole papers, and compares every reply with what the model says.
-import ./lists { Drafts, Variation, join_names, paper_with, pick_source, vary, write_list }
-import ./model { Listing, Model, Person, Spelling, Team, Year }
+import ./helpers { paper_of }
+import ./lists { Drafts, Variation, join_names, pick_source, vary, write_list }
+import ./model { Listing, Model, Person, Quote, Ruling, Spelling, Team, Year }
 import ./protocol
 
 // # stands for any number, and % for one that can't be taken for a year.
@@ -122,7 +123,7 @@ fn names_of(team: Team, spells_out: Bool) -> Text {
   join_names(names, "and", team.has_et_al).replace("et al.", "and his colleagues")
 }
 
-// A date and its pages as they're written, with what they become unless they're queried.
+// A date and its pages as they're written, with what they become if they get a number.
 data Outcome { written: Text, has_pages: Bool, work: (Int, Text)? }
 
 // A number joins the one before it, unless it's followed by pages that stay in the text.
@@ -132,11 +133,18 @@ fn may_join(outcomes: [Outcome], at: Int) -> Bool {
   outcomes[at].work is not none and not queried.any(outcome => outcome.has_pages)
 }
 
-fn Writer.resolve(edit self, team: Team, names: Str, use: Use, line: Int) -> Outcome {
+fn Writer.resolve(
+  edit self,
+  team: Team,
+  names: Str,
+  use: Use,
+  line: Int,
+  is_refused: Bool = false,
+) -> Outcome {
   year = use.year else Year.plain
   (written, printed) = use.page_texts()
-  quoted = "{names}, {year.text}{printed}"
-  number = @model.cite(team, year, line, quoted.trim_prefix(", "))
+  cited = if names == "" { year.text.text() } else { "{names}, {year.text}" }
+  number = @model.cite(team, year, Quote { line, cited, pages: printed }, is_refused)
   Outcome {
     written: year.spelled(use.spelling) + written,
     has_pages: use.pages is not none,
@@ -153,10 +161,16 @@ fn Writer.uses_of(self, cite: Cite) -> List<Use> {
   ([cite.first] + cite.more).map(use => Use { ..use, year: use.year else listed_year })
 }
 
-fn Writer.resolve_all(edit self, cite: Cite, line: Int) -> (Text, List<Outcome>) {
+fn Writer.resolve_all(
+  edit self,
+  cite: Cite,
+  line: Int,
+  is_refused: Bool = false,
+) -> (Text, List<Outcome>) {
   team = @team_of(cite)
-  names = names_of(team, cite.spells_out).trim_prefix(@unconfirmed(cite)).text()
-  (names, @uses_of(cite).map(use => @resolve(team, names, use, line)))
+  unquoted = if is_refused { "" } else { @unconfirmed(cite) }
+  names = names_of(team, cite.spells_out).trim_prefix(unquoted).text()
+  (names, @uses_of(cite).map(use => @resolve(team, names, use, line, is_refused)))
 }
 
 // A separator between two numbers gives way to their shared brackets.
@@ -193,33 +207,17 @@ fn Writer.is_refused(self, cite: Cite) -> Bool {
     and @uses_of(cite).all(use => @model.works_for(@team_of(cite), use.year else :plain).size == 1)
 }
 
-fn Writer.add_refused(edit self, cite: Cite) {
-  names = names_of(@team_of(cite), cite.spells_out)
-  line = @line()
-  @keep(names)
-  for use in @uses_of(cite) {
-    year = use.year else Year.plain
-    (written, printed) = use.page_texts()
-    @model.query("missing", line, "{names}, {year.text}{printed}")
-    @keep(", {year.spelled(use.spelling)}{written}")
-  }
-}
-
 fn Writer.add_group(edit self, cites: [Cite], before: Str = "", after: Str = "") {
   @keep("({before}")
   for at, cite in cites {
-    if @is_refused(cite) {
-      if at > 0 { @keep("; ") }
-      @add_refused(cite)
-      continue
-    }
-
-    lead = "{if at > 0 { "; " } else { "" }}{@unconfirmed(cite)}"
-    (names, outcomes) = @resolve_all(cite, @line(after: lead))
-    are_numbered = outcomes.all(outcome => outcome.work is not none)
-    @separate(lead, lead == "; " and are_numbered and may_join(outcomes, 0))
+    is_refused = @is_refused(cite)
+    stray = if is_refused { "" } else { @unconfirmed(cite) }
+    lead = "{if at > 0 { "; " } else { "" }}{stray}"
+    (names, outcomes) = @resolve_all(cite, @line(after: lead), is_refused)
+    names_go = stray == "" and outcomes.all(outcome => outcome.work is not none)
+    @separate(lead, lead == "; " and names_go and may_join(outcomes, 0))
     byline = if cite.spells_out { "{names} " } else { "{names}, " }
-    if are_numbered { _ = @write(byline) } else { @keep(byline) }
+    if names_go { _ = @write(byline) } else { @keep(byline) }
     @add_dates(outcomes)
   }
 
@@ -281,7 +279,9 @@ fn Writer.add_sentence(edit self, phrase: Phrase) {
     :prose => @keep("in Peru (n = 2019) it rained")
     :authorless(use) => {
       outcome = @resolve(Team { people: [] }, "", use, @line())
-      @keep("({outcome.written})")
+      @keep("(")
+      @add_dates([outcome])
+      @close()
     }
     :narrative(cite) | :unbracketed(cite) if @needs_guess(cite) => @add_group([cite])
     :narrative(cite) => @add_narrative(cite)
@@ -296,17 +296,52 @@ fn Writer.add_sentence(edit self, phrase: Phrase) {
 
 pub type Width = Int where 1 <= it <= 20
 
-// A paper, and all that the server should send back for it.
-pub data Sample { listings: List<Listing>, lines: List<Text>, replies: Text }
+// How the office answers one of a paper's queries. With no `entry`, it keeps the text.
+pub data Decision { query: u8, entry: u8?, has_line: Bool, has_pages: Bool }
 
-pub fn Sample.new(drafts: [lists.Draft], phrases: [Phrase], width: Width) -> Sample {
-  listings = write_list(drafts)
-  var writer = Writer { listings, model: Model(listings), width }
+fn Writer.ruling_for(self, decision: Decision) -> Ruling? {
+  if @model.queried.is_empty() { return none }
+  quote = @model.queried[Int(decision.query) % @model.queried.size]
+  Ruling {
+    line: if decision.has_line { quote.line } else { none },
+    entry: if @listings.is_empty() {
+      none
+    } else {
+      decision.entry.map(pick => Int(pick) % @listings.size)
+    },
+    quoted: if decision.has_pages { quote.cited + quote.pages } else { quote.cited },
+  }
+}
+
+fn write_paper(listings: [Listing], rulings: [Ruling], phrases: [Phrase], width: Width) -> Writer {
+  var writer = Writer { listings, model: Model(listings, rulings), width }
   for phrase in phrases { writer.add_sentence(phrase) }
   writer.keep("The End")
+  writer
+}
+
+// A paper, and all that the server should send back for it.
+pub data Sample { listings: List<Listing>, rulings: List<Ruling>, lines: List<Text>, replies: Text }
+
+pub fn Sample.new(
+  drafts: [lists.Draft],
+  phrases: [Phrase],
+  width: Width,
+  decisions: [Decision] = [],
+) -> Sample {
+  listings = write_list(drafts)
+  first_run = write_paper(listings, [], phrases, width)
+  rulings = decisions.filter_map(decision => first_run.ruling_for(decision))
+  writer = if rulings.is_empty() {
+    first_run
+  } else {
+    write_paper(listings, rulings, phrases, width)
+  }
+
   text = writer.printed.lines().map(line => "TEXT {line}\n").join("")
   Sample {
     listings,
+    rulings,
     lines: writer.written.lines().map(line => copy line),
     replies: text + writer.model.report(),
   }
@@ -314,7 +349,16 @@ pub fn Sample.new(drafts: [lists.Draft], phrases: [Phrase], width: Width) -> Sam
 
 pub fn Sample.request(self) -> Text {
   references = @listings.map(listing => "REF {listing.text}\n")
-  (references + @lines.map(line => "TEXT {line}\n")).join("") + "END\n"
+  answers = @rulings.map(ruling => "ANSWER {ruling.text()}\n")
+  (references + answers + @lines.map(line => "TEXT {line}\n")).join("") + "END\n"
+}
+
+fn Sample.actual_replies(self) -> Text {
+  entries = @listings.map(listing => listing.text)
+  var manuscript = paper_of(entries, @rulings.map(ruling => ruling.text())), text = ""
+  for line in @lines { text.add(manuscript.add_line(line)) }
+  text.add(manuscript.end_text())
+  protocol.text_replies(text) + protocol.report_replies(manuscript.report())
 }
 
 test "a paper gets the model's text, list and queries, wherever its lines break" (
@@ -323,9 +367,15 @@ test "a paper gets the model's text, list and queries, wherever its lines break"
   width: Width,
 ) {
   sample = Sample(drafts, phrases, width)
-  var manuscript = paper_with(sample.listings), text = ""
-  for line in sample.lines { text.add(manuscript.add_line(line)) }
-  text.add(manuscript.end_text())
-  expect protocol.text_replies(text) + protocol.report_replies(manuscript.report())
-    == sample.replies
+  expect sample.actual_replies() == sample.replies
+}
+
+test "a paper that's sent again with answers gets the model's replies" (
+  drafts: Drafts,
+  phrases: List<Phrase>,
+  width: Width,
+  decisions: List<Decision>,
+) {
+  sample = Sample(drafts, phrases, width, decisions)
+  expect sample.actual_replies() == sample.replies
 }

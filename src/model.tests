@@ -92,16 +92,31 @@ fn repeats(a: Source, b: Source) -> Bool {
   (a.doi is not none and a.doi == b.doi) or (a.title is not none and a.title == b.title)
 }
 
+// An answer from the office, which is a "keep" if it has no `entry`.
+pub data Ruling { line: Int?, entry: Int?, quoted: Text }
+
+pub fn Ruling.text(self) -> Text {
+  place = if @line is some(line) { "line {line} " } else { "" }
+  verdict = if @entry is some(entry) { "entry {entry + 1}" } else { "keep" }
+  "{place}{verdict}: {@quoted}"
+}
+
+// A citation as a query quotes it. Any `pages` start with their comma.
+pub data Quote { line: Int, cited: Text, pages: Text }
+
 // A work goes by the position of its first entry.
 pub type Model {
   listings: List<Listing>,
   works: List<Int> = [],
   order: List<Int> = [],
   queries: Text = "",
+  rulings: List<Ruling>,
+  used: List<Int> = [],
+  pub readonly queried: List<Quote> = [],
 }
 
-pub fn Model.new(listings: [Listing]) -> Model {
-  var model = Model { listings }
+pub fn Model.new(listings: [Listing], rulings: [Ruling] = []) -> Model {
+  var model = Model { listings, rulings }
   for at, listing in listings { model.works.push(model.original_of(listing) else at) }
   model
 }
@@ -129,16 +144,33 @@ pub fn Model.works_for(self, team: Team, year: Year) -> List<Int> {
   found
 }
 
-pub fn Model.query(edit self, kind: Str, line: Int, quoted: Str) {
-  @queries.add("QUERY {kind} line {line}: {quoted}\n")
+fn Model.ruling_on(self, team: Team, quote: Quote) -> Int? {
+  covering = List.filled_by(@rulings.size, at => at).filter(at => {
+    Ruling { line, entry, quoted } = @rulings[at]
+    [quote.cited, quote.cited + quote.pages].has(quoted)
+      and (line == quote.line or (line is none and (entry is none or team.people.size > 0)))
+  })
+
+  try covering.max_by(at => (@rulings[at].line is not none, @rulings[at].quoted.size, at))
 }
 
-// Returns the citation's number, or else notes its query.
-pub fn Model.cite(edit self, team: Team, year: Year, line: Int, quoted: Str) -> Int? {
-  found = @works_for(team, year)
-  if found is [work] {
-    @order.push_unique(work)
-    return (try @order.find(work)) + 1
+fn Model.number(edit self, work: Int) -> Int? {
+  @order.push_unique(work)
+  (try @order.find(work)) + 1
+}
+
+// Notes any query that the citation has, and returns any number that it gets.
+pub fn Model.cite(edit self, team: Team, year: Year, quote: Quote, is_refused: Bool) -> Int? {
+  found = if is_refused { List<Int>() } else { @works_for(team, year) }
+  if found is [work] { return @number(work) }
+
+  @queried.push(quote)
+  (line, quoted) = (quote.line, quote.cited + quote.pages)
+  if @ruling_on(team, quote) is some(at) {
+    entry = @rulings[at].entry
+    @used.push(at)
+    @queries.add("ANSWERED {Ruling { line, entry, quoted }.text()}\n")
+    return @number(@works[try entry])
   }
 
   heading = if team.people.is_empty() {
@@ -159,12 +191,19 @@ pub fn Model.report(self) -> Text {
   for at, work in @order { replies.add("REF {at + 1} {@listings[work].text}\n") }
   replies.add(@queries)
   for at, listing in @listings {
+    if @order.has(at) { continue }
     if listing.source is none {
       replies.add("QUERY unreadable entry {at + 1}: {listing.text}\n")
     } else if @works[at] != at {
       replies.add("MERGED entry {at + 1} into entry {@works[at] + 1}: {listing.text}\n")
-    } else if not @order.has(at) {
+    } else {
       replies.add("QUERY uncited entry {at + 1}: {listing.text}\n")
+    }
+  }
+
+  for at, ruling in @rulings {
+    if not @used.has(at) {
+      replies.add("QUERY unused answer {at + 1}: {ruling.quoted}\n")
     }
   }
 

@@ -1,7 +1,7 @@
 // Jumbles scraps of citations, which no model can predict, and checks the rules that hold anyway.
 import ./citations
-import ./helpers { Dust, answer, catalog_of, dusted, swept }
-import ./paper { Paper }
+import ./helpers { Dust, answer, catalog_of, dusted, paper_of, swept }
+import ./paper { Paper, Query }
 import ./roster { Roster }
 import ./tokens
 
@@ -43,25 +43,77 @@ fn jumbled_citations(parts: Parts) -> Text {
   parts.map(picks => "{jumble(picks)} (Adams 2018 {jumble(picks.reversed())})").join(" ")
 }
 
-test "jumbled citations lose no page, and don't depend on line breaks" (
-  parts: Parts,
-  width: Width,
-) {
-  outline = jumbled_citations(parts)
-
-  // Each # becomes a different page.
+// Each # becomes a different page, from 70,000 on. Also returns the first page that wasn't used.
+fn with_pages(outline: Str) -> (Text, Int) {
   var text = "", next_page = 70_000
   for piece in outline.split('#') {
     text.add("{piece}{next_page}")
     next_page += 1
   }
 
+  (text, next_page)
+}
+
+test "jumbled citations lose no page, and don't depend on line breaks" (
+  parts: Parts,
+  width: Width,
+) {
+  (text, next_page) = with_pages(jumbled_citations(parts))
   var whole = new_paper(), wrapped = new_paper()
   output = stream(edit whole, text, text.size)
   for page in 70_000..next_page { expect output.contains("{page}") }
   expect stream(edit wrapped, text, width) == output
   expect wrapped.report().queries.map(query => (query.citation, query.doubt))
     == whole.report().queries.map(query => (query.citation, query.doubt))
+}
+
+type Verdicts = List<u8> where 1 <= it.size <= 30
+
+// Answers about two in three of the queries with an entry, and keeps some of the rest.
+fn answers_to(queries: [Query], picks: Verdicts) -> List<Text> {
+  var answered = List<Text>()
+  for at, query in queries {
+    pick = Int(picks[at % picks.size]) % (listed.size + 3)
+    if pick > listed.size { continue }
+    verdict = if pick < listed.size { "entry {pick + 1}" } else { "keep" }
+    answered.push("line {query.line} {verdict}: {query.citation}")
+  }
+
+  answered
+}
+
+test "answers to a jumble change no query, and lose no page or work" (
+  parts: Parts,
+  width: Width,
+  picks: Verdicts,
+) {
+  (text, next_page) = with_pages("[3] {jumbled_citations(parts)}")
+  var first = new_paper()
+  _ = stream(edit first, text, width)
+  before = first.report()
+
+  var second = paper_of(listed, answers_to(before.queries, picks))
+  output = stream(edit second, text, width)
+  after = second.report()
+  expect after.queries.map(query => Query { ..query, answer: none }) == before.queries
+  expect before.references.all(entry => after.references.has(entry))
+  for page in 70_000..next_page { expect output.contains("{page}") }
+}
+
+test "each query of a jumble can be kept by its quotation, which changes no text" (
+  parts: Parts,
+  width: Width,
+  dust: Dust,
+) {
+  (text, _) = with_pages("[1, 5] {jumbled_citations(parts)}")
+  var first = new_paper()
+  output = stream(edit first, text, width)
+  kept = first.report().queries.map(query => "keep: {dusted(query.citation, dust)}")
+
+  var second = paper_of(listed, kept)
+  expect stream(edit second, text, width) == output
+  expect second.report().references == first.report().references
+  expect second.report().queries.all(query => query.answer is not none)
 }
 
 test "invisible characters change nothing in a jumble" (picks: Picks, dust: Dust) {

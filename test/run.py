@@ -75,6 +75,27 @@ def check_longest_own_numbers():
     assert exchange(lines + lines[:1])[-1] == "ERROR too many citations need a query"
 
 
+def check_most_answers():
+    """Every entry, answer and query that's allowed, with quotations that nearly fill their quota."""
+    count = 10_000
+    lines = [f"REF {entry(i)}" for i in range(count)]
+    for name_of in (lambda _: "W" + "o" * 340, lambda at: surname(at) + "o" * 336):
+        answers = [f"line {at + 1} entry {count - at}: {name_of(at)}, 2020" for at in range(count)]
+        text = [f"TEXT ({name_of(at)}, 2020, p. 7)" for at in range(count)]
+        expected = [f"TEXT [{at + 1}, p. 7]" for at in range(count)]
+        expected += [f"REF {at + 1} {entry(count - 1 - at)}" for at in range(count)]
+        expected += [f"ANSWERED {answer}, p. 7" for answer in answers] + ["DONE"]
+        sent = [f"ANSWER {answer}" for answer in answers]
+        assert exchange(lines + sent + text + ["END"]) == expected
+
+
+def check_longest_answers():
+    """Each fills a line, and together they fill a paper."""
+    quotations = [f"{at:03}" + "é" * 32_759 for at in range(128)]
+    unused = [f"QUERY unused answer {at + 1}: {text}" for at, text in enumerate(quotations)]
+    assert exchange([f"ANSWER keep: {text}" for text in quotations] + ["END"]) == unused + ["DONE"]
+
+
 def check_small_paper(i):
     replies = exchange([f"REF {entry(i)}", f"TEXT ({surname(i)} et al. 2019)", "END"])
     assert replies == ["TEXT [1]", f"REF 1 {entry(i)}", "DONE"], replies
@@ -97,6 +118,8 @@ try:
     check_long_chain_of_colons()
     check_long_series()
     check_longest_own_numbers()
+    check_most_answers()
+    check_longest_answers()
     assert exchange(["TEXT cut off"]) == ["TEXT cut off", "ERROR the input ended before END"]
     server.terminate()
     assert server.wait(10) == 0

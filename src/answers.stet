@@ -60,8 +60,15 @@ pub type Answers { pub readonly sent: List<Answer> = [], latest: Map<Scope, Size
 
 pub fn Answers.new() -> Answers { Answers {} }
 
+pub spec fn Answers.name_entry(self, entry: Int) -> Bool {
+  any answer in @sent { answer.verdict is :entry(choice) and choice.entry == entry }
+}
+
 // Takes what follows the word ANSWER, for a list of `entry_count` entries.
 pub fn Answers.add(edit self, text: Str, entry_count: Size) {
+  claim @sent.starts_with(old @sent)
+  claim if succeeds { @sent.size == old @sent.size + 1 }
+
   if @sent.size >= max_answers { fail OverQuota.answers }
   number = @sent.size + 1
   answer = parse(text, number) else fail BadAnswer.not_understood(number)
@@ -75,6 +82,7 @@ pub fn Answers.add(edit self, text: Str, entry_count: Size) {
 
 // Returns the answer that settles a query.
 pub fn Answers.find(self, question: Question) -> Answer? {
+  claim never panics
   claim if result is none {
     every answer in @sent { not answer.covers(question) }
   }

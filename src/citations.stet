@@ -43,7 +43,7 @@ spec fn are_apart(floor: Int, mentions: [Mention]) -> Bool {
 
 pub spec fn are_in_order(found: [Citation]) -> Bool {
   every j in 0..found.size {
-    found[j].is_in_order() and every i in 0..j { found[i].end() <= found[j].start }
+    found[j].is_in_order() and every i in 0..j { found[i].end() <= found[j].stray_start }
   }
 }
 
@@ -80,7 +80,7 @@ pub fn find(tokens: [Token], roster: Roster) -> List<Citation> {
 // Reads the citation whose first date is at `at`, and whose authors start no earlier than `floor`.
 fn read_citation(tokens: [Token], floor: Int, at: Int, roster: Roster) -> Citation? {
   claim if result is some(citation) {
-    citation.is_in_order() and citation.start >= floor and citation.end() <= tokens.size
+    citation.is_in_order() and citation.stray_start >= floor and citation.end() <= tokens.size
   }
 
   (date, date_end) = try read_date(tokens, at)
@@ -123,7 +123,7 @@ fn read_citation(tokens: [Token], floor: Int, at: Int, roster: Roster) -> Citati
 // More dates count if a period ends them, but not in "In Lee et al. 2019, 2000 patients died".
 fn read_unbracketed(tokens: [Token], floor: Int, at: Int, roster: Roster) -> Citation? {
   claim if result is some(citation) {
-    citation.is_in_order() and citation.start >= floor and citation.end() <= tokens.size
+    citation.is_in_order() and citation.stray_start >= floor and citation.end() <= tokens.size
   }
 
   authors_end = floor + (try et_al_end(tokens[floor..at]))

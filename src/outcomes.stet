@@ -1,6 +1,8 @@
 // What has to become of a citation once it has been read. These are the terms of Paper's claims.
 part proofs/outcomes
 
+import ./answers { Answer, Answers, Question }
+import ./byline
 import ./catalog { Catalog, Work }
 import ./citations { Citation, Mention }
 import ./dates { Date }
@@ -54,21 +56,73 @@ pub spec fn is_queried(catalog: Catalog, citation: Citation, mention: Mention) -
     or every work: Work { not fits_only(catalog, citation.authors, mention.date, work) }
 }
 
-// Returns the one work that a mention fits, as a list, which is empty if the mention is queried.
-spec fn work_of(catalog: Catalog, citation: Citation, mention: Mention) -> List<Work> {
-  if is_half_name(catalog, citation) { return [] }
-  entry = catalog.entries.first_where(listed => listed.fits(citation.authors, mention.date))
-    else return []
-  if fits_only(catalog, citation.authors, mention.date, entry.work) { [entry.work] } else { [] }
+pub spec fn quote_start_of(catalog: Catalog, citation: Citation) -> Int {
+  if is_half_name(catalog, citation) { citation.stray_start } else { citation.start }
 }
 
-pub spec fn works_of(catalog: Catalog, citation: Citation, mentions: [Mention]) -> List<Work> {
-  mentions.flat_map(mention => work_of(catalog, citation, mention))
+// A passage, with the list that it cites and the answers to its queries.
+pub data Context {
+  catalog: Catalog,
+  answers: Answers,
+  passage: Str,
+  words: [Token],
+  lines_before: Int,
+}
+
+pub spec fn Context.question_about(self, citation: Citation, mention: Mention) -> Question? {
+  start = quote_start_of(@catalog, citation)
+  if not (paper.question_about(
+    @passage, @words, @lines_before, start, citation, mention,
+  ) returns _) {
+    return none
+  }
+
+  paper.question_about(@passage, @words, @lines_before, start, citation, mention)
+}
+
+pub spec fn Context.answer_to(self, citation: Citation, mention: Mention) -> Answer? {
+  opaque
+  @answers.find(try @question_about(citation, mention))
+}
+
+// A merged entry stands for the work that it joined.
+pub spec fn chosen_work(catalog: Catalog, answer: Answer?) -> Work? {
+  :entry(choice) = (try answer).verdict else return none
+  catalog.entries.get(choice.entry)?.work
+}
+
+// No answer changes the work of a mention that isn't queried.
+pub spec fn Context.cites(self, citation: Citation, mention: Mention, work: Work) -> Bool {
+  if is_queried(@catalog, citation, mention) {
+    chosen_work(@catalog, @answer_to(citation, mention)) == work
+  } else {
+    fits_only(@catalog, citation.authors, mention.date, work)
+  }
+}
+
+pub spec fn Context.lacks_number(self, citation: Citation, mention: Mention) -> Bool {
+  is_queried(@catalog, citation, mention)
+    and chosen_work(@catalog, @answer_to(citation, mention)) is none
+}
+
+// Returns the one work that a mention cites, as a list, which is empty if it gets no number.
+pub spec fn Context.work_of(self, citation: Citation, mention: Mention) -> List<Work> {
+  work = if is_queried(@catalog, citation, mention) {
+    chosen_work(@catalog, @answer_to(citation, mention))
+  } else {
+    @catalog.entries.first_where(listed => listed.fits(citation.authors, mention.date))?.work
+  }
+
+  if work is some(cited) { [cited] } else { [] }
+}
+
+pub spec fn Context.works_of(self, citation: Citation, mentions: [Mention]) -> List<Work> {
+  mentions.flat_map(mention => @work_of(citation, mention))
 }
 
 // Returns the works that are mentioned, in the order of the text.
-pub spec fn works_in(catalog: Catalog, found: [Citation]) -> List<Work> {
-  found.flat_map(citation => works_of(catalog, citation, citation.mentions))
+pub spec fn Context.works_in(self, found: [Citation]) -> List<Work> {
+  found.flat_map(citation => @works_of(citation, citation.mentions))
 }
 
 // Returns `order` with each work added at its first mention.
@@ -87,9 +141,6 @@ pub spec fn queried_of(catalog: Catalog, citation: Citation, mentions: [Mention]
     .map(mention => Queried.date(citation, mention))
 }
 
-// A passage, with the list that it cites.
-pub data Context { catalog: Catalog, passage: Str, words: [Token], lines_before: Int }
-
 pub spec fn Context.pairs_between(self, from: Int, to: Int) -> List<Queried> {
   decreases to - from
 
@@ -107,7 +158,8 @@ pub spec fn Context.queried_before(self, found: [Citation], end: Int) -> List<Qu
     + @pairs_between(last.start, end)
 }
 
-// Each has one query, with its line, its quotation and the right doubt.
+// Each has one query, with its line, its quotation, the right doubt and any answer.
+// Only that answer depends on what the office sent.
 pub spec fn Context.are_queries(self, queried: [Queried], queries: [Query]) -> Bool {
   queries.size == queried.size and every at, query in queries {
     match queried[at] {
@@ -119,7 +171,6 @@ pub spec fn Context.are_queries(self, queried: [Queried], queries: [Query]) -> B
 
 spec fn Context.is_date_query(self, citation: Citation, mention: Mention, query: Query) -> Bool {
   is_refused = is_half_name(@catalog, citation)
-  start = if is_refused { citation.stray_start } else { citation.start }
   has_right_doubt = if is_refused {
     query.doubt is :missing
   } else {
@@ -127,15 +178,21 @@ spec fn Context.is_date_query(self, citation: Citation, mention: Mention, query:
   }
 
   has_right_doubt
-    and @words.get(start) is some(first)
+    and @words.get(quote_start_of(@catalog, citation)) is some(first)
     and query.line == @lines_before + first.line
-    and paper.question_about(@passage, @words, @lines_before, start, citation, mention) returns _
-    and query.citation
-      == paper.question_about(@passage, @words, @lines_before, start, citation, mention).quotation
+    and @question_about(citation, mention)?.quotation == query.citation
+    and query.answer == @answer_to(citation, mention)
 }
 
 spec fn Context.is_pair_query(self, start: Int, query: Query) -> Bool {
-  query.doubt is :numbered and any end: Int {
+  question = Question {
+    line: query.line,
+    subject: :own_numbers,
+    quotation: query.citation,
+    without_pages: query.citation,
+  }
+
+  query.doubt is :numbered and query.answer == @answers.find(question) and any end: Int {
     own_numbers.is_pair(@words, start, end)
       and query.line == @lines_before + @words[start].line
       and tokens.source(@passage, @words[start..end]) returns _
@@ -161,7 +218,7 @@ spec fn Context.stands_for(
   cited: Numbered,
 ) -> Bool {
   1 <= cited.number <= order.size
-    and fits_only(@catalog, citation.authors, mention.date, order[cited.number - 1])
+    and @cites(citation, mention, order[cited.number - 1])
     and if mention.pages is some(pages) {
       pages.text(@passage, @words) returns _ and cited.pages == pages.text(@passage, @words)
     } else {
@@ -169,20 +226,35 @@ spec fn Context.stands_for(
     }
 }
 
-// Authors in parentheses may go with their first date, but only if none of their dates is queried,
-// and no word before them may be part of their name.
-spec fn takes_place_of(
-  catalog: Catalog,
+// Authors in parentheses may go only if all of their dates get numbers, and no word before them
+// may be part of their name.
+pub spec fn Context.may_lose_authors(self, citation: Citation) -> Bool {
+  has_query = any mention in citation.mentions { is_queried(@catalog, citation, mention) }
+  start = quote_start_of(@catalog, citation)
+  are_whole = if has_query {
+    not citation.authors.names.is_empty()
+      and byline.follows_word(@words, start) returns _
+      and not byline.follows_word(@words, start)
+  } else {
+    citation.stray_start == citation.start
+  }
+
+  citation.style is :parenthetical
+    and are_whole
+    and every mention in citation.mentions { not @lacks_number(citation, mention) }
+}
+
+// Authors go with their first date.
+spec fn Context.takes_place_of(
+  self,
   citation: Citation,
   mention: Mention,
   made: Replacement,
 ) -> Bool {
-  may_take_authors = citation.style is :parenthetical
-    and citation.stray_start == citation.start
+  takes_authors = @may_lose_authors(citation)
     and citation.mentions.first()?.start == mention.start
-    and every other in citation.mentions { not is_queried(catalog, citation, other) }
-  made.end == mention.end
-    and (made.start == mention.start or (may_take_authors and made.start == citation.start))
+    and made.start == quote_start_of(@catalog, citation)
+  made.end == mention.end and (made.start == mention.start or takes_authors)
 }
 
 pub spec fn Context.replaces(
@@ -192,13 +264,13 @@ pub spec fn Context.replaces(
   mention: Mention,
   made: Replacement,
 ) -> Bool {
-  not is_queried(@catalog, citation, mention)
-    and takes_place_of(@catalog, citation, mention, made)
+  not @lacks_number(citation, mention)
+    and @takes_place_of(citation, mention, made)
     and made.works.size == 1
     and @stands_for(order, citation, mention, made.works[0])
 }
 
-// Each mention that isn't queried has a replacement, and there are no others.
+// Each mention that cites a work has a replacement, and there are no others.
 pub spec fn Context.are_replacements(
   self,
   order: [Work],
@@ -207,7 +279,7 @@ pub spec fn Context.are_replacements(
 ) -> Bool {
   has_all = every citation in found {
     every mention in citation.mentions {
-      is_queried(@catalog, citation, mention)
+      @lacks_number(citation, mention)
         or any made in replacements { @replaces(order, citation, mention, made) }
     }
   }
@@ -227,25 +299,25 @@ pub spec fn Context.is_converted(self, order: [Work], found: [Citation], output:
   }
 }
 
-// Each mention that isn't queried has its number and its pages in a pair of brackets.
+// Each mention that cites a work has its number and its pages in a pair of brackets.
 pub spec fn Context.has_every_number(self, order: [Work], found: [Citation], output: [u8]) -> Bool {
   every citation in found {
     every mention in citation.mentions {
-      is_queried(@catalog, citation, mention) or any cited: Numbered {
+      @lacks_number(citation, mention) or any cited: Numbered {
         @stands_for(order, citation, mention, cited) and rewrite.is_cited(output, cited)
       }
     }
   }
 }
 
-// A queried date stays as written, with its pages and its authors.
+// A date that gets no number stays as written, with its pages and its authors.
 pub spec fn Context.is_left_as_written(self, citation: Citation, output: [u8]) -> Bool {
   keeps_parts = every mention in citation.mentions {
-    not is_queried(@catalog, citation, mention)
+    not @lacks_number(citation, mention)
       or (is_kept(output, @passage, @words, mention.start, mention.end)
         and is_kept(output, @passage, @words, citation.start, citation.authors_end))
   }
 
-  has_number = any mention in citation.mentions { not is_queried(@catalog, citation, mention) }
+  has_number = any mention in citation.mentions { not @lacks_number(citation, mention) }
   keeps_parts and (has_number or is_kept(output, @passage, @words, citation.start, citation.end()))
 }

@@ -8,9 +8,7 @@ import ./dates { Date }
 import ./marker { Numbered }
 import ./names { Authors }
 import ./numbering { Numbering }
-import ./outcomes {
-  Context, explains, fits_only, is_queried, order_after, queried_of, works_in, works_of,
-}
+import ./outcomes { Context, chosen_work, explains, fits_only, is_queried, order_after, queried_of }
 import ./own_numbers
 import ./passages { Gatherer }
 import ./quotas { OverQuota, max_queries, max_quoted_size }
@@ -48,11 +46,12 @@ pub type Paper {
   claim every method {
     identical(@catalog, old @catalog) and identical(@answers, old @answers)
   }
-  // A duplicate or an unreadable entry never has a number of its own.
+  // A duplicate never has a number of its own, and nor has an unreadable entry that no answer
+  // names.
   claim every work in @numbering.order {
     @catalog.entries.get(work.entry) is some(entry)
       and entry.work == work
-      and entry.reference is not none
+      and (entry.reference is not none or @answers.name_entry(work.entry))
   }
 
 pub fn Paper.new(take catalog: Catalog, take given: Answers = Answers()) -> Paper {
@@ -96,7 +95,7 @@ pub fn Paper.end_text(edit self) -> Text {
 }
 
 spec fn Paper.context(self, passage: Str, words: [Token]) -> Context {
-  Context { catalog: @catalog, passage, words, lines_before: @lines_done }
+  Context { catalog: @catalog, answers: @answers, passage, words, lines_before: @lines_done }
 }
 
 // Returns whether a paper that `was` in one state has numbered, queried and rewritten a passage.
@@ -106,7 +105,7 @@ spec fn Paper.has_converted(self, was: Paper, passage: Str, output: [u8]) -> Boo
   if not (citations.find(words, @roster) returns _) { return false }
   found = citations.find(words, @roster)
   context = was.context(passage, words)
-  @numbering.order == order_after(was.numbering.order, works_in(@catalog, found))
+  @numbering.order == order_after(was.numbering.order, context.works_in(found))
     and context.adds_queries(context.queried_before(found, words.size), was.queries, @queries)
     and @lines_done == was.lines_done + passage.count("\n")
     and context.is_converted(@numbering.order, found, output)
@@ -121,7 +120,7 @@ fn Paper.convert(edit self, passage: Str) -> Text {
   spec as_read = citations.find(tokens.split(passage), old @roster)
   claim if succeeds { context.has_every_number(@numbering.order, as_read, result) }
 
-  // No neighbor's number takes any part of a queried citation.
+  // No neighbor's number takes any part of a citation that gets none.
   claim if succeeds {
     every citation in as_read { context.is_left_as_written(citation, result) }
   }
@@ -131,7 +130,7 @@ fn Paper.convert(edit self, passage: Str) -> Text {
   var replacements = List<Replacement>(), searched = 0
   for at, citation in found {
     // The citations so far have their numbers, their queries and their replacements.
-    invariant @numbering.order == order_after(old @numbering.order, works_in(@catalog, found[..at]))
+    invariant @numbering.order == order_after(old @numbering.order, context.works_in(found[..at]))
     invariant context.are_replacements(@numbering.order, found[..at], replacements)
     invariant every made in replacements { at > 0 and made.end <= found[at - 1].end() }
 
@@ -149,8 +148,8 @@ fn Paper.convert(edit self, passage: Str) -> Text {
     searched = citation.start
 
     replacements.append(@convert_citation(passage, words, citation))
-    spec added = works_of(@catalog, citation, citation.mentions)
-    proof outcomes.order_adds_up(old @numbering.order, works_in(@catalog, found[..at]), added)
+    spec added = context.works_of(citation, citation.mentions)
+    proof outcomes.order_adds_up(old @numbering.order, context.works_in(found[..at]), added)
   }
 
   spec with_dates = @queries
@@ -183,8 +182,7 @@ fn Paper.query_own_numbers(edit self, passage: Str, words: [Token], from: Int, t
   }
 }
 
-// Numbers or queries each of a citation's dates. One that's answered with an entry gets both.
-// Answers play no part in what's queried, or one of them could raise a new query.
+// Numbers or queries each of a citation's dates.
 fn Paper.convert_citation(
   edit self,
   passage: Str,
@@ -195,7 +193,7 @@ fn Paper.convert_citation(
   spec context = (old self).context(passage, words)
   claim if succeeds {
     @numbering.order
-        == order_after(old @numbering.order, works_of(@catalog, citation, citation.mentions))
+        == order_after(old @numbering.order, context.works_of(citation, citation.mentions))
       and context.adds_queries(
         queried_of(@catalog, citation, citation.mentions),
         old @queries,
@@ -203,25 +201,27 @@ fn Paper.convert_citation(
       )
       and context.are_replacements(@numbering.order, [citation], result)
       and rewrite.are_in_order(result)
-      and every made in result { citation.start <= made.start and made.end <= citation.end() }
+      and every made in result {
+        citation.stray_start <= made.start and made.end <= citation.end()
+      }
   }
 
   claim @numbering.order.starts_with(old @numbering.order)
   claim if succeeds {
-    result.size + @queries.size == citation.mentions.size + old @queries.size
+    result.size == citation.mentions.count(mention => not context.lacks_number(citation, mention))
   }
 
   is_refused = @would_split_name(citation)
-  quote_start = if is_refused { citation.stray_start } else { citation.start }
-  var replacements = List<Replacement>(), has_query = false
+  earlier_queries = @queries.size
+  var replacements = List<Replacement>()
   for at, mention in citation.mentions {
     spec done = citation.mentions[..at]
     spec order = @numbering.order
 
-    invariant order == order_after(old @numbering.order, works_of(@catalog, citation, done))
+    invariant order == order_after(old @numbering.order, context.works_of(citation, done))
     invariant context.adds_queries(queried_of(@catalog, citation, done), old @queries, @queries)
     invariant every seen in done {
-      is_queried(@catalog, citation, seen)
+      context.lacks_number(citation, seen)
         or any made in replacements { context.replaces(order, citation, seen, made) }
     }
 
@@ -229,33 +229,20 @@ fn Paper.convert_citation(
       any seen in citation.mentions { context.replaces(order, citation, seen, made) }
     }
 
-    invariant replacements.size <= at
+    invariant (@queries.size > earlier_queries)
+      == any seen in done { is_queried(@catalog, citation, seen) }
+    invariant replacements.size == done.count(seen => not context.lacks_number(citation, seen))
     invariant if replacements.size == at {
       (at == 0 or replacements[0].end == citation.mentions[0].end)
-        and every seen in done { not is_queried(@catalog, citation, seen) }
+        and every seen in done { not context.lacks_number(citation, seen) }
     }
 
     invariant rewrite.are_in_order(replacements)
     invariant every made in replacements {
-      at > 0 and citation.start <= made.start and made.end <= citation.mentions[at - 1].end
+      at > 0 and citation.stray_start <= made.start and made.end <= citation.mentions[at - 1].end
     }
 
-    resolution: Resolution = if is_refused {
-      :doubtful(:missing)
-    } else {
-      @resolve(citation.authors, mention.date)
-    }
-
-    number = match resolution {
-      :numbered(given) => given
-      :doubtful(doubt) => {
-        has_query = true
-        question = question_about(passage, words, @lines_done, quote_start, citation, mention)
-        chosen = @add_query(question, doubt) else continue
-        @numbering.mention(chosen)
-      }
-    }
-
+    number = @convert_date(passage, words, citation, mention, is_refused) else continue
     replacements.push(Replacement {
       start: mention.start,
       end: mention.end,
@@ -266,13 +253,69 @@ fn Paper.convert_citation(
   }
 
   // The authors stay while any of their dates does.
+  has_query = @queries.size > earlier_queries
+  start = quote_start(citation, is_refused)
   if replacements.size == citation.mentions.size
       and not citation.are_authors_prose()
-      and (not has_query or are_whole_names(words, citation, quote_start)) {
-    replacements[0].start = quote_start
+      and (not has_query or are_whole_names(words, citation, start)) {
+    prove context.may_lose_authors(citation)
+    spec dated = replacements
+    replacements[0].start = start
+    prove every seen in citation.mentions {
+      every at in 0..dated.size {
+        not context.replaces(@numbering.order, citation, seen, dated[at])
+          or context.replaces(@numbering.order, citation, seen, replacements[at])
+      }
+    }
   }
 
   replacements
+}
+
+// Returns any number that the date gets. Answers play no part in whether it's queried, or one of
+// them could raise a new query.
+fn Paper.convert_date(
+  edit self,
+  passage: Str,
+  words: [Token],
+  citation: Citation,
+  mention: Mention,
+  is_refused: Bool,
+) -> Size? {
+  proved require is_refused == outcomes.is_half_name(@catalog, citation)
+  spec context = (old self).context(passage, words)
+  claim @numbering.order.starts_with(old @numbering.order)
+  claim if succeeds {
+    @numbering.order == order_after(old @numbering.order, context.work_of(citation, mention))
+      and context.adds_queries(queried_of(@catalog, citation, [mention]), old @queries, @queries)
+      and (result is none) == context.lacks_number(citation, mention)
+  }
+
+  claim if succeeds and result is some(number) {
+    1 <= number <= @numbering.order.size
+      and context.cites(citation, mention, @numbering.order[number - 1])
+  }
+
+  resolution: Resolution = if is_refused {
+    :doubtful(:missing)
+  } else {
+    @resolve(citation.authors, mention.date)
+  }
+
+  match resolution {
+    :numbered(number) => number
+    :doubtful(doubt) => {
+      start = quote_start(citation, is_refused)
+      question = question_about(passage, words, @lines_done, start, citation, mention)
+      chosen = try @add_query(question, doubt)
+      @numbering.mention(chosen)
+    }
+  }
+}
+
+// A refused citation is quoted with the words before its name.
+fn quote_start(citation: Citation, is_refused: Bool) -> Int {
+  if is_refused { citation.stray_start } else { citation.start }
 }
 
 // Returns whether numbers would replace the authors, and leave what may be the start of their name.
@@ -343,6 +386,8 @@ pub fn question_about(
 
 // Returns the work that the office has chosen for the query, if any.
 fn Paper.add_query(edit self, question: Question, take doubt: Doubt) -> Work? {
+  claim if succeeds { result == chosen_work(@catalog, @answers.find(question)) }
+
   @quoted_size += question.quotation.size
   if @queries.size >= max_queries or @quoted_size > max_quoted_size { fail OverQuota.queries }
   answer = @answers.find(question)
@@ -378,6 +423,11 @@ pub fn Paper.report(self) -> Report {
 
   claim every i in 1..result.omitted.size { result.omitted[i - 1].entry < result.omitted[i].entry }
   claim result.queries == @queries
+
+  // The unused answers are those that settled no query, in order.
+  claim result.unused == @answers.sent.filter(answer => every query in @queries {
+    query.answer?.number != answer.number
+  })
 
   var omitted = List<OmittedEntry>()
   for at, entry in @catalog.entries {

@@ -56,10 +56,18 @@ spec fn entries_read() -> Int {
   Session.read_command.calls.count(call => call.result is some(:reference(text)) and text != "")
 }
 
+spec fn answers_read() -> Int {
+  Session.read_command.calls.count(call => call.result is some(:answer(_)))
+}
+
 fn Session.convert_paper(edit self, edit connection: listener.Connection) {
-  // Each entry and each line is passed on as it was read, and none is skipped.
+  // Each entry, answer and line is passed on as it was read, and none is skipped.
   claim before Catalog.add(_, text) {
     last Session.read_command returned command and command == :reference(text)
+  }
+
+  claim before Answers.add(_, text, _) {
+    last Session.read_command returned command and command == :answer(text)
   }
 
   claim before Paper.add_line(_, line) {
@@ -67,7 +75,9 @@ fn Session.convert_paper(edit self, edit connection: listener.Connection) {
   }
 
   claim if succeeds {
-    Catalog.add.calls.size == entries_read() and Paper.add_line.calls.size == lines_read()
+    Catalog.add.calls.size == entries_read()
+      and Answers.add.calls.size == answers_read()
+      and Paper.add_line.calls.size == lines_read()
   }
 
   // The replies are all of the converted text, in order, and then the report.
@@ -86,6 +96,7 @@ fn Session.convert_paper(edit self, edit connection: listener.Connection) {
   while command is :reference(text) {
     invariant entries_read()
       == Catalog.add.calls.size + if command is :reference(next) and next != "" { 1 } else { 0 }
+    invariant answers_read() == if command is :answer(_) { 1 } else { 0 }
     invariant lines_read() == if command is :text(_) { 1 } else { 0 }
 
     if not text.is_empty() { references.add(text) }
@@ -94,6 +105,10 @@ fn Session.convert_paper(edit self, edit connection: listener.Connection) {
 
   var given = Answers()
   while command is :answer(text) {
+    invariant answers_read() == Answers.add.calls.size + if command is :answer(_) { 1 } else { 0 }
+    invariant lines_read() == if command is :text(_) { 1 } else { 0 }
+    invariant entries_read() == Catalog.add.calls.size
+
     given.add(text, references.entries.size)
     command = @read_command(edit connection)
     if command is :reference(_) { fail BadCommand.misplaced_answer }
@@ -104,6 +119,7 @@ fn Session.convert_paper(edit self, edit connection: listener.Connection) {
     invariant @replies() == old @replies() + converted_lines()
     invariant lines_read() == Paper.add_line.calls.size + if command is :text(_) { 1 } else { 0 }
     invariant command is :reference(_) or entries_read() == Catalog.add.calls.size
+    invariant command is :answer(_) or answers_read() == Answers.add.calls.size
 
     @unsent.add(protocol.text_replies(manuscript.add_line(line)))
     command = @read_command(edit connection)

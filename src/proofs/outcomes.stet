@@ -40,12 +40,12 @@ pub proof fn Context.queried_is_kept(
   prove every other in found {
     other.is_in_order()
       and (identical(other, citation)
-        or other.end() <= citation.start
-        or citation.end() <= other.start)
+        or other.end() <= citation.stray_start
+        or citation.end() <= other.stray_start)
   }
 
   prove every mention in citation.mentions {
-    if is_queried(@catalog, citation, mention) {
+    if @lacks_number(citation, mention) {
       is_kept(output, @passage, @words, mention.start, mention.end)
         and is_kept(output, @passage, @words, citation.start, citation.authors_end)
     }
@@ -54,7 +54,7 @@ pub proof fn Context.queried_is_kept(
     untouched_is_kept(output, @passage, @words, replacements, citation.start, citation.authors_end)
   }
 
-  if every mention in citation.mentions { is_queried(@catalog, citation, mention) } {
+  if every mention in citation.mentions { @lacks_number(citation, mention) } {
     untouched_is_kept(output, @passage, @words, replacements, citation.start, citation.end())
   }
 }

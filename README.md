@@ -1,6 +1,6 @@
 # Citations Into House Order
 
-A TCP server that converts a manuscript's author-and-year citations into numbered ones as the text streams through. It then returns the reference list in order of first mention, and queries for the author.
+A TCP server that converts a manuscript's author-and-year citations into numbered ones as the text streams through. It then returns the reference list in order of first mention, and queries for the author. The office can answer those and run the paper again.
 
 ## Running it
 
@@ -39,9 +39,52 @@ MERGED entry 5 into entry 1: Adams B. 2018. Ants.
 DONE
 ```
 
+## Answering queries
+
+Send the paper again, with answers between the references and the text. Copy each quotation from its query.
+
+```bash
+exec 3<>/dev/tcp/127.0.0.1/9000
+cat >&3 <<'PAPER'
+REF Lee, K. (2020a). Moths.
+REF Lee, K. (2020b). Flies.
+REF World Health Organization. (2019). Report.
+ANSWER entry 3: WHO, 2019
+ANSWER line 2 entry 2: Lee, 2020
+ANSWER keep: [1, 5]
+ANSWER keep: Brown, 2001
+TEXT The WHO (2019) scored them on [1, 5].
+TEXT Some fly (Lee, 2020; WHO 2019: 45).
+END
+PAPER
+cat <&3
+```
+
+```text
+TEXT The WHO [1] scored them on [1, 5].
+TEXT Some fly [1, p. 45; 2].
+REF 1 World Health Organization. (2019). Report.
+REF 2 Lee, K. (2020b). Flies.
+ANSWERED line 1 entry 3: WHO, 2019
+ANSWERED line 1 keep: [1, 5]
+ANSWERED line 2 entry 2: Lee, 2020
+ANSWERED line 2 entry 3: WHO, 2019, p. 45
+QUERY uncited entry 1: Lee, K. (2020a). Moths.
+QUERY unused answer 4: Brown, 2001
+DONE
+```
+
+- **`keep`** leaves the text as it would be with the query.
+- **`entry e`** makes the citation cite that entry's work, whatever its names and year. A merged entry stands for the work that it joined, and an unreadable one is a work of its own. It never covers a numbered query, and covers an authorless one only if it gives a line.
+- **`line l`** before either limits the answer to the queries of that line. Both l and e are one to nine digits, above zero.
+
+An answer covers the queries about the text that have exactly its quotation, apart from invisible characters and the spaces around it. A quotation without pages also covers that citation with any pages. If several answers cover a query, one with a line is preferred, then one with pages, and then the last that was sent.
+
+An answered citation's authors stay if the sentence needs them, or one of their dates gets no number. Otherwise the number replaces all the names that the query quoted, unless a word other than "see", "also", "e.g." or "cf." stands directly before them, as in "(Dept. of Health, [1])". A comma, a colon or a semicolon sets a word off. No word before an authorless date is replaced.
+
 ## The protocol
 
-A connection carries one paper, in lines of plain UTF-8 that end with LF or CR LF. Send a `REF` line for each reference, a `TEXT` line for each line of the manuscript, and `END`. A reference starts with its authors and then its date, as in the APA, Harvard, Chicago and CSE author-date styles.
+A connection carries one paper, in lines of plain UTF-8 that end with LF or CR LF. Send a `REF` line for each reference, any `ANSWER` lines, a `TEXT` line for each line of the manuscript, and `END`. A reference starts with its authors and then its date, as in the APA, Harvard, Chicago and CSE author-date styles.
 
 | Reply | Meaning |
 |-|-|
@@ -51,15 +94,17 @@ A connection carries one paper, in lines of plain UTF-8 that end with LF or CR L
 | `QUERY ambiguous line l entries a,b: …` | It fits several works. |
 | `QUERY authorless line l: …` | A date in parentheses has no author beside it. |
 | `QUERY numbered line l: …` | The manuscript has its own `[3]` or `[1, 4–6]`: whole numbers from 1 to 999, with commas, hyphens, en dashes or spaces between them. It stays as written. |
+| `ANSWERED line l entry e: …`, `ANSWERED line l keep: …` | An answer settled one of those queries. It takes the query's place, and has its line and quotation. |
 | `QUERY uncited entry e: …` | No citation was matched to this work. |
-| `QUERY unreadable entry e: …` | The entry doesn't start with authors and a date. |
+| `QUERY unreadable entry e: …` | The entry doesn't start with authors and a date, and no answer gave it a number. |
 | `MERGED entry e into entry f: …` | The entry duplicates an earlier one. |
+| `QUERY unused answer a: …` | The answer settled no query. |
 | `DONE` | The paper is complete. Don't use a result that lacks this line. |
-| `ERROR …` | The paper was abandoned. |
+| `ERROR …` | The paper was abandoned. An answer that's misplaced, isn't understood or names no entry is one such error. |
 
-Lines and entries are counted from 1, as they were sent. Either of the last two replies closes the connection.
+Lines, entries and answers are counted from 1, as they were sent. Either of the last two replies closes the connection.
 
-A line may have 64 KiB, and a paper 8 MiB, 10,000 references and 10,000 queries about its text. src/quotas.stet has the other quotas. A client may be silent for a minute. The server takes about four papers at a time for each GiB of memory, and turns further clients away.
+A line may have 64 KiB, and a paper 8 MiB, 10,000 references, 10,000 answers and 10,000 queries about its text, including those that are answered. src/quotas.stet has the other quotas. A client may be silent for a minute. The server takes about four papers at a time for each GiB of memory, and turns further clients away.
 
 ## What it converts
 
@@ -85,7 +130,9 @@ The server makes two guesses that the text can't settle. A wrong one may come ba
 - **A bare page that looks like a year.** The 2001 in "(Smith 2019, 2001)" is read as another year. It's a page after a label or a colon, as the second page of "pp. 12, 2001", or in a list whose pages are already that high.
 
 It has these limits too.
-- **A word before a name.** If a number would replace a name and leave a capitalized word or an initial before it, the citation is queried as missing. That catches "(Kenya Ministry of Health, 2017)" when only "Ministry of Health" is listed, but also a sound "(John Wu, 2020)" for J. Wu, and "(Source World Bank, 2020)". Write the name as it's listed, or set the word off with a comma or a colon.
+- **A word before a name.** If a number would replace a name and leave a capitalized word or an initial before it, the citation is queried as missing. That catches "(Kenya Ministry of Health, 2017)" when only "Ministry of Health" is listed, but also a sound "(John Wu, 2020)" for J. Wu, and "(Source World Bank, 2020)". Answer the query, write the name as it's listed, or set the word off with a comma or a colon.
+- **A lower-case word before a name isn't noticed.** If a Washington has a work of 2019, "(University of Washington, 2019)" gives "(University of [1])". There's no query, so no answer can change it. Refusing it would also refuse "(Review of Lee 2018)".
+- **Citations that are quoted alike on one line get the same answer.** To answer them differently, put them on separate lines.
 - **A series outside brackets needs a period directly after it.** In "Park et al. 2019a, b showed", only the first date is read, and the rest stays with no query.
 - **Some forms aren't recognized,** and come back as written with no query, such as "(Lee, submitted)", "(Lee, c. 2018)" and "(Lee; 2018)". So check each `QUERY uncited` against the text.
 - **Some prose is read as a name.** "vitamin D. Smith (2019)" cites D. Smith, and "(in May 1996)" is a citation if May is a listed surname.
@@ -93,15 +140,18 @@ It has these limits too.
 
 ## What's proved
 
-The proofs start where the text has been read. For the references, citations and pages that the server found, in a paper that ends with `DONE`:
+The proofs start where the text has been read. For the references, answers, citations and pages that the server found, in a paper that ends with `DONE`:
 - A work's first mention takes the next number, starting at one. No later text changes that number, and no work has two.
-- A citation gets a number if it fits exactly one work in the whole list, unless it's refused for a word before its name, and that number is the work's. To fit, the surnames and initials have to agree, in order, as far as both sides give them, and both lists have to allow the same number of authors. The years have to be equal, and so do their letters if the citation has one.
+- Without an answer, a citation gets a number if it fits exactly one work in the whole list, unless it's refused for a word before its name, and that number is the work's. To fit, the surnames and initials have to agree, in order, as far as both sides give them, and both lists have to allow the same number of authors. The years have to be equal, and so do their letters if the citation has one.
 - That number takes the place of the citation's date, in brackets, with the citation's pages directly after it.
-- A number never replaces a name that a stray word was found before. Such a citation is refused, and queried as missing, exactly if numbers would otherwise have replaced its authors. Finding those words, and telling whether the sentence needs the authors, is only tested.
+- Without an answer, a number never replaces a name that a stray word was found before. Such a citation is refused, and queried as missing, exactly if numbers would otherwise have replaced its authors. Finding those words, and telling whether the sentence needs the authors, is only tested.
 - A pair of brackets prints exactly the works that were cited there, in ascending order, in ranges that are as long as they can be. A work with pages is never inside a range.
-- Any other citation uses up no number, and has one query, of the right kind. An ambiguous one lists exactly the works that it fits. Queries are in the order of the text.
+- Any other citation has one query, of the right kind, and uses up no number unless it's answered with an entry. An ambiguous one lists exactly the works that it fits. Queries are in the order of the text.
 - Each pair of the manuscript's own numbered brackets has one query, if its lines were read together, and nothing else has a query of that kind.
-- A queried citation's authors, date and pages stay as written. This supposes that neither the authors nor the date with its pages start with a closing bracket, a comma or a semicolon, or end with an opening bracket, which is only tested.
+- Answers don't affect what's queried, or in what order. Each query comes back once, as itself or as `ANSWERED`, and a citation that has no query cites the same work whatever the answers.
+- A query is answered exactly if an answer covers it, and by the one that's preferred. The answers that settled none are reported as unused, in order. Telling which queries count as authorless there is only tested.
+- A citation that's answered with an entry gets the number of that entry's work, by first mention, in the place of its date and with its pages. No word before an authorless date is replaced.
+- A queried citation's authors, date and pages stay as written, unless it's answered with an entry. This supposes that neither the authors nor the date with its pages start with a closing bracket, a comma or a semicolon, or end with an opening bracket, which is only tested.
 - Nothing else in the text changes, apart from the brackets, separators and spaces directly beside a numbered citation. Authors who stand outside the date's brackets stay. Holding lines back loses and reorders no text.
 - An entry is merged exactly if an earlier work has an entry with the same DOI or wording, and none that differs from it in authors, year, DOI or title. Reprints of different editions never share a number.
 - The final list is in the order of the numbers. Every other entry is reported once, with the right reason: unreadable, merged into its work's first entry, or uncited.
@@ -112,13 +162,14 @@ A few of the claims assume that the code which reads citations and pages returns
 ## What's only tested
 
 - Reading references, citations and pages from text. That includes finding every citation, with all its authors and dates and no word of the prose, keeping a list of pages whole, keeping a volume with its page and a reprint's two years together, and holding a line back while a citation may run on.
+- Reading an `ANSWER` line, and finding the word that keeps an answered citation's names in the text.
 - That invisible characters change no number, merge or kind of query.
 - That the manuscript's own numbered brackets stay as written, are read whole wherever the lines break, and hold just the numbers and marks given above.
 - How a reprint's earlier year affects a fit, and when two titles count as the same.
 - Which neighbors share a pair of brackets, when authors in parentheses give way to the number, the label that bare pages gain, and when their semicolons become commas.
-- The wording of the citation in a query, and counting the lines within a passage.
+- The wording of the citation in a query, with and without its pages, and counting the lines within a passage.
 - Telling the commands apart, errors, timeouts and shutdown, and that a paper within the quotas is accepted at all.
 
-The tests generate whole papers, and compare every reply with a plain model, at many line widths and from several clients at once. They draw the reference list in four styles with near duplicates, fourteen forms of pages, and groups of up to 21 citations. Jumbled citations are checked for lost pages, and for the same result wherever the lines break. Other tests draw the spellings of a team's names, the words before them, series of dates, volumes, the remarks that follow pages, and the manuscript's own numbers. Papers and jumbles are also tried with invisible characters scattered over them.
+The tests generate whole papers, and compare every reply with a plain model, at many line widths and from several clients at once. They draw the reference list in four styles with near duplicates, fourteen forms of pages, and groups of up to 21 citations. Papers are also sent again with answers drawn from their queries. Jumbled citations are checked for lost pages, for the same result wherever the lines break, and for the same queries once they're answered. Other tests draw the spellings of a team's names, the words before them, series of dates, volumes, the remarks that follow pages, and the manuscript's own numbers. Papers and jumbles are also tried with invisible characters scattered over them.
 
 Quotas, indexes and arithmetic are checked at run time, where a failure ends only that connection.

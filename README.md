@@ -133,6 +133,7 @@ It has these limits too.
 - **A word before a name.** If a number would replace a name and leave a capitalized word or an initial before it, the citation is queried as missing. That catches "(Kenya Ministry of Health, 2017)" when only "Ministry of Health" is listed, but also a sound "(John Wu, 2020)" for J. Wu, and "(Source World Bank, 2020)". Answer the query, write the name as it's listed, or set the word off with a comma or a colon.
 - **A lower-case word before a name isn't noticed.** If a Washington has a work of 2019, "(University of Washington, 2019)" gives "(University of [1])". There's no query, so no answer can change it. Refusing it would also refuse "(Review of Lee 2018)".
 - **Citations that are quoted alike on one line get the same answer.** To answer them differently, put them on separate lines.
+- **An entry replaces the whole date that its query quoted.** "(Lee 2018-45)" is queried as the span "Lee, 2018–45". If the 45 is a page, correct the text instead of answering.
 - **A series outside brackets needs a period directly after it.** In "Park et al. 2019a, b showed", only the first date is read, and the rest stays with no query.
 - **Some forms aren't recognized,** and come back as written with no query, such as "(Lee, submitted)", "(Lee, c. 2018)" and "(Lee; 2018)". So check each `QUERY uncited` against the text.
 - **Some prose is read as a name.** "vitamin D. Smith (2019)" cites D. Smith, and "(in May 1996)" is a citation if May is a listed surname.

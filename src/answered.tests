@@ -140,6 +140,12 @@ expect answer("(Sam Park et al. 2019a, 2020)", insects, ["entry 5: Sam Park et a
 expect answer("As Woo\n(2020)", insects, ["line 1 entry 3: Woo, 2020", "line 2 keep: Woo, 2020"])
   == "As Woo\n[1]\nANSWERED line 1 entry 3: Woo, 2020\nQUERY unused answer 2: Woo, 2020"
 
+test "an answered span gives way as a whole, and its pages stay" {
+  (written, quoted) = each(("1939–45", "1939–45"), ("2018 - 70001", "2018–70001"))
+  expect answer("(Lee {written}, p. 4)", insects, ["entry 1: Lee, {quoted}"])
+    == "[1, p. 4]\nANSWERED line 1 entry 1: Lee, {quoted}, p. 4"
+}
+
 test "answered queries count toward the quotas" {
   (name, count) = each(("Ho".text(), 10_001), ("H{"o".repeat(50_000)}", 100))
   expect rerun(

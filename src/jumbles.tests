@@ -97,7 +97,13 @@ test "answers to a jumble change no query, and lose no page or work" (
   after = second.report()
   expect after.queries.map(query => Query { ..query, answer: none }) == before.queries
   expect before.references.all(entry => after.references.has(entry))
-  for page in 70_000..next_page { expect output.contains("{page}") }
+
+  // The figures of "2018 - 70001" end a span, so they go with that date if it gets a number.
+  numbered = after.queries.filter(query => query.answer?.verdict is some(:entry(_)))
+  for page in 70_000..next_page {
+    is_date = numbered.any(query => query.citation.contains("–{page}"))
+    expect output.contains("{page}") != is_date
+  }
 }
 
 test "each query of a jumble can be kept by its quotation, which changes no text" (

@@ -1,7 +1,7 @@
 # Notes
 
 ## Open questions
-None.
+- Should an "ibid." with no pages repeat those of the citation before it, even if the office answers the two with different works? The ticket makes no exception, so it does.
 
 ## Rules that must always hold
 1. Numbers start at one and follow first mention, without gaps, whatever the answers.
@@ -18,6 +18,9 @@ None.
 12. Invisible characters (U+00AD, U+200B to U+200F, U+2060 and U+FEFF) change no number, merge or kind of query.
 13. Every query about the text that a paper gets without answers comes back exactly once with them, in the same order, as itself or as `ANSWERED`, and no new one appears.
 14. A citation that gets a number without answers cites the same work with them, and one that's answered with an entry cites that entry's work.
+15. An "ibid." gets the same number and pages wherever the lines break.
+16. Unless it's answered, an "ibid." changes no other citation's number, and adds no work to the list.
+17. Reading "ibid." changes no reply to a paper that has none.
 
 ## Other rules
 - Names match whatever their case, accents and hyphens, and "&" is "and". A particle such as "van" is part of the surname, and so is a name that a hyphen or an en dash ties to it, even across lines. A slash separates authors, as in "(Smith/Jones 2019)".
@@ -45,7 +48,7 @@ None.
 - After "2020a", "I: 45", "V: 45" and "X: 45" are volumes, and any other single letter is a year's.
 - A number that's followed by pages which stay in the text gets brackets of its own: "([1]; [2], esp. slide 4)". After a semicolon, only pages with a label count. After a comma, so does a remark with "appendix", "passim", "emphasis" or "italics", in any case.
 - A queried citation doesn't hold up its neighbors. If it shares its authors with another date, the names stay: "(Adams, 2017, [1])".
-- "(May 2019)" and "Europe (1939–1945)" are citations only if May or Europe is a listed surname. "Ibid." is left alone.
+- "(May 2019)" and "Europe (1939–1945)" are citations only if May or Europe is a listed surname.
 - Without brackets around its date, a citation is only recognized if it has "et al.". The brackets in a reprint's date don't count, so a bare "Marx [1867] 1976" is left alone, as "Marx 1867/1976" is.
 - There, a series of dates joined by commas is read whole if a period directly follows it, and otherwise only its first date is. The period of "e.g.", "p.", "n.", "v.", "n.d.", "c. 1900" or "2000.5" doesn't count, but that of "b, c." always does.
 - A line break inside the text that a number replaces is dropped, so fewer lines may come back. No citation crosses a blank line.
@@ -56,3 +59,9 @@ None.
 - An answer is judged as it arrives: first its place, then the quota, its form and its entry. So `ANSWER entry 1: …` before any `REF` names no entry. Even an empty `REF` can't follow an answer, and a `REF` after the text gets the error about `REF`, with or without answers.
 - Unused answers don't count toward the quotas on queries.
 - Before an answered citation's names, only a comma, a colon, a semicolon or an opening bracket sets a word off. A period, "'s", a dash, a quotation mark or a closing bracket doesn't, and figures and "&" are words: "(Dept. Health, [1])", "(Area 51 Group, [1])". "Cf." and "e.g." may lack their last period, but "E. G." and "J.E.G." are initials.
+- The citation before an "ibid." is the last date or "ibid." that was read as one, even if it was queried or kept. So in "(Lee 2018, 2020; Wu 2021)" it's Wu's. The manuscript's own "[3]" isn't one.
+- An "ibid." after a queried citation is queried too: as ambiguous with the same entries if that one was, and otherwise as missing. If no answer covers it and that citation got an entry, it gets the same entry, and comes back as `ANSWERED`. A `keep` isn't passed on.
+- Before an "ibid.", "see", "see also" and "cf." may be in any case, and "cf." may lack its period. They count in square brackets only if those are inside parentheses. "Ibíd." isn't read, and nor are pages beyond a bracket's 64 KiB.
+- A date is directly after an "ibid." if at most a comma and an opening bracket come between. What would be pages after a year isn't a date, as in "(ibid.: 2018)" or "(ibid., 1201–1204)". If Ibid is a listed surname, it's a name unless a period, pages, a semicolon or the closing parenthesis follows.
+- A remark after an "ibid." stays in the parentheses with its number: "Wu ([1], emphasis added)".
+- Repeated pages count toward their quota in bytes, with their label, for each "ibid." that gets a number, even if its brackets already have those pages.

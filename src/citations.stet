@@ -10,13 +10,15 @@ import ./tokens { Token, before, ends_item, has_space_after, is_tie, key_at, nex
 // One date of a citation, which should stand for one work. Positions here count tokens.
 pub data Mention { date: Date, pages: Pages?, start: Int, end: Int }
 
-// `authors` has no names if a date stands alone, as in "she argues (2019)".
+// `authors` has no names if a date stands alone, as in "she argues (2019)". Nor does an "ibid.",
+// whose one mention has that word in the place of a year.
 pub data Citation {
   authors: Authors,
   style: Style,
   is_bracketed: Bool,
   is_modifier: Bool,  // as in "(Lee's 2019 study)" or "(the Lee 2019 study)"
-  stray_start: Int,   // of any words before `start` that may belong to the first name
+  is_ibid: Bool = false,
+  stray_start: Int,  // of any words before `start` that may belong to the first name
   start: Int,
   authors_end: Int,
   mentions: List<Mention>,
@@ -57,7 +59,7 @@ pub fn find(tokens: [Token], roster: Roster) -> List<Citation> {
     invariant every citation in found { citation.end() <= previous_end }
 
     candidate = if enclosing.are_open_at(tokens[at].visible_start) {
-      read_citation(tokens, previous_end, at, roster)
+      read_ibid(tokens, at, enclosing, roster) else read_citation(tokens, previous_end, at, roster)
     } else {
       read_unbracketed(tokens, previous_end, at, roster)
     }
@@ -117,6 +119,47 @@ fn read_citation(tokens: [Token], floor: Int, at: Int, roster: Roster) -> Citati
     authors_end,
     mentions,
   }
+}
+
+fn read_ibid(all: [Token], at: Int, enclosing: Brackets, roster: Roster) -> Citation? {
+  claim if result is some(citation) {
+    citation.is_in_order() and citation.stray_start == at and citation.end() <= all.size
+  }
+
+  word = all[at]
+  if not word.text.equals_no_case_ascii("ibid") { return none }
+  if not enclosing.has_parenthesis_at(word.visible_start) { return none }
+  if key_at(all, at - 1) is not "(" | ";" and not follows_see(all, at) { return none }
+
+  // Whether the passage has any tokens beyond the bracket's reach depends on where the lines break.
+  tokens = all[..all.partition_point(token => enclosing.are_open_at(token.visible_start))]
+  end = if key_at(tokens, at + 1) == "." { at + 2 } else { at + 1 }
+  mention = mention_with_pages(tokens, Date { year: "ibid." }, at, end)
+  is_surname = roster.has_word(word) and key_at(tokens, at + 1) is not "." | ";" | ")"
+  if mention.pages is none and (is_surname or leads_to_date(tokens, end)) { return none }
+  Citation {
+    authors: Authors { names: [] },
+    style: :parenthetical,
+    is_bracketed: true,
+    is_modifier: false,
+    is_ibid: true,
+    stray_start: at,
+    start: at,
+    authors_end: at,
+    mentions: [mention],
+  }
+}
+
+// Returns whether "see", "see also" or "cf." is directly before the token at `at`.
+fn follows_see(tokens: [Token], at: Int) -> Bool {
+  key_at(tokens, before(tokens, at, "also") - 1) == "see"
+    or key_at(tokens, before(tokens, at, ".") - 1) == "cf"
+}
+
+// Returns whether a date follows `end`, with at most a comma and an opening bracket before it.
+fn leads_to_date(tokens: [Token], end: Int) -> Bool {
+  next = if key_at(tokens, end) == "," { end + 1 } else { end }
+  read_date(tokens, if key_at(tokens, next) is "(" | "[" { next + 1 } else { next }) is not none
 }
 
 // Without brackets, only "et al." and one date are surely a citation, as in "by Lee et al. 2019".
@@ -221,10 +264,8 @@ fn looks_like_citation(tokens: [Token], authors: Authors, start: Int, end: Int) 
   is_complete = ends_date(tokens, end)
   if authors.names.is_empty() {
     follows_number = lead == "," and ends_with_number(tokens[..start - 1])
-    follows_see = lead == "see"
-      or (lead == "also" and key_at(tokens, start - 2) == "see")
-      or key_at(tokens, before(tokens, start, ".") - 1) == "cf"
-    is_complete and (follows_see or (lead is "(" | "," | "\"" | "”" and not follows_number))
+    is_complete
+      and (follows_see(tokens, start) or (lead is "(" | "," | "\"" | "”" and not follows_number))
   } else {
     lead == "," or (is_complete and not is_time_of_year(lead))
   }

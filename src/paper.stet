@@ -296,7 +296,7 @@ fn Paper.convert_date(
       and context.cites(citation, mention, @numbering.order[number - 1])
   }
 
-  resolution: Resolution = if is_refused {
+  resolution: Resolution = if is_refused or citation.is_ibid {
     :doubtful(:missing)
   } else {
     @resolve(citation.authors, mention.date)
@@ -376,9 +376,10 @@ pub fn question_about(
   authors = tokens.source(passage, words[start..citation.authors_end])
   without_pages = if authors.is_empty() { "{mention.date}" } else { "{authors}, {mention.date}" }
   pages = mention.pages?.text(passage, words) else ""
+  is_lone_date = citation.authors.names.is_empty() and not citation.is_ibid
   Question {
     line: lines_before + words[start].line,
-    subject: if citation.authors.names.is_empty() { :lone_date } else { :citation },
+    subject: if is_lone_date { :lone_date } else { :citation },
     quotation: if pages.is_empty() { without_pages } else { "{without_pages}, {pages}" },
     without_pages,
   }

@@ -1,6 +1,7 @@
 // An "ibid." cites the same work as the citation before it.
-import ./helpers { answer, paper_of }
+import ./helpers { answer, paper_of, wildlife }
 import ./protocol
+import ./quotas { OverQuota }
 
 const listed: List<Text> = [
   "Adams, B. (2018). Ants.",
@@ -14,6 +15,80 @@ fn in_full(written: Str, answered: [Text] = []) -> Text {
   for line in written.lines() { text.add(manuscript.add_line(line)) }
   text.add(manuscript.end_text())
   (text + protocol.report_replies(manuscript.report())).trim_end()
+}
+
+test "it has the same work, and the same page" {
+  written = "Ants vary (Adams, 2018, p. 4). They dig (ibid., p. 9), and sting (Ibid.). "
+    + "Lee (2020) doubts it (IBID)."
+  expect in_full(written) == """
+    Ants vary [1, p. 4]. They dig [1, p. 9], and sting [1, p. 9]. Lee [2] doubts it [2].
+    REF 1 Adams, B. (2018). Ants.
+    REF 2 Lee, K. (2020). Moths.
+    QUERY uncited entry 3: Wu, J. (2021). Bees.
+    DONE
+    """
+}
+
+test "its pages are read as they are after a year" {
+  written = "So (Wu 2021), (ibid.: 45), (ibid, 12–14), (ibid., 2:45) and (ibid., vol. 2: 7)."
+  expect answer(written, listed)
+    == "So [1], [1, p. 45], [1, pp. 12–14], [1, at 2:45] and [1, vol. 2: 7]."
+}
+
+test "it stands among other words and citations" {
+  written = "So (Adams, 2018), then (ibid.; Lee, 2020). Wu (2021, p. 3) agrees "
+    + "(see ibid., p. 8, for data), and Wu (ibid.) adds more (Lee, 2020; cf. ibid., 5)."
+  expect answer(written, listed)
+    == "So [1], then [1–2]. Wu [3, p. 3] agrees (see [3, p. 8], for data), and Wu [3, p. 8] "
+      + "adds more ([2]; cf. [2, p. 5])."
+}
+
+test "it reaches across a paragraph and a line" {
+  expect answer("Bees hum (Wu, 2021, p. 3).\n\nThey also dance (ibid.,\np. 6) at dawn.", listed)
+    == "Bees hum [1, p. 3].\n\nThey also dance [1, p. 6] at dawn."
+}
+
+test "it follows the last citation that was written" {
+  (written, expected) = each(
+    ("(Wu 2021) (Lee 2020; Wu 2021, 3) (ibid.)", "[1] [1, p. 3; 2] [1, p. 3]"),
+    ("(Wu 2021, 3; Lee 2020) (ibid.)", "[1, p. 3; 2] [2]"),
+    ("(Wu 2021, 3; ibid.; ibid., 4)", "[1, p. 3; 1, p. 4]"),
+    (
+      "(Wu 2021, vol. 2: 7) Wu (ibid., my italics)",
+      "[1, vol. 2: 7] Wu ([1, vol. 2: 7], my italics)",
+    ),
+    ("(Wu 2021) in [5] (ibid.)", "[1] in [5] [1]\nQUERY numbered line 1: [5]"),
+    ("(Wu 2021) (ibid., Lee 2020)", "[1] [1–2]"),
+    ("(Wu 2021) (ibid.; see 2020)", "[1] ([1]; see 2020)\nQUERY authorless line 1: 2020"),
+  )
+  expect answer(written, listed) == expected
+}
+
+test "after a queried citation, it's queried too, and never reaches further back" {
+  (doubted, query, heading) = each(
+    ("(Ho, 2001, 4)", "missing line 2: Ho, 2001", "missing line 3"),
+    ("(Lee 2020: 4)", "ambiguous line 2 entries 2,3: Lee, 2020", "ambiguous line 3 entries 2,3"),
+    ("(2001: 4)", "authorless line 2: 2001", "missing line 3"),
+    ("(John Wu 2020: 4)", "missing line 2: John Wu, 2020", "missing line 3"),
+  )
+  expect answer(
+    "(Adams 2018)\n{doubted}\n(Ibid) (ibid., 9) (Adams 2018) (ibid.)",
+    wildlife[..5] + wildlife[7..],
+  ) == """
+    [1]
+    {doubted}
+    (Ibid) (ibid., 9) [1] [1]
+    QUERY {query}, p. 4
+    QUERY {heading}: ibid.
+    QUERY {heading}: ibid., p. 9
+    """
+}
+
+test "a paper may repeat exactly 1 MiB of pages, and just those that it prints count" {
+  long_pages = "{"1".repeat(1016)}–2"  // With "pp. ", that's 1,024 bytes.
+  full = "(Ho 2001, 4) (ibid.) (Wu 2021) (ibid., {long_pages}){" (ibid.)".repeat(1024)}"
+  expect answer("{full} (ibid., 4) (Lee 2020) (ibid.)", listed).contains("[1, p. 4] [2] [2]")
+  expect answer("{full} (ibid., 4) (ibid.)", listed) fails OverQuota.repeats
 }
 
 test "with nothing before it, it's queried as missing" {

@@ -120,6 +120,17 @@ test "a line waits only while a citation may run on from it" with scenarios {
   })
 }
 
+test "an ibid. follows its own paper's last citation, while others are sent" with scenarios {
+  with_server(() => {
+    replies = simulate(only: [], () => tasks.map([4, 9], page => {
+      _ = send("client {page}", "REF Lee (2019). Bees.\nTEXT (Lee, 2019, {page})\n")
+      send("client {page}", "TEXT (ibid.)\n")
+    }))
+
+    expect replies == ["TEXT [1, p. 4]\n", "TEXT [1, p. 9]\n"]
+  })
+}
+
 type Phrases = List<Phrase> where it.size <= 6
 type PacketSize = Int where 50 <= it <= 2000
 
@@ -154,6 +165,10 @@ test "a paper that's over a quota ends with the reason, and has no report" with 
     ),
     ("TEXT {"[3](Ho,2000)".repeat(5001)}\n", "too many citations need a query"),
     ("TEXT (H{"o".repeat(50_000)}{", 2000".repeat(100)})\n", "too many citations need a query"),
+    (
+      "REF Ho (2000).\nTEXT (Ho 2000: {"1".repeat(50_000)}{"; ibid".repeat(21)})\n",
+      "too many pages are repeated",
+    ),
   )
   with_server(() => { expect send("a", "{request}END\n") == "ERROR {reason}\n" })
 }

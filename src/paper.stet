@@ -4,14 +4,12 @@ import ./answers { Answer, Answers, Question }
 import ./byline
 import ./catalog { Catalog, Work }
 import ./citations { Citation, Mention }
-import ./dates { Date }
 import ./marker { Numbered }
-import ./names { Authors }
 import ./numbering { Numbering }
-import ./outcomes { Context, chosen_work, explains, fits_only, is_queried, order_after, queried_of }
+import ./outcomes { Context, chosen_work, is_queried, order_after, queried_of }
 import ./own_numbers
 import ./passages { Gatherer }
-import ./quotas { OverQuota, max_queries, max_quoted_size }
+import ./quotas { OverQuota, max_queries, max_quoted_size, max_repeated_size }
 import ./rewrite { Replacement }
 import ./roster { Roster }
 import ./tokens { Token, key_at }
@@ -33,14 +31,19 @@ pub data Report {
   unused: List<Answer>,
 }
 
+// What an "ibid." takes over from the citation before it. A refused citation fits no `works`.
+pub data Precedent { works: List<Work> = [], pages: Text = "" }
+
 pub type Paper {
   catalog: Catalog,
   answers: Answers,
   roster: Roster,
   numbering: Numbering,
   gatherer: Gatherer,
+  previous: Precedent = Precedent {},
   queries: List<Query> = [],
   quoted_size: Int = 0,
+  repeated_size: Int = 0,
   lines_done: Int = 0,
 }
   claim every method {
@@ -243,10 +246,15 @@ fn Paper.convert_citation(
     }
 
     number = @convert_date(passage, words, citation, mention, is_refused) else continue
+    if citation.is_ibid and mention.pages is none {
+      @repeated_size += @previous.pages.size
+      if @repeated_size > max_repeated_size { fail OverQuota.repeats }
+    }
+
     replacements.push(Replacement {
       start: mention.start,
       end: mention.end,
-      works: [Numbered { number, pages: mention.pages?.text(passage, words) else "" }],
+      works: [Numbered { number, pages: @previous.pages }],
       is_narrative: citation.style is :narrative,
       is_bracketed: citation.is_bracketed,
     })
@@ -272,8 +280,8 @@ fn Paper.convert_citation(
   replacements
 }
 
-// Returns any number that the date gets. Answers play no part in whether it's queried, or one of
-// them could raise a new query.
+// Returns any number that the date gets, and leaves its works and pages in `previous`. Answers play
+// no part in whether it's queried, or one of them could raise a new query.
 fn Paper.convert_date(
   edit self,
   passage: Str,
@@ -296,21 +304,31 @@ fn Paper.convert_date(
       and context.cites(citation, mention, @numbering.order[number - 1])
   }
 
-  resolution: Resolution = if is_refused or citation.is_ibid {
-    :doubtful(:missing)
-  } else {
-    @resolve(citation.authors, mention.date)
+  // No number is skipped.
+  claim if succeeds and result is some(number) {
+    number <= old @numbering.order.size + 1
+      and @numbering.order.size == max(old @numbering.order.size, number)
   }
 
-  match resolution {
-    :numbered(number) => number
-    :doubtful(doubt) => {
-      start = quote_start(citation, is_refused)
-      question = question_about(passage, words, @lines_done, start, citation, mention)
-      chosen = try @add_query(question, doubt)
-      @numbering.mention(chosen)
-    }
+  if not citation.is_ibid {
+    works = if is_refused { List<Work>() } else { @catalog.find(citation.authors, mention.date) }
+    @previous = Precedent { works }
   }
+
+  if mention.pages is some(pages) { @previous.pages = pages.text(passage, words) }
+  if @previous.works is [work] { return @numbering.mention(work) }
+
+  start = quote_start(citation, is_refused)
+  question = question_about(passage, words, @lines_done, start, citation, mention)
+  doubt: Doubt = if not @previous.works.is_empty() {
+    :ambiguous(@previous.works)
+  } else if question.subject is :lone_date {
+    :authorless
+  } else {
+    :missing
+  }
+
+  @numbering.mention(try @add_query(question, doubt))
 }
 
 // A refused citation is quoted with the words before its name.
@@ -330,38 +348,6 @@ fn Paper.would_split_name(self, citation: Citation) -> Bool {
 // Returns whether a query that quotes from `start` on has names, and no word runs on into them.
 fn are_whole_names(words: [Token], citation: Citation, start: Int) -> Bool {
   not citation.authors.names.is_empty() and not byline.follows_word(words, start)
-}
-
-type Resolution = numbered(Size) | doubtful(Doubt)
-
-fn Paper.resolve(edit self, authors: Authors, date: Date) -> Resolution {
-  // A number leads to the only work that the citation fits.
-  claim if result is :numbered(number) {
-    1 <= number <= @numbering.order.size
-      and fits_only(@catalog, authors, date, @numbering.order[number - 1])
-  }
-
-  // No number is skipped.
-  claim if result is :numbered(number) {
-    number <= old @numbering.order.size + 1
-      and @numbering.order.size == max(old @numbering.order.size, number)
-  }
-
-  // Nothing else is queried, and a query uses up no number.
-  claim if result is :doubtful(_) {
-    @numbering.order == old @numbering.order
-      and every work: Work { not fits_only(@catalog, authors, date, work) }
-  }
-
-  claim if result is :doubtful(doubt) { explains(@catalog, authors, date, doubt) }
-  claim @numbering.order.starts_with(old @numbering.order)
-
-  works = @catalog.find(authors, date)
-  match works {
-    [] => :doubtful(if authors.names.is_empty() { :authorless } else { :missing })
-    [work] => :numbered(@numbering.mention(work))
-    else => :doubtful(:ambiguous(works))
-  }
 }
 
 // Quotes one date of a citation, with the names from the token `start` on.

@@ -5,12 +5,22 @@ pub const max_passage_size = 256 << 10
 pub const max_paper_size = 8 << 20
 pub const max_references = 10_000
 pub const max_answers = 10_000
-pub const max_names_size = 1 << 20   // of all the authors' names in the list, and a byte after each
-pub const max_namesakes = 500        // references that share a first author and a year
-pub const max_queries = 10_000       // about citations
+pub const max_names_size = 1 << 20  // of all the authors' names in the list, and a byte after each
+pub const max_namesakes = 500  // references that share a first author and a year
+pub const max_queries = 10_000  // about citations
 pub const max_quoted_size = 4 << 20  // of the citations in those queries
+pub const max_repeated_size = 1 << 20  // of the pages that "ibid." repeats, as they're printed
 
-pub type OverQuota = line | passage | paper | references | answers | names | namesakes | queries
+pub type OverQuota =
+  | line
+  | passage
+  | paper
+  | references
+  | answers
+  | names
+  | namesakes
+  | queries
+  | repeats
 
 pub OverQuota is Shown {
   fn text(self) -> Text {
@@ -23,6 +33,7 @@ pub OverQuota is Shown {
       :names => "the authors' names are over {max_names_size} bytes"
       :namesakes => "over {max_namesakes} references share a first author and a year"
       :queries => "too many citations need a query"
+      :repeats => "too many pages are repeated"
     }
   }
 }

@@ -11,6 +11,13 @@ pub type Verdict = keep | entry(Choice)
 // Answers are numbered from 1. One with no `line` is for the whole paper.
 pub data Answer { number: Int, line: Int?, verdict: Verdict, quotation: Text }
 
+// Returns the answer as it holds for an "ibid." after the citation that it settled. A `keep` names
+// no work, so it doesn't. The old quotation isn't copied, since it may be long.
+pub fn Answer.for_ibid(self) -> Answer? {
+  if @verdict is :keep { return none }
+  Answer { number: @number, line: none, verdict: @verdict, quotation: "ibid." }
+}
+
 pub type Subject = citation | lone_date | own_numbers
 
 // What an answer has to match in a query. `without_pages` is the quotation as far as its date.

@@ -115,6 +115,44 @@ test "that query can be answered" {
 
 expect answer("(IBID)", listed, ["keep: ibid."]) == "(IBID)\nANSWERED line 1 keep: ibid."
 
+test "it takes the entry that the citation before it was given, and its query is answered" {
+  written = "(Lee 2020, 4) (ibid.)\n(ibid., 9; Adams 2018) (ibid.)\n(Lee 2020) (ibid.)"
+  expect answer(written, wildlife[..3], ["line 1 entry 03: Lee, 2020"]) == """
+    [1, p. 4] [1, p. 4]
+    [1, p. 9; 2] [2]
+    (Lee 2020) (ibid.)
+    ANSWERED line 1 entry 03: Lee, 2020, p. 4
+    ANSWERED line 1 entry 03: ibid.
+    ANSWERED line 2 entry 03: ibid., p. 9
+    QUERY ambiguous line 3 entries 2,3: Lee, 2020
+    QUERY ambiguous line 3 entries 2,3: ibid.
+    """
+}
+
+test "its own answer comes first, and only an entry is passed on" {
+  answered: List<Text> = ["entry 1: Ho, 2001", "line 2 entry 2: ibid.", "line 4 keep: ibid."]
+  expect answer("(Ho 2001, 4)\n(ibid.)\n(ibid., 9)\n(ibid.)\n(ibid.)", listed, answered) == """
+    [1, p. 4]
+    [2, p. 4]
+    [2, p. 9]
+    (ibid.)
+    (ibid.)
+    ANSWERED line 1 entry 1: Ho, 2001, p. 4
+    ANSWERED line 2 entry 2: ibid.
+    ANSWERED line 3 entry 2: ibid., p. 9
+    ANSWERED line 4 keep: ibid.
+    QUERY missing line 5: ibid.
+    """
+}
+
+// A citation that's kept still comes between an "ibid." and an earlier work.
+expect answer("(Wu 2021) (IL, 2010) (ibid.)", listed, ["keep: IL, 2010"])
+  == "[1] (IL, 2010) (ibid.)\nANSWERED line 1 keep: IL, 2010\nQUERY missing line 1: ibid."
+
+// One that has no query can't be answered.
+expect answer("(Wu 2021) (ibid.)", listed, ["entry 1: ibid."])
+  == "[1] [1]\nQUERY unused answer 1: ibid."
+
 test "it's read at the start of parentheses, or after a semicolon or a signal in them" {
   (before, after) = each(
     ("(", " too)"),

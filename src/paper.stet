@@ -6,7 +6,7 @@ import ./catalog { Catalog, Work }
 import ./citations { Citation, Mention }
 import ./marker { Numbered }
 import ./numbering { Numbering }
-import ./outcomes { Context, chosen_work, is_queried, order_after, queried_of }
+import ./outcomes { Context, is_queried, order_after, queried_of }
 import ./own_numbers
 import ./passages { Gatherer }
 import ./quotas { OverQuota, max_queries, max_quoted_size, max_repeated_size }
@@ -32,7 +32,7 @@ pub data Report {
 }
 
 // What an "ibid." takes over from the citation before it. A refused citation fits no `works`.
-pub data Precedent { works: List<Work> = [], pages: Text = "" }
+pub data Precedent { works: List<Work> = [], pages: Text = "", answer: Answer? = none }
 
 pub type Paper {
   catalog: Catalog,
@@ -181,7 +181,7 @@ fn Paper.query_own_numbers(edit self, passage: Str, words: [Token], from: Int, t
     line = @lines_done + words[start].line
     quotation = tokens.source(passage, words[start..end])
     question = Question { line, subject: :own_numbers, quotation, without_pages: quotation }
-    _ = @add_query(question, :numbered)
+    @add_query(question, :numbered, @answers.find(question))
   }
 }
 
@@ -280,8 +280,8 @@ fn Paper.convert_citation(
   replacements
 }
 
-// Returns any number that the date gets, and leaves its works and pages in `previous`. Answers play
-// no part in whether it's queried, or one of them could raise a new query.
+// Returns any number that the date gets, and makes it the `previous` one. Answers play no part in
+// whether it's queried, or one of them could raise a new query or hide an old one.
 fn Paper.convert_date(
   edit self,
   passage: Str,
@@ -328,7 +328,11 @@ fn Paper.convert_date(
     :missing
   }
 
-  @numbering.mention(try @add_query(question, doubt))
+  answer = @answers.find(question) else @previous.answer
+  @add_query(question, doubt, answer)
+  @previous.answer = answer?.for_ibid()
+  :entry(choice) = (try answer).verdict else return none
+  @numbering.mention(@catalog.entries[choice.entry].work)
 }
 
 // A refused citation is quoted with the words before its name.
@@ -371,15 +375,10 @@ pub fn question_about(
   }
 }
 
-// Returns the work that the office has chosen for the query, if any.
-fn Paper.add_query(edit self, question: Question, take doubt: Doubt) -> Work? {
-  claim if succeeds { result == chosen_work(@catalog, @answers.find(question)) }
-
+fn Paper.add_query(edit self, question: Question, take doubt: Doubt, take answer: Answer?) {
   @quoted_size += question.quotation.size
   if @queries.size >= max_queries or @quoted_size > max_quoted_size { fail OverQuota.queries }
-  answer = @answers.find(question)
   @queries.push(Query { line: question.line, citation: question.quotation, doubt, answer })
-  if answer?.verdict is some(:entry(choice)) { @catalog.entries[choice.entry].work } else { none }
 }
 
 spec fn has_right_reason(catalog: Catalog, omitted: OmittedEntry) -> Bool {

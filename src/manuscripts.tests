@@ -26,8 +26,8 @@ table Place   | lead: Str | written: Str        | printed: Str {
 data Use { year: Year?, spelling: Spelling, pages: (Place, u16)? }
 
 // Returns the pages as they follow a date, and as they follow a number.
-fn Use.page_texts(self) -> (Text, Text) {
-  (place, page) = @pages else return ("", "")
+fn page_texts(pages: (Place, u16)?) -> (Text, Text) {
+  (place, page) = pages else return ("", "")
   (fill_in("{place.lead}{place.written}", page), fill_in(", {place.printed}", page))
 }
 
@@ -41,6 +41,14 @@ data Cite { pick: u8, variation: Variation, spells_out: Bool, first: Use, more: 
 
 type MoreCites = List<Cite> where it.size <= 5
 
+table IbidSpelling | text: Str {
+  usual            | "ibid."
+  capital          | "Ibid."
+  bare             | "IBID"
+}
+
+data Ibid { spelling: IbidSpelling, pages: (Place, u16)? }
+
 pub type Phrase =
   | prose
   | authorless(Use)
@@ -49,6 +57,10 @@ pub type Phrase =
   | group(Cite, MoreCites)
   | remark(Cite, MoreCites)
   | whole_works(u8, List<u8>)
+  | ibid(Ibid)
+  | ibid_in_remark(Ibid)
+  | ibid_first(Ibid, MoreCites)
+  | ibid_last(Cite, Ibid)
 
 // Prints one pair of brackets, by looking at each number in turn.
 fn brackets(cited: [(Int, Text)]) -> Text {
@@ -79,6 +91,7 @@ type Writer {
   spaces: Int = 0,
   written: Text = "",
   printed: Text = "",
+  last_pages: Text = "",
   unprinted: List<(Int, Text)> = [],  // the works whose brackets are still open
 }
 
@@ -142,7 +155,8 @@ fn Writer.resolve(
   is_refused: Bool = false,
 ) -> Outcome {
   year = use.year else Year.plain
-  (written, printed) = use.page_texts()
+  (written, printed) = page_texts(use.pages)
+  @last_pages = printed
   cited = if names == "" { year.text.text() } else { "{names}, {year.text}" }
   number = @model.cite(team, year, Quote { line, cited, pages: printed }, is_refused)
   Outcome {
@@ -209,10 +223,16 @@ fn Writer.is_refused(self, cite: Cite) -> Bool {
 
 fn Writer.add_group(edit self, cites: [Cite], before: Str = "", after: Str = "") {
   @keep("({before}")
+  @add_cites(cites)
+  if after != "" { @keep(after) }
+  @close()
+}
+
+fn Writer.add_cites(edit self, cites: [Cite], follow_ibid: Bool = false) {
   for at, cite in cites {
     is_refused = @is_refused(cite)
     stray = if is_refused { "" } else { @unconfirmed(cite) }
-    lead = "{if at > 0 { "; " } else { "" }}{stray}"
+    lead = "{if at > 0 or follow_ibid { "; " } else { "" }}{stray}"
     (names, outcomes) = @resolve_all(cite, @line(after: lead), is_refused)
     names_go = stray == "" and outcomes.all(outcome => outcome.work is not none)
     @separate(lead, lead == "; " and names_go and may_join(outcomes, 0))
@@ -220,8 +240,26 @@ fn Writer.add_group(edit self, cites: [Cite], before: Str = "", after: Str = "")
     if names_go { _ = @write(byline) } else { @keep(byline) }
     @add_dates(outcomes)
   }
+}
 
-  if after != "" { @keep(after) }
+fn Writer.add_ibid(edit self, ibid: Ibid, lead: Str = "") {
+  (written, printed) = page_texts(ibid.pages)
+  if ibid.pages is not none { @last_pages = printed }
+  number = @model.cite_again(Quote { line: @line(after: lead), cited: "ibid.", pages: printed })
+  @separate(lead, number is not none)
+  @add_dates([
+    Outcome {
+      written: ibid.spelling.text + written,
+      has_pages: ibid.pages is not none,
+      work: number.map(given => (given, @last_pages)),
+    },
+  ])
+}
+
+fn Writer.add_ibid_first(edit self, ibid: Ibid, cites: [Cite]) {
+  @keep("(")
+  @add_ibid(ibid)
+  @add_cites(cites, follow_ibid: true)
   @close()
 }
 
@@ -289,6 +327,19 @@ fn Writer.add_sentence(edit self, phrase: Phrase) {
     :group(first, more) => @add_group([first] + more)
     :remark(first, more) => @add_group([first] + more, "see ", ", for a review")
     :whole_works(first, more) => @add_group(([first] + more.first_items(20)).map(whole_work))
+    :ibid(ibid) => @add_ibid_first(ibid, [])
+    :ibid_first(ibid, more) => @add_ibid_first(ibid, more)
+    :ibid_in_remark(ibid) => {
+      @keep("(see also ")
+      @add_ibid(ibid)
+      @keep(", for a review)")
+    }
+    :ibid_last(cite, ibid) => {
+      @keep("(")
+      @add_cites([Cite { ..cite, more: [] }])
+      @add_ibid(ibid, "; ")
+      @close()
+    }
   }
 
   @keep(" too. ")

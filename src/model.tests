@@ -104,6 +104,9 @@ pub fn Ruling.text(self) -> Text {
 // A citation as a query quotes it. Any `pages` start with their comma.
 pub data Quote { line: Int, cited: Text, pages: Text }
 
+// The works that a citation fits, and any entry that it was given instead.
+data Cited { found: List<Int>, entry: Int? = none }
+
 // A work goes by the position of its first entry.
 pub type Model {
   listings: List<Listing>,
@@ -113,6 +116,7 @@ pub type Model {
   rulings: List<Ruling>,
   used: List<Int> = [],
   pub readonly queried: List<Quote> = [],
+  history: List<Cited> = [],
 }
 
 pub fn Model.new(listings: [Listing], rulings: [Ruling] = []) -> Model {
@@ -144,11 +148,11 @@ pub fn Model.works_for(self, team: Team, year: Year) -> List<Int> {
   found
 }
 
-fn Model.ruling_on(self, team: Team, quote: Quote) -> Int? {
+fn Model.ruling_on(self, is_authorless: Bool, quote: Quote) -> Int? {
   covering = List.filled_by(@rulings.size, at => at).filter(at => {
     Ruling { line, entry, quoted } = @rulings[at]
     [quote.cited, quote.cited + quote.pages].has(quoted)
-      and (line == quote.line or (line is none and (entry is none or team.people.size > 0)))
+      and (line == quote.line or (line is none and (entry is none or not is_authorless)))
   })
 
   try covering.max_by(at => (@rulings[at].line is not none, @rulings[at].quoted.size, at))
@@ -162,18 +166,29 @@ fn Model.number(edit self, work: Int) -> Int? {
 // Notes any query that the citation has, and returns any number that it gets.
 pub fn Model.cite(edit self, team: Team, year: Year, quote: Quote, is_refused: Bool) -> Int? {
   found = if is_refused { List<Int>() } else { @works_for(team, year) }
+  @settle(Cited { found }, team.people.is_empty(), quote)
+}
+
+pub fn Model.cite_again(edit self, quote: Quote) -> Int? {
+  @settle(@history.last() else Cited { found: [] }, false, quote)
+}
+
+fn Model.settle(edit self, cited: Cited, is_authorless: Bool, quote: Quote) -> Int? {
+  found = cited.found
+  ruling = if found.size == 1 { none } else { @ruling_on(is_authorless, quote) }
+  entry = if ruling is some(at) { @rulings[at].entry } else { cited.entry }
+  @history.push(Cited { found, entry })
   if found is [work] { return @number(work) }
 
   @queried.push(quote)
   (line, quoted) = (quote.line, quote.cited + quote.pages)
-  if @ruling_on(team, quote) is some(at) {
-    entry = @rulings[at].entry
-    @used.push(at)
+  if ruling is some(at) { @used.push(at) }
+  if ruling is not none or entry is not none {
     @queries.add("ANSWERED {Ruling { line, entry, quoted }.text()}\n")
     return @number(@works[try entry])
   }
 
-  heading = if team.people.is_empty() {
+  heading = if is_authorless {
     "authorless line {line}"
   } else if found.is_empty() {
     "missing line {line}"

@@ -29,7 +29,7 @@ type Width = Int where 1 <= it <= 20
 
 const scraps: List<Text> = """
   ( ( ( ) ) [ ] , , ; : . - / 's & and et al Adams Adams Smith Wu van der Berg Food The B. Jr 2018 2018
-  2018b 2019 b n.d. p. pp. ff xi # # see é
+  2018b 2019 b n.d. p. pp. ff xi # # see é ibid (ibid.
   """.words()
   .map(word => copy word)
 
@@ -65,6 +65,14 @@ test "jumbled citations lose no page, and don't depend on line breaks" (
   expect stream(edit wrapped, text, width) == output
   expect wrapped.report().queries.map(query => (query.citation, query.doubt))
     == whole.report().queries.map(query => (query.citation, query.doubt))
+}
+
+test "an ibid. in a jumble changes no other number, and adds no work" (parts: Parts, width: Width) {
+  (text, _) = with_pages(jumbled_citations(parts))
+  var with_ibid = new_paper(), without = new_paper()
+  _ = stream(edit with_ibid, text, width)
+  _ = stream(edit without, text.replace("ibid", "idem"), width)
+  expect with_ibid.report().references == without.report().references
 }
 
 type Verdicts = List<u8> where 1 <= it.size <= 30

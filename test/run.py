@@ -96,6 +96,32 @@ def check_longest_answers():
     assert exchange([f"ANSWER keep: {text}" for text in quotations] + ["END"]) == unused + ["DONE"]
 
 
+def check_many_repeats():
+    listed = ["Adams, B. (2018). Ants.", "Lee, K. (2020). Moths.", "Wu, J. (2021). Bees."]
+    opening = [f"REF {text}" for text in listed] + ["TEXT So (Adams, 2018, pp. 10–20)."]
+    replies = exchange(opening + ["TEXT So (ibid.)."] * 90_000 + ["END"])
+    assert replies[:-4] == ["TEXT So [1, pp. 10–20]."] * 90_001 and replies[-1] == "DONE"
+
+    refusal = exchange(opening + ["TEXT So (ibid.)."] * 100_000 + ["END"])[-1]
+    assert refusal == "ERROR too many pages are repeated", refusal
+
+
+def check_most_ibids():
+    """Each group nearly fills a line, and together they fill a paper."""
+    group = "TEXT (" + "ibid;" * 13_100 + "ibid)"
+    lines = ["REF Lee (2020). Moths.", "TEXT (Lee 2020)"] + [group] * 128
+    assert exchange(lines + ["END"]) == ["TEXT [1]"] * 129 + ["REF 1 Lee (2020). Moths.", "DONE"]
+
+
+def check_most_answered_ibids():
+    """If each kept a copy of the answer's long quotation, they'd run into the memory limit."""
+    quotation = "W" + "o" * 65_000 + ", 2020"
+    lines = ["REF Ants", f"ANSWER entry 1: {quotation}", f"TEXT ({quotation})"]
+    expected = ["TEXT [1]"] * 10_000 + ["REF 1 Ants", f"ANSWERED line 1 entry 1: {quotation}"]
+    expected += [f"ANSWERED line {at + 2} entry 1: ibid." for at in range(9_999)] + ["DONE"]
+    assert exchange(lines + ["TEXT (ibid.)"] * 9_999 + ["END"]) == expected
+
+
 def check_small_paper(i):
     replies = exchange([f"REF {entry(i)}", f"TEXT ({surname(i)} et al. 2019)", "END"])
     assert replies == ["TEXT [1]", f"REF 1 {entry(i)}", "DONE"], replies
@@ -120,6 +146,9 @@ try:
     check_longest_own_numbers()
     check_most_answers()
     check_longest_answers()
+    check_many_repeats()
+    check_most_ibids()
+    check_most_answered_ibids()
     assert exchange(["TEXT cut off"]) == ["TEXT cut off", "ERROR the input ended before END"]
     server.terminate()
     assert server.wait(10) == 0

@@ -29,11 +29,12 @@ pub fn Citation.are_authors_prose(self) -> Bool { @style is :narrative or @is_mo
 
 pub spec fn Citation.end(self) -> Int { @mentions.last()?.end else @authors_end }
 
-// The authors come first, and then each date with its pages.
+// The authors come first, and then each date with its pages. An "ibid." takes in no word before it.
 pub spec fn Citation.is_in_order(self) -> Bool {
   0 <= @stray_start <= @start <= @authors_end
     and @mentions.size > 0
     and are_apart(@authors_end, @mentions)
+    and (not @is_ibid or (@mentions.size == 1 and @mentions[0].start == @stray_start))
 }
 
 spec fn are_apart(floor: Int, mentions: [Mention]) -> Bool {

@@ -9,7 +9,7 @@ import ./dates { Date }
 import ./marker { Numbered }
 import ./names { Authors }
 import ./own_numbers
-import ./paper { Doubt, Query }
+import ./paper { Doubt, Precedent, Query }
 import ./rewrite { Replacement, is_kept, untouched_is_kept }
 import ./tokens { Token }
 
@@ -51,14 +51,12 @@ pub spec fn is_half_name(catalog: Catalog, citation: Citation) -> Bool {
     }
 }
 
-pub spec fn is_queried(catalog: Catalog, citation: Citation, mention: Mention) -> Bool {
-  is_half_name(catalog, citation)
-    or every work: Work { not fits_only(catalog, citation.authors, mention.date, work) }
-}
-
 pub spec fn quote_start_of(catalog: Catalog, citation: Citation) -> Int {
   if is_half_name(catalog, citation) { citation.stray_start } else { citation.start }
 }
+
+// A passage's citations, and what the last one before the passage left for an "ibid.".
+pub data Trail { opening: Precedent, found: List<Citation> }
 
 // A passage, with the list that it cites and the answers to its queries.
 pub data Context {
@@ -67,6 +65,64 @@ pub data Context {
   passage: Str,
   words: [Token],
   lines_before: Int,
+  trail: Trail,
+}
+
+// Returns what a mention leaves for an "ibid.", given what the one `before` it left. Only an
+// "ibid." takes anything over.
+pub spec fn Context.passed_on(
+  self,
+  before: Precedent,
+  citation: Citation,
+  mention: Mention,
+) -> Precedent {
+  taken = if citation.is_ibid {
+    before
+  } else {
+    Precedent { works: @works_fitted(citation, mention) }
+  }
+
+  pages = if mention.pages is some(own) and own.text(@passage, @words) returns _ {
+    own.text(@passage, @words)
+  } else {
+    taken.pages
+  }
+
+  answer: Answer? = if taken.works.size != 1 and @own_answer(citation, mention) is some(own) {
+    if own.verdict is :keep { none } else { Answer { ..own, line: none, quotation: "ibid." } }
+  } else {
+    taken.answer
+  }
+
+  Precedent { works: taken.works, pages, answer }
+}
+
+spec fn Context.works_fitted(self, citation: Citation, mention: Mention) -> List<Work> {
+  if is_half_name(@catalog, citation) { return [] }
+  if not (@catalog.find(citation.authors, mention.date) returns _) { return [] }
+  @catalog.find(citation.authors, mention.date)
+}
+
+// Returns what's left for an "ibid." after the first `count` citations of the passage.
+pub spec fn Context.precedent_after(self, count: Int) -> Precedent {
+  decreases count
+
+  if not 0 < count <= @trail.found.size { return @trail.opening }
+  last = @trail.found[count - 1]
+  mention = last.mentions.last() else return @trail.opening
+  @passed_on(@precedent_after(count - 1), last, mention)
+}
+
+pub spec fn Context.precedent_of(self, citation: Citation) -> Precedent {
+  opaque
+  @precedent_after(@trail.found.find_where(other => other.start == citation.start) else 0)
+}
+
+pub spec fn Context.is_queried(self, citation: Citation, mention: Mention) -> Bool {
+  if citation.is_ibid { return @precedent_of(citation).works.size != 1 }
+  is_half_name(@catalog, citation) or every work: Work {
+    not fits_only(@catalog, citation.authors, mention.date, work)
+  }
 }
 
 pub spec fn Context.question_about(self, citation: Citation, mention: Mention) -> Question? {
@@ -80,9 +136,16 @@ pub spec fn Context.question_about(self, citation: Citation, mention: Mention) -
   paper.question_about(@passage, @words, @lines_before, start, citation, mention)
 }
 
-pub spec fn Context.answer_to(self, citation: Citation, mention: Mention) -> Answer? {
+pub spec fn Context.own_answer(self, citation: Citation, mention: Mention) -> Answer? {
   opaque
   @answers.find(try @question_about(citation, mention))
+}
+
+// An "ibid." that no answer covers has any entry that the citation before it was given.
+pub spec fn Context.answer_to(self, citation: Citation, mention: Mention) -> Answer? {
+  opaque
+  own = @own_answer(citation, mention)
+  if own is none and citation.is_ibid { @precedent_of(citation).answer } else { own }
 }
 
 // A merged entry stands for the work that it joined.
@@ -93,22 +156,25 @@ pub spec fn chosen_work(catalog: Catalog, answer: Answer?) -> Work? {
 
 // No answer changes the work of a mention that isn't queried.
 pub spec fn Context.cites(self, citation: Citation, mention: Mention, work: Work) -> Bool {
-  if is_queried(@catalog, citation, mention) {
+  if @is_queried(citation, mention) {
     chosen_work(@catalog, @answer_to(citation, mention)) == work
+  } else if citation.is_ibid {
+    @precedent_of(citation).works.first() == work
   } else {
     fits_only(@catalog, citation.authors, mention.date, work)
   }
 }
 
 pub spec fn Context.lacks_number(self, citation: Citation, mention: Mention) -> Bool {
-  is_queried(@catalog, citation, mention)
-    and chosen_work(@catalog, @answer_to(citation, mention)) is none
+  @is_queried(citation, mention) and chosen_work(@catalog, @answer_to(citation, mention)) is none
 }
 
 // Returns the one work that a mention cites, as a list, which is empty if it gets no number.
 pub spec fn Context.work_of(self, citation: Citation, mention: Mention) -> List<Work> {
-  work = if is_queried(@catalog, citation, mention) {
+  work = if @is_queried(citation, mention) {
     chosen_work(@catalog, @answer_to(citation, mention))
+  } else if citation.is_ibid {
+    @precedent_of(citation).works.first()
   } else {
     @catalog.entries.first_where(listed => listed.fits(citation.authors, mention.date))?.work
   }
@@ -135,9 +201,9 @@ pub spec fn order_after(order: [Work], mentioned: [Work]) -> List<Work> {
 // What a query is about. A pair of the manuscript's own brackets goes by the token where it opens.
 pub spec type Queried = date(Citation, Mention) | pair(Int)
 
-pub spec fn queried_of(catalog: Catalog, citation: Citation, mentions: [Mention]) -> List<Queried> {
+pub spec fn Context.queried_of(self, citation: Citation, mentions: [Mention]) -> List<Queried> {
   mentions
-    .filter(mention => is_queried(catalog, citation, mention))
+    .filter(mention => @is_queried(citation, mention))
     .map(mention => Queried.date(citation, mention))
 }
 
@@ -154,7 +220,7 @@ pub spec fn Context.pairs_between(self, from: Int, to: Int) -> List<Queried> {
 pub spec fn Context.queried_before(self, found: [Citation], end: Int) -> List<Queried> {
   last = found.last() else return @pairs_between(0, end)
   @queried_before(found[..found.size - 1], last.start)
-    + queried_of(@catalog, last, last.mentions)
+    + @queried_of(last, last.mentions)
     + @pairs_between(last.start, end)
 }
 
@@ -173,6 +239,9 @@ spec fn Context.is_date_query(self, citation: Citation, mention: Mention, query:
   is_refused = is_half_name(@catalog, citation)
   has_right_doubt = if is_refused {
     query.doubt is :missing
+  } else if citation.is_ibid {
+    works = @precedent_of(citation).works
+    if works.is_empty() { query.doubt is :missing } else { query.doubt == :ambiguous(works) }
   } else {
     explains(@catalog, citation.authors, mention.date, query.doubt)
   }
@@ -210,6 +279,7 @@ pub spec fn Context.adds_queries(
 }
 
 // Returns whether `cited` has the number of the mention's work in `order`, and the mention's pages.
+// An "ibid." that has none repeats those before it.
 spec fn Context.stands_for(
   self,
   order: [Work],
@@ -222,14 +292,14 @@ spec fn Context.stands_for(
     and if mention.pages is some(pages) {
       pages.text(@passage, @words) returns _ and cited.pages == pages.text(@passage, @words)
     } else {
-      cited.pages == ""
+      cited.pages == if citation.is_ibid { @precedent_of(citation).pages } else { "" }
     }
 }
 
 // Authors in parentheses may go only if all of their dates get numbers, and no word before them
 // may be part of their name.
 pub spec fn Context.may_lose_authors(self, citation: Citation) -> Bool {
-  has_query = any mention in citation.mentions { is_queried(@catalog, citation, mention) }
+  has_query = any mention in citation.mentions { @is_queried(citation, mention) }
   start = quote_start_of(@catalog, citation)
   are_whole = if has_query {
     not citation.authors.names.is_empty()

@@ -6,7 +6,7 @@ import ./catalog { Catalog, Work }
 import ./citations { Citation, Mention }
 import ./marker { Numbered }
 import ./numbering { Numbering }
-import ./outcomes { Context, is_queried, order_after, queried_of }
+import ./outcomes { Context, Trail, chosen_work, order_after }
 import ./own_numbers
 import ./passages { Gatherer }
 import ./quotas { OverQuota, max_queries, max_quoted_size, max_repeated_size }
@@ -56,11 +56,20 @@ pub type Paper {
       and entry.work == work
       and (entry.reference is not none or @answers.name_entry(work.entry))
   }
+  // Any work that an "ibid." could take over already has its number.
+  claim @previous.works.size != 1 or @numbering.order.has(@previous.works[0])
+  claim if @previous.answer is some(answer) {
+    answer.line is none
+      and answer.quotation == "ibid."
+      and chosen_work(@catalog, answer) is some(work)
+      and @numbering.order.has(work)
+  }
 
 pub fn Paper.new(take catalog: Catalog, take given: Answers = Answers()) -> Paper {
   claim result.numbering.order.is_empty()
   claim identical(result.catalog, catalog) and identical(result.answers, given)
   claim result.queries.is_empty() and result.lines_done == 0 and result.gatherer.held == ""
+  claim result.previous == Precedent { works: [], pages: "", answer: none }
 
   Paper {
     roster: Roster(catalog.entries),
@@ -97,8 +106,8 @@ pub fn Paper.end_text(edit self) -> Text {
   @convert(@gatherer.finish())
 }
 
-spec fn Paper.context(self, passage: Str, words: [Token]) -> Context {
-  Context { catalog: @catalog, answers: @answers, passage, words, lines_before: @lines_done }
+spec fn Paper.context(self, passage: Str, words: [Token], trail: Trail) -> Context {
+  Context { catalog: @catalog, answers: @answers, passage, words, lines_before: @lines_done, trail }
 }
 
 // Returns whether a paper that `was` in one state has numbered, queried and rewritten a passage.
@@ -107,9 +116,10 @@ spec fn Paper.has_converted(self, was: Paper, passage: Str, output: [u8]) -> Boo
   words = tokens.split(passage)
   if not (citations.find(words, @roster) returns _) { return false }
   found = citations.find(words, @roster)
-  context = was.context(passage, words)
+  context = was.context(passage, words, Trail { opening: was.previous, found })
   @numbering.order == order_after(was.numbering.order, context.works_in(found))
     and context.adds_queries(context.queried_before(found, words.size), was.queries, @queries)
+    and @previous == context.precedent_after(found.size)
     and @lines_done == was.lines_done + passage.count("\n")
     and context.is_converted(@numbering.order, found, output)
 }
@@ -119,8 +129,12 @@ fn Paper.convert(edit self, passage: Str) -> Text {
   claim if succeeds { @has_converted(old self, passage, result) }
 
   // No number or page is lost on its way to the text.
-  spec context = (old self).context(passage, tokens.split(passage))
   spec as_read = citations.find(tokens.split(passage), old @roster)
+  spec context = (old self).context(passage, tokens.split(passage), Trail {
+    opening: old @previous,
+    found: as_read,
+  })
+
   claim if succeeds { context.has_every_number(@numbering.order, as_read, result) }
 
   // No neighbor's number takes any part of a citation that gets none.
@@ -130,12 +144,14 @@ fn Paper.convert(edit self, passage: Str) -> Text {
 
   words = tokens.split(passage)
   found = citations.find(words, @roster)
+  trail: ProofOnly<Trail> = proof_only(Trail { opening: @previous, found })
   var replacements = List<Replacement>(), searched = 0
   for at, citation in found {
     // The citations so far have their numbers, their queries and their replacements.
     invariant @numbering.order == order_after(old @numbering.order, context.works_in(found[..at]))
     invariant context.are_replacements(@numbering.order, found[..at], replacements)
     invariant every made in replacements { at > 0 and made.end <= found[at - 1].end() }
+    invariant @previous == context.precedent_after(at)
 
     // The manuscript's own numbers are queried among them, as far as the last one's start.
     invariant searched == if at == 0 { 0 } else { found[at - 1].start }
@@ -146,17 +162,18 @@ fn Paper.convert(edit self, passage: Str) -> Text {
     )
 
     spec earlier = @queries
-    @query_own_numbers(passage, words, searched, citation.start)
+    @query_own_numbers(passage, words, trail, searched, citation.start)
     proof context.pairs_add_up(found[..at], citation.start, old @queries, earlier, @queries)
     searched = citation.start
 
-    replacements.append(@convert_citation(passage, words, citation))
+    prove context.precedent_of(citation) == context.precedent_after(at)
+    replacements.append(@convert_citation(passage, words, trail, citation))
     spec added = context.works_of(citation, citation.mentions)
     proof outcomes.order_adds_up(old @numbering.order, context.works_in(found[..at]), added)
   }
 
   spec with_dates = @queries
-  @query_own_numbers(passage, words, searched, words.size)
+  @query_own_numbers(passage, words, trail, searched, words.size)
   proof context.pairs_add_up(found, words.size, old @queries, with_dates, @queries)
 
   @lines_done += passage.count("\n")
@@ -170,8 +187,15 @@ fn Paper.convert(edit self, passage: Str) -> Text {
 }
 
 // Queries each of the manuscript's own pairs of brackets that opens from `from` up to `to`.
-fn Paper.query_own_numbers(edit self, passage: Str, words: [Token], from: Int, to: Int) {
-  spec context = (old self).context(passage, words)
+fn Paper.query_own_numbers(
+  edit self,
+  passage: Str,
+  words: [Token],
+  trail: ProofOnly<Trail>,
+  from: Int,
+  to: Int,
+) {
+  spec context = (old self).context(passage, words, trail)
   claim if succeeds {
     context.adds_queries(context.pairs_between(from, to), old @queries, @queries)
   }
@@ -190,15 +214,17 @@ fn Paper.convert_citation(
   edit self,
   passage: Str,
   words: [Token],
+  trail: ProofOnly<Trail>,
   citation: Citation,
 ) -> List<Replacement> {
   proved require citation.is_in_order()
-  spec context = (old self).context(passage, words)
+  proved require @previous == @context(passage, words, trail).precedent_of(citation)
+  spec context = (old self).context(passage, words, trail)
   claim if succeeds {
     @numbering.order
         == order_after(old @numbering.order, context.works_of(citation, citation.mentions))
       and context.adds_queries(
-        queried_of(@catalog, citation, citation.mentions),
+        context.queried_of(citation, citation.mentions),
         old @queries,
         @queries,
       )
@@ -214,6 +240,11 @@ fn Paper.convert_citation(
     result.size == citation.mentions.count(mention => not context.lacks_number(citation, mention))
   }
 
+  spec last = citation.mentions[citation.mentions.size - 1]
+  claim if succeeds {
+    @previous == context.passed_on(old @previous, citation, last)
+  }
+
   is_refused = @would_split_name(citation)
   earlier_queries = @queries.size
   var replacements = List<Replacement>()
@@ -222,7 +253,7 @@ fn Paper.convert_citation(
     spec order = @numbering.order
 
     invariant order == order_after(old @numbering.order, context.works_of(citation, done))
-    invariant context.adds_queries(queried_of(@catalog, citation, done), old @queries, @queries)
+    invariant context.adds_queries(context.queried_of(citation, done), old @queries, @queries)
     invariant every seen in done {
       context.lacks_number(citation, seen)
         or any made in replacements { context.replaces(order, citation, seen, made) }
@@ -233,7 +264,7 @@ fn Paper.convert_citation(
     }
 
     invariant (@queries.size > earlier_queries)
-      == any seen in done { is_queried(@catalog, citation, seen) }
+      == any seen in done { context.is_queried(citation, seen) }
     invariant replacements.size == done.count(seen => not context.lacks_number(citation, seen))
     invariant if replacements.size == at {
       (at == 0 or replacements[0].end == citation.mentions[0].end)
@@ -245,7 +276,14 @@ fn Paper.convert_citation(
       at > 0 and citation.stray_start <= made.start and made.end <= citation.mentions[at - 1].end
     }
 
-    number = @convert_date(passage, words, citation, mention, is_refused) else continue
+    invariant @previous
+      == if at == 0 {
+        old @previous
+      } else {
+        context.passed_on(old @previous, citation, citation.mentions[at - 1])
+      }
+
+    number = @convert_date(passage, words, trail, citation, mention, is_refused) else continue
     if citation.is_ibid and mention.pages is none {
       @repeated_size += @previous.pages.size
       if @repeated_size > max_repeated_size { fail OverQuota.repeats }
@@ -286,22 +324,34 @@ fn Paper.convert_date(
   edit self,
   passage: Str,
   words: [Token],
+  trail: ProofOnly<Trail>,
   citation: Citation,
   mention: Mention,
   is_refused: Bool,
 ) -> Size? {
-  proved require is_refused == outcomes.is_half_name(@catalog, citation)
-  spec context = (old self).context(passage, words)
+  proved require citation.is_in_order(), is_refused == outcomes.is_half_name(@catalog, citation)
+  proved require not citation.is_ibid
+    or @previous == @context(passage, words, trail).precedent_of(citation)
+  spec context = (old self).context(passage, words, trail)
   claim @numbering.order.starts_with(old @numbering.order)
   claim if succeeds {
     @numbering.order == order_after(old @numbering.order, context.work_of(citation, mention))
-      and context.adds_queries(queried_of(@catalog, citation, [mention]), old @queries, @queries)
+      and context.adds_queries(context.queried_of(citation, [mention]), old @queries, @queries)
       and (result is none) == context.lacks_number(citation, mention)
   }
 
   claim if succeeds and result is some(number) {
     1 <= number <= @numbering.order.size
       and context.cites(citation, mention, @numbering.order[number - 1])
+  }
+
+  claim if succeeds {
+    @previous == context.passed_on(old @previous, citation, mention)
+  }
+
+  // Unless an answer covers it, an "ibid." changes no number, and adds no work to the list.
+  claim if succeeds and citation.is_ibid and context.own_answer(citation, mention) is none {
+    @numbering.order == old @numbering.order
   }
 
   // No number is skipped.
@@ -316,6 +366,7 @@ fn Paper.convert_date(
   }
 
   if mention.pages is some(pages) { @previous.pages = pages.text(passage, words) }
+  prove context.is_queried(citation, mention) == (@previous.works.size != 1)
   if @previous.works is [work] { return @numbering.mention(work) }
 
   start = quote_start(citation, is_refused)
@@ -329,7 +380,10 @@ fn Paper.convert_date(
   }
 
   answer = @answers.find(question) else @previous.answer
+  prove context.question_about(citation, mention) == question
+  prove answer == context.answer_to(citation, mention)
   @add_query(question, doubt, answer)
+  prove context.adds_queries([:date(citation, mention)], old @queries, @queries)
   @previous.answer = answer?.for_ibid()
   :entry(choice) = (try answer).verdict else return none
   @numbering.mention(@catalog.entries[choice.entry].work)

@@ -58,3 +58,41 @@ pub proof fn Context.queried_is_kept(
     untouched_is_kept(output, @passage, @words, replacements, citation.start, citation.end())
   }
 }
+
+// An "ibid." that no answer covers cites just what the mention before it does, which may be in an
+// `earlier` passage. So it's never credited to a work further back.
+pub proof fn Context.ibid_cites_the_same(
+  self,
+  ibid: Citation,
+  word: Mention,
+  earlier: Context,
+  citation: Citation,
+  mention: Mention,
+) {
+  require ibid.is_ibid, @own_answer(ibid, word) is none, identical(@catalog, earlier.catalog)
+  require @precedent_of(ibid)
+    == earlier.passed_on(earlier.precedent_of(citation), citation, mention)
+  require @catalog.find(citation.authors, mention.date) returns _
+  claim every work: Work {
+    @cites(ibid, word, work) == earlier.cites(citation, mention, work)
+  }
+
+  spec works = @catalog.find(citation.authors, mention.date)
+  prove if works.size >= 2 { works[0] != works[1] }
+  prove every work: Work {
+    fits_only(@catalog, citation.authors, mention.date, work)
+      == (works.size == 1 and works[0] == work)
+  }
+
+  prove earlier.is_queried(citation, mention) == @is_queried(ibid, word)
+}
+
+// Whether an "ibid." is queried, and what it fits, depend on no answer.
+pub proof fn Context.precedent_ignores_answers(self, other: Context, count: Int) {
+  require identical(@catalog, other.catalog), identical(@trail.found, other.trail.found)
+  require @trail.opening.works == other.trail.opening.works
+  claim @precedent_after(count).works == other.precedent_after(count).works
+  decreases count
+
+  if count > 0 { @precedent_ignores_answers(other, count - 1) }
+}

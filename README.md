@@ -82,6 +82,8 @@ An answer covers the queries about the text that have exactly its quotation, apa
 
 An answered citation's authors stay if the sentence needs them, or one of their dates gets no number. Otherwise the number replaces all the names that the query quoted, unless a word other than "see", "also", "e.g." or "cf." stands directly before them, as in "(Dept. of Health, [1])". A comma, a colon or a semicolon sets a word off. No word before an authorless date is replaced.
 
+An entry for a citation also settles the queries of any "ibid." that follows it, unless that has an answer of its own. Each comes back as `ANSWERED`. `entry 3: ibid.` covers every queried "ibid." in the paper, so it usually needs a line.
+
 ## The protocol
 
 A connection carries one paper, in lines of plain UTF-8 that end with LF or CR LF. Send a `REF` line for each reference, any `ANSWER` lines, a `TEXT` line for each line of the manuscript, and `END`. A reference starts with its authors and then its date, as in the APA, Harvard, Chicago and CSE author-date styles.
@@ -104,7 +106,7 @@ A connection carries one paper, in lines of plain UTF-8 that end with LF or CR L
 
 Lines, entries and answers are counted from 1, as they were sent. Either of the last two replies closes the connection.
 
-A line may have 64 KiB, and a paper 8 MiB, 10,000 references, 10,000 answers and 10,000 queries about its text, including those that are answered. src/quotas.stet has the other quotas. A client may be silent for a minute. The server takes about four papers at a time for each GiB of memory, and turns further clients away.
+A line may have 64 KiB, and a paper 8 MiB, 10,000 references, 10,000 answers and 10,000 queries about its text, including those that are answered. Its "ibid." may repeat 1 MiB of pages in all. src/quotas.stet has the other quotas. A client may be silent for a minute. The server takes about four papers at a time for each GiB of memory, and turns further clients away.
 
 ## What it converts
 
@@ -120,8 +122,11 @@ A line may have 64 KiB, and a paper 8 MiB, 10,000 references, 10,000 answers and
 | `(Lee, 2018, p45)` | `[1, p45]` |
 | `(Marx [1867] 1976, 125)` | `[1, p. 125]` |
 | `(see Lee, 2018, for a review)` | `(see [1], for a review)` |
+| `(Lee, 2018, p. 4) … (ibid.) … (see ibid., 9)` | `[1, p. 4] … [1, p. 4] … (see [1, p. 9])` |
 
 A reprint's date may be `1867/1976`, `[1867] 1976` or `1976 [1867]`, and in a reference also `(1867) 1976`. The bracketed year has to be the earlier one.
+
+"Ibid." is a citation if it starts a pair of parentheses, or follows a semicolon, "see", "see also" or "cf." inside one. It may be in any case, and may lack its period. It cites the same work as the citation just before it, even in an earlier paragraph, and repeats that one's pages if it has none of its own. If that citation was queried, or there's none, it's queried too, as "ibid." with its own pages.
 
 ## Limits
 
@@ -136,6 +141,8 @@ It has these limits too.
 - **An entry replaces the whole date that its query quoted.** "(Lee 2018-45)" is queried as the span "Lee, 2018–45". If the 45 is a page, correct the text instead of answering.
 - **A series outside brackets needs a period directly after it.** In "Park et al. 2019a, b showed", only the first date is read, and the rest stays with no query.
 - **Some forms aren't recognized,** and come back as written with no query, such as "(Lee, submitted)", "(Lee, c. 2018)" and "(Lee; 2018)". So check each `QUERY uncited` against the text.
+- **Other ways to point back aren't converted.** Those are "ibid." anywhere else, as in "(Adams, ibid.)", "ibidem", "op. cit." and a bare "(p. 7)", which have no query. Nor is "ibid." with a date directly after it: "(ibid., 2018)" is queried as an authorless date.
+- **An "ibid." only knows what the server read.** After "(Lee, submitted)" or "(Lee, op. cit.)", it gets the number of the citation before that, with no query. If its own pages aren't read, as in "(ibid., esp. slide 4)", they stay in the text, and any earlier pages are repeated.
 - **Some prose is read as a name.** "vitamin D. Smith (2019)" cites D. Smith, and "(in May 1996)" is a citation if May is a listed surname.
 - **One paper can hold up other clients,** if it has hundreds of long, similar author lists.
 
@@ -143,14 +150,15 @@ It has these limits too.
 
 The proofs start where the text has been read. For the references, answers, citations and pages that the server found, in a paper that ends with `DONE`:
 - A work's first mention takes the next number, starting at one. No later text changes that number, and no work has two.
-- Without an answer, a citation gets a number if it fits exactly one work in the whole list, unless it's refused for a word before its name, and that number is the work's. To fit, the surnames and initials have to agree, in order, as far as both sides give them, and both lists have to allow the same number of authors. The years have to be equal, and so do their letters if the citation has one.
+- Without an answer, a citation with a date gets a number if it fits exactly one work in the whole list, unless it's refused for a word before its name, and that number is the work's. To fit, the surnames and initials have to agree, in order, as far as both sides give them, and both lists have to allow the same number of authors. The years have to be equal, and so do their letters if the citation has one.
 - That number takes the place of the citation's date, in brackets, with the citation's pages directly after it.
+- An "ibid." that no answer covers cites the same work as the citation just before it, and gets no number if that one has none. It changes no number, and adds no work to the list. Its number takes the place of just the word and its pages. It has its own pages, or else those of the citation before it.
 - Without an answer, a number never replaces a name that a stray word was found before. Such a citation is refused, and queried as missing, exactly if numbers would otherwise have replaced its authors. Finding those words, and telling whether the sentence needs the authors, is only tested.
 - A pair of brackets prints exactly the works that were cited there, in ascending order, in ranges that are as long as they can be. A work with pages is never inside a range.
-- Any other citation has one query, of the right kind, and uses up no number unless it's answered with an entry. An ambiguous one lists exactly the works that it fits. Queries are in the order of the text.
+- A citation that's refused, or doesn't fit exactly one work, has one query, and so does an "ibid." that follows a queried citation or none. The query is of the right kind, and uses up no number unless it's answered with an entry. An ambiguous one lists exactly the works that it fits. Queries are in the order of the text.
 - Each pair of the manuscript's own numbered brackets has one query, if its lines were read together, and nothing else has a query of that kind.
 - Answers don't affect what's queried, or in what order. Each query comes back once, as itself or as `ANSWERED`, and a citation that has no query cites the same work whatever the answers.
-- A query is answered exactly if an answer covers it, and by the one that's preferred. The answers that settled none are reported as unused, in order. Telling which queries count as authorless there is only tested.
+- A query is answered exactly if an answer covers it, and by the one that's preferred, except that an "ibid." which none covers takes any entry that the citation before it was given. The answers that settled none are reported as unused, in order. Telling which queries count as authorless there is only tested.
 - A citation that's answered with an entry gets the number of that entry's work, by first mention, in the place of its date and with its pages. No word before an authorless date is replaced.
 - A queried citation's authors, date and pages stay as written, unless it's answered with an entry. This supposes that neither the authors nor the date with its pages start with a closing bracket, a comma or a semicolon, or end with an opening bracket, which is only tested.
 - Nothing else in the text changes, apart from the brackets, separators and spaces directly beside a numbered citation. Authors who stand outside the date's brackets stay. Holding lines back loses and reorders no text.
@@ -163,6 +171,7 @@ A few of the claims assume that the code which reads citations and pages returns
 ## What's only tested
 
 - Reading references, citations and pages from text. That includes finding every citation, with all its authors and dates and no word of the prose, keeping a list of pages whole, keeping a volume with its page and a reprint's two years together, and holding a line back while a citation may run on.
+- Finding each "ibid." and its pages, that they're the same wherever the lines break, and the quota on repeated pages.
 - Reading an `ANSWER` line, and finding the word that keeps an answered citation's names in the text.
 - That invisible characters change no number, merge or kind of query.
 - That the manuscript's own numbered brackets stay as written, are read whole wherever the lines break, and hold just the numbers and marks given above.
@@ -171,6 +180,6 @@ A few of the claims assume that the code which reads citations and pages returns
 - The wording of the citation in a query, with and without its pages, and counting the lines within a passage.
 - Telling the commands apart, errors, timeouts and shutdown, and that a paper within the quotas is accepted at all.
 
-The tests generate whole papers, and compare every reply with a plain model, at many line widths and from several clients at once. They draw the reference list in four styles with near duplicates, fourteen forms of pages, and groups of up to 21 citations. Papers are also sent again with answers drawn from their queries. Jumbled citations are checked for lost pages, for the same result wherever the lines break, and for the same queries once they're answered. Other tests draw the spellings of a team's names, the words before them, series of dates, volumes, the remarks that follow pages, and the manuscript's own numbers. Papers and jumbles are also tried with invisible characters scattered over them.
+The tests generate whole papers, and compare every reply with a plain model, at many line widths and from several clients at once. They draw the reference list in four styles with near duplicates, fourteen forms of pages, groups of up to 21 citations, and "ibid." alone or in a group. Papers are also sent again with answers drawn from their queries. Jumbled citations are checked for lost pages, for the same result wherever the lines break, for the same queries once they're answered, and for the same list without their "ibid.". Other tests draw the spellings of a team's names, the words before them, series of dates, volumes, the remarks that follow pages, and the manuscript's own numbers. Papers and jumbles are also tried with invisible characters scattered over them.
 
 Quotas, indexes and arithmetic are checked at run time, where a failure ends only that connection.

@@ -148,37 +148,47 @@ It has these limits too.
 
 ## What's proved
 
-The proofs start where the text has been read. For the references, answers, citations and pages that the server found, in a paper that ends with `DONE`:
-- A work's first mention takes the next number, starting at one. No later text changes that number, and no work has two.
-- Without an answer, a citation with a date gets a number if it fits exactly one work in the whole list, unless it's refused for a word before its name, and that number is the work's. To fit, the surnames and initials have to agree, in order, as far as both sides give them, and both lists have to allow the same number of authors. The years have to be equal, and so do their letters if the citation has one.
-- That number takes the place of the citation's date, in brackets, with the citation's pages directly after it.
-- An "ibid." that no answer covers cites the same work as the citation just before it, and gets no number if that one has none. It changes no number, and adds no work to the list. Its number takes the place of just the word and its pages. It has its own pages, or else those of the citation before it.
-- Without an answer, a number never replaces a name that a stray word was found before. Such a citation is refused, and queried as missing, exactly if numbers would otherwise have replaced its authors. Finding those words, and telling whether the sentence needs the authors, is only tested.
-- A pair of brackets prints exactly the works that were cited there, in ascending order, in ranges that are as long as they can be. A work with pages is never inside a range.
-- A citation that's refused, or doesn't fit exactly one work, has one query, and so does an "ibid." that follows a queried citation or none. The query is of the right kind, and uses up no number unless it's answered with an entry. An ambiguous one lists exactly the works that it fits. Queries are in the order of the text.
-- Each pair of the manuscript's own numbered brackets has one query, if its lines were read together, and nothing else has a query of that kind.
-- Answers don't affect what's queried, or in what order. Each query comes back once, as itself or as `ANSWERED`, and a citation that has no query cites the same work whatever the answers.
-- A query is answered exactly if an answer covers it, and by the one that's preferred, except that an "ibid." which none covers takes any entry that the citation before it was given. The answers that settled none are reported as unused, in order. Telling which queries count as authorless there is only tested.
-- A citation that's answered with an entry gets the number of that entry's work, by first mention, in the place of its date and with its pages. No word before an authorless date is replaced.
-- A queried citation's authors, date and pages stay as written, unless it's answered with an entry. This supposes that neither the authors nor the date with its pages start with a closing bracket, a comma or a semicolon, or end with an opening bracket, which is only tested.
-- Nothing else in the text changes, apart from the brackets, separators and spaces directly beside a numbered citation. Authors who stand outside the date's brackets stay. Holding lines back loses and reorders no text.
-- An entry is merged exactly if an earlier work has an entry with the same DOI or wording, and none that differs from it in authors, year, DOI or title. Reprints of different editions never share a number.
-- The final list is in the order of the numbers. Every other entry is reported once, with the right reason: unreadable, merged into its work's first entry, or uncited.
-- Every line of text that's read is converted, and the converted lines and then the report are handed to the connection, in order, in the replies that the protocol gives.
+These hold for a paper that ends with `DONE`. They're about the references, answers, citations and pages as the server read them, and that reading is only tested. So they don't rule out a citation or a page that's missed, or a word of prose that's taken for a name or a date and replaced.
 
-A few of the claims assume that the code which reads citations and pages returns. The functions that they're about run that same code.
+**Numbers**
+- A work's first mention takes the next number, starting at one. No later text changes that number, and no work has two.
+- Without an answer, a citation with a date gets a work's number if it fits that work and no other, unless it's refused for a word before its name. To fit, the surnames and initials have to agree, in order, as far as both sides give them, and both lists have to allow the same number of authors. The years have to be equal, and so do their letters if the citation has one.
+- Without an answer, a number never replaces what may be just the end of a name, as in "(Kenya Ministry of Health, 2017)". Such a citation is refused, and queried as missing, exactly if numbers would otherwise have replaced its authors.
+- An "ibid." that no answer covers cites the same work as the last citation that the server read, and gets no number if that one has none. It changes no number, and adds no work to the list. If no pages of its own were read, it repeats that citation's.
+
+**The text**
+- A number takes the place of the citation's date or "ibid.", in brackets, with the pages directly after it.
+- Authors are replaced only if they were read as standing inside the date's brackets, and all of their dates get numbers. No word before an "ibid." or an authorless date is replaced.
+- A pair of brackets prints exactly the works that were cited there, in ascending order, in ranges that are as long as they can be. A work with pages is never inside a range.
+- A queried citation's authors, date and pages stay as written, unless it's answered with an entry.
+- Nothing else in the text changes, apart from the brackets, separators and spaces directly beside a numbered citation. Holding lines back loses and reorders no text.
+
+**Queries and answers**
+- A citation that's refused, or doesn't fit exactly one work, has one query, and so does an "ibid." that follows a queried citation or none. The query is of the right kind, and uses up no number unless it's answered with an entry. An ambiguous one lists exactly the works that it fits. Queries are in the order of the text.
+- Each pair of the manuscript's own numbered brackets, such as "[3]", has one query, and nothing else has a query of that kind. For a pair that's broken across lines, this is only tested.
+- Answers don't affect what's queried, or in what order. Each query comes back once, as itself or as `ANSWERED`, and a citation that has no query cites the same work whatever the answers.
+- A query that answers cover is settled by the one that's preferred. An "ibid." that none covers takes any entry that the citation before it was given. No other query is answered. The answers that settled none are reported as unused, in order.
+- A citation that's answered with an entry gets the number of that entry's work.
+
+**The list and the replies**
+- An entry is merged exactly if an earlier work has an entry with the same DOI or wording, and none that differs from it in authors, year, DOI, title or a reprint's earlier year. A year's letter doesn't count, and a title counts only as far as its first period, comma or similar mark.
+- The final list is in the order of the numbers. Every other entry is reported once, with the right reason: unreadable, merged into its work's first entry, or uncited.
+- Every line of text that's read is converted. The converted lines and then the report are handed to the connection in order, as the replies given above.
+
+In fitting and merging, given names count only by their initials, so the proofs don't tell Jane Smith from John Smith. Two different works can meet the rule for merging, so check each `MERGED` line.
 
 ## What's only tested
 
-- Reading references, citations and pages from text. That includes finding every citation, with all its authors and dates and no word of the prose, keeping a list of pages whole, keeping a volume with its page and a reprint's two years together, and holding a line back while a citation may run on.
+- Reading references, citations and pages from text. That includes finding every citation, with all its authors and dates and no word or mark of the prose, keeping a list of pages whole, keeping a volume with its page and a reprint's two years together, and holding a line back while a citation may run on.
 - Finding each "ibid." and its pages, that they're the same wherever the lines break, and the quota on repeated pages.
-- Reading an `ANSWER` line, and finding the word that keeps an answered citation's names in the text.
+- Finding the word before a name that has a citation refused, or that keeps an answered citation's names in the text.
+- Reading an `ANSWER` line, and telling which queries count as authorless when answers are matched to them.
 - That invisible characters change no number, merge or kind of query.
 - That the manuscript's own numbered brackets stay as written, are read whole wherever the lines break, and hold just the numbers and marks given above.
 - How a reprint's earlier year affects a fit, and when two titles count as the same.
-- Which neighbors share a pair of brackets, when authors in parentheses give way to the number, the label that bare pages gain, and when their semicolons become commas.
+- Which neighbors share a pair of brackets, whether the sentence needs a citation's authors, the label that bare pages gain, and when their semicolons become commas.
 - The wording of the citation in a query, with and without its pages, and counting the lines within a passage.
-- Telling the commands apart, errors, timeouts and shutdown, and that a paper within the quotas is accepted at all.
+- Telling the commands apart, handing the list and the answers on to the conversion, errors, timeouts and shutdown, and that a paper within the quotas is accepted at all.
 
 The tests generate whole papers, and compare every reply with a plain model, at many line widths and from several clients at once. They draw the reference list in four styles with near duplicates, fourteen forms of pages, groups of up to 21 citations, and "ibid." alone or in a group. Papers are also sent again with answers drawn from their queries. Jumbled citations are checked for lost pages, for the same result wherever the lines break, for the same queries once they're answered, and for the same list without their "ibid.". Other tests draw the spellings of a team's names, the words before them, series of dates, volumes, the remarks that follow pages, and the manuscript's own numbers. Papers and jumbles are also tried with invisible characters scattered over them.
 

@@ -46,13 +46,23 @@ pub const wildlife: List<Text> = [
   "Wu, J. (2022). Hives.",
 ]
 
-// Returns the converted lines and then the report, without its list and its uncited entries.
-pub fn answer(written: Str, references: [Text] = classics, answered: [Text] = []) -> Text {
+fn text_and_report(written: Str, references: [Text], answered: [Text]) -> (Text, Text) {
   var manuscript = paper_of(references, answered)
   var text = ""
   for line in written.split('\n') { text.add(manuscript.add_line(line)) }
   text.add(manuscript.end_text())
-  report = protocol.report_replies(manuscript.report())
+  (text, protocol.report_replies(manuscript.report()))
+}
+
+// Returns the converted lines and then the whole report.
+pub fn in_full(written: Str, references: [Text], answered: [Text] = []) -> Text {
+  (text, report) = text_and_report(written, references, answered)
+  (text + report).trim_end()
+}
+
+// Returns the converted lines and then the report, without its list and its uncited entries.
+pub fn answer(written: Str, references: [Text] = classics, answered: [Text] = []) -> Text {
+  (text, report) = text_and_report(written, references, answered)
   remarks = report.lines()
     .filter(reply => not ["REF", "QUERY uncited", "DONE"].any(usual => reply.starts_with(usual)))
   (text + remarks.join("\n")).trim_end()

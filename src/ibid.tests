@@ -1,6 +1,5 @@
 // An "ibid." cites the same work as the citation before it.
-import ./helpers { answer, paper_of, wildlife }
-import ./protocol
+import ./helpers { answer, in_full, wildlife }
 import ./quotas { OverQuota }
 
 const listed: List<Text> = [
@@ -9,18 +8,10 @@ const listed: List<Text> = [
   "Wu, J. (2021). Bees.",
 ]
 
-// Returns the converted lines and then the whole report.
-fn in_full(written: Str, answered: [Text] = []) -> Text {
-  var manuscript = paper_of(listed, answered), text = ""
-  for line in written.lines() { text.add(manuscript.add_line(line)) }
-  text.add(manuscript.end_text())
-  (text + protocol.report_replies(manuscript.report())).trim_end()
-}
-
 test "it has the same work, and the same page" {
   written = "Ants vary (Adams, 2018, p. 4). They dig (ibid., p. 9), and sting (Ibid.). "
     + "Lee (2020) doubts it (IBID)."
-  expect in_full(written) == """
+  expect in_full(written, listed) == """
     Ants vary [1, p. 4]. They dig [1, p. 9], and sting [1, p. 9]. Lee [2] doubts it [2].
     REF 1 Adams, B. (2018). Ants.
     REF 2 Lee, K. (2020). Moths.
@@ -92,7 +83,7 @@ test "a paper may repeat exactly 1 MiB of pages, and just those that it prints c
 }
 
 test "with nothing before it, it's queried as missing" {
-  expect in_full("It is so (Ibid., 4), as shown (Adams, 2018).") == """
+  expect in_full("It is so (Ibid., 4), as shown (Adams, 2018).", listed) == """
     It is so (Ibid., 4), as shown [1].
     REF 1 Adams, B. (2018). Ants.
     QUERY missing line 1: ibid., p. 4
@@ -103,7 +94,7 @@ test "with nothing before it, it's queried as missing" {
 }
 
 test "that query can be answered" {
-  expect in_full("It is so (Ibid., 4), as shown (Adams, 2018).", ["entry 3: ibid."]) == """
+  expect in_full("It is so (Ibid., 4), as shown (Adams, 2018).", listed, ["entry 3: ibid."]) == """
     It is so [1, p. 4], as shown [2].
     REF 1 Wu, J. (2021). Bees.
     REF 2 Adams, B. (2018). Ants.

@@ -23,7 +23,12 @@ test "a paper gets the model's replies, wherever invisible characters fall" (
   text.add(manuscript.end_text())
   report = manuscript.report()
   expect swept(protocol.text_replies(text) + protocol.report_replies(report)) == sample.replies
-  expect report.references.all(printed => entries.has(printed))
+
+  // An entry keeps its own, unless its dashes were replaced.
+  filled_in = sample.listings.filter(listing => listing.printed != listing.text)
+  for printed in report.references {
+    expect entries.has(printed) or filled_in.any(listing => listing.printed == swept(printed))
+  }
 }
 
 // Each ~ is an invisible character.

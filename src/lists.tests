@@ -115,9 +115,8 @@ table Frame | before: Str | after: Str {
   angled    | "<"         | ">"
 }
 
-fn write_entry(source: Source, draft: Draft, above: Team?) -> Text {
+fn write_entry(source: Source, draft: Draft, authors: Str) -> Text {
   Draft { style, spelling, frame, .. } = draft
-  authors = byline(source.team, draft, above)
   date = source.year.spelled(spelling)
   title = source.title.map(known => " {known.text}.") else ""
   doi = source.doi.map(known => " {frame.before}doi:10.1/{known.name}{frame.after}") else ""
@@ -154,7 +153,7 @@ pub fn pick_source(listings: [Listing], pick: u8) -> Source {
 }
 
 pub fn write_list(drafts: [Draft]) -> List<Listing> {
-  var listings = List<Listing>()
+  var listings = List<Listing>(), authors = ""
   for draft in drafts {
     Draft { pick, variation, year, title, doi, style, .. } = draft
     source = Source {
@@ -164,8 +163,16 @@ pub fn write_list(drafts: [Draft]) -> List<Listing> {
       doi,
     }
 
-    text = write_entry(source, draft, listings.last()?.source?.team)
-    listings.push(Listing { text, source: if style is :dateless { none } else { source } })
+    written = byline(source.team, draft, listings.last()?.source?.team)
+    authors = written.replace(draft.dashes.text, authors)
+    text = write_entry(source, draft, written)
+    listings.push(
+      if style is :dateless {
+        Listing { text, printed: text, source: none }
+      } else {
+        Listing { text, printed: write_entry(source, draft, authors), source }
+      }
+    )
   }
 
   listings

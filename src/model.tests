@@ -54,8 +54,8 @@ pub type Doi = x | y
 
 pub data Source { team: Team, year: Year, title: Title?, doi: Doi? }
 
-// `source` is none if the entry has no date.
-pub data Listing { text: Text, source: Source? }
+// `source` is none if the entry has no date. `printed` names the authors where `text` has dashes.
+pub data Listing { text: Text, printed: Text, source: Source? }
 
 fn agree(a: Person, b: Person) -> Bool {
   shared = min(a.given.initials.size, b.given.initials.size)
@@ -203,16 +203,16 @@ fn Model.settle(edit self, cited: Cited, is_authorless: Bool, quote: Quote) -> I
 // Returns the replies that follow the text.
 pub fn Model.report(self) -> Text {
   var replies = ""
-  for at, work in @order { replies.add("REF {at + 1} {@listings[work].text}\n") }
+  for at, work in @order { replies.add("REF {at + 1} {@listings[work].printed}\n") }
   replies.add(@queries)
   for at, listing in @listings {
     if @order.has(at) { continue }
     if listing.source is none {
-      replies.add("QUERY unreadable entry {at + 1}: {listing.text}\n")
+      replies.add("QUERY unreadable entry {at + 1}: {listing.printed}\n")
     } else if @works[at] != at {
-      replies.add("MERGED entry {at + 1} into entry {@works[at] + 1}: {listing.text}\n")
+      replies.add("MERGED entry {at + 1} into entry {@works[at] + 1}: {listing.printed}\n")
     } else {
-      replies.add("QUERY uncited entry {at + 1}: {listing.text}\n")
+      replies.add("QUERY uncited entry {at + 1}: {listing.printed}\n")
     }
   }
 

@@ -21,6 +21,7 @@
 15. An "ibid." gets the same number and pages wherever the lines break.
 16. Unless it's answered, an "ibid." changes no other citation's number, and adds no work to the list.
 17. Reading "ibid." changes no reply to a paper that has none.
+18. Every readable entry that comes back names its own authors, whatever the order.
 
 ## Other rules
 - Names match whatever their case, accents and hyphens, and "&" is "and". A particle such as "van" is part of the surname, and so is a name that a hyphen or an en dash ties to it, even across lines. A slash separates authors, as in "(Smith/Jones 2019)".
@@ -34,7 +35,8 @@
 - A reprint's "1867/1976" goes by 1976, so "(Marx 1867)" is queried as missing. A query quotes any double date with the slash.
 - An entry's "(1949) 1984" is a reprint's date, even if 1984 was meant as the title. A period after the parenthesis keeps them apart.
 - A group has to be cited as it's listed, so "WHO" for the World Health Organization is queried. Its name may hold a year if it ends with a word such as "Collaborators", "Consortium" or "Group".
-- An entry that starts with dashes has all the authors of the one above, and then any that follow the dashes. An empty `REF` is ignored, and isn't counted.
+- An entry that starts with dashes has all the authors of the one above, and then any that follow the dashes. A dash directly before a name is a bullet. An empty `REF` is ignored, and isn't counted.
+- The authors that replace dashes leave out a bullet and any role, such as "(Eds.)", "editor" or "trans.". They keep "Jr.", "et al.", an aside such as "(Kenya)" and an initial's period. Toward the paper's 8 MiB, the entry counts as it's printed, unless it was longer as sent. An unreadable entry keeps its dashes, even if an answer gives it a number.
 - Entries are duplicates if their authors and years agree, and they have the same DOI or the same words after the date. Different DOIs, titles or earlier years of a reprint keep them apart, so chapters that carry their book's DOI aren't merged. A title ends at its first period, comma or bracket, and may lack its subtitle. The first entry's text is printed. An entry that could join two works goes with the earliest entry that it repeats.
 - An uncited work gets no number, and comes back in a query. So does one that's only a candidate for an ambiguous citation.
 - Works in one pair of parentheses are numbered as they're written, and printed in ascending order. Two consecutive numbers are a range, `[1–2]`. A work with pages is never inside a range, and bare pages gain "p." or "pp.".

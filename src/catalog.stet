@@ -1,4 +1,5 @@
 // A paper's reference list: which entries are the same work, and which works a citation fits.
+import ./dashes
 import ./dates { Date }
 import ./names { Authors }
 import ./quotas { OverQuota, max_names_size, max_namesakes, max_references }
@@ -7,7 +8,7 @@ import ./reference { Reference }
 // A work is identified by the position of its first entry in the list.
 pub data Work { entry: Size }
 
-// `reference` is none if the entry couldn't be read.
+// `reference` is none if the entry couldn't be read. If it could, `text` names its authors.
 pub data Entry { text: Text, reference: Reference?, work: Work }
 
 pub fn Entry.fits(self, authors: Authors, date: Date) -> Bool {
@@ -61,6 +62,7 @@ pub type Catalog {
   pub readonly entries: List<Entry> = [],
   index: Map<Heading, List<Size>> = Map(),
   names_size: Int = 0,
+  last_byline: Text = "",  // what the last entry prints before its date
 }
   // The index leaves out no entry.
   claim every at in 0..@entries.size {
@@ -100,13 +102,16 @@ pub fn Catalog.new() -> Catalog { Catalog {} }
 
 pub fn Catalog.add(edit self, text: Str) {
   claim if succeeds {
-    @entries.size == old @entries.size + 1 and @entries[old @entries.size].text == text
+    @entries.size == old @entries.size + 1
+      and (@entries[old @entries.size].text == text
+        or @entries[old @entries.size].reference?.dashes_start is not none)
   }
 
   claim every at in 0..old @entries.size { @entries[at] == (old @entries)[at] }
 
   if @entries.size >= max_references { fail OverQuota.references }
   parsed = reference.parse(text, @entries.last()?.reference?.authors)
+  (printed, byline) = with_authors(text, parsed, @last_byline)
   var work = Work { entry: @entries.size }
   if parsed is some(listed) {
     @names_size += listed.authors.names.sum(
@@ -120,7 +125,20 @@ pub fn Catalog.add(edit self, text: Str) {
     filed.push(@entries.size)
   }
 
-  @entries.push(Entry { text, reference: parsed, work })
+  @entries.push(Entry { text: printed, reference: parsed, work })
+  @last_byline = byline
+}
+
+// Returns an entry as it's printed, and the part of that before its date.
+fn with_authors(text: Str, parsed: Reference?, above: Str) -> (Text, Text) {
+  claim result.0 == text or parsed?.dashes_start is not none
+
+  listed = parsed else return (text, "")
+  written = text[..listed.date_start]
+  start = listed.dashes_start else return (text, written)
+  if above.is_empty() { return (text, "") }
+  byline = dashes.fill_in(written, start, above)
+  (byline + text[listed.date_start..], byline)
 }
 
 spec fn is_original(entries: [Entry], filed: [Size], added: Reference, work: Work) -> Bool {

@@ -31,7 +31,7 @@ test "every reply names the authors that dashes stood for" {
 fn expect_printed(listed: [Str], printed: Str) {
   entry = catalog_of(listed).entries[listed.size - 1]
   expect entry.text == printed
-  expect catalog_of([printed]).entries[0].reference == entry.reference
+  expect catalog_of([printed]).entries[0].reference?.authors == entry.reference?.authors
 }
 
 test "the authors are as written above, without their role, and no period is doubled" {

@@ -12,6 +12,8 @@ pub data Reference {
   wording: Text,  // the words after the date, apart from the DOI
   title: Text,    // the first of those words, with any colon among them
   doi: Text?,
+  date_start: Int,     // a byte offset in the entry as it was sent
+  dashes_start: Int?,  // likewise, of any dashes that stand for the authors above
 }
 
 pub spec fn differ(a: Reference, b: Reference) -> Bool {
@@ -61,11 +63,20 @@ pub fn parse(text: Str, previous: Authors? = none) -> Reference? {
   for at in 1..all.size {
     (date, end) = read_listed_date(all, at) else continue
     if runs_on_to_group(all[end..]) { continue }
-    authors = try read_byline(without_asides(all[..at]), previous)
+    byline = without_asides(all[..at])
+    authors = try read_byline(byline, previous)
     rest = tokens.visible(text[all[end - 1].end..])
     details = tokens.split(rest.words().filter(word => not is_doi_part(word)).join(" "))
     wording = keys_of(details.filter(is_wording))
-    return Reference { authors, date, wording, title: title_of(details), doi: find_doi(rest) }
+    return Reference {
+      authors,
+      date,
+      wording,
+      title: title_of(details),
+      doi: find_doi(rest),
+      date_start: all[at].start,
+      dashes_start: dashes_start(byline),
+    }
   }
 
   none
@@ -78,8 +89,8 @@ fn runs_on_to_group(rest: [Token]) -> Bool {
   for at, word in rest.first_items(max_name_tokens) {
     if word.key is "." | "(" { break }
     if not is_group_word(word.key) { continue }
-    after = if key_at(rest, at + 1) is "." | "," { at + 2 } else { at + 1 }
-    date = if key_at(rest, after) == "(" { after + 1 } else { after }
+    var date = at + 1
+    while key_at(rest, date) is "." | "," | "(" | ")" or is_role(key_at(rest, date)) { date += 1 }
     if dates.read_date(rest, date) is not none { return true }
   }
 
@@ -96,19 +107,34 @@ fn without_asides(byline: [Token]) -> List<Token> {
   var kept = List<Token>(), is_bracketed = false
   for token in byline {
     if token.key is "(" | "[" { is_bracketed = true }
-    is_role = token.text is "ed" | "eds" | "editor" | "editors" | "trans" | "comp" | "comps"
-    if not (is_bracketed or is_role or names.is_generation(token)) { kept.push(token) }
+    if not (is_bracketed or is_role(token.text) or names.is_generation(token)) { kept.push(token) }
     if token.key is ")" | "]" { is_bracketed = false }
   }
 
   kept
 }
 
-// Dashes stand for the `previous` authors, and more may follow, as in "———, and K. Wu". A dash
-// that's directly before a name is a bullet.
+pub fn is_role(word: Str) -> Bool {
+  word is "ed" | "eds" | "editor" | "editors" | "trans" | "comp" | "comps"
+}
+
+pub fn is_dash(token: Token) -> Bool { token.key is "-" | "_" }
+
+// A dash that's directly before a name is a bullet.
+fn dashes_start(byline: [Token]) -> Int? {
+  if not is_dash(try byline.first()) { return none }
+  end = byline.find_where(token => not is_dash(token)) else byline.size
+  is_bullet = byline.any(token => token.is_word)
+    and byline[end].key is not "," | ";" | "and" | "et"
+    and byline[end].text != "with"
+    and (byline[end].key != "." or tokens.has_space_after(byline, end - 1))
+  if is_bullet { none } else { byline[0].start }
+}
+
+// Dashes stand for the `previous` authors, and more may follow, as in "———, and K. Wu".
 fn read_byline(byline: [Token], previous: Authors?) -> Authors? {
-  dashes = byline.find_where(token => token.key is not "-" | "_") else byline.size
-  rest = byline[dashes..]
+  dashes = byline.find_where(token => not is_dash(token)) else byline.size
+  rest = byline[if key_at(byline, dashes) == "." { dashes + 1 } else { dashes }..]
   if dashes > 0 and not rest.any(token => token.is_word) { return previous }
   coauthors = if key_at(rest, 0) == "et" { 0 } else { tokens.next_item(rest, 0) }
   if dashes == 0 or coauthors is none { return read_authors(rest, follow_others: false) }

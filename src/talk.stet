@@ -17,11 +17,7 @@ pub const options: listener.Options = listener.Options {
   limits: tasks.Limits { cpu: :per_slice(10s), memory: 256 << 20 },
 }
 
-type Session {
-  received_size: Int = 0,
-  unsent: Text = "",
-  sent: ProofOnly<List<u8>> = proof_only([]),
-}
+type Session { paper_size: Int = 0, unsent: Text = "", sent: ProofOnly<List<u8>> = proof_only([]) }
 
 spec fn Session.replies(self) -> List<u8> { @sent + @unsent.bytes }
 
@@ -99,7 +95,14 @@ fn Session.convert_paper(edit self, edit connection: listener.Connection) {
     invariant answers_read() == if command is :answer(_) { 1 } else { 0 }
     invariant lines_read() == if command is :text(_) { 1 } else { 0 }
 
-    if not text.is_empty() { references.add(text) }
+    if not text.is_empty() {
+      references.add(text)
+
+      // The authors that replace dashes count as if they had been sent.
+      printed_size = references.entries[references.entries.size - 1].text.size
+      if printed_size > text.size { @count_bytes(printed_size - text.size) }
+    }
+
     command = @read_command(edit connection)
   }
 
@@ -150,9 +153,13 @@ fn Session.read_command(edit self, edit connection: listener.Connection) -> Comm
   }
 
   line = connection.read_line(max_line_size) catch :too_long { fail OverQuota.line }
-  @received_size += line.size + if connection.had_crlf { 2 } else { 1 }
-  if @received_size > max_paper_size { fail OverQuota.paper }
+  @count_bytes(line.size + if connection.had_crlf { 2 } else { 1 })
   protocol.parse_command(line)
+}
+
+fn Session.count_bytes(edit self, size: Int) {
+  @paper_size += size
+  if @paper_size > max_paper_size { fail OverQuota.paper }
 }
 
 // A client may send its whole paper before it reads anything, so this reads while it waits.

@@ -44,6 +44,18 @@ def check_largest_paper():
     assert refusal == f"ERROR the paper is over {MAX_PAPER_SIZE} bytes", refusal
 
 
+def check_longest_authors_for_dashes():
+    """Written out, they fill a paper exactly. The aside doesn't count toward the quota on names."""
+    authors = "Lee (" + "a " * 32_000 + "b)"
+    printed = [f"{authors}. {1000 + at}." for at in range(130)]
+    room = MAX_PAPER_SIZE - sum(len(f"REF {text}\n") for text in printed) - len("TEXT \nEND\n")
+    padding = ["TEXT " + "x" * (room - 5000)] + ["TEXT"] * 1000
+    lines = [f"REF {printed[0]}"] + [f"REF ---. {1001 + at}." for at in range(129)] + padding
+    uncited = [f"QUERY uncited entry {at + 1}: {text}" for at, text in enumerate(printed)]
+    assert exchange(lines + ["END"]) == padding + uncited + ["DONE"]
+    assert exchange(lines + ["END\r"])[-1] == f"ERROR the paper is over {MAX_PAPER_SIZE} bytes"
+
+
 def check_long_list_of_numbers():
     """Reading the list again from each of its numbers would run into the server's CPU limit."""
     lines = ["TEXT (in"] + ["TEXT " + "1990-1995, " * 5500] * 4 + ["TEXT"]
@@ -140,6 +152,7 @@ try:
         list(pool.map(check_small_paper, range(500)))
         largest.result()
 
+    check_longest_authors_for_dashes()
     check_long_list_of_numbers()
     check_long_chain_of_colons()
     check_long_series()

@@ -1,5 +1,6 @@
 // Writes out the authors that an entry's dashes stand for, since the entry may be moved.
 import ./names { is_initial, is_initials }
+import ./people { max_name_tokens }
 import ./reference { is_dash, is_role }
 import ./tokens { Token, has_space_after, key_at }
 
@@ -93,6 +94,6 @@ fn ends_abbreviation(words: [Token], period: Int) -> Bool {
   if words.get(period - 2)?.is_word != true or key_at(words, period + 1) == "," { return true }
 
   // An initial after a word is a middle one, unless the first name is written as "Wu J," is.
-  comma = words.first_items(reference.max_name_tokens).find_where(token => token.key == ",")
+  comma = words.first_items(max_name_tokens).find_where(token => token.key == ",")
   comma is some(at) and at > 0 and not is_initials(words[at - 1])
 }

@@ -2,6 +2,7 @@
 
 ## Open questions
 - Should an "ibid." with no pages repeat those of the citation before it, even if the office answers the two with different works? The ticket makes no exception, so it does.
+- How should a list be counted if a coauthor has no initials, and the same words could be other people? Rule 19 can't hold for both readings. "Wu, Ken, and Plato" is three authors, as "Smith, Jones, and Lee" is. So is "Wu, K., Smith, John", as "Wu, K., Plato, Homer" is. "Wu, Ken, Bank of England, and Plato" is one group, as "Canada, Parliament, Committee on Health and Welfare" is.
 
 ## Rules that must always hold
 1. Numbers start at one and follow first mention, without gaps, whatever the answers.
@@ -22,6 +23,7 @@
 16. Unless it's answered, an "ibid." changes no other citation's number, and adds no work to the list.
 17. Reading "ibid." changes no reply to a paper that has none.
 18. Every readable entry that comes back names its own authors, whatever the order.
+19. How a coauthor's name is spelled never changes whether the first author's "et al." fits, unless it holds a comma, a semicolon, "&" or "and".
 
 ## Other rules
 - Names match whatever their case, accents and hyphens, and "&" is "and". A particle such as "van" is part of the surname, and so is a name that a hyphen or an en dash ties to it, even across lines. A slash separates authors, as in "(Smith/Jones 2019)".
@@ -35,6 +37,7 @@
 - A reprint's "1867/1976" goes by 1976, so "(Marx 1867)" is queried as missing. A query quotes any double date with the slash.
 - An entry's "(1949) 1984" is a reprint's date, even if 1984 was meant as the title. A period after the parenthesis keeps them apart.
 - A group has to be cited as it's listed, so "WHO" for the World Health Organization is queried. Its name may hold a year if it ends with a word such as "Collaborators", "Consortium" or "Group".
+- In an entry, a suffix such as "Jr.", "3rd" or ", IV" isn't an author, and nor is anything in brackets. After initials, "for the ABC Study Group" is one even without a comma. "N. D." is initials if only names come between it and a date.
 - An entry that starts with dashes has all the authors of the one above, and then any that follow the dashes. A dash directly before a name is a bullet. An empty `REF` is ignored, and isn't counted.
 - The authors that replace dashes leave out a bullet and any role, such as "(Eds.)", "editor" or "trans.". They keep "Jr.", "et al.", an aside such as "(Kenya)" and an initial's period. Toward the paper's 8 MiB, the entry counts as it's printed, unless it was longer as sent. An unreadable entry keeps its dashes, even if an answer gives it a number.
 - Entries are duplicates if their authors and years agree, and they have the same DOI or the same words after the date. Different DOIs, titles or earlier years of a reprint keep them apart, so chapters that carry their book's DOI aren't merged. A title ends at its first period, comma or bracket, and may lack its subtitle. The first entry's text is printed. An entry that could join two works goes with the earliest entry that it repeats.

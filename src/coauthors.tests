@@ -55,11 +55,11 @@ test "et al. fits three authors and not two, however one of them is spelled" {
     "Wu K, #, et al",
     "Wu, K., #, et al",
   ] {
-    expect (three, fits_et_al(three.replace("#", name))) == (three, true)
+    expect fits_et_al(three.replace("#", name))
   }
 
   for two in ["Wu K, #", "Wu K; #", "Wu, K., & #", "Wu, KA and #", "K. Wu and #", "———, and #"] {
-    expect (two, fits_et_al(two.replace("#", name))) == (two, false)
+    expect not fits_et_al(two.replace("#", name))
   }
 }
 
@@ -86,7 +86,7 @@ test "each jumbled name counts as one author" (first: Picks, second: Picks) {
     ("Wu, K., {one}, Lee, L., & {other}", 4),
     ("Wu, Ken, Li Ho, {one}, and {other}", 4),
   ] {
-    expect (byline, surnames(byline).size) == (byline, count)
+    expect surnames(byline).size == count
   }
 }
 
@@ -126,4 +126,23 @@ test "a group's name isn't split into coauthors, and nor is a title before the d
     "Wu, Ken, and Li Ho. Ants and wild bees. Chicago",
   )
   expect surnames(byline).size == 1
+}
+
+expect fits_et_al("Wu K, Ho P for the ABC Study Group")
+expect fits_et_al("Wu, K., & Ho, P. on behalf of the ABC Investigators")
+
+test "an N.D. in capitals is still a date" {
+  entry = each("WU, K., N.D. ANTS.", "Wu, Ken. N.D. Ants, 2020.", "Wu, K. N.D. The 1918 flu.")
+  expect answer("(Wu, n.d.)", [copy entry]) == "[1]"
+}
+
+test "coauthors without initials aren't paired up" {
+  expect fits_et_al(
+    each(
+      "Wu, K., Plato, Homer",
+      "Wu, K., Smith JABC, Lee L",
+      "Wu, Ken, Li Ho, WHO",
+      "Wu, Ken, Plato, and Bank of England",
+    )
+  )
 }

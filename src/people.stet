@@ -1,7 +1,8 @@
 // Splits an entry's list of authors into their names.
+import unicode
 import ./dates
 import ./names { Name, initials_of, is_initial, is_initials, is_particle, surname_key }
-import ./tokens { Token }
+import ./tokens { Token, key_at }
 
 // Anything longer that comes before a date is prose, and not a name.
 pub const max_name_tokens = 40
@@ -14,60 +15,258 @@ pub fn is_group_word(key: Str) -> Bool {
 pub fn is_name_part(token: Token) -> Bool { token.is_word or token.key == "'s" }
 
 // The words between two separators. A name takes one phrase, or two if it's inverted.
-data Phrase { words: List<Token>, follows_comma: Bool }
+data Phrase {
+  words: List<Token> = [],
+  follows_comma: Bool,
+  first_period: Int? = none,  // how many of the words come before it
+}
 
-fn split_phrases(byline: [Token]) -> List<Phrase> {
-  var phrases = List<Phrase>(), phrase = Phrase { words: [], follows_comma: false }
-  for token in byline {
-    if token.key is "," | ";" | "and" {
-      finished = replace(edit phrase, Phrase { words: [], follows_comma: token.key == "," })
+fn split_phrases(byline: [Token], follows_comma: Bool) -> List<Phrase> {
+  var phrases = List<Phrase>(), phrase = Phrase { follows_comma }
+  for at, token in byline {
+    is_separator = token.key is "," | ";" | "and"
+    if is_separator or starts_credit(byline, at) {
+      finished = replace(edit phrase, Phrase { follows_comma: token.key == "," })
       if not finished.words.is_empty() { phrases.push(finished) }
-    } else if is_name_part(token) {
+    }
+
+    if token.key == "." {
+      phrase.first_period = phrase.first_period else phrase.words.size
+    } else if not is_separator and is_name_part(token) and not is_ordinal_suffix(byline, at) {
       phrase.words.push(token)
     }
   }
 
+  // A last initial's period isn't part of the byline.
+  if phrase.words is [word] and is_letters(word) { phrase.first_period = 1 }
   if not phrase.words.is_empty() { phrases.push(phrase) }
   phrases
 }
 
-// Returns none if the phrases aren't all people's names, as in "Food and Drug Administration".
-// Those who `follow_others` may have their given names first.
-pub fn read_people(byline: [Token], follow_others: Bool) -> List<Name>? {
-  phrases = split_phrases(byline)
-  last = try phrases.last()
-  if not phrases.all(phrase => phrase.words.all(word => word.is_capitalized() or is_particle(word)))
-      and not phrases.any(phrase => phrase.follows_comma and is_abbreviated(phrase.words)) {
-    return none
-  }
+// After initials, "for the ABC Study Group" needs no comma.
+fn starts_credit(byline: [Token], at: Int) -> Bool {
+  (key_at(byline, at), key_at(byline, at + 1)) is ("for", "the") | ("on", "behalf")
+    and byline.get(tokens.before(byline, at, ".") - 1) is some(word)
+    and (is_initials(word) or word.key == "al")
+    and is_group_word(key_at(byline, byline.size - 1))
+}
 
-  has_only_surnames =
-    not last.follows_comma and phrases.all(phrase => surname_start(phrase.words) == 0)
-  var people = List<Name>(), at = 0, spells_out_names = has_only_surnames or follow_others
-  while at < phrases.size {
-    words = phrases[at].words
-    given = if at + 1 < phrases.size and phrases[at + 1].follows_comma {
-      phrases[at + 1].words[..]
-    } else {
-      []
+// Returns whether the token at `at` is the "3rd" of "Smith J 3rd".
+fn is_ordinal_suffix(byline: [Token], at: Int) -> Bool {
+  byline[at].key is "2nd" | "3rd" | "4th" | "5th"
+    and key_at(byline, at + 1) is "" | "," | ";" | "and"
+}
+
+// How a list writes its first name: as "Wu K" or "K. Wu", as "Wu, K." or as "Wu, Ken".
+type Layout = one_phrase | abbreviated | spelled_out
+
+// Returns none if the byline is one group's name, as "Food and Drug Administration" is. With a
+// `leader`, it has just that author's coauthors.
+pub fn read_people(byline: [Token], leader: Name?) -> List<Name>? {
+  phrases = split_phrases(byline, follows_comma: leader is not none)
+  if phrases.is_empty() { return none }
+
+  var people = List<Name>()
+  if are_surnames(phrases) {
+    for Phrase { words, .. } in phrases {
+      people.push(try (name_with_initials(words) else name_of(words, [])))
     }
 
-    split = surname_start(words)
-    at += 1
-    if not is_abbreviated(given) and name_with_initials(words) is some(name) {
-      people.push(name)
-    } else if has_only_surnames or (spells_out_names and split > 0 and not is_abbreviated(given)) {
-      people.push(try name_of(words[split..], words[..split]))
-    } else if given.is_empty() and not people.is_empty() {
-      people.push(try name_of(words, []))  // A group may follow the people.
+    return people
+  }
+
+  var layout = Layout.spelled_out, at = 0
+  if leader is none {
+    (first, found) = try read_first(phrases)
+    people.push(first)
+    layout = found
+    at = if layout is :one_phrase { 1 } else { 2 }
+  } else if leader?.given == "" and phrases.any(phrase => phrase.ends_with_bare_initials()) {
+    layout = :one_phrase
+  }
+
+  if not starts_with_person(phrases, at, leader) { return none }
+  while at < phrases.size {
+    if is_suffix(phrases[at..]) {
+      at += 1
+    } else if is_inverted(phrases[at..], layout) and not may_be_three(phrases, layout) {
+      people.push(try inverted_name(phrases[at].words, phrases[at + 1].words))
+      at += 2
     } else {
-      people.push(try inverted_name(words, given))
-      spells_out_names = spells_out_names or not is_abbreviated(given)
+      people.push(try coauthor(phrases[at].words.last_items(max_name_tokens), layout))
       at += 1
     }
   }
 
   people
+}
+
+// Returns whether the list is written as "Smith, Jones & Lee" is, and not as "Smith, J., & Lee".
+fn are_surnames(phrases: [Phrase]) -> Bool {
+  is_in_capitals = phrases[0].words.all(is_capitals)
+  not phrases[phrases.size - 1].follows_comma
+    and are_plain(phrases[0].words)
+    and phrases.all(phrase => {
+      last = phrase.words[phrase.words.size - 1]
+      is_given =
+        is_letters(last) or (is_initials(last) and last.key.size == 2 and not is_in_capitals)
+      surname_start(phrase.words) == 0
+        and last.is_capitalized()
+        and not (phrase.follows_comma and is_given)
+    })
+}
+
+fn read_first(phrases: [Phrase]) -> (Name, Layout)? {
+  words = phrases[0].words
+  if name_with_initials(words) is some(name) {
+    if not is_inverted(phrases, :abbreviated) { return (name, :one_phrase) }
+  } else if name_with_long_initials(words) is some(name)
+      and phrases.any(phrase => phrase.ends_with_bare_initials()) {
+    return (name, :one_phrase)
+  }
+
+  given = try phrases.get(1)
+  layout: Layout = if is_abbreviated(given.words) { :abbreviated } else { :spelled_out }
+  if not given.follows_comma or (layout is :spelled_out and is_long(words)) { return none }
+  (try inverted_name(words, given.words), layout)
+}
+
+// Returns whether the phrases before `coauthors` are a person's name. A group's may start like one,
+// as in "US EPA, Office of Water" or "Canada, Parliament, House of Commons".
+fn starts_with_person(phrases: [Phrase], coauthors: Int, leader: Name?) -> Bool {
+  if phrases.all(phrase => are_plain(phrase.words))
+      or phrases.any(phrase => phrase.follows_comma and is_abbreviated(phrase.words)) {
+    return true
+  }
+
+  (first, rest) = (phrases[..coauthors], phrases[coauthors..])
+  has_bare_initials = first is [name] and name.ends_with_bare_initials()
+  is_name = first.all(phrase => are_plain(phrase.words))
+    or (has_bare_initials and surname_start(first[0].words[..first[0].words.size - 1]) == 0)
+  has_title = first.any(phrase => phrase.title_start(has_bare_initials) is some(1..))
+    or rest.any(phrase => phrase.title_start(has_bare_initials) is some(2..))
+  if not is_name or rest.is_empty() or has_title { return false }
+
+  has_initials = if first.last()?.words.last() is some(last) {
+    is_initial(last) or (is_initials(last) and not is_capitals(first[0].words[0]))
+  } else {
+    leader?.initials != ""
+  }
+
+  has_initials
+    or (rest.size > 1 and not rest[0].words.any(is_link))
+    or rest.any(phrase => stands_alone(phrase.words))
+}
+
+// Returns where a title would start, if a period ends the name as in "Li Ho. Ants and bees".
+fn Phrase.title_start(self, has_bare_initials: Bool) -> Int? {
+  start = try @first_period
+  last = try @words.get(start - 1)
+  ends_name = are_plain(@words[..start])
+    and not is_particle(last)
+    and (has_bare_initials or not is_initials(last))
+  if ends_name and (try @words.get(start)).is_capitalized() { start } else { none }
+}
+
+// "Li Ho" and "the ABC Group" are authors, but "Parliament" and "House of Commons" may be parts of
+// one.
+fn stands_alone(words: [Token]) -> Bool {
+  name = words[words.find_where(word => not is_link(word)) else words.size..]
+  name.size > 1 and not name.any(is_link)
+}
+
+// Returns whether the first phrase only finishes the name before it, as in "Smith, J., IV".
+fn is_suffix(phrases: [Phrase]) -> Bool {
+  phrases[0].follows_comma
+    and phrases[0].words is [word]
+    and word.key is "iv" | "jr" | "sr" | "jnr" | "snr" | "md" | "phd" | "inc" | "ltd"
+    and not (phrases.get(1) is some(next) and are_letters(next.words))
+}
+
+// Returns whether the first two phrases are one author's surname and given names.
+fn is_inverted(phrases: [Phrase], layout: Layout) -> Bool {
+  [surname, given, ..] = phrases else return false
+  if not given.follows_comma { return false }
+
+  words = surname.words
+  has_dotted_initials = given.first_period is not none and are_letters(given.words)
+  if name_with_initials(words) is not none {
+    // "VAN DAM" and "Ó Gráda" only seem to have initials of their own.
+    may_be_surname = surname.first_period is none
+      and not is_initial(words[words.size - 1])
+      and (words.all(is_capitals) or is_initial(words[0]))
+    has_bare_initials = may_be_surname and given.words is [word] and is_short(word)
+    return layout is not :one_phrase and (has_dotted_initials or has_bare_initials)
+  }
+
+  if has_dotted_initials { return true }
+  if surname.follows_comma and is_group(words) { return false }
+  if surname.follows_comma and layout is :one_phrase { return are_letters(given.words) }
+  may_be_whole = layout is not :abbreviated and surname_start(words) > 0
+  if is_abbreviated(given.words) and not may_be_whole { return true }
+
+  is_next_surname = phrases.get(2) is some(next) and next.follows_comma and are_letters(next.words)
+  if is_next_surname or is_long(words) or is_group(words) or is_group(given.words) { return false }
+  not may_be_whole
+    or (not surname.follows_comma and given.words.count(word => not is_short(word)) == 1)
+}
+
+// Nothing says whether "Wu, K., Plato, Homer" has two authors or three. With three, an "et al."
+// can't pass it over for another work.
+fn may_be_three(phrases: [Phrase], layout: Layout) -> Bool {
+  layout is :abbreviated
+    and phrases is [_, _, second, third]
+    and second.follows_comma
+    and third.first_period is none
+    and not third.words.all(is_capitals)
+}
+
+// Reads a name that takes one phrase. If it isn't a person's, all of it counts as the surname.
+fn coauthor(words: [Token], layout: Layout) -> Name? {
+  if name_with_initials(words) is some(name) { return name }
+  if layout is :one_phrase and name_with_long_initials(words) is some(name) { return name }
+  split = if layout is :spelled_out and not words.any(is_link) { surname_start(words) } else { 0 }
+  name_of(words[split..], words[..split])
+}
+
+fn are_plain(words: [Token]) -> Bool {
+  words.all(word => word.is_capitalized() or is_particle(word))
+}
+
+fn is_long(surname: [Token]) -> Bool { surname.count(word => not is_particle(word)) > 2 }
+
+fn is_group(words: [Token]) -> Bool { words.any(word => is_link(word) or is_group_word(word.key)) }
+
+fn is_link(word: Token) -> Bool {
+  word.text is "of" | "for" | "the" | "on" | "in" | "to" | "at"
+}
+
+fn is_capitals(word: Token) -> Bool {
+  word.text == unicode.upper(word.text) and word.text != unicode.lower(word.text)
+}
+
+// Returns whether the phrase is written as "Smith JA" is.
+fn Phrase.ends_with_bare_initials(self) -> Bool {
+  @first_period is none
+    and @words.size > 1
+    and is_initials(@words[@words.size - 1])
+    and not is_initial(@words[0])
+}
+
+// Returns whether given names can only be initials, as "J. A." and "A. do" can but "WHO" can't.
+fn are_letters(given: [Token]) -> Bool {
+  is_letters(given[0])
+    and given.all(word => is_letters(word) or (leads_surname(word) and not word.is_capitalized()))
+}
+
+// Returns whether the word is one initial, or two such as "J-P".
+fn is_letters(word: Token) -> Bool {
+  is_short(word) and (word.key.char_count() == 1 or word.key.has(' '))
+}
+
+// Among authors, any short word in lower case may be a particle, such as "do" or "af".
+fn leads_surname(word: Token) -> Bool {
+  is_particle(word) or (word.key.size <= 3 and not word.is_capitalized() and not is_link(word))
 }
 
 // Returns whether given names are just initials, perhaps with a particle as in "Berg, A. van der".
@@ -82,7 +281,7 @@ fn is_short(word: Token) -> Bool { is_initials(word) or dates.is_letter(word.key
 // Returns where the surname starts in a name such as "Anna van der Berg".
 fn surname_start(words: [Token]) -> Int {
   var start = words.size - 1
-  while start > 0 and is_particle(words[start - 1]) { start -= 1 }
+  while start > 0 and leads_surname(words[start - 1]) { start -= 1 }
   start
 }
 
@@ -96,10 +295,18 @@ fn name_with_initials(words: [Token]) -> Name? {
   if end < words.size { name_of(words[..end], words[end..]) } else { none }
 }
 
+// Reads "Smith JABC" or "Smith J-PA".
+fn name_with_long_initials(words: [Token]) -> Name? {
+  (surname, given) = (words[..words.size - 1], words[words.size - 1..])
+  is_name = not is_capitals(try surname.last())
+    and surname_start(surname) == 0
+    and is_capitals(given[0])
+    and given[0].key.char_count() <= 5
+  if is_name { name_of(surname, given) } else { none }
+}
+
 // Reads "Smith, John" or "Berg, A. van der".
 fn inverted_name(surname: [Token], given: [Token]) -> Name? {
-  is_group = surname.count(word => not is_particle(word)) > 2 and not is_abbreviated(given)
-  if given.is_empty() or is_group { return none }
   var end = given.size
   while end > 1 and is_particle(given[end - 1]) and not given[end - 1].is_capitalized() { end -= 1 }
   name_of(given[end..] + surname, given[..end])

@@ -1,6 +1,6 @@
 // Reads the authors and the date of one entry in a reference list.
 import ./dates { Date, read_listed_date }
-import ./names { Authors }
+import ./names { Authors, Name, is_initials }
 import ./people { is_group_word, is_name_part, max_name_tokens, name_of, read_people }
 import ./tokens { Token, key_at }
 
@@ -60,7 +60,7 @@ pub fn parse(text: Str, previous: Authors? = none) -> Reference? {
   all = tokens.split(text)
   for at in 1..all.size {
     (date, end) = read_listed_date(all, at) else continue
-    if runs_on_to_group(all[end..]) { continue }
+    if are_initials(all, at, end) or runs_on_to_group(all, at, end) { continue }
     byline = without_asides(all[..at])
     authors = try read_byline(byline, previous)
     rest = tokens.visible(text[all[end - 1].end..])
@@ -80,19 +80,53 @@ pub fn parse(text: Str, previous: Authors? = none) -> Reference? {
   none
 }
 
+// Returns whether what looks like "n.d." is part of a name, as in "Smith, N. D. (2020)".
+fn are_initials(all: [Token], start: Int, end: Int) -> Bool {
+  all[start].text == "N"
+    and all[start + 2].text == "D"
+    and all[start - 1].key is not "(" | "["
+    and not is_full_stop(all, start - 1)
+    and has_only_names_before_date(all, end)
+}
+
 // Returns whether the tokens after a year finish a group's name, and lead to the real date, as they
-// do in "GBD 2019 Risk Factors Collaborators (2020)".
-fn runs_on_to_group(rest: [Token]) -> Bool {
-  if rest.first()?.is_word != true { return false }
-  for at, word in rest.first_items(max_name_tokens) {
-    if word.key is "." | "(" { break }
-    if not is_group_word(word.key) { continue }
+// do in "GBD 2019 Risk Factors Collaborators (2020)". Other coauthors may come between them.
+fn runs_on_to_group(all: [Token], start: Int, end: Int) -> Bool {
+  if all.get(end)?.is_word != true { return false }
+  for at in end..min(end + max_name_tokens, all.size) {
+    if all[at].key is "." | "(" { break }
+    if not is_group_word(all[at].key) { continue }
     var date = at + 1
-    while key_at(rest, date) is "." | "," | "(" | ")" or is_role(key_at(rest, date)) { date += 1 }
-    if dates.read_date(rest, date) is not none { return true }
+    while key_at(all, date) is "." | "," | "(" | ")" or is_role(key_at(all, date)) { date += 1 }
+    if dates.read_date(all, date) is not none { return true }
+
+    is_among_coauthors = tokens.next_item(all, at + 1) is not none
+      and all[..start].last_items(max_name_tokens).last_where(token => not token.is_word)?.key
+        is some("," | ";")
+    if is_among_coauthors and has_only_names_before_date(all, at + 1) { return true }
   }
 
   false
+}
+
+// Returns whether a date comes from `start` on, before any new sentence does.
+fn has_only_names_before_date(all: [Token], start: Int) -> Bool {
+  for at in start..all.size {
+    if dates.read_date(all, at) is not none {
+      return not all[at - 1].is_word or all[at - 1].key == "and" or is_initials(all[at - 1])
+    }
+
+    if is_full_stop(all, at - 1) and all[at].is_capitalized() and not is_initials(all[at]) { break }
+  }
+
+  false
+}
+
+fn is_full_stop(all: [Token], at: Int) -> Bool {
+  key_at(all, at) == "."
+    and all.get(at - 1) is some(word)
+    and not is_initials(word)
+    and not names.is_particle(word)
 }
 
 // Drops "Jr.", "editors" and anything in brackets, such as "(Eds.)".
@@ -130,22 +164,22 @@ fn read_byline(byline: [Token], previous: Authors?) -> Authors? {
   rest = byline[if key_at(byline, dashes) == "." { dashes + 1 } else { dashes }..]
   if dashes > 0 and not rest.any(token => token.is_word) { return previous }
   coauthors = if key_at(rest, 0) == "et" { 0 } else { tokens.next_item(rest, 0) }
-  if dashes == 0 or coauthors is none { return read_authors(rest, follow_others: false) }
+  if dashes == 0 or coauthors is none { return read_authors(rest, leader: none) }
 
   above = try previous
   if above.is_shortened { return none }
   if names.others_start(rest) == 0 { return Authors { ..above, is_shortened: true } }
-  more = try read_authors(rest[try coauthors..], follow_others: true)
+  more = try read_authors(rest[try coauthors..], leader: above.names[0])
   Authors { ..more, names: above.names + more.names }
 }
 
-fn read_authors(byline: [Token], follow_others: Bool) -> Authors? {
+fn read_authors(byline: [Token], leader: Name?) -> Authors? {
   start = try byline.find_where(token => token.is_word and token.text != "The")
   written = byline[start..=try byline.find_last_where(is_name_part)]
   others = names.others_start(written)
   named = written[..others else written.size]
   if named.is_empty() { return none }
-  var found = read_people(named, follow_others) else [try name_of(named, [])]
+  var found = read_people(named, leader) else [try name_of(named, [])]
   found.shrink_to_fit()  // A list may keep a million names.
   Authors { names: found, is_shortened: others is not none }
 }

@@ -203,3 +203,11 @@ test "its pages don't depend on a line break at the end of a bracket's reach" {
   (whole, wrapped) = (answer("{opening} 5, 6)"), answer("{opening}\n5, 6)"))
   expect wrapped.replace("\n", " ") == whole.replace("\n", " ")
 }
+
+test "it doesn't get the earlier page if it may have one of its own" {
+  written = "So (Adams, 2018, p. 4), (ibid., emphasis added), (ibid. 45), (ibid.), "
+    + "(ibid., esp. p. 9) and (ibid.)."
+  expect answer(written, listed)
+    == "So [1, p. 4], ([1, p. 4], emphasis added), [1, p. 45], [1, p. 45], "
+      + "([1], esp. p. 9) and [1]."
+}

@@ -211,3 +211,66 @@ test "it doesn't get the earlier page if it may have one of its own" {
     == "So [1, p. 4], ([1, p. 4], emphasis added), [1, p. 45], [1, p. 45], "
       + "([1], esp. p. 9) and [1]."
 }
+
+const page_scraps: List<Text> =
+  "45 7 1201 xii IV S12 – : , , and ff. p. pp. vol. patients for".words().map(word => copy word)
+
+type Picks = List<u8> where 1 <= it.size <= 5
+
+test "its pages are read the same with no comma before them" (picks: Picks) {
+  rest = picks
+    .map(pick => page_scraps[Int(pick) % page_scraps.size])
+    .join(" ")
+    .trim_chars(ascii_set(",: "))
+    .text()
+  expect answer("(Wu 2021, 3) (ibid. {rest}) (ibid.)", listed)
+      == answer("(Wu 2021, 3) (ibid., {rest}) (ibid.)", listed).replace("([1], ", "([1] ")
+    or rest == ""
+}
+
+table Remark  | text: Str        | is_about_quotation: Bool | has_figure: Bool {
+  emphasis    | "emphasis added" | true                     | false
+  italics     | "Italics mine"   | true                     | false
+  translation | "my translation" | true                     | false
+  review      | "for a review"   | false                    | false
+  preface     | "in the Preface" | false                    | false
+  roman       | "esp. xii"       | false                    | false
+  page        | "esp. p. 9"      | false                    | true
+  line        | "line 12"        | false                    | true
+}
+
+type Remarks = List<Remark> where it.size <= 3
+
+test "it repeats pages just if any remark is only about a quotation" (
+  remarks: Remarks,
+  has_commas: Bool,
+  later: Remark?,
+) {
+  repeats = remarks.is_empty()
+    or (remarks.any(remark => remark.is_about_quotation)
+      and not remarks.any(remark => remark.has_figure))
+  number = if repeats { "[1, p. 3]" } else { "[1]" }
+  rest = remarks.map(remark => "{if has_commas { "," } else { "" }} {remark.text}").join("")
+    + (later.map(remark => "; {remark.text}") else "")
+  if rest == "" { return }
+  for written in [rest, rest.replace(" ", "\n")] {
+    expect answer("(Wu 2021, 3) (ibid.{written}) 7 italics (ibid.)", listed)
+      == "[1, p. 3] ({number}{written}) 7 italics {number}"
+  }
+}
+
+test "another citation isn't a remark" {
+  (written, expected) = each(
+    ("(ibid., Lee 2020, 5)", "[1, p. 3; 2, p. 5]"),
+    ("(ibid. and Lee 2020.)", "([1, p. 3] and [2].)"),
+    ("(ibid., quoting Lee 2020)", "([1], quoting [2])"),
+    ("(ibid., my italics, cf. Lee 2020)", "([1], my italics, cf. [2])"),
+  )
+  expect answer("(Wu 2021, 3) {written}", listed) == "[1, p. 3] {expected}"
+}
+
+test "its remark doesn't depend on a line break at the end of a bracket's reach" {
+  opening = "(Wu 2021, 3) ({"word ".repeat(13_000)}\n{"x".repeat(each(510..535))}; ibid., my"
+  (whole, wrapped) = (answer("{opening} italics)", listed), answer("{opening}\nitalics)", listed))
+  expect wrapped.replace("\n", " ") == whole.replace("\n", " ")
+}

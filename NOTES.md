@@ -68,5 +68,5 @@
 - An "ibid." after a queried citation is queried too: as ambiguous with the same entries if that one was, and otherwise as missing. If no answer covers it and that citation got an entry, it gets the same entry, and comes back as `ANSWERED`. A `keep` isn't passed on.
 - Before an "ibid.", "see", "see also" and "cf." may be in any case, and "cf." may lack its period. They count in square brackets only if those are inside parentheses. "Ibíd." isn't read, and nor are pages beyond a bracket's 64 KiB.
 - A date is directly after an "ibid." if at most a comma and an opening bracket come between. What would be pages after a year isn't a date, as in "(ibid.: 2018)" or "(ibid., 1201–1204)". If Ibid is a listed surname, it's a name unless a period, pages, a semicolon or the closing parenthesis follows.
-- A remark after an "ibid." stays in the parentheses with its number: "Wu ([1], emphasis added)".
+- A remark after an "ibid." stays in the parentheses with its number: "Wu ([1], emphasis added)". Any word before the next semicolon or closing bracket is one, apart from "and" and other citations, so "(ibid., Lee 2020)" repeats pages. A figure is a digit. If a remark stops the repeat, the next "ibid." has no pages to repeat either.
 - Repeated pages count toward their quota in bytes, with their label, for each "ibid." that gets a number, even if its brackets already have those pages.

@@ -4,6 +4,7 @@ import ./byline { Byline, Style, may_continue, read_byline, stray_words_start }
 import ./dates { Date, parse_year, read_date, read_reprint }
 import ./names { Authors }
 import ./pages { Pages, read_pages }
+import ./remarks { ibids_with_remarks }
 import ./roster { Roster }
 import ./tokens { Token, before, ends_item, has_space_after, is_tie, key_at, next_item }
 
@@ -18,7 +19,8 @@ pub data Citation {
   is_bracketed: Bool,
   is_modifier: Bool,  // as in "(Lee's 2019 study)" or "(the Lee 2019 study)"
   is_ibid: Bool = false,
-  stray_start: Int,  // of any words before `start` that may belong to the first name
+  has_remark: Bool = false,  // for an "ibid." whose remark may name other pages
+  stray_start: Int,          // of any words before `start` that may belong to the first name
   start: Int,
   authors_end: Int,
   mentions: List<Mention>,
@@ -77,6 +79,7 @@ pub fn find(tokens: [Token], roster: Roster) -> List<Citation> {
     }
   }
 
+  for ibid in ibids_with_remarks(tokens, found) { found[ibid].has_remark = true }
   found
 }
 
@@ -135,9 +138,10 @@ fn read_ibid(all: [Token], at: Int, enclosing: Brackets, roster: Roster) -> Cita
   // Whether the passage has any tokens beyond the bracket's reach depends on where the lines break.
   tokens = all[..all.partition_point(token => enclosing.are_open_at(token.visible_start))]
   end = if key_at(tokens, at + 1) == "." { at + 2 } else { at + 1 }
-  mention = mention_with_pages(tokens, Date { year: "ibid." }, at, end)
+  own = read_pages(tokens, end, needs_comma: false)
+  mention = Mention { date: Date { year: "ibid." }, pages: own, start: at, end: own?.end else end }
   is_surname = roster.has_word(word) and key_at(tokens, at + 1) is not "." | ";" | ")"
-  if mention.pages is none and (is_surname or leads_to_date(tokens, end)) { return none }
+  if own is none and (is_surname or leads_to_date(tokens, end)) { return none }
   Citation {
     authors: Authors { names: [] },
     style: :parenthetical,

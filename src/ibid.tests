@@ -213,7 +213,8 @@ test "it doesn't get the earlier page if it may have one of its own" {
 }
 
 const page_scraps: List<Text> =
-  "45 7 1201 xii IV S12 – : , , and ff. p. pp. vol. patients for".words().map(word => copy word)
+  "45 1201 1201–4 xii IV S12 – : , , and ff. p. pp. vol. patients for".words()
+    .map(word => copy word)
 
 type Picks = List<u8> where 1 <= it.size <= 5
 
@@ -223,9 +224,11 @@ test "its pages are read the same with no comma before them" (picks: Picks) {
     .join(" ")
     .trim_chars(ascii_set(",: "))
     .text()
-  expect answer("(Wu 2021, 3) (ibid. {rest}) (ibid.)", listed)
-      == answer("(Wu 2021, 3) (ibid., {rest}) (ibid.)", listed).replace("([1], ", "([1] ")
-    or rest == ""
+  if rest == "" { return }
+  expected = answer("(Wu 2021, 3) (ibid., {rest})", listed).replace(", {rest})", " {rest})")
+
+  // A date isn't pages, and is only queried after a comma.
+  expect answer("(Wu 2021, 3) (ibid. {rest})", listed).lines()[0] == expected.lines()[0]
 }
 
 table Remark  | text: Str        | is_about_quotation: Bool | has_figure: Bool {

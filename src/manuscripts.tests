@@ -331,6 +331,7 @@ fn Writer.add_sentence(edit self, phrase: Phrase) {
     :ibid_first(ibid, more) => @add_ibid_first(ibid, more)
     :ibid_in_remark(ibid) => {
       @keep("(see also ")
+      @last_pages = ""  // The remark may point to others.
       @add_ibid(ibid)
       @keep(", for a review)")
     }

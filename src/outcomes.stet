@@ -84,6 +84,8 @@ pub spec fn Context.passed_on(
 
   pages = if mention.pages is some(own) and own.text(@passage, @words) returns _ {
     own.text(@passage, @words)
+  } else if citation.has_remark {
+    ""
   } else {
     taken.pages
   }
@@ -279,7 +281,7 @@ pub spec fn Context.adds_queries(
 }
 
 // Returns whether `cited` has the number of the mention's work in `order`, and the mention's pages.
-// An "ibid." that has none repeats those before it.
+// An "ibid." that has none repeats those before it, unless its remark may name others.
 spec fn Context.stands_for(
   self,
   order: [Work],
@@ -292,7 +294,12 @@ spec fn Context.stands_for(
     and if mention.pages is some(pages) {
       pages.text(@passage, @words) returns _ and cited.pages == pages.text(@passage, @words)
     } else {
-      cited.pages == if citation.is_ibid { @precedent_of(citation).pages } else { "" }
+      cited.pages
+        == if citation.is_ibid and not citation.has_remark {
+          @precedent_of(citation).pages
+        } else {
+          ""
+        }
     }
 }
 

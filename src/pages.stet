@@ -51,12 +51,13 @@ fn attached_label(word: Token) -> Str? {
   }
 }
 
-// `at` is the position just after the date.
-pub fn read_pages(words: [Token], at: Int) -> Pages? {
+// `at` is the position just after the date. Bare pages after an "ibid." need no comma.
+pub fn read_pages(words: [Token], at: Int, needs_comma: Bool = true) -> Pages? {
   claim if result is some(pages) { at <= pages.start <= pages.end <= words.size }
 
-  lead = key_at(words, at)
-  start = if lead is "," | ":" | ";" { at + 1 } else { at }
+  has_lead = key_at(words, at) is "," | ":" | ";"
+  lead = if has_lead or needs_comma { key_at(words, at) } else { "," }
+  start = if has_lead { at + 1 } else { at }
 
   // In "(Smith, 2019; Table 2)", the table is the manuscript's own.
   if lead == ";" and label_at(words, start) is some(:volume | :part) { return none }
@@ -292,7 +293,9 @@ fn may_be_surname(words: [Token], at: Int) -> Bool {
     at
   }
 
-  key_at(words, at - 1) is "," | ";" | "and" and after_colon(words, last + 1) is none
+  may_start_citation = key_at(words, at - 1) is "," | ";" | "and"
+    or key_at(words, tokens.before(words, at, ".") - 1) == "ibid"
+  may_start_citation and after_colon(words, last + 1) is none
 }
 
 fn is_year(words: [Token], at: Int) -> Bool {

@@ -365,6 +365,7 @@ fn Paper.convert_date(
     @previous = Precedent { works }
   }
 
+  if citation.has_remark { @previous.pages = "" }
   if mention.pages is some(pages) { @previous.pages = pages.text(passage, words) }
   prove context.is_queried(citation, mention) == (@previous.works.size != 1)
   if @previous.works is [work] { return @numbering.mention(work) }

@@ -277,3 +277,12 @@ test "its remark doesn't depend on a line break at the end of a bracket's reach"
   (whole, wrapped) = (answer("{opening} italics)", listed), answer("{opening}\nitalics)", listed))
   expect wrapped.replace("\n", " ") == whole.replace("\n", " ")
 }
+
+test "it doesn't repeat the pages of another work" {
+  answered: List<Text> = ["entry 2: Brown, 2001", "line 1 entry 3: ibid."]
+  expect answer("It holds (Brown 2001, p. 3), and again (ibid.).", listed, answered) == """
+    It holds [1, p. 3], and again [2].
+    ANSWERED line 1 entry 2: Brown, 2001, p. 3
+    ANSWERED line 1 entry 3: ibid.
+    """
+}

@@ -286,3 +286,36 @@ test "it doesn't repeat the pages of another work" {
     ANSWERED line 1 entry 3: ibid.
     """
 }
+
+// Entries 1 and 6 of `wildlife` are one work.
+table Choice | verdict: Str {
+  unanswered | ""
+  keep       | "keep"
+  ants       | "entry 1"
+  ants_again | "entry 6"
+  moths      | "entry 2"
+}
+
+type Steps = List<(Choice, Bool)> where it.size <= 8
+
+// Each page is the number of the line that has it.
+test "a page is only printed with the work that it was written for, whatever the answers" (
+  steps: Steps,
+  is_ambiguous: Bool,
+) {
+  var lines = List<Text>(), answered = List<Text>()
+  for at, (choice, has_page) in steps {
+    cited = if at > 0 { "ibid." } else if is_ambiguous { "Lee, 2020" } else { "Ho, 2001" }
+    lines.push(if has_page { "({cited}, p. {at + 1})" } else { "({cited})" })
+    if choice is not :unanswered { answered.push("line {at + 1} {choice.verdict}: {cited}") }
+  }
+
+  output = answer(lines.join("\n"), wildlife, answered)
+  printed = output.lines()
+  for line in printed.first_items(steps.size) {
+    (number, page) = line.cut_text(", p. ")
+    if line.starts_with("[") and page?.trim_suffix("]").to_int() is some(origin) {
+      expect printed[origin - 1] == "{number}, p. {origin}]"
+    }
+  }
+}

@@ -91,6 +91,7 @@ type Writer {
   spaces: Int = 0,
   written: Text = "",
   printed: Text = "",
+  last_number: Int? = none,
   last_pages: Text = "",
   unprinted: List<(Int, Text)> = [],  // the works whose brackets are still open
 }
@@ -159,6 +160,7 @@ fn Writer.resolve(
   @last_pages = printed
   cited = if names == "" { year.text.text() } else { "{names}, {year.text}" }
   number = @model.cite(team, year, Quote { line, cited, pages: printed }, is_refused)
+  @last_number = number
   Outcome {
     written: year.spelled(use.spelling) + written,
     has_pages: use.pages is not none,
@@ -244,8 +246,9 @@ fn Writer.add_cites(edit self, cites: [Cite], follow_ibid: Bool = false) {
 
 fn Writer.add_ibid(edit self, ibid: Ibid, lead: Str = "") {
   (written, printed) = page_texts(ibid.pages)
-  if ibid.pages is not none { @last_pages = printed }
   number = @model.cite_again(Quote { line: @line(after: lead), cited: "ibid.", pages: printed })
+  if ibid.pages is not none or number != @last_number { @last_pages = printed }
+  @last_number = number
   @separate(lead, number is not none)
   @add_dates([
     Outcome {

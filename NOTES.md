@@ -1,7 +1,6 @@
 # Notes
 
 ## Open questions
-- Should an "ibid." with no pages repeat those of the citation before it, even if the office answers the two with different works? The ticket makes no exception, so it does.
 - How should a list be counted if a coauthor has no initials, and the same words could be other people? Rule 19 can't hold for both readings. "Wu, Ken, and Plato" is three authors, as "Smith, Jones, and Lee" is. So is "Wu, K., Smith, John", as "Wu, K., Plato, Homer" is. "Wu, Ken, Bank of England, and Plato" is one group, as "Canada, Parliament, Committee on Health and Welfare" is.
 
 ## Rules that must always hold
@@ -24,6 +23,7 @@
 17. Reading "ibid." changes no reply to a paper that has none.
 18. Every readable entry that comes back names its own authors, whatever the order.
 19. How a coauthor's name is spelled never changes whether the first author's "et al." fits, unless it holds a comma, a semicolon, "&" or "and".
+20. An "ibid." repeats pages only of the work that it cites.
 
 ## Other rules
 - Names match whatever their case, accents and hyphens, and "&" is "and". A particle such as "van" is part of the surname, and so is a name that a hyphen or an en dash ties to it, even across lines. A slash separates authors, as in "(Smith/Jones 2019)".
@@ -65,7 +65,7 @@
 - Unused answers don't count toward the quotas on queries.
 - Before an answered citation's names, only a comma, a colon, a semicolon or an opening bracket sets a word off. A period, "'s", a dash, a quotation mark or a closing bracket doesn't, and figures and "&" are words: "(Dept. Health, [1])", "(Area 51 Group, [1])". "Cf." and "e.g." may lack their last period, but "E. G." and "J.E.G." are initials.
 - The citation before an "ibid." is the last date or "ibid." that was read as one, even if it was queried or kept. So in "(Lee 2018, 2020; Wu 2021)" it's Wu's. The manuscript's own "[3]" isn't one.
-- An "ibid." after a queried citation is queried too: as ambiguous with the same entries if that one was, and otherwise as missing. If no answer covers it and that citation got an entry, it gets the same entry, and comes back as `ANSWERED`. A `keep` isn't passed on.
+- An "ibid." after a queried citation is queried too: as ambiguous with the same entries if that one was, and otherwise as missing. If no answer covers it and that citation got an entry, it gets the same entry, and comes back as `ANSWERED`. A `keep` isn't passed on. Nor are the pages of a citation that got no number, since it isn't known whose they are.
 - Before an "ibid.", "see", "see also" and "cf." may be in any case, and "cf." may lack its period. They count in square brackets only if those are inside parentheses. "Ibíd." isn't read, and nor are pages beyond a bracket's 64 KiB.
 - A date is directly after an "ibid." if at most a comma and an opening bracket come between. What would be pages after a year isn't a date, as in "(ibid.: 2018)" or "(ibid., 1201–1204)". If Ibid is a listed surname, it's a name unless a period, pages, a semicolon or the closing parenthesis follows.
 - A remark after an "ibid." stays in the parentheses with its number: "Wu ([1], emphasis added)". Any word before the next semicolon or closing bracket is one, apart from "and" and other citations, so "(ibid., Lee 2020)" repeats pages. A figure is a digit. If a remark stops the repeat, the next "ibid." has no pages to repeat either.

@@ -124,7 +124,7 @@ test "its own answer comes first, and only an entry is passed on" {
   answered: List<Text> = ["entry 1: Ho, 2001", "line 2 entry 2: ibid.", "line 4 keep: ibid."]
   expect answer("(Ho 2001, 4)\n(ibid.)\n(ibid., 9)\n(ibid.)\n(ibid.)", listed, answered) == """
     [1, p. 4]
-    [2, p. 4]
+    [2]
     [2, p. 9]
     (ibid.)
     (ibid.)

@@ -32,7 +32,12 @@ pub data Report {
 }
 
 // What an "ibid." takes over from the citation before it. A refused citation fits no `works`.
-pub data Precedent { works: List<Work> = [], pages: Text = "", answer: Answer? = none }
+pub data Precedent {
+  works: List<Work> = [],
+  answer: Answer? = none,
+  cited: Work? = none,  // the work whose number it got, which may be an answer's
+  pages: Text = "",     // of that work
+}
 
 pub type Paper {
   catalog: Catalog,
@@ -69,7 +74,7 @@ pub fn Paper.new(take catalog: Catalog, take given: Answers = Answers()) -> Pape
   claim result.numbering.order.is_empty()
   claim identical(result.catalog, catalog) and identical(result.answers, given)
   claim result.queries.is_empty() and result.lines_done == 0 and result.gatherer.held == ""
-  claim result.previous == Precedent { works: [], pages: "", answer: none }
+  claim result.previous == Precedent { works: [], answer: none, cited: none, pages: "" }
 
   Paper {
     roster: Roster(catalog.entries),
@@ -365,29 +370,42 @@ fn Paper.convert_date(
     @previous = Precedent { works }
   }
 
-  if citation.has_remark { @previous.pages = "" }
-  if mention.pages is some(pages) { @previous.pages = pages.text(passage, words) }
   prove context.is_queried(citation, mention) == (@previous.works.size != 1)
-  if @previous.works is [work] { return @numbering.mention(work) }
+  var cited: Work? = @previous.works.first()
+  if @previous.works.size != 1 {
+    start = quote_start(citation, is_refused)
+    question = question_about(passage, words, @lines_done, start, citation, mention)
+    answer = @answers.find(question) else @previous.answer
+    prove context.question_about(citation, mention) == question
+    prove answer == context.answer_to(citation, mention)
+    @add_query(question, doubt_about(question, @previous.works), answer)
+    prove context.adds_queries([:date(citation, mention)], old @queries, @queries)
+    @previous.answer = answer?.for_ibid()
+    cited = if answer?.verdict is some(:entry(choice)) {
+      @catalog.entries[choice.entry].work
+    } else {
+      none
+    }
+  }
 
-  start = quote_start(citation, is_refused)
-  question = question_about(passage, words, @lines_done, start, citation, mention)
-  doubt: Doubt = if not @previous.works.is_empty() {
-    :ambiguous(@previous.works)
+  if mention.pages is some(pages) {
+    @previous.pages = pages.text(passage, words)
+  } else if citation.has_remark or cited != @previous.cited {
+    @previous.pages = ""
+  }
+
+  @previous.cited = cited
+  @numbering.mention(try cited)
+}
+
+fn doubt_about(question: Question, fitted: [Work]) -> Doubt {
+  if not fitted.is_empty() {
+    :ambiguous(fitted)
   } else if question.subject is :lone_date {
     :authorless
   } else {
     :missing
   }
-
-  answer = @answers.find(question) else @previous.answer
-  prove context.question_about(citation, mention) == question
-  prove answer == context.answer_to(citation, mention)
-  @add_query(question, doubt, answer)
-  prove context.adds_queries([:date(citation, mention)], old @queries, @queries)
-  @previous.answer = answer?.for_ibid()
-  :entry(choice) = (try answer).verdict else return none
-  @numbering.mention(@catalog.entries[choice.entry].work)
 }
 
 // A refused citation is quoted with the words before its name.

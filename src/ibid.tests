@@ -319,3 +319,17 @@ test "a page is only printed with the work that it was written for, whatever the
     }
   }
 }
+
+test "after parentheses with several works, it's ambiguous" {
+  written = """
+    So (Adams, 2018; Wu, 2021), (ibid., p. 4) and (Wu, 2021; Lee, 2020; cf. ibid., 5).
+    It holds (Brown 2001, p. 3), and again (ibid.).
+    """
+  expect answer(written, listed, ["entry 2: Brown, 2001", "line 2 entry 3: ibid."]) == """
+    So [1–2], (ibid., p. 4) and ([2–3]; cf. [3, p. 5]).
+    It holds [3, p. 3], and again [2].
+    QUERY ambiguous line 1 entries 1,3: ibid., p. 4
+    ANSWERED line 2 entry 2: Brown, 2001, p. 3
+    ANSWERED line 2 entry 3: ibid.
+    """
+}

@@ -333,3 +333,45 @@ test "after parentheses with several works, it's ambiguous" {
     ANSWERED line 2 entry 3: ibid.
     """
 }
+
+test "it fits every work of the parentheses that closed before it" {
+  (before, entries) = each(
+    ("(Wu 2022; Adams 2018)", "1,9"),
+    ("(see Wu 2022 and Adams 2018, for a review) and (so on)", "1,9"),
+    ("Wu (2022, 2020)", "8,9"),
+    ("(Lee 2020a, b)", "2,3"),
+    ("(Wu 2022; Lee 2020; Ho 2001)", "2,3,9"),
+    ("(Wu 2022) (ibid.; Adams 2018)", "1,9"),
+    ("(Wu 2022, 2020) (ibid.; Adams 2018)", "1,8,9"),
+    ("(Wu 2022, 2020) (ibid.)", "8,9"),
+    ("(as Wu (2022) and Adams [2018] say)", "1,9"),
+    ("(Adams 2018, unlike Wu (2022, 2020))", "1,8,9"),
+    ("(Adams 2018 (Wu 2022, 2020); ibid.)", "1,8,9"),
+    ("(Adams 2018) (Wu 2022, 2020)", "8,9"),
+  )
+  for (space, line) in [(" ", 1), (".\n", 2), ("\n\nSo.\n", 4)] {
+    expect answer("{before}{space}(ibid., 4)", wildlife)
+      .contains("QUERY ambiguous line {line} entries {entries}: ibid., p. 4")
+  }
+}
+
+test "it has the last work if those parentheses have no other, or are still open" {
+  written = each(
+    "(Adams 2018; Adams 2018, 3) (ibid., 4)",
+    "(Ho 2001; John Wu 2020; Adams 2018) (ibid., 4)",
+    "(Wu 2020, 2022) Adams (2018) (ibid., 4)",
+    "(Wu 2020; Adams 2018 (ibid., 4))",
+    "(Wu 2020, unlike Adams (2018); ibid., 4)",
+    "[Wu 2020; Adams 2018] (ibid., 4)",
+  )
+  expect answer("(Adams 2018) {written}", wildlife, ["entry 2: Ho, 2001"]).contains("[1, p. 4]")
+}
+
+test "only its own answer says which of several works it cites" {
+  written = "(Adams 2018, 3; Lee 2020, 4)\n(ibid.)\n(ibid.)"
+  (own, printed) = each(("keep", "(ibid.)"), ("entry 1", "[1]"), ("entry 3", "[2, p. 4]"))
+  expect answer(written, wildlife, ["entry 3: Lee, 2020"])
+    .contains("QUERY ambiguous line 2 entries 1,2,3: ibid.")
+  expect answer(written, wildlife, ["entry 3: Lee, 2020", "line 2 {own}: ibid."])
+    .starts_with("[1, p. 3; 2, p. 4]\n{printed}\n{printed}\n")
+}

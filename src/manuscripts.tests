@@ -346,6 +346,7 @@ fn Writer.add_sentence(edit self, phrase: Phrase) {
     }
   }
 
+  @model.close_parentheses()
   @keep(" too. ")
 }
 

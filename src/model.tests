@@ -117,6 +117,7 @@ pub type Model {
   used: List<Int> = [],
   pub readonly queried: List<Quote> = [],
   history: List<Cited> = [],
+  enclosed: List<Cited> = [],  // in the parentheses that are open
 }
 
 pub fn Model.new(listings: [Listing], rulings: [Ruling] = []) -> Model {
@@ -173,11 +174,21 @@ pub fn Model.cite_again(edit self, quote: Quote) -> Int? {
   @settle(@history.last() else Cited { found: [] }, false, quote)
 }
 
+// After several citations of several works, an "ibid." could mean any of them.
+pub fn Model.close_parentheses(edit self) {
+  found = List
+    .filled_by(@works.size, at => at)
+    .filter(work => @enclosed.any(cited => cited.found.has(work)))
+  if @enclosed.size > 1 and found.size > 1 { @history.push(Cited { found }) }
+  @enclosed.clear()
+}
+
 fn Model.settle(edit self, cited: Cited, is_authorless: Bool, quote: Quote) -> Int? {
   found = cited.found
   ruling = if found.size == 1 { none } else { @ruling_on(is_authorless, quote) }
   entry = if ruling is some(at) { @rulings[at].entry } else { cited.entry }
   @history.push(Cited { found, entry })
+  @enclosed.push(cited)
   if found is [work] { return @number(work) }
 
   @queried.push(quote)

@@ -2,6 +2,8 @@
 
 ## Open questions
 - How should a list be counted if a coauthor has no initials, and the same words could be other people? Rule 19 can't hold for both readings. "Wu, Ken, and Plato" is three authors, as "Smith, Jones, and Lee" is. So is "Wu, K., Smith, John", as "Wu, K., Plato, Homer" is. "Wu, Ken, Bank of England, and Plato" is one group, as "Canada, Parliament, Committee on Health and Welfare" is.
+- Should "[Adams, 2018; Wu, 2021] (ibid.)" be ambiguous too? The ticket only names parentheses, so it still gets Wu's number.
+- Should the entries that queries list have a quota? An "ibid." can now list all 10,000, and somewhere past 1,000 such queries a connection runs out of memory, with no `ERROR`. The ticket gives no limit, so none was added.
 
 ## Rules that must always hold
 1. Numbers start at one and follow first mention, without gaps, whatever the answers.
@@ -64,7 +66,8 @@
 - An answer is judged as it arrives: first its place, then the quota, its form and its entry. So `ANSWER entry 1: …` before any `REF` names no entry. Even an empty `REF` can't follow an answer, and a `REF` after the text gets the error about `REF`, with or without answers.
 - Unused answers don't count toward the quotas on queries.
 - Before an answered citation's names, only a comma, a colon, a semicolon or an opening bracket sets a word off. A period, "'s", a dash, a quotation mark or a closing bracket doesn't, and figures and "&" are words: "(Dept. Health, [1])", "(Area 51 Group, [1])". "Cf." and "e.g." may lack their last period, but "E. G." and "J.E.G." are initials.
-- The citation before an "ibid." is the last date or "ibid." that was read as one, even if it was queried or kept. So in "(Lee 2018, 2020; Wu 2021)" it's Wu's. The manuscript's own "[3]" isn't one.
+- The citation before an "ibid." is the last date or "ibid." that was read as one, even if it was queried or kept. So in "(Lee 2018, 2020; Wu 2021; ibid.)" it's Wu's. The manuscript's own "[3]" isn't one.
+- A citation ends a pair of parentheses if it's the last one there, whatever remark follows it. Each date and "ibid." in the pair is a citation, as in "Lee (2018, 2020)", and so are those in any brackets inside it. The query of an "ibid." after the pair lists their entries in ascending order.
 - An "ibid." after a queried citation is queried too: as ambiguous with the same entries if that one was, and otherwise as missing. If no answer covers it and that citation got an entry, it gets the same entry, and comes back as `ANSWERED`. A `keep` isn't passed on. Nor are the pages of a citation that got no number, since it isn't known whose they are.
 - Before an "ibid.", "see", "see also" and "cf." may be in any case, and "cf." may lack its period. They count in square brackets only if those are inside parentheses. "Ibíd." isn't read, and nor are pages beyond a bracket's 64 KiB.
 - A date is directly after an "ibid." if at most a comma and an opening bracket come between. What would be pages after a year isn't a date, as in "(ibid.: 2018)" or "(ibid., 1201–1204)". If Ibid is a listed surname, it's a name unless a period, pages, a semicolon or the closing parenthesis follows.

@@ -18,8 +18,9 @@ pub fn Brackets.pass(edit self, key: Str, offset: Int) {
 
 pub fn Brackets.are_open_at(self, offset: Int) -> Bool { last_reaches(@open_offsets, offset) }
 
-pub fn Brackets.has_parenthesis_at(self, offset: Int) -> Bool {
-  last_reaches(@parenthesis_offsets, offset)
+// Returns where the innermost of the open parentheses starts.
+pub fn Brackets.parenthesis_at(self, offset: Int) -> Int? {
+  if last_reaches(@parenthesis_offsets, offset) { @parenthesis_offsets.last() } else { none }
 }
 
 fn last_reaches(starts: [Int], offset: Int) -> Bool {

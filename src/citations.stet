@@ -2,6 +2,7 @@
 import ./brackets { Brackets }
 import ./byline { Byline, Style, may_continue, read_byline, stray_words_start }
 import ./dates { Date, parse_year, read_date, read_reprint }
+import ./groups { find_groups }
 import ./names { Authors }
 import ./pages { Pages, read_pages }
 import ./remarks { ibids_with_remarks }
@@ -20,7 +21,9 @@ pub data Citation {
   is_modifier: Bool,  // as in "(Lee's 2019 study)" or "(the Lee 2019 study)"
   is_ibid: Bool = false,
   has_remark: Bool = false,  // for an "ibid." whose remark may name other pages
-  stray_start: Int,          // of any words before `start` that may belong to the first name
+  opened_groups: Size = 0,   // how many of the groups that `find_groups` returns start with it
+  ends_group: Bool = false,
+  stray_start: Int,  // of any words before `start` that may belong to the first name
   start: Int,
   authors_end: Int,
   mentions: List<Mention>,
@@ -80,6 +83,11 @@ pub fn find(tokens: [Token], roster: Roster) -> List<Citation> {
   }
 
   for ibid in ibids_with_remarks(tokens, found) { found[ibid].has_remark = true }
+  for group in find_groups(tokens, found) {
+    found[group.first].opened_groups += 1
+    found[group.last].ends_group = true
+  }
+
   found
 }
 
@@ -132,7 +140,7 @@ fn read_ibid(all: [Token], at: Int, enclosing: Brackets, roster: Roster) -> Cita
 
   word = all[at]
   if not word.text.equals_no_case_ascii("ibid") { return none }
-  if not enclosing.has_parenthesis_at(word.visible_start) { return none }
+  if enclosing.parenthesis_at(word.visible_start) is none { return none }
   if key_at(all, at - 1) is not "(" | ";" and not follows_see(all, at) { return none }
 
   // Whether the passage has any tokens beyond the bracket's reach depends on where the lines break.

@@ -41,8 +41,8 @@ test "it reaches across a paragraph and a line" {
 
 test "it follows the last citation that was written" {
   (written, expected) = each(
-    ("(Wu 2021) (Lee 2020; Wu 2021, 3) (ibid.)", "[1] [1, p. 3; 2] [1, p. 3]"),
-    ("(Wu 2021, 3; Lee 2020) (ibid.)", "[1, p. 3; 2] [2]"),
+    ("(Wu 2021) (Lee 2020; Wu 2021, 3; cf. ibid.)", "[1] ([1, p. 3; 2]; cf. [1, p. 3])"),
+    ("(Wu 2021, 3; Lee 2020; cf. ibid.)", "([1, p. 3; 2]; cf. [2])"),
     ("(Wu 2021, 3; ibid.; ibid., 4)", "[1, p. 3; 1, p. 4]"),
     (
       "(Wu 2021, vol. 2: 7) Wu (ibid., my italics)",
@@ -110,11 +110,12 @@ test "it takes the entry that the citation before it was given, and its query is
   written = "(Lee 2020, 4) (ibid.)\n(ibid., 9; Adams 2018) (ibid.)\n(Lee 2020) (ibid.)"
   expect answer(written, wildlife[..3], ["line 1 entry 03: Lee, 2020"]) == """
     [1, p. 4] [1, p. 4]
-    [1, p. 9; 2] [2]
+    [1, p. 9; 2] (ibid.)
     (Lee 2020) (ibid.)
     ANSWERED line 1 entry 03: Lee, 2020, p. 4
     ANSWERED line 1 entry 03: ibid.
     ANSWERED line 2 entry 03: ibid., p. 9
+    QUERY ambiguous line 2 entries 1,2,3: ibid.
     QUERY ambiguous line 3 entries 2,3: Lee, 2020
     QUERY ambiguous line 3 entries 2,3: ibid.
     """

@@ -4,6 +4,7 @@ import ./answers { Answer, Answers, Question }
 import ./byline
 import ./catalog { Catalog, Work }
 import ./citations { Citation, Mention }
+import ./groups { OpenGroups }
 import ./marker { Numbered }
 import ./numbering { Numbering }
 import ./outcomes { Context, Trail, chosen_work, order_after }
@@ -37,6 +38,7 @@ pub data Precedent {
   answer: Answer? = none,
   cited: Work? = none,  // the work whose number it got, which may be an answer's
   pages: Text = "",     // of that work
+  groups: OpenGroups = OpenGroups {},
 }
 
 pub type Paper {
@@ -173,6 +175,7 @@ fn Paper.convert(edit self, passage: Str) -> Text {
 
     prove context.precedent_of(citation) == context.precedent_after(at)
     replacements.append(@convert_citation(passage, words, trail, citation))
+    @widen_to_group(citation)
     spec added = context.works_of(citation, citation.mentions)
     proof outcomes.order_adds_up(old @numbering.order, context.works_in(found[..at]), added)
   }
@@ -250,7 +253,7 @@ fn Paper.convert_citation(
     @previous == context.passed_on(old @previous, citation, last)
   }
 
-  is_refused = @would_split_name(citation)
+  is_refused = would_split_name(@catalog, citation)
   earlier_queries = @queries.size
   var replacements = List<Replacement>()
   for at, mention in citation.mentions {
@@ -367,7 +370,7 @@ fn Paper.convert_date(
 
   if not citation.is_ibid {
     works = if is_refused { List<Work>() } else { @catalog.find(citation.authors, mention.date) }
-    @previous = Precedent { works }
+    @previous = Precedent { works, groups: replace(edit @previous.groups, OpenGroups {}) }
   }
 
   prove context.is_queried(citation, mention) == (@previous.works.size != 1)
@@ -398,6 +401,42 @@ fn Paper.convert_date(
   @numbering.mention(try cited)
 }
 
+// If the citation ends a group that fits several works, an "ibid." fits them all, and takes over no
+// answer.
+fn Paper.widen_to_group(edit self, citation: Citation) {
+  open = replace(edit @previous.groups, OpenGroups {})
+  (still_open, works) = pass_groups(open, @catalog, citation, @previous.works)
+  @previous.groups = still_open
+  if works.size > 1 {
+    @previous.works = works
+    @previous.answer = none
+  }
+}
+
+// Returns the groups that are open after a citation, and the works of any that it ends. Its last
+// date, or its "ibid.", fits `last_works`.
+pub fn pass_groups(
+  take before: OpenGroups,
+  catalog: Catalog,
+  citation: Citation,
+  last_works: [Work],
+) -> (OpenGroups, List<Work>) {
+  claim result.1.is_empty() or citation.ends_group
+
+  var open = before
+  if open.starts.is_empty() and citation.opened_groups == 0 { return (open, []) }
+
+  var fitted = copy last_works
+  if not would_split_name(catalog, citation) {
+    for mention in citation.mentions[..citation.mentions.size - 1] {
+      fitted.append(catalog.find(citation.authors, mention.date))
+    }
+  }
+
+  members = open.pass(citation, fitted)
+  (open, members)
+}
+
 fn doubt_about(question: Question, fitted: [Work]) -> Doubt {
   if not fitted.is_empty() {
     :ambiguous(fitted)
@@ -414,12 +453,12 @@ fn quote_start(citation: Citation, is_refused: Bool) -> Int {
 }
 
 // Returns whether numbers would replace the authors, and leave what may be the start of their name.
-fn Paper.would_split_name(self, citation: Citation) -> Bool {
-  claim result == outcomes.is_half_name(@catalog, citation)
+fn would_split_name(catalog: Catalog, citation: Citation) -> Bool {
+  claim result == outcomes.is_half_name(catalog, citation)
 
   citation.stray_start < citation.start
     and not citation.are_authors_prose()
-    and citation.mentions.all(mention => @catalog.find(citation.authors, mention.date).size == 1)
+    and citation.mentions.all(mention => catalog.find(citation.authors, mention.date).size == 1)
 }
 
 // Returns whether a query that quotes from `start` on has names, and no word runs on into them.

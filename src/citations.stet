@@ -1,4 +1,5 @@
 // Finds the citations in a passage.
+import unicode
 import ./brackets { Brackets }
 import ./byline { Byline, Style, may_continue, read_byline, stray_words_start }
 import ./dates { Date, parse_year, read_date, read_reprint }
@@ -10,7 +11,13 @@ import ./roster { Roster }
 import ./tokens { Token, before, ends_item, has_space_after, is_tie, key_at, next_item }
 
 // One date of a citation, which should stand for one work. Positions here count tokens.
-pub data Mention { date: Date, pages: Pages?, start: Int, end: Int }
+pub data Mention {
+  date: Date,
+  pages: Pages?,
+  may_be_figure: Bool = false,  // as in "China (2020 patients)", so it fits no work
+  start: Int,
+  end: Int,
+}
 
 // `authors` has no names if a date stands alone, as in "she argues (2019)". Nor does an "ibid.",
 // whose one mention has that word in the place of a year.
@@ -113,7 +120,9 @@ fn read_citation(tokens: [Token], floor: Int, at: Int, roster: Roster) -> Citati
   start = if found is some(Byline { start: offset, .. }) { floor + offset } else { authors_end }
 
   // Pages are read last, or a long list of numbers would be read again from each one.
-  var mentions: List<Mention> = [mention_with_pages(tokens, date, at, date_end)]
+  var mentions: List<Mention> = [
+    mention_with_pages(tokens, date, at, date_end, follows_authors: style is :parenthetical),
+  ]
   while read_next_mention(tokens, mentions[mentions.size - 1]) is some(next)
       and not roster.has_year_in_name(tokens, next.start) {
     mentions.push(next)
@@ -300,7 +309,13 @@ fn is_time_of_year(key: Str) -> Bool {
     | "winter"
 }
 
-fn mention_with_pages(tokens: [Token], take date: Date, start: Int, date_end: Int) -> Mention {
+fn mention_with_pages(
+  tokens: [Token],
+  take date: Date,
+  start: Int,
+  date_end: Int,
+  follows_authors: Bool = false,
+) -> Mention {
   claim result.start == start and date_end <= result.end <= max(date_end, tokens.size)
 
   // The "c" of "2019a, c" isn't a Roman numeral.
@@ -310,7 +325,23 @@ fn mention_with_pages(tokens: [Token], take date: Date, start: Int, date_end: In
     none
   }
 
-  Mention { date, pages: found, start, end: found?.end else date_end }
+  may_be_figure = not follows_authors
+    and found is none
+    and date.is_plain_figures()
+    and runs_on_into_word(tokens, date_end)
+    and not pages.are_volumes(tokens, date_end)
+  Mention { date, pages: found, may_be_figure, start, end: found?.end else date_end }
+}
+
+// Returns whether a word in lower case follows a date, other than one that often follows a
+// citation.
+fn runs_on_into_word(tokens: [Token], date_end: Int) -> Bool {
+  var at = date_end
+  while key_at(tokens, at) == "-" { at += 1 }
+  word = tokens.get(at) else return false
+  word.text.bytes.decode_char(0) is some((first, _))
+    and unicode.is_lower(first)
+    and word.key is not "and" | "or" | "for" | "on" | "in" | "among" | "see" | "cf" | "passim"
 }
 
 // Reads another work by the same authors, as in "2019, 2020", "2019; see also 2020" or "2019a, b".

@@ -17,6 +17,8 @@ pub Date is Shown {
 
 pub fn Date.is_span(self) -> Bool { @year.contains("–") }
 
+pub fn Date.is_plain_figures(self) -> Bool { starts_with_year(@year) and @letter.is_empty() }
+
 // A citation that leaves out the letter fits every letter of its year.
 pub fn Date.fits(self, listed: Date) -> Bool {
   claim if result { @year == listed.year }

@@ -75,6 +75,11 @@ pub fn need_no_comma(words: [Token], at: Int) -> Bool {
   word.key is "p" | "pp" or attached_label(word) is not none or page_start(words, first) > first
 }
 
+// Returns whether volumes and a page start at `at`, as in "ii–iii: 45", even if they aren't read.
+pub fn are_volumes(words: [Token], at: Int) -> Bool {
+  range_end(words, at) is some(end) and has_colon(words[at..end])
+}
+
 fn labeled_end(words: [Token], start: Int) -> Int? {
   claim if result is some(end) { start <= end <= words.size }
 

@@ -369,7 +369,7 @@ fn Paper.convert_date(
   }
 
   if not citation.is_ibid {
-    works = if is_refused { List<Work>() } else { @catalog.find(citation.authors, mention.date) }
+    works = if is_refused { List<Work>() } else { works_for(@catalog, citation, mention) }
     @previous = Precedent { works, groups: replace(edit @previous.groups, OpenGroups {}) }
   }
 
@@ -429,7 +429,7 @@ pub fn pass_groups(
   var fitted = copy last_works
   if not would_split_name(catalog, citation) {
     for mention in citation.mentions[..citation.mentions.size - 1] {
-      fitted.append(catalog.find(citation.authors, mention.date))
+      fitted.append(works_for(catalog, citation, mention))
     }
   }
 
@@ -452,13 +452,17 @@ fn quote_start(citation: Citation, is_refused: Bool) -> Int {
   if is_refused { citation.stray_start } else { citation.start }
 }
 
+fn works_for(catalog: Catalog, citation: Citation, mention: Mention) -> List<Work> {
+  if mention.may_be_figure { [] } else { catalog.find(citation.authors, mention.date) }
+}
+
 // Returns whether numbers would replace the authors, and leave what may be the start of their name.
 fn would_split_name(catalog: Catalog, citation: Citation) -> Bool {
   claim result == outcomes.is_half_name(catalog, citation)
 
   citation.stray_start < citation.start
     and not citation.are_authors_prose()
-    and citation.mentions.all(mention => catalog.find(citation.authors, mention.date).size == 1)
+    and citation.mentions.all(mention => works_for(catalog, citation, mention).size == 1)
 }
 
 // Returns whether a query that quotes from `start` on has names, and no word runs on into them.

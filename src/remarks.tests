@@ -131,3 +131,16 @@ test "such a remark has to follow a comma" {
   remark = each(" passim", "; emphasis added", "; see, e.g., Appendix B", " in Appendix B, too")
   expect answer("(Mauss 1990; Marx 1976{remark})") == "([1–2]{remark})"
 }
+
+test "the end of a work's pages stays with its number" {
+  written = """
+    So (Adams 2018, 45 n. 3), (ibid., 46 n. 1) and Adams (2018: 45 et seq.).
+    So (Lee 2020; Adams 2018, Fig. 2A–D) and (Lee 2020; Adams 2018, para. 4(b)).
+    So (Lee 2020; Adams 2018, pp. 45 et seq.) and (Lee 2020; Adams 2018, p. 4 top).
+    """
+  expect answer(written, ["Adams, B. (2018). Ants.", "Lee, K. (2020). Moths."]) == """
+    So [1, p. 45 n. 3], [1, p. 46 n. 1] and Adams [1, pp. 45 et seq.].
+    So [1, Fig. 2A–D; 2] and [1, para. 4(b); 2].
+    So [1, pp. 45 et seq.; 2] and ([2]; [1, p. 4] top).
+    """
+}

@@ -16,6 +16,10 @@ table Place   | lead: Str | written: Str        | printed: Str {
   chapter     | ", "      | "ch. 3, p. %"       | "ch. 3, p. %"
   section     | ", "      | "§ %.2"             | "§ %.2"
   volume      | ", "      | "vol. 2: %"         | "vol. 2: %"
+  panels      | ", "      | "Fig. %A–D"         | "Fig. %A–D"
+  subsection  | ", "      | "para. %(b)"        | "para. %(b)"
+  bare_note   | ", "      | "% n. 3"            | "p. % n. 3"
+  bare_onward | ": "      | "% et seq."         | "pp. % et seq."
   after_colon | ": "      | "%"                 | "p. %"
   bare        | ", "      | "S#"                | "p. S#"
   bare_range  | ", "      | "%-999"             | "pp. %-999"

@@ -144,3 +144,61 @@ test "the end of a work's pages stays with its number" {
     So [1, pp. 45 et seq.; 2] and ([2]; [1, p. 4] top).
     """
 }
+
+// Each with the label that it gains if it's bare.
+const whole_pages: List<(Text, Text)> = [
+  ("2A–D", "pp."),
+  ("S2b--e", "pp."),
+  ("4(b)", "p."),
+  ("4(2)(b)(iii)", "p."),
+  ("4(a–c)", "p."),
+  ("4(b)–(d)", "pp."),
+  ("4(b)–5(a), 7(c)", "pp."),
+  ("12(3): 45", "at"),
+  ("45 n. 3", "p."),
+  ("45 n.3", "p."),
+  ("45 n3", "p."),
+  ("xii note 3", "p."),
+  ("45 nn. 3–4", "p."),
+  ("45–46 n. 3", "pp."),
+  ("45 n. 3, 47 fn. 1", "pp."),
+  ("2:45 n. 3", "at"),
+  ("45 et seq.", "pp."),
+  ("4, 45 et seqq", "pp."),
+]
+
+test "such pages are read whole, wherever plain ones are" {
+  (pages, gained) = each(whole_pages)
+  for (written, printed) in [(pages, "{gained} {pages}"), ("sec. {pages}", "sec. {pages}")] {
+    for (before, after) in [
+      ("(Mauss 1990; Marx 1976, #)", "[1, #; 2]"),
+      ("Marx (1976: #) (ibid.)", "Marx [1, #] [1, #]"),
+      (
+        "(ibid., #; Mauss 1990) (ibid. #)",
+        "[1, #; 2] (ibid. {written})\nQUERY ambiguous line 1 entries 3,4: ibid., #",
+      ),
+      ("(Foucault 1977, #, 1980)", "[2, #; 3]"),
+    ] {
+      expect answer("(Marx 1976) {before.replace("#", written)}")
+        == "[1] {after.replace("#", printed)}"
+    }
+  }
+}
+
+const run_on_scraps: List<Text> = [
+  " top", " and after", " (my copy)", " [sic]", ": “so”", "—wrongly", "–end", "+", ". But no", " B",
+]
+
+type RunOn = List<u8> where 1 <= it.size <= 3
+
+test "whatever runs on from pages directly follows their own number" (picks: RunOn, page: u8) {
+  remark = picks.map(pick => run_on_scraps[Int(pick) % run_on_scraps.size]).join("")
+  pages = ["p. 4", "pp. 4, 9 n. 3", "Fig. 2A–D", "§ 4(b)"][Int(page) % 4]
+  expect answer("(Marx 1976) (Mauss 1990; Marx 1976, {pages}{remark})")
+    == "[1] ([2]; [1, {pages}]{remark})"
+}
+
+test "a last period, or an \"and\" before the next citation, isn't a remark" {
+  (written, printed) = each((".", "."), (" and Weber 1978", " and [3]"), (", top", ", top"))
+  expect answer("(Mauss 1990; Marx 1976, p. 4{written})") == "([1; 2, p. 4]{printed})"
+}

@@ -52,9 +52,10 @@
 - Numbers joined by colons are read wherever pages are, and need no comma after the year. Without a label, they stay in the text if a word runs on from them, as in "(Lee 2019, 2:1 ratio)", unless it's "and", "for", "on", "n.", "note", "passim" or "emphasis". A bare list gains "at" if any of its items has a colon.
 - A volume's page may be Roman or have its own label: "2:xiv", "vol. 2: p. 45", "vol. 2 p. 45". But the colon of "p. 45: 30 patients died" or "45: I disagree" starts a remark.
 - A volume's label is "vol", "vols", "volume", "volumes", "book" or "bk". Directly before a year, "Book" and "Page" are surnames. "II–III: 45" is read as "2–3: 45" is.
+- Pages take in a range of letters ("2A–D"), subsections with no space before them ("4(2)(b)–(d)"), "et seq." or "et seqq.", and a numbered "n.", "nn.", "fn.", "note" or "notes" with no comma before it. A bare "4(b)" gains "p.". With a note or "et seq.", bare pages are read even if a remark runs on from them.
 - A lower-case "c." before a number starts a remark: "([1], c. 1900)".
 - After "2020a", "I: 45", "V: 45" and "X: 45" are volumes, and any other single letter is a year's.
-- A number that's followed by pages which stay in the text gets brackets of its own: "([1]; [2], esp. slide 4)". After a semicolon, only pages with a label count. After a comma, so does a remark with "appendix", "passim", "emphasis" or "italics", in any case.
+- A number that's followed by pages which stay in the text gets brackets of its own: "([1]; [2], esp. slide 4)". After a semicolon, only pages with a label count. After a comma, so does a remark with "appendix", "passim", "emphasis" or "italics", in any case. A remark that runs on from pages may start with any mark but a period. An "and" or an "or" directly before the next number isn't one.
 - A queried citation doesn't hold up its neighbors. If it shares its authors with another date, the names stay: "(Adams, 2017, [1])".
 - "(May 2019)" and "Europe (1939–1945)" are citations only if May or Europe is a listed surname.
 - Without brackets around its date, a citation is only recognized if it has "et al.". The brackets in a reprint's date don't count, so a bare "Marx [1867] 1976" is left alone, as "Marx 1867/1976" is.

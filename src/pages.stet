@@ -16,8 +16,11 @@ pub fn Pages.text(self, passage: Str, words: [Token]) -> Text {
   if seem_to_cite_a_work(words[@start..@end]) { written = written.replace(";", ",") }
   if not @is_bare { return written }
   if has_colon(words[@start..@end]) { return "at {written}" }
-  if @end - @start == 1 { "p. {written}" } else { "pp. {written}" }
+  if is_one_page(words[@start..@end]) { "p. {written}" } else { "pp. {written}" }
 }
+
+// A page is still one with a subsection or a note.
+fn is_one_page(words: [Token]) -> Bool { note_end(words, subsections_end(words, 1)) == words.size }
 
 // Semicolons separate the works in a pair of brackets, so "[1, p. 4; 12]" would cite work 12.
 fn seem_to_cite_a_work(words: [Token]) -> Bool {
@@ -146,11 +149,14 @@ fn has_more_figures(words: [Token], end: Int) -> Bool {
 }
 
 // Returns whether the numbers from `start` up to `end` don't run on into prose, as "45 patients"
-// and "2:1 ratio" do. Numbers with a colon are seldom counts, so more may follow them.
+// and "2:1 ratio" do. Numbers with a colon are seldom counts, so more may follow them, and
+// those with a note or "et seq." never are.
 fn is_complete(words: [Token], start: Int, end: Int) -> Bool {
   next = key_at(words, end)
   may_follow_pages = next is "." | "(" | "[" or is_usual_ending(words, end)
-  ends_item(next) or (may_follow_pages and has_colon(words[start..end]))
+  ends_item(next)
+    or (may_follow_pages and has_colon(words[start..end]))
+    or any at in start + 1..end { sequel_end(words, note_end(words, at)) > at }
 }
 
 // Returns whether what's at `at` often ends a citation, as "for a review" and a last period do.
@@ -171,8 +177,8 @@ fn list_end(words: [Token], start: Int, label: Label?) -> Int? {
     starts_new_list = next == end + 1 and words[end].key == "," and is_page_label(words, next)
     if starts_new_list or is_date_with_colon(words, next) { break }
     next_end = range_end(words, next) else break
-    is_one_page = end == page_start(words, start) + 1 and not words[end - 1].text.has('-')
-    lacks_second_page = label == :pages and is_one_page
+    has_one_page = end == page_start(words, start) + 1 and not words[end - 1].text.has('-')
+    lacks_second_page = label == :pages and has_one_page
     is_page = is_complete(words, next, next_end)
       or (is_usual_ending(words, next_end) and not is_year(words, next))
       or (lacks_second_page and has_more_figures(words, end))
@@ -201,17 +207,94 @@ fn is_date_with_colon(words: [Token], at: Int) -> Bool {
   after_colon(words, end) is not none
 }
 
-// Reads "45", "45–47", "45 to 47", "2:45–3:10" or "45 ff.".
+// Reads "45", "45–47", "45 to 47", "2:45–3:10", "2A–D", "45 n. 3", "45 ff." or "45 et seq.".
 fn range_end(words: [Token], start: Int) -> Int? {
   claim if result is some(end) { start <= end <= words.size }
 
   var end = try number_end(words, page_start(words, start))
   if after_dash(words, end) is some(second) {
-    end = number_end(words, page_start(words, second)) else end
+    end = number_end(words, page_start(words, second))
+      else short_half_end(words, end, second)
+      else end
   }
 
+  end = sequel_end(words, note_end(words, end))
   if key_at(words, end) is "f" | "ff" { end += 1 }
   if key_at(words, end - 1).ends_with("f") and key_at(words, end) == "." { end + 1 } else { end }
+}
+
+// Reads the "D" of "2A–D" or the "(d)" of "4(b)–(d)". The first half ends at `dash`.
+fn short_half_end(words: [Token], dash: Int, start: Int) -> Int? {
+  claim if result is some(end) { start <= end <= words.size }
+
+  first = words[dash - 1].text
+  if first == ")" {
+    return subsections_end(words, try subsection_end(words, start))
+  }
+
+  // "2019a–d" is a date, and "2a—e.g." and "2A—T cells" lead to remarks.
+  is_panel = first.bytes is [.., '0'..='9', from]
+    and (try words.get(start)).text.bytes is [to]
+    and (('a' <= from < to <= 'z') or ('A' <= from < to <= 'Z'))
+    and parse_year(first) is none
+  is_prose = (words[dash].text == "—" and not ends_item(key_at(words, start + 1)))
+    or (key_at(words, start + 1) == "." and dates.is_letter(key_at(words, start + 2)))
+  if is_panel and not is_prose { start + 1 } else { none }
+}
+
+// Passes over any "(2)(b)" that's attached to the number which ends at `start`.
+fn subsections_end(words: [Token], start: Int) -> Int {
+  claim result == start or start < result <= words.size
+
+  var end = start
+  while subsection_end(words, end) is some(next) and not has_space_after(words, end - 1) {
+    end = next
+  }
+
+  end
+}
+
+// Reads "(b)", "(2)", "(iii)" or "(a–c)".
+fn subsection_end(words: [Token], start: Int) -> Int? {
+  claim if result is some(end) { start < end <= words.size }
+
+  if key_at(words, start) != "(" { return none }
+  var at = start + 1
+  while words.get(at) is some(word)
+      and (is_roman(word)
+        or word.key.to_u64() is some(0..=999)
+        or word.key.split(' ').all(dates.is_letter)) {
+    if key_at(words, at + 1) == ")" { return at + 2 }
+    if key_at(words, at + 1) is not "-" | "," { break }
+    at += 2
+  }
+
+  none
+}
+
+// Passes over any "n. 3", "n3" or "nn. 3–4" at `start`.
+fn note_end(words: [Token], start: Int) -> Int {
+  claim result == start or start < result <= words.size
+
+  label = words.get(start) else return start
+  if label.text.strip_prefix("n")?.to_u64() is not none { return start + 1 }
+  if label.key is not "n" | "nn" | "fn" | "note" | "notes" { return start }
+
+  first = after_label(words, start)
+  if words.get(first)?.has_digit() != true or is_year(words, first) { return start }
+  if after_dash(words, first + 1) is some(last) and key_at(words, last).to_u64() is not none {
+    last + 1
+  } else {
+    first + 1
+  }
+}
+
+// Passes over any "et seq." at `start`.
+fn sequel_end(words: [Token], start: Int) -> Int {
+  claim result == start or start < result <= words.size
+
+  if key_at(words, start) != "et" or key_at(words, start + 1) is not "seq" | "seqq" { return start }
+  if key_at(words, start + 2) == "." { start + 3 } else { start + 2 }
 }
 
 // Returns where a range's second half would start, if a dash or a "to" is at `at`.
@@ -255,7 +338,7 @@ pub fn is_volume_letter(words: [Token], at: Int) -> Bool {
   words[at].text is "I" | "V" | "X" and after_colon(words, at + 1) is not none
 }
 
-// Reads "45", "xii", "S12", "3.2" or "1,234".
+// Reads "45", "xii", "S12", "3.2", "1,234" or "4(b)".
 fn number_end(words: [Token], start: Int) -> Int? {
   claim if result is some(end) { start <= end <= words.size }
 
@@ -267,7 +350,7 @@ fn number_end(words: [Token], start: Int) -> Int? {
     end += 2
   }
 
-  end
+  subsections_end(words, end)
 }
 
 fn is_inner_comma(words: [Token], at: Int) -> Bool {
@@ -309,6 +392,12 @@ fn is_year(words: [Token], at: Int) -> Bool {
 
 fn is_as_high_as_year(page: Token) -> Bool {
   parse_year(page.key.trim_prefix(attached_label(page) else "")) is not none
+}
+
+// Returns whether what follows pages starts with a remark, with no comma or semicolon before it.
+pub fn runs_on(remark: [Token]) -> Bool {
+  first = remark.first_where(word => word.key != ".") else return false
+  first.key is not "," | ";" | ")" | "]" and not (remark.size == 1 and first.key is "and" | "or")
 }
 
 // Returns whether a remark may have pages in a form that isn't read here, as "esp. slide 4" does,

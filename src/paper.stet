@@ -303,6 +303,7 @@ fn Paper.convert_citation(
       works: [Numbered { number, pages: @previous.pages }],
       is_narrative: citation.style is :narrative,
       is_bracketed: citation.is_bracketed,
+      ends_with_pages: mention.pages is not none,
     })
   }
 

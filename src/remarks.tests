@@ -42,7 +42,7 @@ test "pages stay together, whatever remark follows" (
 
   pages = "{list_of(starts, [", ", " and ", ", and ", ","], joint)}, {last}"
   for remark in [
-    " for data", " on method", " n. 3", " passim", " emphasis added", ".", ", i.e. all",
+    " for data", " on method", " n. a", " passim", " emphasis added", ".", ", i.e. all",
   ] {
     expect answer("(Marx 1976, pp. {pages}{remark})") == "([1, pp. {pages}]{remark})"
 

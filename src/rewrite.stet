@@ -3,7 +3,7 @@ part rewrite_rules, proofs/rewrite
 
 import ./dates { read_reprint }
 import ./marker { Numbered }
-import ./pages { may_be_about_one_work }
+import ./pages { may_be_about_one_work, runs_on }
 import ./tokens { Token, are_in_text_order, key_at }
 
 // The tokens from `start` up to `end` give way to the numbers of `works`.
@@ -13,6 +13,7 @@ pub data Replacement {
   works: List<Numbered>,
   is_narrative: Bool,
   is_bracketed: Bool,
+  ends_with_pages: Bool,
 }
 
 // The bytes from `start` up to `end` give way to `numbers`, and then " (" if the cut `reopens`.
@@ -81,7 +82,7 @@ fn join_neighbors(tokens: [Token], replacements: [Replacement]) -> List<Replacem
 
     remark = tokens[next.end..replacements.get(at + 1)?.start else tokens.size]
     is_neighbor = runs.last()?.end == next.start - 1 and key_at(tokens, next.start - 1) is "," | ";"
-    if is_neighbor and not (next.is_bracketed and may_be_about_one_work(remark)) {
+    if is_neighbor and not stays_apart(next, remark) {
       edit run = runs[runs.size - 1]
       run.end = next.end
       run.works.extend(next.works)
@@ -91,4 +92,9 @@ fn join_neighbors(tokens: [Token], replacements: [Replacement]) -> List<Replacem
   }
 
   runs
+}
+
+fn stays_apart(cited: Replacement, remark: [Token]) -> Bool {
+  cited.is_bracketed
+    and ((cited.ends_with_pages and runs_on(remark)) or may_be_about_one_work(remark))
 }

@@ -80,3 +80,13 @@ test "a reprint that stays in the text has the same effect on its neighbors" {
   expect answer("(Mauss 1990; Marx 1976, in {date} at 4)") == "([1]; [2], in {date} at 4)"
   expect answer("(in {date}, 2001)") == "(in {date}, 2001)"
 }
+
+test "the earlier date may be a span, and an entry may have the later one in parentheses" {
+  references: List<Text> = [
+    "Weber, M. (1921/1978). Economy and society.",
+    "Hume, D. [1739] (1978). A treatise.",
+  ]
+  written = "So (Weber 1978 [1921-1922]: 4), as Weber ([1921–22] 1978) says "
+    + "(Weber 1921–22/1978; Hume [1739] 1978), and again (Hume 1978)."
+  expect answer(written, references) == "So [1, p. 4], as Weber [1] says [1–2], and again [2]."
+}

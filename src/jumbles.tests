@@ -191,7 +191,15 @@ test "a reprint is read as it is with a slash, wherever it stands and the lines 
   for year in ["2018", "2019"] {
     var slashed = new_paper()
     expected = stream(edit slashed, outline.replace("#", "1900/{year}"), outline.size + 1)
-    for date in ["[1900] {year}", "{year} [1900]", "[ 1900 ] {year}", "1900 / {year}"] {
+    for date in [
+      "[1900] {year}",
+      "{year} [1900]",
+      "[ 1900 ] {year}",
+      "1900 / {year}",
+      "[ 1900 – 02 ] {year}",
+      "{year} [1900-1902]",
+      "1900 – 2 / {year}",
+    ] {
       var manuscript = new_paper()
       output = stream(edit manuscript, outline.replace("#", date), width)
       expect output == expected.replace("1900/{year}", date)

@@ -19,7 +19,10 @@ expect answer("So (Marx 1976 [1867]).", classics + ["Marx, K. (1867/1976). Capit
 
 // E stands for the earlier year, and L for the later one.
 const cited_forms: List<Text> = ["E/L", "[E] L", "[E]L", "L [E]", "L[E]"]
-const listed_forms: List<Text> = cited_forms + ["(E) L", "(E)L"]
+const listed_forms: List<Text> = cited_forms + ["(E) L", "(E)L", "[E] (L)", "[E](L)"]
+
+// What may follow the earlier year, to make a span of it.
+const span_ends: List<Text> = ["", "–22", "-1922", "–9", " — 22", "/22"]
 
 fn spell(form: Str, earlier: Str, later: Str) -> Text {
   form.replace("E", earlier).replace("L", later)
@@ -34,10 +37,12 @@ test "a reprint's number replaces both its years, and its query has the slash" (
   has_letter: Bool,
   listed_pick: u8,
   cited_pick: u8,
+  spans: [u8; 2],
 ) {
   later = "{year + gap}{if has_letter { "a" } else { "" }}"
-  listed = spell(listed_forms[Int(listed_pick) % listed_forms.size], "{year}", later)
-  cited = spell(cited_forms[Int(cited_pick) % cited_forms.size], "{year}", later)
+  earlier = spans.map(pick => "{year}{span_ends[Int(pick) % span_ends.size]}")
+  listed = spell(listed_forms[Int(listed_pick) % listed_forms.size], earlier[0], later)
+  cited = spell(cited_forms[Int(cited_pick) % cited_forms.size], earlier[1], later)
   references: List<Text> = ["Ho, K. {listed}. Bees.", "Wu, A., Ho, K., & Li, B. ({listed}). Ants."]
   for (outline, printed, quoted) in [
     ("(Ho #)", "[1]", "Ho, #"),
@@ -75,7 +80,7 @@ test "a title that starts with a year isn't a reprint's date" {
 }
 
 test "a reprint that stays in the text has the same effect on its neighbors" {
-  date = spell(cited_forms[each(0..5)], "1850", "1999")
+  date = spell(cited_forms[each(0..5)], "1850{each(span_ends)}", "1999")
   expect answer("Marx (1976, {date})") == "Marx [1] ({date})\nQUERY missing line 1: Marx, 1850/1999"
   expect answer("(Mauss 1990; Marx 1976, in {date} at 4)") == "([1]; [2], in {date} at 4)"
   expect answer("(in {date}, 2001)") == "(in {date}, 2001)"

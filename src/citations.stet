@@ -2,7 +2,7 @@
 import unicode
 import ./brackets { Brackets }
 import ./byline { Byline, Style, may_continue, read_byline, stray_words_start }
-import ./dates { Date, parse_year, read_date, read_reprint }
+import ./dates { Date, read_date, read_reprint }
 import ./groups { find_groups }
 import ./names { Authors }
 import ./pages { Pages, read_pages }
@@ -258,7 +258,7 @@ fn et_al_end(tokens: [Token]) -> Int? {
 pub fn may_continue_dates(previous: Str, key: Str) -> Bool {
   previous == "al" or match key {
     "," | "-" | "/" | "[" | "forthcoming" => true
-    "]" => dates.starts_with_year(previous)
+    "]" => dates.starts_with_year(previous) or previous.to_u64() is not none
     "." => previous is "n" | "d" | "c"
     "in" => previous == ","
     "press" => previous == "in"
@@ -270,11 +270,8 @@ pub fn may_continue_dates(previous: Str, key: Str) -> Bool {
 
 // Returns whether text that ends with `tokens` may have stopped within "Marx [1867] 1976".
 pub fn may_stop_in_reprint(tokens: [Token], roster: Roster) -> Bool {
-  year = tokens.size - 2
-  key_at(tokens, year - 1) == "["
-    and parse_year(key_at(tokens, year)) is not none
-    and key_at(tokens, year + 1) == "]"
-    and may_continue(tokens[..year - 1], roster)
+  opening = tokens.find_last_where(token => token.key == "[") else return false
+  dates.bracketed_end(tokens, opening) == tokens.size and may_continue(tokens[..opening], roster)
 }
 
 // Tells a citation of someone who isn't listed from a plain date or count, such as "(May 2019)" or
@@ -300,7 +297,7 @@ fn ends_date(tokens: [Token], end: Int) -> Bool {
 
 fn ends_with_number(tokens: [Token]) -> Bool {
   key_at(tokens, tokens.size - 1).to_u64() is not none
-    or (read_reprint(tokens, tokens.size - 4) is some((_, end)) and end == tokens.size)
+    or [4, 6].any(size => read_reprint(tokens, tokens.size - size)?.1 == tokens.size)
 }
 
 fn is_time_of_year(key: Str) -> Bool {

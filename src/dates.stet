@@ -56,29 +56,52 @@ pub fn read_date(tokens: [Token], at: Int) -> (Date, Int)? {
   (date, at + 1)
 }
 
-// A reference may also have "(1867) 1976". In a sentence, that's a citation and then a number.
+// A reference may also have "(1867) 1976" or "[1867] (1976)". In a sentence, the first is a
+// citation and then a number.
 pub fn read_listed_date(tokens: [Token], at: Int) -> (Date, Int)? {
-  if key_at(tokens, at) == "(" and key_at(tokens, at + 2) == ")" {
-    (try bracketed_reprint(key_at(tokens, at + 1), try year_at(tokens, at + 3)), at + 4)
-  } else {
-    read_date(tokens, at)
+  close = earlier_end(tokens, at + 1)
+  later = match (key_at(tokens, at), key_at(tokens, close), key_at(tokens, close + 1)) {
+    ("(", ")", _) => close + 1
+    ("[", "]", "(") => close + 2
+    else => return read_date(tokens, at)
   }
+
+  (try bracketed_reprint(key_at(tokens, at + 1), try year_at(tokens, later)), later + 1)
 }
 
 // Reads "1867/1976", "[1867] 1976" or "1976 [1867]".
 pub fn read_reprint(tokens: [Token], at: Int) -> (Date, Int)? {
-  match (
-    key_at(tokens, at),
-    key_at(tokens, at + 1),
-    key_at(tokens, at + 2),
-    key_at(tokens, at + 3),
-  ) {
-    (original, "/", _, _) => (try reprint_of(original, try year_at(tokens, at + 2)), at + 3)
-    ("[", original, "]", _) =>
-      (try bracketed_reprint(original, try year_at(tokens, at + 3)), at + 4)
-    (_, "[", original, "]") => (try bracketed_reprint(original, try year_at(tokens, at)), at + 4)
-    else => none
+  claim if result is some((_, end)) { at < end <= tokens.size }
+
+  if bracketed_end(tokens, at) is some(later) {
+    return (try bracketed_reprint(key_at(tokens, at + 1), try year_at(tokens, later)), later + 1)
   }
+
+  if not starts_with_year(key_at(tokens, at)) { return none }
+  if bracketed_end(tokens, at + 1) is some(end) {
+    return (try bracketed_reprint(key_at(tokens, at + 2), try year_at(tokens, at)), end)
+  }
+
+  // "2018–19/2019–20" is two spans.
+  slash = earlier_end(tokens, at)
+  are_spans = slash > at + 1 and earlier_end(tokens, slash + 1) > slash + 2
+  if key_at(tokens, slash) != "/" or are_spans { return none }
+  (try reprint_of(key_at(tokens, at), try year_at(tokens, slash + 1)), slash + 2)
+}
+
+// Returns where "[1867]" or "[1921–22]" ends, if that starts at `at`.
+pub fn bracketed_end(tokens: [Token], at: Int) -> Int? {
+  if key_at(tokens, at) != "[" or parse_year(key_at(tokens, at + 1)) is none { return none }
+  close = earlier_end(tokens, at + 1)
+  if key_at(tokens, close) == "]" { close + 1 } else { none }
+}
+
+// Returns where an earlier date that starts at `at` would end. A span counts as its first year.
+fn earlier_end(tokens: [Token], at: Int) -> Int {
+  (tie, last) = (key_at(tokens, at + 1), key_at(tokens, at + 2))
+  is_span =
+    (tie == "-" or (tie == "/" and not starts_with_year(last))) and last.to_u64() is not none
+  if is_span { at + 3 } else { at + 1 }
 }
 
 fn reprint_of(original: Str, year: Date) -> Date? {

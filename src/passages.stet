@@ -6,8 +6,8 @@ import ./quotas { OverQuota, max_passage_size }
 import ./roster { Roster }
 import ./tokens { Token, key_at }
 
-// This is enough for "al. [1867]", which may be spread over as many lines.
-const max_recent_tokens = 5
+// This is enough for "al. [1921–22]", which may be spread over as many lines.
+const max_recent_tokens = 7
 
 pub type Gatherer {
   pub readonly held: Text = "",

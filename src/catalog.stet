@@ -100,11 +100,23 @@ pub type Catalog {
 
 pub fn Catalog.new() -> Catalog { Catalog {} }
 
+// An entry is printed as it was sent. If it has dashes for authors, that's so from its date on.
+spec fn is_printed_as(sent: [u8], parsed: Reference?, printed: [u8]) -> Bool {
+  printed == sent
+    or (parsed is some(listed)
+      and listed.dashes_start is not none
+      and 0 <= listed.date_start <= sent.size
+      and printed.ends_with(sent[listed.date_start..]))
+}
+
 pub fn Catalog.add(edit self, text: Str) {
   claim if succeeds {
     @entries.size == old @entries.size + 1
-      and (@entries[old @entries.size].text == text
-        or @entries[old @entries.size].reference?.dashes_start is not none)
+      and is_printed_as(
+        text,
+        @entries[old @entries.size].reference,
+        @entries[old @entries.size].text,
+      )
   }
 
   claim every at in 0..old @entries.size { @entries[at] == (old @entries)[at] }
@@ -131,7 +143,7 @@ pub fn Catalog.add(edit self, text: Str) {
 
 // Returns an entry as it's printed, and the part of that before its date.
 fn with_authors(text: Str, parsed: Reference?, above: Str) -> (Text, Text) {
-  claim result.0 == text or parsed?.dashes_start is not none
+  claim is_printed_as(text, parsed, result.0)
 
   listed = parsed else return (text, "")
   written = text[..listed.date_start]

@@ -47,7 +47,8 @@ pub spec fn is_half_name(catalog: Catalog, citation: Citation) -> Bool {
   citation.stray_start < citation.start
     and not citation.are_authors_prose()
     and every mention in citation.mentions {
-      any work: Work { fits_only(catalog, citation.authors, mention.date, work) }
+      not mention.may_be_figure
+        and any work: Work { fits_only(catalog, citation.authors, mention.date, work) }
     }
 }
 
@@ -82,25 +83,38 @@ pub spec fn Context.passed_on(
     Precedent { works: @works_fitted(citation, mention) }
   }
 
-  pages = if mention.pages is some(own) and own.text(@passage, @words) returns _ {
-    own.text(@passage, @words)
-  } else if citation.has_remark {
-    ""
-  } else {
-    taken.pages
-  }
-
   answer: Answer? = if taken.works.size != 1 and @own_answer(citation, mention) is some(own) {
     if own.verdict is :keep { none } else { Answer { ..own, line: none, quotation: "ibid." } }
   } else {
     taken.answer
   }
 
-  Precedent { works: taken.works, pages, answer }
+  cited: Work? = if taken.works.size == 1 { taken.works[0] } else { chosen_work(@catalog, answer) }
+  pages = if mention.pages is some(own) and own.text(@passage, @words) returns _ {
+    own.text(@passage, @words)
+  } else if cited == taken.cited and not citation.has_remark {
+    taken.pages
+  } else {
+    ""
+  }
+
+  Precedent { works: taken.works, answer, cited, pages, groups: before.groups }
+}
+
+// Returns what a citation leaves for an "ibid.", given what its `last` mention left. After a group
+// that fits several works, that's those works and no answer.
+pub spec fn widened(catalog: Catalog, last: Precedent, citation: Citation) -> Precedent {
+  if not (paper.pass_groups(last.groups, catalog, citation, last.works) returns _) { return last }
+  (groups, works) = paper.pass_groups(last.groups, catalog, citation, last.works)
+  if works.size > 1 {
+    Precedent { ..last, groups, works, answer: none }
+  } else {
+    Precedent { ..last, groups }
+  }
 }
 
 spec fn Context.works_fitted(self, citation: Citation, mention: Mention) -> List<Work> {
-  if is_half_name(@catalog, citation) { return [] }
+  if is_half_name(@catalog, citation) or mention.may_be_figure { return [] }
   if not (@catalog.find(citation.authors, mention.date) returns _) { return [] }
   @catalog.find(citation.authors, mention.date)
 }
@@ -112,7 +126,7 @@ pub spec fn Context.precedent_after(self, count: Int) -> Precedent {
   if not 0 < count <= @trail.found.size { return @trail.opening }
   last = @trail.found[count - 1]
   mention = last.mentions.last() else return @trail.opening
-  @passed_on(@precedent_after(count - 1), last, mention)
+  widened(@catalog, @passed_on(@precedent_after(count - 1), last, mention), last)
 }
 
 pub spec fn Context.precedent_of(self, citation: Citation) -> Precedent {
@@ -122,7 +136,7 @@ pub spec fn Context.precedent_of(self, citation: Citation) -> Precedent {
 
 pub spec fn Context.is_queried(self, citation: Citation, mention: Mention) -> Bool {
   if citation.is_ibid { return @precedent_of(citation).works.size != 1 }
-  is_half_name(@catalog, citation) or every work: Work {
+  is_half_name(@catalog, citation) or mention.may_be_figure or every work: Work {
     not fits_only(@catalog, citation.authors, mention.date, work)
   }
 }
@@ -244,6 +258,8 @@ spec fn Context.is_date_query(self, citation: Citation, mention: Mention, query:
   } else if citation.is_ibid {
     works = @precedent_of(citation).works
     if works.is_empty() { query.doubt is :missing } else { query.doubt == :ambiguous(works) }
+  } else if mention.may_be_figure and not citation.authors.names.is_empty() {
+    query.doubt is :missing
   } else {
     explains(@catalog, citation.authors, mention.date, query.doubt)
   }
@@ -281,7 +297,8 @@ pub spec fn Context.adds_queries(
 }
 
 // Returns whether `cited` has the number of the mention's work in `order`, and the mention's pages.
-// An "ibid." that has none repeats those before it, unless its remark may name others.
+// An "ibid." that has none repeats those before it, unless they're another work's or its remark may
+// name others.
 spec fn Context.stands_for(
   self,
   order: [Work],
@@ -294,12 +311,10 @@ spec fn Context.stands_for(
     and if mention.pages is some(pages) {
       pages.text(@passage, @words) returns _ and cited.pages == pages.text(@passage, @words)
     } else {
-      cited.pages
-        == if citation.is_ibid and not citation.has_remark {
-          @precedent_of(citation).pages
-        } else {
-          ""
-        }
+      before = @precedent_of(citation)
+      repeats =
+        citation.is_ibid and not citation.has_remark and before.cited == order[cited.number - 1]
+      cited.pages == if repeats { before.pages } else { "" }
     }
 }
 

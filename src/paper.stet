@@ -405,6 +405,8 @@ fn Paper.convert_date(
 // If the citation ends a group that fits several works, an "ibid." fits them all, and takes over no
 // answer.
 fn Paper.widen_to_group(edit self, citation: Citation) {
+  claim @previous == outcomes.widened(@catalog, old @previous, citation)
+
   open = replace(edit @previous.groups, OpenGroups {})
   (still_open, works) = pass_groups(open, @catalog, citation, @previous.works)
   @previous.groups = still_open

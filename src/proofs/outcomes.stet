@@ -59,8 +59,12 @@ pub proof fn Context.queried_is_kept(
   }
 }
 
+pub spec fn Context.left_by(self, citation: Citation, last: Mention) -> Precedent {
+  widened(@catalog, @passed_on(@precedent_of(citation), citation, last), citation)
+}
+
 // An "ibid." that no answer covers cites just what the mention before it does, which may be in an
-// `earlier` passage. So it's never credited to a work further back.
+// `earlier` passage, unless that ends a group and leaves several works.
 pub proof fn Context.ibid_cites_the_same(
   self,
   ibid: Citation,
@@ -70,8 +74,8 @@ pub proof fn Context.ibid_cites_the_same(
   mention: Mention,
 ) {
   require ibid.is_ibid, @own_answer(ibid, word) is none, identical(@catalog, earlier.catalog)
-  require @precedent_of(ibid)
-    == earlier.passed_on(earlier.precedent_of(citation), citation, mention)
+  require @precedent_of(ibid) == earlier.left_by(citation, mention)
+  require not citation.ends_group or @precedent_of(ibid).works.size <= 1
   require @catalog.find(citation.authors, mention.date) returns _
   claim every work: Work {
     @cites(ibid, word, work) == earlier.cites(citation, mention, work)
@@ -87,11 +91,53 @@ pub proof fn Context.ibid_cites_the_same(
   prove earlier.is_queried(citation, mention) == @is_queried(ibid, word)
 }
 
+// The work that's left for an "ibid." is the one whose number the mention got.
+proof fn Context.leaves_its_work(self, citation: Citation, mention: Mention) {
+  require @catalog.find(citation.authors, mention.date) returns _
+  claim every work: Work {
+    (@left_by(citation, mention).cited == work) == @cites(citation, mention, work)
+  }
+
+  spec works = @catalog.find(citation.authors, mention.date)
+  prove if works.size >= 2 { works[0] != works[1] }
+  prove every work: Work {
+    fits_only(@catalog, citation.authors, mention.date, work)
+      == (works.size == 1 and works[0] == work)
+  }
+
+  prove @is_queried(citation, mention)
+    == (@passed_on(@precedent_of(citation), citation, mention).works.size != 1)
+}
+
+// Whatever the answers, an "ibid." only repeats the pages of a mention of its own work. And even
+// after a group, only an answer of its own can credit it to a work further back.
+pub proof fn Context.ibid_takes_nothing_from_another_work(
+  self,
+  ibid: Citation,
+  word: Mention,
+  earlier: Context,
+  citation: Citation,
+  mention: Mention,
+  order: [Work],
+  cited: Numbered,
+) {
+  require ibid.is_ibid, @stands_for(order, ibid, word, cited), identical(@catalog, earlier.catalog)
+  require @precedent_of(ibid) == earlier.left_by(citation, mention)
+  require @catalog.find(citation.authors, mention.date) returns _
+  claim if (word.pages is none and cited.pages != "") or @own_answer(ibid, word) is none {
+    earlier.cites(citation, mention, order[cited.number - 1])
+  }
+
+  earlier.leaves_its_work(citation, mention)
+}
+
 // Whether an "ibid." is queried, and what it fits, depend on no answer.
 pub proof fn Context.precedent_ignores_answers(self, other: Context, count: Int) {
   require identical(@catalog, other.catalog), identical(@trail.found, other.trail.found)
   require @trail.opening.works == other.trail.opening.works
+  require @trail.opening.groups == other.trail.opening.groups
   claim @precedent_after(count).works == other.precedent_after(count).works
+    and @precedent_after(count).groups == other.precedent_after(count).groups
   decreases count
 
   if count > 0 { @precedent_ignores_answers(other, count - 1) }

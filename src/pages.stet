@@ -173,11 +173,12 @@ fn list_end(words: [Token], start: Int, label: Label?) -> Int? {
   claim if result is some(end) { start <= end <= words.size }
 
   var end = try range_end(words, start), last = start
+  first_page = page_start(words, start)
   while tokens.next_item(words, end) is some(next) {
     starts_new_list = next == end + 1 and words[end].key == "," and is_page_label(words, next)
     if starts_new_list or is_date_with_colon(words, next) { break }
     next_end = range_end(words, next) else break
-    has_one_page = end == page_start(words, start) + 1 and not words[end - 1].text.has('-')
+    has_one_page = end == first_page + 1 and not words[end - 1].text.has('-')
     lacks_second_page = label == :pages and has_one_page
     is_page = is_complete(words, next, next_end)
       or (is_usual_ending(words, next_end) and not is_year(words, next))

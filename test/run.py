@@ -70,6 +70,13 @@ def check_long_chain_of_colons():
     assert replies == [f"TEXT [1, at {chain}]"] * 128 + [f"REF 1 {listed}", "DONE"]
 
 
+def check_long_subsections():
+    """Reading the first page again from each later one would take minutes."""
+    pages = "4" + "(b)" * 10_000 + ", 5 n. 3" * 4_400
+    replies = exchange(["REF Lee (2020). Moths."] + [f"TEXT (Lee 2020, {pages})"] * 128 + ["END"])
+    assert replies[:-2] == [f"TEXT [1, pp. {pages}]"] * 128 and replies[-1] == "DONE"
+
+
 def check_long_series():
     """Each series nearly fills a passage with a date on each line, and together they fill a paper."""
     listed = [f"Lee, K., Wu, L., & Ho, P. (2019{letter}). On {letter}." for letter in "ab"]
@@ -125,6 +132,21 @@ def check_most_ibids():
     assert exchange(lines + ["END"]) == ["TEXT [1]"] * 129 + ["REF 1 Lee (2020). Moths.", "DONE"]
 
 
+def check_most_ibids_before_a_remark():
+    """Reading the remark again from each "ibid." would take minutes."""
+    lines = ["REF Lee (2020). Moths.", "TEXT (Lee 2020, 4)"]
+    replies = exchange(lines + ["TEXT (" + "cf ibid " * 8_180 + "too)"] * 128 + ["END"])
+    assert replies[1:-2] == ["TEXT (" + "cf [1] " * 8_180 + "too)"] * 128 and replies[-1] == "DONE"
+
+
+def check_deepest_groups():
+    """So would gathering each group's works again for every group around it."""
+    nest = "TEXT " + "(" * 9_300 + "Lee 2020" + ";ibid)" * 9_300
+    replies = exchange(["REF Lee (2020). Moths."] + [nest] * 128 + ["END"])
+    printed = "TEXT " + "(" * 9_299 + "[1]" + ";[1])" * 9_299
+    assert replies[:-2] == [printed] * 128 and replies[-1] == "DONE"
+
+
 def check_most_answered_ibids():
     """If each kept a copy of the answer's long quotation, they'd run into the memory limit."""
     quotation = "W" + "o" * 65_000 + ", 2020"
@@ -155,12 +177,15 @@ try:
     check_longest_authors_for_dashes()
     check_long_list_of_numbers()
     check_long_chain_of_colons()
+    check_long_subsections()
     check_long_series()
     check_longest_own_numbers()
     check_most_answers()
     check_longest_answers()
     check_many_repeats()
     check_most_ibids()
+    check_most_ibids_before_a_remark()
+    check_deepest_groups()
     check_most_answered_ibids()
     assert exchange(["TEXT cut off"]) == ["TEXT cut off", "ERROR the input ended before END"]
     server.terminate()

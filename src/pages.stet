@@ -294,8 +294,9 @@ fn note_end(words: [Token], start: Int) -> Int {
 fn sequel_end(words: [Token], start: Int) -> Int {
   claim result == start or start < result <= words.size
 
-  if key_at(words, start) != "et" or key_at(words, start + 1) is not "seq" | "seqq" { return start }
-  if key_at(words, start + 2) == "." { start + 3 } else { start + 2 }
+  at = if key_at(words, start) == "," { start + 1 } else { start }
+  if key_at(words, at) != "et" or key_at(words, at + 1) is not "seq" | "seqq" { return start }
+  if key_at(words, at + 2) == "." { at + 3 } else { at + 2 }
 }
 
 // Returns where a range's second half would start, if a dash or a "to" is at `at`.

@@ -164,6 +164,7 @@ const whole_pages: List<(Text, Text)> = [
   ("45 n. 3, 47 fn. 1", "pp."),
   ("2:45 n. 3", "at"),
   ("45 et seq.", "pp."),
+  ("45, et seq.", "pp."),
   ("4, 45 et seqq", "pp."),
 ]
 

@@ -36,7 +36,7 @@
 - "2019" fits 2019a and 2019b, but "2019a" doesn't fit a plain 2019.
 - A span such as "1990–1995" or "2019a–c" is one date, so it's queried as missing unless an entry has that span. So is "2019ab", if its letters are in lower case, in order and from a to j, which leaves out "1500km" and "1200BC".
 - A date after "see also", "cf.", "or" and the like has the authors of the date before it: "([1]; see also [2])". With no date before it, "(see 2019)" is queried as authorless.
-- A span or a double date that runs on into a lower-case word is refused as a year is, since "2018/2019 prices" looks like a reprint. A word goes by its first letter, so "mL" counts, and the dash may have spaces around it. After "see also" and the like, such a year isn't read at all, so it has no query.
+- A span or a double date that runs on into a lower-case word is refused as a year is, since "2018/2019 prices" looks like a reprint. A word goes by its first letter, so "mL" counts, and the dash may have spaces around it. Most pages that aren't read count as such a word, as in "Lee (2020 xii)". After "see also" and the like, such a year isn't read at all, so it has no query.
 - A reprint's "1867/1976" goes by 1976, so "(Marx 1867)" is queried as missing. A query quotes any double date with the slash, and with just the first year of an earlier span. "[1739] (1978)" is only read in an entry.
 - An entry's "(1949) 1984" is a reprint's date, even if 1984 was meant as the title. A period after the parenthesis keeps them apart.
 - A group has to be cited as it's listed, so "WHO" for the World Health Organization is queried. Its name may hold a year if it ends with a word such as "Collaborators", "Consortium" or "Group".

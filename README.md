@@ -82,11 +82,11 @@ An answer covers the queries about the text that have exactly its quotation, apa
 
 An answered citation's authors stay if the sentence needs them, or one of their dates gets no number. Otherwise the number replaces all the names that the query quoted, unless a word other than "see", "also", "e.g." or "cf." stands directly before them, as in "(Dept. of Health, [1])". A comma, a colon or a semicolon sets a word off. No word before an authorless date is replaced.
 
-An entry for a citation also settles the queries of any "ibid." that follows it, unless that has an answer of its own. Each comes back as `ANSWERED`. `entry 3: ibid.` covers every queried "ibid." in the paper, so it usually needs a line.
+An entry for a citation also settles the queries of any "ibid." that follows it, unless that has an answer of its own, or follows a group of several works. Each comes back as `ANSWERED`. `entry 3: ibid.` covers every queried "ibid." in the paper, so it usually needs a line.
 
 ## The protocol
 
-A connection carries one paper, in lines of plain UTF-8 that end with LF or CR LF. Send a `REF` line for each reference, any `ANSWER` lines, a `TEXT` line for each line of the manuscript, and `END`. A reference starts with its authors and then its date, as in the APA, Harvard, Chicago and CSE author-date styles.
+A connection carries one paper, in lines of plain UTF-8 that end with LF or CR LF. Send a `REF` line for each reference, any `ANSWER` lines, a `TEXT` line for each line of the manuscript, and `END`. A reference starts with its authors and then its date, as in the APA, Harvard, Chicago and CSE author-date styles. If dashes stand for the authors above, every reply has those authors in their place, and they count toward the paper's size.
 
 | Reply | Meaning |
 |-|-|
@@ -120,13 +120,16 @@ A line may have 64 KiB, and a paper 8 MiB, 10,000 references, 10,000 answers and
 | `(Lee 2018: 45; World Bank, n.d.)` | `[1, p. 45; 2]` |
 | `(Lee 2018, 2:45)`, `(Lee 2018, vol. 2: 45)` | `[1, at 2:45]`, `[1, vol. 2: 45]` |
 | `(Lee, 2018, p45)` | `[1, p45]` |
+| `(Lee 2018, 45 n. 3)`, `(Lee 2018, Fig. 2A–D)` | `[1, p. 45 n. 3]`, `[1, Fig. 2A–D]` |
 | `(Marx [1867] 1976, 125)` | `[1, p. 125]` |
 | `(see Lee, 2018, for a review)` | `(see [1], for a review)` |
 | `(Lee, 2018, p. 4) … (ibid.) … (see ibid., 9)` | `[1, p. 4] … [1, p. 4] … (see [1, p. 9])` |
 
-A reprint's date may be `1867/1976`, `[1867] 1976` or `1976 [1867]`, and in a reference also `(1867) 1976`. The bracketed year has to be the earlier one.
+A reprint's date may be `1867/1976`, `[1867] 1976` or `1976 [1867]`, and in a reference also `(1867) 1976` or `[1867] (1976)`. The year that stands where 1867 does has to be the earlier one if it's in brackets. It may be a span, such as `1921–22`, which counts as its first year.
 
-"Ibid." is a citation if it starts a pair of parentheses, or follows a semicolon, "see", "see also" or "cf." inside one. It may be in any case, and may lack its period. It cites the same work as the citation just before it, even in an earlier paragraph, and repeats that one's pages if it has none of its own. If that citation was queried, or there's none, it's queried too, as "ibid." with its own pages.
+"Ibid." is a citation if it starts a pair of parentheses, or follows a semicolon, "see", "see also" or "cf." inside one. It may be in any case, and may lack its period. It cites the same work as the citation just before it, even in an earlier paragraph, and its own pages need no comma, as in "(ibid. 45)". If that citation was queried, or there's none, it's queried too, as "ibid." with its own pages.
+- **With no pages of its own, it repeats that citation's,** unless answers give the two different works. It repeats none if a remark follows before the next semicolon or closing bracket, as in "(ibid., esp. p. 9)", unless the remark has "emphasis", "italics" or "translation" and no figure.
+- **After parentheses whose citations fit several works, it's ambiguous,** as in "(Adams, 2018; Wu, 2021) (ibid.)". Only its own answer settles that.
 
 ## Limits
 
@@ -137,14 +140,18 @@ The server makes two guesses that the text can't settle. A wrong one may come ba
 It has these limits too.
 - **A word before a name.** If a number would replace a name and leave a capitalized word or an initial before it, the citation is queried as missing. That catches "(Kenya Ministry of Health, 2017)" when only "Ministry of Health" is listed, but also a sound "(John Wu, 2020)" for J. Wu, and "(Source World Bank, 2020)". Answer the query, write the name as it's listed, or set the word off with a comma or a colon.
 - **A lower-case word before a name isn't noticed.** If a Washington has a work of 2019, "(University of Washington, 2019)" gives "(University of [1])". There's no query, so no answer can change it. Refusing it would also refuse "(Review of Lee 2018)".
+- **A year that runs on into a word is refused.** In "China (2020 patients)" and "(World Bank, 2020; 2019 prices)" it may be a figure in the prose, so it stays, and is queried as missing. So is a sound "Lee (2020 edition)", which takes an answer or a comma after the year. This applies inside brackets, to a year without a letter whose authors aren't directly before it there, if a space or a dash and then a lower-case word follow. The exceptions are its pages, "and", "or", "for", "on", "in", "among", "see", "cf." and "passim". So "(China 2020 patients)" and "China (2020 in all)" still get a number.
+- **Some lists of authors can be counted in two ways.** "Wu, Ken, and Plato" is read as three surnames. Giving the first author's initials, as in "Wu, K., & Plato", settles it.
+- **A remark after a comma may end up beside another work's number,** unless it looks like pages: "(Lee 2020; Adams 2018, Fig. 2A, B)" can give "([1, Fig. 2A; 2], B)".
 - **Citations that are quoted alike on one line get the same answer.** To answer them differently, put them on separate lines.
 - **An entry replaces the whole date that its query quoted.** "(Lee 2018-45)" is queried as the span "Lee, 2018–45". If the 45 is a page, correct the text instead of answering.
 - **A series outside brackets needs a period directly after it.** In "Park et al. 2019a, b showed", only the first date is read, and the rest stays with no query.
 - **Some forms aren't recognized,** and come back as written with no query, such as "(Lee, submitted)", "(Lee, c. 2018)" and "(Lee; 2018)". So check each `QUERY uncited` against the text.
 - **Other ways to point back aren't converted.** Those are "ibid." anywhere else, as in "(Adams, ibid.)", "ibidem", "op. cit." and a bare "(p. 7)", which have no query. Nor is "ibid." with a date directly after it: "(ibid., 2018)" is queried as an authorless date.
-- **An "ibid." only knows what the server read.** After "(Lee, submitted)" or "(Lee, op. cit.)", it gets the number of the citation before that, with no query. If its own pages aren't read, as in "(ibid., esp. slide 4)", they stay in the text, and any earlier pages are repeated.
+- **An "ibid." only knows what the server read.** After "(Lee, submitted)" or "(Lee, op. cit.)", it gets the number of the citation before that, with no query. If its own pages aren't read, as in "(ibid., esp. slide 4)", they stay in the text.
 - **Some prose is read as a name.** "vitamin D. Smith (2019)" cites D. Smith, and "(in May 1996)" is a citation if May is a listed surname.
 - **One paper can hold up other clients,** if it has hundreds of long, similar author lists.
+- **A paper whose queries list over about ten million entries may run out of memory,** which closes its connection with no `ERROR`. That takes over a thousand "ibid." after groups that fit over a thousand works.
 
 ## What's proved
 
@@ -152,9 +159,10 @@ These hold for a paper that ends with `DONE`. They're about the references, answ
 
 **Numbers**
 - A work's first mention takes the next number, starting at one. No later text changes that number, and no work has two.
-- Without an answer, a citation with a date gets a work's number if it fits that work and no other, unless it's refused for a word before its name. To fit, the surnames and initials have to agree, in order, as far as both sides give them, and both lists have to allow the same number of authors. The years have to be equal, and so do their letters if the citation has one.
+- Without an answer, a citation with a date gets a work's number if it fits that work and no other, unless it's refused for a word before its name, or its year was read as one that may be a figure. To fit, the surnames and initials have to agree, in order, as far as both sides give them, and both lists have to allow the same number of authors. The years have to be equal, and so do their letters if the citation has one.
 - Without an answer, a number never replaces what may be just the end of a name, as in "(Kenya Ministry of Health, 2017)". Such a citation is refused, and queried as missing, exactly if numbers would otherwise have replaced its authors.
-- An "ibid." that no answer covers cites the same work as the last citation that the server read, and gets no number if that one has none. It changes no number, and adds no work to the list. If no pages of its own were read, it repeats that citation's.
+- An "ibid." that no answer covers cites the same work as the last citation that the server read, and gets no number if that one has none, or ends a group in which several works were found. It changes no number, and adds no work to the list.
+- Whatever the answers, an "ibid." only repeats pages of the work that it cites. If no pages or remark of its own were read, and the last citation got the same number, it repeats that one's.
 
 **The text**
 - A number takes the place of the citation's date or "ibid.", in brackets, with the pages directly after it.
@@ -164,14 +172,15 @@ These hold for a paper that ends with `DONE`. They're about the references, answ
 - Nothing else in the text changes, apart from the brackets, separators and spaces directly beside a numbered citation. Holding lines back loses and reorders no text.
 
 **Queries and answers**
-- A citation that's refused, or doesn't fit exactly one work, has one query, and so does an "ibid." that follows a queried citation or none. The query is of the right kind, and uses up no number unless it's answered with an entry. An ambiguous one lists exactly the works that it fits. Queries are in the order of the text.
+- A citation that's refused, may be a figure, or doesn't fit exactly one work, has one query. So does an "ibid." that follows a queried citation, a group in which several works were found, or nothing. The query is of the right kind, and uses up no number unless it's answered with an entry. An ambiguous one lists exactly the works that it fits, or that were found in that group. Queries are in the order of the text.
 - Each pair of the manuscript's own numbered brackets, such as "[3]", has one query, and nothing else has a query of that kind. For a pair that's broken across lines, this is only tested.
 - Answers don't affect what's queried, or in what order. Each query comes back once, as itself or as `ANSWERED`, and a citation that has no query cites the same work whatever the answers.
-- A query that answers cover is settled by the one that's preferred. An "ibid." that none covers takes any entry that the citation before it was given. No other query is answered. The answers that settled none are reported as unused, in order.
+- A query that answers cover is settled by the one that's preferred. An "ibid." that none covers takes any entry that the citation before it was given, except after such a group. No other query is answered. The answers that settled none are reported as unused, in order.
 - A citation that's answered with an entry gets the number of that entry's work.
 
 **The list and the replies**
 - An entry is merged exactly if an earlier work has an entry with the same DOI or wording, and none that differs from it in authors, year, DOI, title or a reprint's earlier year. A year's letter doesn't count, and a title counts only as far as its first period, comma or similar mark.
+- An entry comes back as it was sent. If it has dashes for its authors, that's proved from its date on.
 - The final list is in the order of the numbers. Every other entry is reported once, with the right reason: unreadable, merged into its work's first entry, or uncited.
 - Every line of text that's read is converted. The converted lines and then the report are handed to the connection in order, as the replies given above.
 
@@ -180,7 +189,10 @@ In fitting and merging, given names count only by their initials, so the proofs 
 ## What's only tested
 
 - Reading references, citations and pages from text. That includes finding every citation, with all its authors and dates and no word or mark of the prose, keeping a list of pages whole, keeping a volume with its page and a reprint's two years together, and holding a line back while a citation may run on.
-- Finding each "ibid." and its pages, that they're the same wherever the lines break, and the quota on repeated pages.
+- Writing out the authors that dashes stand for, and counting an entry's coauthors.
+- Telling which years may be figures in the prose.
+- Finding the group that an "ibid." follows, and gathering its works.
+- Finding each "ibid." with its pages and remark, that they're the same wherever the lines break, and the quota on repeated pages.
 - Finding the word before a name that has a citation refused, or that keeps an answered citation's names in the text.
 - Reading an `ANSWER` line, and telling which queries count as authorless when answers are matched to them.
 - That invisible characters change no number, merge or kind of query.
@@ -190,6 +202,6 @@ In fitting and merging, given names count only by their initials, so the proofs 
 - The wording of the citation in a query, with and without its pages, and counting the lines within a passage.
 - Telling the commands apart, handing the list and the answers on to the conversion, errors, timeouts and shutdown, and that a paper within the quotas is accepted at all.
 
-The tests generate whole papers, and compare every reply with a plain model, at many line widths and from several clients at once. They draw the reference list in four styles with near duplicates, fourteen forms of pages, groups of up to 21 citations, and "ibid." alone or in a group. Papers are also sent again with answers drawn from their queries. Jumbled citations are checked for lost pages, for the same result wherever the lines break, for the same queries once they're answered, and for the same list without their "ibid.". Other tests draw the spellings of a team's names, the words before them, series of dates, volumes, the remarks that follow pages, and the manuscript's own numbers. Papers and jumbles are also tried with invisible characters scattered over them.
+The tests generate whole papers, and compare every reply with a plain model, at many line widths and from several clients at once. They draw the reference list in four styles with near duplicates, eighteen forms of pages, groups of up to 21 citations, and "ibid." alone or in a group. Papers are also sent again with answers drawn from their queries. Jumbled citations are checked for lost pages, for the same result wherever the lines break, for the same queries once they're answered, and for the same list without their "ibid.". Other tests draw the spellings of a team's names, unusual coauthors, the words before a name or after a year, series of dates, volumes, the remarks that follow pages, and the manuscript's own numbers. Papers and jumbles are also tried with invisible characters scattered over them.
 
 Quotas, indexes and arithmetic are checked at run time, where a failure ends only that connection.

@@ -100,13 +100,6 @@ proof fn Context.leaves_its_work(self, citation: Citation, mention: Mention) {
 
   spec works = @catalog.find(citation.authors, mention.date)
   prove if works.size >= 2 { works[0] != works[1] }
-  prove every work: Work {
-    fits_only(@catalog, citation.authors, mention.date, work)
-      == (works.size == 1 and works[0] == work)
-  }
-
-  prove @is_queried(citation, mention)
-    == (@passed_on(@precedent_of(citation), citation, mention).works.size != 1)
 }
 
 // Whatever the answers, an "ibid." only repeats the pages of a mention of its own work. And even

@@ -70,7 +70,7 @@
 - Before an answered citation's names, only a comma, a colon, a semicolon or an opening bracket sets a word off. A period, "'s", a dash, a quotation mark or a closing bracket doesn't, and figures and "&" are words: "(Dept. Health, [1])", "(Area 51 Group, [1])". "Cf." and "e.g." may lack their last period, but "E. G." and "J.E.G." are initials.
 - The citation before an "ibid." is the last date or "ibid." that was read as one, even if it was queried or kept. So in "(Lee 2018, 2020; Wu 2021; ibid.)" it's Wu's. The manuscript's own "[3]" isn't one.
 - A citation ends a pair of parentheses if it's the last one there, whatever remark follows it. Each date and "ibid." in the pair is a citation, as in "Lee (2018, 2020)", and so are those in any brackets inside it. The query of an "ibid." after the pair lists their entries in ascending order.
-- An "ibid." after a queried citation is queried too: as ambiguous with the same entries if that one was, and otherwise as missing. If no answer covers it and that citation got an entry, it gets the same entry, and comes back as `ANSWERED`. A `keep` isn't passed on. Nor are the pages of a citation that got no number, since it isn't known whose they are.
+- Unless it follows such a pair that fits several works, an "ibid." after a queried citation is queried too: as ambiguous with the same entries if that one was, and otherwise as missing. If no answer covers it and that citation got an entry, it gets the same entry, and comes back as `ANSWERED`. A `keep` isn't passed on. Nor are the pages of a citation that got no number, since it isn't known whose they are.
 - Before an "ibid.", "see", "see also" and "cf." may be in any case, and "cf." may lack its period. They count in square brackets only if those are inside parentheses. "Ibíd." isn't read, and nor are pages beyond a bracket's 64 KiB.
 - A date is directly after an "ibid." if at most a comma and an opening bracket come between. What would be pages after a year isn't a date, as in "(ibid.: 2018)" or "(ibid., 1201–1204)". If Ibid is a listed surname, it's a name unless a period, pages, a semicolon or the closing parenthesis follows.
 - A remark after an "ibid." stays in the parentheses with its number: "Wu ([1], emphasis added)". Any word before the next semicolon or closing bracket is one, apart from "and" and other citations, so "(ibid., Lee 2020)" repeats pages. A figure is a digit. If a remark stops the repeat, the next "ibid." has no pages to repeat either.

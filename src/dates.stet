@@ -82,11 +82,14 @@ pub fn read_reprint(tokens: [Token], at: Int) -> (Date, Int)? {
     return (try bracketed_reprint(key_at(tokens, at + 2), try year_at(tokens, at)), end)
   }
 
-  // "2018–19/2019–20" is two spans.
   slash = earlier_end(tokens, at)
-  are_spans = slash > at + 1 and earlier_end(tokens, slash + 1) > slash + 2
-  if key_at(tokens, slash) != "/" or are_spans { return none }
-  (try reprint_of(key_at(tokens, at), try year_at(tokens, slash + 1)), slash + 2)
+  if key_at(tokens, slash) != "/" { return none }
+  date = try reprint_of(key_at(tokens, at), try year_at(tokens, slash + 1))
+  if slash == at + 1 { return (date, slash + 2) }
+
+  // A span has to be the earlier date, and "2018–19/2019–20" is two spans.
+  is_reprint = date.original < date.year and earlier_end(tokens, slash + 1) == slash + 2
+  if is_reprint { (date, slash + 2) } else { none }
 }
 
 // Returns where "[1867]" or "[1921–22]" ends, if that starts at `at`.
@@ -99,8 +102,8 @@ pub fn bracketed_end(tokens: [Token], at: Int) -> Int? {
 // Returns where an earlier date that starts at `at` would end. A span counts as its first year.
 fn earlier_end(tokens: [Token], at: Int) -> Int {
   (tie, last) = (key_at(tokens, at + 1), key_at(tokens, at + 2))
-  is_span =
-    (tie == "-" or (tie == "/" and not starts_with_year(last))) and last.to_u64() is not none
+  is_span = last.to_u64() is not none
+    and if last.size <= 3 { tie is "-" | "/" } else { tie == "-" and parse_year(last) is not none }
   if is_span { at + 3 } else { at + 1 }
 }
 

@@ -95,3 +95,13 @@ test "the earlier date may be a span, and an entry may have the later one in par
     + "(Weber 1921–22/1978; Hume [1739] 1978), and again (Hume 1978)."
   expect answer(written, references) == "So [1, p. 4], as Weber [1] says [1–2], and again [2]."
 }
+
+test "other figures before a slash aren't an earlier span, so they stay" {
+  (date, quoted) = each(
+    ("1976 - 70001 / 1976", "1976–70001"),
+    ("1867–70001/1976", "1867–70001"),
+    ("1976–45/1976", "1976–45"),
+    ("1975–76/1976–77", "1975–76"),
+  )
+  expect answer("(Marx {date})") == "(Marx {date})\nQUERY missing line 1: Marx, {quoted}"
+}

@@ -141,7 +141,7 @@ It has these limits too.
 - **A word before a name.** If a number would replace a name and leave a capitalized word or an initial before it, the citation is queried as missing. That catches "(Kenya Ministry of Health, 2017)" when only "Ministry of Health" is listed, but also a sound "(John Wu, 2020)" for J. Wu, and "(Source World Bank, 2020)". Answer the query, write the name as it's listed, or set the word off with a comma or a colon.
 - **A lower-case word before a name isn't noticed.** If a Washington has a work of 2019, "(University of Washington, 2019)" gives "(University of [1])". There's no query, so no answer can change it. Refusing it would also refuse "(Review of Lee 2018)".
 - **A year that runs on into a word is refused.** In "China (2020 patients)" and "(World Bank, 2020; 2019 prices)" it may be a figure in the prose, so it stays, and is queried as missing. So is a sound "Lee (2020 edition)", which takes an answer or a comma after the year. This applies inside brackets, to a year without a letter whose authors aren't directly before it there, if a space or a dash and then a lower-case word follow. The exceptions are its pages, "and", "or", "for", "on", "in", "among", "see", "cf." and "passim". So "(China 2020 patients)" and "China (2020 in all)" still get a number.
-- **Some lists of authors can be counted in two ways.** "Wu, Ken, and Plato" is read as three surnames. Giving the first author's initials, as in "Wu, K., & Plato", settles it.
+- **Some lists of authors can be counted in two ways.** "Wu, Ken, and Plato", "Wu, K., Smith, John" and "Wu K, Smith, JA" are each read as three authors, and "Wu, Ken, Bank of England, and Plato" as one organization. Writing the list as "Wu, K., & Plato" is written settles it.
 - **A remark after a comma may end up beside another work's number,** unless it looks like pages: "(Lee 2020; Adams 2018, Fig. 2A, B)" can give "([1, Fig. 2A; 2], B)".
 - **Citations that are quoted alike on one line get the same answer.** To answer them differently, put them on separate lines.
 - **An entry replaces the whole date that its query quoted.** "(Lee 2018-45)" is queried as the span "Lee, 2018–45". If the 45 is a page, correct the text instead of answering.
@@ -149,9 +149,10 @@ It has these limits too.
 - **Some forms aren't recognized,** and come back as written with no query, such as "(Lee, submitted)", "(Lee, c. 2018)" and "(Lee; 2018)". So check each `QUERY uncited` against the text.
 - **Other ways to point back aren't converted.** Those are "ibid." anywhere else, as in "(Adams, ibid.)", "ibidem", "op. cit." and a bare "(p. 7)", which have no query. Nor is "ibid." with a date directly after it: "(ibid., 2018)" is queried as an authorless date.
 - **An "ibid." only knows what the server read.** After "(Lee, submitted)" or "(Lee, op. cit.)", it gets the number of the citation before that, with no query. If its own pages aren't read, as in "(ibid., esp. slide 4)", they stay in the text.
+- **An "ibid." after square brackets with several works gets the last one's number,** with no query, as in "[Adams, 2018; Wu, 2021] (ibid.)".
 - **Some prose is read as a name.** "vitamin D. Smith (2019)" cites D. Smith, and "(in May 1996)" is a citation if May is a listed surname.
 - **One paper can hold up other clients,** if it has hundreds of long, similar author lists.
-- **A paper whose queries list over about ten million entries may run out of memory,** which closes its connection with no `ERROR`. That takes over a thousand "ibid." after groups that fit over a thousand works.
+- **The entries that queries list have no quota.** A paper whose queries list over about ten million may run out of memory, which closes its connection with no `ERROR`. That takes over a thousand "ibid." after groups that fit over a thousand works.
 
 ## What's proved
 

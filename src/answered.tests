@@ -1,5 +1,5 @@
 // Papers that are sent again with answers to their queries.
-import ./helpers { answer, insects, wildlife }
+import ./helpers { converted, insects, wildlife }
 import ./protocol
 import ./quotas { OverQuota }
 
@@ -126,23 +126,24 @@ test "merged and unreadable entries, and a citation that had no query" {
 }
 
 // An entry's number comes back as it was sent.
-expect answer("Woo (2020)", insects, ["line 01 entry 003: Woo, 2020"])
+expect converted("Woo (2020)", insects, ["line 01 entry 003: Woo, 2020"])
   == "Woo [1]\nANSWERED line 1 entry 003: Woo, 2020"
 
 // Answering one date of a refused citation leaves the other's query as it was.
-expect answer("(Sam Park et al. 2019a, 2020)", insects, ["entry 5: Sam Park et al., 2019a"]) == """
-  (Sam Park et al. [1], 2020)
-  ANSWERED line 1 entry 5: Sam Park et al., 2019a
-  QUERY missing line 1: Sam Park et al., 2020
-  """
+expect converted("(Sam Park et al. 2019a, 2020)", insects, ["entry 5: Sam Park et al., 2019a"])
+  == """
+    (Sam Park et al. [1], 2020)
+    ANSWERED line 1 entry 5: Sam Park et al., 2019a
+    QUERY missing line 1: Sam Park et al., 2020
+    """
 
 // A wrapped citation goes by its query's line, which is where its names start.
-expect answer("As Woo\n(2020)", insects, ["line 1 entry 3: Woo, 2020", "line 2 keep: Woo, 2020"])
+expect converted("As Woo\n(2020)", insects, ["line 1 entry 3: Woo, 2020", "line 2 keep: Woo, 2020"])
   == "As Woo\n[1]\nANSWERED line 1 entry 3: Woo, 2020\nQUERY unused answer 2: Woo, 2020"
 
 test "an answered span gives way as a whole, and its pages stay" {
   (written, quoted) = each(("1939–45", "1939–45"), ("2018 - 70001", "2018–70001"))
-  expect answer("(Lee {written}, p. 4)", insects, ["entry 1: Lee, {quoted}"])
+  expect converted("(Lee {written}, p. 4)", insects, ["entry 1: Lee, {quoted}"])
     == "[1, p. 4]\nANSWERED line 1 entry 1: Lee, {quoted}, p. 4"
 }
 
@@ -162,7 +163,7 @@ const doubted: List<(Text, Text)> = [
 ]
 
 fn answered_after(lead: Str, names: Str, year: Str) -> Text {
-  answer("Said ({lead}{names}, {year})", insects, ["entry 1: {names}, {year}"]).cut('\n').0
+  converted("Said ({lead}{names}, {year})", insects, ["entry 1: {names}, {year}"]).cut('\n').0
 }
 
 test "answered names go if the word before them is a signal, or is set off" {
@@ -234,5 +235,5 @@ test "answered authors stay if the sentence or another date needs them" {
   )
   quotations = ["Woo, 2020", "Woo's, 2020", "Woo et al., 2020", "2020"]
   answered = quotations.map(quoted => "line 1 entry 3: {quoted}") + ["keep: Woo, 2021"]
-  expect answer(written, insects, answered).cut('\n').0 == expected
+  expect converted(written, insects, answered).cut('\n').0 == expected
 }

@@ -1,5 +1,5 @@
 // After a first author who's a person, each coauthor counts as one, however unusual the name.
-import ./helpers { answer, catalog_of }
+import ./helpers { catalog_of, converted }
 
 test "a citation that fits several works is ambiguous, whoever their coauthors are" {
   listed: List<Text> = [
@@ -11,7 +11,7 @@ test "a citation that fits several works is ambiguous, whoever their coauthors a
     "Wu K, Smith J 3rd. 2019. Wasps.",
     "Wu K, Smith J-PA, Lee L. 2020. Midges.",
   ]
-  expect answer("So (Wu et al. 2019) and (Wu et al. 2020).", listed) == """
+  expect converted("So (Wu et al. 2019) and (Wu et al. 2020).", listed) == """
     So (Wu et al. 2019) and [1].
     QUERY ambiguous line 1 entries 1,2,3,4,5: Wu et al., 2019
     """
@@ -30,7 +30,7 @@ const coauthors: List<Text> = """
 
 fn fits_et_al(byline: Str) -> Bool {
   listed: List<Text> = ["Wu K. 2001. Ants.", "{byline}. 2020. Bees."]
-  answer("(Wu et al. 2020)", listed) == "[1]"
+  converted("(Wu et al. 2020)", listed) == "[1]"
 }
 
 test "et al. fits three authors and not two, however one of them is spelled" {
@@ -133,7 +133,7 @@ expect fits_et_al("Wu, K., & Ho, P. on behalf of the ABC Investigators")
 
 test "an N.D. in capitals is still a date" {
   entry = each("WU, K., N.D. ANTS.", "Wu, Ken. N.D. Ants, 2020.", "Wu, K. N.D. The 1918 flu.")
-  expect answer("(Wu, n.d.)", [copy entry]) == "[1]"
+  expect converted("(Wu, n.d.)", [copy entry]) == "[1]"
 }
 
 test "coauthors without initials aren't paired up" {

@@ -1,5 +1,5 @@
 // What looks like a year may be a figure in the prose, as in "China (2020 patients)".
-import ./helpers { answer }
+import ./helpers { converted }
 
 const listed: List<Text> = [
   "World Bank. (2019). Work.",
@@ -13,7 +13,7 @@ test "a year that runs on into a word stays, and is queried" {
     It lasts in China (2020–present).
     It varies (see World Bank 2020, 2019 for data), and falls (as China 2020 shows).
     """
-  expect answer(written, listed) == """
+  expect converted(written, listed) == """
     Incomes rose (World Bank, [1]; 2019 prices), as did cases in China (2020 patients).
     It lasts in China (2020–present).
     It varies (see [1–2] for data), and falls (as [3] shows).
@@ -26,7 +26,7 @@ test "a year that runs on into a word stays, and is queried" {
 test "that query can be answered" {
   written = "Cases rose in China (2020 patients).\nThey're counted in China (2020 edition)."
   answered: List<Text> = ["line 1 keep: China, 2020", "line 2 entry 1: China, 2020"]
-  expect answer(written, listed[2..], answered) == """
+  expect converted(written, listed[2..], answered) == """
     Cases rose in China (2020 patients).
     They're counted in China ([1] edition).
     ANSWERED line 1 keep: China, 2020
@@ -69,15 +69,15 @@ test "before any word in lower case, such a year is treated just as an unlisted 
 
     for setting in settings {
       written = setting.replace("#", "{date}{gaps[Int(gap) % gaps.size]}{word}") + " (ibid.)"
-      expect answer(written, works_of("2020"), answered)
-        == answer(written, works_of("1999"), answered)
+      expect converted(written, works_of("2020"), answered)
+        == converted(written, works_of("1999"), answered)
     }
   }
 }
 
 test "a unit, or a word that only starts like an exception, is such a word" {
   written = "Lee (2020 {each("km", "mL", "µg", "in-patients", "forms", "pages", "but no")})"
-  expect answer(written, works_of("2020")) == "{written}\nQUERY missing line 1: Lee, 2020"
+  expect converted(written, works_of("2020")) == "{written}\nQUERY missing line 1: Lee, 2020"
 }
 
 test "it's still a work before its pages, a mark, a capital or a word that leads on" {
@@ -98,7 +98,7 @@ test "it's still a work before its pages, a mark, a capital or a word that leads
     " passim",
   )
   for setting in settings[..7] {
-    expect not answer(setting.replace("#", "2020{rest}"), works_of("2020")).contains("2020")
+    expect not converted(setting.replace("#", "2020{rest}"), works_of("2020")).contains("2020")
   }
 }
 
@@ -109,5 +109,5 @@ test "a date with a letter or no year is no figure, and nor is one beside its au
     ("2020", "(Lee, 2020 edition)", "([1] edition)"),
     ("2020", "(Lee's 2020 edition)", "(Lee's [1] edition)"),
   )
-  expect answer(written, works_of(date)) == printed
+  expect converted(written, works_of(date)) == printed
 }

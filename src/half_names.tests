@@ -1,7 +1,7 @@
 // A listed name may be just the end of the name that was written.
-import ./helpers { answer, insects }
+import ./helpers { converted, insects }
 
-expect answer(
+expect converted(
   "So (Kenya Ministry of Health, 2017), (Jane Smith 2019, 4) and (John Wu, 2020; Lee, 2018).",
   insects,
 ) == """
@@ -11,7 +11,7 @@ expect answer(
   QUERY missing line 1: John Wu, 2020
   """
 
-expect answer(
+expect converted(
   "So (John Smith 2019), (J. Wu, 2020), (See Lee 2018) and (Source: Ministry of Health, 2017), "
     + "says John Wu (2020).",
   insects,
@@ -48,7 +48,7 @@ test "a number never replaces just the end of a name" (halves: Halves, is_wrappe
 
     // Initials that agree with the list's are part of the name, and go with it.
     if are_initials and (name.ends_with("Smith") or name.ends_with("Wu")) {
-      expect answer("({written})", listed) == "[1, p. 4]"
+      expect converted("({written})", listed) == "[1, p. 4]"
       continue
     }
 
@@ -57,7 +57,7 @@ test "a number never replaces just the end of a name" (halves: Halves, is_wrappe
       ("(See #; Lee 2018)", "(See #; [1])"),
       ("[as in the # survey]", "[as in the # survey]"),
     ] {
-      expect answer(before.replace("#", written), listed)
+      expect converted(before.replace("#", written), listed)
         == "{after.replace("#", written)}\nQUERY missing line 1: {half} {name}, {year}, p. 4"
     }
   }
@@ -78,7 +78,7 @@ test "a word that's never a name, or is set off from it, doesn't hold up the num
     "data",
   )
   (name, year) = each(cited)
-  expect answer("({lead} {name}, {year})", listed) == "({lead} [1])"
+  expect converted("({lead} {name}, {year})", listed) == "({lead} [1])"
 }
 
 test "authors who stay in the text are read without the words before them" {
@@ -92,15 +92,15 @@ test "authors who stay in the text are read without the words before them" {
       "(Sam Park et al. 2019)\nQUERY ambiguous line 1 entries 5,6: Park et al., 2019",
     ),
   )
-  expect answer(written, listed) == expected
+  expect converted(written, listed) == expected
 }
 
-expect answer("(Sam Park et al. 2019a, b)", listed) == """
+expect converted("(Sam Park et al. 2019a, b)", listed) == """
   (Sam Park et al. 2019a, b)
   QUERY missing line 1: Sam Park et al., 2019a
   QUERY missing line 1: Sam Park et al., 2019b
   """
 
 // README.md gives this as a limit.
-expect answer("(University of Washington, 2019)", ["Washington, G. (2019). Cherries."])
+expect converted("(University of Washington, 2019)", ["Washington, G. (2019). Cherries."])
   == "(University of [1])"

@@ -61,7 +61,7 @@ pub fn in_full(written: Str, references: [Text], answered: [Text] = []) -> Text 
 }
 
 // Returns the converted lines and then the report, without its list and its uncited entries.
-pub fn answer(written: Str, references: [Text] = classics, answered: [Text] = []) -> Text {
+pub fn converted(written: Str, references: [Text] = classics, answered: [Text] = []) -> Text {
   (text, report) = text_and_report(written, references, answered)
   remarks = report.lines()
     .filter(reply => not ["REF", "QUERY uncited", "DONE"].any(usual => reply.starts_with(usual)))

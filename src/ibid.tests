@@ -1,5 +1,5 @@
 // An "ibid." cites the same work as the citation before it.
-import ./helpers { answer, in_full, wildlife }
+import ./helpers { converted, in_full, wildlife }
 import ./quotas { OverQuota }
 
 const listed: List<Text> = [
@@ -22,20 +22,20 @@ test "it has the same work, and the same page" {
 
 test "its pages are read as they are after a year" {
   written = "So (Wu 2021), (ibid.: 45), (ibid, 12–14), (ibid., 2:45) and (ibid., vol. 2: 7)."
-  expect answer(written, listed)
+  expect converted(written, listed)
     == "So [1], [1, p. 45], [1, pp. 12–14], [1, at 2:45] and [1, vol. 2: 7]."
 }
 
 test "it stands among other words and citations" {
   written = "So (Adams, 2018), then (ibid.; Lee, 2020). Wu (2021, p. 3) agrees "
     + "(see ibid., p. 8, for data), and Wu (ibid.) adds more (Lee, 2020; cf. ibid., 5)."
-  expect answer(written, listed)
+  expect converted(written, listed)
     == "So [1], then [1–2]. Wu [3, p. 3] agrees (see [3, p. 8], for data), and Wu [3, p. 8] "
       + "adds more ([2]; cf. [2, p. 5])."
 }
 
 test "it reaches across a paragraph and a line" {
-  expect answer("Bees hum (Wu, 2021, p. 3).\n\nThey also dance (ibid.,\np. 6) at dawn.", listed)
+  expect converted("Bees hum (Wu, 2021, p. 3).\n\nThey also dance (ibid.,\np. 6) at dawn.", listed)
     == "Bees hum [1, p. 3].\n\nThey also dance [1, p. 6] at dawn."
 }
 
@@ -52,7 +52,7 @@ test "it follows the last citation that was written" {
     ("(Wu 2021) (ibid., Lee 2020)", "[1] [1–2]"),
     ("(Wu 2021) (ibid.; see 2020)", "[1] ([1]; see 2020)\nQUERY authorless line 1: 2020"),
   )
-  expect answer(written, listed) == expected
+  expect converted(written, listed) == expected
 }
 
 test "after a queried citation, it's queried too, and never reaches further back" {
@@ -62,7 +62,7 @@ test "after a queried citation, it's queried too, and never reaches further back
     ("(2001: 4)", "authorless line 2: 2001", "missing line 3"),
     ("(John Wu 2020: 4)", "missing line 2: John Wu, 2020", "missing line 3"),
   )
-  expect answer(
+  expect converted(
     "(Adams 2018)\n{doubted}\n(Ibid) (ibid., 9) (Adams 2018) (ibid.)",
     wildlife[..5] + wildlife[7..],
   ) == """
@@ -78,8 +78,8 @@ test "after a queried citation, it's queried too, and never reaches further back
 test "a paper may repeat exactly 1 MiB of pages, and just those that it prints count" {
   long_pages = "{"1".repeat(1016)}–2"  // With "pp. ", that's 1,024 bytes.
   full = "(Ho 2001, 4) (ibid.) (Wu 2021) (ibid., {long_pages}){" (ibid.)".repeat(1024)}"
-  expect answer("{full} (ibid., 4) (Lee 2020) (ibid.)", listed).contains("[1, p. 4] [2] [2]")
-  expect answer("{full} (ibid., 4) (ibid.)", listed) fails OverQuota.repeats
+  expect converted("{full} (ibid., 4) (Lee 2020) (ibid.)", listed).contains("[1, p. 4] [2] [2]")
+  expect converted("{full} (ibid., 4) (ibid.)", listed) fails OverQuota.repeats
 }
 
 test "with nothing before it, it's queried as missing" {
@@ -104,11 +104,11 @@ test "that query can be answered" {
     """
 }
 
-expect answer("(IBID)", listed, ["keep: ibid."]) == "(IBID)\nANSWERED line 1 keep: ibid."
+expect converted("(IBID)", listed, ["keep: ibid."]) == "(IBID)\nANSWERED line 1 keep: ibid."
 
 test "it takes the entry that the citation before it was given, and its query is answered" {
   written = "(Lee 2020, 4) (ibid.)\n(ibid., 9; Adams 2018) (ibid.)\n(Lee 2020) (ibid.)"
-  expect answer(written, wildlife[..3], ["line 1 entry 03: Lee, 2020"]) == """
+  expect converted(written, wildlife[..3], ["line 1 entry 03: Lee, 2020"]) == """
     [1, p. 4] [1, p. 4]
     [1, p. 9; 2] (ibid.)
     (Lee 2020) (ibid.)
@@ -123,7 +123,7 @@ test "it takes the entry that the citation before it was given, and its query is
 
 test "its own answer comes first, and only an entry is passed on" {
   answered: List<Text> = ["entry 1: Ho, 2001", "line 2 entry 2: ibid.", "line 4 keep: ibid."]
-  expect answer("(Ho 2001, 4)\n(ibid.)\n(ibid., 9)\n(ibid.)\n(ibid.)", listed, answered) == """
+  expect converted("(Ho 2001, 4)\n(ibid.)\n(ibid., 9)\n(ibid.)\n(ibid.)", listed, answered) == """
     [1, p. 4]
     [2]
     [2, p. 9]
@@ -138,11 +138,11 @@ test "its own answer comes first, and only an entry is passed on" {
 }
 
 // A citation that's kept still comes between an "ibid." and an earlier work.
-expect answer("(Wu 2021) (IL, 2010) (ibid.)", listed, ["keep: IL, 2010"])
+expect converted("(Wu 2021) (IL, 2010) (ibid.)", listed, ["keep: IL, 2010"])
   == "[1] (IL, 2010) (ibid.)\nANSWERED line 1 keep: IL, 2010\nQUERY missing line 1: ibid."
 
 // One that has no query can't be answered.
-expect answer("(Wu 2021) (ibid.)", listed, ["entry 1: ibid."])
+expect converted("(Wu 2021) (ibid.)", listed, ["entry 1: ibid."])
   == "[1] [1]\nQUERY unused answer 1: ibid."
 
 test "it's read at the start of parentheses, or after a semicolon or a signal in them" {
@@ -158,13 +158,13 @@ test "it's read at the start of parentheses, or after a semicolon or a signal in
     ("[so (", "; 2018)]"),
   )
   word = each("ibid.", "Ibid.", "IBID", "iBid", "ib\u{ad}id\u{200b}.")
-  expect answer("{before}{word}{after}", listed, ["entry 1: ibid."])
+  expect converted("{before}{word}{after}", listed, ["entry 1: ibid."])
     == "{before}[1]{after}\nANSWERED line 1 entry 1: ibid."
 }
 
 test "other places and forms are left as they were" {
   rest = "ibid., p. 4, (Adams, ibid.), (ibidem), (op. cit.), (p. 7) and (ibid., 2018)."
-  expect answer("So (Adams, 2018), {rest}", listed)
+  expect converted("So (Adams, 2018), {rest}", listed)
     == "So [1], {rest}\nQUERY authorless line 1: 2018"
 
   other = each(
@@ -176,7 +176,7 @@ test "other places and forms are left as they were" {
     "(ibíd.) (ibid-like) (ib.)",
     "(ibid. 2018)",
   )
-  expect answer("(Adams, 2018) {other}", listed) == "[1] {other}"
+  expect converted("(Adams, 2018) {other}", listed) == "[1] {other}"
 }
 
 test "a date directly after it keeps its query" {
@@ -187,28 +187,28 @@ test "a date directly after it keeps its query" {
     ("(see ibid. (2018))", "authorless line 1: 2018"),
     ("(ibid., [1867] 1976)", "authorless line 1: 1867/1976"),
   )
-  expect answer(written, listed) == "{written}\nQUERY {query}"
+  expect converted(written, listed) == "{written}\nQUERY {query}"
 }
 
-expect answer("(ibid.: 2018)") == "(ibid.: 2018)\nQUERY missing line 1: ibid., p. 2018"
-expect answer("(ibid, 1201–4)") == "(ibid, 1201–4)\nQUERY missing line 1: ibid., pp. 1201–4"
+expect converted("(ibid.: 2018)") == "(ibid.: 2018)\nQUERY missing line 1: ibid., p. 2018"
+expect converted("(ibid, 1201–4)") == "(ibid, 1201–4)\nQUERY missing line 1: ibid., pp. 1201–4"
 
 test "a listed author named Ibid is still cited" {
   references: List<Text> = ["Ibid, A., Lee, K., & Wu, J. (2019). Gnats."]
-  expect answer("(Ibid) (Ibid et al., 2019; Ibid, Lee & Wu 2019)", references)
+  expect converted("(Ibid) (Ibid et al., 2019; Ibid, Lee & Wu 2019)", references)
     == "(Ibid) [1]\nQUERY missing line 1: ibid."
 }
 
 test "its pages don't depend on a line break at the end of a bracket's reach" {
   opening = "({"word ".repeat(13_000)}\n{"x".repeat(each(510..535))}; ibid., pp. 4,"
-  (whole, wrapped) = (answer("{opening} 5, 6)"), answer("{opening}\n5, 6)"))
+  (whole, wrapped) = (converted("{opening} 5, 6)"), converted("{opening}\n5, 6)"))
   expect wrapped.replace("\n", " ") == whole.replace("\n", " ")
 }
 
 test "it doesn't get the earlier page if it may have one of its own" {
   written = "So (Adams, 2018, p. 4), (ibid., emphasis added), (ibid. 45), (ibid.), "
     + "(ibid., esp. p. 9) and (ibid.)."
-  expect answer(written, listed)
+  expect converted(written, listed)
     == "So [1, p. 4], ([1, p. 4], emphasis added), [1, p. 45], [1, p. 45], "
       + "([1], esp. p. 9) and [1]."
 }
@@ -226,10 +226,10 @@ test "its pages are read the same with no comma before them" (picks: Picks) {
     .trim_chars(ascii_set(",: "))
     .text()
   if rest == "" { return }
-  expected = answer("(Wu 2021, 3) (ibid., {rest})", listed).replace(", {rest})", " {rest})")
+  expected = converted("(Wu 2021, 3) (ibid., {rest})", listed).replace(", {rest})", " {rest})")
 
   // A date isn't pages, and is only queried after a comma.
-  expect answer("(Wu 2021, 3) (ibid. {rest})", listed).lines()[0] == expected.lines()[0]
+  expect converted("(Wu 2021, 3) (ibid. {rest})", listed).lines()[0] == expected.lines()[0]
 }
 
 table Remark  | text: Str        | is_about_quotation: Bool | has_figure: Bool {
@@ -258,7 +258,7 @@ test "it repeats pages just if any remark is only about a quotation" (
     + (later.map(remark => "; {remark.text}") else "")
   if rest == "" { return }
   for written in [rest, rest.replace(" ", "\n")] {
-    expect answer("(Wu 2021, 3) (ibid.{written}) 7 italics (ibid.)", listed)
+    expect converted("(Wu 2021, 3) (ibid.{written}) 7 italics (ibid.)", listed)
       == "[1, p. 3] ({number}{written}) 7 italics {number}"
   }
 }
@@ -270,18 +270,19 @@ test "another citation isn't a remark" {
     ("(ibid., quoting Lee 2020)", "([1], quoting [2])"),
     ("(ibid., my italics, cf. Lee 2020)", "([1], my italics, cf. [2])"),
   )
-  expect answer("(Wu 2021, 3) {written}", listed) == "[1, p. 3] {expected}"
+  expect converted("(Wu 2021, 3) {written}", listed) == "[1, p. 3] {expected}"
 }
 
 test "its remark doesn't depend on a line break at the end of a bracket's reach" {
   opening = "(Wu 2021, 3) ({"word ".repeat(13_000)}\n{"x".repeat(each(510..535))}; ibid., my"
-  (whole, wrapped) = (answer("{opening} italics)", listed), answer("{opening}\nitalics)", listed))
+  (whole, wrapped) =
+    (converted("{opening} italics)", listed), converted("{opening}\nitalics)", listed))
   expect wrapped.replace("\n", " ") == whole.replace("\n", " ")
 }
 
 test "it doesn't repeat the pages of another work" {
   answered: List<Text> = ["entry 2: Brown, 2001", "line 1 entry 3: ibid."]
-  expect answer("It holds (Brown 2001, p. 3), and again (ibid.).", listed, answered) == """
+  expect converted("It holds (Brown 2001, p. 3), and again (ibid.).", listed, answered) == """
     It holds [1, p. 3], and again [2].
     ANSWERED line 1 entry 2: Brown, 2001, p. 3
     ANSWERED line 1 entry 3: ibid.
@@ -311,7 +312,7 @@ test "a page is only printed with the work that it was written for, whatever the
     if choice is not :unanswered { answered.push("line {at + 1} {choice.verdict}: {cited}") }
   }
 
-  output = answer(lines.join("\n"), wildlife, answered)
+  output = converted(lines.join("\n"), wildlife, answered)
   printed = output.lines()
   for line in printed.first_items(steps.size) {
     (number, page) = line.cut_text(", p. ")
@@ -326,7 +327,7 @@ test "after parentheses with several works, it's ambiguous" {
     So (Adams, 2018; Wu, 2021), (ibid., p. 4) and (Wu, 2021; Lee, 2020; cf. ibid., 5).
     It holds (Brown 2001, p. 3), and again (ibid.).
     """
-  expect answer(written, listed, ["entry 2: Brown, 2001", "line 2 entry 3: ibid."]) == """
+  expect converted(written, listed, ["entry 2: Brown, 2001", "line 2 entry 3: ibid."]) == """
     So [1–2], (ibid., p. 4) and ([2–3]; cf. [3, p. 5]).
     It holds [3, p. 3], and again [2].
     QUERY ambiguous line 1 entries 1,3: ibid., p. 4
@@ -351,7 +352,7 @@ test "it fits every work of the parentheses that closed before it" {
     ("(Adams 2018) (Wu 2022, 2020)", "8,9"),
   )
   for (space, line) in [(" ", 1), (".\n", 2), ("\n\nSo.\n", 4)] {
-    expect answer("{before}{space}(ibid., 4)", wildlife)
+    expect converted("{before}{space}(ibid., 4)", wildlife)
       .contains("QUERY ambiguous line {line} entries {entries}: ibid., p. 4")
   }
 }
@@ -365,14 +366,14 @@ test "it has the last work if those parentheses have no other, or are still open
     "(Wu 2020, unlike Adams (2018); ibid., 4)",
     "[Wu 2020; Adams 2018] (ibid., 4)",
   )
-  expect answer("(Adams 2018) {written}", wildlife, ["entry 2: Ho, 2001"]).contains("[1, p. 4]")
+  expect converted("(Adams 2018) {written}", wildlife, ["entry 2: Ho, 2001"]).contains("[1, p. 4]")
 }
 
 test "only its own answer says which of several works it cites" {
   written = "(Adams 2018, 3; Lee 2020, 4)\n(ibid.)\n(ibid.)"
   (own, printed) = each(("keep", "(ibid.)"), ("entry 1", "[1]"), ("entry 3", "[2, p. 4]"))
-  expect answer(written, wildlife, ["entry 3: Lee, 2020"])
+  expect converted(written, wildlife, ["entry 3: Lee, 2020"])
     .contains("QUERY ambiguous line 2 entries 1,2,3: ibid.")
-  expect answer(written, wildlife, ["entry 3: Lee, 2020", "line 2 {own}: ibid."])
+  expect converted(written, wildlife, ["entry 3: Lee, 2020", "line 2 {own}: ibid."])
     .starts_with("[1, p. 3; 2, p. 4]\n{printed}\n{printed}\n")
 }

@@ -1,12 +1,14 @@
 // Pasted text carries characters that print as nothing.
-import ./helpers { Dust, answer, catalog_of, dusted, insects, invisibles, swept }
+import ./helpers { Dust, catalog_of, converted, dusted, insects, invisibles, swept }
 import ./lists { Drafts }
 import ./manuscripts { Phrase, Sample, Width }
 import ./paper { Paper }
 import ./protocol
 
-expect answer("So\u{200b} (Lee,\u{200b} 2018) and (Smi\u{ad}th 2019; Wu\u{200e}, 2020).", insects)
-  == "So\u{200b} [1] and [2–3]."
+expect converted(
+  "So\u{200b} (Lee,\u{200b} 2018) and (Smi\u{ad}th 2019; Wu\u{200e}, 2020).",
+  insects,
+) == "So\u{200b} [1] and [2–3]."
 
 type Phrases = List<Phrase> where it.size <= 10
 
@@ -45,12 +47,12 @@ test "those within what a number replaces go with it, and the others stay in the
     ("(Lee,\n~\n2018)", "(Lee,\n~\n2018)"),
   )
   invisible = each(invisibles)
-  expect answer(written.replace("~", invisible), insects) == expected.replace("~", invisible)
+  expect converted(written.replace("~", invisible), insects) == expected.replace("~", invisible)
 }
 
 test "they don't count toward how far a bracket reaches" {
   filler = "see{"\u{200b}".repeat(15_000)}\n".repeat(2)
-  expect answer("({filler}Lee 2018)", insects) == "({filler}[1])"
+  expect converted("({filler}Lee 2018)", insects) == "({filler}[1])"
 }
 
 expect protocol.parse_command("REF \u{feff} \u{ad}") == :reference("")

@@ -1,6 +1,6 @@
 // Jumbles scraps of citations, which no model can predict, and checks the rules that hold anyway.
 import ./citations
-import ./helpers { Dust, answer, catalog_of, dusted, paper_of, swept }
+import ./helpers { Dust, catalog_of, converted, dusted, paper_of, swept }
 import ./paper { Paper, Query }
 import ./roster { Roster }
 import ./tokens
@@ -132,8 +132,8 @@ test "each query of a jumble can be kept by its quotation, which changes no text
 
 test "invisible characters change nothing in a jumble" (picks: Picks, dust: Dust) {
   for text in [jumbled_citations([picks]), jumbled_citations([picks]).replace(" -", "–")] {
-    expect swept(answer(dusted(text, dust), listed.map(entry => dusted(entry, dust))))
-      == answer(text, listed)
+    expect swept(converted(dusted(text, dust), listed.map(entry => dusted(entry, dust))))
+      == converted(text, listed)
   }
 }
 

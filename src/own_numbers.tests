@@ -1,6 +1,6 @@
-import ./helpers { answer, insects }
+import ./helpers { converted, insects }
 
-expect answer(
+expect converted(
   "Known [3] (Brown, 2001) and [1, 4–6], on [0, 1], CI [1.2, 3.4] (Lee, 2018), as Wu [2020] says.",
   insects,
 ) == """
@@ -57,7 +57,7 @@ test "each pair of the manuscript's own is kept, and queried once, in its place"
     }
   }
 
-  expect answer(lines.join("\n").replace("#", ""), insects).replace("\n", " ")
+  expect converted(lines.join("\n").replace("#", ""), insects).replace("\n", " ")
     == (printed + queries).trim_end()
 }
 
@@ -83,5 +83,5 @@ test "other brackets aren't queried" {
     "3]",
     "[3,\n\n4]",
   )
-  expect answer("so {written} too") == "so {written} too"
+  expect converted("so {written} too") == "so {written} too"
 }

@@ -1,4 +1,4 @@
-import ./helpers { answer, catalog_of }
+import ./helpers { catalog_of, converted }
 import ./paper { Paper }
 
 test "a stray bracket is given up on, but not in the middle of a later one" {
@@ -37,7 +37,7 @@ test "a line that ends with a year waits only if a cited reprint or series may r
   expect gatherer.add(line, Roster([])).is_empty() == waits
 }
 
-expect answer("in part\nII (2019)") == "in part\nII (2019)\nQUERY authorless line 2: 2019"
+expect converted("in part\nII (2019)") == "in part\nII (2019)\nQUERY authorless line 2: 2019"
 
 test "authors of every form are read whole, wherever one line break falls" {
   references: List<Text> = [

@@ -1,5 +1,5 @@
 // Where a citation's pages end, and a remark starts.
-import ./helpers { answer, insects }
+import ./helpers { converted, insects }
 
 test "a list or a range isn't cut in two by the closing bracket" {
   (written, expected) = each(
@@ -10,11 +10,11 @@ test "a list or a range isn't cut in two by the closing bracket" {
     ("(Marx 1976, 1,234 patients)", "([1], 1,234 patients)"),
     ("(Marx 1976, 12, 15 and 18 months)", "([1], 12, 15 and 18 months)"),
   )
-  expect answer(written) == expected
+  expect converted(written) == expected
 }
 
-expect answer("(compare Foucault 1977, p. 4 to Marx 1976)") == "(compare [1, p. 4] to [2])"
-expect answer("(Foucault 1977, pp. 4, 1980 for more)") == "([1, pp. 4; 2] for more)"
+expect converted("(compare Foucault 1977, p. 4 to Marx 1976)") == "(compare [1, p. 4] to [2])"
+expect converted("(Foucault 1977, pp. 4, 1980 for more)") == "([1, pp. 4; 2] for more)"
 
 type Figures = List<u8> where 1 <= it.size <= 4
 
@@ -44,11 +44,11 @@ test "pages stay together, whatever remark follows" (
   for remark in [
     " for data", " on method", " n. a", " passim", " emphasis added", ".", ", i.e. all",
   ] {
-    expect answer("(Marx 1976, pp. {pages}{remark})") == "([1, pp. {pages}]{remark})"
+    expect converted("(Marx 1976, pp. {pages}{remark})") == "([1, pp. {pages}]{remark})"
 
     // Bare numbers that run on into a remark may be counts, so they all stay in the text.
     for lead in [", ", ": "] {
-      expect answer("(Marx 1976{lead}{pages}{remark})")
+      expect converted("(Marx 1976{lead}{pages}{remark})")
         == if remark.starts_with(",") {
           "([1, pp. {pages}]{remark})"
         } else {
@@ -62,16 +62,16 @@ test "no part of a count is taken for a page" (figures: Figures, joint: u8, thou
   counts = list_of(figures, [", ", " and ", " to ", "–", "."], joint)
   for unit in [" patients", "%", " mg"] {
     remark = ", {if thousands { "1,234, " } else { "" }}{counts}{unit}"
-    expect answer("(Marx 1976{remark})") == "([1]{remark})"
+    expect converted("(Marx 1976{remark})") == "([1]{remark})"
   }
 
   remark = ", {figures[0]},234 patients"
-  expect answer("(Marx 1976, p. 4{remark})") == "([1, p. 4]{remark})"
+  expect converted("(Marx 1976, p. 4{remark})") == "([1, p. 4]{remark})"
 }
 
 test "pages that stay in the text follow their own work's number" {
   remark = each(", esp. xii", ", IV", "; esp. p. 4")
-  expect answer("(Marx 1976) (Mauss 1990; Marx 1976{remark})") == "[1] ([2]; [1]{remark})"
+  expect converted("(Marx 1976) (Mauss 1990; Marx 1976{remark})") == "[1] ([2]; [1]{remark})"
 }
 
 const signals: List<Text> = [", ", ", esp. ", ", see ", " at ", "; esp. p. ", "; see also pp. "]
@@ -81,7 +81,8 @@ test "a page is never nearer to another work's number than to its own" (signal: 
   page = places[Int(place) % places.size]
   remark = signals[Int(signal) % signals.size] + page
   for ending in [")", ".)", " for more)", "; Weber 1978)"] {
-    output = answer("(Marx 1976) (Mauss 1990; Marx 1976{remark}{ending}").trim_prefix("[1] ").text()
+    output =
+      converted("(Marx 1976) (Mauss 1990; Marx 1976{remark}{ending}").trim_prefix("[1] ").text()
 
     // Of the two numbers, Marx's is the last to be printed before his page.
     before_page = output.cut_text(" {page}").0
@@ -92,10 +93,10 @@ test "a page is never nearer to another work's number than to its own" (signal: 
 
 test "neighbors share their brackets before a remark that has no pages" {
   remark = each(", i.e. both", "; Table 2", "; p < .05", ", for a review", "; Ho 2001, p. 4")
-  expect answer("(Mauss 1990; Marx 1976{remark})").starts_with("([1–2]{remark})")
+  expect converted("(Mauss 1990; Marx 1976{remark})").starts_with("([1–2]{remark})")
 }
 
-expect answer(
+expect converted(
   "So (Lee 2018; Wu 2020, Appendix B), (Wu 2020; Lee 2018, my emphasis) "
     + "and (Lee 2018; Wu 2020, among others).",
   insects,
@@ -122,14 +123,14 @@ test "a remark about one work keeps its number apart, as Appendix 2 does" (
     "Foucault (1977, 1980, #)",
     "(Mauss 1990; Marx 1976), #",
   ] {
-    expect answer(outline.replace("#", remark))
-      == answer(outline.replace("#", "Appendix 2")).replace("Appendix 2", remark)
+    expect converted(outline.replace("#", remark))
+      == converted(outline.replace("#", "Appendix 2")).replace("Appendix 2", remark)
   }
 }
 
 test "such a remark has to follow a comma" {
   remark = each(" passim", "; emphasis added", "; see, e.g., Appendix B", " in Appendix B, too")
-  expect answer("(Mauss 1990; Marx 1976{remark})") == "([1–2]{remark})"
+  expect converted("(Mauss 1990; Marx 1976{remark})") == "([1–2]{remark})"
 }
 
 test "the end of a work's pages stays with its number" {
@@ -138,7 +139,7 @@ test "the end of a work's pages stays with its number" {
     So (Lee 2020; Adams 2018, Fig. 2A–D) and (Lee 2020; Adams 2018, para. 4(b)).
     So (Lee 2020; Adams 2018, pp. 45 et seq.) and (Lee 2020; Adams 2018, p. 4 top).
     """
-  expect answer(written, ["Adams, B. (2018). Ants.", "Lee, K. (2020). Moths."]) == """
+  expect converted(written, ["Adams, B. (2018). Ants.", "Lee, K. (2020). Moths."]) == """
     So [1, p. 45 n. 3], [1, p. 46 n. 1] and Adams [1, pp. 45 et seq.].
     So [1, Fig. 2A–D; 2] and [1, para. 4(b); 2].
     So [1, pp. 45 et seq.; 2] and ([2]; [1, p. 4] top).
@@ -180,7 +181,7 @@ test "such pages are read whole, wherever plain ones are" {
       ),
       ("(Foucault 1977, #, 1980)", "[2, #; 3]"),
     ] {
-      expect answer("(Marx 1976) {before.replace("#", written)}")
+      expect converted("(Marx 1976) {before.replace("#", written)}")
         == "[1] {after.replace("#", printed)}"
     }
   }
@@ -195,11 +196,11 @@ type RunOn = List<u8> where 1 <= it.size <= 3
 test "whatever runs on from pages directly follows their own number" (picks: RunOn, page: u8) {
   remark = picks.map(pick => run_on_scraps[Int(pick) % run_on_scraps.size]).join("")
   pages = ["p. 4", "pp. 4, 9 n. 3", "Fig. 2A–D", "§ 4(b)"][Int(page) % 4]
-  expect answer("(Marx 1976) (Mauss 1990; Marx 1976, {pages}{remark})")
+  expect converted("(Marx 1976) (Mauss 1990; Marx 1976, {pages}{remark})")
     == "[1] ([2]; [1, {pages}]{remark})"
 }
 
 test "a last period, or an \"and\" before the next citation, isn't a remark" {
   (written, printed) = each((".", "."), (" and Weber 1978", " and [3]"), (", top", ", top"))
-  expect answer("(Mauss 1990; Marx 1976, p. 4{written})") == "([1; 2, p. 4]{printed})"
+  expect converted("(Mauss 1990; Marx 1976, p. 4{written})") == "([1; 2, p. 4]{printed})"
 }

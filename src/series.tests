@@ -1,5 +1,5 @@
 // Several works by the same authors, of which only the first has their names.
-import ./helpers { answer, insects }
+import ./helpers { converted, insects }
 
 const listed: List<Text> = [
   "Lee, K., Wu, L., & Ho, P. (2019a). Ants.",
@@ -18,7 +18,7 @@ test "a later work isn't left behind without a number or a query" {
     ("(Lee et al. 2019a–c)", "(Lee et al. 2019a–c)\nQUERY missing line 1: Lee et al., 2019a–c"),
     ("Lee et al. 2020–21", "Lee et al. 2020–21\nQUERY missing line 1: Lee et al., 2020–21"),
   )
-  expect answer(written, listed) == expected
+  expect converted(written, listed) == expected
 }
 
 const leads: List<Text> = [
@@ -38,7 +38,7 @@ test "each work of a series gets its number, whatever leads to it or follows it"
   last = pick(endings, ending)
   for (first, later) in [("2020", "2021"), ("2019a", "2019c"), ("2019a", "b"), ("2019a", "c")] {
     for opening in ["(Lee et al. ", "Lee et al. ("] {
-      output = answer("{opening}{first}{between}{later}{last}", listed)
+      output = converted("{opening}{first}{between}{later}{last}", listed)
       expect ["[1–2]", "[2]", "2, p. 4]"].any(number => output.contains(number))
       expect not output.contains("QUERY")
     }
@@ -52,7 +52,7 @@ test "a date that spans several works is left whole, and queried" (tie: u8) {
     date = "{first}{pick(ties, tie)}{last}"
     for outline in ["(Lee et al. #)", "Lee et al. (#)", "by Lee et al. # too"] {
       written = outline.replace("#", date)
-      expect answer(written, listed).starts_with("{written}\nQUERY missing line 1: Lee et al., ")
+      expect converted(written, listed).starts_with("{written}\nQUERY missing line 1: Lee et al., ")
     }
   }
 }
@@ -70,13 +70,13 @@ test "other letters and years aren't works" {
     "; see also 2021 census",
     ", esp. 1201–1204",
   )
-  expect answer("(Lee et al. 2019b{remark})", listed) == "([1]{remark})"
+  expect converted("(Lee et al. 2019b{remark})", listed) == "([1]{remark})"
 }
 
-expect answer("by Lee et al. 2020—12 of them", listed) == "by Lee et al. [1]—12 of them"
-expect answer("(Lee et al. 2020; See 2021)", listed + ["See, K. (2021). Ticks."]) == "[1–2]"
+expect converted("by Lee et al. 2020—12 of them", listed) == "by Lee et al. [1]—12 of them"
+expect converted("(Lee et al. 2020; See 2021)", listed + ["See, K. (2021). Ticks."]) == "[1–2]"
 
-expect answer(
+expect converted(
   "Shown by Park et al. 2019a, b. Doubted by Park et al. 2020, 2021. "
     + "In Park et al. 2020, 2000 patients died (Park et al. 2019ab).",
   insects,
@@ -136,7 +136,7 @@ test "outside brackets, a series is read whole just if a period follows, whereve
       ["Lee et al. [1]{later}{ending}"]
     }
 
-    expect answer(lines.join("\n"), listed).replace("\n", " ")
+    expect converted(lines.join("\n"), listed).replace("\n", " ")
       == expected.join(" QUERY missing line 1:")
   }
 }
@@ -166,18 +166,19 @@ test "the period of an abbreviation or a decimal doesn't end a series" {
     "B. Wu says",
     "2020.5 mg",
   )
-  expect answer("by Lee et al. 2019a, {rest}", listed) == "by Lee et al. [1], {rest}"
+  expect converted("by Lee et al. 2019a, {rest}", listed) == "by Lee et al. [1], {rest}"
 }
 
-expect answer("by Lee et al. 2019a, b, c. 20 died.", listed) == "by Lee et al. [1–3]. 20 died."
+expect converted("by Lee et al. 2019a, b, c. 20 died.", listed) == "by Lee et al. [1–3]. 20 died."
 
 test "letters that are run together are one date" {
   date = each("2019ab", "2019bc", "2019ac", "2019abc", "1867/2019ab")
   written = each("(Lee et al. #)", "Lee et al. (#)", "by Lee et al. # too").replace("#", date)
-  expect answer(written, listed) == "{written}\nQUERY missing line 1: Lee et al., {date}"
+  expect converted(written, listed) == "{written}\nQUERY missing line 1: Lee et al., {date}"
 }
 
 test "a unit or an era isn't a year's letters" {
   number = each("1500mg", "1200bp", "1500km", "1001st", "1200ff", "1200BC", "1066AD")
-  expect answer("({number}) (Lee et al. 2020, {number})", listed) == "({number}) [1, p. {number}]"
+  expect converted("({number}) (Lee et al. 2020, {number})", listed)
+    == "({number}) [1, p. {number}]"
 }

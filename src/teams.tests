@@ -1,5 +1,5 @@
 // A citation's authors are read whole, or the last of them would pass for another work's.
-import ./helpers { answer, catalog_of }
+import ./helpers { catalog_of, converted }
 import ./paper { Paper }
 
 const listed: List<Text> = [
@@ -19,7 +19,7 @@ test "a citation doesn't get the number of a work by its last author alone" {
       "(Brown, B., & Jones, A., 2019)\nQUERY missing line 1: Brown, B., & Jones, A., 2019",
     ),
   )
-  expect answer("(Jones 2019) {written}", listed) == "[1] {expected}"
+  expect converted("(Jones 2019) {written}", listed) == "[1] {expected}"
 }
 
 const surnames: List<Text> = ["Lloyd-Jones", "Wu", "de la Cruz", "Smith-van Dam", "Adams"]
@@ -83,7 +83,7 @@ test "a citation gets its whole team's work or a query, however the names are wr
   expect report.queries.size == if is_numbered { 0 } else { 1 }
 }
 
-expect answer("(Jean-\nPaul Sartre 1943)", ["Sartre, Jean-Paul. 1943. Being."]) == "[1]"
+expect converted("(Jean-\nPaul Sartre 1943)", ["Sartre, Jean-Paul. 1943. Being."]) == "[1]"
 
 const capitalized: List<Text> = ["Japan", "John", "Jean-Paul", "Anna", "Asia", "Table", "Jones"]
 const given_names: List<Text> = ["", "J.", "J. A.", "J.-P.", "John", "John Anna", "Jean-Paul"]
@@ -101,8 +101,10 @@ test "a word only gives way to a number if the entry spells it out among its aut
     "Jones, Anna (2018). Asia.",
   ]
   before = words.map(word => pick(capitalized, word).text())
-  output =
-    answer("({(before + [if has_initial { "J. Wu" } else { "Wu" }]).join(" ")}, 2019)", references)
+  output = converted(
+    "({(before + [if has_initial { "J. Wu" } else { "Wu" }]).join(" ")}, 2019)",
+    references,
+  )
   printed = output.lines()[0]
   for word in before { expect printed.contains(word) or listed_given.contains(word) }
   if before.join(" ") == listed_given and not has_initial { expect output == "[1]" }
@@ -113,8 +115,8 @@ test "a year in a group's name isn't its date" {
     "GBD 2019 Diseases and Injuries Collaborators. (2020). Burden.",
     "The 1000 Genomes Project Consortium (2015). A map.",
   ]
-  expect answer("(GBD 2019 Diseases and Injuries Collaborators, 2020)", groups) == "[1]"
-  expect answer("(1000 Genomes Project Consortium, 2015)", groups) == "[1]"
+  expect converted("(GBD 2019 Diseases and Injuries Collaborators, 2020)", groups) == "[1]"
+  expect converted("(1000 Genomes Project Consortium, 2015)", groups) == "[1]"
 }
 
 const group_names: List<Text> = [
@@ -143,6 +145,6 @@ test "a group with a year in its name is cited as any other author is" (
     ("(Wu 2019, # 2020)", "[1–2]"),
     ("by the # (2020)", "by the # [1]"),
   ] {
-    expect answer(before.replace("#", written), references) == after.replace("#", written)
+    expect converted(before.replace("#", written), references) == after.replace("#", written)
   }
 }

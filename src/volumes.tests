@@ -1,10 +1,10 @@
 // Numbers joined by colons: a volume and page, a chapter and verse, or a time in a recording.
-import ./helpers { answer, classics, insects }
+import ./helpers { classics, converted, insects }
 
-expect answer("So (Foucault 1977, 2:45), and Foucault (1980, II: 45–47, 3:10) agrees.")
+expect converted("So (Foucault 1977, 2:45), and Foucault (1980, II: 45–47, 3:10) agrees.")
   == "So [1, at 2:45], and Foucault [2, at II: 45–47, 3:10] agrees."
 
-expect answer(
+expect converted(
   "So (Foucault 1977, vol. 2: 45), (Foucault, 1980, 1:30:40) and (Foucault 1977: 45, 1980: 7)."
 ) == "So [1, vol. 2: 45], [2, at 1:30:40] and [1, p. 45; 2, p. 7]."
 
@@ -88,7 +88,7 @@ test "numbers joined by colons go whole into their work's brackets" (
       ("(Foucault 1977#; Lee 2020a#, c: 7)", "[1, #; 2, #; 3, p. 7]"),
       ("(Ho 2001#)", "(Ho 2001{lead}{written})\nQUERY missing line 1: Ho, 2001, #"),
     ] {
-      expect answer(before.replace("#", "{lead}{written}"), references)
+      expect converted(before.replace("#", "{lead}{written}"), references)
         == after.replace("#", printed)
     }
   }
@@ -97,7 +97,7 @@ test "numbers joined by colons go whole into their work's brackets" (
 test "a volume keeps a page that has a label of its own" {
   written =
     each("vol. 2: p. 45", "vol. 2 p. 45", "vol. 2; p. 45", "vol. II: pp. 45–47", "vol. 2: v")
-  expect answer("(Foucault 1977, {written})") == "[1, {written}]"
+  expect converted("(Foucault 1977, {written})") == "[1, {written}]"
 }
 
 test "a number that looks like a year follows a volume's page as it does any page" {
@@ -108,26 +108,26 @@ test "a number that looks like a year follows a volume's page as it does any pag
     ("pp. 2:45, 1250", "[1, pp. 2:45, 1250]"),
     ("vol. 1250: 45", "[1, vol. 1250: 45]"),
   )
-  expect answer("(Foucault 1977, {before})") == after
+  expect converted("(Foucault 1977, {before})") == after
 }
 
 test "a colon after a span of years introduces its pages" {
   references: List<Text> = ["Lee (1980). Bees.", "Lee (1990–95). Ants."]
-  expect answer("(Lee 1980, 1990–95: 7)", references) == "[1; 2, p. 7]"
-  expect answer("(Lee 1980: 4, 1990–95: 7)", references) == "[1, p. 4; 2, p. 7]"
+  expect converted("(Lee 1980, 1990–95: 7)", references) == "[1; 2, p. 7]"
+  expect converted("(Lee 1980: 4, 1990–95: 7)", references) == "[1, p. 4; 2, p. 7]"
 }
 
 test "the author's remarks stay out of the brackets" {
   remark = each("30 patients died", "I disagree", "i.e. no", "civil war", "Table 2", "\"Bees\"", "")
-  expect answer("(Foucault 1977, p. 45: {remark})") == "([1, p. 45]: {remark})"
+  expect converted("(Foucault 1977, p. 45: {remark})") == "([1, p. 45]: {remark})"
 }
 
-expect answer("(Foucault 1977, 2:1 ratio)") == "([1], 2:1 ratio)"
+expect converted("(Foucault 1977, 2:1 ratio)") == "([1], 2:1 ratio)"
 
-expect answer("(Ho 2001 vol. 2: 45)")
+expect converted("(Ho 2001 vol. 2: 45)")
   == "(Ho 2001 vol. 2: 45)\nQUERY missing line 1: Ho, 2001, vol. 2: 45"
 
-expect answer(
+expect converted(
   "So (Lee 2018, volume 2: 45), (Lee 2018, volume 2, page 45), (Lee 2018, vols. 1–2), "
     + "(Lee 2018, bk. 2: 45), (Lee 2018, II–III: 45) and (Lee 2018, c. 1900).",
   insects,
@@ -146,14 +146,14 @@ const settings: List<Text> = [
 
 const leads: List<Text> = [", ", ": ", "; ", " ", " and "]
 
-// Expects the same answer with `written` as with `usual`, wherever they follow a date.
+// Expects the same result with `written` as with `usual`, wherever they follow a date.
 fn expect_alike(written: Str, usual: Str, rest: Str) {
   for setting in settings {
     for lead in leads {
       // After a page and a colon, an "I" before a word starts a remark.
       if setting.contains("p. 3") and lead == ": " and written.starts_with("I to") { continue }
-      expect answer(setting.replace("#", "{lead}{written}{rest}"), insects)
-        == answer(setting.replace("#", "{lead}{usual}{rest}"), insects).replace(usual, written)
+      expect converted(setting.replace("#", "{lead}{written}{rest}"), insects)
+        == converted(setting.replace("#", "{lead}{usual}{rest}"), insects).replace(usual, written)
     }
   }
 }
@@ -191,8 +191,8 @@ test "\"c.\" before a number starts a remark" {
   remark = each(", ", ": ", ":", "; ", " and ") + each("c. 1900", "c.1900", "c. 45", "c. 1900–1910")
   (pages, printed) =
     each(("", ""), (", p. 4", ", p. 4"), (", 4–7", ", pp. 4–7"), (", vol. 2", ", vol. 2"))
-  expect answer("(Lee 2018{pages}{remark})", insects) == "([1{printed}]{remark})"
+  expect converted("(Lee 2018{pages}{remark})", insects) == "([1{printed}]{remark})"
 }
 
-expect answer("(Lee 2018, c) (Lee 2018, Table C.1)", insects) == "[1, p. c] [1, Table C.1]"
-expect answer("(Lee 2018, Book 2020)", insects + ["Book, A. (2020). Lice."]) == "[1–2]"
+expect converted("(Lee 2018, c) (Lee 2018, Table C.1)", insects) == "[1, p. c] [1, Table C.1]"
+expect converted("(Lee 2018, Book 2020)", insects + ["Book, A. (2020). Lice."]) == "[1–2]"

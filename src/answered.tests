@@ -1,5 +1,5 @@
 // Papers that are sent again with answers to their queries.
-import ./helpers { converted, insects, wildlife }
+import ./helpers { adams_and_lee, converted, insects, wildlife }
 import ./protocol
 import ./quotas { OverQuota }
 
@@ -236,4 +236,13 @@ test "answered authors stay if the sentence or another date needs them" {
   quotations = ["Woo, 2020", "Woo's, 2020", "Woo et al., 2020", "2020"]
   answered = quotations.map(quoted => "line 1 entry 3: {quoted}") + ["keep: Woo, 2021"]
   expect converted(written, insects, answered).cut('\n').0 == expected
+}
+
+test "words such as \"see\" count in some places only" {
+  written =
+    "So (Viz. Adams 2018), (Viz. Adam 2018), (Lee 2020, especially 2021) and (especially ibid.)."
+  expect converted(written, adams_and_lee, ["entry 1: Adam, 2018"]) == """
+    So (Viz. [1]), (Viz. Adam [1]), ([2], especially [3]) and (especially ibid.).
+    ANSWERED line 1 entry 1: Adam, 2018
+    """
 }

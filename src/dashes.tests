@@ -82,3 +82,22 @@ test "a bullet stays, and so do the dashes of an unreadable entry" {
   entry = each("- Lee, K. (2021).", "— hooks, b. (2021).", "- .NET Team (2021).", "———. Bees.")
   expect_printed(["Wu, J. (2019).", entry], entry)
 }
+
+test "dashes before \"with\" are written out but not read, and below an unreadable entry neither" {
+  listed: List<Text> = [
+    "Smith, John. 2019. Wasps.",
+    "——— with Kim Lee. 2021. Bees.",
+    "———. Letters.",
+    "———. 2023. Gnats.",
+  ]
+  expect in_full("So (Smith 2019, 2021, 2022).", listed, ["entry 3: Smith, 2022"]) == """
+    So (Smith [1], 2021, [2]).
+    REF 1 Smith, John. 2019. Wasps.
+    REF 2 ———. Letters.
+    QUERY missing line 1: Smith, 2021
+    ANSWERED line 1 entry 3: Smith, 2022
+    QUERY uncited entry 2: Smith, John with Kim Lee. 2021. Bees.
+    QUERY unreadable entry 4: ———. 2023. Gnats.
+    DONE
+    """
+}

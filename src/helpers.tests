@@ -34,6 +34,14 @@ pub const insects: List<Text> = [
   "Park, S., Kim, H., & Cho, M. (2020). Midges.",
 ]
 
+pub const adams_and_lee: List<Text> = [
+  "Adams, B. (2018). Ants.",
+  "Lee, K. (2019a). Moths.",
+  "Lee, K. (2019b). Flies.",
+  "Lee, K. (2020). Gnats.",
+  "Lee, K. (2021). Midges.",
+]
+
 pub const wildlife: List<Text> = [
   "Adams, B. (2018). Ants.",
   "Lee, K. (2020a). Moths.",

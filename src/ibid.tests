@@ -1,5 +1,5 @@
 // An "ibid." cites the same work as the citation before it.
-import ./helpers { converted, in_full, wildlife }
+import ./helpers { adams_and_lee, converted, in_full, wildlife }
 import ./quotas { OverQuota }
 
 const listed: List<Text> = [
@@ -376,4 +376,32 @@ test "only its own answer says which of several works it cites" {
     .contains("QUERY ambiguous line 2 entries 1,2,3: ibid.")
   expect converted(written, wildlife, ["entry 3: Lee, 2020", "line 2 {own}: ibid."])
     .starts_with("[1, p. 3; 2, p. 4]\n{printed}\n{printed}\n")
+}
+
+test "dashes, a span and a duplicate may leave its group with one work" {
+  references: List<Text> = ["Weber, M. [1921–22] (1978a). Economy.", "———. (1921/1978b). Economy."]
+  expect in_full("So (Weber 1978a; Weber 1978b: 4(b)).\n\nAnd again (ibid.).", references) == """
+    So [1, p. 4(b)].
+
+    And again [1, p. 4(b)].
+    REF 1 Weber, M. [1921–22] (1978a). Economy.
+    MERGED entry 2 into entry 1: Weber, M. (1921/1978b). Economy.
+    DONE
+    """
+}
+
+test "once it's answered after several works, others follow it" {
+  written = """
+    So (Adams 2018; Lee 2020, 45 n. 3).
+    Then (ibid.).
+    Then (ibid. 46 et seq.), and (ibid.).
+    """
+  expect converted(written, adams_and_lee, ["line 2 entry 4: ibid."]) == """
+    So [1; 2, p. 45 n. 3].
+    Then [2, p. 45 n. 3].
+    Then [2, pp. 46 et seq.], and [2, pp. 46 et seq.].
+    ANSWERED line 2 entry 4: ibid.
+    ANSWERED line 3 entry 4: ibid., pp. 46 et seq.
+    ANSWERED line 3 entry 4: ibid.
+    """
 }

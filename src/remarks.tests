@@ -1,5 +1,5 @@
 // Where a citation's pages end, and a remark starts.
-import ./helpers { converted, insects }
+import ./helpers { adams_and_lee, converted, insects }
 
 test "a list or a range isn't cut in two by the closing bracket" {
   (written, expected) = each(
@@ -203,4 +203,15 @@ test "whatever runs on from pages directly follows their own number" (picks: Run
 test "a last period, or an \"and\" before the next citation, isn't a remark" {
   (written, printed) = each((".", "."), (" and Weber 1978", " and [3]"), (", top", ", top"))
   expect converted("(Mauss 1990; Marx 1976, p. 4{written})") == "([1; 2, p. 4]{printed})"
+}
+
+test "a translation keeps the pages of an ibid., and passim keeps a number apart" {
+  written = """
+    So (Adams 2018, p. 4), (ibid., translation mine) and (ibid., passim).
+    So (Lee 2020; Adams 2018, translation mine) and (Lee 2020; Adams 2018, passim).
+    """
+  expect converted(written, adams_and_lee) == """
+    So [1, p. 4], ([1, p. 4], translation mine) and ([1], passim).
+    So ([1–2], translation mine) and ([2]; [1], passim).
+    """
 }

@@ -1,5 +1,5 @@
 // Several works by the same authors, of which only the first has their names.
-import ./helpers { converted, insects }
+import ./helpers { adams_and_lee, converted, insects }
 
 const listed: List<Text> = [
   "Lee, K., Wu, L., & Ho, P. (2019a). Ants.",
@@ -181,4 +181,12 @@ test "a unit or an era isn't a year's letters" {
   number = each("1500mg", "1200bp", "1500km", "1001st", "1200ff", "1200BC", "1066AD")
   expect converted("({number}) (Lee et al. 2020, {number})", listed)
     == "({number}) [1, p. {number}]"
+}
+
+test "some words may follow a letter, but not a year" {
+  written = "So (Lee 2019a, b respectively) and (Lee 2020, 2021 respectively)."
+  expect converted(written, adams_and_lee) == """
+    So ([1–2] respectively) and (Lee [3], 2021 respectively).
+    QUERY missing line 1: Lee, 2021
+    """
 }

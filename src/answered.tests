@@ -1,15 +1,11 @@
 // Papers that are sent again with answers to their queries.
-import ./helpers { adams_and_lee, converted, insects, wildlife }
-import ./protocol
+import ./helpers { adams_and_lee, converted, in_full, insects, wildlife }
 import ./quotas { OverQuota }
 
 // Returns the converted lines and then the report, without its uncited entries.
 fn rerun(answered: [Text], written: Str) -> Text {
-  var manuscript = helpers.paper_of(wildlife, answered), text = ""
-  for line in written.lines() { text.add(manuscript.add_line(line)) }
-  text.add(manuscript.end_text())
-  report = protocol.report_replies(manuscript.report())
-  text + report.lines().filter(reply => not reply.starts_with("QUERY uncited")).join("\n")
+  replies = in_full(written, wildlife, answered)
+  replies.lines().filter(reply => not reply.starts_with("QUERY uncited")).join("\n")
 }
 
 test "several answers cover one query" {

@@ -1,7 +1,7 @@
 import ./answers { Answers }
 import ./catalog { Catalog }
-import ./paper { Paper }
-import ./protocol
+import ./paper { Paper, Report }
+import ./protocol { report_replies }
 
 pub fn catalog_of(texts: [Str]) -> Catalog {
   var catalog = Catalog()
@@ -10,7 +10,7 @@ pub fn catalog_of(texts: [Str]) -> Catalog {
 }
 
 // Each of `answered` is what follows the word ANSWER.
-pub fn paper_of(references: [Text], answered: [Text]) -> Paper {
+pub fn paper_of(references: [Text], answered: [Text] = []) -> Paper {
   var given = Answers()
   for text in answered { given.add(text, references.size) }
   Paper(catalog_of(references.map(entry => entry[..])), given)
@@ -54,26 +54,34 @@ pub const wildlife: List<Text> = [
   "Wu, J. (2022). Hives.",
 ]
 
-fn text_and_report(written: Str, references: [Text], answered: [Text]) -> (Text, Text) {
-  var manuscript = paper_of(references, answered)
-  var text = ""
+// Sends a whole paper a line at a time, and returns its converted lines and its report.
+pub fn send_paper(written: Str, references: [Text], answered: [Text] = []) -> (Text, Report) {
+  var manuscript = paper_of(references, answered), text = ""
   for line in written.split('\n') { text.add(manuscript.add_line(line)) }
   text.add(manuscript.end_text())
-  (text, protocol.report_replies(manuscript.report()))
+  (text, manuscript.report())
 }
 
 // Returns the converted lines and then the whole report.
 pub fn in_full(written: Str, references: [Text], answered: [Text] = []) -> Text {
-  (text, report) = text_and_report(written, references, answered)
-  (text + report).trim_end()
+  (text, report) = send_paper(written, references, answered)
+  (text + report_replies(report)).trim_end()
 }
 
 // Returns the converted lines and then the report, without its list and its uncited entries.
 pub fn converted(written: Str, references: [Text] = classics, answered: [Text] = []) -> Text {
-  (text, report) = text_and_report(written, references, answered)
-  remarks = report.lines()
+  (text, report) = send_paper(written, references, answered)
+  remarks = report_replies(report)
+    .lines()
     .filter(reply => not ["REF", "QUERY uncited", "DONE"].any(usual => reply.starts_with(usual)))
   (text + remarks.join("\n")).trim_end()
+}
+
+// How many words a line has.
+pub type Width = Int where 1 <= it <= 30
+
+pub fn wrap(text: Str, width: Int) -> Text {
+  text.words().list().chunks(width).map(line => line.join(" ")).join("\n")
 }
 
 pub const invisibles: List<Text> = [

@@ -1,8 +1,9 @@
 // Pasted text carries characters that print as nothing.
-import ./helpers { Dust, catalog_of, converted, dusted, insects, invisibles, swept }
+import ./helpers {
+  Dust, Width, catalog_of, converted, dusted, insects, invisibles, send_paper, swept,
+}
 import ./lists { Drafts }
-import ./manuscripts { Phrase, Sample, Width }
-import ./paper { Paper }
+import ./manuscripts { Phrase, Sample }
 import ./protocol
 
 expect converted(
@@ -20,10 +21,7 @@ test "a paper gets the model's replies, wherever invisible characters fall" (
 ) {
   sample = Sample(drafts, phrases, width)
   entries = sample.listings.map(listing => dusted(listing.text, dust))
-  var manuscript = Paper(catalog_of(entries.map(entry => entry[..]))), text = ""
-  for line in sample.lines { text.add(manuscript.add_line(dusted(line, dust))) }
-  text.add(manuscript.end_text())
-  report = manuscript.report()
+  (text, report) = send_paper(sample.lines.map(line => dusted(line, dust)).join("\n"), entries)
   expect swept(protocol.text_replies(text) + protocol.report_replies(report)) == sample.replies
 
   // An entry keeps its own, unless its dashes were replaced.

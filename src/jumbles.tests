@@ -1,7 +1,7 @@
 // Jumbles scraps of citations, which no model can predict, and checks the rules that hold anyway.
 import ./citations
-import ./helpers { Dust, catalog_of, converted, dusted, paper_of, swept }
-import ./paper { Paper, Query }
+import ./helpers { Dust, Width, catalog_of, converted, dusted, paper_of, send_paper, swept, wrap }
+import ./paper { Paper, Query, Report }
 import ./roster { Roster }
 import ./tokens
 
@@ -14,18 +14,11 @@ const listed: List<Text> = [
   "Adams B. 2018b. Ants.",
 ]
 
-fn new_paper() -> Paper { Paper(catalog_of(listed.map(entry => entry[..]))) }
-
-// Sends `text` in lines of `width` words, and returns what comes back, on one line.
-fn stream(edit manuscript: Paper, text: Str, width: Int) -> Text {
-  var output = ""
-  words = text.words().list()
-  for line in words.chunks(width) { output.add(manuscript.add_line(line.join(" "))) }
-  output.add(manuscript.end_text())
-  output.replace("\n", " ")
+// Sends `text` in lines of `width` words, and returns what comes back on one line, with the report.
+fn send_wrapped(text: Str, width: Int, answered: [Text] = []) -> (Text, Report) {
+  (output, report) = send_paper(wrap(text, width), listed, answered)
+  (output.replace("\n", " "), report)
 }
-
-type Width = Int where 1 <= it <= 20
 
 const scraps: List<Text> = """
   ( ( ( ) ) [ ] , , ; : . - / 's & and et al Adams Adams Smith Wu van der Berg Food The B. Jr 2018 2018
@@ -59,20 +52,19 @@ test "jumbled citations lose no page, and don't depend on line breaks" (
   width: Width,
 ) {
   (text, next_page) = with_pages(jumbled_citations(parts))
-  var whole = new_paper(), wrapped = new_paper()
-  output = stream(edit whole, text, text.size)
+  (output, whole) = send_wrapped(text, text.size)
+  (wrapped_output, wrapped) = send_wrapped(text, width)
   for page in 70_000..next_page { expect output.contains("{page}") }
-  expect stream(edit wrapped, text, width) == output
-  expect wrapped.report().queries.map(query => (query.citation, query.doubt))
-    == whole.report().queries.map(query => (query.citation, query.doubt))
+  expect wrapped_output == output
+  expect wrapped.queries.map(query => (query.citation, query.doubt))
+    == whole.queries.map(query => (query.citation, query.doubt))
 }
 
 test "an ibid. in a jumble changes no other number, and adds no work" (parts: Parts, width: Width) {
   (text, _) = with_pages(jumbled_citations(parts))
-  var with_ibid = new_paper(), without = new_paper()
-  _ = stream(edit with_ibid, text, width)
-  _ = stream(edit without, text.replace("ibid", "idem"), width)
-  expect with_ibid.report().references == without.report().references
+  (_, with_ibid) = send_wrapped(text, width)
+  (_, without) = send_wrapped(text.replace("ibid", "idem"), width)
+  expect with_ibid.references == without.references
 }
 
 type Verdicts = List<u8> where 1 <= it.size <= 30
@@ -96,13 +88,8 @@ test "answers to a jumble change no query, and lose no page or work" (
   picks: Verdicts,
 ) {
   (text, next_page) = with_pages("[3] {jumbled_citations(parts)}")
-  var first = new_paper()
-  _ = stream(edit first, text, width)
-  before = first.report()
-
-  var second = paper_of(listed, answers_to(before.queries, picks))
-  output = stream(edit second, text, width)
-  after = second.report()
+  (_, before) = send_wrapped(text, width)
+  (output, after) = send_wrapped(text, width, answers_to(before.queries, picks))
   expect after.queries.map(query => Query { ..query, answer: none }) == before.queries
   expect before.references.all(entry => after.references.has(entry))
 
@@ -120,14 +107,13 @@ test "each query of a jumble can be kept by its quotation, which changes no text
   dust: Dust,
 ) {
   (text, _) = with_pages("[1, 5] {jumbled_citations(parts)}")
-  var first = new_paper()
-  output = stream(edit first, text, width)
-  kept = first.report().queries.map(query => "keep: {dusted(query.citation, dust)}")
+  (output, first) = send_wrapped(text, width)
+  kept = first.queries.map(query => "keep: {dusted(query.citation, dust)}")
 
-  var second = paper_of(listed, kept)
-  expect stream(edit second, text, width) == output
-  expect second.report().references == first.report().references
-  expect second.report().queries.all(query => query.answer is not none)
+  (kept_output, second) = send_wrapped(text, width, kept)
+  expect kept_output == output
+  expect second.references == first.references
+  expect second.queries.all(query => query.answer is not none)
 }
 
 test "invisible characters change nothing in a jumble" (picks: Picks, dust: Dust) {
@@ -163,14 +149,13 @@ test "any line is accepted as a reference, and comes back" (picks: Picks, other:
 
 test "with no references, any line comes back unchanged" (picks: Picks, other: Text) {
   line = "({other} {jumble(picks)}"
-  var manuscript = Paper(catalog_of([]))
+  var manuscript = paper_of([])
   expect manuscript.add_line(line) + manuscript.end_text() == "{line}\n"
 }
 
 test "a stray bracket reaches equally far, however the lines are broken" {
-  var manuscript = new_paper()
   filler = "word ".repeat(14_000)
-  output = stream(edit manuscript, "( Adams 2018 {filler}Adams 2018", each(10, 10_000))
+  (output, _) = send_wrapped("( Adams 2018 {filler}Adams 2018", each(10, 10_000))
   expect output == "( [1] {filler}Adams 2018 "
 }
 
@@ -189,8 +174,7 @@ test "a reprint is read as it is with a slash, wherever it stands and the lines 
 ) {
   outline = picks.map(pick => reprint_scraps[Int(pick) % reprint_scraps.size]).join(" ")
   for year in ["2018", "2019"] {
-    var slashed = new_paper()
-    expected = stream(edit slashed, outline.replace("#", "1900/{year}"), outline.size + 1)
+    (expected, slashed) = send_wrapped(outline.replace("#", "1900/{year}"), outline.size + 1)
     for date in [
       "[1900] {year}",
       "{year} [1900]",
@@ -200,20 +184,20 @@ test "a reprint is read as it is with a slash, wherever it stands and the lines 
       "{year} [1900-1902]",
       "1900 – 2 / {year}",
     ] {
-      var manuscript = new_paper()
-      output = stream(edit manuscript, outline.replace("#", date), width)
+      (output, report) = send_wrapped(outline.replace("#", date), width)
       expect output == expected.replace("1900/{year}", date)
-      expect manuscript.report().queries.map(query => query.citation)
-        == slashed.report().queries.map(query => query.citation)
+      expect report.queries.map(query => query.citation)
+        == slashed.queries.map(query => query.citation)
     }
   }
 }
 
 test "a break between any two scraps before a date changes no query" {
   (first, second) = (each(scraps), each(scraps))
-  var whole = new_paper(), wrapped = new_paper()
   text = "{first} {second} (2018)"
-  expect stream(edit wrapped, text, 1) == stream(edit whole, text, text.size)
-  expect wrapped.report().queries.map(query => (query.citation, query.doubt))
-    == whole.report().queries.map(query => (query.citation, query.doubt))
+  (output, whole) = send_wrapped(text, text.size)
+  (wrapped_output, wrapped) = send_wrapped(text, 1)
+  expect wrapped_output == output
+  expect wrapped.queries.map(query => (query.citation, query.doubt))
+    == whole.queries.map(query => (query.citation, query.doubt))
 }

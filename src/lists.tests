@@ -1,7 +1,6 @@
 // Generates reference lists, in several styles and with many entries that are nearly the same.
-import ./helpers { catalog_of }
+import ./helpers { catalog_of, paper_of }
 import ./model { Doi, Given, Listing, Model, Person, Source, Spelling, Team, Title, Year }
-import ./paper { Paper }
 import ./protocol
 
 type Coauthors = List<Person> where it.size <= 3
@@ -178,11 +177,8 @@ pub fn write_list(drafts: [Draft]) -> List<Listing> {
   listings
 }
 
-fn paper_with(listings: [Listing]) -> Paper {
-  Paper(catalog_of(listings.map(listing => listing.text[..])))
-}
-
 test "each entry is merged, uncited or unreadable, as the model says" (drafts: Drafts) {
   listings = write_list(drafts)
-  expect protocol.report_replies(paper_with(listings).report()) == Model(listings).report()
+  report = paper_of(listings.map(listing => listing.text)).report()
+  expect protocol.report_replies(report) == Model(listings).report()
 }

@@ -1,9 +1,9 @@
 // These tests run the real main on a simulated network and clock.
 import tasks
 import server/scenarios { checkpoint, send_sigterm, wait, write_bytes }
-import ./helpers { wildlife }
+import ./helpers { Width, wildlife }
 import ./lists { Drafts }
-import ./manuscripts { Decision, Phrase, Sample, Width }
+import ./manuscripts { Decision, Phrase, Sample }
 
 fn with_server(scenario: fn()) {
   scenarios.run(main, settings: ["--listen", "127.0.0.1:8090"], scenario)

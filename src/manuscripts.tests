@@ -1,5 +1,5 @@
 // Generates whole papers, and compares every reply with what the model says.
-import ./helpers { paper_of }
+import ./helpers { Width, send_paper }
 import ./lists { Drafts, Variation, join_names, pick_source, vary, write_list }
 import ./model { Listing, Model, Person, Quote, Ruling, Spelling, Team, Year }
 import ./protocol
@@ -354,8 +354,6 @@ fn Writer.add_sentence(edit self, phrase: Phrase) {
   @keep(" too. ")
 }
 
-pub type Width = Int where 1 <= it <= 20
-
 // How the office answers one of a paper's queries. With no `entry`, it keeps the text.
 pub data Decision { query: u8, entry: u8?, has_line: Bool, has_pages: Bool }
 
@@ -415,10 +413,8 @@ pub fn Sample.request(self) -> Text {
 
 fn Sample.actual_replies(self) -> Text {
   entries = @listings.map(listing => listing.text)
-  var manuscript = paper_of(entries, @rulings.map(ruling => ruling.text())), text = ""
-  for line in @lines { text.add(manuscript.add_line(line)) }
-  text.add(manuscript.end_text())
-  protocol.text_replies(text) + protocol.report_replies(manuscript.report())
+  (text, report) = send_paper(@lines.join("\n"), entries, @rulings.map(ruling => ruling.text()))
+  protocol.text_replies(text) + protocol.report_replies(report)
 }
 
 test "a paper gets the model's text, list and queries, wherever its lines break" (

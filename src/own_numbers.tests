@@ -1,4 +1,4 @@
-import ./helpers { converted, insects }
+import ./helpers { Width, converted, insects, wrap }
 
 expect converted(
   "Known [3] (Brown, 2001) and [1, 4–6], on [0, 1], CI [1.2, 3.4] (Lee, 2018), as Wu [2020] says.",
@@ -13,7 +13,6 @@ expect converted(
 type Number = Int where 1 <= it <= 999
 type More = List<(u8, Number)> where it.size <= 4
 type Pairs = List<(u8, Number, More)> where it.size <= 8
-type Width = Int where 1 <= it <= 12
 
 const joints: List<Text> = [",", ", ", " , ", "-", "‑", "--", "–", " – ", " "]
 
@@ -45,9 +44,9 @@ test "each pair of the manuscript's own is kept, and queried once, in its place"
     quotes.push(pair)
   }
 
-  lines = outline.words().list().chunks(width).map(words => words.join(" "))
+  wrapped = wrap(outline, width)
   var queries = ""
-  for at, line in lines {
+  for at, line in wrapped.lines() {
     for byte in line.bytes {
       if byte == '#' {
         queries.add("QUERY numbered line {at + 1}: {quotes.remove(0)} ")
@@ -57,7 +56,7 @@ test "each pair of the manuscript's own is kept, and queried once, in its place"
     }
   }
 
-  expect converted(lines.join("\n").replace("#", ""), insects).replace("\n", " ")
+  expect converted(wrapped.replace("#", ""), insects).replace("\n", " ")
     == (printed + queries).trim_end()
 }
 

@@ -1,5 +1,4 @@
-import ./helpers { catalog_of, converted }
-import ./paper { Paper }
+import ./helpers { catalog_of, converted, paper_of }
 
 test "a stray bracket is given up on, but not in the middle of a later one" {
   var gatherer = Gatherer()
@@ -59,7 +58,7 @@ test "authors of every form are read whole, wherever one line break falls" {
   line = "by {authors} ({year})"
   for at, byte in line.bytes {
     if byte != ' ' { continue }
-    var manuscript = Paper(catalog_of(references.map(entry => entry[..])))
+    var manuscript = paper_of(references)
     output = manuscript.add_line(line[..at]) + manuscript.add_line(line[at + 1..])
     expect output.replace("\n", " ") == "by {authors} [1] "
   }

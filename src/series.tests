@@ -1,5 +1,5 @@
 // Several works by the same authors, of which only the first has their names.
-import ./helpers { adams_and_lee, converted, insects }
+import ./helpers { Width, adams_and_lee, converted, insects, wrap }
 
 const listed: List<Text> = [
   "Lee, K., Wu, L., & Ho, P. (2019a). Ants.",
@@ -99,8 +99,6 @@ const later_dates: List<(Text, Text?)> = [
   ("in press", "in press"),
 ]
 
-type Width = Int where 1 <= it <= 30
-
 test "outside brackets, a series is read whole just if a period follows, wherever lines break" (
   are_cited: [Bool; 10],
   is_spaced: Bool,
@@ -128,16 +126,14 @@ test "outside brackets, a series is read whole just if a period follows, whereve
     ("; so", false),
     (" .", false),
   ] {
-    lines =
-      "Lee et al. 2019a{later}{ending}".words().list().chunks(width).map(line => line.join(" "))
+    written = wrap("Lee et al. 2019a{later}{ending}", width)
     expected = if is_period {
       ["Lee et al. {whole}{ending}"] + quotes
     } else {
       ["Lee et al. [1]{later}{ending}"]
     }
 
-    expect converted(lines.join("\n"), listed).replace("\n", " ")
-      == expected.join(" QUERY missing line 1:")
+    expect converted(written, listed).replace("\n", " ") == expected.join(" QUERY missing line 1:")
   }
 }
 

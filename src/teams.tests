@@ -1,6 +1,5 @@
 // A citation's authors are read whole, or the last of them would pass for another work's.
-import ./helpers { catalog_of, converted }
-import ./paper { Paper }
+import ./helpers { catalog_of, converted, send_paper }
 
 const listed: List<Text> = [
   "Jones, A. (2019). Ants.",
@@ -72,10 +71,7 @@ test "a citation gets its whole team's work or a query, however the names are wr
   }
 
   if is_listed { references.push(entry_for(people, "Whole")) }
-  var manuscript = Paper(catalog_of(references.map(entry => entry[..])))
-  for line in "so ({byline}, 2019)".split('\n') { _ = manuscript.add_line(line) }
-  _ = manuscript.end_text()
-  report = manuscript.report()
+  (_, report) = send_paper("so ({byline}, 2019)", references)
 
   // A leading "A" may be an article, which has to stay, or an initial, which mustn't.
   is_numbered = is_listed and not byline.starts_with("A ")

@@ -1,5 +1,5 @@
 // After a first author who's a person, each coauthor counts as one, however unusual the name.
-import ./helpers { catalog_of, converted }
+import ./helpers { catalog_of, converted, pick_each }
 
 test "a citation that fits several works is ambiguous, whoever their coauthors are" {
   listed: List<Text> = [
@@ -71,7 +71,7 @@ type Picks = List<u8> where 1 <= it.size <= 5
 
 // A name has at least one word that isn't just initials or a suffix.
 fn jumbled_name(picks: Picks) -> Text {
-  var words = picks.map(pick => scraps[Int(pick) % scraps.size])
+  var words = pick_each(scraps, picks)
   words.insert(Int(picks[0]) % (picks.size + 1), if picks[0] < 128 { "Smith" } else { "smith" })
   words.join(" ")
 }

@@ -1,5 +1,5 @@
 // What looks like a year may be a figure in the prose, as in "China (2020 patients)".
-import ./helpers { converted }
+import ./helpers { converted, pick }
 
 const listed: List<Text> = [
   "World Bank. (2019). Work.",
@@ -68,7 +68,7 @@ test "before any word in lower case, such a year is treated just as an unlisted 
     }
 
     for setting in settings {
-      written = setting.replace("#", "{date}{gaps[Int(gap) % gaps.size]}{word}") + " (ibid.)"
+      written = setting.replace("#", "{date}{pick(gaps, gap)}{word}") + " (ibid.)"
       expect converted(written, works_of("2020"), answered)
         == converted(written, works_of("1999"), answered)
     }

@@ -1,5 +1,5 @@
 // A listed name may be just the end of the name that was written.
-import ./helpers { converted, insects }
+import ./helpers { converted, insects, pick_each }
 
 expect converted(
   "So (Kenya Ministry of Health, 2017), (Jane Smith 2019, 4) and (John Wu, 2020; Lee, 2018).",
@@ -40,7 +40,7 @@ const first_halves: List<Text> = [
 type Halves = List<u8> where 1 <= it.size <= 3
 
 test "a number never replaces just the end of a name" (halves: Halves, is_wrapped: Bool) {
-  half = halves.map(pick => first_halves[Int(pick) % first_halves.size]).join(" ")
+  half = pick_each(first_halves, halves).join(" ")
   space = if is_wrapped { "\n" } else { " " }
   are_initials = half.words().all(word => word is "J." | "J" | "J.-P." | "J.K.")
   for (name, year) in cited {

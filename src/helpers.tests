@@ -77,6 +77,13 @@ pub fn converted(written: Str, references: [Text] = classics, answered: [Text] =
   (text + remarks.join("\n")).trim_end()
 }
 
+// Returns the choice that a drawn number stands for.
+pub fn pick<T: Copy>(choices: [T], draw: Int) -> T { choices[draw % choices.size] }
+
+pub fn pick_each<T: Copy>(choices: [T], draws: [u8]) -> List<T> {
+  draws.map(draw => pick(choices, draw))
+}
+
 // How many words a line has.
 pub type Width = Int where 1 <= it <= 30
 
@@ -99,11 +106,11 @@ pub type Dust = List<u8> where 1 <= it.size <= 30
 
 // Puts up to two invisible characters after each character of `text`, and one before them all.
 pub fn dusted(text: Str, dust: Dust) -> Text {
-  var written = copy invisibles[Int(dust[0]) % invisibles.size]
+  var written = pick(invisibles, dust[0])
   for at, char in text.char_list() {
-    pick = Int(dust[at % dust.size])
+    draw = Int(pick(dust, at))
     written.push_char(char)
-    written.add(invisibles[pick % invisibles.size].repeat(pick % 3))
+    written.add(pick(invisibles, draw).repeat(draw % 3))
   }
 
   written

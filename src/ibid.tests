@@ -1,5 +1,5 @@
 // An "ibid." cites the same work as the citation before it.
-import ./helpers { adams_and_lee, converted, in_full, wildlife }
+import ./helpers { adams_and_lee, converted, in_full, pick_each, wildlife }
 import ./quotas { OverQuota }
 
 const listed: List<Text> = [
@@ -220,11 +220,7 @@ const page_scraps: List<Text> =
 type Picks = List<u8> where 1 <= it.size <= 5
 
 test "its pages are read the same with no comma before them" (picks: Picks) {
-  rest = picks
-    .map(pick => page_scraps[Int(pick) % page_scraps.size])
-    .join(" ")
-    .trim_chars(ascii_set(",: "))
-    .text()
+  rest = pick_each(page_scraps, picks).join(" ").trim_chars(ascii_set(",: ")).text()
   if rest == "" { return }
   expected = converted("(Wu 2021, 3) (ibid., {rest})", listed).replace(", {rest})", " {rest})")
 

@@ -1,6 +1,8 @@
 // Jumbles scraps of citations, which no model can predict, and checks the rules that hold anyway.
 import ./citations
-import ./helpers { Dust, Width, catalog_of, converted, dusted, paper_of, send_paper, swept, wrap }
+import ./helpers {
+  Dust, Width, catalog_of, converted, dusted, paper_of, pick, pick_each, send_paper, swept, wrap,
+}
 import ./paper { Paper, Query, Report }
 import ./roster { Roster }
 import ./tokens
@@ -30,7 +32,7 @@ const scraps: List<Text> = """
 type Picks = List<u8> where it.size <= 200
 type Parts = List<Picks> where it.size <= 20
 
-fn jumble(picks: [u8]) -> Text { picks.map(pick => scraps[Int(pick) % scraps.size]).join(" ") }
+fn jumble(picks: [u8]) -> Text { pick_each(scraps, picks).join(" ") }
 
 fn jumbled_citations(parts: Parts) -> Text {
   parts.map(picks => "{jumble(picks)} (Adams 2018 {jumble(picks.reversed())})").join(" ")
@@ -73,9 +75,9 @@ type Verdicts = List<u8> where 1 <= it.size <= 30
 fn answers_to(queries: [Query], picks: Verdicts) -> List<Text> {
   var answered = List<Text>()
   for at, query in queries {
-    pick = Int(picks[at % picks.size]) % (listed.size + 3)
-    if pick > listed.size { continue }
-    verdict = if pick < listed.size { "entry {pick + 1}" } else { "keep" }
+    choice = Int(pick(picks, at)) % (listed.size + 3)
+    if choice > listed.size { continue }
+    verdict = if choice < listed.size { "entry {choice + 1}" } else { "keep" }
     answered.push("line {query.line} {verdict}: {query.citation}")
   }
 
@@ -172,7 +174,7 @@ test "a reprint is read as it is with a slash, wherever it stands and the lines 
   picks: Picks,
   width: Width,
 ) {
-  outline = picks.map(pick => reprint_scraps[Int(pick) % reprint_scraps.size]).join(" ")
+  outline = pick_each(reprint_scraps, picks).join(" ")
   for year in ["2018", "2019"] {
     (expected, slashed) = send_wrapped(outline.replace("#", "1900/{year}"), outline.size + 1)
     for date in [

@@ -1,5 +1,5 @@
 // A "p" or "pp" that's written directly before its figures.
-import ./helpers { converted }
+import ./helpers { converted, pick }
 
 expect converted("So (Foucault, 1977, p45), (Foucault 1977 pp45-47) and (Foucault 1980, S12).")
   == "So [1, p45], [1, pp45-47] and [2, p. S12]."
@@ -17,8 +17,8 @@ test "a label is read the same with or without its period" (
   lead_pick: u8,
   tail_pick: u8,
 ) {
-  lead = leads[Int(lead_pick) % leads.size]
-  tail = tails[Int(tail_pick) % tails.size]
+  lead = pick(leads, lead_pick)
+  tail = pick(tails, tail_pick)
   for outline in [
     "(Foucault 1977#)",
     "Foucault (1977#)",

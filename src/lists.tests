@@ -1,5 +1,5 @@
 // Generates reference lists, in several styles and with many entries that are nearly the same.
-import ./helpers { catalog_of, paper_of }
+import ./helpers { catalog_of, paper_of, pick }
 import ./model { Doi, Given, Listing, Model, Person, Source, Spelling, Team, Title, Year }
 import ./protocol
 
@@ -128,9 +128,9 @@ fn write_entry(source: Source, draft: Draft, authors: Str) -> Text {
   }
 }
 
-// `pick` chooses the earlier entry whose authors are varied.
+// `draw` chooses the earlier entry whose authors are varied.
 pub data Draft {
-  pick: u8,
+  draw: u8,
   variation: Variation,
   year: Year,
   title: Title?,
@@ -144,9 +144,9 @@ pub data Draft {
 pub type Drafts = List<Draft> where it.size <= 12
 
 // Returns one of the readable entries, or a work by three authors if there are none.
-pub fn pick_source(listings: [Listing], pick: u8) -> Source {
+pub fn pick_source(listings: [Listing], draw: u8) -> Source {
   sources = listings.filter_map(listing => listing.source)
-  if not sources.is_empty() { return sources[Int(pick) % sources.size] }
+  if not sources.is_empty() { return pick(sources, draw) }
   people = model.Surname.all[..3].map(surname => Person { surname, given: :john })
   Source { team: Team { people }, year: :plain, title: none, doi: none }
 }
@@ -154,9 +154,9 @@ pub fn pick_source(listings: [Listing], pick: u8) -> Source {
 pub fn write_list(drafts: [Draft]) -> List<Listing> {
   var listings = List<Listing>(), authors = ""
   for draft in drafts {
-    Draft { pick, variation, year, title, doi, style, .. } = draft
+    Draft { draw, variation, year, title, doi, style, .. } = draft
     source = Source {
-      team: as_listed(vary(pick_source(listings, pick).team, variation)),
+      team: as_listed(vary(pick_source(listings, draw).team, variation)),
       year,
       title,
       doi,

@@ -1,5 +1,5 @@
 // Generates whole papers, and compares every reply with what the model says.
-import ./helpers { Width, send_paper }
+import ./helpers { Width, pick, send_paper }
 import ./lists { Drafts, Variation, join_names, pick_source, vary, write_list }
 import ./model { Listing, Model, Person, Quote, Ruling, Spelling, Team, Year }
 import ./protocol
@@ -41,7 +41,7 @@ fn fill_in(outline: Str, page: u16) -> Text {
 
 type MoreUses = List<Use> where it.size <= 2
 
-data Cite { pick: u8, variation: Variation, spells_out: Bool, first: Use, more: MoreUses }
+data Cite { draw: u8, variation: Variation, spells_out: Bool, first: Use, more: MoreUses }
 
 type MoreCites = List<Cite> where it.size <= 5
 
@@ -173,11 +173,11 @@ fn Writer.resolve(
 }
 
 fn Writer.team_of(self, cite: Cite) -> Team {
-  vary(pick_source(@listings, cite.pick).team, cite.variation)
+  vary(pick_source(@listings, cite.draw).team, cite.variation)
 }
 
 fn Writer.uses_of(self, cite: Cite) -> List<Use> {
-  listed_year = pick_source(@listings, cite.pick).year
+  listed_year = pick_source(@listings, cite.draw).year
   ([cite.first] + cite.more).map(use => Use { ..use, year: use.year else listed_year })
 }
 
@@ -300,7 +300,7 @@ fn Writer.add_narrative(edit self, cite: Cite) {
 }
 
 fn Writer.add_unbracketed(edit self, cite: Cite) {
-  year = cite.first.year else pick_source(@listings, cite.pick).year
+  year = cite.first.year else pick_source(@listings, cite.draw).year
   team = @team_of(cite)
   names = names_of(team, false).trim_prefix(@unconfirmed(cite)).text()
   @keep(@unconfirmed(cite))
@@ -313,9 +313,9 @@ fn Writer.add_unbracketed(edit self, cite: Cite) {
   @add_dates([outcome])
 }
 
-fn whole_work(pick: u8) -> Cite {
+fn whole_work(draw: u8) -> Cite {
   first = Use { year: none, spelling: :slash, pages: none }
-  Cite { pick, variation: :same, spells_out: false, first, more: [] }
+  Cite { draw, variation: :same, spells_out: false, first, more: [] }
 }
 
 fn Writer.add_sentence(edit self, phrase: Phrase) {
@@ -359,13 +359,13 @@ pub data Decision { query: u8, entry: u8?, has_line: Bool, has_pages: Bool }
 
 fn Writer.ruling_for(self, decision: Decision) -> Ruling? {
   if @model.queried.is_empty() { return none }
-  quote = @model.queried[Int(decision.query) % @model.queried.size]
+  quote = pick(@model.queried, decision.query)
   Ruling {
     line: if decision.has_line { quote.line } else { none },
     entry: if @listings.is_empty() {
       none
     } else {
-      decision.entry.map(pick => Int(pick) % @listings.size)
+      decision.entry.map(draw => Int(draw) % @listings.size)
     },
     quoted: if decision.has_pages { quote.cited + quote.pages } else { quote.cited },
   }

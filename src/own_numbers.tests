@@ -1,4 +1,4 @@
-import ./helpers { Width, converted, insects, wrap }
+import ./helpers { Width, converted, insects, pick, wrap }
 
 expect converted(
   "Known [3] (Brown, 2001) and [1, 4–6], on [0, 1], CI [1.2, 3.4] (Lee, 2018), as Wu [2020] says.",
@@ -36,9 +36,9 @@ test "each pair of the manuscript's own is kept, and queried once, in its place"
 ) {
   var outline = "", printed = "", quotes = List<Text>()
   for (setting, first, more) in pairs {
-    rest = more.map(((joint, number)) => "{joints[Int(joint) % joints.size]}{number}").join("")
+    rest = more.map(((joint, number)) => "{pick(joints, joint)}{number}").join("")
     pair = if is_padded { "[ {first}{rest} ]" } else { "[{first}{rest}]" }
-    (before, after) = settings[Int(setting) % settings.size]
+    (before, after) = pick(settings, setting)
     outline.add("{before.replace("#", "#{pair}")} so ")
     printed.add("{after.replace("#", pair)} so ")
     quotes.push(pair)

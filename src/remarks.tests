@@ -1,5 +1,5 @@
 // Where a citation's pages end, and a remark starts.
-import ./helpers { adams_and_lee, converted, insects }
+import ./helpers { adams_and_lee, converted, insects, pick, pick_each }
 
 test "a list or a range isn't cut in two by the closing bracket" {
   (written, expected) = each(
@@ -19,11 +19,9 @@ expect converted("(Foucault 1977, pp. 4, 1980 for more)") == "([1, pp. 4; 2] for
 type Figures = List<u8> where 1 <= it.size <= 4
 
 // Writes the numbers with one of the `joints` before each but the first.
-fn list_of(figures: Figures, joints: [Str], pick: u8) -> Text {
+fn list_of(figures: Figures, joints: [Str], draw: u8) -> Text {
   var written = "{figures[0]}"
-  for at in 1..figures.size {
-    written.add("{joints[(Int(pick) + at) % joints.size]}{figures[at]}")
-  }
+  for at in 1..figures.size { written.add("{pick(joints, Int(draw) + at)}{figures[at]}") }
 
   written
 }
@@ -78,8 +76,8 @@ const signals: List<Text> = [", ", ", esp. ", ", see ", " at ", "; esp. p. ", ";
 const places: List<Text> = ["4", "S12", "xii", "IV", "v", "xi-xiv", "XI–XIV", "2:45", "iv ff."]
 
 test "a page is never nearer to another work's number than to its own" (signal: u8, place: u8) {
-  page = places[Int(place) % places.size]
-  remark = signals[Int(signal) % signals.size] + page
+  page = pick(places, place)
+  remark = pick(signals, signal) + page
   for ending in [")", ".)", " for more)", "; Weber 1978)"] {
     output =
       converted("(Marx 1976) (Mauss 1990; Marx 1976{remark}{ending}").trim_prefix("[1] ").text()
@@ -113,10 +111,9 @@ test "a remark about one work keeps its number apart, as Appendix 2 does" (
   capitals: u8,
   phrase: u8,
 ) {
-  lower = about_one_work[Int(word) % about_one_work.size]
+  lower = pick(about_one_work, word)
   split = Int(capitals) % (lower.size + 1)
-  remark =
-    phrases[Int(phrase) % phrases.size].replace("#", lower[..split].upper_ascii() + lower[split..])
+  remark = pick(phrases, phrase).replace("#", lower[..split].upper_ascii() + lower[split..])
   for outline in [
     "(Marx 1976) (Mauss 1990; Marx 1976, #)",
     "(Mauss 1990, Marx 1976, p. 4,\n#; Weber 1978)",
@@ -194,8 +191,8 @@ const run_on_scraps: List<Text> = [
 type RunOn = List<u8> where 1 <= it.size <= 3
 
 test "whatever runs on from pages directly follows their own number" (picks: RunOn, page: u8) {
-  remark = picks.map(pick => run_on_scraps[Int(pick) % run_on_scraps.size]).join("")
-  pages = ["p. 4", "pp. 4, 9 n. 3", "Fig. 2A–D", "§ 4(b)"][Int(page) % 4]
+  remark = pick_each(run_on_scraps, picks).join("")
+  pages = pick(["p. 4", "pp. 4, 9 n. 3", "Fig. 2A–D", "§ 4(b)"], page)
   expect converted("(Marx 1976) (Mauss 1990; Marx 1976, {pages}{remark})")
     == "[1] ([2]; [1, {pages}]{remark})"
 }

@@ -1,5 +1,5 @@
 // A reprint's two years, which may be written in several ways.
-import ./helpers { classics, converted }
+import ./helpers { classics, converted, pick }
 
 expect converted(
   "Marx ([1867] 1976) says so (Marx [1867] 1976, 125), twice (Marx 1976; Marx 1867/1976)."
@@ -40,9 +40,9 @@ test "a reprint's number replaces both its years, and its query has the slash" (
   spans: [u8; 2],
 ) {
   later = "{year + gap}{if has_letter { "a" } else { "" }}"
-  earlier = spans.map(pick => "{year}{span_ends[Int(pick) % span_ends.size]}")
-  listed = spell(listed_forms[Int(listed_pick) % listed_forms.size], earlier[0], later)
-  cited = spell(cited_forms[Int(cited_pick) % cited_forms.size], earlier[1], later)
+  earlier = spans.map(span => "{year}{pick(span_ends, span)}")
+  listed = spell(pick(listed_forms, listed_pick), earlier[0], later)
+  cited = spell(pick(cited_forms, cited_pick), earlier[1], later)
   references: List<Text> = ["Ho, K. {listed}. Bees.", "Wu, A., Ho, K., & Li, B. ({listed}). Ants."]
   for (outline, printed, quoted) in [
     ("(Ho #)", "[1]", "Ho, #"),

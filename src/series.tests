@@ -1,5 +1,5 @@
 // Several works by the same authors, of which only the first has their names.
-import ./helpers { Width, adams_and_lee, converted, insects, wrap }
+import ./helpers { Width, adams_and_lee, converted, insects, pick, wrap }
 
 const listed: List<Text> = [
   "Lee, K., Wu, L., & Ho, P. (2019a). Ants.",
@@ -27,8 +27,6 @@ const leads: List<Text> = [
 ]
 
 const endings: List<Text> = [")", ".)", " for a review)", " p. 4)", ", p. 4)", ": 4)"]
-
-fn pick(choices: [Text], at: u8) -> Str { choices[Int(at) % choices.size] }
 
 test "each work of a series gets its number, whatever leads to it or follows it" (
   lead: u8,

@@ -1,5 +1,5 @@
 // A citation's authors are read whole, or the last of them would pass for another work's.
-import ./helpers { catalog_of, converted, send_paper }
+import ./helpers { catalog_of, converted, pick, pick_each, send_paper }
 
 const listed: List<Text> = [
   "Jones, A. (2019). Ants.",
@@ -32,8 +32,6 @@ const joints: List<(Text, Text)> = [(", ", " and "), (", ", " & "), ("/", "/"), 
 
 const hyphens: List<Text> = ["-", "‑", "–", "- ", "-\n"]
 
-fn pick(choices: [Text], at: u8) -> Str { choices[Int(at) % choices.size] }
-
 type Team = List<(u8, u8)> where 1 <= it.size <= 4
 
 fn entry_for(people: [(Text, Text)], title: Str) -> Text {
@@ -47,10 +45,8 @@ test "a citation gets its whole team's work or a query, however the names are wr
   hyphen: u8,
   is_listed: Bool,
 ) {
-  people = team.map(
-    ((surname, initial)) => (pick(surnames, surname).text(), pick(initials, initial).text())
-  )
-  (between, before_last) = joints[Int(joint) % joints.size]
+  people = team.map(((surname, initial)) => (pick(surnames, surname), pick(initials, initial)))
+  (between, before_last) = pick(joints, joint)
   var byline = ""
   for at, (surname, initial) in people {
     if at > 0 {
@@ -96,7 +92,7 @@ test "a word only gives way to a number if the entry spells it out among its aut
     "{"Wu, {listed_given}".trim_suffix(", ")} (2019). John Jones in Japan.",
     "Jones, Anna (2018). Asia.",
   ]
-  before = words.map(word => pick(capitalized, word).text())
+  before = pick_each(capitalized, words)
   output = converted(
     "({(before + [if has_initial { "J. Wu" } else { "Wu" }]).join(" ")}, 2019)",
     references,

@@ -1,5 +1,5 @@
 // Numbers joined by colons: a volume and page, a chapter and verse, or a time in a recording.
-import ./helpers { classics, converted, insects }
+import ./helpers { classics, converted, insects, pick }
 
 expect converted("So (Foucault 1977, 2:45), and Foucault (1980, II: 45–47, 3:10) agrees.")
   == "So [1, at 2:45], and Foucault [2, at II: 45–47, 3:10] agrees."
@@ -169,7 +169,7 @@ test "every label of a volume is read as vol is" (item: Item, label: u8, tail: u
     " 2; p. 45",
     " 2, page 45",
   ]
-  expect_alike(labels[Int(label) % labels.size], "vol", tails[Int(tail) % tails.size])
+  expect_alike(pick(labels, label), "vol", pick(tails, tail))
 }
 
 test "a range of Roman volumes is read as one of figures is" (

@@ -3,7 +3,6 @@ import unicode
 import ./brackets { Brackets }
 import ./byline { Byline, Style, may_continue, read_byline, stray_words_start }
 import ./dates { Date, read_date, read_reprint }
-import ./groups { find_groups }
 import ./names { Authors }
 import ./pages { Pages, read_pages }
 import ./remarks { ibids_with_remarks }
@@ -28,9 +27,7 @@ pub data Citation {
   is_modifier: Bool,  // as in "(Lee's 2019 study)" or "(the Lee 2019 study)"
   is_ibid: Bool = false,
   has_remark: Bool = false,  // for an "ibid." whose remark may name other pages
-  opened_groups: Size = 0,   // how many of the groups that `find_groups` returns start with it
-  ends_group: Bool = false,
-  stray_start: Int,  // of any words before `start` that may belong to the first name
+  stray_start: Int,          // of any words before `start` that may belong to the first name
   start: Int,
   authors_end: Int,
   mentions: List<Mention>,
@@ -90,11 +87,6 @@ pub fn find(tokens: [Token], roster: Roster) -> List<Citation> {
   }
 
   for ibid in ibids_with_remarks(tokens, found) { found[ibid].has_remark = true }
-  for group in find_groups(tokens, found) {
-    found[group.first].opened_groups += 1
-    found[group.last].ends_group = true
-  }
-
   found
 }
 

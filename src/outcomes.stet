@@ -6,6 +6,7 @@ import ./byline
 import ./catalog { Catalog, Work }
 import ./citations { Citation, Mention }
 import ./dates { Date }
+import ./groups { Groups }
 import ./marker { Numbered }
 import ./names { Authors }
 import ./own_numbers
@@ -98,19 +99,39 @@ pub spec fn Context.passed_on(
     ""
   }
 
-  Precedent { works: taken.works, answer, cited, pages, groups: before.groups }
+  Precedent { works: taken.works, answer, cited, pages }
 }
 
-// Returns what a citation leaves for an "ibid.", given what its `last` mention left. After a group
-// that fits several works, that's those works and no answer.
-pub spec fn widened(catalog: Catalog, last: Precedent, citation: Citation) -> Precedent {
-  if not (paper.pass_groups(last.groups, catalog, citation, last.works) returns _) { return last }
-  (groups, works) = paper.pass_groups(last.groups, catalog, citation, last.works)
-  if works.size > 1 {
-    Precedent { ..last, groups, works, answer: none }
-  } else {
-    Precedent { ..last, groups }
+// A group's works are only tested, so the claims take them from the code. A spec function can't
+// call a method that edits its value.
+fn pass_on_copy(
+  take groups: Groups,
+  catalog: Catalog,
+  at: Int,
+  citation: Citation,
+  last_works: [Work],
+) -> (Groups, List<Work>) {
+  claim result.1.is_empty() or (old groups).has_end_at(at)
+
+  works = groups.pass(catalog, at, citation, last_works)
+  (groups, works)
+}
+
+// Returns what the citation at position `at` leaves for an "ibid.", given what its `last` mention
+// left, and the groups after it. A group that fits several works leaves those, and no answer.
+spec fn Context.widened(
+  self,
+  before: Groups,
+  at: Int,
+  citation: Citation,
+  last: Precedent,
+) -> (Precedent, Groups) {
+  if not (pass_on_copy(before, @catalog, at, citation, last.works) returns _) {
+    return (last, before)
   }
+
+  (after, works) = pass_on_copy(before, @catalog, at, citation, last.works)
+  (if works.size > 1 { Precedent { ..last, works, answer: none } } else { last }, after)
 }
 
 spec fn Context.works_fitted(self, citation: Citation, mention: Mention) -> List<Work> {
@@ -119,19 +140,30 @@ spec fn Context.works_fitted(self, citation: Citation, mention: Mention) -> List
   @catalog.find(citation.authors, mention.date)
 }
 
-// Returns what's left for an "ibid." after the first `count` citations of the passage.
-pub spec fn Context.precedent_after(self, count: Int) -> Precedent {
+// Returns what's left for an "ibid." after the first `count` citations of the passage, and the
+// groups at that point.
+spec fn Context.state_after(self, count: Int) -> (Precedent, Groups) {
   decreases count
 
-  if not 0 < count <= @trail.found.size { return @trail.opening }
+  opening = (@trail.opening, Groups(@words, @trail.found))
+  if not 0 < count <= @trail.found.size { return opening }
   last = @trail.found[count - 1]
-  mention = last.mentions.last() else return @trail.opening
-  widened(@catalog, @passed_on(@precedent_after(count - 1), last, mention), last)
+  mention = last.mentions.last() else return opening
+  (precedent, groups) = @state_after(count - 1)
+  @widened(groups, count - 1, last, @passed_on(precedent, last, mention))
+}
+
+pub spec fn Context.precedent_after(self, count: Int) -> Precedent { @state_after(count).0 }
+
+pub spec fn Context.groups_after(self, count: Int) -> Groups { @state_after(count).1 }
+
+spec fn Context.position_of(self, citation: Citation) -> Int {
+  @trail.found.find_where(other => other.start == citation.start) else 0
 }
 
 pub spec fn Context.precedent_of(self, citation: Citation) -> Precedent {
   opaque
-  @precedent_after(@trail.found.find_where(other => other.start == citation.start) else 0)
+  @precedent_after(@position_of(citation))
 }
 
 pub spec fn Context.is_queried(self, citation: Citation, mention: Mention) -> Bool {

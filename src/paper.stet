@@ -4,7 +4,7 @@ import ./answers { Answer, Answers, Question }
 import ./byline
 import ./catalog { Catalog, Work }
 import ./citations { Citation, Mention }
-import ./groups { OpenGroups }
+import ./groups { Groups }
 import ./marker { Numbered }
 import ./numbering { Numbering }
 import ./outcomes { Context, Trail, chosen_work, order_after }
@@ -14,6 +14,7 @@ import ./quotas { OverQuota, max_queries, max_quoted_size, max_repeated_size }
 import ./rewrite { Replacement }
 import ./roster { Roster }
 import ./tokens { Token, key_at }
+import ./fitting
 
 // Why a citation was queried.
 pub type Doubt = missing | authorless | ambiguous(List<Work>) | numbered
@@ -38,7 +39,6 @@ pub data Precedent {
   answer: Answer? = none,
   cited: Work? = none,  // the work whose number it got, which may be an answer's
   pages: Text = "",     // of that work
-  groups: OpenGroups = OpenGroups {},
 }
 
 pub type Paper {
@@ -152,13 +152,13 @@ fn Paper.convert(edit self, passage: Str) -> Text {
   words = tokens.split(passage)
   found = citations.find(words, @roster)
   trail: ProofOnly<Trail> = proof_only(Trail { opening: @previous, found })
-  var replacements = List<Replacement>(), searched = 0
+  var replacements = List<Replacement>(), groups = Groups(words, found), searched = 0
   for at, citation in found {
     // The citations so far have their numbers, their queries and their replacements.
     invariant @numbering.order == order_after(old @numbering.order, context.works_in(found[..at]))
     invariant context.are_replacements(@numbering.order, found[..at], replacements)
     invariant every made in replacements { at > 0 and made.end <= found[at - 1].end() }
-    invariant @previous == context.precedent_after(at)
+    invariant @previous == context.precedent_after(at) and groups == context.groups_after(at)
 
     // The manuscript's own numbers are queried among them, as far as the last one's start.
     invariant searched == if at == 0 { 0 } else { found[at - 1].start }
@@ -175,9 +175,15 @@ fn Paper.convert(edit self, passage: Str) -> Text {
 
     prove context.precedent_of(citation) == context.precedent_after(at)
     replacements.append(@convert_citation(passage, words, trail, citation))
-    @widen_to_group(citation)
     spec added = context.works_of(citation, citation.mentions)
     proof outcomes.order_adds_up(old @numbering.order, context.works_in(found[..at]), added)
+
+    // After a group of several works, an "ibid." fits them all, and takes over no answer.
+    works = groups.pass(@catalog, at, citation, @previous.works)
+    if works.size > 1 {
+      @previous.works = works
+      @previous.answer = none
+    }
   }
 
   spec with_dates = @queries
@@ -253,7 +259,7 @@ fn Paper.convert_citation(
     @previous == context.passed_on(old @previous, citation, last)
   }
 
-  is_refused = would_split_name(@catalog, citation)
+  is_refused = fitting.would_split_name(@catalog, citation)
   earlier_queries = @queries.size
   var replacements = List<Replacement>()
   for at, mention in citation.mentions {
@@ -370,8 +376,8 @@ fn Paper.convert_date(
   }
 
   if not citation.is_ibid {
-    works = if is_refused { List<Work>() } else { works_for(@catalog, citation, mention) }
-    @previous = Precedent { works, groups: replace(edit @previous.groups, OpenGroups {}) }
+    works = if is_refused { List<Work>() } else { fitting.works_for(@catalog, citation, mention) }
+    @previous = Precedent { works }
   }
 
   prove context.is_queried(citation, mention) == (@previous.works.size != 1)
@@ -402,44 +408,6 @@ fn Paper.convert_date(
   @numbering.mention(try cited)
 }
 
-// If the citation ends a group that fits several works, an "ibid." fits them all, and takes over no
-// answer.
-fn Paper.widen_to_group(edit self, citation: Citation) {
-  claim @previous == outcomes.widened(@catalog, old @previous, citation)
-
-  open = replace(edit @previous.groups, OpenGroups {})
-  (still_open, works) = pass_groups(open, @catalog, citation, @previous.works)
-  @previous.groups = still_open
-  if works.size > 1 {
-    @previous.works = works
-    @previous.answer = none
-  }
-}
-
-// Returns the groups that are open after a citation, and the works of any that it ends. Its last
-// date, or its "ibid.", fits `last_works`.
-pub fn pass_groups(
-  take before: OpenGroups,
-  catalog: Catalog,
-  citation: Citation,
-  last_works: [Work],
-) -> (OpenGroups, List<Work>) {
-  claim result.1.is_empty() or citation.ends_group
-
-  var open = before
-  if open.starts.is_empty() and citation.opened_groups == 0 { return (open, []) }
-
-  var fitted = copy last_works
-  if not would_split_name(catalog, citation) {
-    for mention in citation.mentions[..citation.mentions.size - 1] {
-      fitted.append(works_for(catalog, citation, mention))
-    }
-  }
-
-  members = open.pass(citation, fitted)
-  (open, members)
-}
-
 fn doubt_about(question: Question, fitted: [Work]) -> Doubt {
   if not fitted.is_empty() {
     :ambiguous(fitted)
@@ -453,19 +421,6 @@ fn doubt_about(question: Question, fitted: [Work]) -> Doubt {
 // A refused citation is quoted with the words before its name.
 fn quote_start(citation: Citation, is_refused: Bool) -> Int {
   if is_refused { citation.stray_start } else { citation.start }
-}
-
-fn works_for(catalog: Catalog, citation: Citation, mention: Mention) -> List<Work> {
-  if mention.may_be_figure { [] } else { catalog.find(citation.authors, mention.date) }
-}
-
-// Returns whether numbers would replace the authors, and leave what may be the start of their name.
-fn would_split_name(catalog: Catalog, citation: Citation) -> Bool {
-  claim result == outcomes.is_half_name(catalog, citation)
-
-  citation.stray_start < citation.start
-    and not citation.are_authors_prose()
-    and citation.mentions.all(mention => works_for(catalog, citation, mention).size == 1)
 }
 
 // Returns whether a query that quotes from `start` on has names, and no word runs on into them.

@@ -60,7 +60,13 @@ pub proof fn Context.queried_is_kept(
 }
 
 pub spec fn Context.left_by(self, citation: Citation, last: Mention) -> Precedent {
-  widened(@catalog, @passed_on(@precedent_of(citation), citation, last), citation)
+  at = @position_of(citation)
+  @widened(@groups_after(at), at, citation, @passed_on(@precedent_of(citation), citation, last)).0
+}
+
+pub spec fn Context.ends_group(self, citation: Citation) -> Bool {
+  at = @position_of(citation)
+  @groups_after(at).has_end_at(at)
 }
 
 // An "ibid." that no answer covers cites just what the mention before it does, which may be in an
@@ -75,7 +81,7 @@ pub proof fn Context.ibid_cites_the_same(
 ) {
   require ibid.is_ibid, @own_answer(ibid, word) is none, identical(@catalog, earlier.catalog)
   require @precedent_of(ibid) == earlier.left_by(citation, mention)
-  require not citation.ends_group or @precedent_of(ibid).works.size <= 1
+  require not earlier.ends_group(citation) or @precedent_of(ibid).works.size <= 1
   require @catalog.find(citation.authors, mention.date) returns _
   claim every work: Work {
     @cites(ibid, word, work) == earlier.cites(citation, mention, work)
@@ -128,9 +134,9 @@ pub proof fn Context.ibid_takes_nothing_from_another_work(
 pub proof fn Context.precedent_ignores_answers(self, other: Context, count: Int) {
   require identical(@catalog, other.catalog), identical(@trail.found, other.trail.found)
   require @trail.opening.works == other.trail.opening.works
-  require @trail.opening.groups == other.trail.opening.groups
+  require identical(@words, other.words)
   claim @precedent_after(count).works == other.precedent_after(count).works
-    and @precedent_after(count).groups == other.precedent_after(count).groups
+    and @groups_after(count) == other.groups_after(count)
   decreases count
 
   if count > 0 { @precedent_ignores_answers(other, count - 1) }

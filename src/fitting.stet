@@ -1,0 +1,21 @@
+// Which works a citation's dates fit. Answers play no part in that.
+import ./catalog
+import ./citations
+import ./outcomes
+
+pub fn works_for(
+  catalog: catalog.Catalog,
+  citation: citations.Citation,
+  mention: citations.Mention,
+) -> List<catalog.Work> {
+  if mention.may_be_figure { [] } else { catalog.find(citation.authors, mention.date) }
+}
+
+// Returns whether numbers would replace the authors, and leave what may be the start of their name.
+pub fn would_split_name(catalog: catalog.Catalog, citation: citations.Citation) -> Bool {
+  claim result == outcomes.is_half_name(catalog, citation)
+
+  citation.stray_start < citation.start
+    and not citation.are_authors_prose()
+    and citation.mentions.all(mention => works_for(catalog, citation, mention).size == 1)
+}

@@ -1,18 +1,14 @@
-// Which works a citation's dates fit. Answers play no part in that.
-import ./catalog
-import ./citations
+// Which works a citation's dates fit.
+import ./catalog { Catalog, Work }
+import ./citations { Citation, Mention }
 import ./outcomes
 
-pub fn works_for(
-  catalog: catalog.Catalog,
-  citation: citations.Citation,
-  mention: citations.Mention,
-) -> List<catalog.Work> {
+pub fn works_for(catalog: Catalog, citation: Citation, mention: Mention) -> List<Work> {
   if mention.may_be_figure { [] } else { catalog.find(citation.authors, mention.date) }
 }
 
 // Returns whether numbers would replace the authors, and leave what may be the start of their name.
-pub fn would_split_name(catalog: catalog.Catalog, citation: citations.Citation) -> Bool {
+pub fn would_split_name(catalog: Catalog, citation: Citation) -> Bool {
   claim result == outcomes.is_half_name(catalog, citation)
 
   citation.stray_start < citation.start

@@ -93,7 +93,7 @@ pub spec fn Context.passed_on(
   cited: Work? = if taken.works.size == 1 { taken.works[0] } else { chosen_work(@catalog, answer) }
   pages = if mention.pages is some(own) and own.text(@passage, @words) returns _ {
     own.text(@passage, @words)
-  } else if cited == taken.cited and not citation.has_remark {
+  } else if cited is not none and cited == taken.cited and not citation.has_remark {
     taken.pages
   } else {
     ""
@@ -331,7 +331,7 @@ pub spec fn Context.adds_queries(
 // Returns whether `cited` has the number of the mention's work in `order`, and the mention's pages.
 // An "ibid." that has none repeats those before it, unless they're another work's or its remark may
 // name others.
-spec fn Context.stands_for(
+pub spec fn Context.stands_for(
   self,
   order: [Work],
   citation: Citation,

@@ -14,7 +14,7 @@ import ./quotas { OverQuota, max_queries, max_quoted_size, max_repeated_size }
 import ./rewrite { Replacement }
 import ./roster { Roster }
 import ./tokens { Token, key_at }
-import ./fitting
+import ./fitting { works_for, would_split_name }
 
 // Why a citation was queried.
 pub type Doubt = missing | authorless | ambiguous(List<Work>) | numbered
@@ -33,12 +33,12 @@ pub data Report {
   unused: List<Answer>,
 }
 
-// What an "ibid." takes over from the citation before it. A refused citation fits no `works`.
+// What became of a mention, which an "ibid." after it takes over.
 pub data Precedent {
-  works: List<Work> = [],
-  answer: Answer? = none,
-  cited: Work? = none,  // the work whose number it got, which may be an answer's
-  pages: Text = "",     // of that work
+  works: List<Work> = [],  // that it fits, which are none if it's refused
+  answer: Answer? = none,  // that gave it an entry
+  cited: Work? = none,     // the work whose number it got, which may be an answer's
+  pages: Text = "",        // of that work
 }
 
 pub type Paper {
@@ -66,7 +66,8 @@ pub type Paper {
   // Any work that an "ibid." could take over already has its number.
   claim @previous.works.size != 1 or @numbering.order.has(@previous.works[0])
   claim if @previous.answer is some(answer) {
-    answer.line is none
+    @previous.works.size != 1
+      and answer.line is none
       and answer.quotation == "ibid."
       and chosen_work(@catalog, answer) is some(work)
       and @numbering.order.has(work)
@@ -259,7 +260,7 @@ fn Paper.convert_citation(
     @previous == context.passed_on(old @previous, citation, last)
   }
 
-  is_refused = fitting.would_split_name(@catalog, citation)
+  is_refused = would_split_name(@catalog, citation)
   earlier_queries = @queries.size
   var replacements = List<Replacement>()
   for at, mention in citation.mentions {
@@ -297,16 +298,11 @@ fn Paper.convert_citation(
         context.passed_on(old @previous, citation, citation.mentions[at - 1])
       }
 
-    number = @convert_date(passage, words, trail, citation, mention, is_refused) else continue
-    if citation.is_ibid and mention.pages is none {
-      @repeated_size += @previous.pages.size
-      if @repeated_size > max_repeated_size { fail OverQuota.repeats }
-    }
-
+    numbered = @convert_mention(passage, words, trail, citation, mention, is_refused) else continue
     replacements.push(Replacement {
       start: mention.start,
       end: mention.end,
-      works: [Numbered { number, pages: @previous.pages }],
+      works: [numbered],
       is_narrative: citation.style is :narrative,
       is_bracketed: citation.is_bracketed,
       ends_with_pages: mention.pages is not none,
@@ -333,9 +329,8 @@ fn Paper.convert_citation(
   replacements
 }
 
-// Returns any number that the date gets, and makes it the `previous` one. Answers play no part in
-// whether it's queried, or one of them could raise a new query or hide an old one.
-fn Paper.convert_date(
+// Returns any number that the mention gets, with its pages, and makes it the `previous` one.
+fn Paper.convert_mention(
   edit self,
   passage: Str,
   words: [Token],
@@ -343,7 +338,7 @@ fn Paper.convert_date(
   citation: Citation,
   mention: Mention,
   is_refused: Bool,
-) -> Size? {
+) -> Numbered? {
   proved require citation.is_in_order(), is_refused == outcomes.is_half_name(@catalog, citation)
   proved require not citation.is_ibid
     or @previous == @context(passage, words, trail).precedent_of(citation)
@@ -355,9 +350,8 @@ fn Paper.convert_date(
       and (result is none) == context.lacks_number(citation, mention)
   }
 
-  claim if succeeds and result is some(number) {
-    1 <= number <= @numbering.order.size
-      and context.cites(citation, mention, @numbering.order[number - 1])
+  claim if succeeds and result is some(numbered) {
+    context.stands_for(@numbering.order, citation, mention, numbered)
   }
 
   claim if succeeds {
@@ -370,42 +364,65 @@ fn Paper.convert_date(
   }
 
   // No number is skipped.
-  claim if succeeds and result is some(number) {
+  claim if succeeds and result is some(Numbered { number, .. }) {
     number <= old @numbering.order.size + 1
       and @numbering.order.size == max(old @numbering.order.size, number)
   }
 
-  if not citation.is_ibid {
-    works = if is_refused { List<Work>() } else { fitting.works_for(@catalog, citation, mention) }
-    @previous = Precedent { works }
-  }
-
-  prove context.is_queried(citation, mention) == (@previous.works.size != 1)
-  var cited: Work? = @previous.works.first()
-  if @previous.works.size != 1 {
+  works = @works_fitted(citation, mention, is_refused)
+  prove context.is_queried(citation, mention) == (works.size != 1)
+  answer = if works.size == 1 {
+    none
+  } else {
     start = quote_start(citation, is_refused)
     question = question_about(passage, words, @lines_done, start, citation, mention)
-    answer = @answers.find(question) else @previous.answer
     prove context.question_about(citation, mention) == question
-    prove answer == context.answer_to(citation, mention)
-    @add_query(question, doubt_about(question, @previous.works), answer)
-    prove context.adds_queries([:date(citation, mention)], old @queries, @queries)
-    @previous.answer = answer?.for_ibid()
-    cited = if answer?.verdict is some(:entry(choice)) {
-      @catalog.entries[choice.entry].work
-    } else {
-      none
-    }
+    @query_mention(question, citation, works)
   }
 
-  if mention.pages is some(pages) {
-    @previous.pages = pages.text(passage, words)
-  } else if citation.has_remark or cited != @previous.cited {
-    @previous.pages = ""
+  prove if works.size != 1 {
+    answer == context.answer_to(citation, mention)
+      and context.adds_queries([:date(citation, mention)], old @queries, @queries)
   }
 
-  @previous.cited = cited
-  @numbering.mention(try cited)
+  cited: Work? = if works is [only] { only } else { work_named_by(@catalog, answer) }
+  pages = mention.pages?.text(passage, words) else @repeat_pages(citation, cited)
+  @previous = Precedent { works, answer: answer?.for_ibid(), cited, pages }
+  Numbered { number: @numbering.mention(try cited), pages }
+}
+
+// A mention is queried unless it fits one work. Answers play no part in that, or one of them could
+// raise a new query or hide an old one.
+fn Paper.works_fitted(self, citation: Citation, mention: Mention, is_refused: Bool) -> List<Work> {
+  if citation.is_ibid { return @previous.works }
+  if is_refused { [] } else { works_for(@catalog, citation, mention) }
+}
+
+// Returns any answer that settles the query.
+fn Paper.query_mention(
+  edit self,
+  question: Question,
+  citation: Citation,
+  works: [Work],
+) -> Answer? {
+  own = @answers.find(question)
+  answer = if own is none and citation.is_ibid { @previous.answer } else { own }
+  @add_query(question, doubt_about(question, works), answer)
+  answer
+}
+
+fn work_named_by(catalog: Catalog, answer: Answer?) -> Work? {
+  :entry(choice) = (try answer).verdict else return none
+  catalog.entries[choice.entry].work
+}
+
+// Returns the pages for a mention that has none of its own, and counts them toward their quota.
+fn Paper.repeat_pages(edit self, citation: Citation, cited: Work?) -> Text {
+  is_same_work = cited is not none and cited == @previous.cited
+  if not citation.is_ibid or citation.has_remark or not is_same_work { return "" }
+  @repeated_size += @previous.pages.size
+  if @repeated_size > max_repeated_size { fail OverQuota.repeats }
+  @previous.pages
 }
 
 fn doubt_about(question: Question, fitted: [Work]) -> Doubt {

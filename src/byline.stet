@@ -218,6 +218,12 @@ fn could_be_in_name(word: Token) -> Bool {
   word.is_capitalized() and (is_initial(word) or not is_signal)
 }
 
+// Returns whether "see", "see also" or "cf." is directly before the token at `at`.
+pub fn follows_see(tokens: [Token], at: Int) -> Bool {
+  key_at(tokens, before(tokens, at, "also") - 1) == "see"
+    or key_at(tokens, before(tokens, at, ".") - 1) == "cf"
+}
+
 // Returns whether a word other than "see", "also", "e.g." or "cf." stands before the names at
 // `start`, and isn't set off from them. Marks such as those of "Dept." and "[WHO]" don't do that.
 pub fn follows_word(tokens: [Token], start: Int) -> Bool {

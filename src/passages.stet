@@ -1,7 +1,7 @@
 // Gathers lines into passages, so that a citation that's wrapped over several is read as a whole.
 import ./brackets { Brackets }
 import ./byline { may_continue }
-import ./citations { may_continue_dates, may_stop_in_reprint }
+import ./dates
 import ./quotas { OverQuota, max_passage_size }
 import ./roster { Roster }
 import ./tokens { Token, key_at }
@@ -51,4 +51,25 @@ pub fn Gatherer.finish(edit self) -> Text {
   claim result == old @held and @held == ""
 
   replace(edit self, Gatherer {}).held
+}
+
+// Returns whether the token `key` may follow `previous` in the dates after an "et al.". It has to
+// allow for everything that `read_unbracketed` reads.
+fn may_continue_dates(previous: Str, key: Str) -> Bool {
+  previous == "al" or match key {
+    "," | "-" | "/" | "[" | "forthcoming" => true
+    "]" => dates.starts_with_year(previous) or previous.to_u64() is not none
+    "." => previous is "n" | "d" | "c"
+    "in" => previous == ","
+    "press" => previous == "in"
+    else => dates.starts_with_year(key)
+      or (dates.is_letter(key) and previous is "," | "-" | "/" | ".")
+      or (key.to_u64() is not none and previous is "-" | "/")
+  }
+}
+
+// Returns whether text that ends with `tokens` may have stopped within "Marx [1867] 1976".
+fn may_stop_in_reprint(tokens: [Token], roster: Roster) -> Bool {
+  opening = tokens.find_last_where(token => token.key == "[") else return false
+  dates.bracketed_end(tokens, opening) == tokens.size and may_continue(tokens[..opening], roster)
 }

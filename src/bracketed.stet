@@ -1,7 +1,7 @@
 // Reads a citation whose dates are in brackets, as in "(Lee 2019, p. 4)" or "Lee (2019a, b)".
 import unicode
 import ./byline { Byline, Style, follows_see, read_byline, stray_words_start }
-import ./citations { Citation, Mention }
+import ./citations { Citation, Cue, Mention }
 import ./dates { Date, read_date, read_reprint }
 import ./names { Authors }
 import ./pages { read_pages }
@@ -112,7 +112,8 @@ fn mention_with_pages(
     and date.is_plain_figures()
     and runs_on_into_word(tokens, date_end)
     and not pages.are_volumes(tokens, date_end)
-  Mention { date, pages: found, may_be_figure, start, end: found?.end else date_end }
+  cue: Cue = if may_be_figure { :figure(date) } else { :date(date) }
+  Mention { cue, pages: found, start, end: found?.end else date_end }
 }
 
 // Returns whether a word in lower case follows a date, other than one that often follows a
@@ -130,8 +131,8 @@ fn runs_on_into_word(tokens: [Token], date_end: Int) -> Bool {
 fn read_next_mention(tokens: [Token], previous: Mention) -> Mention? {
   claim if result is some(next) { previous.end <= next.start < next.end <= tokens.size }
 
-  if next_letter(tokens, previous.date, previous.end) is some(at) {
-    return mention_with_pages(tokens, Date { ..previous.date, letter: tokens[at].key }, at, at + 1)
+  if previous.cue is :date(earlier) and next_letter(tokens, earlier, previous.end) is some(at) {
+    return mention_with_pages(tokens, Date { ..earlier, letter: tokens[at].key }, at, at + 1)
   }
 
   (start, is_signaled) = try next_in_series(tokens, previous.end)

@@ -6,34 +6,39 @@ import ./dates { Date, read_reprint }
 import ./ibid { read_ibid }
 import ./names { Authors }
 import ./pages { Pages }
-import ./remarks { ibids_with_remarks }
 import ./roster { Roster }
 import ./tokens { Token }
 import ./unbracketed { read_unbracketed }
 
-// One date of a citation, which should stand for one work. Positions here count tokens.
-pub data Mention {
-  date: Date,
-  pages: Pages?,
-  may_be_figure: Bool = false,  // as in "China (2020 patients)", so it fits no work
-  start: Int,
-  end: Int,
+// How a mention says which work it means. A `figure` is a date that may be a figure in the prose,
+// as in "China (2020 patients)", so it fits no work.
+pub type Cue = date(Date) | figure(Date) | ibid
+
+pub Cue is Shown {
+  fn text(self) -> Text {
+    match self {
+      :date(date) | :figure(date) => "{date}"
+      :ibid => "ibid."
+    }
+  }
 }
 
-// `authors` has no names if a date stands alone, as in "she argues (2019)". Nor does an "ibid.",
-// whose one mention has that word in the place of a year.
+// One date or "ibid." with its pages, which should stand for one work. Positions here count tokens.
+pub data Mention { cue: Cue, pages: Pages?, start: Int, end: Int }
+
+// `authors` has no names for an "ibid.", or a date that stands alone as in "she argues (2019)".
 pub data Citation {
   authors: Authors,
   style: Style,
   is_bracketed: Bool,
   is_modifier: Bool,  // as in "(Lee's 2019 study)" or "(the Lee 2019 study)"
-  is_ibid: Bool = false,
-  has_remark: Bool = false,  // for an "ibid." whose remark may name other pages
-  stray_start: Int,          // of any words before `start` that may belong to the first name
+  stray_start: Int,   // of any words before `start` that may belong to the first name
   start: Int,
   authors_end: Int,
   mentions: List<Mention>,
 }
+
+pub fn Citation.is_ibid(self) -> Bool { @mentions is [only] and only.cue is :ibid }
 
 // Returns whether the sentence needs the names.
 pub fn Citation.are_authors_prose(self) -> Bool { @style is :narrative or @is_modifier }
@@ -45,7 +50,9 @@ pub spec fn Citation.is_in_order(self) -> Bool {
   0 <= @stray_start <= @start <= @authors_end
     and @mentions.size > 0
     and are_apart(@authors_end, @mentions)
-    and (not @is_ibid or (@mentions.size == 1 and @mentions[0].start == @stray_start))
+    and every mention in @mentions {
+      mention.cue is not :ibid or (@mentions.size == 1 and mention.start == @stray_start)
+    }
 }
 
 spec fn are_apart(floor: Int, mentions: [Mention]) -> Bool {
@@ -88,6 +95,5 @@ pub fn find(tokens: [Token], roster: Roster) -> List<Citation> {
     }
   }
 
-  for remarked in ibids_with_remarks(tokens, found) { found[remarked].has_remark = true }
   found
 }

@@ -2,7 +2,7 @@ import ./helpers { catalog_of }
 
 fn summary(citation: Citation) -> Text {
   surnames = citation.authors.names.map(name => name.surname).join("+")
-  "{surnames}({citation.mentions.map(mention => "{mention.date}").join(" ")})"
+  "{surnames}({citation.mentions.map(mention => "{mention.cue}").join(" ")})"
 }
 
 fn cited(text: Str) -> Text {

@@ -4,7 +4,7 @@ import ./citations { Citation, Mention }
 import ./outcomes
 
 pub fn works_for(catalog: Catalog, citation: Citation, mention: Mention) -> List<Work> {
-  if mention.may_be_figure { [] } else { catalog.find(citation.authors, mention.date) }
+  if mention.cue is :date(date) { catalog.find(citation.authors, date) } else { [] }
 }
 
 // Returns whether numbers would replace the authors, and leave what may be the start of their name.

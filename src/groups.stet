@@ -35,7 +35,7 @@ pub fn Groups.new(tokens: [Token], found: [Citation]) -> Groups {
     }
 
     passed = end
-    if outermost is some(opening) and found.get(last + 1)?.is_ibid != false {
+    if outermost is some(opening) and found.get(last + 1)?.is_ibid() != false {
       first = found.partition_point(other => date_offset(tokens, other) < opening)
       if first < last or citation.mentions.size > 1 {
         edges[first].opened += 1

@@ -22,7 +22,7 @@ pub fn read_ibid(all: [Token], at: Int, enclosing: Brackets, roster: Roster) -> 
   tokens = all[..all.partition_point(token => enclosing.are_open_at(token.visible_start))]
   end = if key_at(tokens, at + 1) == "." { at + 2 } else { at + 1 }
   own = read_pages(tokens, end, needs_comma: false)
-  mention = Mention { date: Date { year: "ibid." }, pages: own, start: at, end: own?.end else end }
+  mention = Mention { cue: :ibid, pages: own, start: at, end: own?.end else end }
   is_surname = roster.has_word(word) and key_at(tokens, at + 1) is not "." | ";" | ")"
   if own is none and (is_surname or leads_to_date(tokens, end)) { return none }
   Citation {
@@ -30,7 +30,6 @@ pub fn read_ibid(all: [Token], at: Int, enclosing: Brackets, roster: Roster) -> 
     style: :parenthetical,
     is_bracketed: true,
     is_modifier: false,
-    is_ibid: true,
     stray_start: at,
     start: at,
     authors_end: at,

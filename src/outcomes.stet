@@ -11,6 +11,7 @@ import ./marker { Numbered }
 import ./names { Authors }
 import ./own_numbers
 import ./paper { Doubt, Precedent, Query }
+import ./remarks
 import ./rewrite { Replacement, is_kept, untouched_is_kept }
 import ./tokens { Token }
 
@@ -48,8 +49,8 @@ pub spec fn is_half_name(catalog: Catalog, citation: Citation) -> Bool {
   citation.stray_start < citation.start
     and not citation.are_authors_prose()
     and every mention in citation.mentions {
-      not mention.may_be_figure
-        and any work: Work { fits_only(catalog, citation.authors, mention.date, work) }
+      mention.cue is :date(date)
+        and any work: Work { fits_only(catalog, citation.authors, date, work) }
     }
 }
 
@@ -78,7 +79,7 @@ pub spec fn Context.passed_on(
   citation: Citation,
   mention: Mention,
 ) -> Precedent {
-  taken = if citation.is_ibid {
+  taken = if mention.cue is :ibid {
     before
   } else {
     Precedent { works: @works_fitted(citation, mention) }
@@ -93,7 +94,7 @@ pub spec fn Context.passed_on(
   cited: Work? = if taken.works.size == 1 { taken.works[0] } else { chosen_work(@catalog, answer) }
   pages = if mention.pages is some(own) and own.text(@passage, @words) returns _ {
     own.text(@passage, @words)
-  } else if cited is not none and cited == taken.cited and not citation.has_remark {
+  } else if cited is not none and cited == taken.cited and not @has_remark(citation) {
     taken.pages
   } else {
     ""
@@ -135,9 +136,10 @@ spec fn Context.widened(
 }
 
 spec fn Context.works_fitted(self, citation: Citation, mention: Mention) -> List<Work> {
-  if is_half_name(@catalog, citation) or mention.may_be_figure { return [] }
-  if not (@catalog.find(citation.authors, mention.date) returns _) { return [] }
-  @catalog.find(citation.authors, mention.date)
+  :date(date) = mention.cue else return []
+  if is_half_name(@catalog, citation) { return [] }
+  if not (@catalog.find(citation.authors, date) returns _) { return [] }
+  @catalog.find(citation.authors, date)
 }
 
 // Returns what's left for an "ibid." after the first `count` citations of the passage, and the
@@ -157,7 +159,7 @@ pub spec fn Context.precedent_after(self, count: Int) -> Precedent { @state_afte
 
 pub spec fn Context.groups_after(self, count: Int) -> Groups { @state_after(count).1 }
 
-spec fn Context.position_of(self, citation: Citation) -> Int {
+pub spec fn Context.position_of(self, citation: Citation) -> Int {
   @trail.found.find_where(other => other.start == citation.start) else 0
 }
 
@@ -166,10 +168,19 @@ pub spec fn Context.precedent_of(self, citation: Citation) -> Precedent {
   @precedent_after(@position_of(citation))
 }
 
+// Returns whether the citation was read as an "ibid." whose remark may name other pages.
+pub spec fn Context.has_remark(self, citation: Citation) -> Bool {
+  opaque
+  remarks.ibids_with_remarks(@words, @trail.found) returns _
+    and remarks.ibids_with_remarks(@words, @trail.found).get(@position_of(citation)) == true
+}
+
 pub spec fn Context.is_queried(self, citation: Citation, mention: Mention) -> Bool {
-  if citation.is_ibid { return @precedent_of(citation).works.size != 1 }
-  is_half_name(@catalog, citation) or mention.may_be_figure or every work: Work {
-    not fits_only(@catalog, citation.authors, mention.date, work)
+  match mention.cue {
+    :ibid => @precedent_of(citation).works.size != 1
+    :figure(_) => true
+    :date(date) => is_half_name(@catalog, citation)
+      or every work: Work { not fits_only(@catalog, citation.authors, date, work) }
   }
 }
 
@@ -193,7 +204,7 @@ pub spec fn Context.own_answer(self, citation: Citation, mention: Mention) -> An
 pub spec fn Context.answer_to(self, citation: Citation, mention: Mention) -> Answer? {
   opaque
   own = @own_answer(citation, mention)
-  if own is none and citation.is_ibid { @precedent_of(citation).answer } else { own }
+  if own is none and mention.cue is :ibid { @precedent_of(citation).answer } else { own }
 }
 
 // A merged entry stands for the work that it joined.
@@ -206,10 +217,10 @@ pub spec fn chosen_work(catalog: Catalog, answer: Answer?) -> Work? {
 pub spec fn Context.cites(self, citation: Citation, mention: Mention, work: Work) -> Bool {
   if @is_queried(citation, mention) {
     chosen_work(@catalog, @answer_to(citation, mention)) == work
-  } else if citation.is_ibid {
-    @precedent_of(citation).works.first() == work
+  } else if mention.cue is :date(date) {
+    fits_only(@catalog, citation.authors, date, work)
   } else {
-    fits_only(@catalog, citation.authors, mention.date, work)
+    @precedent_of(citation).works.first() == work
   }
 }
 
@@ -221,10 +232,10 @@ pub spec fn Context.lacks_number(self, citation: Citation, mention: Mention) -> 
 pub spec fn Context.work_of(self, citation: Citation, mention: Mention) -> List<Work> {
   work = if @is_queried(citation, mention) {
     chosen_work(@catalog, @answer_to(citation, mention))
-  } else if citation.is_ibid {
-    @precedent_of(citation).works.first()
+  } else if mention.cue is :date(date) {
+    @catalog.entries.first_where(listed => listed.fits(citation.authors, date))?.work
   } else {
-    @catalog.entries.first_where(listed => listed.fits(citation.authors, mention.date))?.work
+    @precedent_of(citation).works.first()
   }
 
   if work is some(cited) { [cited] } else { [] }
@@ -284,16 +295,14 @@ pub spec fn Context.are_queries(self, queried: [Queried], queries: [Query]) -> B
 }
 
 spec fn Context.is_date_query(self, citation: Citation, mention: Mention, query: Query) -> Bool {
-  is_refused = is_half_name(@catalog, citation)
-  has_right_doubt = if is_refused {
-    query.doubt is :missing
-  } else if citation.is_ibid {
-    works = @precedent_of(citation).works
-    if works.is_empty() { query.doubt is :missing } else { query.doubt == :ambiguous(works) }
-  } else if mention.may_be_figure and not citation.authors.names.is_empty() {
-    query.doubt is :missing
-  } else {
-    explains(@catalog, citation.authors, mention.date, query.doubt)
+  has_right_doubt = match mention.cue {
+    _ if is_half_name(@catalog, citation) => query.doubt is :missing
+    :ibid => {
+      works = @precedent_of(citation).works
+      if works.is_empty() { query.doubt is :missing } else { query.doubt == :ambiguous(works) }
+    }
+    :figure(_) if not citation.authors.names.is_empty() => query.doubt is :missing
+    :figure(date) | :date(date) => explains(@catalog, citation.authors, date, query.doubt)
   }
 
   has_right_doubt
@@ -344,8 +353,9 @@ pub spec fn Context.stands_for(
       pages.text(@passage, @words) returns _ and cited.pages == pages.text(@passage, @words)
     } else {
       before = @precedent_of(citation)
-      repeats =
-        citation.is_ibid and not citation.has_remark and before.cited == order[cited.number - 1]
+      repeats = mention.cue is :ibid
+        and not @has_remark(citation)
+        and before.cited == order[cited.number - 1]
       cited.pages == if repeats { before.pages } else { "" }
     }
 }

@@ -11,6 +11,7 @@ import ./outcomes { Context, Trail, chosen_work, order_after }
 import ./own_numbers
 import ./passages { Gatherer }
 import ./quotas { OverQuota, max_queries, max_quoted_size, max_repeated_size }
+import ./remarks
 import ./rewrite { Replacement }
 import ./roster { Roster }
 import ./tokens { Token, key_at }
@@ -153,6 +154,7 @@ fn Paper.convert(edit self, passage: Str) -> Text {
   words = tokens.split(passage)
   found = citations.find(words, @roster)
   trail: ProofOnly<Trail> = proof_only(Trail { opening: @previous, found })
+  remarked = remarks.ibids_with_remarks(words, found)
   var replacements = List<Replacement>(), groups = Groups(words, found), searched = 0
   for at, citation in found {
     // The citations so far have their numbers, their queries and their replacements.
@@ -174,8 +176,9 @@ fn Paper.convert(edit self, passage: Str) -> Text {
     proof context.pairs_add_up(found[..at], citation.start, old @queries, earlier, @queries)
     searched = citation.start
 
+    prove context.position_of(citation) == at
     prove context.precedent_of(citation) == context.precedent_after(at)
-    replacements.append(@convert_citation(passage, words, trail, citation))
+    replacements.append(@convert_citation(passage, words, trail, citation, remarked[at]))
     spec added = context.works_of(citation, citation.mentions)
     proof outcomes.order_adds_up(old @numbering.order, context.works_in(found[..at]), added)
 
@@ -231,8 +234,10 @@ fn Paper.convert_citation(
   words: [Token],
   trail: ProofOnly<Trail>,
   citation: Citation,
+  has_remark: Bool,
 ) -> List<Replacement> {
   proved require citation.is_in_order()
+  proved require has_remark == @context(passage, words, trail).has_remark(citation)
   proved require @previous == @context(passage, words, trail).precedent_of(citation)
   spec context = (old self).context(passage, words, trail)
   claim if succeeds {
@@ -298,7 +303,8 @@ fn Paper.convert_citation(
         context.passed_on(old @previous, citation, citation.mentions[at - 1])
       }
 
-    numbered = @convert_mention(passage, words, trail, citation, mention, is_refused) else continue
+    numbered = @convert_mention(passage, words, trail, citation, mention, is_refused, has_remark)
+      else continue
     replacements.push(Replacement {
       start: mention.start,
       end: mention.end,
@@ -338,9 +344,12 @@ fn Paper.convert_mention(
   citation: Citation,
   mention: Mention,
   is_refused: Bool,
+  has_remark: Bool,
 ) -> Numbered? {
-  proved require citation.is_in_order(), is_refused == outcomes.is_half_name(@catalog, citation)
-  proved require not citation.is_ibid
+  proved require citation.is_in_order(), citation.mentions.has(mention)
+  proved require is_refused == outcomes.is_half_name(@catalog, citation)
+  proved require has_remark == @context(passage, words, trail).has_remark(citation)
+  proved require mention.cue is not :ibid
     or @previous == @context(passage, words, trail).precedent_of(citation)
   spec context = (old self).context(passage, words, trail)
   claim @numbering.order.starts_with(old @numbering.order)
@@ -359,7 +368,7 @@ fn Paper.convert_mention(
   }
 
   // Unless an answer covers it, an "ibid." changes no number, and adds no work to the list.
-  claim if succeeds and citation.is_ibid and context.own_answer(citation, mention) is none {
+  claim if succeeds and mention.cue is :ibid and context.own_answer(citation, mention) is none {
     @numbering.order == old @numbering.order
   }
 
@@ -371,22 +380,25 @@ fn Paper.convert_mention(
 
   works = @works_fitted(citation, mention, is_refused)
   prove context.is_queried(citation, mention) == (works.size != 1)
-  answer = if works.size == 1 {
-    none
-  } else {
+  var answer: Answer? = none
+  if works.size != 1 {
     start = quote_start(citation, is_refused)
     question = question_about(passage, words, @lines_done, start, citation, mention)
+    answer = @query_mention(question, mention, works)
     prove context.question_about(citation, mention) == question
-    @query_mention(question, citation, works)
-  }
-
-  prove if works.size != 1 {
-    answer == context.answer_to(citation, mention)
-      and context.adds_queries([:date(citation, mention)], old @queries, @queries)
+    prove answer == context.answer_to(citation, mention)
+    prove context.adds_queries([:date(citation, mention)], old @queries, @queries)
   }
 
   cited: Work? = if works is [only] { only } else { work_named_by(@catalog, answer) }
-  pages = mention.pages?.text(passage, words) else @repeat_pages(citation, cited)
+  pages = if mention.pages is some(own) {
+    own.text(passage, words)
+  } else if mention.cue is :ibid and not has_remark {
+    @repeat_pages(cited)
+  } else {
+    ""
+  }
+
   @previous = Precedent { works, answer: answer?.for_ibid(), cited, pages }
   Numbered { number: @numbering.mention(try cited), pages }
 }
@@ -394,19 +406,14 @@ fn Paper.convert_mention(
 // A mention is queried unless it fits one work. Answers play no part in that, or one of them could
 // raise a new query or hide an old one.
 fn Paper.works_fitted(self, citation: Citation, mention: Mention, is_refused: Bool) -> List<Work> {
-  if citation.is_ibid { return @previous.works }
+  if mention.cue is :ibid { return @previous.works }
   if is_refused { [] } else { works_for(@catalog, citation, mention) }
 }
 
 // Returns any answer that settles the query.
-fn Paper.query_mention(
-  edit self,
-  question: Question,
-  citation: Citation,
-  works: [Work],
-) -> Answer? {
+fn Paper.query_mention(edit self, question: Question, mention: Mention, works: [Work]) -> Answer? {
   own = @answers.find(question)
-  answer = if own is none and citation.is_ibid { @previous.answer } else { own }
+  answer = if own is none and mention.cue is :ibid { @previous.answer } else { own }
   @add_query(question, doubt_about(question, works), answer)
   answer
 }
@@ -416,10 +423,9 @@ fn work_named_by(catalog: Catalog, answer: Answer?) -> Work? {
   catalog.entries[choice.entry].work
 }
 
-// Returns the pages for a mention that has none of its own, and counts them toward their quota.
-fn Paper.repeat_pages(edit self, citation: Citation, cited: Work?) -> Text {
-  is_same_work = cited is not none and cited == @previous.cited
-  if not citation.is_ibid or citation.has_remark or not is_same_work { return "" }
+// Returns the previous pages if they're of the `cited` work, and counts them toward their quota.
+fn Paper.repeat_pages(edit self, cited: Work?) -> Text {
+  if cited is none or cited != @previous.cited { return "" }
   @repeated_size += @previous.pages.size
   if @repeated_size > max_repeated_size { fail OverQuota.repeats }
   @previous.pages
@@ -455,9 +461,9 @@ pub fn question_about(
   mention: Mention,
 ) -> Question {
   authors = tokens.source(passage, words[start..citation.authors_end])
-  without_pages = if authors.is_empty() { "{mention.date}" } else { "{authors}, {mention.date}" }
+  without_pages = if authors.is_empty() { "{mention.cue}" } else { "{authors}, {mention.cue}" }
   pages = mention.pages?.text(passage, words) else ""
-  is_lone_date = citation.authors.names.is_empty() and not citation.is_ibid
+  is_lone_date = citation.authors.names.is_empty() and mention.cue is not :ibid
   Question {
     line: lines_before + words[start].line,
     subject: if is_lone_date { :lone_date } else { :citation },

@@ -19,18 +19,18 @@ fn Seen.may_name_pages(self, from: Int) -> Bool {
   @prose >= from and (@quotation_note < from or @figure >= from)
 }
 
-// Returns the position in `found` of each "ibid." that has such a remark before the next semicolon
-// or closing bracket. Many may share one remark, so the passage is read just once for them all.
-pub fn ibids_with_remarks(tokens: [Token], found: [Citation]) -> List<Int> {
-  var remarked = List<Int>()
-  if not found.any(citation => citation.is_ibid) { return remarked }
+// Returns whether each citation is an "ibid." that has such a remark before the next semicolon or
+// closing bracket. Many may share one remark, so the passage is read just once for them all.
+pub fn ibids_with_remarks(tokens: [Token], found: [Citation]) -> List<Bool> {
+  var remarked = List.filled(found.size, false)
+  if not found.any(citation => citation.is_ibid()) { return remarked }
 
   var enclosing = Brackets(), seen = Seen {}, judged = 0, next = 0
   for at, token in tokens {
     enclosing.pass(token.key, token.visible_start)
     is_cited = found.get(next) is some(citation)
       and citation.stray_start <= at
-      and (citation.is_ibid or not citation.authors.names.is_empty())
+      and (citation.is_ibid() or not citation.authors.names.is_empty())
     seen.pass(at, token, is_cited)
     if found.get(next)?.mentions.last()?.end == at + 1 { next += 1 }
 
@@ -39,8 +39,8 @@ pub fn ibids_with_remarks(tokens: [Token], found: [Citation]) -> List<Int> {
       and enclosing.are_open_at(after.visible_start)
     if goes_on { continue }
     for done in judged..next {
-      if found[done].is_ibid and seen.may_name_pages(found[done].mentions[0].end) {
-        remarked.push(done)
+      if found[done].is_ibid() and seen.may_name_pages(found[done].mentions[0].end) {
+        remarked[done] = true
       }
     }
 

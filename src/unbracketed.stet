@@ -17,7 +17,7 @@ pub fn read_unbracketed(tokens: [Token], floor: Int, at: Int, roster: Roster) ->
   Byline { authors, start } = try read_byline(tokens[floor..authors_end], :narrative, roster)
   if not authors.is_shortened { return none }
 
-  var mentions: List<Mention> = [Mention { date, pages: none, start: at, end }]
+  var mentions: List<Mention> = [Mention { cue: :date(date), pages: none, start: at, end }]
   while read_after_comma(tokens, mentions[mentions.size - 1]) is some(next) { mentions.push(next) }
 
   if not is_closing_period(tokens, mentions[mentions.size - 1].end) { mentions.truncate(1) }
@@ -49,13 +49,13 @@ fn read_after_comma(tokens: [Token], previous: Mention) -> Mention? {
   start = previous.end + 1
   word = (try tokens.get(start)).text
   is_letter = word.bytes is ['a'..='z'] and word is not "n" | "p" | "v"
-  (date, end) = if is_letter and not previous.date.letter.is_empty() {
-    (Date { ..previous.date, letter: word }, start + 1)
+  (date, end) = if is_letter and previous.cue is :date(earlier) and not earlier.letter.is_empty() {
+    (Date { ..earlier, letter: word }, start + 1)
   } else {
     try (read_date_in_sentence(tokens, start) else dates.read_undated(tokens, start))
   }
 
-  Mention { date, pages: none, start, end }
+  Mention { cue: :date(date), pages: none, start, end }
 }
 
 // Returns whether a period directly follows a date, and isn't that of "c. 1900", "e.g." or

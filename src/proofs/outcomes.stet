@@ -79,19 +79,20 @@ pub proof fn Context.ibid_cites_the_same(
   citation: Citation,
   mention: Mention,
 ) {
-  require ibid.is_ibid, @own_answer(ibid, word) is none, identical(@catalog, earlier.catalog)
+  require word.cue is :ibid, @own_answer(ibid, word) is none, identical(@catalog, earlier.catalog)
   require @precedent_of(ibid) == earlier.left_by(citation, mention)
   require not earlier.ends_group(citation) or @precedent_of(ibid).works.size <= 1
-  require @catalog.find(citation.authors, mention.date) returns _
+  require if mention.cue is :date(date) { @catalog.find(citation.authors, date) returns _ }
   claim every work: Work {
     @cites(ibid, word, work) == earlier.cites(citation, mention, work)
   }
 
-  spec works = @catalog.find(citation.authors, mention.date)
-  prove if works.size >= 2 { works[0] != works[1] }
-  prove every work: Work {
-    fits_only(@catalog, citation.authors, mention.date, work)
-      == (works.size == 1 and works[0] == work)
+  if mention.cue is :date(date) {
+    spec works = @catalog.find(citation.authors, date)
+    prove if works.size >= 2 { works[0] != works[1] }
+    prove every work: Work {
+      fits_only(@catalog, citation.authors, date, work) == (works.size == 1 and works[0] == work)
+    }
   }
 
   prove earlier.is_queried(citation, mention) == @is_queried(ibid, word)
@@ -99,13 +100,15 @@ pub proof fn Context.ibid_cites_the_same(
 
 // The work that's left for an "ibid." is the one whose number the mention got.
 proof fn Context.leaves_its_work(self, citation: Citation, mention: Mention) {
-  require @catalog.find(citation.authors, mention.date) returns _
+  require if mention.cue is :date(date) { @catalog.find(citation.authors, date) returns _ }
   claim every work: Work {
     (@left_by(citation, mention).cited == work) == @cites(citation, mention, work)
   }
 
-  spec works = @catalog.find(citation.authors, mention.date)
-  prove if works.size >= 2 { works[0] != works[1] }
+  if mention.cue is :date(date) {
+    spec works = @catalog.find(citation.authors, date)
+    prove if works.size >= 2 { works[0] != works[1] }
+  }
 }
 
 // Whatever the answers, an "ibid." only repeats the pages of a mention of its own work. And even
@@ -120,9 +123,11 @@ pub proof fn Context.ibid_takes_nothing_from_another_work(
   order: [Work],
   cited: Numbered,
 ) {
-  require ibid.is_ibid, @stands_for(order, ibid, word, cited), identical(@catalog, earlier.catalog)
+  require word.cue is :ibid,
+    @stands_for(order, ibid, word, cited),
+    identical(@catalog, earlier.catalog)
   require @precedent_of(ibid) == earlier.left_by(citation, mention)
-  require @catalog.find(citation.authors, mention.date) returns _
+  require if mention.cue is :date(date) { @catalog.find(citation.authors, date) returns _ }
   claim if (word.pages is none and cited.pages != "") or @own_answer(ibid, word) is none {
     earlier.cites(citation, mention, order[cited.number - 1])
   }

@@ -1,7 +1,7 @@
 // Reads a citation's authors. Nothing marks where they start, so they're read backward from the
 // date.
 import unicode
-import ./names { Authors, Name, initials_of, is_initial, is_particle, surname_key }
+import ./names { Authors, Name, initials_of, is_one_capital, is_particle, surname_key }
 import ./roster { Roster }
 import ./tokens { Token, before, has_space_after, is_tie, key_at }
 
@@ -66,7 +66,10 @@ pub fn may_continue(tokens: [Token], roster: Roster) -> Bool {
   at = tokens.find_last_where(token => token.key is not "." | "," | "-" | "/" | "'s" | "'")
     else return true
   word = tokens[at]
-  if roster.has_word(word) or names.is_initials(word) or names.is_generation(word) { return true }
+  if roster.has_word(word) or names.is_few_capitals(word) or names.is_generation(word) {
+    return true
+  }
+
   if word.key is "et" | "al" { return true }
 
   ends_sentence = key_at(tokens, at + 1) == "."
@@ -152,7 +155,7 @@ fn read_inverted_name(tokens: [Token], roster: Roster, may_be_unlisted: Bool) ->
   var split = tokens.size
   loop {
     word = before(tokens, split, ".") - 1
-    if word < 0 or not names.is_initials(tokens[word]) { break }
+    if word < 0 or not names.is_few_capitals(tokens[word]) { break }
     split = word
   }
 
@@ -180,7 +183,7 @@ fn given_start(tokens: [Token]) -> Int {
   var start = tokens.size
   while start > 0 {
     period = before(tokens, start, "-") - 1
-    if period > 0 and tokens[period].key == "." and is_initial(tokens[period - 1]) {
+    if period > 0 and tokens[period].key == "." and is_one_capital(tokens[period - 1]) {
       start = period - 1
     } else if start < tokens.size
         and is_tie(tokens, start - 1)
@@ -215,7 +218,7 @@ pub fn stray_words_start(tokens: [Token]) -> Int {
 
 fn could_be_in_name(word: Token) -> Bool {
   is_signal = openers.has(word.key) or word.text is "Esp" | "Viz" | "Ibid" | "Eg"
-  word.is_capitalized() and (is_initial(word) or not is_signal)
+  word.is_capitalized() and (is_one_capital(word) or not is_signal)
 }
 
 // Returns whether "see", "see also" or "cf." is directly before the token at `at`.

@@ -113,7 +113,7 @@ test "an unusual name still has its surname, and a suffix isn't an author" {
   expect surnames(byline).join("; ") == expected
 }
 
-test "a group's name isn't split into coauthors, and nor is a title before the date" {
+test "an organization's name isn't split into coauthors, and nor is a title before the date" {
   byline = each(
     "Centers for Disease Control and Prevention",
     "Science, Technology and Innovation Council of Canada",

@@ -1,5 +1,5 @@
 // Writes out the authors that an entry's dashes stand for, since the entry may be moved.
-import ./names { is_initial, is_initials }
+import ./names { is_few_capitals, is_one_capital }
 import ./people { max_name_tokens }
 import ./reference { is_dash, is_role }
 import ./tokens { Token, has_space_after, key_at }
@@ -90,10 +90,10 @@ fn drop_last_marks(words: [Token], edit kept: List<Int>) {
 fn ends_abbreviation(words: [Token], period: Int) -> Bool {
   word = words.get(period - 1) else return false
   if word.key is "jr" | "sr" | "al" | "inc" | "ltd" | "co" | "corp" { return true }
-  if not is_initial(word) and not (is_initials(word) and word.key.has(' ')) { return false }
+  if not is_one_capital(word) and not (is_few_capitals(word) and word.key.has(' ')) { return false }
   if words.get(period - 2)?.is_word != true or key_at(words, period + 1) == "," { return true }
 
   // An initial after a word is a middle one, unless the first name is written as "Wu J," is.
   comma = words.first_items(max_name_tokens).find_where(token => token.key == ",")
-  comma is some(at) and at > 0 and not is_initials(words[at - 1])
+  comma is some(at) and at > 0 and not is_few_capitals(words[at - 1])
 }

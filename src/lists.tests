@@ -32,13 +32,13 @@ pub fn vary(team: Team, variation: Variation) -> Team {
     :others(first, rest) => Team { people: [first] + rest }
   }
 
-  // A group has no initials and no coauthors.
+  // An organization has no initials and no coauthors.
   leader = varied.people[0]
-  if leader.surname.is_group {
+  if leader.surname.is_organization {
     return Team { people: [Person { ..leader, given: :unknown }] }
   }
 
-  Team { ..varied, people: varied.people.filter(person => not person.surname.is_group) }
+  Team { ..varied, people: varied.people.filter(person => not person.surname.is_organization) }
 }
 
 // Joins names as in "A and B", "A, B, and C" or "A, B, et al.".

@@ -1,7 +1,7 @@
 // A plain model of the rules in SPEC.md and NOTES.md, for tests to compare the server with. It
 // works on what an author meant, so it reads no text, and it calls none of the server's code.
 
-pub table Surname | listed: Str                  | cited: Str                     | is_group: Bool {
+pub table Surname | listed: Str                  | cited: Str                     | is_organization: Bool {
   adams           | "Adams"                      | "Adams"                        | false
   berg            | "van der Berg"               | "van der Berg"                 | false
   muller          | "Müller"                     | "Muller"                       | false

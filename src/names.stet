@@ -2,7 +2,7 @@
 import unicode
 import ./tokens { Token, before, is_tie, key_at }
 
-// A group's whole name counts as its surname. The texts are keys.
+// An organization's whole name counts as its surname. The texts are keys.
 pub data Name {
   surname: Text,
   initials: Text = "",
@@ -112,10 +112,11 @@ pub fn is_particle(word: Token) -> Bool {
 
 pub fn is_generation(word: Token) -> Bool { word.text is "Jr" | "Sr" | "II" | "III" }
 
-pub fn is_initial(word: Token) -> Bool { word.key.char_count() == 1 and is_initials(word) }
+pub fn is_one_capital(word: Token) -> Bool { word.key.char_count() == 1 and is_few_capitals(word) }
 
-// Returns whether the word could be initials without periods, as in "JA" or "J-P".
-pub fn is_initials(word: Token) -> Bool {
+// Returns whether the word is in capitals and has at most three characters, as "J", "JA" and "J-P"
+// do.
+pub fn is_few_capitals(word: Token) -> Bool {
   word.is_word
     and word.key.char_count() <= 3
     and word.text == unicode.upper(word.text)
@@ -129,7 +130,7 @@ pub fn initials_of(given: [Token]) -> Text {
   for word in given {
     if not word.is_word { continue }
     for part in word.key.split(' ') {
-      initials.add(if is_initials(word) { part } else { part.first_chars(1) })
+      initials.add(if is_few_capitals(word) { part } else { part.first_chars(1) })
     }
   }
 
@@ -138,5 +139,5 @@ pub fn initials_of(given: [Token]) -> Text {
 
 // Returns the keys of the given names that aren't just initials.
 pub fn spelled_out(given: [Token]) -> Text {
-  given.filter(word => word.is_word and not is_initials(word)).map(word => word.key).join(" ")
+  given.filter(word => word.is_word and not is_few_capitals(word)).map(word => word.key).join(" ")
 }

@@ -93,7 +93,7 @@ test "queries have quotas" {
   expect converted("(H{"o".repeat(50_000)}{", 2000".repeat(100)})") fails OverQuota.queries
 }
 
-test "a word before a group's name isn't taken for a given name and dropped" {
+test "a word before an organization's name isn't taken for a given name and dropped" {
   var paper = Paper(catalog_of(["World Bank (2020). Honey."]))
   expect paper.convert("(Source World Bank, 2020)") == "(Source World Bank, 2020)"
 }

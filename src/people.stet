@@ -1,13 +1,13 @@
 // Splits an entry's list of authors into their names.
 import unicode
 import ./dates
-import ./names { Name, initials_of, is_initial, is_initials, is_particle, surname_key }
+import ./names { Name, initials_of, is_few_capitals, is_one_capital, is_particle, surname_key }
 import ./tokens { Token, key_at }
 
 // Anything longer that comes before a date is prose, and not a name.
 pub const max_name_tokens = 40
 
-pub fn is_group_word(key: Str) -> Bool {
+pub fn is_organization_word(key: Str) -> Bool {
   key is "collaborators" | "collaboration" | "consortium" | "group" | "team" | "committee"
     | "commission" | "investigators" | "network" | "project"
 }
@@ -38,7 +38,7 @@ fn split_phrases(byline: [Token], follows_comma: Bool) -> List<Phrase> {
   }
 
   // A last initial's period isn't part of the byline.
-  if phrase.words is [word] and is_letters(word) { phrase.first_period = 1 }
+  if phrase.words is [word] and must_be_initials(word) { phrase.first_period = 1 }
   if not phrase.words.is_empty() { phrases.push(phrase) }
   phrases
 }
@@ -47,8 +47,8 @@ fn split_phrases(byline: [Token], follows_comma: Bool) -> List<Phrase> {
 fn starts_credit(byline: [Token], at: Int) -> Bool {
   (key_at(byline, at), key_at(byline, at + 1)) is ("for", "the") | ("on", "behalf")
     and byline.get(tokens.before(byline, at, ".") - 1) is some(word)
-    and (is_initials(word) or word.key == "al")
-    and is_group_word(key_at(byline, byline.size - 1))
+    and (is_few_capitals(word) or word.key == "al")
+    and is_organization_word(key_at(byline, byline.size - 1))
 }
 
 // Returns whether the token at `at` is the "3rd" of "Smith J 3rd".
@@ -60,8 +60,8 @@ fn is_ordinal_suffix(byline: [Token], at: Int) -> Bool {
 // How a list writes its first name: as "Wu K" or "K. Wu", as "Wu, K." or as "Wu, Ken".
 type Layout = one_phrase | abbreviated | spelled_out
 
-// Returns none if the byline is one group's name, as "Food and Drug Administration" is. With a
-// `leader`, it has just that author's coauthors.
+// Returns none if the byline is one organization's name, as "Food and Drug Administration" is.
+// With a `leader`, it has just that author's coauthors.
 pub fn read_people(byline: [Token], leader: Name?) -> List<Name>? {
   phrases = split_phrases(byline, follows_comma: leader is not none)
   if phrases.is_empty() { return none }
@@ -103,13 +103,13 @@ pub fn read_people(byline: [Token], leader: Name?) -> List<Name>? {
 
 // Returns whether the list is written as "Smith, Jones & Lee" is, and not as "Smith, J., & Lee".
 fn are_surnames(phrases: [Phrase]) -> Bool {
-  is_in_capitals = phrases[0].words.all(is_capitals)
+  is_in_capitals = phrases[0].words.all(is_all_capitals)
   not phrases[phrases.size - 1].follows_comma
     and are_plain(phrases[0].words)
     and phrases.all(phrase => {
       last = phrase.words[phrase.words.size - 1]
-      is_given =
-        is_letters(last) or (is_initials(last) and last.key.size == 2 and not is_in_capitals)
+      is_given = must_be_initials(last)
+        or (is_few_capitals(last) and last.key.size == 2 and not is_in_capitals)
       surname_start(phrase.words) == 0
         and last.is_capitalized()
         and not (phrase.follows_comma and is_given)
@@ -126,16 +126,19 @@ fn read_first(phrases: [Phrase]) -> (Name, Layout)? {
   }
 
   given = try phrases.get(1)
-  layout: Layout = if is_abbreviated(given.words) { :abbreviated } else { :spelled_out }
-  if not given.follows_comma or (layout is :spelled_out and is_long(words)) { return none }
+  layout: Layout = if given.may_be_initials() { :abbreviated } else { :spelled_out }
+  if not given.follows_comma or (layout is :spelled_out and has_too_many_words(words)) {
+    return none
+  }
+
   (try inverted_name(words, given.words), layout)
 }
 
-// Returns whether the phrases before `coauthors` are a person's name. A group's may start like one,
-// as in "US EPA, Office of Water" or "Canada, Parliament, House of Commons".
+// Returns whether the phrases before `coauthors` are a person's name. An organization's may start
+// like one, as in "US EPA, Office of Water" or "Canada, Parliament, House of Commons".
 fn starts_with_person(phrases: [Phrase], coauthors: Int, leader: Name?) -> Bool {
   if phrases.all(phrase => are_plain(phrase.words))
-      or phrases.any(phrase => phrase.follows_comma and is_abbreviated(phrase.words)) {
+      or phrases.any(phrase => phrase.follows_comma and phrase.may_be_initials()) {
     return true
   }
 
@@ -148,7 +151,7 @@ fn starts_with_person(phrases: [Phrase], coauthors: Int, leader: Name?) -> Bool 
   if not is_name or rest.is_empty() or has_title { return false }
 
   has_initials = if first.last()?.words.last() is some(last) {
-    is_initial(last) or (is_initials(last) and not is_capitals(first[0].words[0]))
+    is_one_capital(last) or (is_few_capitals(last) and not is_all_capitals(first[0].words[0]))
   } else {
     leader?.initials != ""
   }
@@ -164,7 +167,7 @@ fn Phrase.title_start(self, has_bare_initials: Bool) -> Int? {
   last = try @words.get(start - 1)
   ends_name = are_plain(@words[..start])
     and not is_particle(last)
-    and (has_bare_initials or not is_initials(last))
+    and (has_bare_initials or not is_few_capitals(last))
   if ends_name and (try @words.get(start)).is_capitalized() { start } else { none }
 }
 
@@ -180,7 +183,7 @@ fn is_suffix(phrases: [Phrase]) -> Bool {
   phrases[0].follows_comma
     and phrases[0].words is [word]
     and word.key is "iv" | "jr" | "sr" | "jnr" | "snr" | "md" | "phd" | "inc" | "ltd"
-    and not (phrases.get(1) is some(next) and are_letters(next.words))
+    and not (phrases.get(1) is some(next) and next.must_be_initials())
 }
 
 // Returns whether the first two phrases are one author's surname and given names.
@@ -189,26 +192,32 @@ fn is_inverted(phrases: [Phrase], layout: Layout) -> Bool {
   if not given.follows_comma { return false }
 
   words = surname.words
-  has_dotted_initials = given.first_period is not none and are_letters(given.words)
+  has_dotted_initials = given.first_period is not none and given.must_be_initials()
   if name_with_initials(words) is not none {
     // "VAN DAM" and "Ó Gráda" only seem to have initials of their own.
     may_be_surname = surname.first_period is none
-      and not is_initial(words[words.size - 1])
-      and (words.all(is_capitals) or is_initial(words[0]))
-    has_bare_initials = may_be_surname and given.words is [word] and is_short(word)
+      and not is_one_capital(words[words.size - 1])
+      and (words.all(is_all_capitals) or is_one_capital(words[0]))
+    has_bare_initials = may_be_surname and given.words is [word] and may_be_initials(word)
     return layout is not :one_phrase and (has_dotted_initials or has_bare_initials)
   }
 
   if has_dotted_initials { return true }
-  if surname.follows_comma and is_group(words) { return false }
-  if surname.follows_comma and layout is :one_phrase { return are_letters(given.words) }
+  if surname.follows_comma and is_organization(words) { return false }
+  if surname.follows_comma and layout is :one_phrase { return given.must_be_initials() }
   may_be_whole = layout is not :abbreviated and surname_start(words) > 0
-  if is_abbreviated(given.words) and not may_be_whole { return true }
+  if given.may_be_initials() and not may_be_whole { return true }
 
-  is_next_surname = phrases.get(2) is some(next) and next.follows_comma and are_letters(next.words)
-  if is_next_surname or is_long(words) or is_group(words) or is_group(given.words) { return false }
+  is_next_surname = phrases.get(2) is some(next) and next.follows_comma and next.must_be_initials()
+  if is_next_surname
+      or has_too_many_words(words)
+      or is_organization(words)
+      or is_organization(given.words) {
+    return false
+  }
+
   not may_be_whole
-    or (not surname.follows_comma and given.words.count(word => not is_short(word)) == 1)
+    or (not surname.follows_comma and given.words.count(word => not may_be_initials(word)) == 1)
 }
 
 // Nothing says whether "Wu, K., Plato, Homer" has two authors or three. With three, an "et al."
@@ -218,7 +227,7 @@ fn may_be_three(phrases: [Phrase], layout: Layout) -> Bool {
     and phrases is [_, _, second, third]
     and second.follows_comma
     and third.first_period is none
-    and not third.words.all(is_capitals)
+    and not third.words.all(is_all_capitals)
 }
 
 // Reads a name that takes one phrase. If it isn't a person's, all of it counts as the surname.
@@ -233,15 +242,17 @@ fn are_plain(words: [Token]) -> Bool {
   words.all(word => word.is_capitalized() or is_particle(word))
 }
 
-fn is_long(surname: [Token]) -> Bool { surname.count(word => not is_particle(word)) > 2 }
+fn has_too_many_words(surname: [Token]) -> Bool { surname.count(word => not is_particle(word)) > 2 }
 
-fn is_group(words: [Token]) -> Bool { words.any(word => is_link(word) or is_group_word(word.key)) }
+fn is_organization(words: [Token]) -> Bool {
+  words.any(word => is_link(word) or is_organization_word(word.key))
+}
 
 fn is_link(word: Token) -> Bool {
   word.text is "of" | "for" | "the" | "on" | "in" | "to" | "at"
 }
 
-fn is_capitals(word: Token) -> Bool {
+fn is_all_capitals(word: Token) -> Bool {
   word.text == unicode.upper(word.text) and word.text != unicode.lower(word.text)
 }
 
@@ -249,34 +260,35 @@ fn is_capitals(word: Token) -> Bool {
 fn Phrase.ends_with_bare_initials(self) -> Bool {
   @first_period is none
     and @words.size > 1
-    and is_initials(@words[@words.size - 1])
-    and not is_initial(@words[0])
+    and is_few_capitals(@words[@words.size - 1])
+    and not is_one_capital(@words[0])
 }
 
-// Returns whether given names can only be initials, as "J. A." and "A. do" can but "WHO" can't.
-fn are_letters(given: [Token]) -> Bool {
-  is_letters(given[0])
-    and given.all(word => is_letters(word) or (leads_surname(word) and not word.is_capitalized()))
+// "JA" and the "b" of "hooks, b." may be initials, but so may "WHO".
+fn may_be_initials(word: Token) -> Bool { is_few_capitals(word) or dates.is_letter(word.key) }
+
+// "J", "b" and "J-P" can't be anything else.
+fn must_be_initials(word: Token) -> Bool {
+  may_be_initials(word) and (word.key.char_count() == 1 or word.key.has(' '))
 }
 
-// Returns whether the word is one initial, or two such as "J-P".
-fn is_letters(word: Token) -> Bool {
-  is_short(word) and (word.key.char_count() == 1 or word.key.has(' '))
+// Particles may follow them, as in "Berg, A. van der".
+fn Phrase.may_be_initials(self) -> Bool {
+  may_be_initials(@words[0]) and @words.all(word => may_be_initials(word) or is_particle(word))
+}
+
+// Particles in lower case may follow them, as in "Carmo, A. do".
+fn Phrase.must_be_initials(self) -> Bool {
+  must_be_initials(@words[0])
+    and @words.all(
+      word => must_be_initials(word) or (leads_surname(word) and not word.is_capitalized())
+    )
 }
 
 // Among authors, any short word in lower case may be a particle, such as "do" or "af".
 fn leads_surname(word: Token) -> Bool {
   is_particle(word) or (word.key.size <= 3 and not word.is_capitalized() and not is_link(word))
 }
-
-// Returns whether given names are just initials, perhaps with a particle as in "Berg, A. van der".
-fn is_abbreviated(given: [Token]) -> Bool {
-  given.first() is some(first)
-    and is_short(first)
-    and given.all(word => is_short(word) or is_particle(word))
-}
-
-fn is_short(word: Token) -> Bool { is_initials(word) or dates.is_letter(word.key) }
 
 // Returns where the surname starts in a name such as "Anna van der Berg".
 fn surname_start(words: [Token]) -> Int {
@@ -288,19 +300,19 @@ fn surname_start(words: [Token]) -> Int {
 // Reads "Smith JA" or "J. A. Smith".
 fn name_with_initials(words: [Token]) -> Name? {
   var start = 0, end = words.size
-  while start < end - 1 and is_initial(words[start]) { start += 1 }
+  while start < end - 1 and is_one_capital(words[start]) { start += 1 }
   if start > 0 { return name_of(words[start..], words[..start]) }
 
-  while end > 1 and is_initials(words[end - 1]) { end -= 1 }
+  while end > 1 and is_few_capitals(words[end - 1]) { end -= 1 }
   if end < words.size { name_of(words[..end], words[end..]) } else { none }
 }
 
 // Reads "Smith JABC" or "Smith J-PA".
 fn name_with_long_initials(words: [Token]) -> Name? {
   (surname, given) = (words[..words.size - 1], words[words.size - 1..])
-  is_name = not is_capitals(try surname.last())
+  is_name = not is_all_capitals(try surname.last())
     and surname_start(surname) == 0
-    and is_capitals(given[0])
+    and is_all_capitals(given[0])
     and given[0].key.char_count() <= 5
   if is_name { name_of(surname, given) } else { none }
 }

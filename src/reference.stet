@@ -1,7 +1,7 @@
 // Reads the authors and the date of one entry in a reference list.
 import ./dates { Date, read_listed_date }
-import ./names { Authors, Name, is_initials }
-import ./people { is_group_word, is_name_part, max_name_tokens, name_of, read_people }
+import ./names { Authors, Name, is_few_capitals }
+import ./people { is_name_part, is_organization_word, max_name_tokens, name_of, read_people }
 import ./tokens { Token, key_at }
 
 pub data Reference {
@@ -60,7 +60,7 @@ pub fn parse(text: Str, previous: Authors? = none) -> Reference? {
   all = tokens.split(text)
   for at in 1..all.size {
     (date, end) = read_listed_date(all, at) else continue
-    if are_initials(all, at, end) or runs_on_to_group(all, at, end) { continue }
+    if are_initials(all, at, end) or runs_on_to_organization(all, at, end) { continue }
     byline = without_asides(all[..at])
     authors = try read_byline(byline, previous)
     rest = tokens.visible(text[all[end - 1].end..])
@@ -89,13 +89,13 @@ fn are_initials(all: [Token], start: Int, end: Int) -> Bool {
     and has_only_names_before_date(all, end)
 }
 
-// Returns whether the tokens after a year finish a group's name, and lead to the real date, as they
-// do in "GBD 2019 Risk Factors Collaborators (2020)". Other coauthors may come between them.
-fn runs_on_to_group(all: [Token], start: Int, end: Int) -> Bool {
+// Returns whether the tokens after a year finish an organization's name, and lead to the real date,
+// as in "GBD 2019 Risk Factors Collaborators (2020)". Other coauthors may come between them.
+fn runs_on_to_organization(all: [Token], start: Int, end: Int) -> Bool {
   if all.get(end)?.is_word != true { return false }
   for at in end..min(end + max_name_tokens, all.size) {
     if all[at].key is "." | "(" { break }
-    if not is_group_word(all[at].key) { continue }
+    if not is_organization_word(all[at].key) { continue }
     var date = at + 1
     while key_at(all, date) is "." | "," | "(" | ")" or is_role(key_at(all, date)) { date += 1 }
     if dates.read_date(all, date) is not none { return true }
@@ -113,10 +113,12 @@ fn runs_on_to_group(all: [Token], start: Int, end: Int) -> Bool {
 fn has_only_names_before_date(all: [Token], start: Int) -> Bool {
   for at in start..all.size {
     if dates.read_date(all, at) is not none {
-      return not all[at - 1].is_word or all[at - 1].key == "and" or is_initials(all[at - 1])
+      return not all[at - 1].is_word or all[at - 1].key == "and" or is_few_capitals(all[at - 1])
     }
 
-    if is_full_stop(all, at - 1) and all[at].is_capitalized() and not is_initials(all[at]) { break }
+    if is_full_stop(all, at - 1) and all[at].is_capitalized() and not is_few_capitals(all[at]) {
+      break
+    }
   }
 
   false
@@ -125,7 +127,7 @@ fn has_only_names_before_date(all: [Token], start: Int) -> Bool {
 fn is_full_stop(all: [Token], at: Int) -> Bool {
   key_at(all, at) == "."
     and all.get(at - 1) is some(word)
-    and not is_initials(word)
+    and not is_few_capitals(word)
     and not names.is_particle(word)
 }
 

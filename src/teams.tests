@@ -102,16 +102,16 @@ test "a word only gives way to a number if the entry spells it out among its aut
   if before.join(" ") == listed_given and not has_initial { expect output == "[1]" }
 }
 
-test "a year in a group's name isn't its date" {
-  groups: List<Text> = [
+test "a year in an organization's name isn't its date" {
+  organizations: List<Text> = [
     "GBD 2019 Diseases and Injuries Collaborators. (2020). Burden.",
     "The 1000 Genomes Project Consortium (2015). A map.",
   ]
-  expect converted("(GBD 2019 Diseases and Injuries Collaborators, 2020)", groups) == "[1]"
-  expect converted("(1000 Genomes Project Consortium, 2015)", groups) == "[1]"
+  expect converted("(GBD 2019 Diseases and Injuries Collaborators, 2020)", organizations) == "[1]"
+  expect converted("(1000 Genomes Project Consortium, 2015)", organizations) == "[1]"
 }
 
-const group_names: List<Text> = [
+const organization_names: List<Text> = [
   "GBD # Risk Factors Collaborators",
   "# Genomes Project Consortium",
   "Countdown to # Collaboration",
@@ -122,15 +122,18 @@ const entry_forms: List<Text> = [
   "#. (2020). Ants.", "The # (2020) Ants.", "#. 2020. Ants.", "#, 2020. Ants.",
 ]
 
-test "a group with a year in its name is cited as any other author is" (
+test "an organization with a year in its name is cited as any other author is" (
   name: u8,
   year: u16,
   form: u8,
   is_wrapped: Bool,
 ) {
-  group = pick(group_names, name).replace("#", "{1000 + year % 1200}")
-  references = [pick(entry_forms, form).replace("#", group), "Wu J 2019 Bees in Peru (2018)."]
-  written = if is_wrapped { group.replace(" ", "\n") } else { group }
+  organization = pick(organization_names, name).replace("#", "{1000 + year % 1200}")
+  references = [
+    pick(entry_forms, form).replace("#", organization),
+    "Wu J 2019 Bees in Peru (2018).",
+  ]
+  written = if is_wrapped { organization.replace(" ", "\n") } else { organization }
   for (before, after) in [
     ("(#, 2020)", "[1]"),
     ("(Wu 2019; # 2020, p. 4)", "[1; 2, p. 4]"),

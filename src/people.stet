@@ -137,28 +137,46 @@ fn read_first(phrases: [Phrase]) -> (Name, Layout)? {
 // Returns whether the phrases before `coauthors` are a person's name. An organization's may start
 // like one, as in "US EPA, Office of Water" or "Canada, Parliament, House of Commons".
 fn starts_with_person(phrases: [Phrase], coauthors: Int, leader: Name?) -> Bool {
+  // Only a word in lower case raises that doubt, and initials as in "hooks, b." settle it.
   if phrases.all(phrase => are_plain(phrase.words))
       or phrases.any(phrase => phrase.follows_comma and phrase.may_be_initials()) {
     return true
   }
 
   (first, rest) = (phrases[..coauthors], phrases[coauthors..])
-  has_bare_initials = first is [name] and name.ends_with_bare_initials()
-  is_name = first.all(phrase => are_plain(phrase.words))
-    or (has_bare_initials and surname_start(first[0].words[..first[0].words.size - 1]) == 0)
-  has_title = first.any(phrase => phrase.title_start(has_bare_initials) is some(1..))
-    or rest.any(phrase => phrase.title_start(has_bare_initials) is some(2..))
-  if not is_name or rest.is_empty() or has_title { return false }
+  not rest.is_empty()
+    and could_be_person(first)
+    and not runs_into_title(first, rest)
+    and (has_initials(first, leader) or look_like_coauthors(rest))
+}
 
-  has_initials = if first.last()?.words.last() is some(last) {
-    is_one_capital(last) or (is_few_capitals(last) and not is_all_capitals(first[0].words[0]))
-  } else {
-    leader?.initials != ""
-  }
+// "Wu, Ken" and "do Carmo A" could, but "Save the Children UK" couldn't.
+fn could_be_person(name: [Phrase]) -> Bool {
+  name.all(phrase => are_plain(phrase.words))
+    or (name is [only]
+      and only.ends_with_bare_initials()
+      and surname_start(only.words[..only.words.size - 1]) == 0)
+}
 
-  has_initials
-    or (rest.size > 1 and not rest[0].words.any(is_link))
+// "Wu K" and "Wu KA" have initials, but "US EPA" doesn't. With a `leader`, `name` is empty.
+fn has_initials(name: [Phrase], leader: Name?) -> Bool {
+  last = name.last()?.words.last() else return leader?.initials != ""
+  is_one_capital(last) or (is_few_capitals(last) and not is_all_capitals(name[0].words[0]))
+}
+
+// After "Wu, Ken", that takes a list such as "Plato, and Bank of England", or a name that stands
+// alone.
+fn look_like_coauthors(rest: [Phrase]) -> Bool {
+  (rest.size > 1 and not rest[0].words.any(is_link))
     or rest.any(phrase => stands_alone(phrase.words))
+}
+
+// Returns whether a title comes before the date, as in "Wu, Ken. Ants and wild bees" or
+// "Wu K, Lee L. Ants and bees". A period after a coauthor's first word may be that of "Wm. Smith".
+fn runs_into_title(first: [Phrase], rest: [Phrase]) -> Bool {
+  has_bare_initials = first is [name] and name.ends_with_bare_initials()
+  first.any(phrase => phrase.title_start(has_bare_initials) is some(1..))
+    or rest.any(phrase => phrase.title_start(has_bare_initials) is some(2..))
 }
 
 // Returns where a title would start, if a period ends the name as in "Li Ho. Ants and bees".
@@ -191,33 +209,54 @@ fn is_inverted(phrases: [Phrase], layout: Layout) -> Bool {
   [surname, given, ..] = phrases else return false
   if not given.follows_comma { return false }
 
+  // In a list such as "Wu K, LI XY, WHO", a phrase with initials is always a whole name.
+  if name_with_initials(surname.words) is not none {
+    return layout is not :one_phrase and only_seems_whole(surname, given)
+  }
+
+  // "Lloyd Jones, A." is one author in any layout.
+  if given.is_dotted_initials() { return true }
+
+  if surname.follows_comma {
+    // "Wu, K., Bank of England, WHO" has three authors.
+    if is_organization(surname.words) { return false }
+
+    // So has "Wu K, Plato, WHO", but the J of "Wu K, Smith, J, Lee L" can only be Smith's.
+    if layout is :one_phrase { return given.must_be_initials() }
+  }
+
+  // Unless the list gives initials, two words may be a whole name, as in "Wu, Ken, Li Ho, Plato".
+  // They're a surname in "Wu, Ken, and García Márquez, Gabriel".
+  if layout is not :abbreviated and surname_start(surname.words) > 0 {
+    return not surname.follows_comma
+      and given.words.count(word => not may_be_initials(word)) == 1
+      and could_be_spelled_out(phrases)
+  }
+
+  // That leaves "Wu, K., Santos Silva Costa, JA" and "Wu, Ken, Smith, John".
+  given.may_be_initials() or could_be_spelled_out(phrases)
+}
+
+// The surnames of "García M., J. A.", "VAN DAM, JA" and "Ó Gráda, CA" only seem to have initials of
+// their own. "Smith JA, WHO" and "LI X, WHO" are two authors each.
+fn only_seems_whole(surname: Phrase, given: Phrase) -> Bool {
+  if given.is_dotted_initials() { return true }
   words = surname.words
-  has_dotted_initials = given.first_period is not none and given.must_be_initials()
-  if name_with_initials(words) is not none {
-    // "VAN DAM" and "Ó Gráda" only seem to have initials of their own.
-    may_be_surname = surname.first_period is none
-      and not is_one_capital(words[words.size - 1])
-      and (words.all(is_all_capitals) or is_one_capital(words[0]))
-    has_bare_initials = may_be_surname and given.words is [word] and may_be_initials(word)
-    return layout is not :one_phrase and (has_dotted_initials or has_bare_initials)
-  }
+  may_be_surname = surname.first_period is none
+    and not is_one_capital(words[words.size - 1])
+    and (words.all(is_all_capitals) or is_one_capital(words[0]))
+  may_be_surname and given.words is [word] and may_be_initials(word)
+}
 
-  if has_dotted_initials { return true }
-  if surname.follows_comma and is_organization(words) { return false }
-  if surname.follows_comma and layout is :one_phrase { return given.must_be_initials() }
-  may_be_whole = layout is not :abbreviated and surname_start(words) > 0
-  if given.may_be_initials() and not may_be_whole { return true }
-
+// Returns whether the first two phrases could be a name such as "Smith, John". Those of
+// "Plato, Lee, L.", "Ana Lloyd Jones, Plato" and "Plato, Bank of England" couldn't.
+fn could_be_spelled_out(phrases: [Phrase]) -> Bool {
+  (surname, given) = (phrases[0].words[..], phrases[1].words[..])
   is_next_surname = phrases.get(2) is some(next) and next.follows_comma and next.must_be_initials()
-  if is_next_surname
-      or has_too_many_words(words)
-      or is_organization(words)
-      or is_organization(given.words) {
-    return false
-  }
-
-  not may_be_whole
-    or (not surname.follows_comma and given.words.count(word => not may_be_initials(word)) == 1)
+  not is_next_surname
+    and not has_too_many_words(surname)
+    and not is_organization(surname)
+    and not is_organization(given)
 }
 
 // Nothing says whether "Wu, K., Plato, Homer" has two authors or three. With three, an "et al."
@@ -284,6 +323,8 @@ fn Phrase.must_be_initials(self) -> Bool {
       word => must_be_initials(word) or (leads_surname(word) and not word.is_capitalized())
     )
 }
+
+fn Phrase.is_dotted_initials(self) -> Bool { @first_period is not none and @must_be_initials() }
 
 // Among authors, any short word in lower case may be a particle, such as "do" or "af".
 fn leads_surname(word: Token) -> Bool {

@@ -150,6 +150,7 @@ It has these limits too.
 - **Other ways to point back aren't converted.** Those are "ibid." anywhere else, as in "(Adams, ibid.)", "ibidem", "op. cit." and a bare "(p. 7)", which have no query. Nor is "ibid." with a date directly after it: "(ibid., 2018)" is queried as an authorless date.
 - **An "ibid." only knows what the server read.** After "(Lee, submitted)" or "(Lee, op. cit.)", it gets the number of the citation before that, with no query. If its own pages aren't read, as in "(ibid., esp. slide 4)", they stay in the text.
 - **An "ibid." after square brackets with several works gets the last one's number,** with no query, as in "[Adams, 2018; Wu, 2021] (ibid.)".
+- **Dashes before other words may be misread.** "——— with Kim Lee" and "———. Letters. 2021" are written out, but don't fit a citation of the authors above. "——— ., and K. Lee" fits, but keeps its dashes.
 - **Some prose is read as a name.** "vitamin D. Smith (2019)" cites D. Smith, and "(in May 1996)" is a citation if May is a listed surname.
 - **One paper can hold up other clients,** if it has hundreds of long, similar author lists.
 - **The entries that queries list have no quota.** A paper whose queries list over about ten million may run out of memory, which closes its connection with no `ERROR`. That takes over a thousand "ibid." after groups that fit over a thousand works.

@@ -101,3 +101,14 @@ test "dashes before \"with\" are written out but not read, and below an unreadab
     DONE
     """
 }
+
+// README.md gives these as limits.
+test "before a period, dashes may be written out but not read, or read but not written out" {
+  (written, printed, surnames) = each(
+    ("———. Letters. 2021.", "Wu, J. Letters. 2021.", "letters"),
+    ("——— ., and K. Lee. 2021.", "——— ., and K. Lee. 2021.", "wu; lee"),
+  )
+  entry = catalog_of(["Wu, J. (2019).", written]).entries[1]
+  expect entry.text == printed
+  expect entry.reference?.authors.names.map(name => name.surname).join("; ") == surnames
+}

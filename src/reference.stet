@@ -62,7 +62,13 @@ pub fn parse(text: Str, previous: Authors? = none) -> Reference? {
     (date, end) = read_listed_date(all, at) else continue
     if are_initials(all, at, end) or runs_on_to_organization(all, at, end) { continue }
     byline = without_asides(all[..at])
-    authors = try read_byline(byline, previous)
+    (opening, named) = read_opening(byline)
+    authors = try match opening {
+      :name | :other_words => read_authors(named, leader: none)
+      :dashes_alone => previous
+      :coauthors | :stray_period => add_coauthors(previous, named)
+    }
+
     rest = tokens.visible(text[all[end - 1].end..])
     details = tokens.split(rest.words().filter(word => not is_doi_part(word)).join(" "))
     wording = keys_of(details.filter(is_wording))
@@ -73,7 +79,7 @@ pub fn parse(text: Str, previous: Authors? = none) -> Reference? {
       title: title_of(details),
       doi: find_doi(rest),
       date_start: all[at].start,
-      dashes_start: dashes_start(byline),
+      dashes_start: if opening.is_written_out { byline[0].start } else { none },
     }
   }
 
@@ -149,29 +155,45 @@ pub fn is_role(word: Str) -> Bool {
 
 pub fn is_dash(token: Token) -> Bool { token.key is "-" | "_" }
 
-// A dash that's directly before a name is a bullet.
-fn dashes_start(byline: [Token]) -> Int? {
-  if not is_dash(try byline.first()) { return none }
-  end = byline.find_where(token => not is_dash(token)) else byline.size
-  is_bullet = byline.any(token => token.is_word)
-    and byline[end].key is not "," | ";" | "and" | "et"
-    and byline[end].text != "with"
-    and (byline[end].key != "." or tokens.has_space_after(byline, end - 1))
-  if is_bullet { none } else { byline[0].start }
+// How a byline starts. Dashes are written out if they seem to stand for the authors above, since
+// the entry may be moved. To be read as those authors they need more: any words after them have to
+// be coauthors. Otherwise those words are read as the entry's own authors. `stray_period` is the
+// one form that's read but not written out, which README.md gives as a limit.
+table Opening  | is_written_out: Bool {
+  name         | false  // "Wu, K.", or with a bullet, "- Wu, K."
+  dashes_alone | true   // "———."
+  coauthors    | true   // "———, and K. Lee" or "——— et al."
+  other_words  | true   // "——— with K. Lee" or "———. Letters"
+  stray_period | false  // "——— ., and K. Lee"
 }
 
-// Dashes stand for the `previous` authors, and more may follow, as in "———, and K. Wu".
-fn read_byline(byline: [Token], previous: Authors?) -> Authors? {
+// Also returns the tokens that follow any dashes and their period.
+fn read_opening(byline: [Token]) -> (Opening, [Token]) {
   dashes = byline.find_where(token => not is_dash(token)) else byline.size
-  rest = byline[if key_at(byline, dashes) == "." { dashes + 1 } else { dashes }..]
-  if dashes > 0 and not rest.any(token => token.is_word) { return previous }
-  coauthors = if key_at(rest, 0) == "et" { 0 } else { tokens.next_item(rest, 0) }
-  if dashes == 0 or coauthors is none { return read_authors(rest, leader: none) }
+  has_period = key_at(byline, dashes) == "."
+  rest = byline[if has_period { dashes + 1 } else { dashes }..]
+  if dashes == 0 { return (:name, rest) }
+  if not rest.any(token => token.is_word) { return (:dashes_alone, rest) }
 
+  // After a space, a period may start a name, as in "- .NET Team".
+  is_period_apart = has_period and tokens.has_space_after(byline, dashes - 1)
+  opening: Opening = if rest[0].key is "," | ";" | "and" | "et" {
+    if is_period_apart { :stray_period } else { :coauthors }
+  } else if (has_period or rest[0].text == "with") and not is_period_apart {
+    :other_words
+  } else {
+    :name
+  }
+
+  (opening, rest)
+}
+
+// Returns the `previous` authors and then the coauthors in `rest`, which follows dashes.
+fn add_coauthors(previous: Authors?, rest: [Token]) -> Authors? {
   above = try previous
   if above.is_shortened { return none }
   if names.others_start(rest) == 0 { return Authors { ..above, is_shortened: true } }
-  more = try read_authors(rest[try coauthors..], leader: above.names[0])
+  more = try read_authors(rest[tokens.next_item(rest, 0) else 0..], leader: above.names[0])
   Authors { ..more, names: above.names + more.names }
 }
 

@@ -34,6 +34,12 @@ pub const insects: List<Text> = [
   "Park, S., Kim, H., & Cho, M. (2020). Midges.",
 ]
 
+pub const three_works: List<Text> = [
+  "Adams, B. (2018). Ants.",
+  "Lee, K. (2020). Moths.",
+  "Wu, J. (2021). Bees.",
+]
+
 pub const adams_and_lee: List<Text> = [
   "Adams, B. (2018). Ants.",
   "Lee, K. (2019a). Moths.",

@@ -1,17 +1,11 @@
 // An "ibid." cites the same work as the citation before it.
-import ./helpers { adams_and_lee, converted, in_full, pick_each, wildlife }
+import ./helpers { adams_and_lee, converted, in_full, pick_each, three_works, wildlife }
 import ./quotas { OverQuota }
-
-const listed: List<Text> = [
-  "Adams, B. (2018). Ants.",
-  "Lee, K. (2020). Moths.",
-  "Wu, J. (2021). Bees.",
-]
 
 test "it has the same work, and the same page" {
   written = "Ants vary (Adams, 2018, p. 4). They dig (ibid., p. 9), and sting (Ibid.). "
     + "Lee (2020) doubts it (IBID)."
-  expect in_full(written, listed) == """
+  expect in_full(written, three_works) == """
     Ants vary [1, p. 4]. They dig [1, p. 9], and sting [1, p. 9]. Lee [2] doubts it [2].
     REF 1 Adams, B. (2018). Ants.
     REF 2 Lee, K. (2020). Moths.
@@ -22,21 +16,23 @@ test "it has the same work, and the same page" {
 
 test "its pages are read as they are after a year" {
   written = "So (Wu 2021), (ibid.: 45), (ibid, 12–14), (ibid., 2:45) and (ibid., vol. 2: 7)."
-  expect converted(written, listed)
+  expect converted(written, three_works)
     == "So [1], [1, p. 45], [1, pp. 12–14], [1, at 2:45] and [1, vol. 2: 7]."
 }
 
 test "it stands among other words and citations" {
   written = "So (Adams, 2018), then (ibid.; Lee, 2020). Wu (2021, p. 3) agrees "
     + "(see ibid., p. 8, for data), and Wu (ibid.) adds more (Lee, 2020; cf. ibid., 5)."
-  expect converted(written, listed)
+  expect converted(written, three_works)
     == "So [1], then [1–2]. Wu [3, p. 3] agrees (see [3, p. 8], for data), and Wu [3, p. 8] "
       + "adds more ([2]; cf. [2, p. 5])."
 }
 
 test "it reaches across a paragraph and a line" {
-  expect converted("Bees hum (Wu, 2021, p. 3).\n\nThey also dance (ibid.,\np. 6) at dawn.", listed)
-    == "Bees hum [1, p. 3].\n\nThey also dance [1, p. 6] at dawn."
+  expect converted(
+    "Bees hum (Wu, 2021, p. 3).\n\nThey also dance (ibid.,\np. 6) at dawn.",
+    three_works,
+  ) == "Bees hum [1, p. 3].\n\nThey also dance [1, p. 6] at dawn."
 }
 
 test "it follows the last citation that was written" {
@@ -52,7 +48,7 @@ test "it follows the last citation that was written" {
     ("(Wu 2021) (ibid., Lee 2020)", "[1] [1–2]"),
     ("(Wu 2021) (ibid.; see 2020)", "[1] ([1]; see 2020)\nQUERY authorless line 1: 2020"),
   )
-  expect converted(written, listed) == expected
+  expect converted(written, three_works) == expected
 }
 
 test "after a queried citation, it's queried too, and never reaches further back" {
@@ -78,12 +74,13 @@ test "after a queried citation, it's queried too, and never reaches further back
 test "a paper may repeat exactly 1 MiB of pages, and just those that it prints count" {
   long_pages = "{"1".repeat(1016)}–2"  // With "pp. ", that's 1,024 bytes.
   full = "(Ho 2001, 4) (ibid.) (Wu 2021) (ibid., {long_pages}){" (ibid.)".repeat(1024)}"
-  expect converted("{full} (ibid., 4) (Lee 2020) (ibid.)", listed).contains("[1, p. 4] [2] [2]")
-  expect converted("{full} (ibid., 4) (ibid.)", listed) fails OverQuota.repeats
+  expect converted("{full} (ibid., 4) (Lee 2020) (ibid.)", three_works)
+    .contains("[1, p. 4] [2] [2]")
+  expect converted("{full} (ibid., 4) (ibid.)", three_works) fails OverQuota.repeats
 }
 
 test "with nothing before it, it's queried as missing" {
-  expect in_full("It is so (Ibid., 4), as shown (Adams, 2018).", listed) == """
+  expect in_full("It is so (Ibid., 4), as shown (Adams, 2018).", three_works) == """
     It is so (Ibid., 4), as shown [1].
     REF 1 Adams, B. (2018). Ants.
     QUERY missing line 1: ibid., p. 4
@@ -94,17 +91,18 @@ test "with nothing before it, it's queried as missing" {
 }
 
 test "that query can be answered" {
-  expect in_full("It is so (Ibid., 4), as shown (Adams, 2018).", listed, ["entry 3: ibid."]) == """
-    It is so [1, p. 4], as shown [2].
-    REF 1 Wu, J. (2021). Bees.
-    REF 2 Adams, B. (2018). Ants.
-    ANSWERED line 1 entry 3: ibid., p. 4
-    QUERY uncited entry 2: Lee, K. (2020). Moths.
-    DONE
-    """
+  expect in_full("It is so (Ibid., 4), as shown (Adams, 2018).", three_works, ["entry 3: ibid."])
+    == """
+      It is so [1, p. 4], as shown [2].
+      REF 1 Wu, J. (2021). Bees.
+      REF 2 Adams, B. (2018). Ants.
+      ANSWERED line 1 entry 3: ibid., p. 4
+      QUERY uncited entry 2: Lee, K. (2020). Moths.
+      DONE
+      """
 }
 
-expect converted("(IBID)", listed, ["keep: ibid."]) == "(IBID)\nANSWERED line 1 keep: ibid."
+expect converted("(IBID)", three_works, ["keep: ibid."]) == "(IBID)\nANSWERED line 1 keep: ibid."
 
 test "it takes the entry that the citation before it was given, and its query is answered" {
   written = "(Lee 2020, 4) (ibid.)\n(ibid., 9; Adams 2018) (ibid.)\n(Lee 2020) (ibid.)"
@@ -123,26 +121,27 @@ test "it takes the entry that the citation before it was given, and its query is
 
 test "its own answer comes first, and only an entry is passed on" {
   answered: List<Text> = ["entry 1: Ho, 2001", "line 2 entry 2: ibid.", "line 4 keep: ibid."]
-  expect converted("(Ho 2001, 4)\n(ibid.)\n(ibid., 9)\n(ibid.)\n(ibid.)", listed, answered) == """
-    [1, p. 4]
-    [2]
-    [2, p. 9]
-    (ibid.)
-    (ibid.)
-    ANSWERED line 1 entry 1: Ho, 2001, p. 4
-    ANSWERED line 2 entry 2: ibid.
-    ANSWERED line 3 entry 2: ibid., p. 9
-    ANSWERED line 4 keep: ibid.
-    QUERY missing line 5: ibid.
-    """
+  expect converted("(Ho 2001, 4)\n(ibid.)\n(ibid., 9)\n(ibid.)\n(ibid.)", three_works, answered)
+    == """
+      [1, p. 4]
+      [2]
+      [2, p. 9]
+      (ibid.)
+      (ibid.)
+      ANSWERED line 1 entry 1: Ho, 2001, p. 4
+      ANSWERED line 2 entry 2: ibid.
+      ANSWERED line 3 entry 2: ibid., p. 9
+      ANSWERED line 4 keep: ibid.
+      QUERY missing line 5: ibid.
+      """
 }
 
 // A citation that's kept still comes between an "ibid." and an earlier work.
-expect converted("(Wu 2021) (IL, 2010) (ibid.)", listed, ["keep: IL, 2010"])
+expect converted("(Wu 2021) (IL, 2010) (ibid.)", three_works, ["keep: IL, 2010"])
   == "[1] (IL, 2010) (ibid.)\nANSWERED line 1 keep: IL, 2010\nQUERY missing line 1: ibid."
 
 // One that has no query can't be answered.
-expect converted("(Wu 2021) (ibid.)", listed, ["entry 1: ibid."])
+expect converted("(Wu 2021) (ibid.)", three_works, ["entry 1: ibid."])
   == "[1] [1]\nQUERY unused answer 1: ibid."
 
 test "it's read at the start of parentheses, or after a semicolon or a signal in them" {
@@ -158,13 +157,13 @@ test "it's read at the start of parentheses, or after a semicolon or a signal in
     ("[so (", "; 2018)]"),
   )
   word = each("ibid.", "Ibid.", "IBID", "iBid", "ib\u{ad}id\u{200b}.")
-  expect converted("{before}{word}{after}", listed, ["entry 1: ibid."])
+  expect converted("{before}{word}{after}", three_works, ["entry 1: ibid."])
     == "{before}[1]{after}\nANSWERED line 1 entry 1: ibid."
 }
 
 test "other places and forms are left as they were" {
   rest = "ibid., p. 4, (Adams, ibid.), (ibidem), (op. cit.), (p. 7) and (ibid., 2018)."
-  expect converted("So (Adams, 2018), {rest}", listed)
+  expect converted("So (Adams, 2018), {rest}", three_works)
     == "So [1], {rest}\nQUERY authorless line 1: 2018"
 
   other = each(
@@ -176,7 +175,7 @@ test "other places and forms are left as they were" {
     "(ibíd.) (ibid-like) (ib.)",
     "(ibid. 2018)",
   )
-  expect converted("(Adams, 2018) {other}", listed) == "[1] {other}"
+  expect converted("(Adams, 2018) {other}", three_works) == "[1] {other}"
 }
 
 test "a date directly after it keeps its query" {
@@ -187,7 +186,7 @@ test "a date directly after it keeps its query" {
     ("(see ibid. (2018))", "authorless line 1: 2018"),
     ("(ibid., [1867] 1976)", "authorless line 1: 1867/1976"),
   )
-  expect converted(written, listed) == "{written}\nQUERY {query}"
+  expect converted(written, three_works) == "{written}\nQUERY {query}"
 }
 
 expect converted("(ibid.: 2018)") == "(ibid.: 2018)\nQUERY missing line 1: ibid., p. 2018"
@@ -205,14 +204,6 @@ test "its pages don't depend on a line break at the end of a bracket's reach" {
   expect wrapped.replace("\n", " ") == whole.replace("\n", " ")
 }
 
-test "it doesn't get the earlier page if it may have one of its own" {
-  written = "So (Adams, 2018, p. 4), (ibid., emphasis added), (ibid. 45), (ibid.), "
-    + "(ibid., esp. p. 9) and (ibid.)."
-  expect converted(written, listed)
-    == "So [1, p. 4], ([1, p. 4], emphasis added), [1, p. 45], [1, p. 45], "
-      + "([1], esp. p. 9) and [1]."
-}
-
 const page_scraps: List<Text> =
   "45 1201 1201–4 xii IV S12 – : , , and ff. p. pp. vol. patients for".words()
     .map(word => copy word)
@@ -222,63 +213,15 @@ type Picks = List<u8> where 1 <= it.size <= 5
 test "its pages are read the same with no comma before them" (picks: Picks) {
   rest = pick_each(page_scraps, picks).join(" ").trim_chars(ascii_set(",: ")).text()
   if rest == "" { return }
-  expected = converted("(Wu 2021, 3) (ibid., {rest})", listed).replace(", {rest})", " {rest})")
+  expected = converted("(Wu 2021, 3) (ibid., {rest})", three_works).replace(", {rest})", " {rest})")
 
   // A date isn't pages, and is only queried after a comma.
-  expect converted("(Wu 2021, 3) (ibid. {rest})", listed).lines()[0] == expected.lines()[0]
-}
-
-table Remark  | text: Str        | is_about_quotation: Bool | has_figure: Bool {
-  emphasis    | "emphasis added" | true                     | false
-  italics     | "Italics mine"   | true                     | false
-  translation | "my translation" | true                     | false
-  review      | "for a review"   | false                    | false
-  preface     | "in the Preface" | false                    | false
-  roman       | "esp. xii"       | false                    | false
-  page        | "esp. p. 9"      | false                    | true
-  line        | "line 12"        | false                    | true
-}
-
-type Remarks = List<Remark> where it.size <= 3
-
-test "it repeats pages just if any remark is only about a quotation" (
-  remarks: Remarks,
-  has_commas: Bool,
-  later: Remark?,
-) {
-  repeats = remarks.is_empty()
-    or (remarks.any(remark => remark.is_about_quotation)
-      and not remarks.any(remark => remark.has_figure))
-  number = if repeats { "[1, p. 3]" } else { "[1]" }
-  rest = remarks.map(remark => "{if has_commas { "," } else { "" }} {remark.text}").join("")
-    + (later.map(remark => "; {remark.text}") else "")
-  if rest == "" { return }
-  for written in [rest, rest.replace(" ", "\n")] {
-    expect converted("(Wu 2021, 3) (ibid.{written}) 7 italics (ibid.)", listed)
-      == "[1, p. 3] ({number}{written}) 7 italics {number}"
-  }
-}
-
-test "another citation isn't a remark" {
-  (written, expected) = each(
-    ("(ibid., Lee 2020, 5)", "[1, p. 3; 2, p. 5]"),
-    ("(ibid. and Lee 2020.)", "([1, p. 3] and [2].)"),
-    ("(ibid., quoting Lee 2020)", "([1], quoting [2])"),
-    ("(ibid., my italics, cf. Lee 2020)", "([1], my italics, cf. [2])"),
-  )
-  expect converted("(Wu 2021, 3) {written}", listed) == "[1, p. 3] {expected}"
-}
-
-test "its remark doesn't depend on a line break at the end of a bracket's reach" {
-  opening = "(Wu 2021, 3) ({"word ".repeat(13_000)}\n{"x".repeat(each(510..535))}; ibid., my"
-  (whole, wrapped) =
-    (converted("{opening} italics)", listed), converted("{opening}\nitalics)", listed))
-  expect wrapped.replace("\n", " ") == whole.replace("\n", " ")
+  expect converted("(Wu 2021, 3) (ibid. {rest})", three_works).lines()[0] == expected.lines()[0]
 }
 
 test "it doesn't repeat the pages of another work" {
   answered: List<Text> = ["entry 2: Brown, 2001", "line 1 entry 3: ibid."]
-  expect converted("It holds (Brown 2001, p. 3), and again (ibid.).", listed, answered) == """
+  expect converted("It holds (Brown 2001, p. 3), and again (ibid.).", three_works, answered) == """
     It holds [1, p. 3], and again [2].
     ANSWERED line 1 entry 2: Brown, 2001, p. 3
     ANSWERED line 1 entry 3: ibid.
@@ -323,7 +266,7 @@ test "after parentheses with several works, it's ambiguous" {
     So (Adams, 2018; Wu, 2021), (ibid., p. 4) and (Wu, 2021; Lee, 2020; cf. ibid., 5).
     It holds (Brown 2001, p. 3), and again (ibid.).
     """
-  expect converted(written, listed, ["entry 2: Brown, 2001", "line 2 entry 3: ibid."]) == """
+  expect converted(written, three_works, ["entry 2: Brown, 2001", "line 2 entry 3: ibid."]) == """
     So [1–2], (ibid., p. 4) and ([2–3]; cf. [3, p. 5]).
     It holds [3, p. 3], and again [2].
     QUERY ambiguous line 1 entries 1,3: ibid., p. 4

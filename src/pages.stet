@@ -40,6 +40,8 @@ table label_of(key: Str) -> Label? {
   else                  => none
 }
 
+pub fn is_label(key: Str) -> Bool { label_of(key) is not none }
+
 fn label_at(words: [Token], at: Int) -> Label? {
   word = try words.get(at)
   label_of(attached_label(word) else word.key)
@@ -81,6 +83,12 @@ pub fn need_no_comma(words: [Token], at: Int) -> Bool {
 // Returns whether volumes and a page start at `at`, as in "ii–iii: 45", even if they aren't read.
 pub fn are_volumes(words: [Token], at: Int) -> Bool {
   range_end(words, at) is some(end) and has_colon(words[at..end])
+}
+
+// Returns whether pages such as "p. 4" start at `at`. A chapter's or a volume's label doesn't
+// count.
+pub fn are_labeled_pages(words: [Token], at: Int) -> Bool {
+  is_page_label(words, at) and labeled_end(words, at) is not none
 }
 
 fn labeled_end(words: [Token], start: Int) -> Int? {
@@ -367,7 +375,7 @@ fn is_numeral(words: [Token], at: Int) -> Bool {
 }
 
 // A hyphenated range is one word.
-fn is_roman(word: Token) -> Bool {
+pub fn is_roman(word: Token) -> Bool {
   letters = word.text.bytes
   word.is_word
     and (letters.all(letter => "ivxlc-".has(letter)) or letters.all(letter => "IVXLC-".has(letter)))
@@ -388,53 +396,10 @@ fn may_be_surname(words: [Token], at: Int) -> Bool {
   may_start_citation and after_colon(words, last + 1) is none
 }
 
-fn is_year(words: [Token], at: Int) -> Bool {
+pub fn is_year(words: [Token], at: Int) -> Bool {
   read_date(words, at) is some((date, _)) and not date.is_span()
 }
 
 fn is_as_high_as_year(page: Token) -> Bool {
   parse_year(page.key.trim_prefix(attached_label(page) else "")) is not none
-}
-
-// Returns whether what follows pages starts with a remark, with no comma or semicolon before it.
-pub fn runs_on(remark: [Token]) -> Bool {
-  first = remark.first_where(word => word.key != ".") else return false
-  first.key is not "," | ";" | ")" | "]" and not (remark.size == 1 and first.key is "and" | "or")
-}
-
-// Returns whether a remark may have pages in a form that isn't read here, as "esp. slide 4" does,
-// or has a word such as "passim" after a comma.
-pub fn may_be_about_one_work(remark: [Token]) -> Bool {
-  var at = 0, follows_comma = false
-  while remark.get(at) is some(word) and word.key is not ")" | "]" {
-    if word.key == ";" { return starts_with_pages(remark[at + 1..]) }
-
-    is_number = if word.has_digit() { not is_year(remark, at) } else { is_roman_page(remark, at) }
-    if is_number or label_of(word.key) is not none { return true }
-    if follows_comma and word.key.split(' ').any(points_into_work) { return true }
-    if word.key == "," { follows_comma = true }
-    at = if read_reprint(remark, at) is some((_, end)) { end } else { at + 1 }
-  }
-
-  false
-}
-
-fn points_into_work(key: Str) -> Bool { key is "appendix" | "passim" | "emphasis" | "italics" }
-
-// The "i" of "i.e." isn't a page, and nor is the "c" of "2020a, b, c".
-fn is_roman_page(remark: [Token], at: Int) -> Bool {
-  word = remark[at]
-  is_abbreviation =
-    word.key.size == 1 and key_at(remark, at + 1) == "." and not is_usual_ending(remark, at + 1)
-  is_roman(word) and word.key != "c" and not is_abbreviation
-}
-
-// After a semicolon, pages need their label, and those that follow a date are another citation's.
-fn starts_with_pages(remark: [Token]) -> Bool {
-  for at, word in remark {
-    if word.key is ";" | ")" | "]" or read_date(remark, at) is not none { break }
-    if is_page_label(remark, at) and labeled_end(remark, at) is not none { return true }
-  }
-
-  false
 }

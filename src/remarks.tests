@@ -1,71 +1,5 @@
-// Where a citation's pages end, and a remark starts.
-import ./helpers { adams_and_lee, converted, insects, pick, pick_each }
-
-test "a list or a range isn't cut in two by the closing bracket" {
-  (written, expected) = each(
-    ("(see Marx 1976, pp. 4, 9 for data)", "(see [1, pp. 4, 9] for data)"),
-    ("(See Marx 1976, pp. 4 and 9.)", "(See [1, pp. 4 and 9].)"),
-    ("(Marx 1976, pp. 4 and 9 respectively)", "([1, pp. 4 and 9] respectively)"),
-    ("(Marx 1976, pp. 4 to 7)", "[1, pp. 4 to 7]"),
-    ("(Marx 1976, 1,234 patients)", "([1], 1,234 patients)"),
-    ("(Marx 1976, 12, 15 and 18 months)", "([1], 12, 15 and 18 months)"),
-  )
-  expect converted(written) == expected
-}
-
-expect converted("(compare Foucault 1977, p. 4 to Marx 1976)") == "(compare [1, p. 4] to [2])"
-expect converted("(Foucault 1977, pp. 4, 1980 for more)") == "([1, pp. 4; 2] for more)"
-
-type Figures = List<u8> where 1 <= it.size <= 4
-
-// Writes the numbers with one of the `joints` before each but the first.
-fn list_of(figures: Figures, joints: [Str], draw: u8) -> Text {
-  var written = "{figures[0]}"
-  for at in 1..figures.size { written.add("{pick(joints, Int(draw) + at)}{figures[at]}") }
-
-  written
-}
-
-test "pages stay together, whatever remark follows" (
-  starts: Figures,
-  joint: u8,
-  dash: u8,
-  is_range: Bool,
-) {
-  last = if is_range {
-    list_of([7, 9], ["-", "–", "‒", "--", " to ", " through "], dash)
-  } else {
-    "7"
-  }
-
-  pages = "{list_of(starts, [", ", " and ", ", and ", ","], joint)}, {last}"
-  for remark in [
-    " for data", " on method", " n. a", " passim", " emphasis added", ".", ", i.e. all",
-  ] {
-    expect converted("(Marx 1976, pp. {pages}{remark})") == "([1, pp. {pages}]{remark})"
-
-    // Bare numbers that run on into a remark may be counts, so they all stay in the text.
-    for lead in [", ", ": "] {
-      expect converted("(Marx 1976{lead}{pages}{remark})")
-        == if remark.starts_with(",") {
-          "([1, pp. {pages}]{remark})"
-        } else {
-          "([1]{lead}{pages}{remark})"
-        }
-    }
-  }
-}
-
-test "no part of a count is taken for a page" (figures: Figures, joint: u8, thousands: Bool) {
-  counts = list_of(figures, [", ", " and ", " to ", "–", "."], joint)
-  for unit in [" patients", "%", " mg"] {
-    remark = ", {if thousands { "1,234, " } else { "" }}{counts}{unit}"
-    expect converted("(Marx 1976{remark})") == "([1]{remark})"
-  }
-
-  remark = ", {figures[0]},234 patients"
-  expect converted("(Marx 1976, p. 4{remark})") == "([1, p. 4]{remark})"
-}
+// Which remarks keep a number apart from its neighbors, or keep an "ibid." from repeating pages.
+import ./helpers { adams_and_lee, converted, insects, pick, pick_each, three_works }
 
 test "pages that stay in the text follow their own work's number" {
   remark = each(", esp. xii", ", IV", "; esp. p. 4")
@@ -130,60 +64,6 @@ test "such a remark has to follow a comma" {
   expect converted("(Mauss 1990; Marx 1976{remark})") == "([1–2]{remark})"
 }
 
-test "the end of a work's pages stays with its number" {
-  written = """
-    So (Adams 2018, 45 n. 3), (ibid., 46 n. 1) and Adams (2018: 45 et seq.).
-    So (Lee 2020; Adams 2018, Fig. 2A–D) and (Lee 2020; Adams 2018, para. 4(b)).
-    So (Lee 2020; Adams 2018, pp. 45 et seq.) and (Lee 2020; Adams 2018, p. 4 top).
-    """
-  expect converted(written, ["Adams, B. (2018). Ants.", "Lee, K. (2020). Moths."]) == """
-    So [1, p. 45 n. 3], [1, p. 46 n. 1] and Adams [1, pp. 45 et seq.].
-    So [1, Fig. 2A–D; 2] and [1, para. 4(b); 2].
-    So [1, pp. 45 et seq.; 2] and ([2]; [1, p. 4] top).
-    """
-}
-
-// Each with the label that it gains if it's bare.
-const whole_pages: List<(Text, Text)> = [
-  ("2A–D", "pp."),
-  ("S2b--e", "pp."),
-  ("4(b)", "p."),
-  ("4(2)(b)(iii)", "p."),
-  ("4(a–c)", "p."),
-  ("4(b)–(d)", "pp."),
-  ("4(b)–5(a), 7(c)", "pp."),
-  ("12(3): 45", "at"),
-  ("45 n. 3", "p."),
-  ("45 n.3", "p."),
-  ("45 n3", "p."),
-  ("xii note 3", "p."),
-  ("45 nn. 3–4", "p."),
-  ("45–46 n. 3", "pp."),
-  ("45 n. 3, 47 fn. 1", "pp."),
-  ("2:45 n. 3", "at"),
-  ("45 et seq.", "pp."),
-  ("45, et seq.", "pp."),
-  ("4, 45 et seqq", "pp."),
-]
-
-test "such pages are read whole, wherever plain ones are" {
-  (pages, gained) = each(whole_pages)
-  for (written, printed) in [(pages, "{gained} {pages}"), ("sec. {pages}", "sec. {pages}")] {
-    for (before, after) in [
-      ("(Mauss 1990; Marx 1976, #)", "[1, #; 2]"),
-      ("Marx (1976: #) (ibid.)", "Marx [1, #] [1, #]"),
-      (
-        "(ibid., #; Mauss 1990) (ibid. #)",
-        "[1, #; 2] (ibid. {written})\nQUERY ambiguous line 1 entries 3,4: ibid., #",
-      ),
-      ("(Foucault 1977, #, 1980)", "[2, #; 3]"),
-    ] {
-      expect converted("(Marx 1976) {before.replace("#", written)}")
-        == "[1] {after.replace("#", printed)}"
-    }
-  }
-}
-
 const run_on_scraps: List<Text> = [
   " top", " and after", " (my copy)", " [sic]", ": “so”", "—wrongly", "–end", "+", ". But no", " B",
 ]
@@ -211,4 +91,60 @@ test "a translation keeps the pages of an ibid., and passim keeps a number apart
     So [1, p. 4], ([1, p. 4], translation mine) and ([1], passim).
     So ([1–2], translation mine) and ([2]; [1], passim).
     """
+}
+
+test "an ibid. doesn't get the earlier page if it may have one of its own" {
+  written = "So (Adams, 2018, p. 4), (ibid., emphasis added), (ibid. 45), (ibid.), "
+    + "(ibid., esp. p. 9) and (ibid.)."
+  expect converted(written, three_works)
+    == "So [1, p. 4], ([1, p. 4], emphasis added), [1, p. 45], [1, p. 45], "
+      + "([1], esp. p. 9) and [1]."
+}
+
+table Remark  | text: Str        | is_about_quotation: Bool | has_figure: Bool {
+  emphasis    | "emphasis added" | true                     | false
+  italics     | "Italics mine"   | true                     | false
+  translation | "my translation" | true                     | false
+  review      | "for a review"   | false                    | false
+  preface     | "in the Preface" | false                    | false
+  roman       | "esp. xii"       | false                    | false
+  page        | "esp. p. 9"      | false                    | true
+  line        | "line 12"        | false                    | true
+}
+
+type Remarks = List<Remark> where it.size <= 3
+
+test "an ibid. repeats pages just if any remark is only about a quotation" (
+  remarks: Remarks,
+  has_commas: Bool,
+  later: Remark?,
+) {
+  repeats = remarks.is_empty()
+    or (remarks.any(remark => remark.is_about_quotation)
+      and not remarks.any(remark => remark.has_figure))
+  number = if repeats { "[1, p. 3]" } else { "[1]" }
+  rest = remarks.map(remark => "{if has_commas { "," } else { "" }} {remark.text}").join("")
+    + (later.map(remark => "; {remark.text}") else "")
+  if rest == "" { return }
+  for written in [rest, rest.replace(" ", "\n")] {
+    expect converted("(Wu 2021, 3) (ibid.{written}) 7 italics (ibid.)", three_works)
+      == "[1, p. 3] ({number}{written}) 7 italics {number}"
+  }
+}
+
+test "another citation isn't a remark" {
+  (written, expected) = each(
+    ("(ibid., Lee 2020, 5)", "[1, p. 3; 2, p. 5]"),
+    ("(ibid. and Lee 2020.)", "([1, p. 3] and [2].)"),
+    ("(ibid., quoting Lee 2020)", "([1], quoting [2])"),
+    ("(ibid., my italics, cf. Lee 2020)", "([1], my italics, cf. [2])"),
+  )
+  expect converted("(Wu 2021, 3) {written}", three_works) == "[1, p. 3] {expected}"
+}
+
+test "an ibid.'s remark doesn't depend on a line break at the end of a bracket's reach" {
+  opening = "(Wu 2021, 3) ({"word ".repeat(13_000)}\n{"x".repeat(each(510..535))}; ibid., my"
+  (whole, wrapped) =
+    (converted("{opening} italics)", three_works), converted("{opening}\nitalics)", three_works))
+  expect wrapped.replace("\n", " ") == whole.replace("\n", " ")
 }

@@ -3,7 +3,7 @@ part rewrite_rules, proofs/rewrite
 
 import ./dates { read_reprint }
 import ./marker { Numbered }
-import ./pages { may_be_about_one_work, runs_on }
+import ./remarks { may_be_about_one_work, runs_on }
 import ./tokens { Token, are_in_text_order, key_at }
 
 // The tokens from `start` up to `end` give way to the numbers of `works`.

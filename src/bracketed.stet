@@ -1,12 +1,13 @@
 // Reads a citation whose dates are in brackets, as in "(Lee 2019, p. 4)" or "Lee (2019a, b)".
 import unicode
-import ./byline { Byline, Style, follows_see, read_byline, stray_words_start }
+import ./byline { Byline, Style, read_byline, stray_words_start }
 import ./citations { Citation, Cue, Mention }
 import ./dates { Date, read_date, read_reprint }
 import ./names { Authors }
 import ./pages { read_pages }
 import ./roster { Roster }
 import ./tokens { Token, ends_item, key_at, next_item }
+import ./vocabulary { follows_see, is_signal_in_series, may_follow_letter, may_follow_year }
 
 // Reads the citation whose first date is at `at`, and whose authors start no earlier than `floor`.
 pub fn read_bracketed(tokens: [Token], floor: Int, at: Int, roster: Roster) -> Citation? {
@@ -124,7 +125,7 @@ fn runs_on_into_word(tokens: [Token], date_end: Int) -> Bool {
   word = tokens.get(at) else return false
   word.text.bytes.decode_char(0) is some((first, _))
     and unicode.is_lower(first)
-    and word.key is not "and" | "or" | "for" | "on" | "in" | "among" | "see" | "cf" | "passim"
+    and not may_follow_year(word.key)
 }
 
 // Reads another work by the same authors, as in "2019, 2020", "2019; see also 2020" or "2019a, b".
@@ -150,8 +151,7 @@ fn next_in_series(tokens: [Token], end: Int) -> (Int, Bool)? {
   item = next_item(tokens, end) else end
   var start = item
   loop {
-    word = tokens.get(start)?.text else ""  // With a capital, "See" may be a surname.
-    if word is "see" | "also" | "but" | "or" | "cf" | "esp" | "especially" {
+    if tokens.get(start) is some(word) and is_signal_in_series(word.text) {
       start += 1
     } else if key_at(tokens, start) == "e"
         and key_at(tokens, start + 1) == "."
@@ -181,6 +181,6 @@ fn next_letter(tokens: [Token], date: Date, end: Int) -> Int? {
   if not dates.is_later_letter(letter, date) or letter == "p" { return none }
   is_work = ends_date(tokens, at + 1)
     or pages.is_usual_ending(tokens, at + 1)
-    or key_at(tokens, at + 1) is "in" | "with" | "among" | "who" | "or" | "but" | "respectively"
+    or may_follow_letter(key_at(tokens, at + 1))
   if is_work { at } else { none }
 }

@@ -4,6 +4,7 @@ import unicode
 import ./names { Authors, Name, initials_of, is_one_capital, is_particle, surname_key }
 import ./roster { Roster }
 import ./tokens { Token, before, has_space_after, is_tie, key_at }
+import ./vocabulary { is_signal_before_answered, is_signal_before_name, openers }
 
 // "(Smith, 2019)" is parenthetical, and "Smith (2019)" is narrative.
 pub type Style = parenthetical | narrative
@@ -217,14 +218,7 @@ pub fn stray_words_start(tokens: [Token]) -> Int {
 }
 
 fn could_be_in_name(word: Token) -> Bool {
-  is_signal = openers.has(word.key) or word.text is "Esp" | "Viz" | "Ibid" | "Eg"
-  word.is_capitalized() and (is_one_capital(word) or not is_signal)
-}
-
-// Returns whether "see", "see also" or "cf." is directly before the token at `at`.
-pub fn follows_see(tokens: [Token], at: Int) -> Bool {
-  key_at(tokens, before(tokens, at, "also") - 1) == "see"
-    or key_at(tokens, before(tokens, at, ".") - 1) == "cf"
+  word.is_capitalized() and (is_one_capital(word) or not is_signal_before_name(word))
 }
 
 // Returns whether a word other than "see", "also", "e.g." or "cf." stands before the names at
@@ -232,7 +226,7 @@ pub fn follows_see(tokens: [Token], at: Int) -> Bool {
 pub fn follows_word(tokens: [Token], start: Int) -> Bool {
   for at in reverse 0..start {
     key = tokens[at].key
-    if key is "," | ":" | ";" | "(" | "[" | "see" | "also" | "cf" { return false }
+    if key is "," | ":" | ";" | "(" | "[" or is_signal_before_answered(key) { return false }
     if tokens[at].is_word or key == "and" { return not ends_e_g(tokens, at) }
   }
 
@@ -267,17 +261,6 @@ fn initials_in_sentence(given: [Token], surname: Str, roster: Roster) -> Text {
 
   initials_of(given[initial..])
 }
-
-// Words that often come before a citation, and have a capital only because they start a sentence.
-const openers: Set<Text> = Set.of(
-  """
-    a after also although and as at because before both but by cf compare during finally first
-    following for from furthermore here however in indeed like moreover of on only per recently
-    second see similarly since the then therefore thus unlike until when whereas while with yet
-    conclusion conclusions discussion introduction methods results
-    """.words()
-    .map(word => copy word)
-)
 
 fn looks_like_name(token: Token) -> Bool {
   token.is_capitalized() and not openers.has(token.key) and not token.has_digit()

@@ -1,12 +1,12 @@
 // Reads an "ibid." with its own pages. Paper decides what it takes over from the citation before.
 import ./brackets { Brackets }
-import ./byline { follows_see }
 import ./citations { Citation, Mention }
 import ./dates { Date, read_date }
 import ./names { Authors }
 import ./pages { read_pages }
 import ./roster { Roster }
 import ./tokens { Token, key_at }
+import ./vocabulary { follows_see }
 
 pub fn read_ibid(all: [Token], at: Int, enclosing: Brackets, roster: Roster) -> Citation? {
   claim if result is some(citation) {

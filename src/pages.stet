@@ -1,6 +1,7 @@
 // Reads the pages, chapter or other part of a work that follow a citation's date.
 import ./dates { parse_year, read_date, read_reprint }
 import ./tokens { Token, ends_item, has_space_after, key_at }
+import ./vocabulary { may_follow_pages }
 
 // The tokens from `start` up to `end`. They're bare if they have no label, as in "Smith 2019: 45".
 pub data Pages { start: Int, end: Int, is_bare: Bool }
@@ -161,17 +162,16 @@ fn has_more_figures(words: [Token], end: Int) -> Bool {
 // those with a note or "et seq." never are.
 fn is_complete(words: [Token], start: Int, end: Int) -> Bool {
   next = key_at(words, end)
-  may_follow_pages = next is "." | "(" | "[" or is_usual_ending(words, end)
+  may_end_pages = next is "." | "(" | "[" or is_usual_ending(words, end)
   ends_item(next)
-    or (may_follow_pages and has_colon(words[start..end]))
+    or (may_end_pages and has_colon(words[start..end]))
     or any at in start + 1..end { sequel_end(words, note_end(words, at)) > at }
 }
 
 // Returns whether what's at `at` often ends a citation, as "for a review" and a last period do.
 pub fn is_usual_ending(words: [Token], at: Int) -> Bool {
   key = key_at(words, at)
-  key is "for" | "on" | "n" | "note" | "passim" | "emphasis"
-    or (key == "." and key_at(words, at + 1) is ")" | "]")
+  may_follow_pages(key) or (key == "." and key_at(words, at + 1) is ")" | "]")
 }
 
 fn has_colon(words: [Token]) -> Bool { words.any(word => word.key == ":") }

@@ -5,6 +5,7 @@ import ./citations { Citation }
 import ./dates { read_date, read_reprint }
 import ./pages { are_labeled_pages, is_label, is_roman, is_usual_ending, is_year }
 import ./tokens { Token, key_at }
+import ./vocabulary { is_about_one_work, is_about_quotation }
 
 // Returns whether what follows pages starts with a remark, with no comma or semicolon before it.
 pub fn runs_on(remark: [Token]) -> Bool {
@@ -21,15 +22,13 @@ pub fn may_be_about_one_work(remark: [Token]) -> Bool {
 
     is_number = if word.has_digit() { not is_year(remark, at) } else { is_roman_page(remark, at) }
     if is_number or is_label(word.key) { return true }
-    if follows_comma and word.key.split(' ').any(points_into_work) { return true }
+    if follows_comma and word.key.split(' ').any(is_about_one_work) { return true }
     if word.key == "," { follows_comma = true }
     at = if read_reprint(remark, at) is some((_, end)) { end } else { at + 1 }
   }
 
   false
 }
-
-fn points_into_work(key: Str) -> Bool { key is "appendix" | "passim" | "emphasis" | "italics" }
 
 // The "i" of "i.e." isn't a page, and nor is the "c" of "2020a, b, c".
 fn is_roman_page(remark: [Token], at: Int) -> Bool {
@@ -56,9 +55,7 @@ fn Seen.pass(edit self, at: Int, token: Token, is_cited: Bool) {
   if token.has_digit() { @figure = at }
   if is_cited or not token.is_word or token.key == "and" { return }
   @prose = at
-  if token.key.split(' ').any(word => word is "emphasis" | "italics" | "translation") {
-    @quotation_note = at
-  }
+  if token.key.split(' ').any(is_about_quotation) { @quotation_note = at }
 }
 
 // A remark after an "ibid." may point to other pages than those before it, as "esp. p. 9" does.

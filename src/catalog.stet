@@ -109,7 +109,8 @@ spec fn is_printed_as(sent: [u8], parsed: Reference?, printed: [u8]) -> Bool {
       and printed.ends_with(sent[listed.date_start..]))
 }
 
-pub fn Catalog.add(edit self, text: Str) {
+// Returns how many bytes the entry gained, if its dashes were written out.
+pub fn Catalog.add(edit self, text: Str) -> Int {
   claim if succeeds {
     @entries.size == old @entries.size + 1
       and is_printed_as(
@@ -137,8 +138,10 @@ pub fn Catalog.add(edit self, text: Str) {
     filed.push(@entries.size)
   }
 
+  gained = max(printed.size - text.size, 0)
   @entries.push(Entry { text: printed, reference: parsed, work })
   @last_byline = byline
+  gained
 }
 
 // Returns an entry as it's printed, and the part of that before its date.

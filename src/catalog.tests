@@ -78,14 +78,14 @@ test "a citation finds a merged work once, by either letter" {
 
 test "the list has quotas" {
   var catalog = Catalog()
-  for i in 0..500 { catalog.add("Lee (2019). Part {i}.") }
+  for i in 0..500 { _ = catalog.add("Lee (2019). Part {i}.") }
   expect catalog.add("Lee (2019). More.") fails OverQuota.namesakes
-  for _ in 500..10_000 { catalog.add("x") }
+  for _ in 500..10_000 { _ = catalog.add("x") }
   expect catalog.add("x") fails OverQuota.references
 }
 
 test "names that dashes repeat count toward their quota" {
   var catalog = catalog_of(["L{"e".repeat(60_000)} (2019). Bees."])
-  for _ in 0..16 { catalog.add("--- (2019). Ants.") }
+  for _ in 0..16 { _ = catalog.add("--- (2019). Ants.") }
   expect catalog.add("--- (2019). Ants.") fails OverQuota.names
 }

@@ -5,7 +5,7 @@ import ./protocol { report_replies }
 
 pub fn catalog_of(texts: [Str]) -> Catalog {
   var catalog = Catalog()
-  for text in texts { catalog.add(text) }
+  for text in texts { _ = catalog.add(text) }
   catalog
 }
 

@@ -95,14 +95,8 @@ fn Session.convert_paper(edit self, edit connection: listener.Connection) {
     invariant answers_read() == if command is :answer(_) { 1 } else { 0 }
     invariant lines_read() == if command is :text(_) { 1 } else { 0 }
 
-    if not text.is_empty() {
-      references.add(text)
-
-      // The authors that replace dashes count as if they had been sent.
-      printed_size = references.entries[references.entries.size - 1].text.size
-      if printed_size > text.size { @count_bytes(printed_size - text.size) }
-    }
-
+    // The authors that replace dashes count as if they had been sent.
+    if not text.is_empty() { @count_bytes(references.add(text)) }
     command = @read_command(edit connection)
   }
 

@@ -100,7 +100,6 @@ spec fn shows_beside(printed: [u8], number: Int, pages: [u8]) -> Bool {
 
 pub fn text(cited: [Numbered]) -> Text {
   claim cites(result, cited)
-  claim every work in cited { result.contains(work.pages) }
   claim every work in cited {
     work.pages == "" or shows_beside(result, work.number, work.pages)
   }
@@ -120,8 +119,7 @@ pub fn text(cited: [Numbered]) -> Text {
   printed.add("]")
   prove printed == bracketed(ranges)
   prove every at, range in ranges {
-    range.pages == ""
-      or (printed.contains(range.pages) and shows_beside(printed, range.first, range.pages))
+    range.pages == "" or shows_beside(printed, range.first, range.pages)
   } by {
     pages_are_printed(ranges, at)
   }

@@ -13,7 +13,9 @@ const reply_batch_size = 32 << 10
 pub const options: listener.Options = listener.Options {
   shutdown_timeout: 4s,
   files_per_connection: 0,
-  memory_per_connection: 128 << 20,  // The worst papers within the quotas take about 100 MB.
+  // Papers that fill a quota take up to about 100 MB. But the entries that queries list have no
+  // quota, so a paper can run past even the limit below, and then ends with no ERROR.
+  memory_per_connection: 128 << 20,
   limits: tasks.Limits { cpu: :per_slice(10s), memory: 256 << 20 },
 }
 

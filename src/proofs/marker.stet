@@ -4,10 +4,7 @@ proof fn pages_are_printed(ranges: [Range], at: Int) {
   require 0 <= at < ranges.size, are_tidy(ranges)
 
   spec range = ranges[at]
-  claim if range.pages != "" {
-    bracketed(ranges).contains(range.pages)
-      and shows_beside(bracketed(ranges), range.first, range.pages)
-  }
+  claim if range.pages != "" { shows_beside(bracketed(ranges), range.first, range.pages) }
 
   if range.pages != "" {
     spec items = ranges.map(item)
@@ -18,7 +15,6 @@ proof fn pages_are_printed(ranges: [Range], at: Int) {
     join_splits(items, at + 1, "; ")
     prove bracketed(ranges) == before + (lead + (number + range.pages.bytes)) + after
     contains_middle(before, lead + (number + range.pages.bytes), after)
-    contains_middle(before + lead + number, range.pages, after)
   }
 }
 

@@ -11,7 +11,7 @@ data Edges { opened: Size = 0, is_last: Bool = false }
 
 // Gathers the works of one passage's groups, as its citations are converted.
 pub type Groups {
-  edges: List<Edges>,       // of each citation
+  edges: List<Edges>,       // of each citation, unless the passage has too few for a group
   works: List<Work> = [],   // that the citations of the open groups fit
   starts: List<Size> = [],  // of each open group in `works`
 }
@@ -19,6 +19,8 @@ pub type Groups {
 // Finds the groups that an "ibid." follows, or may follow in a later passage. If several end with
 // one citation, the outermost counts.
 pub fn Groups.new(tokens: [Token], found: [Citation]) -> Groups {
+  if found.sum(citation => citation.mentions.size) < 2 { return Groups { edges: [] } }
+
   var edges = List.filled(found.size, Edges {}), enclosing = Brackets(), passed = 0
   for last, citation in found {
     date = date_offset(tokens, citation)
@@ -64,6 +66,7 @@ pub fn Groups.pass(
 ) -> List<Work> {
   claim result.is_empty() or (old self).has_end_at(at)
 
+  if @edges.is_empty() { return [] }
   @starts.grow_by(@edges[at].opened, @works.size)
   start = @starts.last() else return []
   @works.extend(last_works)

@@ -178,7 +178,8 @@ fn Paper.convert(edit self, passage: Str) -> Text {
 
     prove context.position_of(citation) == at
     prove context.precedent_of(citation) == context.precedent_after(at)
-    replacements.append(@convert_citation(passage, words, trail, citation, remarked[at]))
+    has_remark = remarked.get(at) == true
+    replacements.append(@convert_citation(passage, words, trail, citation, has_remark))
     spec added = context.works_of(citation, citation.mentions)
     proof outcomes.order_adds_up(old @numbering.order, context.works_in(found[..at]), added)
 

@@ -63,12 +63,7 @@ pub fn parse(text: Str, previous: Authors? = none) -> Reference? {
     if are_initials(all, at, end) or runs_on_to_organization(all, at, end) { continue }
     byline = without_asides(all[..at])
     (opening, named) = read_opening(byline)
-    authors = try match opening {
-      :name | :other_words => read_authors(named, leader: none)
-      :dashes_alone => previous
-      :coauthors | :stray_period => add_coauthors(previous, named)
-    }
-
+    authors = try authors_after(opening, named, previous)
     rest = tokens.visible(text[all[end - 1].end..])
     details = tokens.split(rest.words().filter(word => not is_doi_part(word)).join(" "))
     wording = keys_of(details.filter(is_wording))
@@ -186,6 +181,14 @@ fn read_opening(byline: [Token]) -> (Opening, [Token]) {
   }
 
   (opening, rest)
+}
+
+fn authors_after(opening: Opening, rest: [Token], previous: Authors?) -> Authors? {
+  match opening {
+    :name | :other_words => read_authors(rest, leader: none)
+    :dashes_alone => previous
+    :coauthors | :stray_period => add_coauthors(previous, rest)
+  }
 }
 
 // Returns the `previous` authors and then the coauthors in `rest`, which follows dashes.

@@ -64,11 +64,12 @@ fn Seen.may_name_pages(self, from: Int) -> Bool {
 }
 
 // Returns whether each citation is an "ibid." that has such a remark before the next semicolon or
-// closing bracket. Many may share one remark, so the passage is read just once for them all.
+// closing bracket. The list is empty if there's no "ibid.". Many may share one remark, so the
+// passage is read just once for them all.
 pub fn ibids_with_remarks(tokens: [Token], found: [Citation]) -> List<Bool> {
-  var remarked = List.filled(found.size, false)
-  if not found.any(citation => citation.is_ibid()) { return remarked }
+  if not found.any(citation => citation.is_ibid()) { return [] }
 
+  var remarked = List.filled(found.size, false)
   var enclosing = Brackets(), seen = Seen {}, judged = 0, next = 0
   for at, token in tokens {
     enclosing.pass(token.key, token.visible_start)

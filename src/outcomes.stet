@@ -142,12 +142,16 @@ spec fn Context.works_fitted(self, citation: Citation, mention: Mention) -> List
   @catalog.find(citation.authors, date)
 }
 
+spec fn Context.opening_groups(self) -> Groups {
+  if Groups(@words, @trail.found) returns _ { Groups(@words, @trail.found) } else { Groups([], []) }
+}
+
 // Returns what's left for an "ibid." after the first `count` citations of the passage, and the
 // groups at that point.
 spec fn Context.state_after(self, count: Int) -> (Precedent, Groups) {
   decreases count
 
-  opening = (@trail.opening, Groups(@words, @trail.found))
+  opening = (@trail.opening, @opening_groups())
   if not 0 < count <= @trail.found.size { return opening }
   last = @trail.found[count - 1]
   mention = last.mentions.last() else return opening
